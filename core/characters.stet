@@ -1,0 +1,51 @@
+// Says which characters carry a text's wording, and what a substitute for one has to preserve.
+
+import unicode
+
+// Two characters with the same shape can stand in for each other without moving an offset or a
+// terminal's column, and without changing a capital or a script.
+pub data Shape {
+  bytes: Int,
+  columns: Int,
+  script: unicode.Script,
+  category: unicode.Category,  // This tells capitals, small letters, marks and digits apart.
+}
+
+pub fn shape_of(char: Char) -> Shape {
+  claim result.bytes == char.utf8_size()
+
+  Shape {
+    bytes: char.utf8_size(),
+    columns: unicode.char_width(char),
+    script: unicode.script(char),
+    category: unicode.category(char),
+  }
+}
+
+// Wording has to be replaced or reported. Everything else is layout, and stays as it is.
+pub fn is_wording(char: Char) -> Bool {
+  if char < '\u{80}' { return char is 'a'..='z' | 'A'..='Z' | '0'..='9' }
+  if is_invisible(char) { return false }
+
+  match unicode.category(char) {
+    :uppercase_letter | :lowercase_letter | :titlecase_letter => true
+    :modifier_letter | :other_letter | :nonspacing_mark | :spacing_mark => true
+    :decimal_number | :letter_number | :other_number => true
+    // Nothing says what these mean, so they may be letters.
+    :private_use | :unassigned => true
+    // Circled letters and braille count as symbols, but they spell words.
+    :other_symbol =>
+      unicode.is_upper(char) or unicode.is_lower(char) or unicode.script(char) == :braille
+    else => false
+  }
+}
+
+// These include the soft hyphen, the joiners and the selector that follows some emoji.
+pub fn is_invisible(char: Char) -> Bool { char >= '\u{80}' and unicode.is_default_ignorable(char) }
+
+// Two words have the same key if a reader would call them the same word: they differ only in case,
+// in invisible characters or in how an accent is encoded.
+pub fn key_of(word: Str) -> Text {
+  if word.bytes.is_ascii() { return word.lower_ascii() }
+  unicode.name_key(Text.from_chars(word.char_list().filter(char => not is_invisible(char))))
+}

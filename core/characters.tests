@@ -1,0 +1,21 @@
+test "letters, marks and numbers of any script are wording" {
+  for char in "aZ7éЖ中あकि\u{301}٣²Ⅷⓐ⠓\u{e000}".chars { expect is_wording(char) }
+}
+
+test "spaces, punctuation, symbols, emoji and invisible characters aren't wording" {
+  for char in " \n\t_<&—。€©🙂❤\u{fe0f}\u{20e3}\u{200d}\u{ad}".chars { expect not is_wording(char) }
+}
+
+test "a shape tells apart case, script, size in bytes and size on a terminal" {
+  expect shape_of('a') == shape_of('w') and shape_of('é') == shape_of('ñ')
+  expect shape_of('a') != shape_of('A')
+  expect shape_of('ж') != shape_of('λ')
+  expect shape_of('e') != shape_of('é')
+  expect shape_of('カ') != shape_of('ｶ')
+}
+
+expect key_of("Word") == key_of("wORD")
+expect key_of("CAFÉ") == key_of("cafe\u{301}")
+expect key_of("ΟΔΟΣ") == key_of("οδος")
+expect key_of("Wo\u{ad}rd") == key_of("word")
+expect key_of("café") != key_of("cafe")
