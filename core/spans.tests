@@ -1,0 +1,29 @@
+fn span(start: Int, end: Int) -> Span { Span { start, end } }
+
+expect gaps("", []) == []
+expect gaps("abcdef", []) == [span(0, 6)]
+expect gaps("abcdef", [span(0, 6)]) == []
+expect gaps("abcdef", [span(3, 3)]) == [span(0, 6)]
+
+expect gaps("abcdefgh", [span(6, 7), span(1, 5), span(2, 3)])
+  == [span(0, 1), span(5, 6), span(7, 8)]
+
+test "a span that doesn't fit the text is refused" {
+  bad = each(span(-1, 1), span(0, 5), span(1, 0), span(0, 2), span(2, 2), span(0, Int.max_value()))
+  expect gaps("aéb", [span(0, 1), bad]) fails BadSpan { span: refused } and refused == bad
+}
+
+type Offset = Int where 0 <= it <= 12
+
+test "each byte is in one gap, unless it's in a span" (pairs: List<(Offset, Offset)>) {
+  spans = pairs.map(((a, b)) => span(min(a, b), max(a, b)))
+  open = gaps("twelve bytes", spans)
+  for at in 0..12 {
+    is_covered = spans.any(span => span.start <= at < span.end)
+    expect open.count(gap => gap.start <= at < gap.end) == if is_covered { 0 } else { 1 }
+  }
+}
+
+expect occurrences("<b>é</b><b>", ["<b>", "</b>"]) == [span(0, 3), span(9, 12), span(5, 9)]
+expect occurrences("ééé", ["éé"]) == [span(0, 4), span(2, 6)]
+expect occurrences("abc", ["", "x"]) == []
