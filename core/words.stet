@@ -1,0 +1,33 @@
+// Finds the words of a text. A word is a run of digits, or a run of other wording in one script, so
+// "3rd" and "A型" have two words each. The edge of a protected span ends a word too.
+
+import unicode
+import ./characters
+import ./spans { Span }
+
+// Returns the words that lie outside the protected spans, in order.
+pub fn find(text: Str, protected: [Span]) -> List<Span> {
+  var words = List<Span>()
+  for gap in spans.gaps(text, protected) {
+    var rest = text[gap.start..gap.end]
+    while not rest.is_empty() {
+      start = gap.end - rest.size
+      first = rest.next_char() else break
+      if not characters.is_wording(first) { continue }
+
+      rest = unicode.split_prefix_where(rest, char => is_in_same_word(first, char)).1
+      words.push(Span { start, end: gap.end - rest.size })
+    }
+  }
+
+  words
+}
+
+fn is_in_same_word(first: Char, char: Char) -> Bool {
+  if not characters.is_wording(char) { return false }
+  if unicode.is_digit(first) != unicode.is_digit(char) { return false }
+
+  // Accents, and signs such as the Japanese ー, belong to whichever script they follow.
+  script = unicode.script(char)
+  script == unicode.script(first) or script is :inherited | :common
+}
