@@ -1,0 +1,38 @@
+// Sorts the caller's alphabets by shape, so that a character's substitutes take one lookup.
+
+import ../alphabets { Alphabet, Letter }
+import ./characters { Shape, key_of, shape_of }
+
+// The letters of one shape. A syllable is among both the vowels and the consonants.
+pub data Pool { all: List<Letter> = [], vowels: List<Letter> = [], consonants: List<Letter> = [] }
+
+pub type Palette { pools: Map<Shape, Pool> }
+
+// If a letter is listed twice, the first entry counts.
+pub fn Palette.new(alphabets: [Alphabet]) -> Palette {
+  var pools = Map<Shape, Pool>(), seen = Set<(Shape, Text)>()
+  for alphabet in alphabets {
+    for letter in alphabet.letters {
+      if not characters.is_wording(letter.char) { continue }
+
+      // Two forms of one letter, such as σ and ς, would spell the same words.
+      shape = shape_of(letter.char)
+      if not seen.add((shape, key_of("{letter.char}"))) { continue }
+
+      edit pool = pools.get_or_insert(shape, Pool {})
+      pool.all.push(letter)
+      if letter.sound is :vowel | :syllable { pool.vowels.push(letter) }
+      if letter.sound is :consonant | :syllable { pool.consonants.push(letter) }
+    }
+  }
+
+  Palette { pools }
+}
+
+// Returns the letters that have this character's shape, or none if no other letter has it. The
+// character needn't be in an alphabet itself.
+pub fn Palette.pool_for(self, char: Char) -> read Pool? {
+  pool = try @pools.get(shape_of(char))
+  if pool.all is [only] and key_of("{only.char}") == key_of("{char}") { return none }
+  pool
+}
