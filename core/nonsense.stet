@@ -1,0 +1,53 @@
+// Invents a pronounceable word with the shape of a real one.
+
+import random { Rng }
+import ./palette { Palette }
+import ./slots { Slot }
+
+// After this many random words, a search takes over, so the number doesn't limit what's found.
+const drafts = 12
+
+type Rhythm = vowel_first | consonant_first | any_letters
+
+// Returns none only if `accepts` refuses every word that the palette can spell in this shape.
+pub fn invent(word: [Char], palette: Palette, edit rng: Rng, accepts: fn(Str) -> Bool) -> Text? {
+  for _ in 0..drafts {
+    starts_with_vowel = word.size == 1 or rng.below(4) == 0
+    row = slots_for(word, palette, if starts_with_vowel { :vowel_first } else { :consonant_first })
+    draft = slots.spell(row, slots.random_picks(row, edit rng))
+    if accepts(draft) { return draft }
+  }
+
+  // A word that's hard to say is better than leaving the real one.
+  for rhythm in Rhythm.all {
+    if slots.first_accepted(slots_for(word, palette, rhythm), accepts) is some(found) {
+      return found
+    }
+  }
+
+  none
+}
+
+// Alternates vowels and consonants, as far as the letters of each shape allow.
+fn slots_for(word: [Char], palette: Palette, rhythm: Rhythm) -> List<Slot> {
+  var row = List<Slot>(), wants_vowel = rhythm is :vowel_first
+  for original in word {
+    pool = palette.pool_for(original) else {
+      row.push(Slot { original, choices: [] })
+      continue
+    }
+
+    wanted = if wants_vowel { pool.vowels[..] } else { pool.consonants[..] }
+    other = if wants_vowel { pool.consonants[..] } else { pool.vowels[..] }
+    if rhythm is :any_letters or (wanted.is_empty() and other.is_empty()) {
+      row.push(Slot { original, choices: pool.all })
+    } else if wanted.is_empty() {
+      row.push(Slot { original, choices: other })
+    } else {
+      row.push(Slot { original, choices: wanted })
+      wants_vowel = not wants_vowel
+    }
+  }
+
+  row
+}

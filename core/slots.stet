@@ -1,0 +1,42 @@
+// A word as a row of slots, each with the letters that could fill it. A list of picks, with one
+// index for each slot, names one way to fill them all.
+
+import random { Rng }
+import ../alphabets { Letter }
+
+// A slot with no choices keeps its original character.
+pub data Slot { original: Char, choices: [Letter] }
+
+pub fn random_picks(slots: [Slot], edit rng: Rng) -> List<Int> {
+  slots.map(slot => if slot.choices.is_empty() { 0 } else { rng.below(slot.choices.size) })
+}
+
+pub fn spell(slots: [Slot], picks: [Int]) -> Text {
+  Text.from_chars(List.filled_by(slots.size, i => slots[i].char(picks[i])))
+}
+
+fn Slot.char(self, pick: Int) -> Char {
+  if @choices.is_empty() { @original } else { @choices[pick].char }
+}
+
+// Tries every spelling in turn. However long the word is, that takes just one try more than there
+// are refused words.
+pub fn first_accepted(slots: [Slot], accepts: fn(Str) -> Bool) -> Text? {
+  var picks = List.filled(slots.size, 0)
+  loop {
+    spelling = spell(slots, picks)
+    if accepts(spelling) { return spelling }
+    if not advance(slots, edit picks) { return none }
+  }
+}
+
+// Moves on to the next picks, as an odometer does. Returns false if these were the last.
+fn advance(slots: [Slot], edit picks: [Int]) -> Bool {
+  for i, slot in slots {
+    picks[i] += 1
+    if picks[i] < slot.choices.size { return true }
+    picks[i] = 0
+  }
+
+  false
+}
