@@ -63,3 +63,11 @@ test "characters with no substitute are reported" {
 test "a protected character needs no substitute" {
   expect fill("да", 1, [], [Span { start: 0, end: 4 }]) == "да"
 }
+
+test "digits are scrambled in their own script, with no alphabet" (seed: Int) {
+  filled = fill("$1,200.50 ٣٤", seed, [])
+  expect filled[0] == '$' and filled[2] == ',' and filled[6] == '.'
+  expect [filled[1..2], filled[3..6], filled[7..9]].all(number => number.to_u64() is not none)
+  expect filled[1..2] != "1" and filled[3..6] != "200" and filled[7..9] != "50"
+  expect filled[10..].char_list().all(char => char is '٠'..='٩') and filled[10..] != "٣٤"
+}

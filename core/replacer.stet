@@ -1,7 +1,9 @@
 // Decides what each word becomes.
 
 import random
+import unicode
 import ./characters { key_of }
+import ./digits
 import ./nonsense
 import ./palette { Palette }
 
@@ -13,7 +15,14 @@ pub fn Replacer.replace(self, word: Str, offset: Int) -> Text? {
   // The stream mustn't depend on the spelling, or a reader could test guesses against the filler.
   var rng = random.stream(@seed, offset)
   key = key_of(word)
-  nonsense.invent(word.char_list(), @palette, edit rng, candidate => key_of(candidate) != key)
+  chars = word.char_list()
+  if chars.all(unicode.is_digit) {
+    digits.scramble(chars, edit rng, candidate => key_of(candidate) != key)
+  } else {
+    nonsense.invent(chars, @palette, edit rng, candidate => key_of(candidate) != key)
+  }
 }
 
-pub fn Replacer.has_substitute(self, char: Char) -> Bool { @palette.pool_for(char) is not none }
+pub fn Replacer.has_substitute(self, char: Char) -> Bool {
+  unicode.is_digit(char) or @palette.pool_for(char) is not none
+}
