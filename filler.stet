@@ -5,6 +5,7 @@ pub module
 
 import unicode
 import ./alphabets { Alphabet }
+import ./core/blocklist { Blocklist }
 import ./core/palette { Palette }
 import ./core/replacer { Replacer }
 import ./core/spans
@@ -15,6 +16,11 @@ pub type Span = spans.Span
 
 // A protected span is backwards, reaches outside the text or cuts a character in two.
 pub type BadSpan = spans.BadSpan
+
+pub data Options {
+  // No word is replaced by one of these, whatever its capitals. They only match whole words.
+  blocked: List<Text> = [],
+}
 
 pub type Reason =
   | no_letter  // No other letter in the alphabets has this character's shape.
@@ -39,22 +45,35 @@ Incomplete is Shown {
 // Replaces every word outside the protected spans, or fails with the characters that it can't
 // replace. The same arguments always give the same text. Keep the seed to yourself, since it helps
 // a reader to guess short words.
-pub fn fill(text: Str, seed: Int, alphabets: [Alphabet], protected: [Span] = []) -> Text
-    fails BadSpan | Incomplete {
-  Filled { text: filled, leftovers } = fill_partly(text, seed, alphabets, protected)
+pub fn fill(
+  text: Str,
+  seed: Int,
+  alphabets: [Alphabet],
+  protected: [Span] = [],
+  options: Options = Options {},
+) -> Text fails BadSpan | Incomplete {
+  Filled { text: filled, leftovers } = fill_partly(text, seed, alphabets, protected, options)
   if not leftovers.is_empty() { fail Incomplete { leftovers } }
   filled
 }
 
 // Does what `fill` does, but leaves the characters that it can't replace, and lists them in order.
-pub fn fill_partly(text: Str, seed: Int, alphabets: [Alphabet], protected: [Span] = []) -> Filled
-    fails BadSpan {
-  replacer = Replacer { seed, palette: Palette(alphabets) }
+pub fn fill_partly(
+  text: Str,
+  seed: Int,
+  alphabets: [Alphabet],
+  protected: [Span] = [],
+  options: Options = Options {},
+) -> Filled fails BadSpan {
+  replacer = Replacer { seed, palette: Palette(alphabets), blocklist: Blocklist(options.blocked) }
+  found = words.find(text, protected)
   var out = "", leftovers = List<Leftover>()
-  for span in words.find(text, protected) {
+  for i, span in found {
     out.add(text[out.size..span.start])
     word = text[span.start..span.end]
-    replacement = replacer.replace(word, span.start)
+    next = found.get(i + 1)
+    neighbors = words.neighbors(out, text[span.end..(next?.start else text.size)], next is none)
+    replacement = replacer.replace(word, span.start, neighbors)
     leftovers.append(leftovers_in(word, span.start, replacer, replacement is not none))
     if replacement is some(nonsense) { out.add(nonsense) } else { out.add(word) }
   }

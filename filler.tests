@@ -71,3 +71,27 @@ test "digits are scrambled in their own script, with no alphabet" (seed: Int) {
   expect filled[1..2] != "1" and filled[3..6] != "200" and filled[7..9] != "50"
   expect filled[10..].char_list().all(char => char is '٠'..='٩') and filled[10..] != "٣٤"
 }
+
+const tiny = Alphabet(_ => 1, vowels: "aoAO")
+
+fn fill_blocking(text: Str, seed: Int, blocked: List<Text>, protected: [Span] = []) -> Filled {
+  fill_partly(text, seed, [tiny], protected, Options { blocked })
+}
+
+test "the one word that isn't blocked is found" (seed: Int) {
+  blocked: List<Text> = ["aao", "AOA", "aoo", "Oaa", "ooa", "ooo"]
+  expect fill_blocking("Aaa aAA", seed, blocked) == Filled { text: "Oao oAO", leftovers: [] }
+  expect fill_blocking("9", seed, List.filled_by(8, n => "{n}")).text == "8"
+}
+
+test "a word is left and reported when every other is blocked" (seed: Int) {
+  expect fill_blocking("a, o", seed, ["o"])
+    == Filled { text: "a, a", leftovers: [Leftover { offset: 0, char: 'a', reason: :no_word }] }
+}
+
+test "filler doesn't spell a blocked word with the letters or digits that it touches" (seed: Int) {
+  ends = [Span { start: 0, end: 1 }, Span { start: 2, end: 3 }]
+  expect fill_blocking("hxt", seed, ["hot"], ends).text == "hat"
+  expect fill_blocking("a\u{ad}x", seed, ["oo"]).text == "o\u{ad}a"
+  expect fill_blocking("9x", seed, List.filled_by(10, n => "{n}a")).text[1..] == "o"
+}

@@ -40,8 +40,11 @@ pub fn is_wording(char: Char) -> Bool {
   }
 }
 
+// An invisible character isn't wording, but a reader sees no gap where it stands.
+pub fn is_part_of_word(char: Char) -> Bool { is_wording(char) or is_invisible(char) }
+
 // These include the soft hyphen, the joiners and the selector that follows some emoji.
-pub fn is_invisible(char: Char) -> Bool { char >= '\u{80}' and unicode.is_default_ignorable(char) }
+fn is_invisible(char: Char) -> Bool { char >= '\u{80}' and unicode.is_default_ignorable(char) }
 
 // Two words have the same key if a reader would call them the same word: they differ only in case,
 // in invisible characters or in how an accent is encoded.

@@ -23,6 +23,21 @@ pub fn find(text: Str, protected: [Span]) -> List<Span> {
   words
 }
 
+// What a reader would take for the rest of a word, because it touches it: protected letters, the
+// digits of "3rd", or the letters on the other side of a soft hyphen.
+pub data Neighbors { before: Str = "", after: Str = "" }
+
+pub fn Neighbors.is_empty(self) -> Bool { @before.is_empty() and @after.is_empty() }
+
+// `earlier` is the filler so far, and `later` is the text up to the next word or the end. Of
+// several words that touch, only the last has neighbors, since only then is the whole of it known.
+// That also keeps a long run, such as a hex dump, from being read again for each of its words.
+pub fn neighbors(earlier: Str, later: Str, is_last_word: Bool) -> Neighbors {
+  (after, rest) = unicode.split_prefix_where(later, characters.is_part_of_word)
+  if rest.is_empty() and not is_last_word { return Neighbors {} }
+  Neighbors { before: unicode.split_suffix_where(earlier, characters.is_part_of_word).1, after }
+}
+
 fn is_in_same_word(first: Char, char: Char) -> Bool {
   if not characters.is_wording(char) { return false }
   if unicode.is_digit(first) != unicode.is_digit(char) { return false }

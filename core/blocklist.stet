@@ -1,0 +1,20 @@
+// The words that filler mustn't contain.
+
+import unicode
+import ./characters { is_part_of_word, key_of }
+
+pub type Blocklist { keys: Set<Text> }
+
+// Filler is made a word at a time, so an entry such as "x-ray" or "two words" is kept out by
+// blocking its longest word.
+pub fn Blocklist.new(entries: [Text]) -> Blocklist {
+  var keys = Set<Text>()
+  for entry in entries {
+    parts = unicode.split_where(entry, char => not is_part_of_word(char))
+    if parts.max_by(part => part.char_count()) is some(longest) { keys.add(key_of(longest)) }
+  }
+
+  Blocklist { keys }
+}
+
+pub fn Blocklist.has(self, word: Str) -> Bool { not @keys.is_empty() and @keys.has(key_of(word)) }
