@@ -20,6 +20,10 @@ pub type BadSpan = spans.BadSpan
 pub data Options {
   // No word is replaced by one of these, whatever its capitals. They only match whole words.
   blocked: List<Text> = [],
+
+  // How far a word's width may be from the real one's. If no such word turns up, the closest is
+  // used. A larger tolerance gives away less about the real word.
+  width_tolerance_percent: Size = 2,
 }
 
 pub type Reason =
@@ -65,7 +69,13 @@ pub fn fill_partly(
   protected: [Span] = [],
   options: Options = Options {},
 ) -> Filled fails BadSpan {
-  replacer = Replacer { seed, palette: Palette(alphabets), blocklist: Blocklist(options.blocked) }
+  replacer = Replacer {
+    seed,
+    palette: Palette(alphabets),
+    blocklist: Blocklist(options.blocked),
+    width_tolerance_percent: options.width_tolerance_percent,
+  }
+
   found = words.find(text, protected)
   var out = "", leftovers = List<Leftover>()
   for i, span in found {

@@ -95,3 +95,37 @@ test "filler doesn't spell a blocked word with the letters or digits that it tou
   expect fill_blocking("a\u{ad}x", seed, ["oo"]).text == "o\u{ad}a"
   expect fill_blocking("9x", seed, List.filled_by(10, n => "{n}a")).text[1..] == "o"
 }
+
+table width_of(char: Char) -> u32 {
+  'i' or 'l' or 't' or 'j' => 3
+  'a' or 'o' or 'm' or 'w' => 9
+  else                     => 6
+}
+
+const proportional = Alphabet(width_of, vowels: "aeiou", consonants: "bdjlmstw")
+
+fn word_width(word: Str) -> Int { word.char_list().sum(char => Int(width_of(char))) }
+
+test "narrow words stay narrow, and wide words stay wide" {
+  for seed in 0..200 {
+    for word in ["ill", "little", "mow", "mammal", "wisdom", "a", "illimitable"] {
+      expect word_width(fill(word, seed, [proportional])) == word_width(word)
+    }
+  }
+}
+
+test "a word that no other is as wide as gets the closest" {
+  for seed in 0..200 { expect word_width(fill("i", seed, [proportional])) == 6 }
+}
+
+// These words don't alternate their sounds, so no draft is refused for being one of them.
+test "filler depends on a word's total width, and not on its spelling" (seed: Int) {
+  expect word_width("mallet") == word_width("wisest")
+  expect fill("mallet", seed, [proportional]) == fill("wisest", seed, [proportional])
+}
+
+test "with a wide tolerance, filler doesn't depend on the width either" (seed: Int) {
+  options = Options { width_tolerance_percent: 300 }
+  expect fill("little", seed, [proportional], [], options)
+    == fill("mammal", seed, [proportional], [], options)
+}

@@ -3,20 +3,42 @@
 import random { Rng }
 import ./palette { Palette }
 import ./slots { Slot }
+import ./widths { Target }
 
 // After this many random words, a search takes over, so the number doesn't limit what's found.
 const drafts = 12
 
+// More would match extreme widths better, at the cost of time on words that can't be matched.
+const redraws_per_letter = 12
+
 type Rhythm = vowel_first | consonant_first | any_letters
 
+// Returns the first random word that's accepted and is close enough in width, or else the closest.
 // Returns none only if `accepts` refuses every word that the palette can spell in this shape.
-pub fn invent(word: [Char], palette: Palette, edit rng: Rng, accepts: fn(Str) -> Bool) -> Text? {
+pub fn invent(
+  word: [Char],
+  palette: Palette,
+  tolerance_percent: Size,
+  edit rng: Rng,
+  accepts: fn(Str) -> Bool,
+) -> Text? {
+  target = Target { width: palette.replaceable_width(word), tolerance_percent }
+  var best: Text? = none, best_distance = Int.max_value()
   for _ in 0..drafts {
     starts_with_vowel = word.size == 1 or rng.below(4) == 0
     row = slots_for(word, palette, if starts_with_vowel { :vowel_first } else { :consonant_first })
-    draft = slots.spell(row, slots.random_picks(row, edit rng))
-    if accepts(draft) { return draft }
+    var picks = slots.random_picks(row, edit rng)
+    width = widths.approach(target, row, edit picks, redraws_per_letter * word.size, edit rng)
+    if target.distance(width) >= best_distance { continue }
+
+    draft = slots.spell(row, picks)
+    if not accepts(draft) { continue }
+    if target.is_met_by(width) { return draft }
+    best = draft
+    best_distance = target.distance(width)
   }
+
+  if best is not none { return best }
 
   // A word that's hard to say is better than leaving the real one.
   for rhythm in Rhythm.all {

@@ -5,7 +5,7 @@ const plain = Palette([Alphabet(_ => 1, vowels: "aA", consonants: "bBñ", awkwar
 
 fn invented(word: Str, seed: Int, accepts: fn(Str) -> Bool) -> Text? {
   var rng = random.new(seed)
-  invent(word.char_list(), plain, edit rng, accepts)
+  invent(word.char_list(), plain, 0, edit rng, accepts)
 }
 
 test "vowels and consonants alternate" (seed: Int) {

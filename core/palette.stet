@@ -4,16 +4,22 @@ import ../alphabets { Alphabet, Letter }
 import ./characters { Shape, key_of, shape_of }
 
 // The letters of one shape. A syllable is among both the vowels and the consonants.
-pub data Pool { all: List<Letter> = [], vowels: List<Letter> = [], consonants: List<Letter> = [] }
+pub data Pool {
+  all: List<Letter> = [],
+  vowels: List<Letter> = [],
+  consonants: List<Letter> = [],
+  total_width: Int = 0,
+}
 
-pub type Palette { pools: Map<Shape, Pool> }
+pub type Palette { pools: Map<Shape, Pool>, widths: Map<Char, u32> }
 
 // If a letter is listed twice, the first entry counts.
 pub fn Palette.new(alphabets: [Alphabet]) -> Palette {
-  var pools = Map<Shape, Pool>(), seen = Set<(Shape, Text)>()
+  var pools = Map<Shape, Pool>(), widths = Map<Char, u32>(), seen = Set<(Shape, Text)>()
   for alphabet in alphabets {
     for letter in alphabet.letters {
       if not characters.is_wording(letter.char) { continue }
+      if not widths.has(letter.char) { widths[letter.char] = letter.width }
 
       // Two forms of one letter, such as σ and ς, would spell the same words.
       shape = shape_of(letter.char)
@@ -21,12 +27,13 @@ pub fn Palette.new(alphabets: [Alphabet]) -> Palette {
 
       edit pool = pools.get_or_insert(shape, Pool {})
       pool.all.push(letter)
+      pool.total_width += letter.width
       if letter.sound is :vowel | :syllable { pool.vowels.push(letter) }
       if letter.sound is :consonant | :syllable { pool.consonants.push(letter) }
     }
   }
 
-  Palette { pools }
+  Palette { pools, widths }
 }
 
 // Returns the letters that have this character's shape, or none if no other letter has it. The
@@ -35,4 +42,20 @@ pub fn Palette.pool_for(self, char: Char) -> read Pool? {
   pool = try @pools.get(shape_of(char))
   if pool.all is [only] and key_of("{only.char}") == key_of("{char}") { return none }
   pool
+}
+
+// Adds up the widths of the characters that have substitutes, since the others stay as they are.
+// One that's in no alphabet is taken to be as wide as the average letter of its shape.
+pub fn Palette.replaceable_width(self, word: [Char]) -> Int {
+  var total = 0
+  for char in word {
+    pool = @pool_for(char) else continue
+    total += if @widths.get(char) is some(width) {
+      Int(width)
+    } else {
+      pool.total_width / pool.all.size
+    }
+  }
+
+  total
 }

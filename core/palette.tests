@@ -20,3 +20,13 @@ test "a character has no pool unless a different letter has its shape" {
   expect palette.pool_for(each('a', 'é', 'É', 'σ', 'ς', '!')) is none
   expect palette.pool_for(each('ñ', 'λ')) is not none
 }
+
+test "a word's width counts its listed letters, and an average for the others that can change" {
+  palette = Palette([
+    Alphabet(char => if char == 'a' { 10 } else { 30 }, vowels: "ao"),
+    Alphabet(_ => 99, vowels: "a"),
+  ])
+
+  expect palette.replaceable_width(['a', 'o', 'o']) == 70
+  expect palette.replaceable_width(['a', 'z', 'ж']) == 30
+}

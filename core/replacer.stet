@@ -9,7 +9,12 @@ import ./nonsense
 import ./palette { Palette }
 import ./words { Neighbors }
 
-pub data Replacer { seed: Int, palette: Palette, blocklist: Blocklist }
+pub data Replacer {
+  seed: Int,
+  palette: Palette,
+  blocklist: Blocklist,
+  width_tolerance_percent: Size,
+}
 
 // Returns a word of the same shape, or none if there's no other word that it may be replaced by.
 pub fn Replacer.replace(self, word: Str, offset: Int, neighbors: Neighbors) -> Text? {
@@ -20,7 +25,13 @@ pub fn Replacer.replace(self, word: Str, offset: Int, neighbors: Neighbors) -> T
   if chars.all(unicode.is_digit) {
     digits.scramble(chars, edit rng, candidate => @allows(word, candidate, neighbors))
   } else {
-    nonsense.invent(chars, @palette, edit rng, candidate => @allows(word, candidate, neighbors))
+    nonsense.invent(
+      chars,
+      @palette,
+      @width_tolerance_percent,
+      edit rng,
+      candidate => @allows(word, candidate, neighbors),
+    )
   }
 }
 

@@ -15,6 +15,10 @@ pub fn spell(slots: [Slot], picks: [Int]) -> Text {
   Text.from_chars(List.filled_by(slots.size, i => slots[i].char(picks[i])))
 }
 
+pub fn is_original(slots: [Slot], picks: [Int]) -> Bool {
+  every i, slot in slots { slot.char(picks[i]) == slot.original }
+}
+
 fn Slot.char(self, pick: Int) -> Char {
   if @choices.is_empty() { @original } else { @choices[pick].char }
 }
