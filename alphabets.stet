@@ -1,4 +1,5 @@
-// The letters that filler is built from, with their widths and sounds.
+// The letters that filler is built from, with their widths and sounds, and three alphabets to start
+// with.
 
 pub module
 
@@ -40,3 +41,89 @@ pub fn Alphabet.new(
 pub fn Alphabet.measured_by(self, width_of: fn(Char) -> u32) -> Alphabet {
   Alphabet { letters: @letters.map(letter => Letter { ..letter, width: width_of(letter.char) }) }
 }
+
+// The ready-made alphabets have the widths of a common sans-serif font, DejaVu Sans, in hundredths
+// of an em.
+
+// Covers most European languages and Vietnamese. Accents may be part of a letter or follow it.
+pub const latin: Alphabet = Alphabet(
+  sans_width,
+  vowels: "aeiouáàâäãåéèêëíìîïóòôöøúùûüāēīōūąęạảấầậếềệịọốồộớờợụủứừự"
+    + "AEIOUÁÀÂÄÃÅÉÈÊËÍÌÎÏÓÒÔÖØÚÙÛÜĀĒĪŌŪĄĘẠẢẤẦẬẾỀỆỊỌỐỒỘỚỜỢỤỦỨỪỰ",
+  consonants: "bcdfghjklmnprstvwzçñćčđłńřśšźžżBCDFGHJKLMNPRSTVWZÇÑĆČĐŁŃŘŚŠŹŽŻ",
+  awkward: "qxyýÿæœß\u{300}\u{301}\u{302}\u{303}\u{308}QXYÝŸÆŒ",
+)
+
+// Writes with Russian letters.
+pub const cyrillic: Alphabet = Alphabet(
+  sans_width,
+  vowels: "аеиоуяАЕИОУЯ",
+  consonants: "бвгджзклмнпрстфхчшБВГДЖЗКЛМНПРСТФХЧШ",
+  awkward: "ёйцщъыьэюєіїґЁЙЦЩЪЫЬЭЮЄІЇҐ",
+)
+
+// Writes with the letters of modern Greek.
+pub const greek: Alphabet = Alphabet(
+  sans_width,
+  vowels: "αεηιουωάέίόΑΕΗΙΟΥΩΆΈΊΌ",
+  consonants: "βγδζθκλμνπρστφχΒΓΔΖΘΚΛΜΝΠΡΣΤΦΧ",
+  awkward: "ξψςήύώϊϋΞΨΉΎΏΪΫ",
+)
+
+fn sans_width(char: Char) -> u32 {
+  row = sans_widths.first_where(row => row.1.contains("{char}")) else panic("'{char}' has no width")
+  row.0
+}
+
+const sans_widths: [(u32, Str)] = [
+  (0, "\u{300}\u{301}\u{302}\u{303}\u{308}"),
+  (28, "iíìîïīịjlłії"),
+  (29, "IÍÌÎÏĪỊJІЇΙΪ"),
+  (34, "ιίϊ"),
+  (35, "f"),
+  (39, "t"),
+  (41, "rřΊ"),
+  (52, "szśšźžż"),
+  (53, "гзґ"),
+  (54, "εέζ"),
+  (55, "cçćčсэє"),
+  (56, "LŁνΓξ"),
+  (58, "kFтυχύϋ"),
+  (59, "vxyýÿувхчьγκλς"),
+  (60, "PякРπτΡ"),
+  (61, "aoáàâäãåóòôöøāōąạảấầậọốồộớờợTYÝŸаоУГТҐοόΥδθΤΫ"),
+  (62, "eéèêëēęếềệебё"),
+  (63, "uúùûüūụủứừựEÉÈÊËĒĘẾỀỆbdghnpñđńSŚŠqßЕрЁηΕρσΣήΞ"),
+  (64, "лЗβμ"),
+  (65, "инпй"),
+  (66, "KαάφΚψ"),
+  (68, "AÁÀÂÄÃÅĀĄẠẢẤẦẬVАцΑΔΛ"),
+  (69, "BRZŘŹŽŻXЯдБВХЧЬΆΒΖΧ"),
+  (70, "CÇĆČСЭЄ"),
+  (71, "Къ"),
+  (73, "UÚÙÛÜŪỤỦ"),
+  (75, "HNÑŃИмЛНПЙΗΈΝΠ"),
+  (76, "Ω"),
+  (77, "DGĐ"),
+  (78, "ДЦ"),
+  (79, "OÓÒÔÖØŌỌỐỒỘQОыΟΘΦΨ"),
+  (81, "Ό"),
+  (82, "wΎ"),
+  (83, "ЪΏ"),
+  (84, "юωώ"),
+  (85, "ф"),
+  (86, "ỨỪỰMМФΜ"),
+  (87, "Ή"),
+  (88, "Ы"),
+  (90, "ж"),
+  (91, "ỚỜỢ"),
+  (92, "ш"),
+  (94, "щ"),
+  (97, "mÆ"),
+  (98, "æ"),
+  (99, "W"),
+  (102, "œ"),
+  (107, "ŒШ"),
+  (108, "ЖЮ"),
+  (109, "Щ"),
+]

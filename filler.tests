@@ -129,3 +129,40 @@ test "with a wide tolerance, filler doesn't depend on the width either" (seed: I
   expect fill("little", seed, [proportional], [], options)
     == fill("mammal", seed, [proportional], [], options)
 }
+
+const european = [alphabets.latin, alphabets.cyrillic, alphabets.greek]
+
+test "the ready-made alphabets cover their languages" {
+  text = each(
+    "Zwölf Boxkämpfer jagen Viktor quer über den großen Sylter Deich.",
+    "Zażółć gęślą jaźń. İstanbul'da ışık. Cafe\u{301}.",
+    "Tiếng Việt rất đẹp. TIẾNG VIỆT.",
+    "Съешь же ещё этих мягких французских булок. Їжак і ґанок.",
+    "Ξεσκεπάζω την ψυχοφθόρα βδελυγμία. ΟΔΟΣ, οδός.",
+  )
+
+  expect fill(text, 1, european).size == text.size
+}
+
+const prose = "It is a truth little known that a mammoth will fill its warm summer with illicit"
+  + " wisdom, while I, William, measure whether every line of the Quarterly Report still fits."
+
+fn latin_width(text: Str) -> Int {
+  text.char_list().sum(
+    char => Int(alphabets.latin.letters.first_where(letter => letter.char == char)?.width else 0)
+  )
+}
+
+test "a paragraph of English stays within 2% of its width, and each word within 25%" {
+  for seed in 0..100 {
+    filled = fill(prose, seed, european)
+    expect (latin_width(filled) - latin_width(prose)).abs() * 50 <= latin_width(prose)
+    for word in words.find(prose, []) {
+      real = latin_width(prose[word.start..word.end])
+
+      // No other vowel is nearly as narrow as I.
+      if prose[word.start..word.end] == "I" { continue }
+      expect (latin_width(filled[word.start..word.end]) - real).abs() * 4 <= real
+    }
+  }
+}
