@@ -6,6 +6,7 @@ pub module
 import unicode
 import ./alphabets { Alphabet }
 import ./core/blocklist { Blocklist }
+import ./core/memory { Memory }
 import ./core/palette { Palette }
 import ./core/replacer { Replacer }
 import ./core/spans
@@ -20,6 +21,10 @@ pub type BadSpan = spans.BadSpan
 pub data Options {
   // No word is replaced by one of these, whatever its capitals. They only match whole words.
   blocked: List<Text> = [],
+
+  // Gives each repeat of a word or a number the same filler, in that repeat's own capitals. This
+  // shows a reader which words are the same, and so makes the common ones easier to guess.
+  match_repeats: Bool = false,
 
   // How far a word's width may be from the real one's. If no such word turns up, the closest is
   // used. A larger tolerance gives away less about the real word.
@@ -69,11 +74,12 @@ pub fn fill_partly(
   protected: [Span] = [],
   options: Options = Options {},
 ) -> Filled fails BadSpan {
-  replacer = Replacer {
+  var replacer = Replacer {
     seed,
     palette: Palette(alphabets),
     blocklist: Blocklist(options.blocked),
     width_tolerance_percent: options.width_tolerance_percent,
+    memory: if options.match_repeats { Memory() } else { none },
   }
 
   found = words.find(text, protected)

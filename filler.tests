@@ -166,3 +166,27 @@ test "a paragraph of English stays within 2% of its width, and each word within 
     }
   }
 }
+
+const matching = Options { match_repeats: true }
+
+test "repeated words and numbers match when that's asked for" (seed: Int) {
+  filled = fill("Secret 1984 plan secret SECRET 1984 Secret", seed, european, [], matching)
+  [first, number, _, lower, upper, number_again, first_again] = filled.words().list() else {
+    panic("the text has seven words")
+  }
+
+  expect first_again == first and number_again == number
+  expect lower == first.lower_ascii() and upper == first.upper_ascii()
+}
+
+test "otherwise each repeat gets filler of its own" {
+  filled = fill("confidential ".repeat(50), 1, european)
+  expect Set.of(filled.words().map(word => "{word}")).size == 50
+}
+
+test "a repeat differs only where it would spell a blocked word" (seed: Int) {
+  text = "x hxt bxt x"
+  options = Options { ..matching, blocked: ["hot", "bat"] }
+  filled = fill(text, seed, [tiny], spans_of(text, ["h", "b", "t"]), options)
+  expect filled is "a hat bot a" | "o hat bot o"
+}

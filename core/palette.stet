@@ -36,6 +36,8 @@ pub fn Palette.new(alphabets: [Alphabet]) -> Palette {
   Palette { pools, widths }
 }
 
+pub fn Palette.has(self, char: Char) -> Bool { @widths.has(char) }
+
 // Returns the letters that have this character's shape, or none if no other letter has it. The
 // character needn't be in an alphabet itself.
 pub fn Palette.pool_for(self, char: Char) -> read Pool? {

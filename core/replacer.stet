@@ -5,6 +5,7 @@ import unicode
 import ./blocklist { Blocklist }
 import ./characters { key_of }
 import ./digits
+import ./memory { Memory }
 import ./nonsense
 import ./palette { Palette }
 import ./words { Neighbors }
@@ -14,10 +15,23 @@ pub data Replacer {
   palette: Palette,
   blocklist: Blocklist,
   width_tolerance_percent: Size,
+  memory: Memory?,  // This is none unless repeated words have to match.
 }
 
 // Returns a word of the same shape, or none if there's no other word that it may be replaced by.
-pub fn Replacer.replace(self, word: Str, offset: Int, neighbors: Neighbors) -> Text? {
+pub fn Replacer.replace(edit self, word: Str, offset: Int, neighbors: Neighbors) -> Text? {
+  filler = try (@recall(word, neighbors) else @invent(word, offset, neighbors))
+  if edit @memory is some(remembered) { remembered.remember(word, filler) }
+  filler
+}
+
+// Earlier filler can spell a blocked word with new neighbors, and then the blocklist wins.
+fn Replacer.recall(self, word: Str, neighbors: Neighbors) -> Text? {
+  filler = try (try @memory).recall(word, @palette)
+  if @allows(word, filler, neighbors) { filler } else { none }
+}
+
+fn Replacer.invent(self, word: Str, offset: Int, neighbors: Neighbors) -> Text? {
   // Each word draws from its own stream, so rewording one doesn't change the filler of the others.
   // The stream mustn't depend on the spelling, or a reader could test guesses against the filler.
   var rng = random.stream(@seed, offset)

@@ -1,0 +1,45 @@
+// Remembers what each word became, so that its repeats can match.
+
+import unicode
+import ./characters { key_of, shape_of }
+import ./palette { Palette }
+
+// Both maps keep the first filler that they were given.
+pub type Memory { by_spelling: Map<Text, Text>, by_key: Map<Text, Text> }
+
+pub fn Memory.new() -> Memory { Memory { by_spelling: Map(), by_key: Map() } }
+
+pub fn Memory.remember(edit self, word: Str, filler: Str) {
+  if @by_spelling.has(word) { return }
+  @by_spelling[word] = filler
+
+  key = key_of(word)
+  if not @by_key.has(key) { @by_key[key] = filler }
+}
+
+// Returns the filler of an earlier word that's the same apart from its capitals, with this word's
+// capitals.
+pub fn Memory.recall(self, word: Str, palette: Palette) -> Text? {
+  if @by_spelling.get(word) is some(filler) { return filler }
+
+  earlier = (try @by_key.get(key_of(word))).char_list()
+  originals = word.char_list()
+  if earlier.size != originals.size { return none }
+
+  var chars = List<Char>()
+  for i, original in originals { chars.push(try recased(earlier[i], original, palette)) }
+  Text.from_chars(chars)
+}
+
+// Returns the form of `letter` that can stand in for `original`, if the alphabets have one.
+fn recased(letter: Char, original: Char, palette: Palette) -> Char? {
+  if palette.pool_for(original) is none { return original }
+
+  form = if unicode.is_upper(original) {
+    unicode.upper_char(letter)
+  } else {
+    unicode.lower_char(letter)
+  }
+
+  if palette.has(form) and shape_of(form) == shape_of(original) { form } else { none }
+}
