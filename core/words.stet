@@ -40,7 +40,8 @@ pub fn neighbors(earlier: Str, later: Str, is_last_word: Bool) -> Neighbors {
 
 fn is_in_same_word(first: Char, char: Char) -> Bool {
   if not characters.is_wording(char) { return false }
-  if unicode.is_digit(first) != unicode.is_digit(char) { return false }
+  if unicode.is_digit(first) { return unicode.is_digit(char) }
+  if unicode.is_digit(char) { return false }
 
   // Accents, and signs such as the Japanese ー, belong to whichever script they follow.
   script = unicode.script(char)

@@ -5,6 +5,7 @@ fn words_in(text: Str, protected: [Span] = []) -> List<Text> {
 expect words_in("") == [] and words_in(" … !") == []
 expect words_in("Don't stop, Zoë.") == ["Don", "t", "stop", "Zoë"]
 expect words_in("3rd of 1,200") == ["3", "rd", "of", "1", "200"]
+expect words_in("7٣ ٣7") == ["7٣", "٣7"]
 expect words_in("cafe\u{301}s किताब") == ["cafe\u{301}s", "किताब"]
 expect words_in("A型のコーヒー") == ["A", "型", "の", "コーヒー"]
 
