@@ -32,10 +32,12 @@ fn Replacer.recall(self, word: Str, neighbors: Neighbors) -> Text? {
 }
 
 fn Replacer.invent(self, word: Str, offset: Int, neighbors: Neighbors) -> Text? {
+  chars = word.char_list()
+  if not chars.any(char => @has_substitute(char)) { return none }
+
   // Each word draws from its own stream, so rewording one doesn't change the filler of the others.
   // The stream mustn't depend on the spelling, or a reader could test guesses against the filler.
   var rng = random.stream(@seed, offset)
-  chars = word.char_list()
   if chars.all(unicode.is_digit) {
     digits.scramble(chars, edit rng, candidate => @allows(word, candidate, neighbors))
   } else {

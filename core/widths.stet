@@ -12,17 +12,19 @@ pub fn Target.is_met_by(self, width: Int) -> Bool {
 
 pub fn Target.distance(self, width: Int) -> Int { (width - @width).abs() }
 
-// Redraws random slots, and keeps each change that comes closer, until the target is met or the
-// tries run out. Returns the width that it reached.
+// Redraws each slot in turn, and keeps each change that comes closer, until the target is met or
+// the tries run out. Returns the width that it reached.
 pub fn approach(target: Target, row: [Slot], edit picks: [Int], tries: Int, edit rng: Rng) -> Int {
   var width = 0
   for i, slot in row {
     if not slot.choices.is_empty() { width += slot.choices[picks[i]].width }
   }
 
+  if row.is_empty() { return width }
+  var i = rng.below(row.size)
   for _ in 0..tries {
     if target.is_met_by(width) { break }
-    i = rng.below(row.size)
+    i = if i + 1 < row.size { i + 1 } else { 0 }
     choices = row[i].choices
     if choices.is_empty() { continue }
 

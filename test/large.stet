@@ -1,0 +1,38 @@
+// Fills large and lopsided texts, where a step that takes quadratic time would never finish.
+import filler { Options, Span }
+import ../alphabets
+
+const size = 2_000_000
+
+fn repeated(part: Str) -> Text { part.repeat(size / part.size) }
+
+fn check(name: Str, text: Str, protected: [Span], options: Options, leftovers: Int = 0) {
+  start = Clock.monotonic()
+  filled = filler.fill_partly(text, 7, [alphabets.latin, alphabets.cyrillic], protected, options)
+  Console.print("{name}: {text.size.with_commas()} bytes in {Clock.monotonic() - start}")
+
+  if filled.text.size != text.size { panic("{name}: the size changed") }
+  if filled.leftovers.size != leftovers { panic("{name}: {filled.leftovers.size} leftovers") }
+  if filled.text == text and leftovers == 0 { panic("{name}: nothing changed") }
+}
+
+fn main() {
+  prose =
+    repeated("<p>It is a truth little known that 14 mammoths will fill the Zürich office.</p>\n")
+  tags = filler.spans_of(prose, ["<p>", "</p>"])
+  dictionary = Options { blocked: List.filled_by(100_000, n => "{n.to_radix(36, 1)}x") }
+
+  check("prose", prose, tags, Options {})
+  check("prose with matching repeats", prose, tags, Options { match_repeats: true })
+  check("prose with 100,000 blocked words", prose, tags, dictionary)
+  check("Russian", repeated("Съешь же ещё этих мягких французских булок. "), [], Options {})
+  check("one word that's too wide to match", repeated("W"), [], Options {})
+  check("one hex dump", repeated("3fa9c07e"), [], dictionary)
+  check("Chinese with no alphabet", repeated("中文"), [], Options {}, size / 6 * 2)
+  check(
+    "overlapping spans",
+    prose,
+    List.filled_by(size / 10, _ => Span { start: 3, end: prose.size }),
+    Options {},
+  )
+}
