@@ -38,10 +38,19 @@ pub fn occurrences(text: Str, parts: [Str]) -> List<Span> {
 // Returns the parts of the text that no span covers, in order. The spans may be in any order, and
 // may overlap or be empty.
 pub fn gaps(text: Str, spans: [Span]) -> List<Span> {
+  claim fails == spans.any(span => not span.fits(text))
+  claim if succeeds { are_in_order(result, text) and are_clear_of(result, spans) }
+
   if spans.first_where(span => not span.fits(text)) is some(span) { fail BadSpan { span } }
 
   var found = List<Span>(), at = 0
-  for span in spans.sorted_by(span => span.start) {
+  sorted = spans.sorted_by(span => span.start)
+  for i, span in sorted {
+    invariant text.is_boundary(at) and are_in_order(found, text)
+    invariant every gap in found { gap.end <= at }
+    invariant every done in sorted[..i] { done.start == done.end or done.end <= at }
+    invariant are_clear_of(found, sorted)
+
     if span.start == span.end { continue }
     if at < span.start { found.push(Span { start: at, end: span.start }) }
     at = max(at, span.end)
@@ -49,4 +58,20 @@ pub fn gaps(text: Str, spans: [Span]) -> List<Span> {
 
   if at < text.size { found.push(Span { start: at, end: text.size }) }
   found
+}
+
+// Each part is some whole characters of the text, and ends before the next one starts.
+pub spec fn are_in_order(parts: [Span], text: Str) -> Bool {
+  (every part in parts { part.start < part.end and part.fits(text) }) and every i in 0..parts.size {
+    every j in 0..i { parts[j].end <= parts[i].start }
+  }
+}
+
+// No part shares a byte with any of the spans.
+pub spec fn are_clear_of(parts: [Span], spans: [Span]) -> Bool {
+  every part in parts {
+    every span in spans {
+      span.start == span.end or span.end <= part.start or part.end <= span.start
+    }
+  }
 }

@@ -7,10 +7,24 @@ import ./spans { Span }
 
 // Returns the words that lie outside the protected spans, in order.
 pub fn find(text: Str, protected: [Span]) -> List<Span> {
+  claim fails == protected.any(span => not span.fits(text))
+  claim if succeeds {
+    spans.are_in_order(result, text) and spans.are_clear_of(result, protected)
+  }
+
   var words = List<Span>()
-  for gap in spans.gaps(text, protected) {
+  gaps = spans.gaps(text, protected)
+  for i, gap in gaps {
+    invariant spans.are_in_order(words, text) and spans.are_clear_of(words, protected)
+    invariant every word in words { i > 0 and word.end <= gaps[i - 1].end }
+
     var rest = text[gap.start..gap.end]
     while not rest.is_empty() {
+      invariant rest.size <= gap.end - gap.start
+        and rest.bytes == text.bytes[gap.end - rest.size..gap.end]
+      invariant spans.are_in_order(words, text) and spans.are_clear_of(words, protected)
+      invariant every word in words { word.end <= gap.end - rest.size }
+
       start = gap.end - rest.size
       first = rest.next_char() else break
       if not characters.is_wording(first) { continue }
