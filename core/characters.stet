@@ -52,3 +52,16 @@ pub fn key_of(word: Str) -> Text {
   if word.bytes.is_ascii() { return word.lower_ascii() }
   unicode.name_key(Text.from_chars(word.char_list().filter(char => not is_invisible(char))))
 }
+
+// Returns the shape of each character of a text.
+pub spec fn shapes(text: [u8]) -> [Shape?] { utf8_chars(text).map(code => shape_of_code(code)) }
+
+pub spec fn shape_of_code(code: Int) -> Shape? {
+  if 0 <= code < 0x11_0000 and Char.of(u32(code)) is some(char) { shape_of(char) } else { none }
+}
+
+// The text has one character for each of these, with its shape.
+pub spec fn has_shapes_of(text: [u8], chars: [Char]) -> Bool {
+  utf8_chars(text).size == chars.size
+    and every i in 0..chars.size { shape_of_code(utf8_chars(text)[i]) == shape_of(chars[i]) }
+}

@@ -3,17 +3,25 @@
 import random { Rng }
 import unicode
 import ../alphabets { Letter }
+import ./characters { has_shapes_of, shape_of }
 import ./slots { Slot }
 
 // After this many random numbers, a search takes over, so this doesn't limit what's found.
 const drafts = 12
 
-// Each set of digits from 0 to 9, by its zero. Widths are left out on purpose: most fonts give
+// For each digit, its set from 0 to 9. Widths are left out on purpose: most fonts give
 // every digit the same one, and in the others, matching it would give the number away.
-const digit_sets: Map<Int, List<Letter>> = find_digit_sets()
+type DigitSets { by_digit: Map<Char, List<Letter>> }
+  where every digit, set in by_digit {
+    every other in set { shape_of(other.char) == shape_of(digit) }
+  }
+
+const digit_sets: DigitSets = find_digit_sets()
 
 // Returns none only if `accepts` refuses every number of this length.
 pub fn scramble(number: [Char], edit rng: Rng, accepts: fn(Str) -> Bool) -> Text? {
+  claim if result is some(found) { accepts(found) and has_shapes_of(found, number) }
+
   row = slots_for(number, may_gain_zero: false)
   for _ in 0..drafts {
     draft = slots.spell(row, slots.random_picks(row, edit rng))
@@ -26,11 +34,14 @@ pub fn scramble(number: [Char], edit rng: Rng, accepts: fn(Str) -> Bool) -> Text
 
 // A new leading zero would look wrong, and would be lost if a program parsed the number.
 fn slots_for(number: [Char], may_gain_zero: Bool) -> List<Slot> {
+  claim slots.keep_shapes(result) and slots.originals(result) == number
+
   var row = List<Slot>()
   for i, original in number {
-    value = unicode.digit_value(original) else panic("a number has only digits")
-    set = digit_sets.get(Int(original) - value) else panic("every digit is in a set")
-    lowest = if i == 0 and value > 0 and not may_gain_zero { 1 } else { 0 }
+    invariant slots.keep_shapes(row) and slots.originals(row) == number[..i]
+
+    set = digit_sets.by_digit.get(original) else panic("a number has only digits")
+    lowest = if i == 0 and original != set[0].char and not may_gain_zero { 1 } else { 0 }
     row.push(Slot { original, choices: set[lowest..] })
   }
 
@@ -38,17 +49,19 @@ fn slots_for(number: [Char], may_gain_zero: Bool) -> List<Slot> {
 }
 
 // Unicode promises that decimal digits come in runs of ten, in order.
-fn find_digit_sets() -> Map<Int, List<Letter>> {
+fn find_digit_sets() -> DigitSets {
   ranges = unicode.category_ranges("Nd") else panic("Nd is a category")
-  var sets = Map<Int, List<Letter>>()
+  var sets = Map<Char, List<Letter>>()
   for range in ranges.chunks(2) {
     for zero in range[0]..range[1] by 10 {
-      sets[zero] = List.filled_by(10, value => {
+      digits = List.filled_by(10, value => {
         char = Char.of(u32(zero + value)) else panic("a digit is a character")
         Letter { char, width: 0, sound: :syllable }
       })
+
+      for digit in digits { sets[digit.char] = digits }
     }
   }
 
-  sets
+  DigitSets { by_digit: sets }
 }

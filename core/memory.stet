@@ -1,15 +1,18 @@
 // Remembers what each word became, so that its repeats can match.
 
 import unicode
-import ./characters { key_of, shape_of }
+import ./characters { key_of, shape_of, shapes }
 import ./palette { Palette }
 
 // Both maps keep the first filler that they were given.
 pub type Memory { by_spelling: Map<Text, Text>, by_key: Map<Text, Text> }
+  claim every word, filler in @by_spelling { shapes(filler) == shapes(word) }
 
 pub fn Memory.new() -> Memory { Memory { by_spelling: Map(), by_key: Map() } }
 
 pub fn Memory.remember(edit self, word: Str, filler: Str) {
+  proved require shapes(filler) == shapes(word)
+
   if @by_spelling.has(word) { return }
   @by_spelling[word] = filler
 
@@ -20,6 +23,8 @@ pub fn Memory.remember(edit self, word: Str, filler: Str) {
 // Returns the filler of an earlier word that's the same apart from its capitals, with this word's
 // capitals.
 pub fn Memory.recall(self, word: Str, palette: Palette) -> Text? {
+  claim if result is some(filler) { shapes(filler) == shapes(word) }
+
   if @by_spelling.get(word) is some(filler) { return filler }
 
   earlier = (try @by_key.get(key_of(word))).char_list()
@@ -27,7 +32,12 @@ pub fn Memory.recall(self, word: Str, palette: Palette) -> Text? {
   if earlier.size != originals.size { return none }
 
   var chars = List<Char>()
-  for i, original in originals { chars.push(try recased(earlier[i], original, palette)) }
+  for i, original in originals {
+    invariant chars.size == i and every j in 0..i { shape_of(chars[j]) == shape_of(originals[j]) }
+
+    chars.push(try recased(earlier[i], original, palette))
+  }
+
   Text.from_chars(chars)
 }
 

@@ -1,6 +1,7 @@
 // Invents a pronounceable word with the shape of a real one.
 
 import random { Rng }
+import ./characters { has_shapes_of }
 import ./palette { Palette }
 import ./slots { Slot }
 import ./widths { Target }
@@ -22,9 +23,13 @@ pub fn invent(
   edit rng: Rng,
   accepts: fn(Str) -> Bool,
 ) -> Text? {
+  claim if result is some(found) { accepts(found) and has_shapes_of(found, word) }
+
   target = Target { width: palette.replaceable_width(word), tolerance_percent }
   var best: Text? = none, best_distance = Int.max_value()
   for _ in 0..drafts {
+    invariant if best is some(found) { accepts(found) and has_shapes_of(found, word) }
+
     starts_with_vowel = word.size == 1 or rng.below(4) == 0
     row = slots_for(word, palette, if starts_with_vowel { :vowel_first } else { :consonant_first })
     var picks = slots.random_picks(row, edit rng)
@@ -52,8 +57,12 @@ pub fn invent(
 
 // Alternates vowels and consonants, as far as the letters of each shape allow.
 fn slots_for(word: [Char], palette: Palette, rhythm: Rhythm) -> List<Slot> {
+  claim slots.keep_shapes(result) and slots.originals(result) == word
+
   var row = List<Slot>(), wants_vowel = rhythm is :vowel_first
-  for original in word {
+  for i, original in word {
+    invariant slots.keep_shapes(row) and slots.originals(row) == word[..i]
+
     pool = palette.pool_for(original) else {
       row.push(Slot { original, choices: [] })
       continue

@@ -11,7 +11,14 @@ pub data Pool {
   total_width: Int = 0,
 }
 
+pub spec fn Pool.is_of(self, shape: Shape) -> Bool {
+  (every letter in @all { shape_of(letter.char) == shape })
+    and (every letter in @vowels { shape_of(letter.char) == shape })
+    and every letter in @consonants { shape_of(letter.char) == shape }
+}
+
 pub type Palette { pools: Map<Shape, Pool>, widths: Map<Char, u32> }
+  claim every shape, pool in @pools { pool.is_of(shape) }
 
 // If a letter is listed twice, the first entry counts.
 pub fn Palette.new(alphabets: [Alphabet]) -> Palette {
@@ -41,6 +48,8 @@ pub fn Palette.has(self, char: Char) -> Bool { @widths.has(char) }
 // Returns the letters that have this character's shape, or none if no other letter has it. The
 // character needn't be in an alphabet itself.
 pub fn Palette.pool_for(self, char: Char) -> read Pool? {
+  claim if result is some(pool) { pool.is_of(shape_of(char)) }
+
   pool = try @pools.get(shape_of(char))
   if pool.all is [only] and key_of("{only.char}") == key_of("{char}") { return none }
   pool

@@ -3,7 +3,7 @@
 import random
 import unicode
 import ./blocklist { Blocklist }
-import ./characters { key_of }
+import ./characters { key_of, shapes }
 import ./digits
 import ./memory { Memory }
 import ./nonsense
@@ -20,6 +20,13 @@ pub data Replacer {
 
 // Returns a word of the same shape, or none if there's no other word that it may be replaced by.
 pub fn Replacer.replace(edit self, word: Str, offset: Int, neighbors: Neighbors) -> Text? {
+  claim if result is some(filler) { shapes(filler) == shapes(word) }
+  claim if result is some(filler) {
+    key_of(filler) != key_of(word) and not @blocklist.has(filler)
+  }
+
+  claim identical(self, Replacer { ..old self, memory: @memory })
+
   filler = try (@recall(word, neighbors) else @invent(word, offset, neighbors))
   if edit @memory is some(remembered) { remembered.remember(word, filler) }
   filler

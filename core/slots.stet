@@ -3,6 +3,7 @@
 
 import random { Rng }
 import ../alphabets { Letter }
+import ./characters { has_shapes_of, shape_of }
 
 // A slot with no choices keeps its original character.
 pub data Slot { original: Char, choices: [Letter] }
@@ -12,6 +13,8 @@ pub fn random_picks(slots: [Slot], edit rng: Rng) -> List<Int> {
 }
 
 pub fn spell(slots: [Slot], picks: [Int]) -> Text {
+  claim if keep_shapes(slots) { has_shapes_of(result, originals(slots)) }
+
   Text.from_chars(List.filled_by(slots.size, i => slots[i].char(picks[i])))
 }
 
@@ -26,6 +29,9 @@ fn Slot.char(self, pick: Int) -> Char {
 // Tries every spelling in turn. However long the word is, that takes just one try more than there
 // are refused words.
 pub fn first_accepted(slots: [Slot], accepts: fn(Str) -> Bool) -> Text? {
+  claim if result is some(found) { accepts(found) }
+  claim if keep_shapes(slots) and result is some(found) { has_shapes_of(found, originals(slots)) }
+
   var picks = List.filled(slots.size, 0)
   loop {
     spelling = spell(slots, picks)
@@ -43,4 +49,13 @@ fn advance(slots: [Slot], edit picks: [Int]) -> Bool {
   }
 
   false
+}
+
+pub spec fn originals(slots: [Slot]) -> [Char] { slots.map(slot => slot.original) }
+
+// However the slots are filled, each character has the shape of the one that it replaces.
+pub spec fn keep_shapes(slots: [Slot]) -> Bool {
+  every slot in slots {
+    every letter in slot.choices { shape_of(letter.char) == shape_of(slot.original) }
+  }
 }
