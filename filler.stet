@@ -6,6 +6,7 @@ pub module
 import unicode
 import ./alphabets { Alphabet }
 import ./core/blocklist { Blocklist }
+import ./core/characters { key_of, shapes }
 import ./core/memory { Memory }
 import ./core/palette { Palette }
 import ./core/replacer { Replacer }
@@ -74,6 +75,15 @@ pub fn fill_partly(
   protected: [Span] = [],
   options: Options = Options {},
 ) -> Filled fails BadSpan {
+  claim fails == protected.any(span => not span.fits(text))
+  claim if succeeds {
+    looks_like(result.text, text) and keeps_spans(result.text, text, protected)
+  }
+
+  claim if succeeds and words.find(text, protected) returns found {
+    only_changes(result.text, text, found)
+  }
+
   var replacer = Replacer {
     seed,
     palette: Palette(alphabets),
@@ -85,16 +95,25 @@ pub fn fill_partly(
   found = words.find(text, protected)
   var out = "", leftovers = List<Leftover>()
   for i, span in found {
+    invariant out.size == if i == 0 { 0 } else { found[i - 1].end }
+    invariant text.is_boundary(out.size) and shapes(out) == shapes(text[..out.size])
+    invariant only_changes(out, text, found)
+
+    proof characters.shapes_extend(text, out.size, span.start, out, text[out.size..span.start])
     out.add(text[out.size..span.start])
     word = text[span.start..span.end]
     next = found.get(i + 1)
     neighbors = words.neighbors(out, text[span.end..(next?.start else text.size)], next is none)
     replacement = replacer.replace(word, span.start, neighbors)
     leftovers.append(leftovers_in(word, span.start, replacer, replacement is not none))
-    if replacement is some(nonsense) { out.add(nonsense) } else { out.add(word) }
+    filler = replacement else word
+    proof characters.shapes_extend(text, span.start, span.end, out, filler)
+    out.add(filler)
   }
 
+  proof characters.shapes_extend(text, out.size, text.size, out, text[out.size..])
   out.add(text[out.size..])
+  proof characters.same_offsets(out, text)
   Filled { text: out, leftovers }
 }
 
@@ -113,4 +132,25 @@ fn leftovers_in(word: Str, start: Int, replacer: Replacer, is_replaced: Bool) ->
   }
 
   leftovers
+}
+
+// The claims above are written in these terms.
+
+// Each character is at the same offset, with the same size, columns, script, case and kind.
+spec fn looks_like(filled: Str, text: Str) -> Bool {
+  filled.size == text.size
+    and (every at in 0..text.size { filled.is_boundary(at) == text.is_boundary(at) })
+    and shapes(filled) == shapes(text)
+}
+
+spec fn keeps_spans(filled: [u8], text: [u8], protected: [Span]) -> Bool {
+  every span in protected {
+    every at in span.start..span.end { filled.get(at) == text.get(at) }
+  }
+}
+
+spec fn only_changes(filled: [u8], text: [u8], found: [Span]) -> Bool {
+  every at in 0..filled.size {
+    filled.get(at) == text.get(at) or any word in found { word.start <= at < word.end }
+  }
 }

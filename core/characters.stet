@@ -65,3 +65,42 @@ pub spec fn has_shapes_of(text: [u8], chars: [Char]) -> Bool {
   utf8_chars(text).size == chars.size
     and every i in 0..chars.size { shape_of_code(utf8_chars(text)[i]) == shape_of(chars[i]) }
 }
+
+// Texts with the same shapes have their characters at the same offsets.
+pub proof fn same_offsets(a: [u8], b: [u8]) {
+  require is_utf8(a), is_utf8(b), shapes(a) == shapes(b)
+  decreases a.size
+  claim a.size == b.size
+  claim every at in 0..a.size { a.is_boundary(at) == b.is_boundary(at) }
+
+  if a.size > 0 { utf8_rest(a) }
+  if b.size > 0 { utf8_rest(b) }
+  if a.size > 0 and b.size > 0 {
+    prove shapes(a)[0] == shapes(b)[0]
+    prove utf8_width(a[0]) == utf8_width(b[0])
+    width = utf8_width(a[0])
+    prove shapes(a[width..]) == shapes(a)[1..] and shapes(b[width..]) == shapes(b)[1..]
+    same_offsets(a[width..], b[width..])
+  }
+}
+
+pub proof fn shapes_join(a: [u8], b: [u8]) {
+  require is_utf8(a)
+  claim shapes(a + b) == shapes(a) + shapes(b)
+
+  utf8_chars_join(a, b)
+}
+
+// Filler that matches a text up to `start` still does once it's given a piece that matches the next
+// part.
+pub proof fn shapes_extend(text: Str, start: Int, end: Int, filler: Str, piece: Str) {
+  require start <= end, text.is_boundary(start), text.is_boundary(end)
+  require shapes(filler) == shapes(text[..start]), shapes(piece) == shapes(text[start..end])
+  claim shapes(filler.bytes + piece.bytes) == shapes(text[..end])
+  claim piece.size == end - start
+
+  same_offsets(piece, text[start..end])
+  shapes_join(filler, piece)
+  shapes_join(text[..start], text[start..end])
+  prove text.bytes[..end] == text.bytes[..start] + text.bytes[start..end]
+}
