@@ -3,7 +3,6 @@
 
 pub module
 
-import unicode
 import ./alphabets { Alphabet }
 import ./core/blocklist { Blocklist }
 import ./core/characters { key_of, shapes }
@@ -62,6 +61,15 @@ pub fn fill(
   protected: [Span] = [],
   options: Options = Options {},
 ) -> Text fails BadSpan | Incomplete {
+  claim if succeeds {
+    looks_like(result, text) and keeps_spans(result, text, protected)
+  }
+
+  claim if succeeds and words.find(text, protected) returns found {
+    only_changes(result, text, found)
+      and every word in found { is_hidden(word, result, text, options.blocked) }
+  }
+
   Filled { text: filled, leftovers } = fill_partly(text, seed, alphabets, protected, options)
   if not leftovers.is_empty() { fail Incomplete { leftovers } }
   filled
@@ -81,7 +89,10 @@ pub fn fill_partly(
   }
 
   claim if succeeds and words.find(text, protected) returns found {
-    only_changes(result.text, text, found)
+    only_changes(result.text, text, found) and every word in found {
+      is_reported(word, text, result.leftovers)
+        or is_hidden(word, result.text, text, options.blocked)
+    }
   }
 
   var replacer = Replacer {
@@ -98,6 +109,10 @@ pub fn fill_partly(
     invariant out.size == if i == 0 { 0 } else { found[i - 1].end }
     invariant text.is_boundary(out.size) and shapes(out) == shapes(text[..out.size])
     invariant only_changes(out, text, found)
+    invariant every entry in options.blocked { replacer.blocklist.keys.has(key_of(entry)) }
+    invariant every word in found[..i] {
+      is_reported(word, text, leftovers) or is_hidden(word, out, text, options.blocked)
+    }
 
     proof characters.shapes_extend(text, out.size, span.start, out, text[out.size..span.start])
     out.add(text[out.size..span.start])
@@ -122,12 +137,31 @@ pub fn fill_partly(
 pub fn spans_of(text: Str, parts: [Str]) -> List<Span> { spans.occurrences(text, parts) }
 
 fn leftovers_in(word: Str, start: Int, replacer: Replacer, is_replaced: Bool) -> List<Leftover> {
-  var leftovers = List<Leftover>()
-  for (at, char) in unicode.char_indices(word) {
+  claim if not is_replaced {
+    every at in 0..word.size {
+      if word.is_boundary(at) {
+        any leftover in result { leftover.offset == start + at }
+      }
+    }
+  }
+
+  var leftovers = List<Leftover>(), rest = word
+  while not rest.is_empty() {
+    invariant rest.size <= word.size and rest.bytes == word.bytes[word.size - rest.size..]
+    invariant if not is_replaced {
+      every at in 0..word.size - rest.size {
+        if word.is_boundary(at) {
+          any leftover in leftovers { leftover.offset == start + at }
+        }
+      }
+    }
+
+    offset = start + word.size - rest.size
+    char = rest.next_char() else break
     if not replacer.has_substitute(char) {
-      leftovers.push(Leftover { offset: start + at, char, reason: :no_letter })
+      leftovers.push(Leftover { offset, char, reason: :no_letter })
     } else if not is_replaced {
-      leftovers.push(Leftover { offset: start + at, char, reason: :no_word })
+      leftovers.push(Leftover { offset, char, reason: :no_word })
     }
   }
 
@@ -152,5 +186,22 @@ spec fn keeps_spans(filled: [u8], text: [u8], protected: [Span]) -> Bool {
 spec fn only_changes(filled: [u8], text: [u8], found: [Span]) -> Bool {
   every at in 0..filled.size {
     filled.get(at) == text.get(at) or any word in found { word.start <= at < word.end }
+  }
+}
+
+// The word has become one that's neither itself nor blocked.
+spec fn is_hidden(word: Span, filled: Str, text: Str, blocked: [Text]) -> Bool {
+  filled.slice(word.start, word.end) is some(filler)
+    and text.slice(word.start, word.end) is some(real)
+    and key_of(filler) != key_of(real)
+    and every entry in blocked { key_of(filler) != key_of(entry) }
+}
+
+// Each of the word's characters is among the leftovers.
+spec fn is_reported(word: Span, text: Str, leftovers: [Leftover]) -> Bool {
+  every at in word.start..word.end {
+    if text.is_boundary(at) {
+      any leftover in leftovers { leftover.offset == at }
+    }
   }
 }

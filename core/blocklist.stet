@@ -3,13 +3,16 @@
 import unicode
 import ./characters { is_part_of_word, key_of }
 
-pub type Blocklist { keys: Set<Text> }
+pub type Blocklist { pub readonly keys: Set<Text> }
 
 // Filler is made a word at a time, so an entry such as "x-ray" or "two words" is kept out by
 // blocking its longest word.
 pub fn Blocklist.new(entries: [Text]) -> Blocklist {
+  claim every entry in entries { result.keys.has(key_of(entry)) }
+
   var keys = Set<Text>()
   for entry in entries {
+    keys.add(key_of(entry))
     parts = unicode.split_where(entry, char => not is_part_of_word(char))
     if parts.max_by(part => part.char_count()) is some(longest) { keys.add(key_of(longest)) }
   }

@@ -22,7 +22,7 @@ pub data Replacer {
 pub fn Replacer.replace(edit self, word: Str, offset: Int, neighbors: Neighbors) -> Text? {
   claim if result is some(filler) { shapes(filler) == shapes(word) }
   claim if result is some(filler) {
-    key_of(filler) != key_of(word) and not @blocklist.has(filler)
+    key_of(filler) != key_of(word) and not @blocklist.keys.has(key_of(filler))
   }
 
   claim identical(self, Replacer { ..old self, memory: @memory })
