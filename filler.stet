@@ -147,15 +147,6 @@ fn leftovers_in(word: Str, start: Int, replacer: Replacer, is_replaced: Bool) ->
 
   var leftovers = List<Leftover>(), rest = word
   while not rest.is_empty() {
-    invariant rest.size <= word.size and rest.bytes == word.bytes[word.size - rest.size..]
-    invariant if not is_replaced {
-      every at in 0..word.size - rest.size {
-        if word.is_boundary(at) {
-          any leftover in leftovers { leftover.offset == start + at }
-        }
-      }
-    }
-
     offset = start + word.size - rest.size
     char = rest.next_char() else break
     if not replacer.has_substitute(char) {

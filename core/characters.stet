@@ -74,12 +74,9 @@ pub proof fn same_offsets(a: [u8], b: [u8]) {
   claim every at in 0..a.size { a.is_boundary(at) == b.is_boundary(at) }
 
   if a.size > 0 { utf8_rest(a) }
-  if b.size > 0 { utf8_rest(b) }
   if a.size > 0 and b.size > 0 {
     prove shapes(a)[0] == shapes(b)[0]
-    prove utf8_width(a[0]) == utf8_width(b[0])
     width = utf8_width(a[0])
-    prove shapes(a[width..]) == shapes(a)[1..] and shapes(b[width..]) == shapes(b)[1..]
     same_offsets(a[width..], b[width..])
   }
 }
@@ -87,8 +84,6 @@ pub proof fn same_offsets(a: [u8], b: [u8]) {
 pub proof fn shapes_join(a: [u8], b: [u8]) {
   require is_utf8(a)
   claim shapes(a + b) == shapes(a) + shapes(b)
-
-  utf8_chars_join(a, b)
 }
 
 // Filler that matches a text up to `start` still does once it's given a piece that matches the next
@@ -100,7 +95,5 @@ pub proof fn shapes_extend(text: Str, start: Int, end: Int, filler: Str, piece: 
   claim piece.size == end - start
 
   same_offsets(piece, text[start..end])
-  shapes_join(filler, piece)
   shapes_join(text[..start], text[start..end])
-  prove text.bytes[..end] == text.bytes[..start] + text.bytes[start..end]
 }

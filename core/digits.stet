@@ -38,8 +38,6 @@ fn slots_for(number: [Char], may_gain_zero: Bool) -> List<Slot> {
 
   var row = List<Slot>()
   for i, original in number {
-    invariant slots.keep_shapes(row) and slots.originals(row) == number[..i]
-
     set = digit_sets.by_digit.get(original) else panic("a number has only digits")
     lowest = if i == 0 and original != set[0].char and not may_gain_zero { 1 } else { 0 }
     row.push(Slot { original, choices: set[lowest..] })

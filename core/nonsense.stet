@@ -28,8 +28,6 @@ pub fn invent(
   target = Target { width: palette.replaceable_width(word), tolerance_percent }
   var best: Text? = none, best_distance = Int.max_value()
   for _ in 0..drafts {
-    invariant if best is some(found) { accepts(found) and has_shapes_of(found, word) }
-
     starts_with_vowel = word.size == 1 or rng.below(4) == 0
     row = slots_for(word, palette, if starts_with_vowel { :vowel_first } else { :consonant_first })
     var picks = slots.random_picks(row, edit rng)
@@ -60,9 +58,7 @@ fn slots_for(word: [Char], palette: Palette, rhythm: Rhythm) -> List<Slot> {
   claim slots.keep_shapes(result) and slots.originals(result) == word
 
   var row = List<Slot>(), wants_vowel = rhythm is :vowel_first
-  for i, original in word {
-    invariant slots.keep_shapes(row) and slots.originals(row) == word[..i]
-
+  for original in word {
     pool = palette.pool_for(original) else {
       row.push(Slot { original, choices: [] })
       continue

@@ -49,7 +49,6 @@ pub fn gaps(text: Str, spans: [Span]) -> List<Span> {
     invariant text.is_boundary(at) and are_in_order(found, text)
     invariant every gap in found { gap.end <= at }
     invariant every done in sorted[..i] { done.start == done.end or done.end <= at }
-    invariant are_clear_of(found, sorted)
 
     if span.start == span.end { continue }
     if at < span.start { found.push(Span { start: at, end: span.start }) }

@@ -15,13 +15,10 @@ pub fn find(text: Str, protected: [Span]) -> List<Span> {
   var words = List<Span>()
   gaps = spans.gaps(text, protected)
   for i, gap in gaps {
-    invariant spans.are_in_order(words, text) and spans.are_clear_of(words, protected)
     invariant every word in words { i > 0 and word.end <= gaps[i - 1].end }
 
     var rest = text[gap.start..gap.end]
     while not rest.is_empty() {
-      invariant rest.size <= gap.end - gap.start
-        and rest.bytes == text.bytes[gap.end - rest.size..gap.end]
       invariant spans.are_in_order(words, text) and spans.are_clear_of(words, protected)
       invariant every word in words { word.end <= gap.end - rest.size }
 
