@@ -12,7 +12,7 @@ pub fn Blocklist.new(entries: [Text]) -> Blocklist {
 
   var keys = Set<Text>()
   for entry in entries {
-    keys.add(key_of(entry))
+    keys.add(key_of(entry))  // So the claim doesn't depend on how an entry is split.
     parts = unicode.split_where(entry, char => not is_part_of_word(char))
     if parts.max_by(part => part.char_count()) is some(longest) { keys.add(key_of(longest)) }
   }

@@ -27,6 +27,7 @@ fn main() {
   check("prose with 100,000 blocked words", prose, tags, dictionary)
   check("Russian", repeated("Съешь же ещё этих мягких французских булок. "), [], Options {})
   check("one word that's too wide to match", repeated("W"), [], Options {})
+  check("one letter with a heap of accents", "e" + repeated("\u{301}\u{323}"), [], Options {})
   check("one hex dump", repeated("3fa9c07e"), [], dictionary)
   check("Chinese with no alphabet", repeated("中文"), [], Options {}, size / 6 * 2)
   check(
