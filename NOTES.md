@@ -14,3 +14,18 @@
 5. Nothing of my wording is left without my being told.
 6. Repeated words match if I ask for that, and otherwise only by chance.
 7. The same text, seed and settings give me the same filler.
+
+## Other rules that a user would notice
+- Wording is letters, marks and numbers of any script, circled letters, braille, and private or unassigned characters.
+- A word is a run of digits, or a run of other wording in one script. Anything else ends it, including an apostrophe, a soft hyphen and the edge of a protected span. An empty span does nothing.
+- Two words are the same if they differ only in case, in invisible characters or in how an accent is encoded. "cafe" and "café" differ.
+- A word as a whole changes, but a letter or a digit may land on itself. Ruling that out would tell a reader something about each one.
+- A blocked entry with spaces or punctuation, such as "x-ray", blocks its longest word.
+- Words that touch, as in "3rd" or beside protected letters, don't spell a blocked word together. The last of them gives way, and is reported if it can't.
+- A character with no substitute stays and is reported, and the rest of its word is still replaced.
+- Vowels and consonants alternate, and a word of one letter is a vowel, even where that fits the width badly, as with "I". Other words are used only when all of those are ruled out.
+- A letter that's in no alphabet is taken to be as wide as the average of its substitutes. If a letter is listed twice, its first entry counts. Punctuation and digits in an alphabet aren't used.
+- Digits stay in their own script, and their widths aren't matched. A number gains a leading zero only if every other is blocked. A date or a time may not be valid afterward.
+- Repeats that were asked to match still differ where the filler would spell a blocked word with what it touches, where the alphabets lack a letter's other case, or where the repeat is encoded differently. A repeat in other capitals may fit its width less closely.
+- Two different words may get the same filler, and filler may happen to be a real word.
+- Without matching repeats, a word's filler depends on its offset, so rewording another word to the same size leaves it alone, unless the two touch.
