@@ -190,3 +190,15 @@ test "a repeat differs only where it would spell a blocked word" (seed: Int) {
   filled = fill(text, seed, [tiny], spans_of(text, ["h", "b", "t"]), options)
   expect filled is "a hat bot a" | "o hat bot o"
 }
+
+test "a repeat doesn't inherit the letters that were left in its other capitals" {
+  no_capitals = Alphabet(_ => 1, vowels: "aeiou", consonants: "bcdklmnrst")
+  var kept = 0
+  for seed in 0..100 {
+    filled = fill_partly("SECREt secret", seed, [no_capitals], [], matching)
+    expect filled.leftovers.map(leftover => leftover.offset) == [0, 1, 2, 3, 4]
+    if filled.text[7..].starts_with("secre") { kept += 1 }
+  }
+
+  expect kept == 0
+}

@@ -45,6 +45,12 @@ pub fn Memory.recall(self, word: Str, palette: Palette) -> Text? {
 fn recased(letter: Char, original: Char, palette: Palette) -> Char? {
   if palette.pool_for(original) is none { return original }
 
+  // The earlier word kept this letter for want of a substitute. Copying it here would give away a
+  // letter that does have one, and so isn't reported.
+  if unicode.fold_char(letter) == unicode.fold_char(original) and palette.pool_for(letter) is none {
+    return none
+  }
+
   form = if unicode.is_upper(original) {
     unicode.upper_char(letter)
   } else {
