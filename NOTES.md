@@ -26,6 +26,6 @@
 - Vowels and consonants alternate, and a word of one letter is a vowel, even where that fits the width badly, as with "I". Other words are used only when all of those are ruled out.
 - A letter that's in no alphabet is taken to be as wide as the average of its substitutes. If a letter is listed twice, its first entry counts. Punctuation and digits in an alphabet aren't used.
 - Digits stay in their own script, and their widths aren't matched. A number gains a leading zero only if every other is blocked. A date or a time may not be valid afterward.
-- Repeats that were asked to match still differ where the filler would spell a blocked word with what it touches, where the alphabets lack a letter's other case, or where the repeat is encoded differently. A repeat in other capitals may fit its width less closely.
+- Repeats that were asked to match still differ where the filler would spell a blocked word with what it touches, where the alphabets lack a letter's other case, or where the two are spelled with other characters, as "Straße" and "STRASSE" are, or an accent is encoded differently. A repeat in other capitals may fit its width less closely.
 - Two different words may get the same filler, and filler may happen to be a real word.
 - Without matching repeats, a word's filler depends on its offset, so rewording another word to the same size leaves it alone, unless the two touch.

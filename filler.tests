@@ -1,3 +1,5 @@
+import unicode
+
 const small = Alphabet(_ => 1, vowels: "aeiouAEIOUéöÉÖ", consonants: "bdklmBDKLMñçÑÇ")
 
 // Writes a for a small letter and A for a capital, or é and É for those of two bytes.
@@ -201,4 +203,20 @@ test "a repeat doesn't inherit the letters that were left in its other capitals"
   }
 
   expect kept == 0
+}
+
+test "a repeat that gave way to the blocklist doesn't change the ones after it" (seed: Int) {
+  text = "x hXt bXt X"
+  options = Options { ..matching, blocked: ["hot", "bat"] }
+  filled = fill(text, seed, [tiny], spans_of(text, ["h", "b", "t"]), options)
+  expect filled is "a hAt bOt A" | "o hAt bOt O"
+}
+
+test "repeats match each other after a form of the word that they can't match" (seed: Int) {
+  text = each("Straße STRASSE strasse", "café CAFE\u{301} cafe\u{301}")
+  [_, upper, lower] = fill(text, seed, european, [], matching).words().list() else {
+    panic("the text has three words")
+  }
+
+  expect unicode.lower(upper) == lower
 }

@@ -1,14 +1,15 @@
 // Remembers what each word became, so that its repeats can match.
 
 import unicode
-import ./characters { key_of, shape_of, shapes }
+import ./characters { shape_of, shapes }
 import ./palette { Palette }
 
-// Both maps keep the first filler that they were given.
-pub type Memory { by_spelling: Map<Text, Text>, by_key: Map<Text, Text> }
+// Both maps keep the first filler that they were given. Folding keeps each character in its place,
+// so "Straße" doesn't take the entry that "STRASSE" and "strasse" need to share.
+pub type Memory { by_spelling: Map<Text, Text>, by_folded: Map<Text, Text> }
   claim every word, filler in @by_spelling { shapes(filler) == shapes(word) }
 
-pub fn Memory.new() -> Memory { Memory { by_spelling: Map(), by_key: Map() } }
+pub fn Memory.new() -> Memory { Memory { by_spelling: Map(), by_folded: Map() } }
 
 pub fn Memory.remember(edit self, word: Str, filler: Str) {
   proved require shapes(filler) == shapes(word)
@@ -16,8 +17,8 @@ pub fn Memory.remember(edit self, word: Str, filler: Str) {
   if @by_spelling.has(word) { return }
   @by_spelling[word] = filler
 
-  key = key_of(word)
-  if not @by_key.has(key) { @by_key[key] = filler }
+  folded = unicode.fold_simple(word)
+  if not @by_folded.has(folded) { @by_folded[folded] = filler }
 }
 
 // Returns the filler of an earlier word that's the same apart from its capitals, with this word's
@@ -27,7 +28,7 @@ pub fn Memory.recall(self, word: Str, palette: Palette) -> Text? {
 
   if @by_spelling.get(word) is some(filler) { return filler }
 
-  earlier = (try @by_key.get(key_of(word))).char_list()
+  earlier = (try @by_folded.get(unicode.fold_simple(word))).char_list()
   originals = word.char_list()
   if earlier.size != originals.size { return none }
 

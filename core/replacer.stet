@@ -27,15 +27,21 @@ pub fn Replacer.replace(edit self, word: Str, offset: Int, neighbors: Neighbors)
 
   claim identical(self, Replacer { ..old self, memory: @memory })
 
-  filler = try (@recall(word, neighbors) else @invent(word, offset, neighbors))
+  // Earlier filler can spell a blocked word with new neighbors, and then the blocklist wins. What
+  // stands in for it here isn't remembered, so that later repeats still match the first.
+  recalled = @recall(word)
+  if recalled is some(earlier) and @is_blocked_beside(earlier, neighbors) {
+    return @invent(word, offset, neighbors)
+  }
+
+  filler = try (recalled else @invent(word, offset, neighbors))
   if edit @memory is some(remembered) { remembered.remember(word, filler) }
   filler
 }
 
-// Earlier filler can spell a blocked word with new neighbors, and then the blocklist wins.
-fn Replacer.recall(self, word: Str, neighbors: Neighbors) -> Text? {
+fn Replacer.recall(self, word: Str) -> Text? {
   filler = try (try @memory).recall(word, @palette)
-  if @allows(word, filler, neighbors) { filler } else { none }
+  if @allows(word, filler, Neighbors {}) { filler } else { none }
 }
 
 fn Replacer.invent(self, word: Str, offset: Int, neighbors: Neighbors) -> Text? {
@@ -64,5 +70,9 @@ pub fn Replacer.has_substitute(self, char: Char) -> Bool {
 
 fn Replacer.allows(self, word: Str, candidate: Str, neighbors: Neighbors) -> Bool {
   if key_of(candidate) == key_of(word) or @blocklist.has(candidate) { return false }
-  neighbors.is_empty() or not @blocklist.has("{neighbors.before}{candidate}{neighbors.after}")
+  not @is_blocked_beside(candidate, neighbors)
+}
+
+fn Replacer.is_blocked_beside(self, candidate: Str, neighbors: Neighbors) -> Bool {
+  not neighbors.is_empty() and @blocklist.has("{neighbors.before}{candidate}{neighbors.after}")
 }
