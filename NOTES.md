@@ -18,7 +18,7 @@
 ## Other rules that a user would notice
 - Wording is letters, marks and numbers of any script, circled letters, braille, and private or unassigned characters.
 - A word is a run of digits, or a run of other wording in one script. Anything else ends it, including an apostrophe, a soft hyphen and the edge of a protected span. An empty span does nothing.
-- Two words are the same if they differ only in case, in invisible characters or in how an accent is encoded. "cafe" and "café" differ.
+- Two words are the same if they differ only in case, in invisible characters or in how an accent is encoded. "cafe" and "café" differ. Turkish pairs ı with I and i with İ, so those four count as one letter.
 - A word as a whole changes, but a letter or a digit may land on itself. Ruling that out would tell a reader something about each one.
 - A blocked entry with spaces or punctuation, such as "x-ray", blocks its longest word.
 - Words that touch, as in "3rd" or beside protected letters, don't spell a blocked word together. The last of them gives way, and is reported if it can't.

@@ -220,3 +220,8 @@ test "repeats match each other after a form of the word that they can't match" (
 
   expect unicode.lower(upper) == lower
 }
+
+test "a blocked word with a dotless ı is blocked in capitals too" (seed: Int) {
+  letters = Alphabet(_ => 1, vowels: "AI")
+  expect fill("X", seed, [letters], [], Options { blocked: ["ı"] }) == "A"
+}

@@ -50,7 +50,10 @@ fn is_invisible(char: Char) -> Bool { char >= '\u{80}' and unicode.is_default_ig
 // in invisible characters or in how an accent is encoded.
 pub fn key_of(word: Str) -> Text {
   if word.bytes.is_ascii() { return word.lower_ascii() }
-  unicode.name_key(Text.from_chars(word.char_list().filter(char => not is_invisible(char))))
+  key = unicode.name_key(Text.from_chars(word.char_list().filter(char => not is_invisible(char))))
+
+  // Turkish pairs ı with I and i with İ, which name_key leaves apart. So all four are one letter.
+  key.replace("ı", "i").replace("i\u{307}", "i")
 }
 
 // Returns the shape of each character of a text.

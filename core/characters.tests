@@ -19,3 +19,21 @@ expect key_of("CAFÉ") == key_of("cafe\u{301}")
 expect key_of("ΟΔΟΣ") == key_of("οδος")
 expect key_of("Wo\u{ad}rd") == key_of("word")
 expect key_of("café") != key_of("cafe")
+expect key_of("Straße") == key_of("STRASSE")
+expect key_of("ışık") == key_of("IŞIK") and key_of("İpek") == key_of("ipek")
+
+test "a character has the same key in each of its cases and encodings" {
+  for code in 0..0x3_0000 {
+    char = Char.of(u32(code)) else continue
+    word = "{char}"
+    for form in [
+      unicode.upper(word),
+      unicode.lower(word),
+      "{unicode.title_char(char)}",
+      "{unicode.lower_char(char)}",
+      unicode.nfd(word),
+    ] {
+      if form != word { expect key_of(form) == key_of(word) }
+    }
+  }
+}
