@@ -16,7 +16,7 @@
 7. The same text, seed and settings give me the same filler.
 
 ## Other rules that a user would notice
-- Wording is letters, marks and numbers of any script, circled letters, braille, and private or unassigned characters.
+- Wording is letters, marks and numbers of any script, letters in circles or brackets, Chinese radicals, braille, and private or unassigned characters. A sign for a whole word, such as ™ or ㎏, isn't wording, and nor is a mark that encloses, such as a keycap.
 - A word is a run of digits, or a run of other wording in one script. Anything else ends it, including an apostrophe, a soft hyphen and the edge of a protected span. An empty span does nothing.
 - Two words are the same if they differ only in case, in invisible characters or in how an accent is encoded. "cafe" and "café" differ. Turkish pairs ı with I and i with İ, so those four count as one letter.
 - A word as a whole changes, but a letter or a digit may land on itself. Ruling that out would tell a reader something about each one.

@@ -33,11 +33,19 @@ pub fn is_wording(char: Char) -> Bool {
     :decimal_number | :letter_number | :other_number => true
     // Nothing says what these mean, so they may be letters.
     :private_use | :unassigned => true
-    // Circled letters and braille count as symbols, but they spell words.
-    :other_symbol =>
-      unicode.is_upper(char) or unicode.is_lower(char) or unicode.script(char) == :braille
+    :other_symbol => is_letter_in_disguise(char)
     else => false
   }
+}
+
+// Unicode counts these as symbols, but they spell words. Text that's copied from a PDF often has a
+// radical in place of the Chinese character that looks the same.
+fn is_letter_in_disguise(symbol: Char) -> Bool {
+  unicode.is_upper(symbol)
+    or unicode.is_lower(symbol)
+    or unicode.script(symbol) is :braille | :han
+    or symbol is '⒜'..='⒵' | '🄐'..='🄬' | '\u{1ccd6}'..='\u{1ccef}'  // Enclosed or outlined Latin
+    or symbol is '㆖'..='㆟' | '㈀'..='㋾'  // Raised or enclosed Chinese, Japanese and Korean
 }
 
 // An invisible character isn't wording, but a reader sees no gap where it stands.
