@@ -1,7 +1,7 @@
 // The words that filler mustn't contain.
 
 import unicode
-import ./characters { is_part_of_word, key_of }
+import ./characters { is_part_of_word, is_wording, key_of }
 
 pub type Blocklist { pub readonly keys: Set<Text> }
 
@@ -14,7 +14,8 @@ pub fn Blocklist.new(entries: [Text]) -> Blocklist {
   for entry in entries {
     keys.add(key_of(entry))  // So the claim doesn't depend on how an entry is split.
     parts = unicode.split_where(entry, char => not is_part_of_word(char))
-    if parts.max_by(part => part.char_count()) is some(longest) { keys.add(key_of(longest)) }
+    longest = parts.max_by(part => part.char_list().count(is_wording)) else continue
+    keys.add(key_of(longest))
   }
 
   Blocklist { keys }

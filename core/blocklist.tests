@@ -9,3 +9,8 @@ test "an entry with spaces or punctuation blocks its longest word" {
   expect blocklist.has(each("darn", "ray", "heck", "b00"))
   expect not blocklist.has(each("x", "go", "b"))
 }
+
+test "invisible characters don't make a word the longest" {
+  expect Blocklist(["\u{ad}-o"]).has("o")
+  expect Blocklist(["❤\u{fe0f}\u{200d}🔥 ox"]).has("ox")
+}
