@@ -1,162 +1,343 @@
-// Tries the rules in NOTES.md on generated texts, as a caller sees them. The characters are few, so
-// that alphabets run out, and blocked words and repeats come up often.
+// Tries the rules in NOTES.md on generated texts, as a caller sees them. Each theme has few
+// characters, so that alphabets run out, and blocked words and repeats come up often. The helpers
+// here say again what NOTES.md does, and share no code with the package.
 
 import unicode
 import ../alphabets { Alphabet, Letter, Sound }
 import ../filler { Filled, Options, Span }
 
-table Glyph    | char: Char {
-  a            | 'a'
-  b            | 'b'
-  o            | 'o'
-  capital_a    | 'A'
-  capital_b    | 'B'
-  e_acute      | 'é'
-  n_tilde      | 'ñ'
-  zhe          | 'ж'
-  ya           | 'я'
-  han          | '中'
-  gothic       | '𐌰'
-  seven        | '7'
-  arabic_three | '٣'
-  space        | ' '
-  dash         | '—'
+table Theme | chars: Str {
+  scripts   | "aboABéñжя中𐌰7٣ —"
+  plain     | "aoAObB7 "
+  accents   | "aeAEéÉáÁ\u{301}\u{323} "
+  invisible | "aoAO7\u{ad}\u{200d} "
+  german    | "sSaAßẞſéÉ "
+  turkish   | "iIıİaAéÉ "
+  greek     | "σςΣοΟαΑ "
 }
 
-data Cell { glyph: Glyph, is_protected: Bool }
+// Chooses one of a theme's characters, counting around as often as it takes.
+type Pick = Int where 0 <= it < 120
 
-fn Cell.is_open_wording(self) -> Bool { not @is_protected and is_alphanumeric(@glyph.char) }
-
-// Digits of every script make one number.
-fn Cell.script(self) -> unicode.Script? {
-  if unicode.is_digit(@glyph.char) { none } else { unicode.script(@glyph.char) }
+fn Theme.char(self, pick: Pick) -> Char {
+  chars = @chars.char_list()
+  chars[pick % chars.size]
 }
 
-data Case {
-  cells: List<Cell>,
-  letters: List<(Glyph, u32, Sound)>,
-  blocked: List<(Glyph, Glyph?)>,
+// An echo repeats the last few characters after a space, as they are or in another case.
+type Echo = same | upper | lower
+type Piece = open(Pick) | pair(Pick, Pick) | protected(Pick) | echo(Echo, Pick)
+
+data Recipe {
+  pieces: List<Piece>,
+  letters: List<(Pick, u32, Sound)>,
+  lists_every_letter: Bool,
+  blocked: List<(Pick, Pick?, Pick?)>,
   seed: Int,
   match_repeats: Bool,
   width_tolerance_percent: Size,
 }
 
-fn Case.original(self) -> Text { Text.from_chars(@cells.map(cell => cell.glyph.char)) }
+data Cell { char: Char, is_protected: Bool = false }
+data Case { cells: List<Cell>, letters: List<Letter>, seed: Int, options: Options }
 
-fn Case.offset(self, index: Int) -> Int { @cells[..index].sum(cell => cell.glyph.char.utf8_size()) }
+fn Recipe.case(self, theme: Theme) -> Case {
+  var cells = List<Cell>()
+  for piece in @pieces {
+    match piece {
+      :open(pick) => cells.push(Cell { char: theme.char(pick) })
+      :pair(a, b) => cells.append([Cell { char: theme.char(a) }, Cell { char: theme.char(b) }])
+      :protected(pick) => cells.push(Cell { char: theme.char(pick), is_protected: true })
+      :echo(echo, pick) => {
+        again = cells.last_items(1 + pick % 4).map(cell => Cell { char: echo.of(cell.char) })
+        cells.push(Cell { char: ' ' })
+        cells.append(again)
+      }
+    }
+  }
 
-fn Case.blocked_words(self) -> List<Text> {
-  @blocked.map(((first, second)) => {
-    if second is some(glyph) { "{first.char}{glyph.char}" } else { "{first.char}" }
+  var letters =
+    @letters.map(((pick, width, sound)) => Letter { char: theme.char(pick), width, sound })
+  if @lists_every_letter {
+    letters.append(Alphabet(_ => 1, syllables: theme.chars).letters)
+  }
+
+  blocked = @blocked.map(((first, second, third)) => {
+    picks: List<Pick?> = [first, second, third]
+    Text.from_chars(picks.filter_map(pick => theme.char(try pick)))
   })
+
+  options = Options {
+    blocked,
+    match_repeats: @match_repeats,
+    width_tolerance_percent: @width_tolerance_percent,
+  }
+
+  Case { cells, letters, seed: @seed, options }
 }
 
-fn Case.run(self) -> Filled {
+fn Echo.of(self, char: Char) -> Char {
+  match self {
+    :same => char
+    :upper => unicode.upper_char(char)
+    :lower => unicode.lower_char(char)
+  }
+}
+
+fn Case.original(self) -> Text { Text.from_chars(@cells.map(cell => cell.char)) }
+
+fn Case.offset(self, index: Int) -> Int { @cells[..index].sum(cell => cell.char.utf8_size()) }
+
+fn Case.spans(self) -> List<Span> {
   var spans = List<Span>()
   for i, cell in reverse @cells {
     if cell.is_protected { spans.push(Span { start: @offset(i), end: @offset(i + 1) }) }
   }
 
-  letters = @letters.map(((glyph, width, sound)) => Letter { char: glyph.char, width, sound })
-  options = Options {
-    blocked: @blocked_words(),
-    match_repeats: @match_repeats,
-    width_tolerance_percent: @width_tolerance_percent,
-  }
-
-  filler.fill_partly(@original(), @seed, [Alphabet { letters }], spans, options)
+  spans
 }
 
-fn is_alphanumeric(char: Char) -> Bool { unicode.is_letter(char) or unicode.is_digit(char) }
+fn Case.run(self) -> Filled {
+  filler.fill_partly(@original(), @seed, [Alphabet { letters: @letters }], @spans(), @options)
+}
+
+fn is_accent(char: Char) -> Bool { char is '\u{301}' | '\u{323}' }
+
+fn is_invisible(char: Char) -> Bool { char is '\u{ad}' | '\u{200d}' }
+
+fn is_gap(char: Char) -> Bool { char is ' ' | '—' }
+
+fn Cell.is_open_wording(self) -> Bool {
+  not @is_protected and not is_gap(@char) and not is_invisible(@char)
+}
 
 fn is_same_kind(a: Char, b: Char) -> Bool {
   a.utf8_size() == b.utf8_size()
-    and unicode.is_upper(a) == unicode.is_upper(b)
-    and unicode.is_digit(a) == unicode.is_digit(b)
+    and unicode.category(a) == unicode.category(b)
     and unicode.script(a) == unicode.script(b)
 }
 
-// Returns the indexes of the characters in each word.
-fn Case.words(self) -> List<List<Int>> {
-  var words = List<List<Int>>()
+// A reader takes two words for the same if this is.
+fn reading(word: Str) -> Text {
+  unicode.nfd(
+    word.char_list()
+      .map(char => match char {
+        'ß' | 'ẞ' => "ss"
+        'ſ' => "s"
+        'ς' => "σ"
+        'ı' | 'İ' => "i"
+        else => if is_invisible(char) { "" } else { "{unicode.lower_char(char)}" }
+      })
+      .join("")
+  )
+}
+
+// Returns the entries as they're written, and the longest word of each.
+fn Case.blocked_readings(self) -> List<Text> {
+  var readings = @options.blocked.map(entry => reading(entry))
+  for entry in @options.blocked {
+    words = unicode.split_where(entry, is_gap)
+    longest = words.max_by(word => word.char_list().count(char => not is_invisible(char)))
+    readings.push(reading(longest else ""))
+  }
+
+  readings
+}
+
+// Returns the letters that the alphabet has in this character's shape, including itself.
+fn Case.letters_like(self, char: Char) -> List<Char> {
+  @letters.map(letter => letter.char).filter(other => is_same_kind(other, char))
+}
+
+fn Case.has_substitute(self, char: Char) -> Bool {
+  unicode.is_digit(char)
+    or @letters_like(char).any(other => reading("{other}") != reading("{char}"))
+}
+
+// Digits of every script make one number, and an accent belongs to the letter before it.
+fn continues(first: Char, char: Char) -> Bool {
+  if unicode.is_digit(first) { return unicode.is_digit(char) }
+  is_accent(char) or not unicode.is_digit(char) and unicode.script(char) == unicode.script(first)
+}
+
+// `start` and `end` count bytes. `before` and `after` are the filled text that touches the word.
+data Word { start: Int, end: Int, real: Text, fake: Text, before: Text, after: Text }
+
+fn Case.words(self, filled: Str) -> List<Word> {
+  var ranges = List<(Int, Int)>()
   for i, cell in @cells {
     if not cell.is_open_wording() { continue }
-    if i > 0 and @cells[i - 1].is_open_wording() and @cells[i - 1].script() == cell.script() {
-      words[words.size - 1].push(i)
+    if ranges.last() is some((first, end))
+        and end == i
+        and continues(@cells[first].char, cell.char) {
+      ranges[ranges.size - 1] = (first, i + 1)
     } else {
-      words.push([i])
+      ranges.push((i, i + 1))
     }
   }
 
-  words
+  original = @original()
+  ranges.map(range => {
+    (start, end) = (@offset(range.0), @offset(range.1))
+    Word {
+      start,
+      end,
+      real: original[start..end],
+      fake: filled[start..end],
+      before: unicode.split_suffix_where(filled[..start], char => not is_gap(char)).1,
+      after: unicode.split_prefix_where(filled[end..], char => not is_gap(char)).0,
+    }
+  })
 }
 
-test "each character keeps its offset and its kind, and only open wording changes" (case: Case) {
-  filled = case.run()
-  chars = filled.text.char_list()
-  expect chars.size == case.cells.size and filled == case.run()
-  for i, cell in case.cells {
-    expect is_same_kind(chars[i], cell.glyph.char)
-    if not cell.is_open_wording() { expect chars[i] == cell.glyph.char }
+// Whether the blocklist forbids this filler for the word, alone or with what the word touches.
+fn Case.forbids(self, word: Word, fake: Str) -> Bool {
+  blocked = @blocked_readings()
+  blocked.has(reading(fake)) or blocked.has(reading("{word.before}{fake}{word.after}"))
+}
+
+test "each character keeps its offset and its kind, and only open wording changes" (
+  recipe: Recipe,
+) {
+  for theme in Theme.all {
+    case = recipe.case(theme)
+    filled = case.run()
+    chars = filled.text.char_list()
+    expect chars.size == case.cells.size and filled == case.run()
+    for i, cell in case.cells {
+      expect is_same_kind(chars[i], cell.char)
+      if not cell.is_open_wording() { expect chars[i] == cell.char }
+    }
   }
 }
 
 test "a character is reported for its shape exactly when the alphabet has no other like it" (
-  case: Case,
+  recipe: Recipe,
 ) {
-  filled = case.run()
-  var expected = List<(Int, Char)>()
-  for i, cell in case.cells {
-    char = cell.glyph.char
-    has_other = case.letters.any(((other, _, _)) => {
-      other.char != char and unicode.is_letter(other.char) and is_same_kind(other.char, char)
-    })
-
-    if not cell.is_protected and unicode.is_letter(char) and not has_other {
-      expected.push((case.offset(i), char))
+  for theme in Theme.all {
+    case = recipe.case(theme)
+    filled = case.run()
+    var expected = List<(Int, Char)>()
+    for i, cell in case.cells {
+      if cell.is_open_wording() and not case.has_substitute(cell.char) {
+        expected.push((case.offset(i), cell.char))
+      }
     }
-  }
 
-  missing = filled.leftovers.filter(leftover => leftover.reason is :no_letter)
-  expect missing.map(leftover => (leftover.offset, leftover.char)) == expected
-  expect filled.leftovers.all(
-    leftover => filled.text[leftover.offset..].starts_with("{leftover.char}")
-  )
+    missing = filled.leftovers.filter(leftover => leftover.reason is :no_letter)
+    expect missing.map(leftover => (leftover.offset, leftover.char)) == expected
+    expect filled.leftovers.all(
+      leftover => filled.text[leftover.offset..].starts_with("{leftover.char}")
+    )
+  }
 }
 
-test "a word is new and isn't blocked, or else all of it is reported" (case: Case) {
-  filled = case.run()
-  original = case.original()
-  blocked = case.blocked_words().map(word => unicode.lower(word))
-  var fillers = Map<Text, Text>()
-  for word in case.words() {
-    (start, end) = (case.offset(word[0]), case.offset(word[0] + word.size))
-    (real, fake) = (original[start..end], filled.text[start..end])
-    reported = filled.leftovers.count(leftover => start <= leftover.offset < end)
-    if fake == real {
-      expect reported == word.size
+test "a word is new and isn't blocked, or else all of it is reported" (recipe: Recipe) {
+  for theme in Theme.all {
+    case = recipe.case(theme)
+    filled = case.run()
+    blocked = case.blocked_readings()
+    for word in case.words(filled.text) {
+      reported = filled.leftovers.count(leftover => word.start <= leftover.offset < word.end)
+      if reading(word.fake) == reading(word.real) {
+        expect reported == word.real.char_count()
+      } else {
+        expect reported < word.real.char_count() and not blocked.has(reading(word.fake))
+      }
+    }
+  }
+}
+
+test "a blocked word is only there if none of it is open, or some is reported" (recipe: Recipe) {
+  for theme in Theme.all {
+    case = recipe.case(theme)
+    filled = case.run()
+    blocked = case.blocked_readings()
+    var index = 0
+    for word in unicode.split_where(filled.text, is_gap) {
+      end = index + word.char_count()
+      if blocked.has(reading(word)) {
+        expect case.cells[index..end].all(cell => not cell.is_open_wording())
+          or filled.leftovers.any(left => case.offset(index) <= left.offset < case.offset(end))
+      }
+
+      index = end + 1
+    }
+  }
+}
+
+// Returns everything that the alphabet can spell in the word's shape.
+fn Case.spellings(self, word: Str) -> List<Text> {
+  var spellings: List<Text> = [""]
+  for char in word.chars {
+    choices = if unicode.is_digit(char) {
+      (if char == '7' { "0123456789" } else { "٠١٢٣٤٥٦٧٨٩" }).char_list()
+    } else if @has_substitute(char) {
+      Set.of(@letters_like(char)).keys()
     } else {
-      expect reported < word.size and not blocked.has(unicode.lower(fake))
+      [char]
     }
 
-    if case.match_repeats and blocked.is_empty() {
-      expect fillers.get_or_insert(real, fake) == fake
+    spellings = spellings.flat_map(start => choices.map(choice => "{start}{choice}"))
+  }
+
+  spellings
+}
+
+test "a word is only left if every other spelling is blocked" (recipe: Recipe) {
+  for theme in Theme.all {
+    case = recipe.case(theme)
+    for word in case.words(case.run().text) {
+      if word.fake != word.real { continue }
+      for fake in case.spellings(word.real) {
+        expect reading(fake) == reading(word.real) or case.forbids(word, fake)
+      }
     }
   }
 }
 
-test "a blocked word is only there if all of it is protected, or some is reported" (case: Case) {
-  filled = case.run()
-  blocked = case.blocked_words().map(word => unicode.lower(word))
-  var index = 0
-  for word in unicode.split_where(filled.text, char => not is_alphanumeric(char)) {
-    end = index + word.char_count()
-    if blocked.has(unicode.lower(word)) {
-      expect case.cells[index..end].all(cell => cell.is_protected)
-        or filled.leftovers.any(left => case.offset(index) <= left.offset < case.offset(end))
+// Returns the first word's filler in the repeat's capitals, or none if the alphabet can't spell it.
+fn Case.recased(self, first: Word, repeat: Word) -> Text? {
+  if first.real == repeat.real { return first.fake }
+
+  var recased = ""
+  (olds, fakes) = (first.real.char_list(), first.fake.char_list())
+  for i, char in repeat.real.char_list() {
+    if unicode.is_digit(char) or not @has_substitute(char) or not @has_substitute(olds[i]) {
+      return none
     }
 
-    index = end + 1
+    form = (if unicode.is_upper(char) { Echo.upper } else { Echo.lower }).of(fakes[i])
+    if not @letters_like(char).has(form) { return none }
+    recased.push_char(form)
+  }
+
+  recased
+}
+
+test "a repeat gets the first one's filler in its own capitals, unless that's blocked there" (
+  recipe: Recipe,
+) {
+  for theme in Theme.all {
+    case = Recipe { ..recipe, match_repeats: true }.case(theme)
+    words = case.words(case.run().text).filter(word => word.fake != word.real)
+    for repeat in words {
+      first = try words.first_where(word => unicode.equals_no_case(word.real, repeat.real))
+      expected = case.recased(first, repeat) else continue
+      expect repeat.fake == expected or case.forbids(repeat, expected)
+    }
+  }
+}
+
+test "repeats that are spelled alike match, whatever letters are missing" (recipe: Recipe) {
+  for theme in Theme.all {
+    case = Recipe { ..recipe, match_repeats: true }.case(theme)
+    var fillers = Map<Text, Text>()
+    for word in case.words(case.run().text) {
+      if case.options.blocked.is_empty() or word.before.is_empty() and word.after.is_empty() {
+        expect fillers.get_or_insert(word.real, word.fake) == word.fake
+      }
+    }
   }
 }
 
