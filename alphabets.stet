@@ -43,7 +43,8 @@ pub fn Alphabet.measured_by(self, width_of: fn(Char) -> u32) -> Alphabet {
 }
 
 // The ready-made alphabets have the widths of a common sans-serif font, DejaVu Sans, in hundredths
-// of an em.
+// of an em. A letter that's far narrower or wider than the average has to be listed, if only as
+// awkward, or the words that have it get filler of the wrong width.
 
 // Covers most European languages and Vietnamese. Accents may be part of a letter or follow it.
 pub const latin: Alphabet = Alphabet(
@@ -51,7 +52,7 @@ pub const latin: Alphabet = Alphabet(
   vowels: "aeiouáàâäãåéèêëíìîïóòôöøúùûüāēīōūąęạảấầậếềệịọốồộớờợụủứừự"
     + "AEIOUÁÀÂÄÃÅÉÈÊËÍÌÎÏÓÒÔÖØÚÙÛÜĀĒĪŌŪĄĘẠẢẤẦẬẾỀỆỊỌỐỒỘỚỜỢỤỦỨỪỰ",
   consonants: "bcdfghjklmnprstvwzçñćčđłńřśšźžżBCDFGHJKLMNPRSTVWZÇÑĆČĐŁŃŘŚŠŹŽŻ",
-  awkward: "qxyýÿæœß\u{300}\u{301}\u{302}\u{303}\u{308}QXYÝŸÆŒ",
+  awkward: "qxyýÿæœßıįĩỉĺļľťț\u{300}\u{301}\u{302}\u{303}\u{308}QXYÝŸÆŒİĮĨỈĹĻĽŤȚ",
 )
 
 // Writes with Russian letters.
@@ -59,7 +60,7 @@ pub const cyrillic: Alphabet = Alphabet(
   sans_width,
   vowels: "аеиоуяАЕИОУЯ",
   consonants: "бвгджзклмнпрстфхчшБВГДЖЗКЛМНПРСТФХЧШ",
-  awkward: "ёйцщъыьэюєіїґЁЙЦЩЪЫЬЭЮЄІЇҐ",
+  awkward: "ёйцщъыьэюєіїґјљњЁЙЦЩЪЫЬЭЮЄІЇҐЈЉЊ",
 )
 
 // Writes with the letters of modern Greek.
@@ -77,21 +78,22 @@ fn sans_width(char: Char) -> u32 {
 
 const sans_widths: [(u32, Str)] = [
   (0, "\u{300}\u{301}\u{302}\u{303}\u{308}"),
-  (28, "iíìîïīịjlłії"),
-  (29, "IÍÌÎÏĪỊJІЇΙΪ"),
+  (28, "iíìîïīịjlłіїıįĩỉĺļј"),
+  (29, "IÍÌÎÏĪỊJІЇΙΪİĮĨỈЈ"),
   (34, "ιίϊ"),
   (35, "f"),
-  (39, "t"),
+  (38, "ľ"),
+  (39, "tťț"),
   (41, "rřΊ"),
   (52, "szśšźžż"),
   (53, "гзґ"),
   (54, "εέζ"),
   (55, "cçćčсэє"),
-  (56, "LŁνΓξ"),
+  (56, "LŁνΓξĹĻĽ"),
   (58, "kFтυχύϋ"),
   (59, "vxyýÿувхчьγκλς"),
   (60, "PякРπτΡ"),
-  (61, "aoáàâäãåóòôöøāōąạảấầậọốồộớờợTYÝŸаоУГТҐοόΥδθΤΫ"),
+  (61, "aoáàâäãåóòôöøāōąạảấầậọốồộớờợTYÝŸаоУГТҐοόΥδθΤΫŤȚ"),
   (62, "eéèêëēęếềệебё"),
   (63, "uúùûüūụủứừựEÉÈÊËĒĘẾỀỆbdghnpñđńSŚŠqßЕрЁηΕρσΣήΞ"),
   (64, "лЗβμ"),
@@ -115,7 +117,7 @@ const sans_widths: [(u32, Str)] = [
   (86, "ỨỪỰMМФΜ"),
   (87, "Ή"),
   (88, "Ы"),
-  (90, "ж"),
+  (90, "жљњ"),
   (91, "ỚỜỢ"),
   (92, "ш"),
   (94, "щ"),
@@ -123,7 +125,8 @@ const sans_widths: [(u32, Str)] = [
   (98, "æ"),
   (99, "W"),
   (102, "œ"),
+  (104, "Њ"),
   (107, "ŒШ"),
   (108, "ЖЮ"),
-  (109, "Щ"),
+  (109, "ЩЉ"),
 ]
