@@ -9,6 +9,7 @@ import ./core/characters { key_of, shapes }
 import ./core/memory { Memory }
 import ./core/palette { Palette }
 import ./core/replacer { Replacer }
+import ./core/rewriting { is_left, only_changes }
 import ./core/spans
 import ./core/words
 
@@ -66,7 +67,8 @@ pub fn fill(
   }
 
   claim if succeeds and words.find(text, protected) returns found {
-    only_changes(result, text, found)
+    are_the_words(found, text, protected)
+      and only_changes(result, text, found)
       and every word in found { is_hidden(word, result, text, options.blocked) }
   }
 
@@ -89,10 +91,12 @@ pub fn fill_partly(
   }
 
   claim if succeeds and words.find(text, protected) returns found {
-    only_changes(result.text, text, found) and every word in found {
-      is_reported(word, text, result.leftovers)
-        or is_hidden(word, result.text, text, options.blocked)
-    }
+    are_the_words(found, text, protected)
+      and only_changes(result.text, text, found)
+      and every word in found {
+        is_reported(word, text, result.leftovers)
+          or is_hidden(word, result.text, text, options.blocked)
+      }
   }
 
   var replacer = Replacer {
@@ -104,55 +108,48 @@ pub fn fill_partly(
   }
 
   found = words.find(text, protected)
-  var out = "", leftovers = List<Leftover>()
-  for i, span in found {
-    invariant out.size == if i == 0 { 0 } else { found[i - 1].end }
-    invariant text.is_boundary(out.size) and shapes(out) == shapes(text[..out.size])
-    invariant only_changes(out, text, found)
-    invariant every entry in options.blocked { replacer.blocklist.keys.has(key_of(entry)) }
-    invariant every word in found[..i] {
-      is_reported(word, text, leftovers) or is_hidden(word, out, text, options.blocked)
-    }
-
-    proof characters.shapes_extend(text, out.size, span.start, out, text[out.size..span.start])
-    out.add(text[out.size..span.start])
-    word = text[span.start..span.end]
-    next = found.get(i + 1)
-    neighbors = words.neighbors(out, text[span.end..(next?.start else text.size)], next is none)
-    replacement = replacer.replace(word, span.start, neighbors)
-    leftovers.append(leftovers_in(word, span.start, replacer, replacement is not none))
-    filler = replacement else word
-    proof characters.shapes_extend(text, span.start, span.end, out, filler)
-    out.add(filler)
-  }
-
-  proof characters.shapes_extend(text, out.size, text.size, out, text[out.size..])
-  out.add(text[out.size..])
-  proof characters.same_offsets(out, text)
-  Filled { text: out, leftovers }
+  filled = rewriting.rewrite(text, found, edit replacer)
+  leftovers = leftovers_in(filled, text, found, replacer)
+  Filled { text: filled, leftovers }
 }
 
 // Returns a span for each place where one of `parts` appears in the text, such as a tag or an
 // escape that has to stay.
 pub fn spans_of(text: Str, parts: [Str]) -> List<Span> { spans.occurrences(text, parts) }
 
-fn leftovers_in(word: Str, start: Int, replacer: Replacer, is_replaced: Bool) -> List<Leftover> {
-  claim if not is_replaced {
-    every at in 0..word.size {
-      if word.is_boundary(at) {
-        any leftover in result { leftover.offset == start + at }
-      }
-    }
+// This looks at the filled text itself, so a word is reported whatever the reason that it was left.
+fn leftovers_in(filled: [u8], text: Str, found: [Span], replacer: Replacer) -> List<Leftover> {
+  proved require spans.are_in_order(found, text), filled.size == text.size
+  claim every word in found {
+    if is_left(word, filled, text) { is_reported(word, text, result) }
   }
 
-  var leftovers = List<Leftover>(), rest = word
-  while not rest.is_empty() {
-    offset = start + word.size - rest.size
-    char = rest.next_char() else break
-    if not replacer.has_substitute(char) {
-      leftovers.push(Leftover { offset, char, reason: :no_letter })
-    } else if not is_replaced {
-      leftovers.push(Leftover { offset, char, reason: :no_word })
+  var leftovers = List<Leftover>()
+  for i, word in found {
+    invariant every done in found[..i] {
+      if is_left(done, filled, text) { is_reported(done, text, leftovers) }
+    }
+
+    is_whole_word_left = filled[word.start..word.end] == text.bytes[word.start..word.end]
+    var offset = word.start
+    while offset < word.end {
+      invariant word.start <= offset <= word.end and text.is_boundary(offset)
+      invariant every done in found[..i] {
+        if is_left(done, filled, text) { is_reported(done, text, leftovers) }
+      }
+
+      invariant if is_whole_word_left {
+        is_reported(Span { start: word.start, end: offset }, text, leftovers)
+      }
+
+      char = characters.decode(text, offset)
+      if not replacer.has_substitute(char) {
+        leftovers.push(Leftover { offset, char, reason: :no_letter })
+      } else if is_whole_word_left {
+        leftovers.push(Leftover { offset, char, reason: :no_word })
+      }
+
+      offset += char.utf8_size()
     }
   }
 
@@ -174,10 +171,11 @@ spec fn keeps_spans(filled: [u8], text: [u8], protected: [Span]) -> Bool {
   }
 }
 
-spec fn only_changes(filled: [u8], text: [u8], found: [Span]) -> Bool {
-  every at in 0..filled.size {
-    filled.get(at) == text.get(at) or any word in found { word.start <= at < word.end }
-  }
+// The spans hold all of the wording that isn't protected, and each is one whole word.
+spec fn are_the_words(found: [Span], text: Str, protected: [Span]) -> Bool {
+  (every at in 0..text.size {
+    if words.is_open_wording(text, protected, at) { spans.covers(found, at) }
+  }) and every word in found { words.is_whole_word(word, text, protected) }
 }
 
 // The word has become one that's neither itself nor blocked.

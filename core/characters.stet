@@ -64,6 +64,27 @@ pub fn key_of(word: Str) -> Text {
   key.replace("ı", "i").replace("i\u{307}", "i")
 }
 
+// Returns the character that starts at an offset.
+pub fn decode(text: Str, at: Int) -> Char {
+  require at < text.size, text.is_boundary(at)
+  claim char_at(text, at) == result
+  claim text.is_boundary(at + result.utf8_size())
+  claim every inside in at + 1..at + result.utf8_size() { not text.is_boundary(inside) }
+
+  var rest = text[at..]
+  proof utf8_rest(rest)
+  rest.next_char() else panic("the rest isn't empty")
+}
+
+// This is none unless a character starts at that offset.
+pub spec fn char_at(text: [u8], at: Int) -> Char? {
+  if 0 <= at < text.size and utf8_whole(text, at) { char_of(utf8_point(text, at)) } else { none }
+}
+
+pub spec fn char_of(code: Int) -> Char? {
+  if 0 <= code < 0x11_0000 { Char.of(u32(code)) } else { none }
+}
+
 // Returns the shape of each character of a text.
 pub spec fn shapes(text: [u8]) -> [Shape?] { utf8_chars(text).map(code => shape_of_code(code)) }
 

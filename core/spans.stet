@@ -40,6 +40,13 @@ pub fn occurrences(text: Str, parts: [Str]) -> List<Span> {
 pub fn gaps(text: Str, spans: [Span]) -> List<Span> {
   claim fails == spans.any(span => not span.fits(text))
   claim if succeeds { are_in_order(result, text) and are_clear_of(result, spans) }
+  claim if succeeds {
+    every at in 0..text.size { covers(result, at) or covers(spans, at) }
+  }
+
+  claim if succeeds {
+    every gap in result { gap.end == text.size or covers(spans, gap.end) }
+  }
 
   if spans.first_where(span => not span.fits(text)) is some(span) { fail BadSpan { span } }
 
@@ -49,6 +56,7 @@ pub fn gaps(text: Str, spans: [Span]) -> List<Span> {
     invariant text.is_boundary(at) and are_in_order(found, text)
     invariant every gap in found { gap.end <= at }
     invariant every done in sorted[..i] { done.start == done.end or done.end <= at }
+    invariant every byte in 0..at { covers(found, byte) or covers(spans, byte) }
 
     if span.start == span.end { continue }
     if at < span.start { found.push(Span { start: at, end: span.start }) }
@@ -57,6 +65,10 @@ pub fn gaps(text: Str, spans: [Span]) -> List<Span> {
 
   if at < text.size { found.push(Span { start: at, end: text.size }) }
   found
+}
+
+pub spec fn covers(spans: [Span], at: Int) -> Bool {
+  any span in spans { span.start <= at < span.end }
 }
 
 // Each part is some whole characters of the text, and ends before the next one starts.

@@ -2,8 +2,8 @@
 // "3rd" and "A型" have two words each. The edge of a protected span ends a word too.
 
 import unicode
-import ./characters
-import ./spans { Span }
+import ./characters { char_at }
+import ./spans { Span, covers }
 
 // Returns the words that lie outside the protected spans, in order.
 pub fn find(text: Str, protected: [Span]) -> List<Span> {
@@ -12,26 +12,81 @@ pub fn find(text: Str, protected: [Span]) -> List<Span> {
     spans.are_in_order(result, text) and spans.are_clear_of(result, protected)
   }
 
+  // No wording is missed, and nothing else is taken for a word.
+  claim if succeeds {
+    every at in 0..text.size {
+      if is_open_wording(text, protected, at) { covers(result, at) }
+    }
+  }
+
+  claim if succeeds {
+    every word in result { is_whole_word(word, text, protected) }
+  }
+
   var words = List<Span>()
   gaps = spans.gaps(text, protected)
   for i, gap in gaps {
     invariant every word in words { i > 0 and word.end <= gaps[i - 1].end }
+    invariant every word in words { is_whole_word(word, text, protected) }
+    invariant every done in gaps[..i] {
+      every byte in done.start..done.end {
+        if is_wording_at(text, byte) { covers(words, byte) }
+      }
+    }
 
-    var rest = text[gap.start..gap.end]
-    while not rest.is_empty() {
+    var at = gap.start
+    while at < gap.end {
+      invariant gap.start <= at <= gap.end and text.is_boundary(at)
       invariant spans.are_in_order(words, text) and spans.are_clear_of(words, protected)
-      invariant every word in words { word.end <= gap.end - rest.size }
+      invariant every word in words { word.end <= at }
+      invariant every word in words { is_whole_word(word, text, protected) }
+      invariant every done in gaps[..i] {
+        every byte in done.start..done.end {
+          if is_wording_at(text, byte) { covers(words, byte) }
+        }
+      }
 
-      start = gap.end - rest.size
-      first = rest.next_char() else break
-      if not characters.is_wording(first) { continue }
+      invariant every byte in gap.start..at {
+        if is_wording_at(text, byte) { covers(words, byte) }
+      }
 
-      rest = unicode.split_prefix_where(rest, char => is_in_same_word(first, char)).1
-      words.push(Span { start, end: gap.end - rest.size })
+      first = characters.decode(text, at)
+      if characters.is_wording(first) {
+        end = end_of_word(text, first, at + first.utf8_size(), gap.end)
+        words.push(Span { start: at, end })
+        at = end
+      } else {
+        at += first.utf8_size()
+      }
     }
   }
 
   words
+}
+
+// Returns where the word that began with `first` ends, looking between two offsets.
+fn end_of_word(text: Str, first: Char, start: Int, limit: Int) -> Int {
+  require start <= limit, text.is_boundary(start), text.is_boundary(limit)
+  claim start <= result <= limit and text.is_boundary(result)
+  claim every at in start..result {
+    if text.is_boundary(at) { continues(first, text, at) }
+  }
+
+  claim result == limit or not continues(first, text, result)
+
+  var at = start
+  while at < limit {
+    invariant start <= at <= limit and text.is_boundary(at)
+    invariant every done in start..at {
+      if text.is_boundary(done) { continues(first, text, done) }
+    }
+
+    char = characters.decode(text, at)
+    if not is_in_same_word(first, char) { break }
+    at += char.utf8_size()
+  }
+
+  at
 }
 
 // What a reader would take for the rest of a word, because it touches it: protected letters, the
@@ -57,4 +112,27 @@ fn is_in_same_word(first: Char, char: Char) -> Bool {
   // Accents, and signs such as the Japanese ー, belong to whichever script they follow.
   script = unicode.script(char)
   script == unicode.script(first) or script is :inherited | :common
+}
+
+pub spec fn is_wording_at(text: [u8], at: Int) -> Bool {
+  char_at(text, at) is some(char) and characters.is_wording(char)
+}
+
+// A character of wording starts at this offset, and no span protects it.
+pub spec fn is_open_wording(text: [u8], protected: [Span], at: Int) -> Bool {
+  is_wording_at(text, at) and not covers(protected, at)
+}
+
+// The span starts with wording, and takes all that continues it, up to a protected span.
+pub spec fn is_whole_word(word: Span, text: [u8], protected: [Span]) -> Bool {
+  char_at(text, word.start) is some(first)
+    and characters.is_wording(first)
+    and (every at in word.start + 1..word.end {
+      if text.is_boundary(at) { continues(first, text, at) }
+    })
+    and (covers(protected, word.end) or not continues(first, text, word.end))
+}
+
+spec fn continues(first: Char, text: [u8], at: Int) -> Bool {
+  char_at(text, at) is some(char) and is_in_same_word(first, char)
 }
