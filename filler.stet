@@ -3,15 +3,18 @@
 
 pub module
 
+part core/leftovers
+
+import unicode
 import ./alphabets { Alphabet }
 import ./core/blocklist { Blocklist }
-import ./core/characters { key_of, shapes }
+import ./core/characters { char_at, key_of, shapes }
 import ./core/memory { Memory }
-import ./core/palette { Palette }
+import ./core/palette { Palette, finds_every_substitute, has_another_like, letters_of }
 import ./core/replacer { Replacer }
 import ./core/rewriting { is_left, only_changes }
 import ./core/spans
-import ./core/words
+import ./core/words { is_open_wording }
 
 // A range of bytes, which includes `start` and stops before `end`.
 pub type Span = spans.Span
@@ -72,6 +75,24 @@ pub fn fill(
       and every word in found { is_hidden(word, result, text, options.blocked) }
   }
 
+  claim if succeeds {
+    every at in 0..text.size {
+      if is_open_wording(text, protected, at) and char_at(text, at) is some(char) {
+        has_substitute(char, alphabets)
+      }
+    }
+  }
+
+  // It only refuses a text for a bad span or for real leftovers, and then it lists them all.
+  claim (fails BadSpan) == protected.any(span => not span.fits(text))
+  claim if fill_partly(text, seed, alphabets, protected, options) returns partly {
+    if partly.leftovers.is_empty() {
+      succeeds and result == partly.text
+    } else {
+      fails Incomplete { leftovers: listed } and listed == partly.leftovers
+    }
+  }
+
   Filled { text: filled, leftovers } = fill_partly(text, seed, alphabets, protected, options)
   if not leftovers.is_empty() { fail Incomplete { leftovers } }
   filled
@@ -91,12 +112,47 @@ pub fn fill_partly(
   }
 
   claim if succeeds and words.find(text, protected) returns found {
-    are_the_words(found, text, protected)
-      and only_changes(result.text, text, found)
-      and every word in found {
-        is_reported(word, text, result.leftovers)
-          or is_hidden(word, result.text, text, options.blocked)
+    are_the_words(found, text, protected) and only_changes(result.text, text, found)
+  }
+
+  // A word is either hidden or left as it was, and then each of its characters is reported.
+  claim if succeeds and words.find(text, protected) returns found {
+    every word in found {
+      is_hidden(word, result.text, text, options.blocked)
+        or is_left(word, result.text, text) and every at in word.start..word.end {
+          if text.is_boundary(at) { is_reported(at, result.leftovers) }
+        }
+    }
+  }
+
+  // Wording with no substitute is reported, even if the rest of its word was replaced.
+  claim if succeeds {
+    every at in 0..text.size {
+      if is_open_wording(text, protected, at)
+          and char_at(text, at) is some(char)
+          and not has_substitute(char, alphabets) {
+        is_reported(at, result.leftovers)
       }
+    }
+  }
+
+  // Each leftover is open wording, with the right character and reason.
+  claim if succeeds {
+    are_in_order(result.leftovers) and every leftover in result.leftovers {
+      is_open_wording(text, protected, leftover.offset)
+        and char_at(text, leftover.offset) == leftover.char
+        and (leftover.reason is :no_word) == has_substitute(leftover.char, alphabets)
+    }
+  }
+
+  claim if succeeds and words.find(text, protected) returns found {
+    every leftover in result.leftovers {
+      if leftover.reason is :no_word {
+        any word in found {
+          word.start <= leftover.offset < word.end and is_left(word, result.text, text)
+        }
+      }
+    }
   }
 
   var replacer = Replacer {
@@ -109,52 +165,23 @@ pub fn fill_partly(
 
   found = words.find(text, protected)
   filled = rewriting.rewrite(text, found, edit replacer)
-  leftovers = leftovers_in(filled, text, found, replacer)
+  leftovers = leftovers_in(filled, text, found, replacer.palette)
+  prove every char: Char {
+    replacer.palette.is_stuck(char) == not has_substitute(char, alphabets)
+  } by {
+    finds_every_substitute(replacer.palette, letters_of(alphabets), char)
+  }
+
+  prove every at in 0..text.size { (char_at(text, at) is not none) == text.is_boundary(at) } by {
+    characters.starts_at_boundary(text, at)
+  }
+
   Filled { text: filled, leftovers }
 }
 
 // Returns a span for each place where one of `parts` appears in the text, such as a tag or an
 // escape that has to stay.
 pub fn spans_of(text: Str, parts: [Str]) -> List<Span> { spans.occurrences(text, parts) }
-
-// This looks at the filled text itself, so a word is reported whatever the reason that it was left.
-fn leftovers_in(filled: [u8], text: Str, found: [Span], replacer: Replacer) -> List<Leftover> {
-  proved require spans.are_in_order(found, text), filled.size == text.size
-  claim every word in found {
-    if is_left(word, filled, text) { is_reported(word, text, result) }
-  }
-
-  var leftovers = List<Leftover>()
-  for i, word in found {
-    invariant every done in found[..i] {
-      if is_left(done, filled, text) { is_reported(done, text, leftovers) }
-    }
-
-    is_whole_word_left = filled[word.start..word.end] == text.bytes[word.start..word.end]
-    var offset = word.start
-    while offset < word.end {
-      invariant word.start <= offset <= word.end and text.is_boundary(offset)
-      invariant every done in found[..i] {
-        if is_left(done, filled, text) { is_reported(done, text, leftovers) }
-      }
-
-      invariant if is_whole_word_left {
-        is_reported(Span { start: word.start, end: offset }, text, leftovers)
-      }
-
-      char = characters.decode(text, offset)
-      if not replacer.has_substitute(char) {
-        leftovers.push(Leftover { offset, char, reason: :no_letter })
-      } else if is_whole_word_left {
-        leftovers.push(Leftover { offset, char, reason: :no_word })
-      }
-
-      offset += char.utf8_size()
-    }
-  }
-
-  leftovers
-}
 
 // The claims above are written in these terms.
 
@@ -174,7 +201,7 @@ spec fn keeps_spans(filled: [u8], text: [u8], protected: [Span]) -> Bool {
 // The spans hold all of the wording that isn't protected, and each is one whole word.
 spec fn are_the_words(found: [Span], text: Str, protected: [Span]) -> Bool {
   (every at in 0..text.size {
-    if words.is_open_wording(text, protected, at) { spans.covers(found, at) }
+    if is_open_wording(text, protected, at) { spans.covers(found, at) }
   }) and every word in found { words.is_whole_word(word, text, protected) }
 }
 
@@ -186,11 +213,16 @@ spec fn is_hidden(word: Span, filled: Str, text: Str, blocked: [Text]) -> Bool {
     and every entry in blocked { key_of(filler) != key_of(entry) }
 }
 
-// Each of the word's characters is among the leftovers.
-spec fn is_reported(word: Span, text: Str, leftovers: [Leftover]) -> Bool {
-  every at in word.start..word.end {
-    if text.is_boundary(at) {
-      any leftover in leftovers { leftover.offset == at }
-    }
-  }
+spec fn is_reported(at: Int, leftovers: [Leftover]) -> Bool {
+  any leftover in leftovers { leftover.offset == at }
+}
+
+// No character is listed twice, either.
+spec fn are_in_order(leftovers: [Leftover]) -> Bool {
+  every i in 1..leftovers.size { leftovers[i - 1].offset < leftovers[i].offset }
+}
+
+// It's a digit, or some alphabet has a different letter with its shape.
+spec fn has_substitute(char: Char, alphabets: [Alphabet]) -> Bool {
+  unicode.is_digit(char) or has_another_like(letters_of(alphabets), char)
 }

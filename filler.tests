@@ -1,5 +1,3 @@
-import unicode
-
 const small = Alphabet(_ => 1, vowels: "aeiouAEIOUéöÉÖ", consonants: "bdklmBDKLMñçÑÇ")
 
 // Writes a for a small letter and A for a capital, or é and É for those of two bytes.

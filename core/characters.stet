@@ -64,6 +64,8 @@ pub fn key_of(word: Str) -> Text {
   key.replace("ı", "i").replace("i\u{307}", "i")
 }
 
+pub fn letter_key(char: Char) -> Text { key_of("{char}") }
+
 // Returns the character that starts at an offset.
 pub fn decode(text: Str, at: Int) -> Char {
   require at < text.size, text.is_boundary(at)
@@ -128,4 +130,14 @@ pub proof fn shapes_extend(text: Str, start: Int, end: Int, filler: Str, piece: 
 
   same_offsets(piece, text[start..end])
   shapes_join(text[..start], text[start..end])
+}
+
+pub proof fn starts_at_boundary(text: [u8], at: Int) {
+  require is_utf8(text), 0 <= at < text.size
+  claim (char_at(text, at) is not none) == text.is_boundary(at)
+
+  if text.is_boundary(at) {
+    utf8_chars_cut(text, at)
+    utf8_rest(text[at..])
+  }
 }

@@ -1,7 +1,8 @@
 // Sorts the caller's alphabets by shape, so that a character's substitutes take one lookup.
 
+import unicode
 import ../alphabets { Alphabet, Letter }
-import ./characters { Shape, key_of, shape_of }
+import ./characters { Shape, is_wording, letter_key, shape_of }
 
 // The letters of one shape. A syllable is among both the vowels and the consonants.
 pub data Pool {
@@ -17,27 +18,52 @@ pub spec fn Pool.is_of(self, shape: Shape) -> Bool {
     and every letter in @consonants { shape_of(letter.char) == shape }
 }
 
+spec fn Pool.has_distinct_letters(self) -> Bool {
+  @all.size > 0 and every i in 1..@all.size { letter_key(@all[i].char) != letter_key(@all[0].char) }
+}
+
 pub type Palette { pools: Map<Shape, Pool>, widths: Map<Char, u32> }
   claim every shape, pool in @pools { pool.is_of(shape) }
+  claim every _, pool in @pools { pool.has_distinct_letters() }
 
 // If a letter is listed twice, the first entry counts.
 pub fn Palette.new(alphabets: [Alphabet]) -> Palette {
+  claim result.is_made_of(letters_of(alphabets))
+
   var pools = Map<Shape, Pool>(), widths = Map<Char, u32>(), seen = Set<(Shape, Text)>()
-  for alphabet in alphabets {
-    for letter in alphabet.letters {
-      if not characters.is_wording(letter.char) { continue }
-      if not widths.has(letter.char) { widths[letter.char] = letter.width }
-
-      // Two forms of one letter, such as σ and ς, would spell the same words.
-      shape = shape_of(letter.char)
-      if not seen.add((shape, key_of("{letter.char}"))) { continue }
-
-      edit pool = pools.get_or_insert(shape, Pool {})
-      pool.all.push(letter)
-      pool.total_width += letter.width
-      if letter.sound is :vowel | :syllable { pool.vowels.push(letter) }
-      if letter.sound is :consonant | :syllable { pool.consonants.push(letter) }
+  letters = alphabets.flat_map(alphabet => alphabet.letters)
+  for i, letter in letters {
+    invariant every shape, pool in pools { pool.is_of(shape) and pool.has_distinct_letters() }
+    invariant every shape, pool in pools {
+      every kept in pool.all {
+        letters.has(kept) and is_wording(kept.char) and seen.has((shape, letter_key(kept.char)))
+      }
     }
+
+    invariant every (shape, key) in seen {
+      pools.get(shape) is some(pool) and any kept in pool.all { letter_key(kept.char) == key }
+    }
+
+    invariant every done in letters[..i] {
+      if is_wording(done.char) { letter_key(done.char) returns _ }
+    }
+
+    invariant every done in letters[..i] {
+      if is_wording(done.char) { seen.has((shape_of(done.char), letter_key(done.char))) }
+    }
+
+    if not is_wording(letter.char) { continue }
+    if not widths.has(letter.char) { widths[letter.char] = letter.width }
+
+    // Two forms of one letter, such as σ and ς, would spell the same words.
+    shape = shape_of(letter.char)
+    if not seen.add((shape, letter_key(letter.char))) { continue }
+
+    edit pool = pools.get_or_insert(shape, Pool {})
+    pool.all.push(letter)
+    pool.total_width += letter.width
+    if letter.sound is :vowel | :syllable { pool.vowels.push(letter) }
+    if letter.sound is :consonant | :syllable { pool.consonants.push(letter) }
   }
 
   Palette { pools, widths }
@@ -49,10 +75,16 @@ pub fn Palette.has(self, char: Char) -> Bool { @widths.has(char) }
 // character needn't be in an alphabet itself.
 pub fn Palette.pool_for(self, char: Char) -> read Pool? {
   claim if result is some(pool) { pool.is_of(shape_of(char)) }
+  claim (result is none) == @lacks(char)
 
   pool = try @pools.get(shape_of(char))
-  if pool.all is [only] and key_of("{only.char}") == key_of("{char}") { return none }
+  if pool.all is [only] and letter_key(only.char) == letter_key(char) { return none }
   pool
+}
+
+// A digit needs no alphabet.
+pub fn Palette.has_substitute(self, char: Char) -> Bool {
+  unicode.is_digit(char) or @pool_for(char) is not none
 }
 
 // Adds up the widths of the characters that have substitutes, since the others stay as they are.
@@ -69,4 +101,71 @@ pub fn Palette.replaceable_width(self, word: [Char]) -> Int {
   }
 
   total
+}
+
+pub spec fn letters_of(alphabets: [Alphabet]) -> [Letter] {
+  alphabets.flat_map(alphabet => alphabet.letters)
+}
+
+// The pools have only these letters, and they have each of them in one of its forms.
+pub spec fn Palette.is_made_of(self, letters: [Letter]) -> Bool {
+  opaque
+  (every _, pool in @pools {
+    every kept in pool.all { letters.has(kept) and is_wording(kept.char) }
+  })
+    and every letter in letters {
+      if is_wording(letter.char) {
+        letter_key(letter.char) returns _
+          and @pools.get(shape_of(letter.char)) is some(pool)
+          and any kept in pool.all { letter_key(kept.char) == letter_key(letter.char) }
+      }
+    }
+}
+
+// The palette has no other letter with this character's shape.
+pub spec fn Palette.lacks(self, char: Char) -> Bool {
+  opaque
+  pool = @pools.get(shape_of(char)) else return true
+  pool.all is [only] and is_same_letter(only.char, char)
+}
+
+pub spec fn Palette.is_stuck(self, char: Char) -> Bool {
+  not unicode.is_digit(char) and @lacks(char)
+}
+
+pub spec fn has_another_like(letters: [Letter], char: Char) -> Bool {
+  opaque
+  any letter in letters { is_another_like(letter.char, char) }
+}
+
+// It's a different letter, with the same shape.
+spec fn is_another_like(other: Char, char: Char) -> Bool {
+  is_wording(other) and shape_of(other) == shape_of(char) and not is_same_letter(other, char)
+}
+
+// A proof can't tell that letter_key returns for a character that the code never gave it.
+spec fn is_same_letter(a: Char, b: Char) -> Bool {
+  letter_key(a) returns _ and letter_key(b) returns _ and letter_key(a) == letter_key(b)
+}
+
+pub proof fn finds_every_substitute(palette: Palette, letters: [Letter], char: Char) {
+  require palette.is_made_of(letters)
+  claim palette.lacks(char) == not has_another_like(letters, char)
+
+  if palette.pools.get(shape_of(char)) is some(pool) {
+    prove pool.is_of(shape_of(char)) and pool.has_distinct_letters()
+    prove letters.has(pool.all[0]) and is_wording(pool.all[0].char)
+    if pool.all.size > 1 {
+      prove letters.has(pool.all[1]) and is_wording(pool.all[1].char)
+      prove is_another_like(pool.all[0].char, char) or is_another_like(pool.all[1].char, char)
+      prove has_another_like(letters, char)
+    } else if is_same_letter(pool.all[0].char, char) {
+      prove every letter in letters { not is_another_like(letter.char, char) }
+    } else {
+      prove is_another_like(pool.all[0].char, char)
+      prove has_another_like(letters, char)
+    }
+  } else {
+    prove every letter in letters { not is_another_like(letter.char, char) }
+  }
 }

@@ -46,7 +46,7 @@ fn Replacer.recall(self, word: Str) -> Text? {
 
 fn Replacer.invent(self, word: Str, offset: Int, neighbors: Neighbors) -> Text? {
   chars = word.char_list()
-  if not chars.any(char => @has_substitute(char)) { return none }
+  if not chars.any(char => @palette.has_substitute(char)) { return none }
 
   // Each word draws from its own stream, so rewording one doesn't change the filler of the others.
   // The stream mustn't depend on the spelling, or a reader could test guesses against the filler.
@@ -62,10 +62,6 @@ fn Replacer.invent(self, word: Str, offset: Int, neighbors: Neighbors) -> Text? 
       candidate => @allows(word, candidate, neighbors),
     )
   }
-}
-
-pub fn Replacer.has_substitute(self, char: Char) -> Bool {
-  unicode.is_digit(char) or @palette.pool_for(char) is not none
 }
 
 fn Replacer.allows(self, word: Str, candidate: Str, neighbors: Neighbors) -> Bool {
