@@ -136,11 +136,12 @@ pub fn fill_partly(
     }
   }
 
-  // Each leftover is open wording, with the right character and reason.
+  // Each leftover is open wording that's still in the text, and has the right reason.
   claim if succeeds {
     are_in_order(result.leftovers) and every leftover in result.leftovers {
       is_open_wording(text, protected, leftover.offset)
         and char_at(text, leftover.offset) == leftover.char
+        and char_at(result.text, leftover.offset) == leftover.char
         and (leftover.reason is :no_word) == has_substitute(leftover.char, alphabets)
     }
   }
@@ -174,6 +175,15 @@ pub fn fill_partly(
 
   prove every at in 0..text.size { (char_at(text, at) is not none) == text.is_boundary(at) } by {
     characters.starts_at_boundary(text, at)
+  }
+
+  prove every leftover in leftovers { char_at(filled, leftover.offset) == leftover.char } by {
+    if found.first_where(word => is_due(leftover, word, filled, text, replacer.palette))
+        is some(word) {
+      rewriting.leftover_stays(
+        word, filled, text, replacer.palette, replacer.blocklist.keys, leftover.offset,
+      )
+    }
   }
 
   Filled { text: filled, leftovers }

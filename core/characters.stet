@@ -141,3 +141,47 @@ pub proof fn starts_at_boundary(text: [u8], at: Int) {
     utf8_rest(text[at..])
   }
 }
+
+// Returns how many characters come before an offset.
+pub spec fn index_at(text: [u8], at: Int) -> Int {
+  decreases text.size
+
+  if at <= 0 or text.size == 0 or utf8_width(text[0]) > text.size { return 0 }
+  1 + index_at(text[utf8_width(text[0])..], at - utf8_width(text[0]))
+}
+
+pub proof fn finds_by_index(text: [u8], at: Int) {
+  require is_utf8(text), 0 <= at < text.size, text.is_boundary(at)
+  decreases text.size
+  claim 0 <= index_at(text, at) < utf8_chars(text).size
+  claim char_at(text, at) == char_of(utf8_chars(text)[index_at(text, at)])
+
+  utf8_rest(text)
+  width = utf8_width(text[0])
+  if at > 0 { finds_by_index(text[width..], at - width) }
+}
+
+pub proof fn same_indexes(a: [u8], b: [u8], at: Int) {
+  require is_utf8(a), is_utf8(b), shapes(a) == shapes(b)
+  decreases a.size
+  claim index_at(a, at) == index_at(b, at)
+
+  same_offsets(a, b)
+  if a.size > 0 {
+    utf8_rest(a)
+    utf8_rest(b)
+    prove shapes(a)[0] == shapes(b)[0]
+    width = utf8_width(a[0])
+    prove utf8_width(b[0]) == width
+    same_indexes(a[width..], b[width..], at - width)
+  }
+}
+
+pub proof fn same_in_slice(text: [u8], start: Int, end: Int, at: Int) {
+  require is_utf8(text), start <= at < end, text.is_boundary(start), text.is_boundary(end)
+  claim char_at(text[start..end], at - start) == char_at(text, at)
+
+  utf8_part(text, start, end)
+  starts_at_boundary(text, at)
+  starts_at_boundary(text[start..end], at - start)
+}

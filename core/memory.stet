@@ -9,6 +9,10 @@ import ./palette { Palette }
 pub type Memory { by_spelling: Map<Text, Text>, by_folded: Map<Text, Text> }
   claim every word, filler in @by_spelling { shapes(filler) == shapes(word) }
 
+pub spec fn Memory.suits(self, palette: Palette) -> Bool {
+  every word, filler in @by_spelling { palette.keeps_stuck(filler, word) }
+}
+
 pub fn Memory.new() -> Memory { Memory { by_spelling: Map(), by_folded: Map() } }
 
 pub fn Memory.remember(edit self, word: Str, filler: Str) {
@@ -25,6 +29,7 @@ pub fn Memory.remember(edit self, word: Str, filler: Str) {
 // capitals.
 pub fn Memory.recall(self, word: Str, palette: Palette) -> Text? {
   claim if result is some(filler) { shapes(filler) == shapes(word) }
+  claim if @suits(palette) and result is some(filler) { palette.keeps_stuck(filler, word) }
 
   if @by_spelling.get(word) is some(filler) { return filler }
 
@@ -35,6 +40,9 @@ pub fn Memory.recall(self, word: Str, palette: Palette) -> Text? {
   var chars = List<Char>()
   for i, original in originals {
     invariant chars.size == i and every j in 0..i { shape_of(chars[j]) == shape_of(originals[j]) }
+    invariant every j in 0..i {
+      if palette.lacks(originals[j]) { chars[j] == originals[j] }
+    }
 
     chars.push(try recased(earlier[i], original, palette))
   }

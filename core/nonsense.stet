@@ -24,6 +24,7 @@ pub fn invent(
   accepts: fn(Str) -> Bool,
 ) -> Text? {
   claim if result is some(found) { accepts(found) and has_shapes_of(found, word) }
+  claim if result is some(found) { palette.keeps_stuck_chars(found, word) }
 
   target = Target { width: palette.replaceable_width(word), tolerance_percent }
   var best: Text? = none, best_distance = Int.max_value()
@@ -56,6 +57,9 @@ pub fn invent(
 // Alternates vowels and consonants, as far as the letters of each shape allow.
 fn slots_for(word: [Char], palette: Palette, rhythm: Rhythm) -> List<Slot> {
   claim slots.keep_shapes(result) and slots.originals(result) == word
+  claim every slot in result {
+    if palette.lacks(slot.original) { slot.choices.is_empty() }
+  }
 
   var row = List<Slot>(), wants_vowel = rhythm is :vowel_first
   for original in word {

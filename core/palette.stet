@@ -2,7 +2,7 @@
 
 import unicode
 import ../alphabets { Alphabet, Letter }
-import ./characters { Shape, is_wording, letter_key, shape_of }
+import ./characters { Shape, char_at, char_of, is_wording, letter_key, shape_of }
 
 // The letters of one shape. A syllable is among both the vowels and the consonants.
 pub data Pool {
@@ -133,6 +133,20 @@ pub spec fn Palette.is_stuck(self, char: Char) -> Bool {
   not unicode.is_digit(char) and @lacks(char)
 }
 
+// Each of the word's characters that has no substitute is in the same place in the filler.
+pub spec fn Palette.keeps_stuck(self, filler: [u8], word: [u8]) -> Bool {
+  opaque
+  every i, code in utf8_chars(word) {
+    if char_of(code) is some(char) and @is_stuck(char) { utf8_chars(filler).get(i) == code }
+  }
+}
+
+pub spec fn Palette.keeps_stuck_chars(self, filler: [u8], word: [Char]) -> Bool {
+  every i, char in word {
+    if @is_stuck(char) { utf8_chars(filler).get(i) == Int(char) }
+  }
+}
+
 pub spec fn has_another_like(letters: [Letter], char: Char) -> Bool {
   opaque
   any letter in letters { is_another_like(letter.char, char) }
@@ -167,5 +181,21 @@ pub proof fn finds_every_substitute(palette: Palette, letters: [Letter], char: C
     }
   } else {
     prove every letter in letters { not is_another_like(letter.char, char) }
+  }
+}
+
+pub proof fn stuck_stays_put(palette: Palette, filler: [u8], word: [u8], at: Int) {
+  require is_utf8(filler), is_utf8(word), characters.shapes(filler) == characters.shapes(word)
+  require palette.keeps_stuck(filler, word), 0 <= at < word.size
+  claim if char_at(word, at) is some(char) and palette.is_stuck(char) {
+    char_at(filler, at) == char
+  }
+
+  characters.starts_at_boundary(word, at)
+  if word.is_boundary(at) {
+    characters.same_offsets(filler, word)
+    characters.same_indexes(filler, word, at)
+    characters.finds_by_index(word, at)
+    characters.finds_by_index(filler, at)
   }
 }

@@ -18,9 +18,16 @@ pub data Replacer {
   memory: Memory?,  // This is none unless repeated words have to match.
 }
 
+pub spec fn Replacer.is_sound(self) -> Bool {
+  if @memory is some(remembered) { remembered.suits(@palette) }
+}
+
 // Returns a word of the same shape, or none if there's no other word that it may be replaced by.
 pub fn Replacer.replace(edit self, word: Str, offset: Int, neighbors: Neighbors) -> Text? {
+  proved require @is_sound()
+  claim @is_sound()
   claim if result is some(filler) { shapes(filler) == shapes(word) }
+  claim if result is some(filler) { @palette.keeps_stuck(filler, word) }
   claim if result is some(filler) {
     key_of(filler) != key_of(word) and not @blocklist.keys.has(key_of(filler))
   }
@@ -45,6 +52,12 @@ fn Replacer.recall(self, word: Str) -> Text? {
 }
 
 fn Replacer.invent(self, word: Str, offset: Int, neighbors: Neighbors) -> Text? {
+  claim if result is some(filler) {
+    shapes(filler) == shapes(word) and @palette.keeps_stuck(filler, word)
+  }
+
+  claim if result is some(filler) { @allows(word, filler, neighbors) }
+
   chars = word.char_list()
   if not chars.any(char => @palette.has_substitute(char)) { return none }
 

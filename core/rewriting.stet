@@ -1,27 +1,33 @@
 // Writes a text out again, with filler in place of its words.
 
-import ./characters { key_of, shapes }
+import ./characters { char_at, key_of, shapes }
+import ./palette { Palette, stuck_stays_put }
 import ./replacer { Replacer }
 import ./spans { Span }
 import ./words
 
 // A word that can't be replaced stays as it is.
 pub fn rewrite(text: Str, found: [Span], edit replacer: Replacer) -> Text {
-  proved require spans.are_in_order(found, text)
+  proved require spans.are_in_order(found, text), replacer.is_sound()
   claim shapes(result) == shapes(text) and result.size == text.size
   claim every at in 0..text.size { result.is_boundary(at) == text.is_boundary(at) }
   claim only_changes(result, text, found)
-  claim every word in found { is_settled(word, result, text, replacer.blocklist.keys) }
+  claim every word in found {
+    is_settled(word, result, text, replacer.palette, replacer.blocklist.keys)
+  }
+
   claim identical(replacer, Replacer { ..old replacer, memory: replacer.memory })
 
+  spec palette = replacer.palette
   spec keys = replacer.blocklist.keys
   var out = ""
   for i, span in found {
     invariant identical(replacer, Replacer { ..old replacer, memory: replacer.memory })
+    invariant replacer.is_sound()
     invariant out.size == if i == 0 { 0 } else { found[i - 1].end }
     invariant text.is_boundary(out.size) and shapes(out) == shapes(text[..out.size])
     invariant only_changes(out, text, found)
-    invariant every word in found[..i] { is_settled(word, out, text, keys) }
+    invariant every word in found[..i] { is_settled(word, out, text, palette, keys) }
 
     spec before = out
     proof characters.shapes_extend(text, out.size, span.start, out, text[out.size..span.start])
@@ -34,9 +40,9 @@ pub fn rewrite(text: Str, found: [Span], edit replacer: Replacer) -> Text {
     out.add(filler)
     prove out.bytes[span.start..span.end] == filler.bytes
     prove out.slice(span.start, span.end) == filler
-    prove is_settled(span, out, text, keys)
-    prove every done in found[..i] { is_settled(done, out, text, keys) } by {
-      stays_settled(done, before, out, text, keys)
+    prove is_settled(span, out, text, palette, keys)
+    prove every done in found[..i] { is_settled(done, out, text, palette, keys) } by {
+      stays_settled(done, before, out, text, palette, keys)
     }
   }
 
@@ -44,8 +50,8 @@ pub fn rewrite(text: Str, found: [Span], edit replacer: Replacer) -> Text {
   proof characters.shapes_extend(text, out.size, text.size, out, text[out.size..])
   out.add(text[out.size..])
   proof characters.same_offsets(out, text)
-  prove every done in found { is_settled(done, out, text, keys) } by {
-    stays_settled(done, before, out, text, keys)
+  prove every done in found { is_settled(done, out, text, palette, keys) } by {
+    stays_settled(done, before, out, text, palette, keys)
   }
 
   out
@@ -61,17 +67,57 @@ pub spec fn is_left(word: Span, filled: [u8], text: [u8]) -> Bool {
   filled.slice(word.start, word.end) == text.slice(word.start, word.end)
 }
 
-pub spec fn is_settled(word: Span, filled: Str, text: Str, blocked: Set<Text>) -> Bool {
+pub spec fn is_settled(
+  word: Span,
+  filled: Str,
+  text: Str,
+  palette: Palette,
+  blocked: Set<Text>,
+) -> Bool {
   opaque
   filled.slice(word.start, word.end) is some(filler)
     and text.slice(word.start, word.end) is some(real)
+    and shapes(filler) == shapes(real)
+    and palette.keeps_stuck(filler, real)
     and (filler == real or key_of(filler) != key_of(real) and not blocked.has(key_of(filler)))
 }
 
-proof fn stays_settled(word: Span, before: Str, after: Str, text: Str, blocked: Set<Text>) {
-  require is_settled(word, before, text, blocked), before.bytes.is_prefix_of(after)
+proof fn stays_settled(
+  word: Span,
+  before: Str,
+  after: Str,
+  text: Str,
+  palette: Palette,
+  blocked: Set<Text>,
+) {
+  require is_settled(word, before, text, palette, blocked), before.bytes.is_prefix_of(after)
   require after.is_boundary(before.size)
-  claim is_settled(word, after, text, blocked)
+  claim is_settled(word, after, text, palette, blocked)
 
   prove after.slice(word.start, word.end) == before.slice(word.start, word.end)
+}
+
+// A character stays at its offset if it has no substitute, or if its word was left.
+pub proof fn leftover_stays(
+  word: Span,
+  filled: Str,
+  text: Str,
+  palette: Palette,
+  blocked: Set<Text>,
+  at: Int,
+) {
+  require is_settled(word, filled, text, palette, blocked), word.start <= at < word.end
+  claim if char_at(text, at) is some(char)
+      and (palette.is_stuck(char) or is_left(word, filled, text)) {
+    char_at(filled, at) == char
+  }
+
+  characters.same_in_slice(text, word.start, word.end, at)
+  characters.same_in_slice(filled, word.start, word.end, at)
+  stuck_stays_put(
+    palette,
+    filled[word.start..word.end],
+    text[word.start..word.end],
+    at - word.start,
+  )
 }

@@ -14,6 +14,7 @@ pub fn random_picks(slots: [Slot], edit rng: Rng) -> List<Int> {
 
 pub fn spell(slots: [Slot], picks: [Int]) -> Text {
   claim if keep_shapes(slots) { has_shapes_of(result, originals(slots)) }
+  claim keeps_fixed(result, slots)
 
   Text.from_chars(List.filled_by(slots.size, i => slots[i].char(picks[i])))
 }
@@ -29,7 +30,7 @@ fn Slot.char(self, pick: Int) -> Char {
 // Tries every spelling in turn. However long the word is, that takes just one try more than there
 // are refused words.
 pub fn first_accepted(slots: [Slot], accepts: fn(Str) -> Bool) -> Text? {
-  claim if result is some(found) { accepts(found) }
+  claim if result is some(found) { accepts(found) and keeps_fixed(found, slots) }
   claim if keep_shapes(slots) and result is some(found) { has_shapes_of(found, originals(slots)) }
 
   var picks = List.filled(slots.size, 0)
@@ -57,5 +58,12 @@ pub spec fn originals(slots: [Slot]) -> [Char] { slots.map(slot => slot.original
 pub spec fn keep_shapes(slots: [Slot]) -> Bool {
   every slot in slots {
     every letter in slot.choices { shape_of(letter.char) == shape_of(slot.original) }
+  }
+}
+
+// The spelling has the original character wherever a slot has no choices.
+pub spec fn keeps_fixed(spelling: [u8], slots: [Slot]) -> Bool {
+  every i, slot in slots {
+    if slot.choices.is_empty() { utf8_chars(spelling).get(i) == Int(slot.original) }
   }
 }
