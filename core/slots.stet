@@ -1,6 +1,8 @@
 // A word as a row of slots, each with the letters that could fill it. A list of picks, with one
 // index for each slot, names one way to fill them all.
 
+part odometer
+
 import random { Rng }
 import ../alphabets { Letter }
 import ./characters { has_shapes_of, shape_of }
@@ -15,6 +17,7 @@ pub fn random_picks(slots: [Slot], edit rng: Rng) -> List<Int> {
 pub fn spell(slots: [Slot], picks: [Int]) -> Text {
   claim if keep_shapes(slots) { has_shapes_of(result, originals(slots)) }
   claim keeps_fixed(result, slots)
+  claim spells(slots, picks, result)
 
   Text.from_chars(List.filled_by(slots.size, i => slots[i].char(picks[i])))
 }
@@ -32,19 +35,61 @@ fn Slot.char(self, pick: Int) -> Char {
 pub fn first_accepted(slots: [Slot], accepts: fn(Str) -> Bool) -> Text? {
   claim if result is some(found) { accepts(found) and keeps_fixed(found, slots) }
   claim if keep_shapes(slots) and result is some(found) { has_shapes_of(found, originals(slots)) }
+  claim if result is none {
+    every other: Text {
+      if can_spell(slots, other) { not accepts(other) }
+    }
+  }
 
   var picks = List.filled(slots.size, 0)
+  proof nothing_before_zero(slots, picks)
   loop {
+    invariant are_picks(slots, picks)
+    invariant every other: Text {
+      if can_spell(slots, other) and is_before(picks_of(slots, other), picks) { not accepts(other) }
+    }
+
     spelling = spell(slots, picks)
     if accepts(spelling) { return spelling }
-    if not advance(slots, edit picks) { return none }
+
+    spec tried = picks
+    prove every other: Text {
+      if can_spell(slots, other) and picks_of(slots, other) == picks { other == spelling }
+    } by {
+      spells_back(slots, other, spelling)
+    }
+
+    has_more = advance(slots, edit picks)
+    prove every other: Text {
+      if can_spell(slots, other) and (not has_more or is_before(picks_of(slots, other), picks)) {
+        picks_of(slots, other) == tried or is_before(picks_of(slots, other), tried)
+      }
+    } by {
+      skips_nothing(slots, picks_of(slots, other), tried, picks, has_more)
+    }
+
+    if not has_more { return none }
   }
 }
 
 // Moves on to the next picks, as an odometer does. Returns false if these were the last.
 fn advance(slots: [Slot], edit picks: [Int]) -> Bool {
+  proved require are_picks(slots, picks)
+  claim are_picks(slots, picks)
+  claim if result {
+    any i in 0..slots.size { carries_to(slots, old picks, picks, i) }
+  } else {
+    are_last(slots, old picks, slots.size)
+  }
+
   for i, slot in slots {
+    invariant picks.size == slots.size and are_last(slots, old picks, i)
+    invariant every j in 0..picks.size {
+      picks[j] == if j < i { 0 } else { (old picks)[j] }
+    }
+
     picks[i] += 1
+    prove carries_to(slots, old picks, picks, i)
     if picks[i] < slot.choices.size { return true }
     picks[i] = 0
   }
@@ -65,5 +110,19 @@ pub spec fn keep_shapes(slots: [Slot]) -> Bool {
 pub spec fn keeps_fixed(spelling: [u8], slots: [Slot]) -> Bool {
   every i, slot in slots {
     if slot.choices.is_empty() { utf8_chars(spelling).get(i) == Int(slot.original) }
+  }
+}
+
+// Each character of the spelling is one of its slot's choices, or the original if there are none.
+pub spec fn can_spell(slots: [Slot], spelling: [u8]) -> Bool {
+  utf8_chars(spelling).size == slots.size
+    and every i, slot in slots { slot.offers(utf8_chars(spelling)[i]) }
+}
+
+pub spec fn Slot.offers(self, code: Int) -> Bool {
+  if @choices.is_empty() {
+    Int(@original) == code
+  } else {
+    any letter in @choices { Int(letter.char) == code }
   }
 }
