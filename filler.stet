@@ -11,10 +11,10 @@ import ./core/blocklist { Blocklist }
 import ./core/characters { char_at, key_of, shapes }
 import ./core/memory { Memory }
 import ./core/palette { Palette, finds_every_substitute, has_another_like, letters_of }
-import ./core/replacer { Replacer }
+import ./core/replacer { Replacer, has_no_filler }
 import ./core/rewriting { is_left, only_changes }
 import ./core/spans
-import ./core/words { is_open_wording }
+import ./core/words { Neighbors, is_open_wording }
 
 // A range of bytes, which includes `start` and stops before `end`.
 pub type Span = spans.Span
@@ -156,6 +156,20 @@ pub fn fill_partly(
     }
   }
 
+  // A word that has a substitute for some character is only left if there's no other way.
+  claim if succeeds
+      and words.find(text, protected) returns found
+      and Palette(alphabets) returns palette
+      and Blocklist(options.blocked) returns blocklist {
+    every word in found {
+      if is_left(word, result.text, text)
+          and text.slice(word.start, word.end) is some(real)
+          and palette.can_change(real) {
+        any neighbors: Neighbors { has_no_filler(real, neighbors, palette, blocklist) }
+      }
+    }
+  }
+
   var replacer = Replacer {
     seed,
     palette: Palette(alphabets),
@@ -181,7 +195,7 @@ pub fn fill_partly(
     if found.first_where(word => is_due(leftover, word, filled, text, replacer.palette))
         is some(word) {
       rewriting.leftover_stays(
-        word, filled, text, replacer.palette, replacer.blocklist.keys, leftover.offset,
+        word, filled, text, replacer.palette, replacer.blocklist, leftover.offset,
       )
     }
   }

@@ -2,6 +2,7 @@
 
 import unicode
 import ./characters { is_part_of_word, is_wording, key_of }
+import ./words { Neighbors }
 
 pub type Blocklist { pub readonly keys: Set<Text> }
 
@@ -9,6 +10,7 @@ pub type Blocklist { pub readonly keys: Set<Text> }
 // blocking its longest word.
 pub fn Blocklist.new(entries: [Text]) -> Blocklist {
   claim every entry in entries { result.keys.has(key_of(entry)) }
+  claim if entries.is_empty() { result.keys.is_empty() }
 
   var keys = Set<Text>()
   for entry in entries {
@@ -22,3 +24,14 @@ pub fn Blocklist.new(entries: [Text]) -> Blocklist {
 }
 
 pub fn Blocklist.has(self, word: Str) -> Bool { not @keys.is_empty() and @keys.has(key_of(word)) }
+
+pub fn Blocklist.has_beside(self, word: Str, neighbors: Neighbors) -> Bool {
+  not neighbors.is_empty() and @has("{neighbors.before}{word}{neighbors.after}")
+}
+
+// Says whether a candidate may stand in for a word. The word itself never may.
+pub fn Blocklist.allows(self, word: Str, candidate: Str, neighbors: Neighbors) -> Bool {
+  key_of(candidate) != key_of(word)
+    and not @has(candidate)
+    and not @has_beside(candidate, neighbors)
+}

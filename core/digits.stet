@@ -21,6 +21,11 @@ const digit_sets: DigitSets = find_digit_sets()
 // Returns none only if `accepts` refuses every number of this length.
 pub fn scramble(number: [Char], edit rng: Rng, accepts: fn(Str) -> Bool) -> Text? {
   claim if result is some(found) { accepts(found) and has_shapes_of(found, number) }
+  claim if result is none {
+    every other: Text {
+      if can_spell(other, number) { not accepts(other) }
+    }
+  }
 
   row = slots_for(number, may_gain_zero: false)
   for _ in 0..drafts {
@@ -35,6 +40,11 @@ pub fn scramble(number: [Char], edit rng: Rng, accepts: fn(Str) -> Bool) -> Text
 // A new leading zero would look wrong, and would be lost if a program parsed the number.
 fn slots_for(number: [Char], may_gain_zero: Bool) -> List<Slot> {
   claim slots.keep_shapes(result) and slots.originals(result) == number
+  claim if may_gain_zero {
+    every other: Text {
+      if can_spell(other, number) { slots.can_spell(result, other) }
+    }
+  }
 
   var row = List<Slot>()
   for i, original in number {
@@ -62,4 +72,13 @@ fn find_digit_sets() -> DigitSets {
   }
 
   DigitSets { by_digit: sets }
+}
+
+// Each digit of the spelling is from the same set of ten as the number's.
+pub spec fn can_spell(spelling: [u8], number: [Char]) -> Bool {
+  opaque
+  utf8_chars(spelling).size == number.size and every i, digit in number {
+    digit_sets.by_digit.get(digit) is some(set)
+      and any other in set { Int(other.char) == utf8_chars(spelling)[i] }
+  }
 }

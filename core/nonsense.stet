@@ -25,6 +25,11 @@ pub fn invent(
 ) -> Text? {
   claim if result is some(found) { accepts(found) and has_shapes_of(found, word) }
   claim if result is some(found) { palette.keeps_stuck_chars(found, word) }
+  claim if result is none {
+    every other: Text {
+      if palette.can_spell(other, word) { not accepts(other) }
+    }
+  }
 
   target = Target { width: palette.replaceable_width(word), tolerance_percent }
   var best: Text? = none, best_distance = Int.max_value()
@@ -45,13 +50,9 @@ pub fn invent(
   if best is not none { return best }
 
   // A word that's hard to say is better than leaving the real one.
-  for rhythm in Rhythm.all {
-    if slots.first_accepted(slots_for(word, palette, rhythm), accepts) is some(found) {
-      return found
-    }
-  }
-
-  none
+  slots.first_accepted(slots_for(word, palette, :vowel_first), accepts)
+    else slots.first_accepted(slots_for(word, palette, :consonant_first), accepts)
+    else slots.first_accepted(slots_for(word, palette, :any_letters), accepts)
 }
 
 // Alternates vowels and consonants, as far as the letters of each shape allow.
@@ -61,8 +62,22 @@ fn slots_for(word: [Char], palette: Palette, rhythm: Rhythm) -> List<Slot> {
     if palette.lacks(slot.original) { slot.choices.is_empty() }
   }
 
+  claim if rhythm is :any_letters {
+    every other: Text {
+      if palette.can_spell(other, word) { slots.can_spell(result, other) }
+    }
+  }
+
   var row = List<Slot>(), wants_vowel = rhythm is :vowel_first
   for original in word {
+    invariant if rhythm is :any_letters {
+      every slot in row {
+        every code: Int {
+          if palette.offers(slot.original, code) { slot.offers(code) }
+        }
+      }
+    }
+
     pool = palette.pool_for(original) else {
       row.push(Slot { original, choices: [] })
       continue

@@ -147,6 +147,23 @@ pub spec fn Palette.keeps_stuck_chars(self, filler: [u8], word: [Char]) -> Bool 
   }
 }
 
+// Each character of the spelling is from the pool of the word's, or is the word's own if it has no
+// pool.
+pub spec fn Palette.can_spell(self, spelling: [u8], word: [Char]) -> Bool {
+  opaque
+  utf8_chars(spelling).size == word.size
+    and every i, char in word { @offers(char, utf8_chars(spelling)[i]) }
+}
+
+pub spec fn Palette.offers(self, char: Char, code: Int) -> Bool {
+  if @lacks(char) { return Int(char) == code }
+  @pools.get(shape_of(char)) is some(pool) and any letter in pool.all { Int(letter.char) == code }
+}
+
+pub spec fn Palette.can_change(self, word: [u8]) -> Bool {
+  any code in utf8_chars(word) { char_of(code) is some(char) and not @is_stuck(char) }
+}
+
 pub spec fn has_another_like(letters: [Letter], char: Char) -> Bool {
   opaque
   any letter in letters { is_another_like(letter.char, char) }

@@ -32,12 +32,16 @@ pub fn Replacer.replace(edit self, word: Str, offset: Int, neighbors: Neighbors)
     key_of(filler) != key_of(word) and not @blocklist.keys.has(key_of(filler))
   }
 
+  claim if result is none and @palette.can_change(word) {
+    has_no_filler(word, neighbors, @palette, @blocklist)
+  }
+
   claim identical(self, Replacer { ..old self, memory: @memory })
 
   // Earlier filler can spell a blocked word with new neighbors, and then the blocklist wins. What
   // stands in for it here isn't remembered, so that later repeats still match the first.
   recalled = @recall(word)
-  if recalled is some(earlier) and @is_blocked_beside(earlier, neighbors) {
+  if recalled is some(earlier) and @blocklist.has_beside(earlier, neighbors) {
     return @invent(word, offset, neighbors)
   }
 
@@ -48,7 +52,7 @@ pub fn Replacer.replace(edit self, word: Str, offset: Int, neighbors: Neighbors)
 
 fn Replacer.recall(self, word: Str) -> Text? {
   filler = try (try @memory).recall(word, @palette)
-  if @allows(word, filler, Neighbors {}) { filler } else { none }
+  if @blocklist.allows(word, filler, Neighbors {}) { filler } else { none }
 }
 
 fn Replacer.invent(self, word: Str, offset: Int, neighbors: Neighbors) -> Text? {
@@ -56,7 +60,10 @@ fn Replacer.invent(self, word: Str, offset: Int, neighbors: Neighbors) -> Text? 
     shapes(filler) == shapes(word) and @palette.keeps_stuck(filler, word)
   }
 
-  claim if result is some(filler) { @allows(word, filler, neighbors) }
+  claim if result is some(filler) { @blocklist.allows(word, filler, neighbors) }
+  claim if result is none and @palette.can_change(word) {
+    has_no_filler(word, neighbors, @palette, @blocklist)
+  }
 
   chars = word.char_list()
   if not chars.any(char => @palette.has_substitute(char)) { return none }
@@ -65,23 +72,41 @@ fn Replacer.invent(self, word: Str, offset: Int, neighbors: Neighbors) -> Text? 
   // The stream mustn't depend on the spelling, or a reader could test guesses against the filler.
   var rng = random.stream(@seed, offset)
   if chars.all(unicode.is_digit) {
-    digits.scramble(chars, edit rng, candidate => @allows(word, candidate, neighbors))
+    digits.scramble(chars, edit rng, candidate => @blocklist.allows(word, candidate, neighbors))
   } else {
     nonsense.invent(
       chars,
       @palette,
       @width_tolerance_percent,
       edit rng,
-      candidate => @allows(word, candidate, neighbors),
+      candidate => @blocklist.allows(word, candidate, neighbors),
     )
   }
 }
 
-fn Replacer.allows(self, word: Str, candidate: Str, neighbors: Neighbors) -> Bool {
-  if key_of(candidate) == key_of(word) or @blocklist.has(candidate) { return false }
-  not @is_blocked_beside(candidate, neighbors)
+// Everything that can be spelled in the word's shape is the word itself, or is blocked alone or
+// with these neighbors.
+pub spec fn has_no_filler(
+  word: Str,
+  neighbors: Neighbors,
+  palette: Palette,
+  blocklist: Blocklist,
+) -> Bool {
+  opaque
+  chars = word.char_list()
+  every other: Text {
+    if can_spell(other, chars, palette) and blocklist.allows(word, other, neighbors) returns _ {
+      key_of(other) == key_of(word)
+        or blocklist.has(other)
+        or blocklist.has_beside(other, neighbors)
+    }
+  }
 }
 
-fn Replacer.is_blocked_beside(self, candidate: Str, neighbors: Neighbors) -> Bool {
-  not neighbors.is_empty() and @blocklist.has("{neighbors.before}{candidate}{neighbors.after}")
+spec fn can_spell(spelling: [u8], word: [Char], palette: Palette) -> Bool {
+  if word.all(unicode.is_digit) {
+    digits.can_spell(spelling, word)
+  } else {
+    palette.can_spell(spelling, word)
+  }
 }

@@ -1,10 +1,11 @@
 // Writes a text out again, with filler in place of its words.
 
+import ./blocklist { Blocklist }
 import ./characters { char_at, key_of, shapes }
 import ./palette { Palette, stuck_stays_put }
-import ./replacer { Replacer }
+import ./replacer { Replacer, has_no_filler }
 import ./spans { Span }
-import ./words
+import ./words { Neighbors }
 
 // A word that can't be replaced stays as it is.
 pub fn rewrite(text: Str, found: [Span], edit replacer: Replacer) -> Text {
@@ -13,13 +14,13 @@ pub fn rewrite(text: Str, found: [Span], edit replacer: Replacer) -> Text {
   claim every at in 0..text.size { result.is_boundary(at) == text.is_boundary(at) }
   claim only_changes(result, text, found)
   claim every word in found {
-    is_settled(word, result, text, replacer.palette, replacer.blocklist.keys)
+    is_settled(word, result, text, replacer.palette, replacer.blocklist)
   }
 
   claim identical(replacer, Replacer { ..old replacer, memory: replacer.memory })
 
   spec palette = replacer.palette
-  spec keys = replacer.blocklist.keys
+  spec blocklist = replacer.blocklist
   var out = ""
   for i, span in found {
     invariant identical(replacer, Replacer { ..old replacer, memory: replacer.memory })
@@ -27,7 +28,7 @@ pub fn rewrite(text: Str, found: [Span], edit replacer: Replacer) -> Text {
     invariant out.size == if i == 0 { 0 } else { found[i - 1].end }
     invariant text.is_boundary(out.size) and shapes(out) == shapes(text[..out.size])
     invariant only_changes(out, text, found)
-    invariant every word in found[..i] { is_settled(word, out, text, palette, keys) }
+    invariant every word in found[..i] { is_settled(word, out, text, palette, blocklist) }
 
     spec before = out
     proof characters.shapes_extend(text, out.size, span.start, out, text[out.size..span.start])
@@ -40,9 +41,9 @@ pub fn rewrite(text: Str, found: [Span], edit replacer: Replacer) -> Text {
     out.add(filler)
     prove out.bytes[span.start..span.end] == filler.bytes
     prove out.slice(span.start, span.end) == filler
-    prove is_settled(span, out, text, palette, keys)
-    prove every done in found[..i] { is_settled(done, out, text, palette, keys) } by {
-      stays_settled(done, before, out, text, palette, keys)
+    prove is_settled(span, out, text, palette, blocklist)
+    prove every done in found[..i] { is_settled(done, out, text, palette, blocklist) } by {
+      stays_settled(done, before, out, text, palette, blocklist)
     }
   }
 
@@ -50,8 +51,8 @@ pub fn rewrite(text: Str, found: [Span], edit replacer: Replacer) -> Text {
   proof characters.shapes_extend(text, out.size, text.size, out, text[out.size..])
   out.add(text[out.size..])
   proof characters.same_offsets(out, text)
-  prove every done in found { is_settled(done, out, text, palette, keys) } by {
-    stays_settled(done, before, out, text, palette, keys)
+  prove every done in found { is_settled(done, out, text, palette, blocklist) } by {
+    stays_settled(done, before, out, text, palette, blocklist)
   }
 
   out
@@ -72,14 +73,19 @@ pub spec fn is_settled(
   filled: Str,
   text: Str,
   palette: Palette,
-  blocked: Set<Text>,
+  blocklist: Blocklist,
 ) -> Bool {
   opaque
   filled.slice(word.start, word.end) is some(filler)
     and text.slice(word.start, word.end) is some(real)
     and shapes(filler) == shapes(real)
     and palette.keeps_stuck(filler, real)
-    and (filler == real or key_of(filler) != key_of(real) and not blocked.has(key_of(filler)))
+    and (if filler == real {
+      not palette.can_change(real)
+        or any neighbors: Neighbors { has_no_filler(real, neighbors, palette, blocklist) }
+    } else {
+      key_of(filler) != key_of(real) and not blocklist.keys.has(key_of(filler))
+    })
 }
 
 proof fn stays_settled(
@@ -88,11 +94,11 @@ proof fn stays_settled(
   after: Str,
   text: Str,
   palette: Palette,
-  blocked: Set<Text>,
+  blocklist: Blocklist,
 ) {
-  require is_settled(word, before, text, palette, blocked), before.bytes.is_prefix_of(after)
+  require is_settled(word, before, text, palette, blocklist), before.bytes.is_prefix_of(after)
   require after.is_boundary(before.size)
-  claim is_settled(word, after, text, palette, blocked)
+  claim is_settled(word, after, text, palette, blocklist)
 
   prove after.slice(word.start, word.end) == before.slice(word.start, word.end)
 }
@@ -103,10 +109,10 @@ pub proof fn leftover_stays(
   filled: Str,
   text: Str,
   palette: Palette,
-  blocked: Set<Text>,
+  blocklist: Blocklist,
   at: Int,
 ) {
-  require is_settled(word, filled, text, palette, blocked), word.start <= at < word.end
+  require is_settled(word, filled, text, palette, blocklist), word.start <= at < word.end
   claim if char_at(text, at) is some(char)
       and (palette.is_stuck(char) or is_left(word, filled, text)) {
     char_at(filled, at) == char
