@@ -64,7 +64,7 @@ pub fn fill(
   alphabets: [Alphabet],
   protected: [Span] = [],
   options: Options = Options {},
-) -> Text fails BadSpan | Incomplete {
+) -> Text fails BadSpan | Incomplete uses nothing {
   claim if succeeds {
     looks_like(result, text) and keeps_spans(result, text, protected)
   }
@@ -105,7 +105,7 @@ pub fn fill_partly(
   alphabets: [Alphabet],
   protected: [Span] = [],
   options: Options = Options {},
-) -> Filled fails BadSpan {
+) -> Filled fails BadSpan uses nothing {
   claim fails == protected.any(span => not span.fits(text))
   claim if succeeds {
     looks_like(result.text, text) and keeps_spans(result.text, text, protected)

@@ -27,3 +27,31 @@ test "each byte is in one gap, unless it's in a span" (pairs: List<(Offset, Offs
 expect occurrences("<b>é</b><b>", ["<b>", "</b>"]) == [span(0, 3), span(9, 12), span(5, 9)]
 expect occurrences("ééé", ["éé"]) == [span(0, 4), span(2, 6)]
 expect occurrences("abc", ["", "x"]) == []
+
+table Bit | char: Char {
+  a       | 'a'
+  b       | 'b'
+  e_acute | 'é'
+}
+
+fn spelled(bits: [Bit]) -> Text { Text.from_chars(bits.map(bit => bit.char)) }
+
+test "a part has a span wherever it appears, and nowhere else" (
+  bits: List<Bit>,
+  first: Bit,
+  second: Bit?,
+) {
+  text = spelled(bits)
+  parts: List<Text> = [
+    "{first.char}",
+    if second is some(bit) { spelled([first, bit]) } else { "aba" },
+  ]
+  var expected = List<Span>()
+  for part in parts {
+    for at in 0..text.size {
+      if text.bytes[at..].starts_with(part) { expected.push(span(at, at + part.size)) }
+    }
+  }
+
+  expect occurrences(text, [parts[0], parts[1]]) == expected
+}
