@@ -74,7 +74,6 @@ pub fn decode(text: Str, at: Int) -> Char {
   claim every inside in at + 1..at + result.utf8_size() { not text.is_boundary(inside) }
 
   var rest = text[at..]
-  proof utf8_rest(rest)
   rest.next_char() else panic("the rest isn't empty")
 }
 
@@ -135,11 +134,6 @@ pub proof fn shapes_extend(text: Str, start: Int, end: Int, filler: Str, piece: 
 pub proof fn starts_at_boundary(text: [u8], at: Int) {
   require is_utf8(text), 0 <= at < text.size
   claim (char_at(text, at) is not none) == text.is_boundary(at)
-
-  if text.is_boundary(at) {
-    utf8_chars_cut(text, at)
-    utf8_rest(text[at..])
-  }
 }
 
 // Returns how many characters come before an offset.
@@ -156,7 +150,6 @@ pub proof fn finds_by_index(text: [u8], at: Int) {
   claim 0 <= index_at(text, at) < utf8_chars(text).size
   claim char_at(text, at) == char_of(utf8_chars(text)[index_at(text, at)])
 
-  utf8_rest(text)
   width = utf8_width(text[0])
   if at > 0 { finds_by_index(text[width..], at - width) }
 }
@@ -170,18 +163,7 @@ pub proof fn same_indexes(a: [u8], b: [u8], at: Int) {
   if a.size > 0 {
     utf8_rest(a)
     utf8_rest(b)
-    prove shapes(a)[0] == shapes(b)[0]
     width = utf8_width(a[0])
-    prove utf8_width(b[0]) == width
     same_indexes(a[width..], b[width..], at - width)
   }
-}
-
-pub proof fn same_in_slice(text: [u8], start: Int, end: Int, at: Int) {
-  require is_utf8(text), start <= at < end, text.is_boundary(start), text.is_boundary(end)
-  claim char_at(text[start..end], at - start) == char_at(text, at)
-
-  utf8_part(text, start, end)
-  starts_at_boundary(text, at)
-  starts_at_boundary(text[start..end], at - start)
 }

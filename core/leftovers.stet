@@ -14,13 +14,7 @@ fn leftovers_in(filled: [u8], text: Str, found: [Span], palette: Palette) -> Lis
 
   var leftovers = List<Leftover>()
   for i, word in found {
-    invariant are_in_order(leftovers)
     invariant every leftover in leftovers { i > 0 and leftover.offset < found[i - 1].end }
-    invariant every leftover in leftovers {
-      any done in found { is_due(leftover, done, filled, text, palette) }
-    }
-
-    invariant every done in found[..i] { has_all_due(leftovers, done, filled, text, palette) }
 
     leftovers.append(leftovers_in_word(filled, text, word, palette))
   }
@@ -35,17 +29,9 @@ fn leftovers_in_word(filled: [u8], text: Str, word: Span, palette: Palette) -> L
   claim has_all_due(result, word, filled, text, palette)
 
   is_whole_word_left = filled[word.start..word.end] == text.bytes[word.start..word.end]
-  prove is_whole_word_left == is_left(word, filled, text)
   var leftovers = List<Leftover>(), offset = word.start
   while offset < word.end {
-    invariant word.start <= offset <= word.end and text.is_boundary(offset)
     invariant are_in_order(leftovers) and every leftover in leftovers { leftover.offset < offset }
-    invariant every leftover in leftovers { is_due(leftover, word, filled, text, palette) }
-    invariant every at in word.start..offset {
-      if char_at(text, at) is some(done) and (is_whole_word_left or palette.is_stuck(done)) {
-        is_reported(at, leftovers)
-      }
-    }
 
     char = characters.decode(text, offset)
     if not palette.has_substitute(char) {

@@ -51,17 +51,10 @@ spec fn carries_to(slots: [Slot], from: [Int], to: [Int], at: Int) -> Bool {
   }
 }
 
-proof fn nothing_before_zero(slots: [Slot], zeros: [Int]) {
-  require every pick in zeros { pick == 0 }
-  claim every other: Text { not is_before(picks_of(slots, other), zeros) }
-}
-
 proof fn spells_back(slots: [Slot], other: [u8], spelling: [u8]) {
   require is_utf8(other), is_utf8(spelling)
   require can_spell(slots, other), spells(slots, picks_of(slots, other), spelling)
   claim other == spelling
-
-  prove every i in 0..slots.size { utf8_chars(other)[i] == utf8_chars(spelling)[i] }
 
   utf8_back(other, spelling)
 }
@@ -87,20 +80,5 @@ proof fn skips_nothing(slots: [Slot], other: [Int], from: [Int], to: [Int], has_
 
   claim other == from or is_before(other, from)
 
-  if not has_more {
-    is_at_most(slots, other, from, slots.size)
-  } else {
-    prove every at in 0..slots.size {
-      if carries_to(slots, from, to, at) { other == from or is_before(other, from) }
-    } by {
-      prove every i in 0..slots.size {
-        if other[i] < to[i] and agree_from(other, to, i + 1) {
-          other == from or is_before(other, from)
-        }
-      } by {
-        prove i >= at and agree_from(other, from, i + 1)
-        if other[i] == from[i] { is_at_most(slots, other, from, at) }
-      }
-    }
-  }
+  if not has_more { is_at_most(slots, other, from, slots.size) }
 }

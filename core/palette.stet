@@ -129,6 +129,7 @@ pub spec fn Palette.lacks(self, char: Char) -> Bool {
   pool.all is [only] and is_same_letter(only.char, char)
 }
 
+// The character has no substitute.
 pub spec fn Palette.is_stuck(self, char: Char) -> Bool {
   not unicode.is_digit(char) and @lacks(char)
 }
@@ -160,6 +161,7 @@ pub spec fn Palette.offers(self, char: Char, code: Int) -> Bool {
   @pools.get(shape_of(char)) is some(pool) and any letter in pool.all { Int(letter.char) == code }
 }
 
+// Some character of the word has a substitute.
 pub spec fn Palette.can_change(self, word: [u8]) -> Bool {
   any code in utf8_chars(word) { char_of(code) is some(char) and not @is_stuck(char) }
 }
@@ -208,7 +210,6 @@ pub proof fn stuck_stays_put(palette: Palette, filler: [u8], word: [u8], at: Int
     char_at(filler, at) == char
   }
 
-  characters.starts_at_boundary(word, at)
   if word.is_boundary(at) {
     characters.same_offsets(filler, word)
     characters.same_indexes(filler, word, at)

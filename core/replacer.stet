@@ -18,6 +18,7 @@ pub data Replacer {
   memory: Memory?,  // This is none unless repeated words have to match.
 }
 
+// What's remembered was made with this palette, so it keeps the characters that have no substitute.
 pub spec fn Replacer.is_sound(self) -> Bool {
   if @memory is some(remembered) { remembered.suits(@palette) }
 }

@@ -23,14 +23,12 @@ pub fn rewrite(text: Str, found: [Span], edit replacer: Replacer) -> Text {
   spec blocklist = replacer.blocklist
   var out = ""
   for i, span in found {
-    invariant identical(replacer, Replacer { ..old replacer, memory: replacer.memory })
-    invariant replacer.is_sound()
     invariant out.size == if i == 0 { 0 } else { found[i - 1].end }
+
+    // What's been written so far matches the text, apart from the spelling of its words.
     invariant text.is_boundary(out.size) and shapes(out) == shapes(text[..out.size])
-    invariant only_changes(out, text, found)
     invariant every word in found[..i] { is_settled(word, out, text, palette, blocklist) }
 
-    spec before = out
     proof characters.shapes_extend(text, out.size, span.start, out, text[out.size..span.start])
     out.add(text[out.size..span.start])
     word = text[span.start..span.end]
@@ -39,12 +37,8 @@ pub fn rewrite(text: Str, found: [Span], edit replacer: Replacer) -> Text {
     filler = replacer.replace(word, span.start, neighbors) else word
     proof characters.shapes_extend(text, span.start, span.end, out, filler)
     out.add(filler)
-    prove out.bytes[span.start..span.end] == filler.bytes
     prove out.slice(span.start, span.end) == filler
     prove is_settled(span, out, text, palette, blocklist)
-    prove every done in found[..i] { is_settled(done, out, text, palette, blocklist) } by {
-      stays_settled(done, before, out, text, palette, blocklist)
-    }
   }
 
   spec before = out
@@ -68,6 +62,7 @@ pub spec fn is_left(word: Span, filled: [u8], text: [u8]) -> Bool {
   filled.slice(word.start, word.end) == text.slice(word.start, word.end)
 }
 
+// The word was left because it had to be, or became one that's neither itself nor blocked.
 pub spec fn is_settled(
   word: Span,
   filled: Str,
@@ -99,8 +94,6 @@ proof fn stays_settled(
   require is_settled(word, before, text, palette, blocklist), before.bytes.is_prefix_of(after)
   require after.is_boundary(before.size)
   claim is_settled(word, after, text, palette, blocklist)
-
-  prove after.slice(word.start, word.end) == before.slice(word.start, word.end)
 }
 
 // A character stays at its offset if it has no substitute, or if its word was left.
@@ -118,8 +111,6 @@ pub proof fn leftover_stays(
     char_at(filled, at) == char
   }
 
-  characters.same_in_slice(text, word.start, word.end, at)
-  characters.same_in_slice(filled, word.start, word.end, at)
   stuck_stays_put(
     palette,
     filled[word.start..word.end],

@@ -42,9 +42,8 @@ pub fn first_accepted(slots: [Slot], accepts: fn(Str) -> Bool) -> Text? {
   }
 
   var picks = List.filled(slots.size, 0)
-  proof nothing_before_zero(slots, picks)
   loop {
-    invariant are_picks(slots, picks)
+    // Every spelling that comes before this one has been refused.
     invariant every other: Text {
       if can_spell(slots, other) and is_before(picks_of(slots, other), picks) { not accepts(other) }
     }
@@ -83,13 +82,7 @@ fn advance(slots: [Slot], edit picks: [Int]) -> Bool {
   }
 
   for i, slot in slots {
-    invariant picks.size == slots.size and are_last(slots, old picks, i)
-    invariant every j in 0..picks.size {
-      picks[j] == if j < i { 0 } else { (old picks)[j] }
-    }
-
     picks[i] += 1
-    prove carries_to(slots, old picks, picks, i)
     if picks[i] < slot.choices.size { return true }
     picks[i] = 0
   }

@@ -27,7 +27,6 @@ pub fn find(text: Str, protected: [Span]) -> List<Span> {
   gaps = spans.gaps(text, protected)
   for i, gap in gaps {
     invariant every word in words { i > 0 and word.end <= gaps[i - 1].end }
-    invariant every word in words { is_whole_word(word, text, protected) }
     invariant every done in gaps[..i] {
       every byte in done.start..done.end {
         if is_wording_at(text, byte) { covers(words, byte) }
@@ -40,11 +39,6 @@ pub fn find(text: Str, protected: [Span]) -> List<Span> {
       invariant spans.are_in_order(words, text) and spans.are_clear_of(words, protected)
       invariant every word in words { word.end <= at }
       invariant every word in words { is_whole_word(word, text, protected) }
-      invariant every done in gaps[..i] {
-        every byte in done.start..done.end {
-          if is_wording_at(text, byte) { covers(words, byte) }
-        }
-      }
 
       invariant every byte in gap.start..at {
         if is_wording_at(text, byte) { covers(words, byte) }
@@ -76,11 +70,6 @@ fn end_of_word(text: Str, first: Char, start: Int, limit: Int) -> Int {
 
   var at = start
   while at < limit {
-    invariant start <= at <= limit and text.is_boundary(at)
-    invariant every done in start..at {
-      if text.is_boundary(done) { continues(first, text, done) }
-    }
-
     char = characters.decode(text, at)
     if not is_in_same_word(first, char) { break }
     at += char.utf8_size()
