@@ -61,6 +61,7 @@ pub fn key_of(word: Str) -> Text {
   key = unicode.name_key(Text.from_chars(word.char_list().filter(char => not is_invisible(char))))
 
   // Turkish pairs ı with I and i with İ, which name_key leaves apart. So all four are one letter.
+  if not key.contains("ı") and not key.contains("\u{307}") { return key }
   key.replace("ı", "i").replace("i\u{307}", "i")
 }
 
