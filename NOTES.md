@@ -5,6 +5,8 @@
 - **How is a character reported?** A character that's left is a leak, and a list beside a result is easy to ignore. So the plain call fails with the list, and a second call returns the text with it.
 - **Is a word that contains a blocked word blocked?** No. Only whole words are, so that a caller can block a short word, or a whole dictionary.
 - **Is "The" a repeat of "the"?** Yes.
+- **Is "SIK" the word "sık" or "sik"?** The package isn't told the language, so it's both, and blocking either blocks all three.
+- **Is a symbol that spells a letter wording?** Yes, since ㋐ or the radical ⼈ would otherwise be left with no report. So a text that has one fails `fill`, unless it's protected or an alphabet lists another like it.
 
 ## Rules that always hold
 1. Every offset into my text is still valid: each character is replaced by one with the same number of bytes.
@@ -16,11 +18,11 @@
 7. The same text, seed and settings give me the same filler.
 
 ## Other rules that a user would notice
-- Wording is letters, marks and numbers of any script, letters in circles or brackets, Chinese radicals, braille, and private or unassigned characters. A sign for a whole word, such as ™ or ㎏, isn't wording, and nor is a mark that encloses, such as a keycap.
+- Wording is letters, marks and numbers of any script, letters in circles or brackets, Chinese radicals, braille, and private or unassigned characters. A sign for a whole word, such as ™ or ㎏, isn't wording, and nor is a squared sign such as 🈵, or a mark that encloses, such as a keycap.
 - A word is a run of digits, or a run of other wording in one script. Anything else ends it, including an apostrophe, a soft hyphen and the edge of a protected span. An empty span does nothing.
-- Two words are the same if they differ only in case, in invisible characters or in how an accent is encoded. "cafe" and "café" differ. Turkish pairs ı with I and i with İ, so those four count as one letter.
+- Two words are the same if they differ only in case, in invisible characters or in how an accent is encoded. "cafe" and "café" differ. Turkish pairs ı with I and i with İ, so those four count as one letter, though a repeat can't match across them.
 - A word as a whole changes, but a letter or a digit may land on itself. Ruling that out would tell a reader something about each one.
-- A blocked entry with spaces or punctuation, such as "x-ray", blocks its longest word.
+- A blocked entry with spaces or punctuation, such as "x-ray", blocks its longest word, not counting invisible characters.
 - Words that touch, as in "3rd" or beside protected letters, don't spell a blocked word together. The last of them gives way, and is reported if it can't.
 - A character with no substitute stays and is reported, and the rest of its word is still replaced.
 - Vowels and consonants alternate, and a word of one letter is a vowel, even where that fits the width badly, as with "I". Other words are used only when all of those are ruled out.

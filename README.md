@@ -52,16 +52,27 @@ A character can be replaced by any listed letter with the same script, case, kin
 Filler isn't encryption. Lengths, capitals, punctuation, symbols, emoji and invisible characters all show, and a reader can often guess a short or expected word from its length and width. A larger tolerance gives away less, and `match_repeats` gives away more. Use a random seed and don't share it.
 
 ## What's proved
-These hold for every call of `fill` or `fill_partly` that returns.
+These hold for every call of `fill` or `fill_partly` that doesn't panic or hang. They take the `unicode` package as given.
 - Every character keeps its byte offset, its script, its columns on a terminal and its Unicode category, so capitals stay capitals and digits stay digits.
-- Protected spans are unchanged, and so is everything outside the words that were found.
-- Each word that was found becomes one that's neither itself nor on the blocked list, or else `fill_partly` reports every character of it, and `fill` fails. Each candidate is checked for this as it's drawn.
+- Protected spans are unchanged, and so is every character that isn't wording.
+- All of the other wording is found, and split into whole words.
+- Each word becomes one that's neither itself nor on the blocked list, or else it's left as it was, and every character of it is reported. Each candidate is checked for this as it's drawn. A word as a whole changes, but a letter in it may land on itself.
+- A character that the alphabets have no substitute for is reported, even if the rest of its word is replaced.
+- The leftovers are in order, and none is listed twice. Each is unprotected wording that's still in the text at that offset. Its reason is `:no_letter` exactly when it has no substitute, and otherwise its whole word was left.
+- With nothing blocked, a word is only left if the alphabets can't spell a different one in its shape. With a blocklist, every other spelling has to be blocked, alone or as part of a longer word.
+- Both calls fail with `BadSpan` exactly when a span is bad. Otherwise `fill` returns the text of `fill_partly` if that has no leftovers, and fails with those leftovers if it has.
 
-It's also proved that `fill_partly` fails exactly when a span is bad.
+Both calls are declared to use no clock, random source or other port, so the same arguments give the same filler.
 
 ## What's only tested
-- Finding the words, and so that all the wording is found and that punctuation is left alone.
-- That a substitute is found whenever there is one, and that a character with none is reported when the rest of its word is replaced.
-- That words are compared without regard to case or encoding, and that filler doesn't spell a blocked word together with the letters or digits that it touches.
-- Widths, alternating vowels and consonants, and matching repeats. A test paragraph of English stays within 2% of its width.
-- That no input makes it panic or hang. It fills about 3 MB of prose a second, and test/large.stet tries lopsided texts of 2 MB.
+The proofs share a few definitions with the code, so a slip in one of those would get past them. These are tested:
+- Which characters are wording, and which digits make a set of ten. Both are tried on all of Unicode.
+- Which characters continue a word, and that words are compared without regard to case, invisible characters or encoding.
+- Which spans are bad, and that `spans_of` finds each place where a string appears.
+
+So are these, mostly on generated texts with accents, invisible characters and letters such as ß, ı and ς:
+- That an entry such as "x-ray" blocks its longest word, and that nothing else is blocked.
+- That filler doesn't spell a blocked word together with the letters or digits that it touches, and that no other longer word rules it out.
+- Matching repeats, and alternating vowels and consonants.
+- Widths. With the ready-made alphabets, a test paragraph stays within 2% of its width in English, German, French, Polish, Czech, Turkish, Vietnamese, Russian, Serbian and Greek. Ukrainian comes out about 5% wider, unless you list і and ї as vowels in an alphabet that comes first.
+- That no input makes it panic or hang. Indexes and sums that aren't proved safe are checked at run time. It fills about 3 MB of prose a second, and test/large.stet tries lopsided texts of 2 MB.
