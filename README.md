@@ -66,7 +66,7 @@ Both calls are declared to use no clock, random source or other port, so the sam
 
 ## What's only tested
 The proofs share a few definitions with the code, so a slip in one of those would get past them. These are tested:
-- Which characters are wording, and which digits make a set of ten. Both are tried on all of Unicode.
+- Which characters are wording, and which digits make a set of ten. Both are tried on all of Unicode, though only a sample of symbols is checked to stay.
 - Which characters continue a word, and that words are compared without regard to case, invisible characters or encoding.
 - Which spans are bad, and that `spans_of` finds each place where a string appears.
 
