@@ -48,6 +48,15 @@ fn slots_for(number: [Char], may_gain_zero: Bool) -> List<Slot> {
 
   var row = List<Slot>()
   for i, original in number {
+    // Without this, the proof is a long search through Unicode's digits.
+    invariant if may_gain_zero {
+      every slot in row {
+        every code: Int {
+          if is_in_set_of(slot.original, code) { slot.offers(code) }
+        }
+      }
+    }
+
     set = digit_sets.by_digit.get(original) else panic("a number has only digits")
     lowest = if i == 0 and original != set[0].char and not may_gain_zero { 1 } else { 0 }
     row.push(Slot { original, choices: set[lowest..] })
@@ -77,8 +86,11 @@ fn find_digit_sets() -> DigitSets {
 // Each digit of the spelling is from the same set of ten as the number's.
 pub spec fn can_spell(spelling: [u8], number: [Char]) -> Bool {
   opaque
-  utf8_chars(spelling).size == number.size and every i, digit in number {
-    digit_sets.by_digit.get(digit) is some(set)
-      and any other in set { Int(other.char) == utf8_chars(spelling)[i] }
-  }
+  utf8_chars(spelling).size == number.size
+    and every i, digit in number { is_in_set_of(digit, utf8_chars(spelling)[i]) }
+}
+
+spec fn is_in_set_of(digit: Char, code: Int) -> Bool {
+  opaque
+  digit_sets.by_digit.get(digit) is some(set) and any other in set { Int(other.char) == code }
 }
