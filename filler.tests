@@ -223,3 +223,20 @@ test "a blocked word with a dotless ı is blocked in capitals too" (seed: Int) {
   letters = Alphabet(_ => 1, vowels: "AI")
   expect fill("X", seed, [letters], [], Options { blocked: ["ı"] }) == "A"
 }
+
+test "a word doesn't stay as it is because its footnote sign changed" {
+  signs = Alphabet(_ => 40, awkward: "¹²³ᵃᵇᶜⅠⅡⅢ")
+  text = each("Li¹", "Liᵃ", "LiⅡ")
+  for seed in 0..50 {
+    expect not fill(text, seed, [alphabets.latin, signs]).starts_with("Li")
+  }
+}
+
+test "a footnote sign doesn't hide a blocked word" {
+  for seed in 0..50 { expect fill_blocking("x²", seed, ["o"]).text == "a²" }
+}
+
+test "a word matches its repeat that has a footnote sign" (seed: Int) {
+  filled = fill_partly("Kingfisher¹ Kingfisher", seed, european, [], matching).text
+  expect filled.first_bytes(10) == filled.last_bytes(10)
+}
