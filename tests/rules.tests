@@ -14,6 +14,7 @@ table Theme | chars: Str {
   german    | "sSaAßẞſéÉ "
   turkish   | "iIıİaAéÉ "
   greek     | "σςΣοΟαΑ "
+  signs     | "aoAO7²³ᵃᵇ "
 }
 
 // Chooses one of a theme's characters, counting around as often as it takes.
@@ -105,6 +106,8 @@ fn is_accent(char: Char) -> Bool { char is '\u{301}' | '\u{323}' }
 
 fn is_invisible(char: Char) -> Bool { char is '\u{ad}' | '\u{200d}' }
 
+fn is_sign(char: Char) -> Bool { char is '²' | '³' | 'ᵃ' | 'ᵇ' }
+
 fn is_gap(char: Char) -> Bool { char is ' ' | '—' }
 
 fn Cell.is_open_wording(self) -> Bool {
@@ -154,8 +157,10 @@ fn Case.has_substitute(self, char: Char) -> Bool {
     or @letters_like(char).any(other => reading("{other}") != reading("{char}"))
 }
 
-// Digits of every script make one number, and an accent belongs to the letter before it.
+// Digits of every script make one number, and an accent belongs to the letter before it. A sign
+// belongs to neither.
 fn continues(first: Char, char: Char) -> Bool {
+  if is_sign(first) != is_sign(char) { return false }
   if unicode.is_digit(first) { return unicode.is_digit(char) }
   is_accent(char) or not unicode.is_digit(char) and unicode.script(char) == unicode.script(first)
 }
