@@ -19,7 +19,7 @@
 
 ## Other rules that a user would notice
 - Wording is letters, marks and numbers of any script, letters in circles or brackets, Chinese radicals, braille, and private or unassigned characters. A sign for a whole word, such as ™ or ㎏, isn't wording, and nor is a squared sign such as 🈵, or a mark that encloses, such as a keycap.
-- A word is a run of digits, or a run of other wording in one script. Anything else ends it, including an apostrophe, a soft hyphen and the edge of a protected span. An empty span does nothing.
+- A word is a run of digits, or a run of letters or of signs in one script. A sign is a raised letter, a symbol, or a number that isn't a digit, such as ᵃ, ㋐, ¹ or Ⅱ, so "Li¹" is two words. Anything else ends a word, including an apostrophe, a soft hyphen and the edge of a protected span. An empty span does nothing.
 - Two words are the same if they differ only in case, in invisible characters or in how an accent is encoded. "cafe" and "café" differ. Turkish pairs ı with I and i with İ, so those four count as one letter, though a repeat can't match across them.
 - A word as a whole changes, but a letter or a digit may land on itself. Ruling that out would tell a reader something about each one.
 - A blocked entry with spaces or punctuation, such as "x-ray", blocks its longest word, not counting invisible characters.

@@ -1,5 +1,6 @@
-// Finds the words of a text. A word is a run of digits, or a run of other wording in one script, so
-// "3rd" and "A型" have two words each. The edge of a protected span ends a word too.
+// Finds the words of a text. A word is a run of digits, or a run of letters or of signs in one
+// script, so "3rd", "A型" and "Li¹" have two words each. The edge of a protected span ends a word
+// too.
 
 import unicode
 import ./characters { char_at }
@@ -96,11 +97,25 @@ pub fn neighbors(earlier: Str, later: Str, is_last_word: Bool) -> Neighbors {
 fn is_in_same_word(first: Char, char: Char) -> Bool {
   if not characters.is_wording(char) { return false }
   if unicode.is_digit(first) { return unicode.is_digit(char) }
-  if unicode.is_digit(char) { return false }
+  if unicode.is_digit(char) or is_sign(char) != is_sign(first) { return false }
 
-  // Accents, and signs such as the Japanese ー, belong to whichever script they follow.
+  // Accents, and modifiers such as the Japanese ー, belong to whichever script they follow.
   script = unicode.script(char)
-  script == unicode.script(first) or script is :inherited | :common
+  script == unicode.script(first)
+    or script is :inherited | :common
+      and unicode.category(char) is :nonspacing_mark | :spacing_mark | :modifier_letter
+}
+
+// A sign such as ¹, ᵃ, Ⅱ or ㋐ stands beside a word, so changing it doesn't change that word.
+fn is_sign(char: Char) -> Bool {
+  if char < '\u{80}' { return false }
+
+  match unicode.category(char) {
+    :letter_number | :other_number => true
+    :modifier_letter | :other_letter => unicode.is_lower(char)  // It's raised or lowered.
+    :other_symbol => unicode.script(char) is not :han           // A radical stands for a letter.
+    else => false
+  }
 }
 
 pub spec fn is_wording_at(text: [u8], at: Int) -> Bool {
