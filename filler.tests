@@ -240,3 +240,8 @@ test "a word matches its repeat that has a footnote sign" (seed: Int) {
   filled = fill_partly("Kingfisher¹ Kingfisher", seed, european, [], matching).text
   expect filled.first_bytes(10) == filled.last_bytes(10)
 }
+
+test "small Roman numerals and circled letters stay small, and capital ones stay capitals" {
+  signs = Alphabet(_ => 1, syllables: "ⅠⅡⅰⅱⒶⒷⓐⓑ")
+  for seed in 0..20 { expect fill("Ⅰ ⅰ Ⓐ ⓐ", seed, [signs]) == "Ⅱ ⅱ Ⓑ ⓑ" }
+}
