@@ -216,6 +216,18 @@ spec fn looks_like(filled: Str, text: Str) -> Bool {
     and shapes(filled) == shapes(text)
 }
 
+// The code defines a shape, so this says in Unicode's own terms what it has to preserve.
+claim every a: Char, b: Char {
+  if characters.shape_of(a) == characters.shape_of(b) {
+    a.utf8_size() == b.utf8_size()
+      and unicode.char_width(a) == unicode.char_width(b)
+      and unicode.script(a) == unicode.script(b)
+      and unicode.category(a) == unicode.category(b)
+      and unicode.is_upper(a) == unicode.is_upper(b)
+      and unicode.is_lower(a) == unicode.is_lower(b)
+  }
+}
+
 spec fn keeps_spans(filled: [u8], text: [u8], protected: [Span]) -> Bool {
   every span in protected {
     every at in span.start..span.end { filled.get(at) == text.get(at) }
