@@ -8,7 +8,9 @@ pub data Shape {
   bytes: Int,
   columns: Int,
   script: unicode.Script,
-  category: unicode.Category,  // This tells capitals, small letters, marks and digits apart.
+  category: unicode.Category,  // This tells letters, marks and digits apart.
+  is_upper: Bool,              // The category doesn't give the case of Ⅳ, ⓐ or ª.
+  is_lower: Bool,
 }
 
 pub fn shape_of(char: Char) -> Shape {
@@ -19,6 +21,8 @@ pub fn shape_of(char: Char) -> Shape {
     columns: unicode.char_width(char),
     script: unicode.script(char),
     category: unicode.category(char),
+    is_upper: unicode.is_upper(char),
+    is_lower: unicode.is_lower(char),
   }
 }
 
