@@ -245,3 +245,18 @@ test "small Roman numerals and circled letters stay small, and capital ones stay
   signs = Alphabet(_ => 1, syllables: "ⅠⅡⅰⅱⒶⒷⓐⓑ")
   for seed in 0..20 { expect fill("Ⅰ ⅰ Ⓐ ⓐ", seed, [signs]) == "Ⅱ ⅱ Ⓑ ⓑ" }
 }
+
+const arabic = Alphabet(_ => 1, syllables: "بتجدرسكلمن")
+
+test "an Arabic vowel mark is reported, and not replaced by a Latin accent" (seed: Int) {
+  filled = fill_partly("كَتب", seed, [alphabets.latin, arabic])
+  expect filled.leftovers == [Leftover { offset: 2, char: '\u{64e}', reason: :no_letter }]
+}
+
+test "with both listed, accents stay accents and Arabic vowel marks stay Arabic" {
+  marks = Alphabet(_ => 0, awkward: "\u{64e}\u{64f}\u{650}")
+  for seed in 0..20 {
+    chars = fill("ne\u{301} كَتب", seed, [alphabets.latin, arabic, marks]).char_list()
+    expect chars[2] is '\u{300}'..='\u{308}' and chars[5] is '\u{64e}'..='\u{650}'
+  }
+}
