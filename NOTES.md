@@ -26,6 +26,7 @@
 - Words that touch, as in "3rd" or beside protected letters, don't spell a blocked word together. The last of them gives way, and is reported if it can't.
 - A character with no substitute stays and is reported, and the rest of its word is still replaced.
 - Vowels and consonants alternate, and a word of one letter is a vowel, even where that fits the width badly, as with "I". Other words are used only when all of those are ruled out.
+- A mark or a sign that only some scripts use, such as an Arabic vowel mark or ー, is only replaced by another that one of those scripts uses. The common accents serve for any script.
 - A letter that's in no alphabet is taken to be as wide as the average of its substitutes. If a letter is listed twice, its first entry counts. Punctuation and digits in an alphabet aren't used.
 - Digits stay in their own script, and their widths aren't matched. A number gains a leading zero only if every other is blocked. A date or a time may not be valid afterward.
 - Repeats that were asked to match still differ where the filler would spell a blocked word with what it touches, where the alphabets lack a letter's other case, or where the two are spelled with other characters, as "Straße" and "STRASSE" are, or an accent is encoded differently. A repeat in other capitals may fit its width less closely.

@@ -8,6 +8,7 @@ pub data Shape {
   bytes: Int,
   columns: Int,
   script: unicode.Script,
+  used_in: unicode.Script?,    // This tells Arabic vowel marks from accents, as `script` doesn't.
   category: unicode.Category,  // This tells letters, marks and digits apart.
   is_upper: Bool,              // The category doesn't give the case of Ⅳ, ⓐ or ª.
   is_lower: Bool,
@@ -20,10 +21,37 @@ pub fn shape_of(char: Char) -> Shape {
     bytes: char.utf8_size(),
     columns: unicode.char_width(char),
     script: unicode.script(char),
+    used_in: used_in(char),
     category: unicode.category(char),
     is_upper: unicode.is_upper(char),
     is_lower: unicode.is_lower(char),
   }
+}
+
+// Unicode gives a mark or a sign to no script if several use it, as Arabic and Syriac do their
+// vowel marks. This returns the first of those, or none for any other character.
+fn used_in(char: Char) -> unicode.Script? {
+  // The accents and modifiers that come before Greek are for any script.
+  if char < '\u{370}' or unicode.script(char) is not :common | :inherited { return none }
+  first_users.get(char)
+}
+
+const first_users: Map<Char, unicode.Script> = find_first_users()
+
+fn find_first_users() -> Map<Char, unicode.Script> {
+  var users = Map<Char, unicode.Script>()
+  for script in unicode.Script.all {
+    if script is :common | :inherited | :unknown { continue }
+    ranges = unicode.property_ranges("scx={script.label}") else panic("every script has ranges")
+    for range in ranges.chunks(2) {
+      for code in range[0]..=range[1] {
+        char = Char.of(u32(code)) else panic("a script has only characters")
+        if unicode.script(char) != script and not users.has(char) { users[char] = script }
+      }
+    }
+  }
+
+  users
 }
 
 // Wording has to be replaced or reported. Everything else is layout, and stays as it is.
