@@ -260,3 +260,11 @@ test "with both listed, accents stay accents and Arabic vowel marks stay Arabic"
     expect chars[2] is '\u{300}'..='\u{308}' and chars[5] is '\u{64e}'..='\u{650}'
   }
 }
+
+test "repeats match each other after a heading with a capital ẞ" (seed: Int) {
+  [_, title, lower] = fill("GROẞE Große große", seed, european, [], matching).words().list() else {
+    panic("the text has three words")
+  }
+
+  expect unicode.lower(title) == lower
+}
