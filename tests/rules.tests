@@ -334,6 +334,43 @@ test "a repeat gets the first one's filler in its own capitals, unless that's bl
   }
 }
 
+// Whether two words differ only in their capitals, and not in the size of any character.
+fn is_same_but_for_case(a: Str, b: Str) -> Bool {
+  unicode.equals_no_case(a, b)
+    and a.char_list().map(char => char.utf8_size()) == b.char_list().map(char => char.utf8_size())
+}
+
+// Returns each Latin, Greek or Cyrillic letter that has more than one form, with all of its forms.
+fn case_families() -> List<List<Char>> {
+  var families = Map<Char, List<Char>>()
+  for code in 0..0x1_0000 {
+    char = Char.of(u32(code)) else continue
+    if unicode.category(char) is :uppercase_letter | :lowercase_letter
+        and unicode.script(char) is :latin | :greek | :cyrillic {
+      families.get_or_insert(unicode.fold_char(char), []).push(char)
+    }
+  }
+
+  families.values().filter(forms => forms.size > 1)
+}
+
+test "with both cases of each letter, two repeats match whichever form came first" {
+  three_bytes = Alphabet(_ => 1, vowels: "ἀἐἈἘ", consonants: "ꙁꙃꙀꙂ")
+  letters = [alphabets.latin, alphabets.cyrillic, alphabets.greek, three_bytes]
+  for forms in case_families() {
+    for first in forms {
+      reals = ([first] + forms).map(char => "{char}".repeat(4))
+      filled = filler.fill(reals.join(" "), 1, letters, [], Options { match_repeats: true })
+      fakes = filled.words().list()
+      for i, real in reals {
+        for j, other in reals[..i] {
+          if is_same_but_for_case(real, other) { expect unicode.equals_no_case(fakes[i], fakes[j]) }
+        }
+      }
+    }
+  }
+}
+
 test "repeats that are spelled alike match, whatever letters are missing" (recipe: Recipe) {
   for theme in Theme.all {
     case = Recipe { ..recipe, match_repeats: true }.case(theme)
