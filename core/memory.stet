@@ -4,9 +4,16 @@ import unicode
 import ./characters { shape_of, shapes }
 import ./palette { Palette }
 
-// Both maps keep the first filler that they were given. Folding keeps each character in its place,
-// so "Straße" doesn't take the entry that "STRASSE" and "strasse" need to share.
-pub type Memory { by_spelling: Map<Text, Text>, by_folded: Map<Text, Text> }
+// Words can only share filler if their characters have the same sizes. So neither "Straße" nor
+// "STRAẞE" takes the entry that two other forms of the word need to share.
+data Folded { word: Text, sizes: List<Int> }
+
+fn Folded.new(word: Str) -> Folded {
+  Folded { word: unicode.fold_simple(word), sizes: word.char_list().map(char => char.utf8_size()) }
+}
+
+// Both maps keep the first filler that they were given.
+pub type Memory { by_spelling: Map<Text, Text>, by_folded: Map<Folded, Text> }
   claim every word, filler in @by_spelling { shapes(filler) == shapes(word) }
 
 pub spec fn Memory.suits(self, palette: Palette) -> Bool {
@@ -21,7 +28,7 @@ pub fn Memory.remember(edit self, word: Str, filler: Str) {
   if @by_spelling.has(word) { return }
   @by_spelling[word] = filler
 
-  folded = unicode.fold_simple(word)
+  folded = Folded(word)
   if not @by_folded.has(folded) { @by_folded[folded] = filler }
 }
 
@@ -33,9 +40,8 @@ pub fn Memory.recall(self, word: Str, palette: Palette) -> Text? {
 
   if @by_spelling.get(word) is some(filler) { return filler }
 
-  earlier = (try @by_folded.get(unicode.fold_simple(word))).char_list()
+  earlier = (try @by_folded.get(Folded(word))).char_list()
   originals = word.char_list()
-  if earlier.size != originals.size { return none }
 
   var chars = List<Char>()
   for i, original in originals {

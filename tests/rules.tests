@@ -301,6 +301,12 @@ test "a word is only left if every other spelling is blocked" (recipe: Recipe) {
   }
 }
 
+// Whether two words differ only in their capitals, and not in the size of any character.
+fn is_same_but_for_case(a: Str, b: Str) -> Bool {
+  unicode.equals_no_case(a, b)
+    and a.char_list().map(char => char.utf8_size()) == b.char_list().map(char => char.utf8_size())
+}
+
 // Returns the first word's filler in the repeat's capitals, or none if the alphabet can't spell it.
 fn Case.recased(self, first: Word, repeat: Word) -> Text? {
   if first.real == repeat.real { return first.fake }
@@ -327,17 +333,11 @@ test "a repeat gets the first one's filler in its own capitals, unless that's bl
     case = Recipe { ..recipe, match_repeats: true }.case(theme)
     words = case.words(case.run().text).filter(word => word.fake != word.real)
     for repeat in words {
-      first = try words.first_where(word => unicode.equals_no_case(word.real, repeat.real))
+      first = try words.first_where(word => is_same_but_for_case(word.real, repeat.real))
       expected = case.recased(first, repeat) else continue
       expect repeat.fake == expected or case.forbids(repeat, expected)
     }
   }
-}
-
-// Whether two words differ only in their capitals, and not in the size of any character.
-fn is_same_but_for_case(a: Str, b: Str) -> Bool {
-  unicode.equals_no_case(a, b)
-    and a.char_list().map(char => char.utf8_size()) == b.char_list().map(char => char.utf8_size())
 }
 
 // Returns each Latin, Greek or Cyrillic letter that has more than one form, with all of its forms.
@@ -355,7 +355,7 @@ fn case_families() -> List<List<Char>> {
 }
 
 test "with both cases of each letter, two repeats match whichever form came first" {
-  three_bytes = Alphabet(_ => 1, vowels: "ἀἐἈἘ", consonants: "ꙁꙃꙀꙂ")
+  three_bytes = Alphabet(_ => 1, vowels: "ἀἐἈἘａｅＡＥ", consonants: "ꙁꙃꙀꙂ")
   letters = [alphabets.latin, alphabets.cyrillic, alphabets.greek, three_bytes]
   for forms in case_families() {
     for first in forms {
