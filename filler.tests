@@ -268,3 +268,9 @@ test "repeats match each other after a heading with a capital ẞ" (seed: Int) {
 
   expect unicode.lower(title) == lower
 }
+
+test "a table whose own numbers are all blocked doesn't take minutes" {
+  ids = List.filled_by(90_000, n => "{n + 10_000}")
+  filled = fill(ids.first_items(5_000).join(","), 1, [], [], Options { blocked: ids })
+  expect filled.split(',').all(id => id.starts_with("0"))
+}
