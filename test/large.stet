@@ -16,6 +16,31 @@ fn check(name: Str, text: Str, protected: [Span], options: Options, leftovers: I
   if filled.text == text and leftovers == 0 { panic("{name}: nothing changed") }
 }
 
+// Returns every word of this length that the characters can spell.
+fn every_word(chars: Str, length: Int) -> List<Text> {
+  var words: List<Text> = [""]
+  for _ in 0..length {
+    words = words.flat_map(start => chars.char_list().map(char => "{start}{char}"))
+  }
+
+  words
+}
+
+// Each word of the text is blocked, and so are all of the others in its shape, or all but one.
+fn check_crowded(name: Str, chars: Str, length: Int) {
+  words = every_word(chars, length)
+  text = (words[1..].join(" ") + " ").repeat(10)
+  letters = (words.size - 1) * length * 10
+  check("{name}, all blocked", text, [], Options { blocked: words }, letters)
+  check("{name}, all but the first blocked", text, [], Options { blocked: words[1..] })
+  check(
+    "{name}, all but the last blocked",
+    text.replace(words[words.size - 1], words[0]),
+    [],
+    Options { blocked: words[..words.size - 1] },
+  )
+}
+
 fn main() {
   prose =
     repeated("<p>It is a truth little known that 14 mammoths will fill the Zürich office.</p>\n")
@@ -30,6 +55,8 @@ fn main() {
   check("one letter with a heap of accents", "e" + repeated("\u{301}\u{323}"), [], Options {})
   check("one hex dump", repeated("3fa9c07e"), [], dictionary)
   check("Chinese with no alphabet", repeated("中文"), [], Options {}, size / 6 * 2)
+  check_crowded("four digits", "0123456789", 4)
+  check_crowded("three letters", "abcdefghijklmnopqrstuvwxyz", 3)
   check(
     "overlapping spans",
     prose,
