@@ -3,7 +3,9 @@
 import random { Rng }
 import unicode
 import ../alphabets { Letter }
+import ./blocklist { Blocklist }
 import ./characters { has_shapes_of, shape_of }
+import ./searches { Searches }
 import ./slots { Slot }
 
 // After this many random numbers, a search takes over, so this doesn't limit what's found.
@@ -18,12 +20,20 @@ type DigitSets { by_digit: Map<Char, List<Letter>> }
 
 const digit_sets: DigitSets = find_digit_sets()
 
-// Returns none only if `accepts` refuses every number of this length.
-pub fn scramble(number: [Char], edit rng: Rng, accepts: fn(Str) -> Bool) -> Text? {
+// Returns none only if every number of this length is blocked or refused.
+pub fn scramble(
+  number: [Char],
+  blocklist: Blocklist,
+  edit searches: Searches,
+  edit rng: Rng,
+  accepts: fn(Str) -> Bool,
+) -> Text? {
+  proved require searches.suit(blocklist)
+  claim searches.suit(blocklist)
   claim if result is some(found) { accepts(found) and has_shapes_of(found, number) }
   claim if result is none {
     every other: Text {
-      if can_spell(other, number) { not accepts(other) }
+      if can_spell(other, number) { blocklist.has(other) or not accepts(other) }
     }
   }
 
@@ -33,8 +43,8 @@ pub fn scramble(number: [Char], edit rng: Rng, accepts: fn(Str) -> Bool) -> Text
     if accepts(draft) { return draft }
   }
 
-  slots.first_accepted(row, accepts)
-    else slots.first_accepted(slots_for(number, may_gain_zero: true), accepts)
+  searches.first_accepted(row, blocklist, accepts)
+    else searches.first_accepted(slots_for(number, may_gain_zero: true), blocklist, accepts)
 }
 
 // A new leading zero would look wrong, and would be lost if a program parsed the number.

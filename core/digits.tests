@@ -1,8 +1,8 @@
 import ./characters { shape_of }
 
 fn scrambled(number: Str, seed: Int, accepts: fn(Str) -> Bool) -> Text? {
-  var rng = random.new(seed)
-  scramble(number.char_list(), edit rng, accepts)
+  var rng = random.new(seed), searches = Searches()
+  scramble(number.char_list(), Blocklist([]), edit searches, edit rng, accepts)
 }
 
 test "every digit in Unicode is replaced from its own set of ten" {

@@ -4,8 +4,8 @@ import ../alphabets { Alphabet }
 const plain = Palette([Alphabet(_ => 1, vowels: "aA", consonants: "bBñ", awkward: "q\u{301}")])
 
 fn invented(word: Str, seed: Int, accepts: fn(Str) -> Bool) -> Text? {
-  var rng = random.new(seed)
-  invent(word.char_list(), plain, 0, edit rng, accepts)
+  var rng = random.new(seed), searches = Searches()
+  invent(word.char_list(), plain, 0, Blocklist([]), edit searches, edit rng, accepts)
 }
 
 test "vowels and consonants alternate" (seed: Int) {

@@ -8,6 +8,7 @@ import ./digits
 import ./memory { Memory }
 import ./nonsense
 import ./palette { Palette }
+import ./searches { Searches }
 import ./words { Neighbors }
 
 pub data Replacer {
@@ -16,11 +17,12 @@ pub data Replacer {
   blocklist: Blocklist,
   width_tolerance_percent: Size,
   memory: Memory?,  // This is none unless repeated words have to match.
+  searches: Searches = Searches(),
 }
 
-// What's remembered was made with this palette, so it keeps the characters that have no substitute.
+// What's remembered was made with this palette and this blocklist.
 pub spec fn Replacer.is_sound(self) -> Bool {
-  if @memory is some(remembered) { remembered.suits(@palette) }
+  @searches.suit(@blocklist) and if @memory is some(remembered) { remembered.suits(@palette) }
 }
 
 // Returns a word of the same shape, or none if there's no other word that it may be replaced by.
@@ -37,7 +39,7 @@ pub fn Replacer.replace(edit self, word: Str, offset: Int, neighbors: Neighbors)
     has_no_filler(word, neighbors, @palette, @blocklist)
   }
 
-  claim identical(self, Replacer { ..old self, memory: @memory })
+  claim identical(self, Replacer { ..old self, memory: @memory, searches: @searches })
 
   // Earlier filler can spell a blocked word with new neighbors, and then the blocklist wins. What
   // stands in for it here isn't remembered, so that later repeats still match the first.
@@ -56,7 +58,10 @@ fn Replacer.recall(self, word: Str) -> Text? {
   if @blocklist.allows(word, filler, Neighbors {}) { filler } else { none }
 }
 
-fn Replacer.invent(self, word: Str, offset: Int, neighbors: Neighbors) -> Text? {
+fn Replacer.invent(edit self, word: Str, offset: Int, neighbors: Neighbors) -> Text? {
+  proved require @searches.suit(@blocklist)
+  claim @searches.suit(@blocklist)
+  claim identical(self, Replacer { ..old self, searches: @searches })
   claim if result is some(filler) {
     shapes(filler) == shapes(word) and @palette.keeps_stuck(filler, word)
   }
@@ -73,12 +78,20 @@ fn Replacer.invent(self, word: Str, offset: Int, neighbors: Neighbors) -> Text? 
   // The stream mustn't depend on the spelling, or a reader could test guesses against the filler.
   var rng = random.stream(@seed, offset)
   if chars.all(unicode.is_digit) {
-    digits.scramble(chars, edit rng, candidate => @blocklist.allows(word, candidate, neighbors))
+    digits.scramble(
+      chars,
+      @blocklist,
+      edit @searches,
+      edit rng,
+      candidate => @blocklist.allows(word, candidate, neighbors),
+    )
   } else {
     nonsense.invent(
       chars,
       @palette,
       @width_tolerance_percent,
+      @blocklist,
+      edit @searches,
       edit rng,
       candidate => @blocklist.allows(word, candidate, neighbors),
     )

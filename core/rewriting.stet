@@ -17,7 +17,11 @@ pub fn rewrite(text: Str, found: [Span], edit replacer: Replacer) -> Text {
     is_settled(word, result, text, replacer.palette, replacer.blocklist)
   }
 
-  claim identical(replacer, Replacer { ..old replacer, memory: replacer.memory })
+  claim identical(replacer, Replacer {
+    ..old replacer,
+    memory: replacer.memory,
+    searches: replacer.searches,
+  })
 
   spec palette = replacer.palette
   spec blocklist = replacer.blocklist

@@ -33,8 +33,7 @@ fn Slot.char(self, pick: Int) -> Char {
 // Tries every spelling in turn. However long the word is, that takes just one try more than there
 // are refused words.
 pub fn first_accepted(slots: [Slot], accepts: fn(Str) -> Bool) -> Text? {
-  claim if result is some(found) { accepts(found) and keeps_fixed(found, slots) }
-  claim if keep_shapes(slots) and result is some(found) { has_shapes_of(found, originals(slots)) }
+  claim if result is some(found) { accepts(found) and can_spell(slots, found) }
   claim if result is none {
     every other: Text {
       if can_spell(slots, other) { not accepts(other) }
