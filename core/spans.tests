@@ -27,6 +27,7 @@ test "each byte is in one gap, unless it's in a span" (pairs: List<(Offset, Offs
 expect occurrences("<b>é</b><b>", ["<b>", "</b>"]) == [span(0, 3), span(9, 12), span(5, 9)]
 expect occurrences("ééé", ["éé"]) == [span(0, 4), span(2, 6)]
 expect occurrences("abc", ["", "x"]) == []
+expect occurrences("<p>a<p>", ["<p>", "<p>"]) == [span(0, 3), span(4, 7)]
 
 table Bit | char: Char {
   a       | 'a'
