@@ -56,3 +56,16 @@ test "a part has a span wherever it appears, and nowhere else" (
 
   expect occurrences(text, [parts[0], parts[1]]) == expected
 }
+
+test "no place has two spans, however the parts repeat" (
+  bits: List<Bit>,
+  parts: List<(Bit, Bit?)>,
+) {
+  texts = parts.map(((first, second)) => {
+    if second is some(bit) { spelled([first, bit]) } else { spelled([first]) }
+  })
+
+  found = occurrences(spelled(bits), texts.map(text => text[..]))
+  expect Set.of(found).size == found.size
+  expect texts.all(text => occurrences(spelled(bits), [text]).all(span => found.has(span)))
+}
