@@ -17,11 +17,12 @@ pub fn Span.fits(self, text: Str) -> Bool {
   @start <= @end and text.is_boundary(@start) and text.is_boundary(@end)
 }
 
-// Returns a span for each place where one of `parts` appears in the text.
+// Returns a span for each place where one of `parts` appears in the text. A caller may list a tag
+// as often as it appears, so each part is only looked for once.
 pub fn occurrences(text: Str, parts: [Str]) -> List<Span> {
-  var found = List<Span>()
+  var found = List<Span>(), seen = Set<Text>()
   for part in parts {
-    if part.is_empty() { continue }
+    if part.is_empty() or not seen.add(part) { continue }
     var at = 0
     while at < text.size {
       decreases text.size - at
