@@ -274,3 +274,8 @@ test "a table whose own numbers are all blocked doesn't take minutes" {
   filled = fill(ids.first_items(5_000).join(","), 1, [], [], Options { blocked: ids })
   expect filled.split(',').all(id => id.starts_with("0"))
 }
+
+test "a dotless ı with an accent is blocked as its capital is" (seed: Int) {
+  letters = Alphabet(_ => 1, vowels: "ıö", awkward: "\u{301}")
+  expect fill("é\u{300}", seed, [letters], [], Options { blocked: ["Í"] }) == "ö\u{301}"
+}
