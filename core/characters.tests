@@ -101,3 +101,18 @@ test "a mark or sign that only some scripts use is only like one that's used in 
     }
   }
 }
+
+test "i, I, ı and İ are one letter under any accent, however that's encoded" {
+  for code in 0x300..0x370 {
+    accent = try Char.of(u32(code))
+    for letter in "iIıİ".chars {
+      word = "s{letter}{accent}k"
+      for form in [word, unicode.nfc(word), unicode.nfd(word), unicode.upper(word)] {
+        expect key_of(form) == key_of("si{accent}k")
+      }
+    }
+  }
+}
+
+expect key_of("ż") != key_of("z") and key_of("ıż") != key_of("iz")
+expect key_of("ı\u{301}") != key_of("i")
