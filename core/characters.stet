@@ -94,7 +94,18 @@ pub fn key_of(word: Str) -> Text {
 
   // Turkish pairs ı with I and i with İ, which name_key leaves apart. So all four are one letter.
   if not key.contains("ı") and not key.contains("\u{307}") { return key }
-  key.replace("ı", "i").replace("i\u{307}", "i")
+  with_plain_i(key)
+}
+
+// Writes i for ı, and drops the dot that İ adds to it, whatever other accents it has.
+fn with_plain_i(key: Str) -> Text {
+  var plain = "", is_on_i = false
+  for char in unicode.nfd(key).replace("ı", "i").chars {
+    if unicode.category(char) is not :nonspacing_mark { is_on_i = char == 'i' }
+    if not (is_on_i and char == '\u{307}') { plain.push_char(char) }
+  }
+
+  unicode.nfc(plain)
 }
 
 pub fn letter_key(char: Char) -> Text { key_of("{char}") }
