@@ -279,3 +279,10 @@ test "a dotless ı with an accent is blocked as its capital is" (seed: Int) {
   letters = Alphabet(_ => 1, vowels: "ıö", awkward: "\u{301}")
   expect fill("é\u{300}", seed, [letters], [], Options { blocked: ["Í"] }) == "ö\u{301}"
 }
+
+test "ids that are all blocked with their protected prefix don't take minutes" {
+  ids = List.filled_by(10_000, n => "ID{n.zero_pad(4)}")
+  text = ids[1..].join(" ")
+  filled = fill(text, 1, [], spans_of(text, ["ID"]), Options { blocked: ids[1..] })
+  expect filled.words().all(id => id == "ID0000")
+}
