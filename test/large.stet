@@ -26,19 +26,16 @@ fn every_word(chars: Str, length: Int) -> List<Text> {
   words
 }
 
-// Each word of the text is blocked, and so are all of the others in its shape, or all but one.
-fn check_crowded(name: Str, chars: Str, length: Int) {
-  words = every_word(chars, length)
-  text = (words[1..].join(" ") + " ").repeat(10)
-  letters = (words.size - 1) * length * 10
-  check("{name}, all blocked", text, [], Options { blocked: words }, letters)
-  check("{name}, all but the first blocked", text, [], Options { blocked: words[1..] })
-  check(
-    "{name}, all but the last blocked",
-    text.replace(words[words.size - 1], words[0]),
-    [],
-    Options { blocked: words[..words.size - 1] },
-  )
+// Each word of the text is blocked, and so are all of the others in its shape, or all but one. A
+// prefix is protected, and a word is only blocked together with it.
+fn check_crowded(name: Str, chars: Str, length: Int, prefix: Str = "") {
+  words = every_word(chars, length).map(word => "{prefix}{word}")
+  inner = words[1..words.size - 1]
+  text = (inner.join(" ") + " ").repeat(10)
+  spans = filler.spans_of(text, [prefix])
+  check("{name}, all blocked", text, spans, Options { blocked: words }, inner.size * length * 10)
+  check("{name}, all but the first", text, spans, Options { blocked: words[1..] })
+  check("{name}, all but the last", text, spans, Options { blocked: words[..words.size - 1] })
 }
 
 fn main() {
@@ -57,6 +54,8 @@ fn main() {
   check("Chinese with no alphabet", repeated("中文"), [], Options {}, size / 6 * 2)
   check_crowded("four digits", "0123456789", 4)
   check_crowded("three letters", "abcdefghijklmnopqrstuvwxyz", 3)
+  check_crowded("four digits after ID", "0123456789", 4, "ID")
+  check_crowded("three letters after 7", "abcdefghijklmnopqrstuvwxyz", 3, "7")
   check(
     "overlapping spans",
     prose,
