@@ -99,13 +99,13 @@ pub fn key_of(word: Str) -> Text {
 
 // Writes i for ı, and drops the dot that İ adds to it, whatever other accents it has.
 fn with_plain_i(key: Str) -> Text {
-  var plain = "", is_on_i = false
-  for char in unicode.nfd(key).replace("ı", "i").chars {
+  var is_on_i = false
+  plain = unicode.nfd(key).replace("ı", "i").char_list().filter(char => {
     if unicode.category(char) is not :nonspacing_mark { is_on_i = char == 'i' }
-    if not (is_on_i and char == '\u{307}') { plain.push_char(char) }
-  }
+    not (is_on_i and char == '\u{307}')
+  })
 
-  unicode.nfc(plain)
+  unicode.nfc(Text.from_chars(plain))
 }
 
 pub fn letter_key(char: Char) -> Text { key_of("{char}") }
