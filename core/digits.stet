@@ -3,9 +3,8 @@
 import random { Rng }
 import unicode
 import ../alphabets { Letter }
-import ./blocklist { Blocklist }
 import ./characters { has_shapes_of, shape_of }
-import ./searches { Searches }
+import ./searches { Ban, Searches }
 import ./slots { Slot }
 
 // After this many random numbers, a search takes over, so this doesn't limit what's found.
@@ -20,20 +19,20 @@ type DigitSets { by_digit: Map<Char, List<Letter>> }
 
 const digit_sets: DigitSets = find_digit_sets()
 
-// Returns none only if every number of this length is blocked or refused.
+// Returns none only if every number of this length is banned or refused.
 pub fn scramble(
   number: [Char],
-  blocklist: Blocklist,
+  ban: Ban,
   edit searches: Searches,
   edit rng: Rng,
   accepts: fn(Str) -> Bool,
 ) -> Text? {
-  proved require searches.suit(blocklist)
-  claim searches.suit(blocklist)
+  proved require searches.suit(ban.blocklist)
+  claim searches.suit(ban.blocklist)
   claim if result is some(found) { accepts(found) and has_shapes_of(found, number) }
   claim if result is none {
     every other: Text {
-      if can_spell(other, number) { blocklist.has(other) or not accepts(other) }
+      if can_spell(other, number) { ban.covers(other) or not accepts(other) }
     }
   }
 
@@ -43,8 +42,8 @@ pub fn scramble(
     if accepts(draft) { return draft }
   }
 
-  searches.first_accepted(row, blocklist, accepts)
-    else searches.first_accepted(slots_for(number, may_gain_zero: true), blocklist, accepts)
+  searches.first_accepted(row, ban, accepts)
+    else searches.first_accepted(slots_for(number, may_gain_zero: true), ban, accepts)
 }
 
 // A new leading zero would look wrong, and would be lost if a program parsed the number.

@@ -1,8 +1,9 @@
+import ./blocklist { Blocklist }
 import ./characters { shape_of }
 
 fn scrambled(number: Str, seed: Int, accepts: fn(Str) -> Bool) -> Text? {
   var rng = random.new(seed), searches = Searches()
-  scramble(number.char_list(), Blocklist([]), edit searches, edit rng, accepts)
+  scramble(number.char_list(), Ban { blocklist: Blocklist([]) }, edit searches, edit rng, accepts)
 }
 
 test "every digit in Unicode is replaced from its own set of ten" {

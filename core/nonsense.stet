@@ -1,10 +1,9 @@
 // Invents a pronounceable word with the shape of a real one.
 
 import random { Rng }
-import ./blocklist { Blocklist }
 import ./characters { has_shapes_of }
 import ./palette { Palette }
-import ./searches { Searches }
+import ./searches { Ban, Searches }
 import ./slots { Slot }
 import ./widths { Target }
 
@@ -17,23 +16,23 @@ const redraws_per_letter = 12
 type Rhythm = vowel_first | consonant_first | any_letters
 
 // Returns the first random word that's accepted and is close enough in width, or else the closest.
-// Returns none only if every word that the palette can spell in this shape is blocked or refused.
+// Returns none only if every word that the palette can spell in this shape is banned or refused.
 pub fn invent(
   word: [Char],
   palette: Palette,
   tolerance_percent: Size,
-  blocklist: Blocklist,
+  ban: Ban,
   edit searches: Searches,
   edit rng: Rng,
   accepts: fn(Str) -> Bool,
 ) -> Text? {
-  proved require searches.suit(blocklist)
-  claim searches.suit(blocklist)
+  proved require searches.suit(ban.blocklist)
+  claim searches.suit(ban.blocklist)
   claim if result is some(found) { accepts(found) and has_shapes_of(found, word) }
   claim if result is some(found) { palette.keeps_stuck_chars(found, word) }
   claim if result is none {
     every other: Text {
-      if palette.can_spell(other, word) { blocklist.has(other) or not accepts(other) }
+      if palette.can_spell(other, word) { ban.covers(other) or not accepts(other) }
     }
   }
 
@@ -56,9 +55,9 @@ pub fn invent(
   if best is not none { return best }
 
   // A word that's hard to say is better than leaving the real one.
-  searches.first_accepted(slots_for(word, palette, :vowel_first), blocklist, accepts)
-    else searches.first_accepted(slots_for(word, palette, :consonant_first), blocklist, accepts)
-    else searches.first_accepted(slots_for(word, palette, :any_letters), blocklist, accepts)
+  searches.first_accepted(slots_for(word, palette, :vowel_first), ban, accepts)
+    else searches.first_accepted(slots_for(word, palette, :consonant_first), ban, accepts)
+    else searches.first_accepted(slots_for(word, palette, :any_letters), ban, accepts)
 }
 
 // Alternates vowels and consonants, as far as the letters of each shape allow.

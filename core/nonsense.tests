@@ -1,3 +1,4 @@
+import ./blocklist { Blocklist }
 import ../alphabets { Alphabet }
 
 // With one letter for each sound, a word shows its rhythm.
@@ -5,7 +6,15 @@ const plain = Palette([Alphabet(_ => 1, vowels: "aA", consonants: "bBñ", awkwar
 
 fn invented(word: Str, seed: Int, accepts: fn(Str) -> Bool) -> Text? {
   var rng = random.new(seed), searches = Searches()
-  invent(word.char_list(), plain, 0, Blocklist([]), edit searches, edit rng, accepts)
+  invent(
+    word.char_list(),
+    plain,
+    0,
+    Ban { blocklist: Blocklist([]) },
+    edit searches,
+    edit rng,
+    accepts,
+  )
 }
 
 test "vowels and consonants alternate" (seed: Int) {

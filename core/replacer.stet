@@ -8,7 +8,7 @@ import ./digits
 import ./memory { Memory }
 import ./nonsense
 import ./palette { Palette }
-import ./searches { Searches }
+import ./searches { Ban, Searches }
 import ./words { Neighbors }
 
 pub data Replacer {
@@ -77,10 +77,11 @@ fn Replacer.invent(edit self, word: Str, offset: Int, neighbors: Neighbors) -> T
   // Each word draws from its own stream, so rewording one doesn't change the filler of the others.
   // The stream mustn't depend on the spelling, or a reader could test guesses against the filler.
   var rng = random.stream(@seed, offset)
+  ban = Ban { blocklist: @blocklist, neighbors }
   if chars.all(unicode.is_digit) {
     digits.scramble(
       chars,
-      @blocklist,
+      ban,
       edit @searches,
       edit rng,
       candidate => @blocklist.allows(word, candidate, neighbors),
@@ -90,7 +91,7 @@ fn Replacer.invent(edit self, word: Str, offset: Int, neighbors: Neighbors) -> T
       chars,
       @palette,
       @width_tolerance_percent,
-      @blocklist,
+      ban,
       edit @searches,
       edit rng,
       candidate => @blocklist.allows(word, candidate, neighbors),

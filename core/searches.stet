@@ -4,29 +4,39 @@
 import ./blocklist { Blocklist }
 import ./characters { has_shapes_of }
 import ./slots { Slot }
+import ./words { Neighbors }
+
+// The spellings that a word mustn't have: those that are blocked, alone or with what it touches.
+pub data Ban { blocklist: read Blocklist, neighbors: Neighbors = Neighbors {} }
+
+pub fn Ban.covers(self, spelling: Str) -> Bool {
+  @blocklist.has(spelling) or @blocklist.has_beside(spelling, @neighbors)
+}
 
 // The characters that could stand at each place in a word.
 type Choices = List<List<Char>>
 
-// For each row that's been searched, its first spelling that isn't blocked, if it has one.
-pub type Searches { first_free: Map<Choices, Text?> }
+data Search { choices: Choices, before: Text, after: Text }
 
-pub fn Searches.new() -> Searches { Searches { first_free: Map() } }
+// Each search's outcome is the first spelling that isn't banned, if there is one.
+pub type Searches { outcomes: Map<Search, Text?> }
+
+pub fn Searches.new() -> Searches { Searches { outcomes: Map() } }
 
 // What's remembered was found with this blocklist.
 pub spec fn Searches.suit(self, blocklist: Blocklist) -> Bool {
-  every choices, free in @first_free { is_outcome(free, choices, blocklist) }
+  every search, outcome in @outcomes { is_outcome(outcome, search, blocklist) }
 }
 
-// Returns the first spelling that's accepted, where `accepts` refuses at least what's blocked.
+// Returns the first spelling that's accepted, where `accepts` refuses at least what's banned.
 pub fn Searches.first_accepted(
   edit self,
   row: [Slot],
-  blocklist: Blocklist,
+  ban: Ban,
   accepts: fn(Str) -> Bool,
 ) -> Text? {
-  proved require @suit(blocklist)
-  claim @suit(blocklist)
+  proved require @suit(ban.blocklist)
+  claim @suit(ban.blocklist)
   claim if result is some(found) { accepts(found) and slots.keeps_fixed(found, row) }
   claim if slots.keep_shapes(row) and result is some(found) {
     has_shapes_of(found, slots.originals(row))
@@ -34,18 +44,40 @@ pub fn Searches.first_accepted(
 
   claim if result is none {
     every other: Text {
-      if slots.can_spell(row, other) { blocklist.has(other) or not accepts(other) }
+      if slots.can_spell(row, other) { ban.covers(other) or not accepts(other) }
     }
   }
 
-  choices = choices_in(row)
-  if not @first_free.has(choices) {
-    @first_free[choices] = slots.first_accepted(row, spelling => not blocklist.has(spelling))
+  // A search without the neighbors comes first, since far more words can share it.
+  alone = try @first_free(row, Ban { blocklist: ban.blocklist })
+  if accepts(alone) { return alone }
+
+  // This is only refused if it's the real word.
+  beside = try @first_free(row, ban)
+  if accepts(beside) { beside } else { slots.first_accepted(row, accepts) }
+}
+
+fn Searches.first_free(edit self, row: [Slot], ban: Ban) -> Text? {
+  proved require @suit(ban.blocklist)
+  claim @suit(ban.blocklist)
+  claim if result is some(found) { slots.can_spell(row, found) }
+  claim if result is none {
+    every other: Text {
+      if slots.can_spell(row, other) { ban.covers(other) }
+    }
   }
 
-  // This one is only refused if it's the real word, or is blocked beside what the word touches.
-  free = try @first_free[choices]
-  if accepts(free) { free } else { slots.first_accepted(row, accepts) }
+  search = Search {
+    choices: choices_in(row),
+    before: ban.neighbors.before,
+    after: ban.neighbors.after,
+  }
+
+  if not @outcomes.has(search) {
+    @outcomes[search] = slots.first_accepted(row, spelling => not ban.covers(spelling))
+  }
+
+  @outcomes[search]
 }
 
 fn choices_in(row: [Slot]) -> Choices {
@@ -53,8 +85,10 @@ fn choices_in(row: [Slot]) -> Choices {
     is_spelled_from(result, other) == slots.can_spell(row, other)
   }
 
-  row.map(slot => {
-    if slot.choices.is_empty() { [slot.original] } else { slot.choices.map(letter => letter.char) }
+  row.map(slot => if slot.choices.is_empty() {
+    [slot.original]
+  } else {
+    slot.choices.map(letter => letter.char)
   })
 }
 
@@ -64,9 +98,10 @@ spec fn is_spelled_from(choices: Choices, spelling: [u8]) -> Bool {
   }
 }
 
-spec fn is_outcome(free: Text?, choices: Choices, blocklist: Blocklist) -> Bool {
-  if free is some(spelling) { return is_spelled_from(choices, spelling) }
+spec fn is_outcome(outcome: Text?, search: Search, blocklist: Blocklist) -> Bool {
+  if outcome is some(spelling) { return is_spelled_from(search.choices, spelling) }
+  ban = Ban { blocklist, neighbors: Neighbors { before: search.before, after: search.after } }
   every other: Text {
-    if is_spelled_from(choices, other) { blocklist.has(other) }
+    if is_spelled_from(search.choices, other) { ban.covers(other) }
   }
 }
