@@ -28,7 +28,7 @@ demo/main.stet does the same for a small page.
 |-|-|
 | `fill(text, seed, alphabets, protected, options)` | Returns the filler. If any wording can't be replaced, it fails with `Incomplete`, which lists those characters and their offsets. The last two arguments are optional. |
 | `fill_partly(…)` | Takes the same arguments, and returns the text together with its `leftovers`, which are still in it. |
-| `spans_of(text, parts)` | Returns a span for each place where one of the strings appears. |
+| `spans_of(text, parts)` | Returns a span for each place where one of the strings appears. It reads the text once for each different string. |
 
 A `Span { start, end }` counts bytes, and stops before `end`. Spans may overlap and come in any order. One that's backwards, outside the text or inside a character fails the call with `BadSpan`. The package parses no markup, so protect whatever has to stay.
 
@@ -46,14 +46,16 @@ terminal = alphabets.latin.measured_by(char => u32(unicode.char_width(char)))
 kana = alphabets.Alphabet(_ => 100, syllables: "かきくけこさしすせそたてとなにぬねの")
 ```
 
-A character can be replaced by any listed letter with the same script, case, kind, size in bytes and columns on a terminal, even if it isn't listed itself. So `kana` serves for all of hiragana. Digits need no alphabet. A sign such as ² or ー is reported unless you protect it or list another like it.
+A character can be replaced by any listed letter with the same script, case, kind, size in bytes and columns on a terminal, even if it isn't listed itself. So `kana` serves for all of hiragana. Digits need no alphabet. A sign such as ², º, µ, ー or ℹ️ is reported unless you protect it or list another like it, and so is an Arabic vowel mark.
 
 ## What it doesn't hide
-Filler isn't encryption. Lengths, capitals, punctuation, symbols, emoji and invisible characters all show, and a reader can often guess a short or expected word from its length and width. A larger tolerance gives away less, and `match_repeats` gives away more. Use a random seed and don't share it.
+Filler isn't encryption. Lengths, capitals, punctuation, symbols, emoji and invisible characters all show, and a reader can often guess a short or expected word from its length and width. A short word may even keep its letters and only change an accent, as "Lì" does about half the time. A larger tolerance gives away less, and `match_repeats` gives away more. Use a new random seed for each text, and don't share it.
+
+The blocklist and `match_repeats` work on whole words. In Chinese, Japanese or Thai, a word is a whole run of one script, so they do little there.
 
 ## What's proved
 These hold for every call of `fill` or `fill_partly` that doesn't panic or hang. They take the `unicode` package as given.
-- Every character keeps its byte offset, its script, its columns on a terminal and its Unicode category, so capitals stay capitals and digits stay digits.
+- Every character keeps its byte offset, its script, its columns on a terminal, its case and its Unicode category, so capitals stay capitals and digits stay digits.
 - Protected spans are unchanged, and so is every character that isn't wording.
 - All of the other wording is found, and split into whole words.
 - Each word becomes one that's neither itself nor on the blocked list, or else it's left as it was, and every character of it is reported. Each candidate is checked for this as it's drawn. A word as a whole changes, but a letter in it may land on itself.
@@ -67,12 +69,13 @@ Both calls are declared to use no clock, random source or other port, so the sam
 ## What's only tested
 The proofs share a few definitions with the code, so a slip in one of those would get past them. These are tested:
 - Which characters are wording, and which digits make a set of ten. Both are tried on all of Unicode, though only a sample of symbols is checked to stay.
+- That a mark or a sign is only replaced by one that's used in the same script, where Unicode gives it no script of its own.
 - Which characters continue a word, and that words are compared without regard to case, invisible characters or encoding.
 - Which spans are bad, and that `spans_of` finds each place where a string appears.
 
 So are these, mostly on generated texts with accents, invisible characters and letters such as ß, ı and ς:
 - That an entry such as "x-ray" blocks its longest word, and that nothing else is blocked.
-- That filler doesn't spell a blocked word together with the letters or digits that it touches, and that no other longer word rules it out.
+- That filler doesn't spell a blocked word together with all of the letters and digits that it touches, and that no other longer word rules it out.
 - Matching repeats, and alternating vowels and consonants.
 - Widths. With the ready-made alphabets, a test paragraph stays within 2% of its width in English, German, French, Polish, Czech, Turkish, Vietnamese, Russian, Serbian and Greek. Ukrainian comes out about 5% wider, unless you list і and ї as vowels in an alphabet that comes first.
-- That no input makes it panic or hang. Indexes and sums that aren't proved safe are checked at run time. It fills about 3 MB of prose a second, and test/large.stet tries lopsided texts of 2 MB.
+- That no input makes it panic or hang. Indexes and sums that aren't proved safe are checked at run time. It fills about 3 MB of prose a second, and test/large.stet tries lopsided texts of up to 2 MB, and blocklists that have every word of some length.
