@@ -3,6 +3,9 @@ import ../alphabets { Alphabet }
 const letters = Palette([Alphabet(_ => 1, vowels: "aoAOıéöI", consonants: "bdB")])
 
 fn recalled(first: Str, filler: Str, word: Str) -> Text? {
+  // The package's callers of `remember` prove this.
+  require filler.char_list().map(shape_of) == first.char_list().map(shape_of)
+
   var memory = Memory()
   memory.remember(first, filler)
   memory.recall(word, letters)
