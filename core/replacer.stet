@@ -31,10 +31,7 @@ pub fn Replacer.replace(edit self, word: Str, offset: Int, neighbors: Neighbors)
   claim @is_sound()
   claim if result is some(filler) { shapes(filler) == shapes(word) }
   claim if result is some(filler) { @palette.keeps_stuck(filler, word) }
-  claim if result is some(filler) {
-    key_of(filler) != key_of(word) and not @blocklist.keys.has(key_of(filler))
-  }
-
+  claim if result is some(filler) { filler != word and hides(filler, word, @blocklist) }
   claim if result is none and @palette.can_change(word) {
     has_no_filler(word, neighbors, @palette, @blocklist)
   }
@@ -97,6 +94,12 @@ fn Replacer.invent(edit self, word: Str, offset: Int, neighbors: Neighbors) -> T
       candidate => @blocklist.allows(word, candidate, neighbors),
     )
   }
+}
+
+// The filler is neither the word itself nor blocked.
+pub spec fn hides(filler: Str, word: Str, blocklist: Blocklist) -> Bool {
+  opaque
+  key_of(filler) != key_of(word) and not blocklist.keys.has(key_of(filler))
 }
 
 // Everything that can be spelled in the word's shape is the word itself, or is blocked alone or

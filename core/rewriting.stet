@@ -1,9 +1,9 @@
 // Writes a text out again, with filler in place of its words.
 
 import ./blocklist { Blocklist }
-import ./characters { char_at, key_of, shapes }
+import ./characters { char_at, shapes }
 import ./palette { Palette, stuck_stays_put }
-import ./replacer { Replacer, has_no_filler }
+import ./replacer { Replacer, has_no_filler, hides }
 import ./spans { Span }
 import ./words { Neighbors }
 
@@ -83,7 +83,7 @@ pub spec fn is_settled(
       not palette.can_change(real)
         or any neighbors: Neighbors { has_no_filler(real, neighbors, palette, blocklist) }
     } else {
-      key_of(filler) != key_of(real) and not blocklist.keys.has(key_of(filler))
+      hides(filler, real, blocklist)
     })
 }
 
