@@ -2,13 +2,6 @@
 
 ## Open questions about the spec
 - **Is a word with another accent a new word?** Yes, so "café" may become "cafè". That's rare for a long word, but "Lì" and "Wú" keep their letters about half the time, as few others fit their widths. Refusing such filler would hide short names better, and fit them less closely.
-- **Who finds the markup?** The spec says that markup is kept, and that the caller passes the spans that must stay. So the package parses no markup language: only the caller knows whether an attribute is layout or wording.
-- **How is a character reported?** A character that's left is a leak, and a list beside a result is easy to ignore. So the plain call fails with the list, and a second call returns the text with it.
-- **Is a word that contains a blocked word blocked?** No. Only whole words are, so that a caller can block a short word, or a whole dictionary. So a blocked word can still show inside a Chinese, Japanese or Thai sentence, as part of "camelCase", or across a tag, as in `<b>d</b>amn`. Matching parts of words would stop the first two, but a short entry would then rule out much of the filler.
-- **Is "The" a repeat of "the"?** Yes.
-- **May two different words get the same filler when repeats match?** Yes. The numbers from 100 to 999 come out as about 580 different ones, so ids that were unique aren't. Keeping them apart would leave some words with no filler.
-- **Is "SIK" the word "sık" or "sik"?** The package isn't told the language, so it's both, and blocking either blocks all three.
-- **Is a symbol that spells a letter wording?** Yes, since ㋐ or the radical ⼈ would otherwise be left with no report. So a text that has one fails `fill`, unless it's protected or an alphabet lists another like it. That includes the emoji ℹ️, Ⓜ️ and 🅿️, but not the letters of a flag, such as 🇸.
 
 ## Rules that always hold
 1. Every offset into my text is still valid: each character is replaced by one with the same number of bytes.
@@ -20,10 +13,14 @@
 7. The same text, seed and settings give me the same filler.
 
 ## Other rules that a user would notice
+- The caller passes the spans that stay, since only the caller knows whether an attribute is layout or wording.
+- The plain call fails on a leftover, since a list beside a result is easy to ignore.
 - Wording is letters, marks and numbers of any script, letters in circles or brackets, Chinese radicals, braille, and private or unassigned characters. A sign for a whole word, such as ™ or ㎏, isn't wording, and nor is a squared sign such as 🈵, or a mark that encloses, such as a keycap.
+- A symbol that spells a letter is wording, so it fails `fill` unless it's protected or an alphabet lists another like it. That includes ㋐, the radical ⼈ and the emoji ℹ️, Ⓜ️ and 🅿️. The letters of a flag, such as 🇸, and invisible tag characters stay, and aren't reported.
 - A word is a run of digits, or a run of letters or of signs in one script. A sign is a raised letter, a symbol, or a number that isn't a digit, such as ᵃ, ㋐, ¹ or Ⅱ, so "Li¹" is two words. Anything else ends a word, including an apostrophe, a soft hyphen and the edge of a protected span. An empty span does nothing.
-- Two words are the same if they differ only in case, in invisible characters or in how an accent is encoded. "cafe" and "café" differ. Turkish pairs ı with I and i with İ, so those four count as one letter, though a repeat can't match across them.
+- Two words are the same if they differ only in case, in invisible characters or in how an accent is encoded. "cafe" and "café" differ. Turkish pairs ı with I and i with İ, so those four count as one letter, and blocking "SIK" blocks "sık" and "sik". A repeat can't match across them.
 - A word as a whole changes, but a letter or a digit may land on itself. Ruling that out would tell a reader something about each one.
+- Only whole words are blocked. So a blocked word can still show inside a Chinese, Japanese or Thai sentence, as part of "camelCase", or across a tag, as in `<b>d</b>amn`.
 - A blocked entry with spaces or punctuation, such as "x-ray", blocks its longest word, not counting invisible characters. The entry can still appear where that word is protected.
 - Words that touch, as in "3rd" or beside protected letters, don't spell a blocked word all together, though some of a longer run may. The last of them gives way, and is reported if it can't.
 - A character with no substitute stays and is reported, and the rest of its word is still replaced.
@@ -31,6 +28,8 @@
 - A mark or a sign that only some scripts use, such as an Arabic vowel mark or ー, is only replaced by another that one of those scripts uses. The common accents serve for any script.
 - A letter that's in no alphabet is taken to be as wide as the average of its substitutes. If a letter is listed twice, its first entry counts. Punctuation and digits in an alphabet aren't used.
 - Digits stay in their own script, and their widths aren't matched. A number gains a leading zero only if every other is blocked. A date or a time may not be valid afterward.
+- "The" is a repeat of "the".
+- Different words may get the same filler, even when repeats match, so ids that were unique may not be afterward.
 - Repeats that were asked to match still differ where the filler would spell a blocked word with what it touches, where the alphabets lack a letter's other case, or where the two are spelled with other characters, as "Straße" and "STRASSE" are, or an accent is encoded differently, or only one has a soft hyphen. A repeat in other capitals may fit its width less closely.
 - Filler may happen to be a real word.
 - Without matching repeats, a word's filler depends on its offset, so rewording another word to the same size leaves it alone, unless the two touch. With one seed, texts of the same shape get much the same filler. Repeats only match within one call.

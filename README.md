@@ -51,6 +51,8 @@ A character can be replaced by any listed letter with the same script, case, kin
 ## What it doesn't hide
 Filler isn't encryption. Lengths, capitals, punctuation, symbols, emoji and invisible characters all show, and a reader can often guess a short or expected word from its length and width. A short word may even keep its letters and only change an accent, as "Lì" does about half the time. A larger tolerance gives away less, and `match_repeats` gives away more. Use a new random seed for each text, and don't share it.
 
+The letters of a flag, such as 🇸, and invisible tag characters stay as they are, and aren't reported. Both can carry wording: a row of flag letters can spell a name, and tag characters can hold a whole hidden sentence. Remove them first if your text might use them that way.
+
 The blocklist and `match_repeats` work on whole words. In Chinese, Japanese or Thai, a word is a whole run of one script, so they do little there.
 
 ## What's proved

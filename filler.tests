@@ -18,6 +18,7 @@ test "words change, and capitals, accents, punctuation and emoji stay put" (seed
 }
 
 expect fill("", 1, [small]) == ""
+expect fill("🇸🇪 \u{e0068}\u{e0069}", 1, [small]) == "🇸🇪 \u{e0068}\u{e0069}"
 expect fill(" … ", 1, []) == " … "
 
 test "the seed decides the filler" {
