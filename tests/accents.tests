@@ -1,0 +1,65 @@
+// A word with other accents isn't a new word. These try that on short words, which have the least
+// room to change.
+
+import ../alphabets { Alphabet }
+import ../filler { Incomplete, Leftover, Options, fill, fill_partly }
+
+const european = [alphabets.latin, alphabets.cyrillic, alphabets.greek]
+const seeds = 1_000
+
+// Says whether a word of two letters is `first` followed by one of `seconds`.
+fn is_spelled(word: Str, first: Char, seconds: Str) -> Bool {
+  word.char_list() is [a, b] and a == first and seconds.contains("{b}")
+}
+
+// These are the forms that the Latin alphabet has in two bytes.
+const any_i = "íìîïīıįĩ"
+const any_o = "óòôöøō"
+const any_u = "úùûüū"
+
+test "a short name doesn't just change its accent" {
+  set_time_limit(120s)
+  for seed in 0..seeds {
+    words = fill("Dear Ms Lì and Mr Wú", seed, european).words().list()
+    expect not is_spelled(words[2], 'L', any_i) and not is_spelled(words[5], 'W', any_u)
+  }
+}
+
+test "nor does a word with a Greek accent, a stroke or an accent that follows its letter" {
+  set_time_limit(120s)
+  for seed in 0..seeds {
+    expect fill("ή", seed, european) is not "η" | "ή"
+    expect not is_spelled(fill("Mø", seed, european), 'M', any_o)
+    expect not fill("Wu\u{301}", seed, european).starts_with("Wu")
+  }
+}
+
+test "one letter of a word may still keep its accent, or only change it" {
+  letters = Alphabet(_ => 1, vowels: "éè", consonants: "BD")
+  expect Set.of(List.filled_by(seeds, seed => fill("Bé", seed, [letters]))) == Set.of(["Dé", "Dè"])
+}
+
+test "a word that could only change its accent is left and reported" {
+  letters = Alphabet(_ => 1, vowels: "éè")
+  leftovers = [Leftover { offset: 0, char: 'é', reason: :no_word }]
+  for seed in 0..seeds {
+    expect fill("é", seed, [letters]) fails Incomplete { leftovers: found } and found == leftovers
+
+    filled = fill_partly("é", seed, [letters])
+    expect filled.text == "é" and filled.leftovers == leftovers
+  }
+}
+
+test "repeats of a short name match, and don't just change its accent" {
+  set_time_limit(120s)
+  for seed in 0..seeds {
+    filled = fill("Lì, Wú, Lì", seed, european, [], Options { match_repeats: true })
+    words = filled.split_text(", ").list()
+    expect words[0] == words[2] and not is_spelled(words[0], 'L', any_i)
+  }
+}
+
+test "words with different accents aren't repeats" {
+  filled = fill("répète rèpéte", 1, european, [], Options { match_repeats: true })
+  expect filled.words().first() != filled.words().last()
+}
