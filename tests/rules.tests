@@ -15,6 +15,9 @@ table Theme | chars: Str {
   turkish   | "iIıİaAéÉ "
   greek     | "σςΣοΟαΑ "
   signs     | "aoAO7²³ᵃᵇ "
+  strokes   | "oOlLøØóÓłŁđ\u{301} "
+  voiced    | "かがきぎ\u{3099}\u{309a} "
+  subscript | "αάιΑΙᾳἀ "
 }
 
 // Chooses one of a theme's characters, counting around as often as it takes.
@@ -102,7 +105,9 @@ fn Case.run(self) -> Filled {
   filler.fill_partly(@original(), @seed, [Alphabet { letters: @letters }], @spans(), @options)
 }
 
-fn is_accent(char: Char) -> Bool { char is '\u{301}' | '\u{323}' }
+fn is_accent(char: Char) -> Bool {
+  char is '\u{301}' | '\u{313}' | '\u{323}' | '\u{345}' | '\u{3099}' | '\u{309a}'
+}
 
 fn is_invisible(char: Char) -> Bool { char is '\u{ad}' | '\u{200d}' }
 
@@ -128,11 +133,22 @@ fn reading(word: Str) -> Text {
         'ß' | 'ẞ' => "ss"
         'ſ' => "s"
         'ς' => "σ"
+        'ᾳ' | 'ᾼ' => "αι"
         'ı' | 'İ' => "i"
         else => if is_invisible(char) { "" } else { "{unicode.lower_char(char)}" }
       })
       .join("")
   )
+}
+
+fn without_accents(word: Str) -> Text {
+  letters = unicode.nfd(word).char_list().filter(char => not is_accent(char))
+  reading(Text.from_chars(letters)).replace("ø", "o").replace("ł", "l").replace("đ", "d")
+}
+
+// They're the same word, or they have the same letters under their accents.
+fn read_alike(a: Str, b: Str) -> Bool {
+  reading(a) == reading(b) or without_accents(a) != "" and without_accents(a) == without_accents(b)
 }
 
 // Returns the entries as they're written, and the longest word of each.
@@ -244,8 +260,8 @@ test "a word is new and isn't blocked, or else all of it is reported" (recipe: R
     blocked = case.blocked_readings()
     for word in case.words(filled.text) {
       reported = filled.leftovers.count(leftover => word.start <= leftover.offset < word.end)
-      if reading(word.fake) == reading(word.real) {
-        expect reported == word.real.char_count()
+      if read_alike(word.fake, word.real) {
+        expect word.fake == word.real and reported == word.real.char_count()
       } else {
         expect reported < word.real.char_count() and not blocked.has(reading(word.fake))
       }
@@ -289,13 +305,13 @@ fn Case.spellings(self, word: Str) -> List<Text> {
   spellings
 }
 
-test "a word is only left if every other spelling is blocked" (recipe: Recipe) {
+test "a word is only left if every spelling reads like it or is blocked" (recipe: Recipe) {
   for theme in Theme.all {
     case = recipe.case(theme)
     for word in case.words(case.run().text) {
       if word.fake != word.real { continue }
       for fake in case.spellings(word.real) {
-        expect reading(fake) == reading(word.real) or case.forbids(word, fake)
+        expect read_alike(fake, word.real) or case.forbids(word, fake)
       }
     }
   }
