@@ -49,7 +49,7 @@ kana = alphabets.Alphabet(_ => 100, syllables: "かきくけこさしすせそ�
 A character can be replaced by any listed letter with the same script, case, kind, size in bytes and columns on a terminal, even if it isn't listed itself. So `kana` serves for all of hiragana. Digits need no alphabet. A sign such as ², º, µ, ー or ℹ️ is reported unless you protect it or list another like it, and so is an Arabic vowel mark.
 
 ## What it doesn't hide
-Filler isn't encryption. Lengths, capitals, punctuation, symbols, emoji and invisible characters all show, and a reader can often guess a short or expected word from its length and width. A short word may even keep its letters and only change an accent, as "Lì" does about half the time. A larger tolerance gives away less, and `match_repeats` gives away more. Use a new random seed for each text, and don't share it.
+Filler isn't encryption. Lengths, capitals, punctuation, symbols, emoji and invisible characters all show, and a reader can often guess a short or expected word from its length and width. A word never just changes its accents, but some of its letters may stay. A larger tolerance gives away less, and `match_repeats` gives away more. Use a new random seed for each text, and don't share it.
 
 The letters of a flag, such as 🇸, and invisible tag characters stay as they are, and aren't reported. Both can carry wording: a row of flag letters can spell a name, and tag characters can hold a whole hidden sentence. Remove them first if your text might use them that way.
 

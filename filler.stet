@@ -8,7 +8,7 @@ part core/leftovers
 import unicode
 import ./alphabets { Alphabet }
 import ./core/blocklist { Blocklist }
-import ./core/characters { char_at, key_of, shapes }
+import ./core/characters { char_at, key_of, read_alike, shapes }
 import ./core/memory { Memory }
 import ./core/palette { Palette, finds_every_substitute, has_another_like, letters_of }
 import ./core/replacer { Replacer, has_no_filler }
@@ -241,11 +241,11 @@ spec fn are_the_words(found: [Span], text: Str, protected: [Span]) -> Bool {
   }) and every word in found { words.is_whole_word(word, text, protected) }
 }
 
-// The word has become one that's neither itself nor blocked.
+// The word has become one that's neither itself nor blocked, whatever its accents.
 spec fn is_hidden(word: Span, filled: Str, text: Str, blocked: [Text]) -> Bool {
   filled.slice(word.start, word.end) is some(filler)
     and text.slice(word.start, word.end) is some(real)
-    and key_of(filler) != key_of(real)
+    and not read_alike(filler, real)
     and every entry in blocked { key_of(filler) != key_of(entry) }
 }
 

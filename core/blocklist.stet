@@ -1,7 +1,7 @@
 // The words that filler mustn't contain.
 
 import unicode
-import ./characters { is_part_of_word, is_wording, key_of }
+import ./characters { is_part_of_word, is_wording, key_of, read_alike }
 import ./words { Neighbors }
 
 pub type Blocklist { pub readonly keys: Set<Text> }
@@ -29,9 +29,7 @@ pub fn Blocklist.has_beside(self, word: Str, neighbors: Neighbors) -> Bool {
   not neighbors.is_empty() and @has("{neighbors.before}{word}{neighbors.after}")
 }
 
-// Says whether a candidate may stand in for a word. The word itself never may.
+// Says whether a candidate may stand in for a word. One that reads like it never may.
 pub fn Blocklist.allows(self, word: Str, candidate: Str, neighbors: Neighbors) -> Bool {
-  key_of(candidate) != key_of(word)
-    and not @has(candidate)
-    and not @has_beside(candidate, neighbors)
+  not read_alike(candidate, word) and not @has(candidate) and not @has_beside(candidate, neighbors)
 }

@@ -110,6 +110,64 @@ fn with_plain_i(key: Str) -> Text {
 
 pub fn letter_key(char: Char) -> Text { key_of("{char}") }
 
+// A word with other accents isn't a new word. The keys still count, since a word of marks has no
+// bare letters, and since ᾳ is αι as well as α with a mark.
+pub fn read_alike(a: Str, b: Str) -> Bool {
+  are_letters_of(bare_letters(a), b) or key_of(a) == key_of(b)
+}
+
+pub fn are_letters_of(letters: Str, word: Str) -> Bool {
+  not letters.is_empty() and letters == bare_letters(word)
+}
+
+// Returns the word in lower case, without its marks, strokes or invisible characters.
+pub fn bare_letters(word: Str) -> Text {
+  var letters = ""
+  letters.reserve(word.size)
+  for char in word.chars {
+    if common_letters.get(Int(char)) is some(known) {
+      letters.add(known)
+    } else {
+      letters.add(stripped(char))
+    }
+  }
+
+  letters
+}
+
+// Most Latin, Greek and Cyrillic letters are stripped ahead of time, which keeps prose fast.
+const common_letters: List<Text> =
+  List.filled_by(0x530, code => stripped(Char.of(u32(code)) else panic("surrogates come later")))
+
+fn stripped(char: Char) -> Text {
+  var codes = List<Int>(), letters = ""
+  unicode.push_nfd_codes(edit codes, char)
+  for code in codes {
+    part = Char.of(u32(code)) else panic("NFD has only characters")
+    if is_mark(part) or is_invisible(part) { continue }
+    if unicode.category(part) is :other_letter {
+      letters.push_char(part)  // It has no case, and folding is slow.
+    } else {
+      for letter in unicode.fold_full("{part}").chars { letters.push_char(plain_letter(letter)) }
+    }
+  }
+
+  letters
+}
+
+fn is_mark(char: Char) -> Bool {
+  unicode.category(char) is :nonspacing_mark | :spacing_mark | :enclosing_mark
+}
+
+// Unicode doesn't take these apart.
+table plain_letter(letter: Char) -> Char {
+  'ø'  => 'o'
+  'ł'  => 'l'
+  'đ'  => 'd'
+  'ı'  => 'i'
+  else => letter
+}
+
 // Returns the character that starts at an offset.
 pub fn decode(text: Str, at: Int) -> Char {
   require at < text.size, text.is_boundary(at)

@@ -116,3 +116,39 @@ test "i, I, ı and İ are one letter under any accent, however that's encoded" {
 
 expect key_of("ż") != key_of("z") and key_of("ıż") != key_of("iz")
 expect key_of("ı\u{301}") != key_of("i")
+
+test read_alike {
+  "Lì", "LÎ"                         => true
+  "Wu\u{301}", "wü"                  => true
+  "ή", "η"                           => true
+  "Łø\u{ad}Đ", "lod"                 => true
+  "ǿ", "o"                           => true
+  "ışık", "isik"                     => true
+  "йё", "ие"                         => true
+  "が", "か"                         => true
+  "किताब", "कतब"                     => true
+  "a\u{20dd}", "a"                   => true
+  "ᾳ", "α"                           => true
+  "ᾳ", "ΑΙ"                          => true
+  "\u{301}\u{323}", "\u{323}\u{301}" => true
+  "\u{301}", "\u{300}"               => false
+  "\u{345}", "ί"                     => false
+  "Lì", "Là"                         => false
+  "한", "하"                         => false
+  "ª", "a"                           => false
+  "ħ", "h"                           => false
+}
+
+// The claims rely on bare_letters, so this compares it with the rule as NOTES.md has it.
+test "a character's bare letters are its key, once its marks and strokes are off" {
+  set_time_limit(120s)
+  for code in 0..0x11_0000 {
+    char = Char.of(u32(code)) else continue
+    if unicode.category(char) is :unassigned | :private_use { continue }
+
+    word = "x{char}x"
+    parts = unicode.nfd(word).char_list().filter(part => unicode.category(part).label[0] != 'M')
+    key = unicode.nfd(key_of(Text.from_chars(parts)))
+    expect bare_letters(word) == key.replace("ø", "o").replace("ł", "l").replace("đ", "d")
+  }
+}

@@ -3,7 +3,7 @@
 import random
 import unicode
 import ./blocklist { Blocklist }
-import ./characters { key_of, shapes }
+import ./characters { key_of, read_alike, shapes }
 import ./digits
 import ./memory { Memory }
 import ./nonsense
@@ -74,7 +74,7 @@ fn Replacer.invent(edit self, word: Str, offset: Int, neighbors: Neighbors) -> T
   // Each word draws from its own stream, so rewording one doesn't change the filler of the others.
   // The stream mustn't depend on the spelling, or a reader could test guesses against the filler.
   var rng = random.stream(@seed, offset)
-  ban = Ban { blocklist: @blocklist, neighbors }
+  ban = Ban { blocklist: @blocklist, neighbors, word }
   if chars.all(unicode.is_digit) {
     digits.scramble(
       chars,
@@ -96,14 +96,14 @@ fn Replacer.invent(edit self, word: Str, offset: Int, neighbors: Neighbors) -> T
   }
 }
 
-// The filler is neither the word itself nor blocked.
+// The filler doesn't read like the word, and isn't blocked.
 pub spec fn hides(filler: Str, word: Str, blocklist: Blocklist) -> Bool {
   opaque
-  key_of(filler) != key_of(word) and not blocklist.keys.has(key_of(filler))
+  not read_alike(filler, word) and not blocklist.keys.has(key_of(filler))
 }
 
-// Everything that can be spelled in the word's shape is the word itself, or is blocked alone or
-// with these neighbors.
+// Everything that can be spelled in the word's shape reads like it, or is blocked alone or with
+// these neighbors.
 pub spec fn has_no_filler(
   word: Str,
   neighbors: Neighbors,
@@ -114,9 +114,7 @@ pub spec fn has_no_filler(
   chars = word.char_list()
   every other: Text {
     if can_spell(other, chars, palette) and blocklist.allows(word, other, neighbors) returns _ {
-      key_of(other) == key_of(word)
-        or blocklist.has(other)
-        or blocklist.has_beside(other, neighbors)
+      read_alike(other, word) or blocklist.has(other) or blocklist.has_beside(other, neighbors)
     }
   }
 }

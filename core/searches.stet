@@ -2,16 +2,22 @@
 // may block every number of some length, and each of those would otherwise try all of the others.
 
 import ./blocklist { Blocklist }
-import ./characters { has_shapes_of }
+import ./characters { are_letters_of, bare_letters, has_shapes_of }
 import ./slots { Slot }
 import ./words { Neighbors }
 
-// The spellings that a word mustn't have: those that are blocked, alone or with what it touches.
-pub data Ban { blocklist: read Blocklist, neighbors: Neighbors = Neighbors {} }
+// The spellings that a word mustn't have: those with its own letters, and those that are blocked,
+// alone or with what it touches.
+pub data Ban { blocklist: read Blocklist, neighbors: Neighbors = Neighbors {}, word: Str = "" }
 
 pub fn Ban.covers(self, spelling: Str) -> Bool {
-  @blocklist.has(spelling) or @blocklist.has_beside(spelling, @neighbors)
+  are_letters_of(bare_letters(spelling), @word)
+    or @blocklist.has(spelling)
+    or @blocklist.has_beside(spelling, @neighbors)
 }
+
+// Says whether it covers every spelling with these bare letters.
+fn Ban.covers_all(self, letters: Str) -> Bool { are_letters_of(letters, @word) }
 
 // The characters that could stand at each place in a word.
 type Choices = List<List<Char>>
@@ -52,9 +58,16 @@ pub fn Searches.first_accepted(
   alone = try @first_free(row, Ban { blocklist: ban.blocklist })
   if accepts(alone) { return alone }
 
-  // This is only refused if it's the real word.
-  beside = try @first_free(row, ban)
-  if accepts(beside) { beside } else { slots.first_accepted(row, accepts) }
+  // This is only refused if it reads like the real word.
+  beside = try @first_free(row, Ban { ..ban, word: "" })
+  if accepts(beside) { beside } else { search_anew(row, ban, accepts) }
+}
+
+// A word with n accents has 2ⁿ or more spellings that read alike, so this skips those that are
+// banned together. Only a spelling that's refused for its own marks makes it try the others.
+fn search_anew(row: [Slot], ban: Ban, accepts: fn(Str) -> Bool) -> Text? {
+  first = try slots.first_by_letters(row, letters => not ban.covers_all(letters))
+  if accepts(first) { first } else { slots.first_accepted(row, accepts) }
 }
 
 fn Searches.first_free(edit self, row: [Slot], ban: Ban) -> Text? {

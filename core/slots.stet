@@ -5,7 +5,7 @@ part odometer
 
 import random { Rng }
 import ../alphabets { Letter }
-import ./characters { has_shapes_of, shape_of }
+import ./characters { bare_letters, has_shapes_of, shape_of }
 
 // A slot with no choices keeps its original character.
 pub data Slot { original: Char, choices: [Letter] }
@@ -68,6 +68,19 @@ pub fn first_accepted(slots: [Slot], accepts: fn(Str) -> Bool) -> Text? {
 
     if not has_more { return none }
   }
+}
+
+// Returns the first spelling whose bare letters are accepted. Of a slot's choices that only differ
+// in their accents, it tries just the first.
+pub fn first_by_letters(slots: [Slot], accepts: fn(Str) -> Bool) -> Text? {
+  choices = slots.map(slot => one_of_each_letter(slot.choices))
+  fewer = List.filled_by(slots.size, i => Slot { original: slots[i].original, choices: choices[i] })
+  first_accepted(fewer, spelling => accepts(bare_letters(spelling)))
+}
+
+fn one_of_each_letter(choices: [Letter]) -> List<Letter> {
+  var seen = Set<Text>()
+  choices.filter(letter => seen.add(bare_letters("{letter.char}")))
 }
 
 // Moves on to the next picks, as an odometer does. Returns false if these were the last.

@@ -17,3 +17,18 @@ test "the search tries each spelling once, and leaves a slot with no choices alo
   expect found is none and tried == ["aéa", "oéa", "aéo", "oéo"]
   expect first_accepted(slots, spelling => spelling.ends_with("o")) == "aéo"
 }
+
+test "a search by letters tries each letter under one accent" {
+  letters = Alphabet(_ => 1, vowels: "éèøêó").letters
+  marks = Alphabet(_ => 1, awkward: "\u{300}\u{301}").letters
+  slots = [Slot { original: 'á', choices: letters }, Slot { original: '\u{301}', choices: marks }]
+
+  var tried = List<Text>()
+  found = first_by_letters(slots, bare => {
+    tried.push(bare)
+    false
+  })
+
+  expect found is none and tried == ["e", "o"]
+  expect first_by_letters(slots, bare => bare == "o") == "ø\u{300}"
+}

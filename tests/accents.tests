@@ -63,3 +63,14 @@ test "words with different accents aren't repeats" {
   filled = fill("répète rèpéte", 1, european, [], Options { match_repeats: true })
   expect filled.words().first() != filled.words().last()
 }
+
+test "a long word that could only change its accents is left without trying them all" {
+  word = each("é".repeat(100), "か\u{301}".repeat(50))
+  letters = Alphabet(_ => 1, vowels: "éè", awkward: "\u{300}\u{301}")
+  filled = fill_partly(word, 1, [letters])
+  expect filled.text == word and filled.leftovers.size == 100
+}
+
+test "a word that's only a mark becomes another mark" (seed: Int) {
+  expect fill("\u{301}", seed, [Alphabet(_ => 0, awkward: "\u{301}\u{300}")]) == "\u{300}"
+}
