@@ -135,6 +135,14 @@ pub fn bare_letters(word: Str) -> Text {
   letters
 }
 
+pub fn is_same_bare_letter(a: Char, b: Char) -> Bool {
+  if common_letters.get(Int(a)) is some(first) and common_letters.get(Int(b)) is some(second) {
+    return first == second
+  }
+
+  stripped(a) == stripped(b)
+}
+
 // Most Latin, Greek and Cyrillic letters are stripped ahead of time, which keeps prose fast.
 const common_letters: List<Text> =
   List.filled_by(0x530, code => stripped(Char.of(u32(code)) else panic("surrogates come later")))
@@ -155,7 +163,7 @@ fn stripped(char: Char) -> Text {
   letters
 }
 
-fn is_mark(char: Char) -> Bool {
+pub fn is_mark(char: Char) -> Bool {
   unicode.category(char) is :nonspacing_mark | :spacing_mark | :enclosing_mark
 }
 

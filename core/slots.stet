@@ -22,8 +22,16 @@ pub fn spell(slots: [Slot], picks: [Int]) -> Text {
   Text.from_chars(List.filled_by(slots.size, i => slots[i].char(picks[i])))
 }
 
-pub fn is_original(slots: [Slot], picks: [Int]) -> Bool {
-  every i, slot in slots { slot.char(picks[i]) == slot.original }
+// Returns the first slot that makes the spelling read differently from the original word.
+pub fn find_new(slots: [Slot], picks: [Int]) -> Int? {
+  is_only_marks = slots.all(slot => characters.is_mark(slot.original))
+  for i, slot in slots {
+    char = slot.char(picks[i])
+    if char == slot.original { continue }
+    if is_only_marks or not characters.is_same_bare_letter(char, slot.original) { return i }
+  }
+
+  none
 }
 
 fn Slot.char(self, pick: Int) -> Char {

@@ -21,7 +21,7 @@ pub fn approach(target: Target, row: [Slot], edit picks: [Int], tries: Int, edit
   }
 
   if row.is_empty() { return width }
-  var i = rng.below(row.size)
+  var i = rng.below(row.size), new_at = slots.find_new(row, picks)
   for _ in 0..tries {
     if target.is_met_by(width) { break }
     i = if i + 1 < row.size { i + 1 } else { 0 }
@@ -32,13 +32,19 @@ pub fn approach(target: Target, row: [Slot], edit picks: [Int], tries: Int, edit
     changed = width - choices[picks[i]].width + choices[pick].width
     if target.distance(changed) >= target.distance(width) { continue }
 
-    // The real word is always a perfect fit, so a short one would draw every attempt to itself.
+    // The real word fits perfectly, and so do most that read like it, so a short one would draw
+    // every attempt to itself. One slot that reads differently is enough to prevent that.
     previous = replace(edit picks[i], pick)
-    if changed == target.width and slots.is_original(row, picks) {
-      picks[i] = previous
-    } else {
-      width = changed
+    if new_at == i {
+      other = slots.find_new(row, picks) else {
+        picks[i] = previous
+        continue
+      }
+
+      new_at = other
     }
+
+    width = changed
   }
 
   width

@@ -74,3 +74,15 @@ test "a long word that could only change its accents is left without trying them
 test "a word that's only a mark becomes another mark" (seed: Int) {
   expect fill("\u{301}", seed, [Alphabet(_ => 0, awkward: "\u{301}\u{300}")]) == "\u{300}"
 }
+
+table width_of(char: Char) -> u32 {
+  'á'  => 90
+  'ó'  => 60
+  'ê'  => 31
+  else => 30
+}
+
+test "a word whose best fits all read like it gets the closest of the others" {
+  letters = Alphabet(width_of, vowels: "áóéèê")
+  for seed in 0..200 { expect fill("é", seed, [letters]) == "ó" }
+}
