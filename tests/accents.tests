@@ -2,7 +2,7 @@
 // room to change.
 
 import ../alphabets { Alphabet }
-import ../filler { Incomplete, Leftover, Options, fill, fill_partly }
+import ../filler { Incomplete, Leftover, Options, Span, fill, fill_partly }
 
 const european = [alphabets.latin, alphabets.cyrillic, alphabets.greek]
 const seeds = 1_000
@@ -85,4 +85,36 @@ table width_of(char: Char) -> u32 {
 test "a word whose best fits all read like it gets the closest of the others" {
   letters = Alphabet(width_of, vowels: "áóéèê")
   for seed in 0..200 { expect fill("é", seed, [letters]) == "ó" }
+}
+
+test "a blocked word doesn't get through with an accent" {
+  set_time_limit(120s)
+  for seed in 0..seeds {
+    filled = fill("Hà", seed, european, [], Options { blocked: ["Vu", "Du", "Do"] })
+    expect not is_spelled(filled, 'V', any_u) and not is_spelled(filled, 'D', any_u + any_o)
+  }
+}
+
+const few = Alphabet(_ => 1, vowels: "éó", consonants: "BD")
+
+test "the accent may be in the filler or in the entry" {
+  options = Options { blocked: [each("do", "DÔ", "do\u{302}", "Đø")] }
+  fillers = List.filled_by(seeds, seed => fill("Bé", seed, [few], [], options))
+  expect Set.of(fillers) == Set.of(["Bó", "Dé"])
+}
+
+test "a word is left and reported when every other reads like a blocked one" {
+  for seed in 0..seeds {
+    filled = fill_partly("Bé", seed, [few], [], Options { blocked: ["do", "bo", "de"] })
+    expect filled.text == "Bé"
+      and filled.leftovers == [
+        Leftover { offset: 0, char: 'B', reason: :no_word },
+        Leftover { offset: 1, char: 'é', reason: :no_word },
+      ]
+  }
+}
+
+test "words that touch don't spell a blocked word with other accents" (seed: Int) {
+  ends = [Span { start: 0, end: 2 }, Span { start: 4, end: 7 }]
+  expect fill("ñát\u{301}", seed, [few], ends, Options { blocked: ["not"] }) == "ñét\u{301}"
 }
