@@ -151,16 +151,13 @@ fn read_alike(a: Str, b: Str) -> Bool {
   reading(a) == reading(b) or without_accents(a) != "" and without_accents(a) == without_accents(b)
 }
 
-// Returns the entries as they're written, and the longest word of each.
-fn Case.blocked_readings(self) -> List<Text> {
-  var readings = @options.blocked.map(entry => reading(entry))
-  for entry in @options.blocked {
+// The word reads like an entry as it's written, or like the longest word of one.
+fn Case.blocks(self, word: Str) -> Bool {
+  @options.blocked.any(entry => {
     words = unicode.split_where(entry, is_gap)
-    longest = words.max_by(word => word.char_list().count(char => not is_invisible(char)))
-    readings.push(reading(longest else ""))
-  }
-
-  readings
+    longest = words.max_by(part => part.char_list().count(char => not is_invisible(char)))
+    read_alike(word, entry) or read_alike(word, longest else "")
+  })
 }
 
 // Returns the letters that the alphabet has in this character's shape, including itself.
@@ -213,8 +210,7 @@ fn Case.words(self, filled: Str) -> List<Word> {
 
 // Whether the blocklist forbids this filler for the word, alone or with what the word touches.
 fn Case.forbids(self, word: Word, fake: Str) -> Bool {
-  blocked = @blocked_readings()
-  blocked.has(reading(fake)) or blocked.has(reading("{word.before}{fake}{word.after}"))
+  @blocks(fake) or @blocks("{word.before}{fake}{word.after}")
 }
 
 test "each character keeps its offset and its kind, and only open wording changes" (
@@ -257,13 +253,12 @@ test "a word is new and isn't blocked, or else all of it is reported" (recipe: R
   for theme in Theme.all {
     case = recipe.case(theme)
     filled = case.run()
-    blocked = case.blocked_readings()
     for word in case.words(filled.text) {
       reported = filled.leftovers.count(leftover => word.start <= leftover.offset < word.end)
       if read_alike(word.fake, word.real) {
         expect word.fake == word.real and reported == word.real.char_count()
       } else {
-        expect reported < word.real.char_count() and not blocked.has(reading(word.fake))
+        expect reported < word.real.char_count() and not case.blocks(word.fake)
       }
     }
   }
@@ -273,11 +268,10 @@ test "a blocked word is only there if none of it is open, or some is reported" (
   for theme in Theme.all {
     case = recipe.case(theme)
     filled = case.run()
-    blocked = case.blocked_readings()
     var index = 0
     for word in unicode.split_where(filled.text, is_gap) {
       end = index + word.char_count()
-      if blocked.has(reading(word)) {
+      if case.blocks(word) {
         expect case.cells[index..end].all(cell => not cell.is_open_wording())
           or filled.leftovers.any(left => case.offset(index) <= left.offset < case.offset(end))
       }
