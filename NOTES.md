@@ -7,7 +7,7 @@ None.
 1. Every offset into my text is still valid: each character is replaced by one with the same number of bytes.
 2. My text looks the same: capitals, scripts, digits, punctuation and spaces are all where they were.
 3. The spans that I protect are unchanged.
-4. No word is replaced by itself, whatever its accents, or by a word that I blocked.
+4. No word is replaced by itself or by a word that I blocked, whatever accents either has.
 5. Nothing of my wording is left without my being told, and a word is only left if no filler is allowed for it.
 6. Repeated words match if I ask for that, and otherwise only by chance.
 7. The same text, seed and settings give me the same filler.
@@ -20,11 +20,11 @@ None.
 - A word is a run of digits, or a run of letters or of signs in one script. A sign is a raised letter, a symbol, or a number that isn't a digit, such as ᵃ, ㋐, ¹ or Ⅱ, so "Li¹" is two words. Anything else ends a word, including an apostrophe, a soft hyphen and the edge of a protected span. An empty span does nothing.
 - Two words are the same if they differ only in case, in invisible characters or in how an accent is encoded. "cafe" and "café" differ. Turkish pairs ı with I and i with İ, so those four count as one letter, and blocking "SIK" blocks "sık" and "sik". A repeat can't match across them.
 - Two words read alike if they're the same word, as they stand or once their marks are taken off. That means every combining mark in any script, composed with its letter or not. Also, ø, ł and đ read as o, l and d. A word that's made only of marks just reads like the same word.
-- Filler never reads alike with the word that it replaces, even if that costs a close width. If the alphabets can spell nothing else, the word is left and reported as `:no_word`.
+- Filler never reads alike with the word that it replaces or with a blocked word, even if that costs a close width. If the alphabets can spell nothing else, the word is left and reported as `:no_word`.
 - A word as a whole changes, but a letter or a digit may land on itself, or only change its accent. Ruling that out would tell a reader something about each one.
 - Only whole words are blocked. So a blocked word can still show inside a Chinese, Japanese or Thai sentence, as part of "camelCase", or across a tag, as in `<b>d</b>amn`.
 - A blocked entry with spaces or punctuation, such as "x-ray", blocks its longest word, not counting invisible characters. The entry can still appear where that word is protected.
-- Words that touch, as in "3rd" or beside protected letters, don't spell a blocked word all together, though some of a longer run may. The last of them gives way, and is reported if it can't.
+- Words that touch, as in "3rd" or beside protected letters, don't read alike with a blocked word all together, though some of a longer run may. The last of them gives way, and is reported if it can't.
 - A character with no substitute stays and is reported, and the rest of its word is still replaced.
 - Vowels and consonants alternate, and a word of one letter is a vowel, even where that fits the width badly, as with "I". Other words are used only when all of those are ruled out.
 - A mark or a sign that only some scripts use, such as an Arabic vowel mark or ー, is only replaced by another that one of those scripts uses. The common accents serve for any script.

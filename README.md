@@ -34,7 +34,7 @@ A `Span { start, end }` counts bytes, and stops before `end`. Spans may overlap 
 
 | Option | Default | What it does |
 |-|-|-|
-| `blocked` | none | No word is replaced by one of these, in any capitals. They match whole words. |
+| `blocked` | none | No word is replaced by one of these, in any capitals and with any accents. They match whole words. |
 | `match_repeats` | false | A repeated word or number gets the same filler each time, in its own capitals. |
 | `width_tolerance_percent` | 2 | How close a word's width should be. If no such word turns up, the closest is used. |
 

@@ -8,7 +8,7 @@ part core/leftovers
 import unicode
 import ./alphabets { Alphabet }
 import ./core/blocklist { Blocklist }
-import ./core/characters { char_at, key_of, read_alike, shapes }
+import ./core/characters { char_at, read_alike, shapes }
 import ./core/memory { Memory }
 import ./core/palette { Palette, finds_every_substitute, has_another_like, letters_of }
 import ./core/replacer { Replacer, has_no_filler }
@@ -23,7 +23,8 @@ pub type Span = spans.Span
 pub type BadSpan = spans.BadSpan
 
 pub data Options {
-  // No word is replaced by one of these, whatever its capitals. They only match whole words.
+  // No word is replaced by one of these, whatever its capitals and accents. They only match whole
+  // words.
   blocked: List<Text> = [],
 
   // Gives each repeat of a word or a number the same filler, in that repeat's own capitals. This
@@ -241,12 +242,12 @@ spec fn are_the_words(found: [Span], text: Str, protected: [Span]) -> Bool {
   }) and every word in found { words.is_whole_word(word, text, protected) }
 }
 
-// The word has become one that's neither itself nor blocked, whatever its accents.
+// The word has become one that's neither itself nor blocked, whatever accents either has.
 spec fn is_hidden(word: Span, filled: Str, text: Str, blocked: [Text]) -> Bool {
   filled.slice(word.start, word.end) is some(filler)
     and text.slice(word.start, word.end) is some(real)
     and not read_alike(filler, real)
-    and every entry in blocked { key_of(filler) != key_of(entry) }
+    and every entry in blocked { not read_alike(filler, entry) }
 }
 
 spec fn is_reported(at: Int, leftovers: [Leftover]) -> Bool {

@@ -1,32 +1,54 @@
 // The words that filler mustn't contain.
 
 import unicode
-import ./characters { is_part_of_word, is_wording, key_of, read_alike }
+import ./characters { bare_letters, is_part_of_word, is_wording, key_of, read_alike }
 import ./words { Neighbors }
 
-pub type Blocklist { pub readonly keys: Set<Text> }
+// A word is blocked if it reads like an entry, so it has that entry's key or its bare letters.
+pub type Blocklist { pub readonly keys: Set<Text>, pub readonly letters: Set<Text> }
 
 // Filler is made a word at a time, so an entry such as "x-ray" or "two words" is kept out by
 // blocking its longest word.
 pub fn Blocklist.new(entries: [Text]) -> Blocklist {
-  claim every entry in entries { result.keys.has(key_of(entry)) }
-  claim if entries.is_empty() { result.keys.is_empty() }
-
-  var keys = Set<Text>()
-  for entry in entries {
-    keys.add(key_of(entry))  // So the claim doesn't depend on how an entry is split.
-    parts = unicode.split_where(entry, char => not is_part_of_word(char))
-    longest = parts.max_by(part => part.char_list().count(is_wording)) else continue
-    keys.add(key_of(longest))
+  claim every entry in entries {
+    result.keys.has(key_of(entry)) and result.letters.has(bare_letters(entry))
   }
 
-  Blocklist { keys }
+  claim if entries.is_empty() { result.keys.is_empty() and result.letters.is_empty() }
+
+  var keys = Set<Text>(), letters = Set<Text>()
+  for entry in entries {
+    // The whole entry is added too, so that the claim doesn't depend on how it's split.
+    keys.add(key_of(entry))
+    letters.add(bare_letters(entry))
+
+    parts = unicode.split_where(entry, char => not is_part_of_word(char))
+    if parts.size == 1 { continue }
+    longest = parts.max_by(part => part.char_list().count(is_wording)) else continue
+    keys.add(key_of(longest))
+    letters.add(bare_letters(longest))
+  }
+
+  Blocklist { keys, letters }
 }
 
-pub fn Blocklist.has(self, word: Str) -> Bool { not @keys.is_empty() and @keys.has(key_of(word)) }
+pub fn Blocklist.has(self, word: Str) -> Bool {
+  not @letters.is_empty() and (@has_letters(bare_letters(word)) or @keys.has(key_of(word)))
+}
+
+pub fn Blocklist.has_letters(self, letters: Str) -> Bool {
+  not letters.is_empty() and @letters.has(letters)
+}
 
 pub fn Blocklist.has_beside(self, word: Str, neighbors: Neighbors) -> Bool {
-  not neighbors.is_empty() and @has("{neighbors.before}{word}{neighbors.after}")
+  if neighbors.is_empty() or @letters.is_empty() { return false }
+  @has_letters_beside(bare_letters(word), neighbors)
+    or @keys.has(key_of("{neighbors.before}{word}{neighbors.after}"))
+}
+
+pub fn Blocklist.has_letters_beside(self, letters: Str, neighbors: Neighbors) -> Bool {
+  not neighbors.is_empty()
+    and @has_letters("{bare_letters(neighbors.before)}{letters}{bare_letters(neighbors.after)}")
 }
 
 // Says whether a candidate may stand in for a word. One that reads like it never may.

@@ -3,7 +3,7 @@
 import random
 import unicode
 import ./blocklist { Blocklist }
-import ./characters { key_of, read_alike, shapes }
+import ./characters { bare_letters, key_of, read_alike, shapes }
 import ./digits
 import ./memory { Memory }
 import ./nonsense
@@ -96,10 +96,12 @@ fn Replacer.invent(edit self, word: Str, offset: Int, neighbors: Neighbors) -> T
   }
 }
 
-// The filler doesn't read like the word, and isn't blocked.
+// The filler reads like neither the word nor a blocked one.
 pub spec fn hides(filler: Str, word: Str, blocklist: Blocklist) -> Bool {
   opaque
-  not read_alike(filler, word) and not blocklist.keys.has(key_of(filler))
+  not read_alike(filler, word)
+    and not blocklist.keys.has(key_of(filler))
+    and not blocklist.has_letters(bare_letters(filler))
 }
 
 // Everything that can be spelled in the word's shape reads like it, or is blocked alone or with

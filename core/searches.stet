@@ -17,7 +17,11 @@ pub fn Ban.covers(self, spelling: Str) -> Bool {
 }
 
 // Says whether it covers every spelling with these bare letters.
-fn Ban.covers_all(self, letters: Str) -> Bool { are_letters_of(letters, @word) }
+fn Ban.covers_all(self, letters: Str) -> Bool {
+  are_letters_of(letters, @word)
+    or @blocklist.has_letters(letters)
+    or @blocklist.has_letters_beside(letters, @neighbors)
+}
 
 // The characters that could stand at each place in a word.
 type Choices = List<List<Char>>
@@ -87,7 +91,7 @@ fn Searches.first_free(edit self, row: [Slot], ban: Ban) -> Text? {
   }
 
   if not @outcomes.has(search) {
-    @outcomes[search] = slots.first_accepted(row, spelling => not ban.covers(spelling))
+    @outcomes[search] = search_anew(row, ban, spelling => not ban.covers(spelling))
   }
 
   @outcomes[search]

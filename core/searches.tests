@@ -37,3 +37,35 @@ test "a search finds what it would if nothing were remembered" (
 fn is_free(word: Str, ban: Ban, refused: Index) -> Bool {
   not ban.covers(word) and word != spellings[refused]
 }
+
+const accented = Alphabet(_ => 1, vowels: "éóèøᾳ", awkward: "\u{300}\u{301}").letters
+
+// A slot has a run of those letters, and a word has two of these characters.
+type Place = Int where 0 <= it < 7
+type Word = (Place, Place)
+
+fn written(word: Word) -> Text {
+  chars = ["e", "ô", "ᾳ", "αι", "ά", "\u{300}", "\u{301}"]
+  "{chars[word.0]}{chars[word.1]}"
+}
+
+test "skipping the spellings that read alike doesn't change what a search finds" (
+  blocked: List<(Touch, Word)>,
+  steps: List<(Place, Place, Count, Count, Touch, Word)>,
+) {
+  blocklist =
+    Blocklist(blocked.map(((touch, word)) => "{touch.before}{written(word)}{touch.after}"))
+  var searches = Searches()
+  for (first, second, first_count, second_count, touch, real) in steps {
+    row = [
+      Slot { original: 'e', choices: accented[first..].first_items(first_count) },
+      Slot { original: 'o', choices: accented[second..].first_items(second_count) },
+    ]
+
+    word = written(real)
+    neighbors = Neighbors { before: touch.before, after: touch.after }
+    ban = Ban { blocklist, neighbors, word }
+    expect searches.first_accepted(row, ban, other => blocklist.allows(word, other, neighbors))
+      == slots.first_accepted(row, other => blocklist.allows(word, other, neighbors))
+  }
+}

@@ -118,3 +118,14 @@ test "words that touch don't spell a blocked word with other accents" (seed: Int
   ends = [Span { start: 0, end: 2 }, Span { start: 4, end: 7 }]
   expect fill("ñát\u{301}", seed, [few], ends, Options { blocked: ["not"] }) == "ñét\u{301}"
 }
+
+test "a long word whose other letters are blocked is left without trying every accent" {
+  letters = Alphabet(_ => 1, vowels: "ao", awkward: "\u{300}\u{301}")
+  marks = "\u{301}".repeat(100)
+  expect fill_partly("a{marks}", 1, [letters], [], Options { blocked: ["o"] }).text == "a{marks}"
+
+  // These marks are a word of their own, and would spell a blocked one with the protected letter.
+  filled =
+    fill_partly("o{marks}", 1, [letters], [Span { start: 0, end: 1 }], Options { blocked: ["o"] })
+  expect filled.leftovers.size == 100
+}
