@@ -145,6 +145,25 @@ test "the ready-made alphabets cover their languages" {
   expect fill(text, 1, european).size == text.size
 }
 
+test "an address keeps its ordinals, powers and fractions as signs of the same width" {
+  set_time_limit(120s)
+  for seed in 0..1_000 {
+    chars = fill("1º andar, 2ª porta, 80 m², ½ kg", seed, european).char_list()
+    expect chars[1] == 'ª' and chars[11] == 'º'
+    expect chars[24] is '¹' | '³' and chars[27] is '¼' | '¾'
+  }
+}
+
+test "other signs are still reported" {
+  set_time_limit(120s)
+  for seed in 0..1_000 {
+    expect fill("5 µm", seed, european) fails Incomplete { leftovers }
+      and leftovers == [Leftover { offset: 2, char: 'µ', reason: :no_letter }]
+  }
+
+  expect fill("ℹ\u{fe0f}", 1, european) fails Incomplete { .. }
+}
+
 const prose = "It is a truth little known that a mammoth will fill its warm summer with illicit"
   + " wisdom, while I, William, measure whether every line of the Quarterly Report still fits."
 
