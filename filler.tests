@@ -145,6 +145,12 @@ test "the ready-made alphabets cover their languages" {
   expect fill(text, 1, european).size == text.size
 }
 
+test "the Latin alphabet covers all the wording of Latin-1 and Latin Extended-A, except µ" {
+  chars = List.filled_by(0x180, code => Char.of(u32(code)) else panic("it's a character"))
+  filled = fill_partly(chars.map(char => "{char}").join(" "), 1, [alphabets.latin])
+  expect filled.leftovers.map(leftover => leftover.char) == ['µ']
+}
+
 test "an address keeps its ordinals, powers and fractions as signs of the same width" {
   set_time_limit(120s)
   for seed in 0..1_000 {
