@@ -28,6 +28,7 @@ None.
 - A character with no substitute stays and is reported, and the rest of its word is still replaced.
 - Vowels and consonants alternate, and a word of one letter is a vowel, even where that fits the width badly, as with "I". Other words are used only when all of those are ruled out.
 - A mark or a sign that only some scripts use, such as an Arabic vowel mark or ー, is only replaced by another that one of those scripts uses. The common accents serve for any script.
+- Only their widths keep ¹, ² and ³ apart from ¼, ½ and ¾. So a power may become a fraction with a wide tolerance, or in a font where they're as wide.
 - A letter that's in no alphabet is taken to be as wide as the average of its substitutes. If a letter is listed twice, its first entry counts. Punctuation and digits in an alphabet aren't used.
 - Digits stay in their own script, and their widths aren't matched. A number gains a leading zero only if every other is blocked. A date or a time may not be valid afterward.
 - "The" is a repeat of "the", but "côte" isn't a repeat of "côté".

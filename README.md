@@ -46,7 +46,7 @@ terminal = alphabets.latin.measured_by(char => u32(unicode.char_width(char)))
 kana = alphabets.Alphabet(_ => 100, syllables: "かきくけこさしすせそたてとなにぬねの")
 ```
 
-A character can be replaced by any listed letter with the same script, case, kind, size in bytes and columns on a terminal, even if it isn't listed itself. So `kana` serves for all of hiragana. Digits need no alphabet. A sign such as ², º, µ, ー or ℹ️ is reported unless you protect it or list another like it, and so is an Arabic vowel mark.
+A character can be replaced by any listed letter with the same script, case, kind, size in bytes and columns on a terminal, even if it isn't listed itself. So `kana` serves for all of hiragana. Digits need no alphabet. The Latin alphabet has the signs ª, º, ¹, ², ³, ¼, ½ and ¾. Any other, such as ⁴, µ, ー or ℹ️, is reported unless you protect it or list another like it, and so is an Arabic vowel mark.
 
 ## What it doesn't hide
 Filler isn't encryption. Lengths, capitals, punctuation, symbols, emoji and invisible characters all show, and a reader can often guess a short or expected word from its length and width. A word never just changes its accents, but some of its letters may stay. A larger tolerance gives away less, and `match_repeats` gives away more. Use a new random seed for each text, and don't share it.

@@ -46,13 +46,14 @@ pub fn Alphabet.measured_by(self, width_of: fn(Char) -> u32) -> Alphabet {
 // of an em. A letter that's far narrower or wider than the average has to be listed, if only as
 // awkward, or the words that have it get filler of the wrong width.
 
-// Covers most European languages and Vietnamese. Accents may be part of a letter or follow it.
+// Covers most European languages and Vietnamese, with their ordinals, powers and common fractions.
+// Accents may be part of a letter or follow it.
 pub const latin: Alphabet = Alphabet(
   sans_width,
   vowels: "aeiouáàâäãåéèêëíìîïóòôöøúùûüāēīōūąęạảấầậếềệịọốồộớờợụủứừự"
     + "AEIOUÁÀÂÄÃÅÉÈÊËÍÌÎÏÓÒÔÖØÚÙÛÜĀĒĪŌŪĄĘẠẢẤẦẬẾỀỆỊỌỐỒỘỚỜỢỤỦỨỪỰ",
   consonants: "bcdfghjklmnprstvwzçñćčđłńřśšźžżBCDFGHJKLMNPRSTVWZÇÑĆČĐŁŃŘŚŠŹŽŻ",
-  awkward: "qxyýÿæœßıįĩỉĺļľťț\u{300}\u{301}\u{302}\u{303}\u{308}QXYÝŸÆŒİĮĨỈĹĻĽŤȚ",
+  awkward: "qxyýÿæœßıįĩỉĺļľťț\u{300}\u{301}\u{302}\u{303}\u{308}QXYÝŸÆŒİĮĨỈĹĻĽŤȚ" + "ªº¹²³¼½¾",
 )
 
 // Writes with Russian letters.
@@ -84,7 +85,9 @@ const sans_widths: [(u32, Str)] = [
   (35, "f"),
   (38, "ľ"),
   (39, "tťț"),
+  (40, "¹²³"),
   (41, "rřΊ"),
+  (47, "ªº"),
   (52, "szśšźžż"),
   (53, "гзґ"),
   (54, "εέζ"),
@@ -121,7 +124,7 @@ const sans_widths: [(u32, Str)] = [
   (91, "ỚỜỢ"),
   (92, "ш"),
   (94, "щ"),
-  (97, "mÆ"),
+  (97, "mÆ¼½¾"),
   (98, "æ"),
   (99, "W"),
   (102, "œ"),
