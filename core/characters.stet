@@ -90,7 +90,11 @@ fn is_invisible(char: Char) -> Bool { char >= '\u{80}' and unicode.is_default_ig
 // in invisible characters or in how an accent is encoded.
 pub fn key_of(word: Str) -> Text {
   if word.bytes.is_ascii() { return word.lower_ascii() }
-  key = unicode.name_key(Text.from_chars(word.char_list().filter(char => not is_invisible(char))))
+  key = if word.chars.any(is_invisible) {
+    unicode.name_key(Text.from_chars(word.char_list().filter(char => not is_invisible(char))))
+  } else {
+    unicode.name_key(word)
+  }
 
   // Turkish pairs ı with I and i with İ, which name_key leaves apart. So all four are one letter.
   if not key.contains("ı") and not key.contains("\u{307}") { return key }
@@ -125,8 +129,8 @@ pub fn bare_letters(word: Str) -> Text {
   var letters = ""
   letters.reserve(word.size)
   for char in word.chars {
-    if common_letters.get(Int(char)) is some(known) {
-      letters.add(known)
+    if look_up(char) is some(letter) {
+      letters.push_char(letter)
     } else {
       letters.add(stripped(char))
     }
@@ -136,16 +140,21 @@ pub fn bare_letters(word: Str) -> Text {
 }
 
 pub fn is_same_bare_letter(a: Char, b: Char) -> Bool {
-  if common_letters.get(Int(a)) is some(first) and common_letters.get(Int(b)) is some(second) {
-    return first == second
-  }
-
+  if look_up(a) is some(first) and look_up(b) is some(second) { return first == second }
   stripped(a) == stripped(b)
 }
 
-// Most Latin, Greek and Cyrillic letters are stripped ahead of time, which keeps prose fast.
-const common_letters: List<Text> =
-  List.filled_by(0x530, code => stripped(Char.of(u32(code)) else panic("surrogates come later")))
+// Does what `stripped` does for the common letters, fast enough for prose.
+fn look_up(char: Char) -> Char? {
+  if char is '\u{4e00}'..='\u{9fff}' { return char }  // These are Chinese characters.
+  try stripped_letters.get(Int(char))
+}
+
+// This goes as far as kana, and has none for a character that doesn't leave just one letter.
+const stripped_letters: List<Char?> = List.filled_by(0x3100, code => {
+  char = Char.of(u32(code)) else panic("surrogates come later")
+  if stripped(char).char_list() is [letter] { some(letter) } else { none }
+})
 
 fn stripped(char: Char) -> Text {
   var codes = List<Int>(), letters = ""
