@@ -38,6 +38,16 @@ fn check_crowded(name: Str, chars: Str, length: Int, prefix: Str = "") {
   check("{name}, all but the last", text, spans, Options { blocked: words[..words.size - 1] })
 }
 
+// No alphabet here has Greek, so these words can only change their accents, and are all left.
+fn check_accents_only() {
+  check("one word that can only change its accents", repeated("α\u{301}"), [], Options {}, size / 2)
+  check("many such words", repeated("ο\u{301}χι "), [], Options {}, size / 9 * 4)
+
+  heap = repeated("\u{301}")
+  letters = Options { blocked: every_word("abcdefghijklmnopqrstuvwxyz", 1) }
+  check("a heap of accents with every letter blocked", "e{heap}", [], letters, size / 2 + 1)
+}
+
 fn main() {
   prose =
     repeated("<p>It is a truth little known that 14 mammoths will fill the Zürich office.</p>\n")
@@ -52,6 +62,8 @@ fn main() {
   check("one letter with a heap of accents", "e" + repeated("\u{301}\u{323}"), [], Options {})
   check("one hex dump", repeated("3fa9c07e"), [], dictionary)
   check("Chinese with no alphabet", repeated("中文"), [], Options {}, size / 6 * 2)
+  check("short accented words", repeated("Lì Wú í "), [], Options {})
+  check_accents_only()
   check_crowded("four digits", "0123456789", 4)
   check_crowded("three letters", "abcdefghijklmnopqrstuvwxyz", 3)
   check_crowded("four digits after ID", "0123456789", 4, "ID")
