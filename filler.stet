@@ -8,7 +8,7 @@ part core/leftovers
 import unicode
 import ./alphabets { Alphabet }
 import ./core/blocklist { Blocklist }
-import ./core/characters { char_at, read_alike, shapes }
+import ./core/characters { are_alike, char_at, shapes }
 import ./core/memory { Memory }
 import ./core/palette { Palette, finds_every_substitute, has_another_like, letters_of }
 import ./core/replacer { Replacer, has_no_filler }
@@ -246,8 +246,8 @@ spec fn are_the_words(found: [Span], text: Str, protected: [Span]) -> Bool {
 spec fn is_hidden(word: Span, filled: Str, text: Str, blocked: [Text]) -> Bool {
   filled.slice(word.start, word.end) is some(filler)
     and text.slice(word.start, word.end) is some(real)
-    and not read_alike(filler, real)
-    and every entry in blocked { not read_alike(filler, entry) }
+    and not are_alike(filler, real)
+    and every entry in blocked { not are_alike(filler, entry) }
 }
 
 spec fn is_reported(at: Int, leftovers: [Leftover]) -> Bool {

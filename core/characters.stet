@@ -117,6 +117,8 @@ pub fn letter_key(char: Char) -> Text { key_of("{char}") }
 // A word with other accents isn't a new word. The keys still count, since a word of marks has no
 // bare letters, and since ᾳ is αι as well as α with a mark.
 pub fn read_alike(a: Str, b: Str) -> Bool {
+  claim result == are_alike(a, b)
+
   are_letters_of(bare_letters(a), b) or key_of(a) == key_of(b)
 }
 
@@ -126,9 +128,13 @@ pub fn are_letters_of(letters: Str, word: Str) -> Bool {
 
 // Returns the word in lower case, without its marks, strokes or invisible characters.
 pub fn bare_letters(word: Str) -> Text {
+  claim result.bytes == bare_of(word)
+
   var letters = ""
   letters.reserve(word.size)
   for char in word.chars {
+    invariant letters.bytes + bare_of(_rest) == bare_of(word)
+
     if look_up(char) is some(letter) {
       letters.push_char(letter)
     } else {
@@ -203,6 +209,31 @@ pub spec fn char_at(text: [u8], at: Int) -> Char? {
 
 pub spec fn char_of(code: Int) -> Char? {
   if 0 <= code < 0x11_0000 { Char.of(u32(code)) } else { none }
+}
+
+// This is `read_alike`, for texts that the code may never compare.
+pub spec fn are_alike(a: Str, b: Str) -> Bool {
+  bare_of(a).size > 0 and bare_of(a) == bare_of(b) or key_of(a) == key_of(b)
+}
+
+// A word's bare letters are those of each character in turn.
+pub spec fn bare_of(word: [u8]) -> [u8] {
+  opaque
+  utf8_chars(word).flat_map(code => bare_code(code))
+}
+
+pub spec fn bare_code(code: Int) -> [u8] {
+  opaque
+  char = char_of(code) else return []
+  if look_up(char) is some(letter) { "{letter}".bytes } else { stripped(char).bytes }
+}
+
+pub proof fn same_bare(a: [u8], b: [u8]) {
+  require utf8_chars(a).size == utf8_chars(b).size
+  require every i, code in utf8_chars(a) { bare_code(code) == bare_code(utf8_chars(b)[i]) }
+  claim bare_of(a) == bare_of(b)
+
+  flat_map_same(utf8_chars(a), code => bare_code(code), utf8_chars(b), code => bare_code(code))
 }
 
 // Returns the shape of each character of a text.

@@ -1,4 +1,5 @@
-// Proves that counting through the picks, as an odometer does, reaches every spelling.
+// Proves that counting through the picks, as an odometer does, reaches every spelling, and that
+// skipping a letter's other accents still reaches every way to read one.
 
 part of slots
 
@@ -81,4 +82,36 @@ proof fn skips_nothing(slots: [Slot], other: [Int], from: [Int], to: [Int], has_
   claim other == from or is_before(other, from)
 
   if not has_more { is_at_most(slots, other, from, slots.size) }
+}
+
+// Each of the fewer slots still has every bare letter that it had.
+spec fn has_every_letter(fewer: [Slot], slots: [Slot]) -> Bool {
+  fewer.size == slots.size and every i, slot in slots {
+    fewer[i].original == slot.original
+      and fewer[i].choices.is_empty() == slot.choices.is_empty()
+      and every letter in slot.choices {
+        any kept in fewer[i].choices { bare_code(Int(kept.char)) == bare_code(Int(letter.char)) }
+      }
+  }
+}
+
+spec fn Slot.pick_like(self, code: Int) -> Int {
+  @choices.find_where(letter => bare_code(Int(letter.char)) == bare_code(code)) else 0
+}
+
+// Returns picks that have the spelling's bare letters.
+spec fn picks_like(slots: [Slot], spelling: [u8]) -> [Int] {
+  opaque
+
+  claim are_picks(slots, result)
+
+  range_list(0, slots.size).map(i => slots[i].pick_like(utf8_chars(spelling).get(i) else 0))
+}
+
+proof fn spells_alike(fewer: [Slot], slots: [Slot], other: [u8], spelling: [u8]) {
+  require has_every_letter(fewer, slots), can_spell(slots, other)
+  require spells(fewer, picks_like(fewer, other), spelling)
+  claim bare_of(spelling) == bare_of(other)
+
+  characters.same_bare(spelling, other)
 }

@@ -3,7 +3,7 @@
 import random
 import unicode
 import ./blocklist { Blocklist }
-import ./characters { bare_letters, key_of, read_alike, shapes }
+import ./characters { are_alike, bare_of, key_of, shapes }
 import ./digits
 import ./memory { Memory }
 import ./nonsense
@@ -99,9 +99,9 @@ fn Replacer.invent(edit self, word: Str, offset: Int, neighbors: Neighbors) -> T
 // The filler reads like neither the word nor a blocked one.
 pub spec fn hides(filler: Str, word: Str, blocklist: Blocklist) -> Bool {
   opaque
-  not read_alike(filler, word)
+  not are_alike(filler, word)
     and not blocklist.keys.has(key_of(filler))
-    and not blocklist.has_letters(bare_letters(filler))
+    and not blocklist.lists(bare_of(filler))
 }
 
 // Everything that can be spelled in the word's shape reads like it, or is blocked alone or with
@@ -116,7 +116,7 @@ pub spec fn has_no_filler(
   chars = word.char_list()
   every other: Text {
     if can_spell(other, chars, palette) and blocklist.allows(word, other, neighbors) returns _ {
-      read_alike(other, word) or blocklist.has(other) or blocklist.has_beside(other, neighbors)
+      are_alike(other, word) or blocklist.has(other) or blocklist.has_beside(other, neighbors)
     }
   }
 }

@@ -2,25 +2,31 @@
 // may block every number of some length, and each of those would otherwise try all of the others.
 
 import ./blocklist { Blocklist }
-import ./characters { are_letters_of, bare_letters, has_shapes_of }
+import ./characters { are_letters_of, bare_letters, bare_of, has_shapes_of }
 import ./slots { Slot }
 import ./words { Neighbors }
 
-// The spellings that a word mustn't have: those with its own letters, and those that are blocked,
-// alone or with what it touches.
-pub data Ban { blocklist: read Blocklist, neighbors: Neighbors = Neighbors {}, word: Str = "" }
+// The bare letters that a word mustn't have: its own, and those that are blocked, alone or with
+// what it touches.
+pub data Ban { blocklist: read Blocklist, neighbors: Neighbors = Neighbors {}, word: Str? = none }
 
-pub fn Ban.covers(self, spelling: Str) -> Bool {
-  are_letters_of(bare_letters(spelling), @word)
-    or @blocklist.has(spelling)
-    or @blocklist.has_beside(spelling, @neighbors)
+pub spec fn Ban.covers(self, spelling: [u8]) -> Bool {
+  letters = bare_of(spelling)
+  @word is some(word) and letters.size > 0 and letters == bare_of(word)
+    or @blocklist.lists(letters)
+    or @blocklist.lists_beside(letters, @neighbors)
 }
 
-// Says whether it covers every spelling with these bare letters.
-fn Ban.covers_all(self, letters: Str) -> Bool {
-  are_letters_of(letters, @word)
+// Returns the spelling's bare letters, if they're banned. A Bool wouldn't show a proof that the
+// call returned.
+fn Ban.find(self, spelling: Str) -> Text? {
+  claim if result is not none { @covers(spelling) }
+
+  letters = bare_letters(spelling)
+  is_banned = @word is some(word) and are_letters_of(letters, word)
     or @blocklist.has_letters(letters)
     or @blocklist.has_letters_beside(letters, @neighbors)
+  if is_banned { letters } else { none }
 }
 
 // The characters that could stand at each place in a word.
@@ -63,19 +69,27 @@ pub fn Searches.first_accepted(
   if accepts(alone) { return alone }
 
   // This is only refused if it reads like the real word.
-  beside = try @first_free(row, Ban { ..ban, word: "" })
-  if accepts(beside) { beside } else { search_anew(row, ban, accepts) }
+  beside = try @first_free(row, Ban { ..ban, word: none })
+  if accepts(beside) { return beside }
+
+  // And this is only refused for its marks, as when the word has nothing else.
+  unlike = try first_unbanned(row, ban)
+  if accepts(unlike) { unlike } else { slots.first_accepted(row, accepts) }
 }
 
-// A word with n accents has 2ⁿ or more spellings that read alike, so this skips those that are
-// banned together. Only a spelling that's refused for its own marks makes it try the others.
-fn search_anew(row: [Slot], ban: Ban, accepts: fn(Str) -> Bool) -> Text? {
-  first = try slots.first_by_letters(row, letters => not ban.covers_all(letters))
-  if accepts(first) { first } else { slots.first_accepted(row, accepts) }
+fn first_unbanned(row: [Slot], ban: Ban) -> Text? {
+  claim if result is some(found) { slots.can_spell(row, found) }
+  claim if result is none {
+    every other: Text {
+      if slots.can_spell(row, other) { ban.covers(other) }
+    }
+  }
+
+  slots.first_by_letters(row, spelling => ban.find(spelling) is none)
 }
 
 fn Searches.first_free(edit self, row: [Slot], ban: Ban) -> Text? {
-  proved require @suit(ban.blocklist)
+  proved require @suit(ban.blocklist), ban.word is none
   claim @suit(ban.blocklist)
   claim if result is some(found) { slots.can_spell(row, found) }
   claim if result is none {
@@ -90,9 +104,7 @@ fn Searches.first_free(edit self, row: [Slot], ban: Ban) -> Text? {
     after: ban.neighbors.after,
   }
 
-  if not @outcomes.has(search) {
-    @outcomes[search] = search_anew(row, ban, spelling => not ban.covers(spelling))
-  }
+  if not @outcomes.has(search) { @outcomes[search] = first_unbanned(row, ban) }
 
   @outcomes[search]
 }

@@ -35,7 +35,9 @@ test "a search finds what it would if nothing were remembered" (
 }
 
 fn is_free(word: Str, ban: Ban, refused: Index) -> Bool {
-  not ban.covers(word) and word != spellings[refused]
+  not ban.blocklist.has(word)
+    and not ban.blocklist.has_beside(word, ban.neighbors)
+    and word != spellings[refused]
 }
 
 const accented = Alphabet(_ => 1, vowels: "éóèøᾳ", awkward: "\u{300}\u{301}").letters

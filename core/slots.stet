@@ -5,7 +5,7 @@ part odometer
 
 import random { Rng }
 import ../alphabets { Letter }
-import ./characters { bare_letters, has_shapes_of, shape_of }
+import ./characters { bare_code, bare_letters, bare_of, has_shapes_of, shape_of }
 
 // A slot with no choices keeps its original character.
 pub data Slot { original: Char, choices: [Letter] }
@@ -48,47 +48,122 @@ pub fn first_accepted(slots: [Slot], accepts: fn(Str) -> Bool) -> Text? {
     }
   }
 
+  claim if result is none {
+    every others: [Int] {
+      if are_picks(slots, others) {
+        any tried: Text { spells(slots, others, tried) and not accepts(tried) }
+      }
+    }
+  }
+
   var picks = List.filled(slots.size, 0)
   loop {
     // Every spelling that comes before this one has been refused.
-    invariant every other: Text {
-      if can_spell(slots, other) and is_before(picks_of(slots, other), picks) { not accepts(other) }
+    invariant every others: [Int] {
+      if are_picks(slots, others) and is_before(others, picks) {
+        any tried: Text { spells(slots, others, tried) and not accepts(tried) }
+      }
     }
 
     spelling = spell(slots, picks)
     if accepts(spelling) { return spelling }
 
-    spec tried = picks
-    prove every other: Text {
-      if can_spell(slots, other) and picks_of(slots, other) == picks { other == spelling }
-    } by {
-      spells_back(slots, other, spelling)
-    }
-
+    spec last = picks
     has_more = advance(slots, edit picks)
-    prove every other: Text {
-      if can_spell(slots, other) and (not has_more or is_before(picks_of(slots, other), picks)) {
-        picks_of(slots, other) == tried or is_before(picks_of(slots, other), tried)
+    prove every others: [Int] {
+      if are_picks(slots, others) and (not has_more or is_before(others, picks)) {
+        others == last or is_before(others, last)
       }
     } by {
-      skips_nothing(slots, picks_of(slots, other), tried, picks, has_more)
+      skips_nothing(slots, others, last, picks, has_more)
     }
 
-    if not has_more { return none }
+    if not has_more {
+      prove every others: [Int] {
+        if are_picks(slots, others) {
+          any tried: Text { spells(slots, others, tried) and not accepts(tried) }
+        }
+      }
+
+      prove every other: Text {
+        if can_spell(slots, other) { not accepts(other) }
+      } by {
+        prove any tried: Text {
+          spells(slots, picks_of(slots, other), tried) and not accepts(tried)
+        }
+
+        prove every tried: Text {
+          if can_spell(slots, other) and spells(slots, picks_of(slots, other), tried) {
+            other == tried
+          }
+        } by {
+          spells_back(slots, other, tried)
+        }
+      }
+
+      return none
+    }
   }
 }
 
-// Returns the first spelling whose bare letters are accepted. Of a slot's choices that only differ
-// in their accents, it tries just the first.
+// Does what `first_accepted` does, where `accepts` only goes by a spelling's bare letters. A word
+// with n accents may have 2ⁿ spellings that read alike, so this tries each letter under one accent.
 pub fn first_by_letters(slots: [Slot], accepts: fn(Str) -> Bool) -> Text? {
+  claim if result is some(found) { can_spell(slots, found) }
+  claim if result is none {
+    every other: Text {
+      if can_spell(slots, other) {
+        any tried: Text { bare_of(tried) == bare_of(other) and not accepts(tried) }
+      }
+    }
+  }
+
   choices = slots.map(slot => one_of_each_letter(slot.choices))
   fewer = List.filled_by(slots.size, i => Slot { original: slots[i].original, choices: choices[i] })
-  first_accepted(fewer, spelling => accepts(bare_letters(spelling)))
+  prove has_every_letter(fewer, slots)
+  prove every other: Text, tried: Text {
+    if can_spell(slots, other) and spells(fewer, picks_like(fewer, other), tried) {
+      bare_of(tried) == bare_of(other)
+    }
+  } by {
+    spells_alike(fewer, slots, other, tried)
+  }
+
+  found = first_accepted(fewer, accepts)
+  prove every other: Text {
+    if found is none and can_spell(slots, other) {
+      any tried: Text {
+        spells(fewer, picks_like(fewer, other), tried) and not accepts(tried)
+      }
+    }
+  }
+
+  found
 }
 
 fn one_of_each_letter(choices: [Letter]) -> List<Letter> {
-  var seen = Set<Text>()
-  choices.filter(letter => seen.add(bare_letters("{letter.char}")))
+  claim every kept in result { choices.has(kept) }
+  claim every letter in choices {
+    any kept in result { bare_code(Int(kept.char)) == bare_code(Int(letter.char)) }
+  }
+
+  var letters = List<Letter>(), seen = Set<Text>()
+  for i, letter in choices {
+    invariant every bare in seen {
+      any kept in letters { bare_code(Int(kept.char)) == bare.bytes }
+    }
+
+    invariant every done in choices[..i] {
+      any kept in letters { bare_code(Int(kept.char)) == bare_code(Int(done.char)) }
+    }
+
+    bare = bare_letters("{letter.char}")
+    prove utf8_chars("{letter.char}") == [Int(letter.char)]
+    prove bare.bytes == bare_code(Int(letter.char))
+    if seen.add(bare) { letters.push(letter) }
+  }
+
+  letters
 }
 
 // Moves on to the next picks, as an odometer does. Returns false if these were the last.

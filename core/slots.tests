@@ -24,11 +24,11 @@ test "a search by letters tries each letter under one accent" {
   slots = [Slot { original: 'á', choices: letters }, Slot { original: '\u{301}', choices: marks }]
 
   var tried = List<Text>()
-  found = first_by_letters(slots, bare => {
-    tried.push(bare)
+  found = first_by_letters(slots, spelling => {
+    tried.push(spelling)
     false
   })
 
-  expect found is none and tried == ["e", "o"]
-  expect first_by_letters(slots, bare => bare == "o") == "ø\u{300}"
+  expect found is none and tried == ["é\u{300}", "ø\u{300}"]
+  expect first_by_letters(slots, spelling => bare_letters(spelling) == "o") == "ø\u{300}"
 }
