@@ -232,8 +232,6 @@ pub proof fn same_bare(a: [u8], b: [u8]) {
   require utf8_chars(a).size == utf8_chars(b).size
   require every i, code in utf8_chars(a) { bare_code(code) == bare_code(utf8_chars(b)[i]) }
   claim bare_of(a) == bare_of(b)
-
-  flat_map_same(utf8_chars(a), code => bare_code(code), utf8_chars(b), code => bare_code(code))
 }
 
 // Returns the shape of each character of a text.

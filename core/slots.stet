@@ -79,19 +79,9 @@ pub fn first_accepted(slots: [Slot], accepts: fn(Str) -> Bool) -> Text? {
     }
 
     if not has_more {
-      prove every others: [Int] {
-        if are_picks(slots, others) {
-          any tried: Text { spells(slots, others, tried) and not accepts(tried) }
-        }
-      }
-
       prove every other: Text {
         if can_spell(slots, other) { not accepts(other) }
       } by {
-        prove any tried: Text {
-          spells(slots, picks_of(slots, other), tried) and not accepts(tried)
-        }
-
         prove every tried: Text {
           if can_spell(slots, other) and spells(slots, picks_of(slots, other), tried) {
             other == tried
@@ -120,7 +110,6 @@ pub fn first_by_letters(slots: [Slot], accepts: fn(Str) -> Bool) -> Text? {
 
   choices = slots.map(slot => one_of_each_letter(slot.choices))
   fewer = List.filled_by(slots.size, i => Slot { original: slots[i].original, choices: choices[i] })
-  prove has_every_letter(fewer, slots)
   prove every other: Text, tried: Text {
     if can_spell(slots, other) and spells(fewer, picks_like(fewer, other), tried) {
       bare_of(tried) == bare_of(other)
@@ -129,16 +118,7 @@ pub fn first_by_letters(slots: [Slot], accepts: fn(Str) -> Bool) -> Text? {
     spells_alike(fewer, slots, other, tried)
   }
 
-  found = first_accepted(fewer, accepts)
-  prove every other: Text {
-    if found is none and can_spell(slots, other) {
-      any tried: Text {
-        spells(fewer, picks_like(fewer, other), tried) and not accepts(tried)
-      }
-    }
-  }
-
-  found
+  first_accepted(fewer, accepts)
 }
 
 fn one_of_each_letter(choices: [Letter]) -> List<Letter> {
@@ -159,7 +139,6 @@ fn one_of_each_letter(choices: [Letter]) -> List<Letter> {
 
     bare = bare_letters("{letter.char}")
     prove utf8_chars("{letter.char}") == [Int(letter.char)]
-    prove bare.bytes == bare_code(Int(letter.char))
     if seen.add(bare) { letters.push(letter) }
   }
 
