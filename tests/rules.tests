@@ -281,7 +281,8 @@ test "a blocked word is only there if none of it is open, or some is reported" (
   }
 }
 
-// Returns everything that the alphabet can spell in the word's shape.
+// Returns everything that the alphabet can spell in the word's shape. A long word has too many ways
+// to place its accents, so it only gets some of those for each row of letters.
 fn Case.spellings(self, word: Str) -> List<Text> {
   var spellings: List<Text> = [""]
   for char in word.chars {
@@ -294,6 +295,10 @@ fn Case.spellings(self, word: Str) -> List<Text> {
     }
 
     spellings = spellings.flat_map(start => choices.map(choice => "{start}{choice}"))
+    if spellings.size > 1_000 {
+      spellings =
+        spellings.group_by(without_accents).values().flat_map(alike => copy alike.first_items(2))
+    }
   }
 
   spellings
