@@ -23,6 +23,8 @@ fn main() {
 
 demo/main.stet does the same for a small page.
 
+Filler never reads alike with the word that it replaces, or with a blocked one. Two words *read alike* if they only differ in case, in invisible characters or in their marks, such as accents, so "Lì" never becomes "Lî". The letters ø, ł and đ read as o, l and d. This comes before a close width, and a word that can't become anything else is reported.
+
 ## Calls
 | Call | What it does |
 |-|-|
@@ -60,10 +62,10 @@ These hold for every call of `fill` or `fill_partly` that doesn't panic or hang.
 - Every character keeps its byte offset, its script, its columns on a terminal, its case and its Unicode category, so capitals stay capitals and digits stay digits.
 - Protected spans are unchanged, and so is every character that isn't wording.
 - All of the other wording is found, and split into whole words.
-- Each word becomes one that's neither itself nor on the blocked list, or else it's left as it was, and every character of it is reported. Each candidate is checked for this as it's drawn. A word as a whole changes, but a letter in it may land on itself.
+- Each word becomes one that doesn't read alike with it or with anything on the blocked list, or else it's left as it was, and every character of it is reported. Each candidate is checked for this as it's drawn. A word as a whole changes, but a letter in it may land on itself or only change its accent.
 - A character that the alphabets have no substitute for is reported, even if the rest of its word is replaced.
 - The leftovers are in order, and none is listed twice. Each is unprotected wording that's still in the text at that offset. Its reason is `:no_letter` exactly when it has no substitute, and otherwise its whole word was left.
-- With nothing blocked, a word is only left if the alphabets can't spell a different one in its shape. With a blocklist, every other spelling has to be blocked, alone or as part of a longer word.
+- With nothing blocked, a word is only left if the alphabets can't spell one in its shape that reads differently. With a blocklist, every such spelling has to be blocked, alone or as part of a longer word.
 - Both calls fail with `BadSpan` exactly when a span is bad. Otherwise `fill` returns the text of `fill_partly` if that has no leftovers, and fails with those leftovers if it has.
 
 Both calls are declared to use no clock, random source or other port, so the same arguments give the same filler.
@@ -73,11 +75,13 @@ The proofs share a few definitions with the code, so a slip in one of those woul
 - Which characters are wording, and which digits make a set of ten. Both are tried on all of Unicode, though only a sample of symbols is checked to stay.
 - That a mark or a sign is only replaced by one that's used in the same script, where Unicode gives it no script of its own.
 - Which characters continue a word, and that words are compared without regard to case, invisible characters or encoding.
+- Which words read alike. Taking off marks and strokes is tried on every assigned character.
 - Which spans are bad, and that `spans_of` finds each place where a string appears.
 
 So are these, mostly on generated texts with accents, invisible characters and letters such as ß, ı and ς:
 - That an entry such as "x-ray" blocks its longest word, and that nothing else is blocked.
-- That filler doesn't spell a blocked word together with all of the letters and digits that it touches, and that no other longer word rules it out.
+- That filler doesn't read like a blocked word together with all of the letters and digits that it touches, and that no other longer word rules it out.
 - Matching repeats, and alternating vowels and consonants.
+- That the Latin alphabet covers Latin-1 and Latin Extended-A, except µ, and that powers and fractions keep their widths with the default tolerance.
 - Widths. With the ready-made alphabets, a test paragraph stays within 2% of its width in English, German, French, Polish, Czech, Turkish, Vietnamese, Russian, Serbian and Greek. Ukrainian comes out about 5% wider, unless you list і and ї as vowels in an alphabet that comes first.
 - That no input makes it panic or hang. Indexes and sums that aren't proved safe are checked at run time. It fills about 3 MB of prose a second, and test/large.stet tries lopsided texts of up to 2 MB, and blocklists that have every word of some length.
