@@ -1,19 +1,21 @@
 # Notes
 
 ## Open questions about the spec
-None.
+- Outside SVG and MathML, a browser reads `<![CDATA[…]]>` as a comment whose text begins with `[CDATA[`. So the word "CDATA" is filled there, as it is in a script. Should it stay?
+- With matching repeats, `&fjlig;ord` keeps its "fj", which is reported. A later "fjord" could match it, but would then show "fj" unreported, so it gets other filler. Should it match instead?
 
 ## Rules that always hold
-1. Every offset into my text is still valid: each character is replaced by one with the same number of bytes.
+1. Every offset into my text is still valid: each character is replaced by one with the same number of bytes, and each character reference in a page by one of the same length.
 2. My text looks the same: capitals, scripts, digits, punctuation and spaces are all where they were.
-3. The spans that I protect are unchanged.
-4. No word is replaced by itself or by a word that I blocked, whatever accents either has.
-5. Nothing of my wording is left without my being told, and a word is only left if no filler is allowed for it.
+3. The spans that I protect are unchanged. In a page, so is all of a reference that one partly covers.
+4. No word is replaced by itself or by a word that I blocked, whatever accents either has. In a page, that's as a browser shows them.
+5. Nothing of my wording is left without my being told, and a word is only left if no filler is allowed for it. In a page, that's however it's written, and apart from the markup that's said to stay.
 6. Repeated words match if I ask for that, and otherwise only by chance.
 7. The same text, seed and settings give me the same filler.
+8. A browser finds the same tags, attributes, comments and references in a page's filler as in my page, at the same offsets.
 
 ## Other rules that a user would notice
-- The caller passes the spans that stay, since only the caller knows whether an attribute is layout or wording.
+- The calls for plain text parse no markup, so their caller passes the spans that stay.
 - The plain call fails on a leftover, since a list beside a result is easy to ignore.
 - Wording is letters, marks and numbers of any script, letters in circles or brackets, Chinese radicals, braille, and private or unassigned characters. A sign for a whole word, such as ™ or ㎏, isn't wording, and nor is a squared sign such as 🈵, or a mark that encloses, such as a keycap.
 - A symbol that spells a letter is wording, so it fails `fill` unless it's protected or an alphabet lists another like it. That includes ㋐, the radical ⼈ and the emoji ℹ️, Ⓜ️ and 🅿️. The letters of a flag, such as 🇸, and invisible tag characters stay, and aren't reported.
@@ -22,7 +24,7 @@ None.
 - Two words read alike if they're the same word, as they stand or once their marks are taken off. That means every combining mark in any script, composed with its letter or not. Also, ø, ł and đ read as o, l and d. A word that's made only of marks just reads like the same word.
 - Filler never reads alike with the word that it replaces or with a blocked word, even if that costs a close width. If the alphabets can spell nothing else, the word is left and reported as `:no_word`.
 - A word as a whole changes, but a letter or a digit may land on itself, or only change its accent. Ruling that out would tell a reader something about each one.
-- Only whole words are blocked. So a blocked word can still show inside a Chinese, Japanese or Thai sentence, as part of "camelCase", or across a tag, as in `<b>d</b>amn`.
+- Only whole words are blocked. So a blocked word can still show inside a Chinese, Japanese or Thai sentence, as part of "camelCase", or, in the calls for plain text, across a tag, as in `<b>d</b>amn`.
 - A blocked entry with spaces or punctuation, such as "x-ray", blocks its longest word, not counting invisible characters. The entry can still appear where that word is protected.
 - Words that touch, as in "3rd" or beside protected letters, don't read alike with a blocked word all together, though some of a longer run may. The last of them gives way, and is reported if it can't.
 - A character with no substitute stays and is reported, and the rest of its word is still replaced.
@@ -36,3 +38,15 @@ None.
 - Repeats that were asked to match still differ where the filler would spell a blocked word with what it touches, where the alphabets lack a letter's other case, or where the two are spelled with other characters, as "Straße" and "STRASSE" are, or an accent is encoded differently, or only one has a soft hyphen. A repeat in other capitals may fit its width less closely.
 - Filler may happen to be a real word.
 - Without matching repeats, a word's filler depends on its offset, so rewording another word to the same size leaves it alone, unless the two touch. With one seed, texts of the same shape get much the same filler. Repeats only match within one call.
+
+### In a page
+- A page is read as a whole document, by today's HTML standard with scripts off. So `<noscript>` holds markup, a `<style>` in a `<select>` is a style element, and a `<td>` outside any table closes nothing.
+- All of a doctype stays, wherever it is, and it isn't listed as kept.
+- A link or a meta tag keeps every value only if it's a start tag, and the whole of its first `rel`, `name` or `http-equiv` matches once it's decoded. So `rel="alternate stylesheet"` doesn't count. Otherwise a repeated attribute, or one in an end tag, is treated as any other.
+- A kept span is listed even if it's protected too. A value that only stays because it's protected isn't listed.
+- In SVG, a style element can hold markup. Each run of its own text is a kept span, and a comment or the text of another element inside it is filled.
+- Words also touch across what a browser drops from text: `</>`, a NUL and the delimiters of CDATA. The words of a comment or a value touch nothing outside it.
+- References are decoded in the values of a tag that the page's end cuts off. If it's the end tag of an element such as a script or a title, it's filled as more of that element's text.
+- A reference whose letter lands on itself is still rewritten in decimal. One that no substitute but itself fits is reported as `:no_letter`.
+- Repeats also differ where the filler doesn't fit a reference or would change the markup, and where only one of them has a reference that has to stay.
+- A few words steer a browser: "script" in the `<script>` and `</script>` of a script's own `<!-- -->`, the `encoding` of MathML's `annotation-xml`, and an input's `type` before a frameset. They're filled, unless a browser would then find other markup. Then all of those in that script, or all such values in the page, are left and reported as `:no_word`.
