@@ -3,7 +3,7 @@
 
 pub module
 
-part core/leftovers
+part core/leftovers, core/pages
 
 import unicode
 import ./alphabets { Alphabet }
@@ -11,6 +11,8 @@ import ./core/blocklist { Blocklist }
 import ./core/characters { are_alike, char_at, shapes }
 import ./core/memory { Memory }
 import ./core/palette { Palette, finds_every_substitute, has_another_like, letters_of }
+import ./core/pieces
+import ./core/reading { Reading, Word }
 import ./core/replacer { Replacer, has_no_filler }
 import ./core/rewriting { is_left, only_changes }
 import ./core/spans
@@ -45,6 +47,10 @@ pub data Leftover { offset: Int, char: Char, reason: Reason }
 
 // The text still has each of the leftovers, so look at them before you share it.
 pub data Filled { text: Text, leftovers: List<Leftover> }
+
+// `kept` has the values and the style sheets that were taken for layout, in order. They can carry
+// wording too, so read them before you share the text.
+pub data FilledPage { text: Text, leftovers: List<Leftover>, kept: List<Span> }
 
 pub data Incomplete { leftovers: List<Leftover> } where not leftovers.is_empty()
 
@@ -171,14 +177,7 @@ pub fn fill_partly(
     }
   }
 
-  var replacer = Replacer {
-    seed,
-    palette: Palette(alphabets),
-    blocklist: Blocklist(options.blocked),
-    width_tolerance_percent: options.width_tolerance_percent,
-    memory: if options.match_repeats { Memory() } else { none },
-  }
-
+  var replacer = replacer_for(seed, alphabets, options)
   found = words.find(text, protected)
   filled = rewriting.rewrite(text, found, edit replacer)
   leftovers = leftovers_in(filled, text, found, replacer.palette)
@@ -202,6 +201,60 @@ pub fn fill_partly(
   }
 
   Filled { text: filled, leftovers }
+}
+
+// The attributes whose values stay in a page, unless the caller gives another list.
+pub const layout_attributes: List<Text> = [
+  "class", "id", "for", "style", "type", "rel", "role", "lang", "dir", "charset", "media", "hidden",
+  "width", "height", "size", "span", "colspan", "rowspan", "start", "align", "valign", "border",
+  "cellpadding", "cellspacing", "bgcolor", "color", "face", "xmlns", "viewBox", "d", "points",
+  "fill", "stroke", "transform",
+]
+
+// Does what `fill` does to the wording of a web page, and leaves its markup, its style sheets and
+// the values of the `layout` attributes. Offsets count the page's own bytes.
+pub fn fill_html(
+  page: Str,
+  seed: Int,
+  alphabets: [Alphabet],
+  protected: [Span] = [],
+  options: Options = Options {},
+  layout: [Text] = layout_attributes,
+) -> Text fails BadSpan | Incomplete uses nothing {
+  FilledPage { text, leftovers, .. } =
+    fill_html_partly(page, seed, alphabets, protected, options, layout)
+  if not leftovers.is_empty() { fail Incomplete { leftovers } }
+  text
+}
+
+// Does what `fill_html` does, but lists the characters that it can't replace, and what it kept.
+pub fn fill_html_partly(
+  page: Str,
+  seed: Int,
+  alphabets: [Alphabet],
+  protected: [Span] = [],
+  options: Options = Options {},
+  layout: [Text] = layout_attributes,
+) -> FilledPage fails BadSpan uses nothing {
+  parts = pieces.find(page, layout)
+  wording = Reading(page, parts, protected)
+  found = wording.words()
+
+  var replacer = replacer_for(seed, alphabets, options)
+  text = rewrite_page(page, wording, found, edit replacer)
+  leftovers = leftovers_in_page(text, page, wording, found, replacer.palette)
+  kept = parts.filter(piece => piece.role is :kept).map(piece => piece.span)
+  FilledPage { text, leftovers, kept }
+}
+
+fn replacer_for(seed: Int, alphabets: [Alphabet], options: Options) -> Replacer {
+  Replacer {
+    seed,
+    palette: Palette(alphabets),
+    blocklist: Blocklist(options.blocked),
+    width_tolerance_percent: options.width_tolerance_percent,
+    memory: if options.match_repeats { Memory() } else { none },
+  }
 }
 
 // Returns a span for each place where one of `parts` appears in the text, such as a tag or an

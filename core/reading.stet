@@ -1,0 +1,82 @@
+// A page's wording as one plain text, so that the rules for words apply to it as they are.
+
+import ./characters
+import ./pieces { Piece }
+import ./spans { Span }
+import ./words { Neighbors }
+
+// This stands for an inline tag or a comment. Like any invisible character, it ends a word, and
+// lets it touch the next.
+const joiner = "\u{2060}"
+
+// The running text comes first, and the asides follow. For each byte of the text, `sources` has
+// the offset in the page where its character is written.
+pub data Reading { text: Text = "", sources: List<Int> = [], protected: List<Span> = [] }
+
+pub fn Reading.new(page: Str, pieces: [Piece], protected: [Span]) -> Reading fails spans.BadSpan {
+  var is_protected = List.filled(page.size, true)
+  for gap in spans.gaps(page, protected) {
+    for at in gap.start..gap.end { is_protected[at] = false }
+  }
+
+  var reading = Reading {}
+  for piece in pieces {
+    if piece.role is :text | :more_text { reading.add_piece(page, piece, is_protected) }
+  }
+
+  for piece in pieces {
+    if piece.role is :aside { reading.add_piece(page, piece, is_protected) }
+  }
+
+  reading
+}
+
+fn Reading.add_piece(edit self, page: Str, piece: Piece, is_protected: [Bool]) {
+  var at = piece.span.start
+  @add(if piece.role is :more_text { joiner } else { " " }, at)
+  while at < piece.span.end {
+    end = at + characters.decode(page, at).utf8_size()
+    is_dropped = page[at] == 0 and piece.syntax is :text
+    @add(if is_dropped { joiner } else { page[at..end] }, at, is_protected[at..end].has(true))
+    at = end
+  }
+}
+
+fn Reading.add(edit self, shown: Str, source: Int, is_protected: Bool = false) {
+  start = @text.size
+  @text.add(shown)
+  @sources.grow_by(shown.size, source)
+  if is_protected { @protected.push(Span { start, end: @text.size }) }
+}
+
+// `start` and `end` are offsets in the reading. What touches the word starts at `touch_start`, and
+// stops before `touch_end`.
+pub data Word { start: Int, end: Int, touch_start: Int, touch_end: Int }
+
+// Returns the words that aren't protected, in the order that the page has them.
+pub fn Reading.words(self) -> List<Word> {
+  found = words.find(@text, @protected) catch _ { panic("its spans are whole characters") }
+  var all = List<Word>()
+  for i, span in found {
+    next = found.get(i + 1)
+    later = @text[span.end..(next?.start else @text.size)]
+    Neighbors { before, after } = words.neighbors(@text[..span.start], later, next is none)
+    all.push(Word {
+      start: span.start,
+      end: span.end,
+      touch_start: span.start - before.size,
+      touch_end: span.end + after.size,
+    })
+  }
+
+  all.sort_by_int(word => @sources[word.start])
+  all
+}
+
+// `shown` is the reading's text, with the filler so far.
+pub fn Word.neighbors_in(self, shown: [u8]) -> Neighbors {
+  Neighbors {
+    before: shown[@touch_start..@start].utf8() else panic("filler keeps the offsets"),
+    after: shown[@end..@touch_end].utf8() else panic("filler keeps the offsets"),
+  }
+}

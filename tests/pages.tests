@@ -1,0 +1,139 @@
+// Tries the calls for HTML on small pages, as a caller sees them.
+
+import ../alphabets { Alphabet }
+import ../filler { BadSpan, FilledPage, Incomplete, Leftover, Options, Span }
+import ../filler { fill_html, fill_html_partly, layout_attributes }
+
+const ready = [alphabets.latin, alphabets.cyrillic, alphabets.greek]
+const a_and_o = Alphabet(_ => 1, vowels: "ao")
+const seeds = 1_000
+
+// A drawing is a page with «» around each word that has to be replaced, and ‹› around each kept
+// span. Every other byte has to stay.
+data Drawing { page: Text = "", words: List<Span> = [], kept: List<Span> = [] }
+
+fn Drawing.new(marked: Str) -> Drawing {
+  var drawing = Drawing {}, start = 0
+  for char in marked.chars {
+    match char {
+      '«' | '‹' => start = drawing.page.size
+      '»' => drawing.words.push(Span { start, end: drawing.page.size })
+      '›' => drawing.kept.push(Span { start, end: drawing.page.size })
+      else => drawing.page.push_char(char)
+    }
+  }
+
+  drawing
+}
+
+// Draws on the page what the call did to it.
+fn Drawing.outcome(self, filled: FilledPage) -> Drawing {
+  var page = "", words = List<Span>()
+  for word in @words {
+    real = @page[word.start..word.end]
+    if not filled.text[word.start..word.end].equals_no_case_ascii(real) { words.push(word) }
+    page.add(filled.text[page.size..word.start])
+    page.add(real)
+  }
+
+  Drawing { page: page + filled.text[page.size..], words, kept: filled.kept }
+}
+
+fn check(marked: Str, layout: [Text] = layout_attributes) {
+  drawing = Drawing(marked)
+  for seed in 0..seeds {
+    filled = fill_html_partly(drawing.page, seed, ready, layout: layout)
+    expect drawing.outcome(filled) == drawing and filled.leftovers.is_empty()
+    expect fill_html(drawing.page, seed, ready, layout: layout) == filled.text
+  }
+}
+
+// Returns each filler that some seed gives, in order.
+fn fillers(page: Str, alphabet: Alphabet, options: Options = Options {}) -> List<Text> {
+  all = List.filled_by(seeds, seed => fill_html(page, seed, [alphabet], [], options))
+  Set.of(all).keys().sorted()
+}
+
+test "the doctype, a style sheet, its link and the viewport stay" {
+  check(
+    `<!DOCTYPE html><meta name="‹Viewport›" content="‹width=device-width›">`
+      + `<meta name="«author»" content="«Ann»"><link rel=‹stylesheet› href=‹site.css›>`
+      + `<style>‹p > b { color: red }›</style><a href="/«ann»">«Ann»</a>`
+  )
+}
+
+test "a list of my own replaces the layout attributes" {
+  check(`<IMG ALT='«a» > «b»' Class=‹note›>`)
+  check(`<IMG ALT='‹a > b›' Class=«note»>`, ["alt"])
+  expect fill_html_partly(`<IMG ALT='a > b' Class=note>`, 0, ready, layout: ["alt"]).kept
+    == [Span { start: 10, end: 15 }]
+}
+
+test "the list can be extended or emptied" {
+  check(`<p data-x=‹a› VIEWBOX=‹b› title=«c»>`, layout_attributes + ["Data-X"])
+  check(`<link rel=‹stylesheet› href=‹a›><link rel=«icon» id=«b»>`, [])
+}
+
+test "the layout attributes are those of the ticket" {
+  expect layout_attributes.join(" ")
+    == "class id for style type rel role lang dir charset media hidden width height size span "
+      + "colspan rowspan start align valign border cellpadding cellspacing bgcolor color face "
+      + "xmlns viewBox d points fill stroke transform"
+}
+
+test "what only looks like a tag is filled" {
+  check(
+    `«1» < «2» <script>«x» = "<«b»>«Ann»</«b»>"</script>`
+      + `<textarea><«p»>«Ann»</textarea><«a» «title»="«Ann»`
+  )
+}
+
+test "words touch across inline tags and comments, and not across cells" {
+  options = Options { blocked: ["aa"] }
+  expect fillers("<b>x</b>x", a_and_o, options) == ["<b>a</b>o", "<b>o</b>a", "<b>o</b>o"]
+  expect fillers("x<!---->x", a_and_o, options) == ["a<!---->o", "o<!---->a", "o<!---->o"]
+  expect fillers("<td>x</td><td>x</td>", a_and_o, options).has("<td>a</td><td>a</td>")
+}
+
+test "words touch across what a browser doesn't show" {
+  between = each("</>", "\u{0}", "<!--x-->", "<a title=x>", "<?x>")
+  all = fillers("x{between}x", a_and_o, Options { blocked: ["aa"] })
+  expect Set.of(all.map(text => "{text[..1]}{text.last_bytes(1)}")) == Set.of(["ao", "oa", "oo"])
+}
+
+test "a comment or a value touches nothing outside it" {
+  options = Options { blocked: ["aa", "aaa"] }
+  expect fillers("x<!--x--><!--x--><a title=x>", a_and_o, options)
+    .has("a<!--a--><!--a--><a title=a>")
+}
+
+test "a word touches protected letters across a tag" (seed: Int) {
+  protected = [Span { start: 8, end: 9 }]
+  expect fill_html("<b>x</b>a", seed, [a_and_o], protected, Options { blocked: ["aa"] })
+    == "<b>o</b>a"
+}
+
+test "leftovers are in the page's order, at its offsets" {
+  leftovers = [
+    Leftover { offset: 9, char: 'ж', reason: :no_letter },
+    Leftover { offset: 12, char: 'a', reason: :no_word },
+    Leftover { offset: 17, char: 'я', reason: :no_letter },
+  ]
+
+  expect fill_html("<p title=ж>a<!--я-->", 1, [a_and_o], [], Options {
+    blocked: ["o"],
+  }) fails Incomplete { leftovers: found } and found == leftovers
+}
+
+test "a bad span is refused, even inside markup" {
+  expect fill_html("<é é=1>", 1, ready, [Span { start: 0, end: 2 }]) fails BadSpan { .. }
+  expect fill_html_partly("", 1, ready, [Span { start: 0, end: 1 }]) fails BadSpan { .. }
+}
+
+test "a page with no markup is filled as a plain text is" (text: Text, seed: Int, same: Bool) {
+  page = Text.from_chars(text.char_list().filter(char => char is not '<' | '&' | '\u{0}'))
+  options = Options { match_repeats: same }
+  plain = filler.fill_partly(page, seed, ready, [], options)
+  expect fill_html_partly(page, seed, ready, [], options)
+    == FilledPage { text: plain.text, leftovers: plain.leftovers, kept: [] }
+}
