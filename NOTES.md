@@ -48,5 +48,5 @@
 - Words also touch across what a browser drops from text: `</>`, a NUL and the delimiters of CDATA. The words of a comment or a value touch nothing outside it.
 - References are decoded in the values of a tag that the page's end cuts off. If it's the end tag of an element such as a script or a title, it's filled as more of that element's text.
 - A reference whose letter lands on itself is still rewritten in decimal. One that no substitute but itself fits is reported as `:no_letter`.
-- Repeats also differ where the filler doesn't fit a reference or would change the markup, and where only one of them has a reference that has to stay.
+- Repeats also differ where the filler doesn't fit a reference or would change the markup, and where an earlier one has a reference that had to stay, and this one hasn't.
 - A few words steer a browser: "script" in the `<script>` and `</script>` of a script's own `<!-- -->`, the `encoding` of MathML's `annotation-xml`, and an input's `type` before a frameset. They're filled, unless a browser would then find other markup. Then all of those in that script, or all such values in the page, are left and reported as `:no_word`.

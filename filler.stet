@@ -12,9 +12,11 @@ import ./core/characters { are_alike, char_at, shapes }
 import ./core/memory { Memory }
 import ./core/palette { Palette, finds_every_substitute, has_another_like, letters_of }
 import ./core/pieces
-import ./core/reading { Reading, Word }
+import ./core/reading { Glyph, Reading, Word }
 import ./core/replacer { Replacer, has_no_filler }
 import ./core/rewriting { is_left, only_changes }
+import ./core/rooms { Palettes, Room }
+import ./core/sites { Site }
 import ./core/spans
 import ./core/words { Neighbors, is_open_wording }
 
@@ -241,8 +243,9 @@ pub fn fill_html_partly(
   found = wording.words()
 
   var replacer = replacer_for(seed, alphabets, options)
-  text = rewrite_page(page, wording, found, edit replacer)
-  leftovers = leftovers_in_page(text, page, wording, found, replacer.palette)
+  palettes = Palettes(alphabets, wording.rooms())
+  text = rewrite_page(page, wording, found, palettes, edit replacer)
+  leftovers = leftovers_in_page(text, page, wording, found, replacer.palette, palettes)
   kept = parts.filter(piece => piece.role is :kept).map(piece => piece.span)
   FilledPage { text, leftovers, kept }
 }

@@ -5,6 +5,7 @@ import unicode
 import ../alphabets { Letter }
 import ./characters { has_shapes_of, shape_of }
 import ./searches { Ban, Searches }
+import ./sites { Site }
 import ./slots { Slot }
 
 // After this many random numbers, a search takes over, so this doesn't limit what's found.
@@ -19,9 +20,10 @@ type DigitSets { by_digit: Map<Char, List<Letter>> }
 
 const digit_sets: DigitSets = find_digit_sets()
 
-// Returns none only if every number of this length is banned or refused.
+// Returns none only if every number of this length is banned or refused, or doesn't fit the site.
 pub fn scramble(
   number: [Char],
+  site: Site,
   ban: Ban,
   edit searches: Searches,
   edit rng: Rng,
@@ -30,26 +32,26 @@ pub fn scramble(
   proved require searches.suit(ban.blocklist)
   claim searches.suit(ban.blocklist)
   claim if result is some(found) { accepts(found) and has_shapes_of(found, number) }
-  claim if result is none {
+  claim if result is none and site.is_empty() {
     every other: Text {
       if can_spell(other, number) { ban.covers(other) or not accepts(other) }
     }
   }
 
-  row = slots_for(number, may_gain_zero: false)
+  row = slots_for(number, site, may_gain_zero: false)
   for _ in 0..drafts {
     draft = slots.spell(row, slots.random_picks(row, edit rng))
     if accepts(draft) { return draft }
   }
 
   searches.first_accepted(row, ban, accepts)
-    else searches.first_accepted(slots_for(number, may_gain_zero: true), ban, accepts)
+    else searches.first_accepted(slots_for(number, site, may_gain_zero: true), ban, accepts)
 }
 
 // A new leading zero would look wrong, and would be lost if a program parsed the number.
-fn slots_for(number: [Char], may_gain_zero: Bool) -> List<Slot> {
+fn slots_for(number: [Char], site: Site, may_gain_zero: Bool) -> List<Slot> {
   claim slots.keep_shapes(result) and slots.originals(result) == number
-  claim if may_gain_zero {
+  claim if may_gain_zero and site.is_empty() {
     every other: Text {
       if can_spell(other, number) { slots.can_spell(result, other) }
     }
@@ -58,7 +60,7 @@ fn slots_for(number: [Char], may_gain_zero: Bool) -> List<Slot> {
   var row = List<Slot>()
   for i, original in number {
     // Without this, the proof is a long search through Unicode's digits.
-    invariant if may_gain_zero {
+    invariant if may_gain_zero and site.is_empty() {
       every slot in row {
         every code: Int {
           if is_in_set_of(slot.original, code) { slot.offers(code) }
@@ -68,7 +70,7 @@ fn slots_for(number: [Char], may_gain_zero: Bool) -> List<Slot> {
 
     set = digit_sets.by_digit.get(original) else panic("a number has only digits")
     lowest = if i == 0 and original != set[0].char and not may_gain_zero { 1 } else { 0 }
-    row.push(Slot { original, choices: set[lowest..] })
+    row.push(Slot { original, choices: if site.room(i) is :fixed { [] } else { set[lowest..] } })
   }
 
   row

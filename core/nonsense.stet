@@ -4,6 +4,7 @@ import random { Rng }
 import ./characters { has_shapes_of }
 import ./palette { Palette }
 import ./searches { Ban, Searches }
+import ./sites { Site }
 import ./slots { Slot }
 import ./widths { Target }
 
@@ -16,10 +17,12 @@ const redraws_per_letter = 12
 type Rhythm = vowel_first | consonant_first | any_letters
 
 // Returns the first random word that's accepted and is close enough in width, or else the closest.
-// Returns none only if every word that the palette can spell in this shape is banned or refused.
+// Returns none only if every word that the palette can spell in this shape is banned or refused,
+// or doesn't fit the site.
 pub fn invent(
   word: [Char],
   palette: Palette,
+  site: Site,
   tolerance_percent: Size,
   ban: Ban,
   edit searches: Searches,
@@ -30,17 +33,22 @@ pub fn invent(
   claim searches.suit(ban.blocklist)
   claim if result is some(found) { accepts(found) and has_shapes_of(found, word) }
   claim if result is some(found) { palette.keeps_stuck_chars(found, word) }
-  claim if result is none {
+  claim if result is none and site.is_empty() {
     every other: Text {
       if palette.can_spell(other, word) { ban.covers(other) or not accepts(other) }
     }
   }
 
-  target = Target { width: palette.replaceable_width(word), tolerance_percent }
+  target = Target { width: site.replaceable_width(word, palette), tolerance_percent }
   var best: Text? = none, best_distance = Int.max_value()
   for _ in 0..drafts {
     starts_with_vowel = word.size == 1 or rng.below(4) == 0
-    row = slots_for(word, palette, if starts_with_vowel { :vowel_first } else { :consonant_first })
+    row = slots_for(
+      word,
+      palette,
+      site,
+      if starts_with_vowel { :vowel_first } else { :consonant_first },
+    )
     var picks = slots.random_picks(row, edit rng)
     width = widths.approach(target, row, edit picks, redraws_per_letter * word.size, edit rng)
     if target.distance(width) >= best_distance { continue }
@@ -55,27 +63,27 @@ pub fn invent(
   if best is not none { return best }
 
   // A word that's hard to say is better than leaving the real one.
-  searches.first_accepted(slots_for(word, palette, :vowel_first), ban, accepts)
-    else searches.first_accepted(slots_for(word, palette, :consonant_first), ban, accepts)
-    else searches.first_accepted(slots_for(word, palette, :any_letters), ban, accepts)
+  searches.first_accepted(slots_for(word, palette, site, :vowel_first), ban, accepts)
+    else searches.first_accepted(slots_for(word, palette, site, :consonant_first), ban, accepts)
+    else searches.first_accepted(slots_for(word, palette, site, :any_letters), ban, accepts)
 }
 
 // Alternates vowels and consonants, as far as the letters of each shape allow.
-fn slots_for(word: [Char], palette: Palette, rhythm: Rhythm) -> List<Slot> {
+fn slots_for(word: [Char], palette: Palette, site: Site, rhythm: Rhythm) -> List<Slot> {
   claim slots.keep_shapes(result) and slots.originals(result) == word
   claim every slot in result {
     if palette.lacks(slot.original) { slot.choices.is_empty() }
   }
 
-  claim if rhythm is :any_letters {
+  claim if rhythm is :any_letters and site.is_empty() {
     every other: Text {
       if palette.can_spell(other, word) { slots.can_spell(result, other) }
     }
   }
 
   var row = List<Slot>(), wants_vowel = rhythm is :vowel_first
-  for original in word {
-    invariant if rhythm is :any_letters {
+  for i, original in word {
+    invariant if rhythm is :any_letters and site.is_empty() {
       every slot in row {
         every code: Int {
           if palette.offers(slot.original, code) { slot.offers(code) }
@@ -83,7 +91,7 @@ fn slots_for(word: [Char], palette: Palette, rhythm: Rhythm) -> List<Slot> {
       }
     }
 
-    pool = palette.pool_for(original) else {
+    pool = site.pool_for(i, original, palette) else {
       row.push(Slot { original, choices: [] })
       continue
     }

@@ -9,6 +9,7 @@ fn invented(word: Str, seed: Int, accepts: fn(Str) -> Bool) -> Text? {
   invent(
     word.char_list(),
     plain,
+    Site {},
     0,
     Ban { blocklist: Blocklist([]) },
     edit searches,

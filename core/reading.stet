@@ -2,6 +2,8 @@
 
 import ./characters
 import ./pieces { Piece }
+import ./references { Reference }
+import ./rooms { Room }
 import ./spans { Span }
 import ./words { Neighbors }
 
@@ -10,8 +12,13 @@ import ./words { Neighbors }
 const joiner = "\u{2060}"
 
 // The running text comes first, and the asides follow. For each byte of the text, `sources` has
-// the offset in the page where its character is written.
-pub data Reading { text: Text = "", sources: List<Int> = [], protected: List<Span> = [] }
+// the offset in the page where its character is written. `references` goes by those offsets too.
+pub data Reading {
+  text: Text = "",
+  sources: List<Int> = [],
+  references: Map<Int, Reference> = Map(),
+  protected: List<Span> = [],
+}
 
 pub fn Reading.new(page: Str, pieces: [Piece], protected: [Span]) -> Reading fails spans.BadSpan {
   var is_protected = List.filled(page.size, true)
@@ -35,6 +42,13 @@ fn Reading.add_piece(edit self, page: Str, piece: Piece, is_protected: [Bool]) {
   var at = piece.span.start
   @add(if piece.role is :more_text { joiner } else { " " }, at)
   while at < piece.span.end {
+    if references.at_start(page[at..piece.span.end], piece.syntax) is some(reference) {
+      @add(reference.text, at, is_protected[at..at + reference.size].has(true))
+      @references[at] = reference
+      at += reference.size
+      continue
+    }
+
     end = at + characters.decode(page, at).utf8_size()
     is_dropped = page[at] == 0 and piece.syntax is :text
     @add(if is_dropped { joiner } else { page[at..end] }, at, is_protected[at..end].has(true))
@@ -79,4 +93,35 @@ pub fn Word.neighbors_in(self, shown: [u8]) -> Neighbors {
     before: shown[@touch_start..@start].utf8() else panic("filler keeps the offsets"),
     after: shown[@end..@touch_end].utf8() else panic("filler keeps the offsets"),
   }
+}
+
+// A character of a word, and how the page writes it. `start` is an offset in the page.
+pub data Glyph { char: Char, start: Int, reference: read Reference? }
+
+pub fn Reading.glyphs(self, word: Word) -> List<Glyph> {
+  var glyphs = List<Glyph>(), at = word.start
+  for char in @text[word.start..word.end].chars {
+    start = @sources[at]
+    glyphs.push(Glyph { char, start, reference: @references.get(start) })
+    at += char.utf8_size()
+  }
+
+  glyphs
+}
+
+pub fn Glyph.end(self) -> Int { @start + (@reference?.size else @char.utf8_size()) }
+
+pub fn Glyph.room(self) -> Room { @reference?.room() else :open }
+
+// Returns what's written in this one's place, for a substitute.
+pub fn Glyph.rewritten(self, char: Char) -> Text { @reference?.rewritten(char) else "{char}" }
+
+// Returns the rooms that the page's wording may ask for.
+pub fn Reading.rooms(self) -> Set<Room> {
+  var rooms = Set<Room>()
+  for _, reference in @references {
+    if reference.text.chars.any(characters.is_wording) { rooms.add(reference.room()) }
+  }
+
+  rooms
 }

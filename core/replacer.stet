@@ -9,6 +9,7 @@ import ./memory { Memory }
 import ./nonsense
 import ./palette { Palette }
 import ./searches { Ban, Searches }
+import ./sites { Site }
 import ./words { Neighbors }
 
 pub data Replacer {
@@ -18,44 +19,72 @@ pub data Replacer {
   width_tolerance_percent: Size,
   memory: Memory?,  // This is none unless repeated words have to match.
   searches: Searches = Searches(),
+
+  // Filler that keeps a fixed character would give it away in a repeat where it isn't reported. So
+  // it's remembered apart, by the places of those characters.
+  fixed_memories: Map<List<Int>, Memory> = Map(),
 }
 
 // What's remembered was made with this palette and this blocklist.
 pub spec fn Replacer.is_sound(self) -> Bool {
-  @searches.suit(@blocklist) and if @memory is some(remembered) { remembered.suits(@palette) }
+  @searches.suit(@blocklist)
+    and (if @memory is some(remembered) { remembered.suits(@palette) })
+    and every _, remembered in @fixed_memories { remembered.suits(@palette) }
 }
 
 // Returns a word of the same shape, or none if there's no other word that it may be replaced by.
-pub fn Replacer.replace(edit self, word: Str, offset: Int, neighbors: Neighbors) -> Text? {
+pub fn Replacer.replace(
+  edit self,
+  word: Str,
+  offset: Int,
+  neighbors: Neighbors,
+  site: Site = Site {},
+) -> Text? {
   proved require @is_sound()
   claim @is_sound()
   claim if result is some(filler) { shapes(filler) == shapes(word) }
   claim if result is some(filler) { @palette.keeps_stuck(filler, word) }
   claim if result is some(filler) { filler != word and hides(filler, word, @blocklist) }
-  claim if result is none and @palette.can_change(word) {
+  claim if result is none and site.is_empty() and @palette.can_change(word) {
     has_no_filler(word, neighbors, @palette, @blocklist)
   }
 
-  claim identical(self, Replacer { ..old self, memory: @memory, searches: @searches })
+  claim identical(self, Replacer {
+    ..old self,
+    memory: @memory,
+    searches: @searches,
+    fixed_memories: @fixed_memories,
+  })
 
-  // Earlier filler can spell a blocked word with new neighbors, and then the blocklist wins. What
-  // stands in for it here isn't remembered, so that later repeats still match the first.
-  recalled = @recall(word)
-  if recalled is some(earlier) and @blocklist.has_beside(earlier, neighbors) {
-    return @invent(word, offset, neighbors)
+  // Earlier filler can spell a blocked word with new neighbors, or not fit a new site, and then it
+  // gives way. What stands in for it isn't remembered, so that later repeats still match the first.
+  recalled = @recall(word, site)
+  if recalled is some(earlier)
+      and (@blocklist.has_beside(earlier, neighbors) or not site.fits(earlier, word)) {
+    return @invent(word, offset, neighbors, site)
   }
 
-  filler = try (recalled else @invent(word, offset, neighbors))
-  if edit @memory is some(remembered) { remembered.remember(word, filler) }
+  filler = try (recalled else @invent(word, offset, neighbors, site))
+  if edit @memory is some(remembered) {
+    fixed = site.fixed_places()
+    if fixed.is_empty() {
+      remembered.remember(word, filler)
+    } else {
+      @fixed_memories.get_or_insert(fixed, Memory()).remember(word, filler)
+    }
+  }
+
   filler
 }
 
-fn Replacer.recall(self, word: Str) -> Text? {
-  filler = try (try @memory).recall(word, @palette)
+fn Replacer.recall(self, word: Str, site: Site) -> Text? {
+  remembered = try @memory
+  apart = @fixed_memories.get(site.fixed_places())?.recall(word, @palette)
+  filler = try (apart else remembered.recall(word, @palette))
   if @blocklist.allows(word, filler, Neighbors {}) { filler } else { none }
 }
 
-fn Replacer.invent(edit self, word: Str, offset: Int, neighbors: Neighbors) -> Text? {
+fn Replacer.invent(edit self, word: Str, offset: Int, neighbors: Neighbors, site: Site) -> Text? {
   proved require @searches.suit(@blocklist)
   claim @searches.suit(@blocklist)
   claim identical(self, Replacer { ..old self, searches: @searches })
@@ -64,7 +93,7 @@ fn Replacer.invent(edit self, word: Str, offset: Int, neighbors: Neighbors) -> T
   }
 
   claim if result is some(filler) { @blocklist.allows(word, filler, neighbors) }
-  claim if result is none and @palette.can_change(word) {
+  claim if result is none and site.is_empty() and @palette.can_change(word) {
     has_no_filler(word, neighbors, @palette, @blocklist)
   }
 
@@ -78,6 +107,7 @@ fn Replacer.invent(edit self, word: Str, offset: Int, neighbors: Neighbors) -> T
   if chars.all(unicode.is_digit) {
     digits.scramble(
       chars,
+      site,
       ban,
       edit @searches,
       edit rng,
@@ -87,6 +117,7 @@ fn Replacer.invent(edit self, word: Str, offset: Int, neighbors: Neighbors) -> T
     nonsense.invent(
       chars,
       @palette,
+      site,
       @width_tolerance_percent,
       ban,
       edit @searches,

@@ -21,6 +21,7 @@ pub fn rewrite(text: Str, found: [Span], edit replacer: Replacer) -> Text {
     ..old replacer,
     memory: replacer.memory,
     searches: replacer.searches,
+    fixed_memories: replacer.fixed_memories,
   })
 
   spec palette = replacer.palette

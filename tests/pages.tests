@@ -1,5 +1,7 @@
 // Tries the calls for HTML on small pages, as a caller sees them.
 
+import html
+import unicode
 import ../alphabets { Alphabet }
 import ../filler { BadSpan, FilledPage, Incomplete, Leftover, Options, Span }
 import ../filler { fill_html, fill_html_partly, layout_attributes }
@@ -136,4 +138,102 @@ test "a page with no markup is filled as a plain text is" (text: Text, seed: Int
   plain = filler.fill_partly(page, seed, ready, [], options)
   expect fill_html_partly(page, seed, ready, [], options)
     == FilledPage { text: plain.text, leftovers: plain.leftovers, kept: [] }
+}
+
+fn no_letter(offset: Int, char: Char) -> Leftover { Leftover { offset, char, reason: :no_letter } }
+
+test "a reference with wording becomes a decimal one, and any other stays" {
+  marked =
+    `<p class="‹note›" title="«Dear» «Ann»">«Caf&eacute;» &amp; «bar»<!-- «ask» «Bob» --></p>`
+  check(marked)
+  for seed in 0..seeds {
+    filled = fill_html_partly(Drawing(marked).page, seed, ready)
+    expect filled.kept == [Span { start: 10, end: 14 }]
+    expect not unicode.equals_no_case(html.unescape(filled.text[33..44]), "Café")
+
+    reference = filled.text[36..44]
+    code = try (try (try reference.strip_prefix("&#")).strip_suffix(";")).parse_digits(10)
+    char = try Char.of(u32(code))
+    expect char.utf8_size() == 2 and unicode.is_lower(char) and unicode.script(char) is :latin
+  }
+}
+
+test "references spell a word, as its letters do" {
+  for seed in 0..seeds {
+    filled =
+      fill_html("&#1048;&#1088;&#1072; Ира", seed, ready, [], Options { match_repeats: true })
+    expect filled[..21].count("&#") == 3 and html.unescape(filled[..21]) == filled[22..]
+    expect filled[22..] is not "Ира" | "Йра"
+
+    expect fill_html("&#1048;&#1088;&#1072;", seed, [alphabets.latin]) fails Incomplete {
+      leftovers,
+    } and leftovers == [no_letter(0, 'И'), no_letter(7, 'р'), no_letter(14, 'а')]
+  }
+}
+
+test "only substitutes that fit a reference are used, and a span protects all of one" {
+  for seed in 0..seeds {
+    expect fill_html_partly("&pi; &#98;", seed, ready)
+      == FilledPage { text: "&pi; &#97;", leftovers: [no_letter(0, 'π')], kept: [] }
+    expect fill_html("&pi; &#98;", seed, ready, [Span { start: 1, end: 2 }]) == "&pi; &#97;"
+  }
+}
+
+test "an empty span protects none of a reference" {
+  expect fill_html("&#98;", 1, ready, [Span { start: 2, end: 2 }]) == "&#97;"
+}
+
+test "references are decoded where a browser decodes them" {
+  check(`<title>&amp;«&#98;»</title><a href="?«a»&«copy»=«1»&copy &lt;" id=‹&#98;›>&copy«x»`)
+  check(`<script>&«amp»;&#«98»;</script><!--&«amp»;--><xmp>&«lt»;</xmp><«a» &«amp»;="&amp;`)
+}
+
+test "a reference that nothing fits is reported once, and the rest of its word is replaced" (
+  seed: Int,
+) {
+  filled = fill_html_partly("&fjlig;ord &nvlt; &#97 1&#49 &#49;", seed, ready)
+  expect filled.leftovers
+    == [no_letter(0, 'f'), no_letter(11, '\u{20d2}'), no_letter(18, 'a'), no_letter(24, '1')]
+  expect filled.text[..7] == "&fjlig;" and filled.text[7..10] != "ord"
+  expect filled.text[10..23] == " &nvlt; &#97 " and filled.text[23] != '1'
+  expect filled.text[24..31].starts_with("&#49 &#") and not filled.text.ends_with("&#49;")
+}
+
+test "a reference that only its own letter fits has no substitute" {
+  expect fill_html_partly("&#97;", 1, [a_and_o]).leftovers == [no_letter(0, 'a')]
+}
+
+test "a reference is blocked, and touches a word, as its character does" {
+  options = Options { blocked: ["aa", "ao", "oo"] }
+  expect fillers("&#120;x", a_and_o, options) == ["&#111;a"]
+  expect fillers("&#x78;&shy;x", a_and_o, Options { blocked: ["aa", "oo"] })
+    == ["&#097;&shy;o", "&#111;&shy;a"]
+}
+
+test "a reference is as wide as its character, and one that stays doesn't count" {
+  letters = Alphabet(char => if char is 'a' | 'i' { 1 } else { 9 }, vowels: "aimwf")
+  options = Options { width_tolerance_percent: 0 }
+  expect fillers("&#109;", letters, options) == ["&#102;", "&#119;"]
+  expect fill_html_partly("&fjlig;i", each(0..20), [letters], [], options).text == "&fjlig;a"
+}
+
+test "a repeat matches wherever the first one's filler fits" (seed: Int) {
+  options = Options { match_repeats: true }
+  expect fill_html("<a title=&#98;>b", seed, ready, [], options) == "<a title=&#97;>a"
+
+  fakes = fill_html("x &#120; b &#98; b", seed, ready, [], options).words().list()
+  expect html.unescape(fakes[1]) == fakes[0] and fakes[3] == "&#97;" and fakes[4] == fakes[2]
+}
+
+test "a reference that stays isn't given away by a repeat" {
+  page = "&fjlig;ord fjord &fjlig;ord fjord"
+  var given_away = 0
+  for seed in 0..seeds {
+    fakes =
+      fill_html_partly(page, seed, ready, [], Options { match_repeats: true }).text.words().list()
+    expect fakes[0] == fakes[2] and fakes[1] == fakes[3]
+    if fakes[1].starts_with("fj") { given_away += 1 }
+  }
+
+  expect given_away == 0
 }

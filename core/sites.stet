@@ -1,0 +1,55 @@
+// What a word's place in a page asks of its filler. A word of a plain text has an empty site.
+
+import ./characters { shape_of }
+import ./palette { Palette, Pool }
+import ./rooms { Palettes, Room }
+
+const no_palettes = Palettes {}
+
+// `rooms` has one for each of the word's characters, or is empty if they're all open.
+pub data Site { rooms: [Room] = [], palettes: read Palettes = no_palettes }
+
+pub fn Site.is_empty(self) -> Bool { @rooms.is_empty() }
+
+pub fn Site.room(self, index: Int) -> Room {
+  if @rooms.is_empty() { :open } else { @rooms[index] }
+}
+
+// Returns the letters that can stand in for the word's character at this index.
+pub fn Site.pool_for(self, index: Int, char: Char, palette: Palette) -> read Pool? {
+  claim if result is some(pool) { pool.is_of(shape_of(char)) and not palette.lacks(char) }
+
+  pool = try palette.pool_for(char)
+  match @room(index) {
+    :open => pool
+    :fixed => none
+    else => @palettes.by_room[@room(index)].pool_for(char)
+  }
+}
+
+// A fixed character stays as it is, so its width doesn't have to be matched.
+pub fn Site.replaceable_width(self, word: [Char], palette: Palette) -> Int {
+  palette.replaceable_width(word) - palette.replaceable_width(@fixed_places().map(i => word[i]))
+}
+
+// Returns the indexes of the characters that have substitutes, but none that fit.
+pub fn Site.fixed_places(self) -> List<Int> {
+  var places = List<Int>()
+  for i, room in @rooms {
+    if room is :fixed { places.push(i) }
+  }
+
+  places
+}
+
+// Says whether filler that was made for a repeat of the word can be written here.
+pub fn Site.fits(self, filler: Str, word: Str) -> Bool {
+  if @rooms.is_empty() { return true }
+  originals = word.char_list()
+  for i, char in filler.char_list() {
+    fits = if @rooms[i] is :fixed { char == originals[i] } else { @rooms[i].has(char) }
+    if not fits { return false }
+  }
+
+  true
+}
