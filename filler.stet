@@ -10,9 +10,11 @@ import ./alphabets { Alphabet }
 import ./core/blocklist { Blocklist }
 import ./core/characters { are_alike, char_at, shapes }
 import ./core/memory { Memory }
+import ./core/openers
 import ./core/palette { Palette, finds_every_substitute, has_another_like, letters_of }
 import ./core/pieces
 import ./core/reading { Glyph, Reading, Word }
+import ./core/references
 import ./core/replacer { Replacer, has_no_filler }
 import ./core/rewriting { is_left, only_changes }
 import ./core/rooms { Palettes, Room }

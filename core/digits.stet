@@ -32,7 +32,7 @@ pub fn scramble(
   proved require searches.suit(ban.blocklist)
   claim searches.suit(ban.blocklist)
   claim if result is some(found) { accepts(found) and has_shapes_of(found, number) }
-  claim if result is none and site.is_empty() {
+  claim if result is none and site.is_empty() and ban.opener is none {
     every other: Text {
       if can_spell(other, number) { ban.covers(other) or not accepts(other) }
     }

@@ -33,7 +33,7 @@ pub fn invent(
   claim searches.suit(ban.blocklist)
   claim if result is some(found) { accepts(found) and has_shapes_of(found, word) }
   claim if result is some(found) { palette.keeps_stuck_chars(found, word) }
-  claim if result is none and site.is_empty() {
+  claim if result is none and site.is_empty() and ban.opener is none {
     every other: Text {
       if palette.can_spell(other, word) { ban.covers(other) or not accepts(other) }
     }

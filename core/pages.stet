@@ -17,9 +17,10 @@ fn rewrite_page(
     glyphs = reading.glyphs(word)
     if glyphs.all(glyph => is_stuck(glyph, replacer.palette, palettes)) { continue }
 
-    rooms = rooms_for(glyphs, replacer.palette, palettes)
+    rooms = rooms_for(glyphs, out, replacer.palette, palettes) else continue
+    opener = openers.find(out, glyphs[0].start, glyphs[glyphs.size - 1].end(), reading.pieces)
     real = reading.text[word.start..word.end]
-    site = Site { rooms, palettes }
+    site = Site { rooms, palettes, opener }
     filler = replacer.replace(real, glyphs[0].start, word.neighbors_in(shown), site) else continue
 
     overwrite(edit shown, word.start, filler)
@@ -44,13 +45,26 @@ fn is_stuck(glyph: Glyph, palette: Palette, palettes: Palettes) -> Bool {
     or room is not :open and not palettes.have_substitute(glyph.char, room)
 }
 
-fn rooms_for(glyphs: [Glyph], palette: Palette, palettes: Palettes) -> List<Room> {
-  if glyphs.all(glyph => glyph.reference is none) { return [] }
-  glyphs.map(glyph => {
-    // One that the alphabets lack stays however it's written, so its repeats can still match.
-    if not palette.has_substitute(glyph.char) { return :open }
-    if is_stuck(glyph, palette, palettes) { :fixed } else { glyph.room() }
-  })
+// Returns none if the alphabets have letters for some place, and every one would lengthen a
+// reference. `out` is the page with its filler so far.
+fn rooms_for(glyphs: [Glyph], out: [u8], palette: Palette, palettes: Palettes) -> List<Room>? {
+  var rooms = List<Room>()
+  for i, glyph in glyphs {
+    follows_hex = references.is_open_hex(out[glyph.previous..glyph.start])
+      and (i == 0 or is_stuck(glyphs[i - 1], palette, palettes))
+    if not palette.has_substitute(glyph.char) {
+      rooms.push(:open)  // It stays however it's written, so its repeats can still match.
+    } else if is_stuck(glyph, palette, palettes) {
+      rooms.push(:fixed)
+    } else if follows_hex and out[glyph.start].is_letter() {
+      if not palettes.have_letter_like(glyph.char, :past_f) { return none }
+      rooms.push(:past_f)
+    } else {
+      rooms.push(glyph.room())
+    }
+  }
+
+  rooms
 }
 
 // This looks at the filled page itself, so a word is reported whatever the reason that it was left.

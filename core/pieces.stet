@@ -24,7 +24,29 @@ pub type RawElement =
   | plaintext
 
 // What a browser looks for inside a piece.
-pub type Syntax = text | value | raw(RawElement) | literal
+pub type Syntax =
+  | text
+  | value
+  | raw(RawElement)
+  | declaration  // A comment such as `<!x>`, which other letters could make a doctype.
+  | literal
+
+// Says whether a `<` and the name after it mean something to a browser here.
+pub fn Syntax.is_steered_at(self, source: [u8], at: Int) -> Bool {
+  match self {
+    :raw(:plaintext) | :text | :value | :literal => false
+    :raw(:script) => scan.is_end_tag(source, at, "script") or starts_script(source[at..])
+    :raw(element) => scan.is_end_tag(source, at, element.name)
+    :declaration => starts_doctype(source[at..])
+  }
+}
+
+// Inside a script's `<!--`, this makes a browser pass over the next end tag.
+fn starts_script(source: [u8]) -> Bool {
+  source.get("<script".size) is some(next)
+    and name_ends.has(next)
+    and source[.."<script".size].equals_no_case_ascii("<script")
+}
 
 pub data Piece { span: Span, role: Role, syntax: Syntax }
 
@@ -71,7 +93,13 @@ fn Scanner.read_comment(edit self, start: Int) -> Int {
   if starts_doctype(@page[start..]) {
     @is_in_run = false
   } else {
-    @add(comment.text_start, comment.text_end, :aside, :literal)
+    is_declaration = @page[start..comment.text_start] == "<!"
+    @add(
+      comment.text_start,
+      comment.text_end,
+      :aside,
+      if is_declaration { :declaration } else { :literal },
+    )
   }
 
   comment.end

@@ -14,6 +14,7 @@ const joiner = "\u{2060}"
 // The running text comes first, and the asides follow. For each byte of the text, `sources` has
 // the offset in the page where its character is written. `references` goes by those offsets too.
 pub data Reading {
+  pieces: [Piece],
   text: Text = "",
   sources: List<Int> = [],
   references: Map<Int, Reference> = Map(),
@@ -26,7 +27,7 @@ pub fn Reading.new(page: Str, pieces: [Piece], protected: [Span]) -> Reading fai
     for at in gap.start..gap.end { is_protected[at] = false }
   }
 
-  var reading = Reading {}
+  var reading = Reading { pieces }
   for piece in pieces {
     if piece.role is :text | :more_text { reading.add_piece(page, piece, is_protected) }
   }
@@ -95,14 +96,21 @@ pub fn Word.neighbors_in(self, shown: [u8]) -> Neighbors {
   }
 }
 
-// A character of a word, and how the page writes it. `start` is an offset in the page.
-pub data Glyph { char: Char, start: Int, reference: read Reference? }
+// A character of a word, and how the page writes it. It's written at the offset `start`, and the
+// character before it at `previous`.
+pub data Glyph { char: Char, previous: Int, start: Int, reference: read Reference? }
 
 pub fn Reading.glyphs(self, word: Word) -> List<Glyph> {
   var glyphs = List<Glyph>(), at = word.start
   for char in @text[word.start..word.end].chars {
     start = @sources[at]
-    glyphs.push(Glyph { char, start, reference: @references.get(start) })
+    glyphs.push(Glyph {
+      char,
+      previous: @sources[at - 1],
+      start,
+      reference: @references.get(start),
+    })
+
     at += char.utf8_size()
   }
 
@@ -118,7 +126,7 @@ pub fn Glyph.rewritten(self, char: Char) -> Text { @reference?.rewritten(char) e
 
 // Returns the rooms that the page's wording may ask for.
 pub fn Reading.rooms(self) -> Set<Room> {
-  var rooms = Set<Room>()
+  var rooms = Set.of([Room.past_f])
   for _, reference in @references {
     if reference.text.chars.any(characters.is_wording) { rooms.add(reference.room()) }
   }

@@ -18,6 +18,11 @@ pub fn at_start(source: [u8], syntax: Syntax) -> Reference? {
   Reference { size: 1 + size, text }
 }
 
+// Says whether a character is written as a hex reference with no semicolon, such as `&#x26`.
+pub fn is_open_hex(written: [u8]) -> Bool {
+  written.first_items("&#x".size).equals_no_case_ascii("&#x") and not written.ends_with(";")
+}
+
 const delimiters = "&#;".size
 
 // This many digits are enough for any character.

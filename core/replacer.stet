@@ -103,7 +103,7 @@ fn Replacer.invent(edit self, word: Str, offset: Int, neighbors: Neighbors, site
   // Each word draws from its own stream, so rewording one doesn't change the filler of the others.
   // The stream mustn't depend on the spelling, or a reader could test guesses against the filler.
   var rng = random.stream(@seed, offset)
-  ban = Ban { blocklist: @blocklist, neighbors, word }
+  ban = Ban { blocklist: @blocklist, neighbors, word, opener: site.opener }
   if chars.all(unicode.is_digit) {
     digits.scramble(
       chars,
@@ -111,7 +111,7 @@ fn Replacer.invent(edit self, word: Str, offset: Int, neighbors: Neighbors, site
       ban,
       edit @searches,
       edit rng,
-      candidate => @blocklist.allows(word, candidate, neighbors),
+      candidate => @blocklist.allows(word, candidate, neighbors) and site.keeps_markup(candidate),
     )
   } else {
     nonsense.invent(
@@ -122,7 +122,7 @@ fn Replacer.invent(edit self, word: Str, offset: Int, neighbors: Neighbors, site
       ban,
       edit @searches,
       edit rng,
-      candidate => @blocklist.allows(word, candidate, neighbors),
+      candidate => @blocklist.allows(word, candidate, neighbors) and site.keeps_markup(candidate),
     )
   }
 }

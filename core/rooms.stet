@@ -8,12 +8,14 @@ import ./palette { Palette }
 pub type Room =
   | open        // Any may.
   | below(Int)  // A reference only has the digits for the codes below this.
+  | past_f      // Any other letter would lengthen the hex reference before it.
   | fixed       // No substitute fits, so the character stays.
 
 pub fn Room.has(self, char: Char) -> Bool {
   match self {
     :open => true
     :below(limit) => Int(char) < limit
+    :past_f => char is 'g'..='z' | 'G'..='Z'
     :fixed => false
   }
 }
@@ -36,4 +38,9 @@ pub fn Palettes.new(alphabets: [Alphabet], rooms: Set<Room>) -> Palettes {
 pub fn Palettes.have_substitute(self, char: Char, room: Room) -> Bool {
   if unicode.is_digit(char) { return room.has(char) }
   @by_room[room].pool_for(char) is not none
+}
+
+// That letter may be the character itself.
+pub fn Palettes.have_letter_like(self, char: Char, room: Room) -> Bool {
+  @by_room[room].has(char) or @have_substitute(char, room)
 }

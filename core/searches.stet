@@ -3,12 +3,18 @@
 
 import ./blocklist { Blocklist }
 import ./characters { are_letters_of, bare_letters, bare_of, has_shapes_of }
+import ./openers { Opener }
 import ./slots { Slot }
 import ./words { Neighbors }
 
 // The bare letters that a word mustn't have: its own, and those that are blocked, alone or with
-// what it touches.
-pub data Ban { blocklist: read Blocklist, neighbors: Neighbors = Neighbors {}, word: Str? = none }
+// what it touches. In a page, the word's opener may rule out more.
+pub data Ban {
+  blocklist: read Blocklist,
+  neighbors: Neighbors = Neighbors {},
+  word: Str? = none,
+  opener: read Opener? = none,
+}
 
 pub spec fn Ban.covers(self, spelling: [u8]) -> Bool {
   letters = bare_of(spelling)
@@ -58,7 +64,7 @@ pub fn Searches.first_accepted(
     has_shapes_of(found, slots.originals(row))
   }
 
-  claim if result is none {
+  claim if result is none and ban.opener is none {
     every other: Text {
       if slots.can_spell(row, other) { ban.covers(other) or not accepts(other) }
     }
@@ -68,11 +74,40 @@ pub fn Searches.first_accepted(
   alone = try @first_free(row, Ban { blocklist: ban.blocklist })
   if accepts(alone) { return alone }
 
-  // This is only refused if it reads like the real word.
+  // This is only refused if it reads like the real word, or makes markup.
   beside = try @first_free(row, Ban { ..ban, word: none })
   if accepts(beside) { return beside }
 
-  // And this is only refused for its marks, as when the word has nothing else.
+  if ban.opener is some(opener) { return first_by_prefix(row, 0, opener, ban, accepts) }
+  first_unlike(row, ban, accepts)
+}
+
+// An opener can rule out every spelling with some prefix, and a long word has too many of those to
+// try. So this settles the first slots one at a time.
+fn first_by_prefix(
+  row: [Slot],
+  settled: Int,
+  opener: Opener,
+  ban: Ban,
+  accepts: fn(Str) -> Bool,
+) -> Text? {
+  claim if result is some(found) { accepts(found) and slots.can_spell(row, found) }
+
+  if not opener.allows_prefix(slots.spell(row[..settled], List.filled(settled, 0))) { return none }
+  if settled == opener.prefix_size() { return first_unlike(row, ban, accepts) }
+
+  var fewer = copy row
+  choices = row[settled].choices
+  for i in 0..max(choices.size, 1) {
+    fewer[settled].choices = choices[i..].first_items(1)
+    if first_by_prefix(fewer, settled + 1, opener, ban, accepts) is some(found) { return found }
+  }
+
+  none
+}
+
+fn first_unlike(row: [Slot], ban: Ban, accepts: fn(Str) -> Bool) -> Text? {
+  // This is only refused for its marks, as when the word has nothing else, or for a whole name.
   unlike = try first_unbanned(row, ban)
   if accepts(unlike) { unlike } else { slots.first_accepted(row, accepts) }
 }

@@ -1,15 +1,20 @@
 // What a word's place in a page asks of its filler. A word of a plain text has an empty site.
 
 import ./characters { shape_of }
+import ./openers { Opener }
 import ./palette { Palette, Pool }
 import ./rooms { Palettes, Room }
 
 const no_palettes = Palettes {}
 
 // `rooms` has one for each of the word's characters, or is empty if they're all open.
-pub data Site { rooms: [Room] = [], palettes: read Palettes = no_palettes }
+pub data Site {
+  rooms: [Room] = [],
+  palettes: read Palettes = no_palettes,
+  opener: read Opener? = none,
+}
 
-pub fn Site.is_empty(self) -> Bool { @rooms.is_empty() }
+pub fn Site.is_empty(self) -> Bool { @rooms.is_empty() and @opener is none }
 
 pub fn Site.room(self, index: Int) -> Room {
   if @rooms.is_empty() { :open } else { @rooms[index] }
@@ -42,8 +47,11 @@ pub fn Site.fixed_places(self) -> List<Int> {
   places
 }
 
+pub fn Site.keeps_markup(self, filler: Str) -> Bool { @opener?.allows(filler) else true }
+
 // Says whether filler that was made for a repeat of the word can be written here.
 pub fn Site.fits(self, filler: Str, word: Str) -> Bool {
+  if not @keeps_markup(filler) { return false }
   if @rooms.is_empty() { return true }
   originals = word.char_list()
   for i, char in filler.char_list() {

@@ -237,3 +237,83 @@ test "a reference that stays isn't given away by a repeat" {
 
   expect given_away == 0
 }
+
+const l_and_t = Alphabet(_ => 1, consonants: "lt")
+
+fn no_word(offset: Int, char: Char) -> Leftover { Leftover { offset, char, reason: :no_word } }
+
+test "filler never makes a reference, where a browser would decode one" {
+  expect fillers("&zz;", l_and_t) == ["&tl;", "&tt;"]
+  expect fillers("&zz", l_and_t) == ["&ll", "&tl", "&tt"]
+  expect fillers("<a b=&zz=>", l_and_t).has("<a b=&lt=>")
+  expect fillers("<!--&zz;-->", l_and_t).has("<!--&lt;-->")
+  expect fillers("<title>&zz;", l_and_t) == ["<title>&tl;", "<title>&tt;"]
+}
+
+test "a repeat gives way where it would make a reference" {
+  expect fillers("zz &zz; zz", l_and_t, Options { match_repeats: true })
+    == ["ll &tl; ll", "ll &tt; ll", "lt &tl; lt", "lt &tt; lt", "tl &tl; tl", "tt &tt; tt"]
+}
+
+test "two words don't make a reference between them" {
+  sup = Alphabet(_ => 1, vowels: "u", consonants: "sp")
+  all = fillers("&zzz9;", sup)
+  expect all.has("&sup4;") and not all.has(each("&sup1;", "&sup2;", "&sup3;"))
+}
+
+test "filler never lengthens a reference" {
+  expect fillers("&notzz;", Alphabet(_ => 1, consonants: "in")) == ["&notii;", "&notnn;"]
+  expect fillers("&#x{"0".repeat(99)}26z", a_and_o) == ["&#x{"0".repeat(99)}26o"]
+  expect fillers("&#x78z", Alphabet(_ => 1, vowels: "ab")).has("&#97;a")
+  expect fill_html_partly("z&#x1ec7z", each(0..20), [a_and_o]).text.ends_with("&#x1ec7o")
+}
+
+test "a word is left if all of its filler would make markup, however long it is" {
+  tail = "Z".repeat(60)
+  capitals = Alphabet(_ => 1, vowels: "AO", consonants: "BDK")
+  (page, protected, letters) = each(
+    ("&#x26z", 0, "abc"),
+    ("&#xz", 3, "abc"),
+    ("&lz", 2, "t"),
+    ("&ordz", 4, "fm"),
+    ("<!doctypz", 8, "e"),
+  )
+
+  all = [Alphabet(_ => 1, syllables: letters), capitals]
+  filled = fill_html_partly(page + tail, 1, all, [Span { start: 0, end: protected }])
+  expect filled.text == page + tail
+  expect filled.leftovers == List.filled_by(
+    61,
+    i => no_word(page.size - 1 + i, filled.text.char_list()[page.size - 1 + i]),
+  )
+}
+
+test "a letter after a hex reference may land on itself" {
+  expect fillers("&#x26gg", Alphabet(_ => 1, vowels: "ag")) == ["&#x26ga"]
+}
+
+test "filler never ends an element, starts a script or makes a doctype" {
+  (before, name, after) = each(
+    ("<script></", "script", ">"),
+    ("<script><!--<", "script", " </script>"),
+    ("<title></", "title", "/"),
+    ("<textarea></", "textarea", "\n"),
+    ("<xmp></", "xmp", ">"),
+    ("<!", "doctype", ">"),
+  )
+
+  // Only the name's last letter is open, and it has just one other choice.
+  last = name.last_bytes(1)
+  page = "{before}{name[..name.size - 1]}z{after}"
+  at = before.size + name.size - 1
+  protected = [Span { start: 0, end: at }, Span { start: at + 1, end: page.size }]
+  for seed in 0..50 {
+    letters = Alphabet(_ => 1, vowels: last, awkward: "q")
+    expect fill_html(page, seed, [letters], protected) == page.replace("z", "q")
+  }
+}
+
+test "a word isn't ruled out for a name that was there before it" {
+  page = "<script><!--<script/x>--></script>"
+  expect fill_html(page, 1, [a_and_o], filler.spans_of(page, ["script"])) != page
+}
