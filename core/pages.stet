@@ -31,7 +31,24 @@ fn rewrite_page(
     }
   }
 
+  for piece in reading.pieces { keep_end(edit out, page, piece) }
   out.into_text() else panic("filler replaces whole characters")
+}
+
+// A script can have a `<script>` and a `</script>` of its own inside `<!-- -->`. Filling both does
+// no harm, but if one is protected or left, filling the other moves the script's end. Then this
+// puts all such names back.
+fn keep_end(edit out: [u8], page: Str, piece: pieces.Piece) {
+  :raw(element) = piece.syntax else return
+  Span { start, end } = piece.span
+  if piece.role is :kept or element.end_of_text(out, start) == end { return }
+
+  for at in start..end {
+    if page[at] == '<' and piece.syntax.is_steered_at(page, at) {
+      name_start = at + if page[at + 1] == '/' { "</".size } else { "<".size }
+      overwrite(edit out, name_start, page[name_start..name_start + element.name.size])
+    }
+  }
 }
 
 fn overwrite(edit bytes: [u8], start: Int, part: [u8]) {

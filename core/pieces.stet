@@ -160,7 +160,7 @@ fn Scanner.read_raw_text(edit self, start: Int, element: RawElement) -> Int {
   end
 }
 
-fn RawElement.end_of_text(self, page: [u8], start: Int) -> Int {
+pub fn RawElement.end_of_text(self, page: [u8], start: Int) -> Int {
   if self is :plaintext { page.size } else { scan.raw_text_end(page, start, @name) }
 }
 

@@ -317,3 +317,24 @@ test "a word isn't ruled out for a name that was there before it" {
   page = "<script><!--<script/x>--></script>"
   expect fill_html(page, 1, [a_and_o], filler.spans_of(page, ["script"])) != page
 }
+
+test "a script's own script tags are filled" {
+  check(`<script><!-- «w»("<«script»></«script»>") --></script><p>«a»`)
+}
+
+test "they're left and reported if filling one would move the script's end" (seed: Int) {
+  page = "<script><!-- x <script></script> </script><script><!--<script></script></script>"
+  (protected, left) = each((16, 25), (25, 16))
+  filled = fill_html_partly(page, seed, ready, [Span { start: protected, end: protected + 6 }])
+  expect filled.text[13] != 'x' and filled.text[14..55] == page[14..55]
+  expect filled.text[55..71].count("script") == 0
+  expect filled.leftovers == List.filled_by(6, i => no_word(left + i, Char("script"[i])))
+}
+
+test "an end tag that's cut off is filled, unless that would let a later one end the element" {
+  check(`<title>«a»</«title» «b»="</«title»>`)
+
+  page = `<title></title b="</title>`
+  filled = fill_html_partly(page, 1, ready, [Span { start: 20, end: 25 }])
+  expect filled.text[..15] == page[..15] and filled.leftovers.size == "title".size
+}
