@@ -1,0 +1,282 @@
+// Follows which elements are open, as a browser's tree builder does. That decides how the rest of a
+// page is read: in SVG and MathML, a title or a style holds markup and CDATA is text, and almost
+// any tag can end them. No step searches the open elements, since a sloppy page may have a million.
+
+import html
+
+pub type Space = html | svg | mathml
+
+table Kind   | is_special: Bool | bounds_scope: Bool {
+  ordinary   | false            | false
+  formatting | false            | false
+  block      | true             | false
+  table_part | true             | false
+  boundary   | true             | true
+}
+
+table kind_of(name: Str) -> Kind {
+  "a" or "b" or "big" or "code" or "em" or "font" or "i" or "nobr" => :formatting
+  "s" or "small" or "strike" or "strong" or "tt" or "u" => :formatting
+  "address" or "article" or "aside" or "blockquote" or "center" or "dd" or "details" => :block
+  "dir" or "div" or "dl" or "dt" or "fieldset" or "figcaption" or "figure" or "footer" => :block
+  "form" or "h1" or "h2" or "h3" or "h4" or "h5" or "h6" or "header" or "hgroup" or "li" => :block
+  "listing" or "main" or "menu" or "nav" or "ol" or "p" or "pre" or "search" => :block
+  "section" or "summary" or "ul" or "button" or "noscript" => :block
+  "col" or "colgroup" or "tbody" or "tfoot" or "thead" or "tr" => :table_part
+  "applet" or "caption" or "marquee" or "object" or "select" or "table" => :boundary
+  "td" or "template" or "th" => :boundary
+  else                       => :ordinary
+}
+
+const headings: [Str] = ["h1", "h2", "h3", "h4", "h5", "h6"]
+
+// Each of these is the depth of the nearest open element of some kind. The root, at 0, is of all.
+data Nearest { html: Int = 0, special: Int = 0, boundary: Int = 0, item_boundary: Int = 0 }
+
+data Element {
+  id: Int,  // This stands for its name.
+  space: Space = :html,
+  holds_html: Bool = false,  // It's of SVG or MathML, and a tag inside it is of HTML.
+  is_removed: Bool = false,  // It was closed, and those inside it stayed open.
+  nearest: Nearest = Nearest {},
+}
+
+// `depths` says where the open elements with this name are, in order.
+data Name { text: Text, kind: Kind, depths: List<Int> = [] }
+
+pub type Elements {
+  open: List<Element> = [Element { id: 0 }],
+  names: List<Name> = [Name { text: "html", kind: :boundary }],
+  html_ids: Map<Text, Int> = Map(),
+  foreign_ids: Map<Text, Int> = Map(),
+}
+
+pub fn Elements.new() -> Elements { Elements {} }
+
+fn Elements.depth(self) -> Int { @open.size - 1 }
+
+fn Elements.current(self) -> Element { @open[@depth()] }
+
+fn Elements.current_name(self) -> Str { @names[@current().id].text }
+
+pub fn Elements.is_in_foreign(self) -> Bool { @current().space is not :html }
+
+pub fn Elements.is_in_svg_style(self) -> Bool {
+  @current().space is :svg and @current_name() == "style"
+}
+
+// Takes a start tag, and returns whether it opens an element of HTML.
+pub fn Elements.start(edit self, tag: html.Tag) -> Bool {
+  if not @takes_html(tag.name) {
+    if not html.is_breakout_tag(tag) {
+      @open_foreign(tag, @current().space)
+      return false
+    }
+
+    @leave_foreign()
+  }
+
+  match tag.name {
+    "svg" => @open_foreign(tag, :svg)
+    "math" => @open_foreign(tag, :mathml)
+    else => return @start_html(tag.name)
+  }
+
+  false
+}
+
+fn Elements.takes_html(self, name: Str) -> Bool {
+  Element { space, holds_html, .. } = @current()
+  match space {
+    :html => true
+    :svg => holds_html
+    :mathml if @current_name() == "annotation-xml" => holds_html or name == "svg"
+    :mathml => holds_html and name is not "mglyph" | "malignmark"
+  }
+}
+
+fn Elements.leave_foreign(edit self) {
+  while @is_in_foreign() and not @current().holds_html { @close(@depth()) }
+}
+
+fn Elements.open_foreign(edit self, tag: html.Tag, space: Space) {
+  if tag.is_self_closing { return }
+  is_annotation = space is :mathml and tag.name == "annotation-xml"
+  holds_html = if is_annotation {
+    (tag.get("encoding") else "").lower_ascii() is "text/html" | "application/xhtml+xml"
+  } else if space is :svg {
+    tag.name is "foreignobject" | "desc" | "title"
+  } else {
+    tag.name is "mi" | "mo" | "mn" | "ms" | "mtext"
+  }
+
+  kind = if holds_html or is_annotation { Kind.boundary } else { Kind.ordinary }
+  @push(Element { id: @id_of(tag.name, space), space, holds_html }, kind)
+}
+
+fn Elements.start_html(edit self, name: Str) -> Bool {
+  if name is "html" | "head" | "body" | "frame" | "frameset" { return false }
+  if is_inside_table(name) { return @start_table_part(name) }
+  if name == "select" and @close_in_scope(@find("select")) { return false }
+
+  @close_implied_by(name)
+  if not html.is_void(name) and name != "image" { @open_html(name) }
+  true
+}
+
+fn is_inside_table(name: Str) -> Bool {
+  kind_of(name) is :table_part or name is "caption" | "td" | "th"
+}
+
+// Some start tags close an element, as `<li>` does the item before it.
+fn Elements.close_implied_by(edit self, name: Str) {
+  item_boundary = @current().nearest.item_boundary
+  match name {
+    "li" => _ = @close_within(@find("li"), item_boundary)
+    "dd" | "dt" => _ = @close_within(@find_any(["dd", "dt"]), item_boundary)
+    "table" => _ = @close_within(@find("table"), @find_any(["td", "th", "caption", "template"]))
+    "option" | "optgroup" => _ = @close_within(@find("option"), @depth())
+    "button" => _ = @close_in_scope(@find("button"))
+    "input" => _ = @close_in_scope(@find("select"))
+    "a" | "nobr" => @end_formatting(name)
+    else => {}
+  }
+
+  if closes_paragraph(name) { @end_html("p") }
+  if headings.has(name) and headings.has(@current_name()) and not @is_in_foreign() {
+    @close(@depth())
+  }
+}
+
+fn closes_paragraph(name: Str) -> Bool {
+  kind_of(name) is :block and name is not "button" | "noscript"
+    or name is "dialog" | "hr" | "plaintext" | "table" | "xmp"
+}
+
+// Closes all that's inside the part's parent, and opens the parents that the page leaves out.
+fn Elements.start_table_part(edit self, name: Str) -> Bool {
+  grid = @find_any(["table", "template"])
+  if grid == 0 { return false }
+
+  section = if name is "tr" | "td" | "th" { @find_any(["tbody", "thead", "tfoot"]) } else { 0 }
+  row = if name is "td" | "th" { @find("tr") } else { 0 }
+  parent = max(grid, max(section, row))
+  @close(parent + 1)
+  if name is "tr" | "td" | "th" and parent == @find("table") { @open_html("tbody") }
+  if name is "td" | "th" and @depth() == @find_any(["tbody", "thead", "tfoot"]) { @open_html("tr") }
+  if name is not "col" | "colgroup" { @open_html(name) }
+  true
+}
+
+// Takes the name of an end tag.
+pub fn Elements.end(edit self, name: Str) {
+  if name is "br" | "p" {
+    @leave_foreign()
+  } else if @foreign_ids.get(name) is some(id) {
+    if @close_within(@names[id].depths.last() else 0, @current().nearest.html) { return }
+  }
+
+  @end_html(name)
+}
+
+fn Elements.end_html(edit self, name: Str) {
+  if kind_of(name) is :formatting { return @end_formatting(name) }
+
+  nearest = @current().nearest
+  boundary = if name == "template" {
+    0
+  } else if name == "table" or is_inside_table(name) {
+    @find_any(["table", "template"])
+  } else if name == "p" {
+    max(nearest.boundary, @find("button"))
+  } else if name == "li" {
+    max(nearest.boundary, @find_any(["ol", "ul"]))
+  } else if name == "dialog" or kind_of(name).is_special and name != "noscript" {
+    nearest.boundary
+  } else {
+    nearest.special
+  }
+
+  depth = if headings.has(name) { @find_any(headings) } else { @find(name) }
+  if name == "form" and @find("template") == 0 {
+    if depth > boundary { @remove(depth) }
+  } else {
+    _ = @close_within(depth, boundary)
+  }
+}
+
+// The blocks inside a formatting element stay open, and only what's inside the last one is closed.
+fn Elements.end_formatting(edit self, name: Str) {
+  depth = @find(name)
+  nearest = @current().nearest
+  if depth <= nearest.boundary { return }
+
+  @close(max(depth, nearest.special) + 1)
+  @remove(depth)
+}
+
+// Returns the depth of the innermost open element of HTML with this name, or 0 if there's none.
+fn Elements.find(self, name: Str) -> Int {
+  id = @html_ids.get(name) else return 0
+  @names[id].depths.last() else 0
+}
+
+fn Elements.find_any(self, names: [Str]) -> Int {
+  var depth = 0
+  for name in names { depth = max(depth, @find(name)) }
+  depth
+}
+
+fn Elements.id_of(edit self, name: Str, space: Space) -> Int {
+  edit ids = if space is :html { @html_ids } else { @foreign_ids }
+  if ids.get(name) is some(id) { return id }
+
+  ids[name] = @names.size
+  @names.push(Name { text: name, kind: if space is :html { kind_of(name) } else { :ordinary } })
+  @names.size - 1
+}
+
+fn Elements.open_html(edit self, name: Str) {
+  id = @id_of(name, :html)
+  @push(Element { id }, @names[id].kind)
+}
+
+fn Elements.push(edit self, element: Element, kind: Kind) {
+  depth = @open.size
+  var nearest = @current().nearest
+  if element.space is :html { nearest.html = depth }
+  if kind.bounds_scope { nearest.boundary = depth }
+  if kind.is_special {
+    nearest.special = depth
+    if @names[element.id].text is not "address" | "div" | "p" { nearest.item_boundary = depth }
+  }
+
+  @names[element.id].depths.push(depth)
+  @open.push(Element { ..element, nearest })
+}
+
+fn Elements.close_in_scope(edit self, depth: Int) -> Bool {
+  @close_within(depth, @current().nearest.boundary)
+}
+
+// Closes the element that was found at this depth, unless the boundary is inside it.
+fn Elements.close_within(edit self, depth: Int, boundary: Int) -> Bool {
+  if depth == 0 or depth < boundary { return false }
+  @close(depth)
+  true
+}
+
+// Closes the element at this depth, and all that are inside it.
+fn Elements.close(edit self, depth: Int) {
+  while @open.size > depth or @current().is_removed {
+    element = @open.pop() else panic("the root is never closed")
+    if not element.is_removed { _ = @names[element.id].depths.pop() }
+  }
+}
+
+// Closes the innermost element with some name, and leaves those inside it open.
+fn Elements.remove(edit self, depth: Int) {
+  _ = @names[@open[depth].id].depths.pop()
+  @open[depth].is_removed = true
+  @close(@open.size)
+}
