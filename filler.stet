@@ -12,7 +12,7 @@ import ./core/characters { are_alike, char_at, shapes }
 import ./core/memory { Memory }
 import ./core/openers
 import ./core/palette { Palette, finds_every_substitute, has_another_like, letters_of }
-import ./core/pieces
+import ./core/pieces { Piece }
 import ./core/reading { Glyph, Reading, Word }
 import ./core/references
 import ./core/replacer { Replacer, has_no_filler }
@@ -246,7 +246,8 @@ pub fn fill_html_partly(
 
   var replacer = replacer_for(seed, alphabets, options)
   palettes = Palettes(alphabets, wording.rooms())
-  text = rewrite_page(page, wording, found, palettes, edit replacer)
+  filled = rewrite_page(page, wording, found, palettes, edit replacer)
+  text = with_same_pieces(filled, page, parts, layout)
   leftovers = leftovers_in_page(text, page, wording, found, replacer.palette, palettes)
   kept = parts.filter(piece => piece.role is :kept).map(piece => piece.span)
   FilledPage { text, leftovers, kept }

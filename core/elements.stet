@@ -65,6 +65,11 @@ pub fn Elements.is_in_svg_style(self) -> Bool {
   @current().space is :svg and @current_name() == "style"
 }
 
+// Says whether `start` goes by the value of this attribute.
+pub fn reads_value(tag: Str, attribute: Str) -> Bool {
+  tag == "annotation-xml" and attribute == "encoding"
+}
+
 // Takes a start tag, and returns whether it opens an element of HTML.
 pub fn Elements.start(edit self, tag: html.Tag) -> Bool {
   if not @takes_html(tag.name) {

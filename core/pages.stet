@@ -38,7 +38,7 @@ fn rewrite_page(
 // A script can have a `<script>` and a `</script>` of its own inside `<!-- -->`. Filling both does
 // no harm, but if one is protected or left, filling the other moves the script's end. Then this
 // puts all such names back.
-fn keep_end(edit out: [u8], page: Str, piece: pieces.Piece) {
+fn keep_end(edit out: [u8], page: Str, piece: Piece) {
   :raw(element) = piece.syntax else return
   Span { start, end } = piece.span
   if piece.role is :kept or element.end_of_text(out, start) == end { return }
@@ -49,6 +49,19 @@ fn keep_end(edit out: [u8], page: Str, piece: pieces.Piece) {
       overwrite(edit out, name_start, page[name_start..name_start + element.name.size])
     }
   }
+}
+
+// Returns the filled page, with the values that steer a browser put back if filling them has
+// changed what it finds.
+fn with_same_pieces(take filled: Text, page: Str, parts: [Piece], layout: [Text]) -> Text {
+  if not parts.any(piece => piece.steers) or pieces.find(filled, layout) == parts { return filled }
+
+  var out = filled.into_bytes()
+  for Piece { span, steers, .. } in parts {
+    if steers { overwrite(edit out, span.start, page[span.start..span.end]) }
+  }
+
+  out.into_text() else panic("a value is whole characters")
 }
 
 fn overwrite(edit bytes: [u8], start: Int, part: [u8]) {

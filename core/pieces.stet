@@ -3,6 +3,7 @@
 
 import html
 import html/scan
+import ./elements { Elements }
 import ./spans { Span }
 
 pub type Role =
@@ -28,7 +29,8 @@ pub type Syntax =
   | text
   | value
   | raw(RawElement)
-  | declaration  // A comment such as `<!x>`, which other letters could make a doctype.
+  | declaration          // A comment such as `<!x>`, which other letters could make a doctype.
+  | foreign_declaration  // In SVG or MathML, they could also make it CDATA.
   | literal
 
 // Says whether a `<` and the name after it mean something to a browser here.
@@ -38,6 +40,7 @@ pub fn Syntax.is_steered_at(self, source: [u8], at: Int) -> Bool {
     :raw(:script) => scan.is_end_tag(source, at, "script") or starts_script(source[at..])
     :raw(element) => scan.is_end_tag(source, at, element.name)
     :declaration => starts_doctype(source[at..])
+    :foreign_declaration => starts_doctype(source[at..]) or source[at..].starts_with(cdata_start)
   }
 }
 
@@ -48,7 +51,8 @@ fn starts_script(source: [u8]) -> Bool {
     and source[.."<script".size].equals_no_case_ascii("<script")
 }
 
-pub data Piece { span: Span, role: Role, syntax: Syntax }
+// A piece `steers` if it's a value that can change how a browser reads the rest of the page.
+pub data Piece { span: Span, role: Role, syntax: Syntax, steers: Bool }
 
 // Returns the pieces in order. None is empty.
 pub fn find(page: Str, layout_attributes: [Text]) -> List<Piece> {
@@ -72,37 +76,53 @@ type Scanner {
   page: Str,
   layout: Set<Text>,
   pieces: List<Piece> = [],
+  elements: Elements = Elements(),
   is_in_run: Bool = false,  // The next text would touch the last.
 }
 
-fn Scanner.add(edit self, start: Int, end: Int, role: Role, syntax: Syntax) {
+fn Scanner.add(edit self, start: Int, end: Int, role: Role, syntax: Syntax, steers: Bool = false) {
   if start < end {
-    @pieces.push(Piece { span: Span { start, end }, role, syntax })
+    @pieces.push(Piece { span: Span { start, end }, role, syntax, steers })
   }
 }
 
 fn Scanner.read_text(edit self, start: Int) -> Int {
   end = scan.text_end(@page, start)
-  @add(start, end, if @is_in_run { :more_text } else { :text }, :text)
-  @is_in_run = true
+  @add_text(start, end, :text)
   end
 }
 
+fn Scanner.add_text(edit self, start: Int, end: Int, syntax: Syntax) {
+  if start == end { return }
+  if @elements.is_in_svg_style() { return @add(start, end, :kept, syntax) }
+  @add(start, end, if @is_in_run { :more_text } else { :text }, syntax)
+  @is_in_run = true
+}
+
 fn Scanner.read_comment(edit self, start: Int) -> Int {
-  comment = scan.comment(@page, start)
+  is_foreign = @elements.is_in_foreign()
+  if is_foreign and @page[start..].starts_with(cdata_start) { return @read_cdata(start) }
+
+  scan.Comment { text_start, text_end, end } = scan.comment(@page, start)
   if starts_doctype(@page[start..]) {
     @is_in_run = false
+  } else if @page[start..text_start] == "<!" {
+    @add(text_start, text_end, :aside, if is_foreign { :foreign_declaration } else { :declaration })
   } else {
-    is_declaration = @page[start..comment.text_start] == "<!"
-    @add(
-      comment.text_start,
-      comment.text_end,
-      :aside,
-      if is_declaration { :declaration } else { :literal },
-    )
+    @add(text_start, text_end, :aside, :literal)
   }
 
-  comment.end
+  end
+}
+
+const cdata_start = "<![CDATA["
+const cdata_end = "]]>"
+
+fn Scanner.read_cdata(edit self, start: Int) -> Int {
+  text_start = start + cdata_start.size
+  (text, rest) = @page.bytes[text_start..].cut_bytes(cdata_end)
+  @add_text(text_start, text_start + text.size, :literal)
+  @page.size - (rest?.size else 0)
 }
 
 fn starts_doctype(source: [u8]) -> Bool {
@@ -114,6 +134,7 @@ fn Scanner.read_start_tag(edit self, start: Int) -> Int {
   end = written.end else return @read_cut_tag(start, written)
   @add_tag(written, keeps_all: is_all_layout(written.tag))
 
+  if not @elements.start(written.tag) { return end }
   element = RawElement.from_name(written.tag.name) else return end
   @read_raw_text(end, element)
 }
@@ -122,14 +143,19 @@ fn Scanner.read_end_tag(edit self, start: Int) -> Int {
   written = tag_at(@page, start + "</".size)
   end = written.end else return @read_cut_tag(start, written)
   @add_tag(written, keeps_all: false)
+  @elements.end(written.tag.name)
   end
 }
 
 fn Scanner.add_tag(edit self, written: WrittenTag, keeps_all: Bool) {
   if not is_inline(written.tag.name) { @is_in_run = false }
   for i, value in written.values {
-    is_kept = keeps_all or @layout.has(written.tag.attributes[i].0)
-    @add(value.start, value.end, if is_kept { :kept } else { :aside }, :value)
+    name = written.tag.attributes[i].0
+    if keeps_all or @layout.has(name) {
+      @add(value.start, value.end, :kept, :value)
+    } else {
+      @add(value.start, value.end, :aside, :value, elements.reads_value(written.tag.name, name))
+    }
   }
 }
 

@@ -95,3 +95,26 @@ test "text touches across comments and inline tags" {
 
   expect drawn(undrawn(drawing)) == drawing
 }
+
+test "SVG and MathML have CDATA, and no element that holds only text" {
+  drawing = each(
+    `<svg>«a»<![CDATA[+«b > <c> ]]]»]]>+«d»</svg><!«[CDATA[e»>«]]>»`,
+    `<math><![CDATA[]]>«a»<!«[cdata[b»><![CDATA[+«c]]»`,
+    `<svg><script><a b=«c»></script><textarea><g>«d»</textarea><plaintext></plaintext>`,
+    `<svg><title><title>«<b>»</title><b>«a»`,
+    `<div><svg></div><title>«<b>»`,
+    `<math><style>«a»`,
+  )
+
+  expect drawn(undrawn(drawing)) == drawing
+}
+
+test "a style element in SVG keeps its own text" {
+  drawing = each(
+    `<svg><style>‹a›<![CDATA[‹b›]]><!--«c»--><g>«d»</g>‹e›</style>«f»`,
+    `<svg><style/>«a»<style>‹b›</svg>«c»`,
+    `<svg><style>‹a›<p>«b»</style>`,
+  )
+
+  expect drawn(undrawn(drawing)) == drawing
+}

@@ -338,3 +338,27 @@ test "an end tag that's cut off is filled, unless that would let a later one end
   filled = fill_html_partly(page, 1, ready, [Span { start: 20, end: 25 }])
   expect filled.text[..15] == page[..15] and filled.leftovers.size == "title".size
 }
+
+test "an SVG picture keeps its shapes and its style" {
+  check(
+    `<svg viewBox="‹0 0 9 9›"><title>«Ann» <b>&amp;</b></title><style><![CDATA[‹a > b {}›]]></style>`
+      + `<path d="‹M0 0›"/><text x="«12»"><![CDATA[«Bob» &«amp»; <«b»>]]></text></svg>`
+  )
+}
+
+test "filler never starts CDATA" (seed: Int) {
+  page = "<svg><![CDATZ[>"
+  protected = [Span { start: 0, end: 12 }]
+  letters = Alphabet(_ => 1, vowels: "A", awkward: "Q")
+  expect fill_html(page, seed, [letters], protected) == "<svg><![CDATQ[>"
+}
+
+test "an annotation's encoding is filled, unless a browser would then find other markup" {
+  check(`<math><annotation-xml encoding="«text»/«html»"><p>«Ann»</p></annotation-xml></math>`)
+
+  page = `<math><annotation-xml encoding="text/html"><textarea><b>`
+  filled = fill_html_partly(page, 1, ready)
+  expect filled.text[..54] == page[..54] and filled.text != page
+  expect filled.leftovers.map(left => left.offset) == [32, 33, 34, 35, 37, 38, 39, 40]
+  expect filled.leftovers.all(left => left.reason is :no_word)
+}
