@@ -44,11 +44,26 @@ data Element {
 // `depths` says where the open elements with this name are, in order.
 data Name { text: Text, kind: Kind, depths: List<Int> = [] }
 
+fn Name.has_own_formatting(self) -> Bool { @kind is :boundary and @text is not "select" | "table" }
+
+// A browser opens no more than this many alike again. It compares their attributes too, and so can
+// take quadratic time, where this only goes by their names.
+const most_alike = 3
+
+// A frameset takes the place of a body that's still blank, and then all else is ignored.
+type Body = blank | begun | frameset
+
 pub type Elements {
   open: List<Element> = [Element { id: 0 }],
   names: List<Name> = [Name { text: "html", kind: :boundary }],
   html_ids: Map<Text, Int> = Map(),
   foreign_ids: Map<Text, Int> = Map(),
+
+  // The formatting elements that were closed without an end tag, which a browser opens again. The
+  // page has a list of these, and so has each open cell or object.
+  unfinished: List<List<Int>> = [[]],
+
+  body: Body = :blank,
 }
 
 pub fn Elements.new() -> Elements { Elements {} }
@@ -67,11 +82,23 @@ pub fn Elements.is_in_svg_style(self) -> Bool {
 
 // Says whether `start` goes by the value of this attribute.
 pub fn reads_value(tag: Str, attribute: Str) -> Bool {
-  tag == "annotation-xml" and attribute == "encoding"
+  (tag, attribute) is ("annotation-xml", "encoding") | ("input", "type")
+}
+
+const blanks = ascii_set(" \t\n\r\u{c}\u{0}")
+
+pub fn Elements.add_text(edit self, text: Str) {
+  if @body is :blank and text.trim_prefix("\u{feff}").trim_chars(blanks) != "" { @begin_body() }
+  if not @is_in_foreign() or @current().holds_html { @reopen() }
+}
+
+fn Elements.begin_body(edit self) {
+  if @find("template") == 0 { @body = :begun }
 }
 
 // Takes a start tag, and returns whether it opens an element of HTML.
 pub fn Elements.start(edit self, tag: html.Tag) -> Bool {
+  if @body is :frameset { return tag.name == "noframes" }
   if not @takes_html(tag.name) {
     if not html.is_breakout_tag(tag) {
       @open_foreign(tag, @current().space)
@@ -81,13 +108,22 @@ pub fn Elements.start(edit self, tag: html.Tag) -> Bool {
     @leave_foreign()
   }
 
-  match tag.name {
-    "svg" => @open_foreign(tag, :svg)
-    "math" => @open_foreign(tag, :mathml)
-    else => return @start_html(tag.name)
-  }
+  if @body is :blank and begins_body(tag) { @begin_body() }
+  if tag.name is not "svg" | "math" { return @start_html(tag.name) }
 
+  @reopen()
+  @open_foreign(tag, if tag.name == "svg" { :svg } else { :mathml })
   false
+}
+
+fn begins_body(tag: html.Tag) -> Bool {
+  match tag.name {
+    "applet" | "area" | "body" | "br" | "button" | "dd" | "dt" | "embed" | "hr" | "iframe" => true
+    "image" | "img" | "keygen" | "li" | "listing" | "marquee" | "object" | "pre" | "select" => true
+    "table" | "textarea" | "wbr" | "xmp" => true
+    "input" => not (tag.get("type") else "").equals_no_case_ascii("hidden")
+    else => false
+  }
 }
 
 fn Elements.takes_html(self, name: Str) -> Bool {
@@ -120,13 +156,26 @@ fn Elements.open_foreign(edit self, tag: html.Tag, space: Space) {
 }
 
 fn Elements.start_html(edit self, name: Str) -> Bool {
+  if name == "frameset" and @body is :blank and @find("template") == 0 {
+    @close(1)
+    @body = :frameset
+  }
+
   if name is "html" | "head" | "body" | "frame" | "frameset" { return false }
   if is_inside_table(name) { return @start_table_part(name) }
   if name == "select" and @close_in_scope(@find("select")) { return false }
 
   @close_implied_by(name)
+  if is_formatted(name) { @reopen() }
   if not html.is_void(name) and name != "image" { @open_html(name) }
   true
+}
+
+// Unfinished formatting is opened again around such an element, as it is around text.
+fn is_formatted(name: Str) -> Bool {
+  not closes_paragraph(name)
+    and name is not "base" | "iframe" | "link" | "meta" | "noembed" | "noframes" | "param"
+    and name is not "script" | "source" | "style" | "template" | "textarea" | "title" | "track"
 }
 
 fn is_inside_table(name: Str) -> Bool {
@@ -212,12 +261,25 @@ fn Elements.end_html(edit self, name: Str) {
 
 // The blocks inside a formatting element stay open, and only what's inside the last one is closed.
 fn Elements.end_formatting(edit self, name: Str) {
+  id = @html_ids.get(name) else return
+  edit waiting = @unfinished[@unfinished.size - 1]
+  if waiting.find_last_where(other => other == id) is some(i) {
+    _ = waiting.remove(i)
+    return
+  }
+
   depth = @find(name)
   nearest = @current().nearest
   if depth <= nearest.boundary { return }
 
   @close(max(depth, nearest.special) + 1)
   @remove(depth)
+}
+
+fn Elements.reopen(edit self) {
+  for id in replace(edit @unfinished[@unfinished.size - 1], []) {
+    @push(Element { id }, :formatting)
+  }
 }
 
 // Returns the depth of the innermost open element of HTML with this name, or 0 if there's none.
@@ -244,6 +306,7 @@ fn Elements.id_of(edit self, name: Str, space: Space) -> Int {
 fn Elements.open_html(edit self, name: Str) {
   id = @id_of(name, :html)
   @push(Element { id }, @names[id].kind)
+  if @names[id].has_own_formatting() { @unfinished.push([]) }
 }
 
 fn Elements.push(edit self, element: Element, kind: Kind) {
@@ -275,7 +338,15 @@ fn Elements.close_within(edit self, depth: Int, boundary: Int) -> Bool {
 fn Elements.close(edit self, depth: Int) {
   while @open.size > depth or @current().is_removed {
     element = @open.pop() else panic("the root is never closed")
-    if not element.is_removed { _ = @names[element.id].depths.pop() }
+    if element.is_removed { continue }
+
+    edit name = @names[element.id]
+    _ = name.depths.pop()
+    if name.has_own_formatting() { _ = @unfinished.pop() }
+    edit waiting = @unfinished[@unfinished.size - 1]
+    if name.kind is :formatting and waiting.count(id => id == element.id) < most_alike {
+      waiting.insert(0, element.id)
+    }
   }
 }
 

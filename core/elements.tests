@@ -1,12 +1,13 @@
 // Says whether a title after these tags would be of HTML, and so hold only text.
 fn ends_in_html(page: Str) -> Bool {
   var elements = Elements()
-  for written in page.split('<') {
-    for token in html.tokens("<{written}") {
+  for i, written in page.split('<').list() {
+    for token in html.tokens(if i == 0 { written } else { "<{written}" }) {
       match token {
         :start(tag) => _ = elements.start(tag)
         :end(name) => elements.end(name)
-        else => {}
+        :text(text) => elements.add_text(text)
+        :comment(_) => {}
       }
     }
   }
@@ -99,4 +100,28 @@ test "nor does that of an element which a start tag has closed" {
       "<table><table></table><svg></table>",
     )
   )
+}
+
+test "formatting that a block's end closed is opened again" {
+  expect ends_in_html(
+    each(
+      "<p><b></p><svg></b>",
+      "<p><b></p><table><td></table><svg></b>",
+      "<svg><desc><p><b></p>x</desc>",
+    )
+  )
+
+  expect not ends_in_html(
+    each(
+      "<p><b></p></b><svg></b>",
+      "<p><b></p><table><td><svg></b>",
+      "<table><td><b></table><svg></b>",
+      "<svg><desc><p><b></p></desc>",
+    )
+  )
+}
+
+test "a frameset in place of the body has every other tag ignored" {
+  expect not ends_in_html(each("", "\u{feff} ", "<div>", "<input type=Hidden>") + "<frameset>")
+  expect ends_in_html(each("x", "<body>", "<img>", "<input>", "<template>") + "<frameset>")
 }

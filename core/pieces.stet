@@ -94,6 +94,7 @@ fn Scanner.read_text(edit self, start: Int) -> Int {
 
 fn Scanner.add_text(edit self, start: Int, end: Int, syntax: Syntax) {
   if start == end { return }
+  @elements.add_text(@page[start..end])
   if @elements.is_in_svg_style() { return @add(start, end, :kept, syntax) }
   @add(start, end, if @is_in_run { :more_text } else { :text }, syntax)
   @is_in_run = true

@@ -362,3 +362,12 @@ test "an annotation's encoding is filled, unless a browser would then find other
   expect filled.leftovers.map(left => left.offset) == [32, 33, 34, 35, 37, 38, 39, 40]
   expect filled.leftovers.all(left => left.reason is :no_word)
 }
+
+test "an input's type is left if a frameset depends on it" {
+  check("<input type=«hidden»><input type=«hidden»><title><«b»>", [])
+  check("<frameset><title><b></title><noframes><«b»>")
+
+  page = "<input type=hidden><frameset><title><b>"
+  filled = fill_html_partly(page, 1, ready, layout: [])
+  expect filled.text == page and filled.leftovers.size == "hidden".size
+}
