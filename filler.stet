@@ -185,6 +185,10 @@ pub fn fill_partly(
   found = words.find(text, protected)
   filled = rewriting.rewrite(text, found, edit replacer)
   leftovers = leftovers_in(filled, text, found, replacer.palette)
+  prove every word in found {
+    is_left(word, filled, text) or is_hidden(word, filled, text, options.blocked)
+  }
+
   prove every char: Char {
     replacer.palette.is_stuck(char) == not has_substitute(char, alphabets)
   } by {
@@ -225,6 +229,15 @@ pub fn fill_html(
   options: Options = Options {},
   layout: [Text] = layout_attributes,
 ) -> Text fails BadSpan | Incomplete uses nothing {
+  claim (fails BadSpan) == protected.any(span => not span.fits(page))
+  claim fails BadSpan
+    or last fill_html_partly(page, seed, alphabets, protected, options, layout) returned partly
+      and if partly.leftovers.is_empty() {
+        succeeds and result == partly.text
+      } else {
+        fails Incomplete { leftovers: listed } and listed == partly.leftovers
+      }
+
   FilledPage { text, leftovers, .. } =
     fill_html_partly(page, seed, alphabets, protected, options, layout)
   if not leftovers.is_empty() { fail Incomplete { leftovers } }
@@ -240,6 +253,9 @@ pub fn fill_html_partly(
   options: Options = Options {},
   layout: [Text] = layout_attributes,
 ) -> FilledPage fails BadSpan uses nothing {
+  claim fails == protected.any(span => not span.fits(page))
+  claim if succeeds { result.text.size == page.size }
+
   parts = pieces.find(page, layout)
   wording = Reading(page, parts, protected)
   found = wording.words()

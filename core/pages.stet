@@ -11,6 +11,7 @@ fn rewrite_page(
   edit replacer: Replacer,
 ) -> Text {
   proved require replacer.is_sound()
+  claim result.size == page.size
 
   var out = copy page.bytes, shown = copy reading.text.bytes
   for word in found {
@@ -54,6 +55,8 @@ fn keep_end(edit out: [u8], page: Str, piece: Piece) {
 // Returns the filled page, with the values that steer a browser put back if filling them has
 // changed what it finds.
 fn with_same_pieces(take filled: Text, page: Str, parts: [Piece], layout: [Text]) -> Text {
+  claim result.size == (old filled).size
+
   if not parts.any(piece => piece.steers) or pieces.find(filled, layout) == parts { return filled }
 
   var out = filled.into_bytes()

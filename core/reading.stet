@@ -22,6 +22,8 @@ pub data Reading {
 }
 
 pub fn Reading.new(page: Str, pieces: [Piece], protected: [Span]) -> Reading fails spans.BadSpan {
+  claim fails == protected.any(span => not span.fits(page))
+
   var is_protected = List.filled(page.size, true)
   for gap in spans.gaps(page, protected) {
     for at in gap.start..gap.end { is_protected[at] = false }

@@ -84,6 +84,7 @@ pub fn Searches.first_accepted(
 
 // An opener can rule out every spelling with some prefix, and a long word has too many of those to
 // try. So this settles the first slots one at a time.
+// allow(deep-input): it goes no deeper than the longest prefix, which has seven letters.
 fn first_by_prefix(
   row: [Slot],
   settled: Int,
@@ -91,6 +92,7 @@ fn first_by_prefix(
   ban: Ban,
   accepts: fn(Str) -> Bool,
 ) -> Text? {
+  decreases row.size - settled
   claim if result is some(found) { accepts(found) and slots.can_spell(row, found) }
 
   if not opener.allows_prefix(slots.spell(row[..settled], List.filled(settled, 0))) { return none }
