@@ -21,7 +21,7 @@ fn main() {
 }
 ```
 
-demo/main.stet does the same for a small page.
+demo/main.stet does the same for a longer text. For HTML, `fill_html` finds the markup for you, as [Web pages](#web-pages) says.
 
 Filler never reads alike with the word that it replaces, or with a blocked one. Two words *read alike* if they only differ in case, in invisible characters or in their marks, such as accents, so "Lì" never becomes "Lî". The letters ø, ł and đ read as o, l and d. This comes before a close width, and a word that can't become anything else is reported.
 
@@ -30,15 +30,46 @@ Filler never reads alike with the word that it replaces, or with a blocked one. 
 |-|-|
 | `fill(text, seed, alphabets, protected, options)` | Returns the filler. If any wording can't be replaced, it fails with `Incomplete`, which lists those characters and their offsets. The last two arguments are optional. |
 | `fill_partly(…)` | Takes the same arguments, and returns the text together with its `leftovers`, which are still in it. |
+| `fill_html(page, seed, alphabets, protected, options, layout)` | Does what `fill` does to the wording of a web page. The last three arguments are optional. |
+| `fill_html_partly(…)` | Takes the same arguments, and returns the text, its `leftovers` and the spans that were `kept`. |
 | `spans_of(text, parts)` | Returns a span for each place where one of the strings appears. It reads the text once for each different string. |
 
-A `Span { start, end }` counts bytes, and stops before `end`. Spans may overlap and come in any order. One that's backwards, outside the text or inside a character fails the call with `BadSpan`. The package parses no markup, so protect whatever has to stay.
+A `Span { start, end }` counts bytes, and stops before `end`. Spans may overlap and come in any order. One that's backwards, outside the text or inside a character fails the call with `BadSpan`. `fill` and `fill_partly` parse no markup, so protect whatever has to stay.
 
 | Option | Default | What it does |
 |-|-|-|
 | `blocked` | none | No word is replaced by one of these, in any capitals and with any accents. They match whole words. |
 | `match_repeats` | false | A repeated word or number gets the same filler each time, in its own capitals. |
 | `width_tolerance_percent` | 2 | How close a word's width should be. If no such word turns up, the closest is used. |
+
+## Web pages
+```stet
+page = `<p class="note" data-tab="top" title="Dear Ann">Caf&eacute; &amp; bar</p>`
+filled = filler.fill_html_partly(
+  page,
+  Random.below(Int.max_value()),
+  [alphabets.latin],
+  layout: filler.layout_attributes + ["data-tab"],
+)
+
+for left in filled.leftovers { Console.print("Not replaced: {left.char}") }
+for span in filled.kept { Console.print("Kept: {page[span.start..span.end]}") }  // note, top
+```
+
+The page is read as a browser with scripts off reads it, even if it's sloppy or a fragment. Offsets count its own bytes. These stay:
+- The doctype, the names of tags and attributes, and the delimiters of comments and CDATA.
+- The text of a style element.
+- The values of the attributes in `layout`. By default that's `filler.layout_attributes`, which has class, id, style, width and 30 others.
+- Every value in a link tag whose rel is "stylesheet", and in a meta tag whose name is "viewport" or whose http-equiv is "content-type".
+- The spans that you protect, and all of a character reference that one partly covers.
+
+Those names and values match in any ASCII capitals. Everything else is filled: text, comments, scripts, other values such as alt and href, and a tag that the page's end cuts off. **So filled scripts and links stop working.**
+
+**What stays can carry wording,** as `class="ann-salary"` or a style sheet's comment does. `kept` has the span of each nonempty value and style text that stayed as layout, in order, so read them before you share the page. They aren't leftovers, and don't fail `fill_html`. The names of tags and attributes can carry wording too, and so can the doctype, and those aren't listed.
+
+A character reference counts as its character wherever a browser decodes it. One with no wording, such as `&amp;`, stays. One with wording becomes a decimal reference of the same length, so `&eacute;` may become `&#00228;`, and a repeat may differ where its filler doesn't fit. If no substitute fits, as with `&pi;`, or it stands for two characters, it stays and is reported at its `&`.
+
+A tag or a comment ends a word. But words still touch, for blocking, across comments and the tags a, b, i, u, em, strong, span, mark and wbr. Filler that would make or break markup, as by turning `&zz;` into `&lt;`, is ruled out as a blocked word is.
 
 ## Alphabets
 `alphabets.latin`, `alphabets.cyrillic` and `alphabets.greek` have the widths of DejaVu Sans. You can measure them in your own font, in any unit, or make others:
@@ -68,7 +99,12 @@ These hold for every call of `fill` or `fill_partly` that doesn't panic or hang.
 - With nothing blocked, a word is only left if the alphabets can't spell one in its shape that reads differently. With a blocklist, every such spelling has to be blocked, alone or as part of a longer word.
 - Both calls fail with `BadSpan` exactly when a span is bad. Otherwise `fill` returns the text of `fill_partly` if that has no leftovers, and fails with those leftovers if it has.
 
-Both calls are declared to use no clock, random source or other port, so the same arguments give the same filler.
+Less is proved of `fill_html` and `fill_html_partly`:
+- The filler has as many bytes as the page.
+- Both fail with `BadSpan` exactly when a span is bad. Otherwise `fill_html` returns the text of `fill_html_partly` if that has no leftovers, and fails with those leftovers if it has.
+- The filler that's chosen for a word has its shape, and doesn't read alike with it or with a blocked word. Finding a page's words, and writing their filler into it, are only tested.
+
+All four calls are declared to use no clock, random source or other port, so the same arguments give the same filler.
 
 ## What's only tested
 The proofs share a few definitions with the code, so a slip in one of those would get past them. These are tested:
@@ -85,3 +121,9 @@ So are these, mostly on generated texts with accents, invisible characters and l
 - That the Latin alphabet covers Latin-1 and Latin Extended-A, except µ, and that powers and fractions keep their widths with the default tolerance.
 - Widths. With the ready-made alphabets, a test paragraph stays within 2% of its width in English, German, French, Polish, Czech, Turkish, Vietnamese, Russian, Serbian and Greek. Ukrainian comes out about 5% wider, unless you list і and ї as vowels in an alphabet that comes first.
 - That no input makes it panic or hang. Indexes and sums that aren't proved safe are checked at run time. It fills about 3 MB of prose a second, and test/large.stet tries lopsided texts of up to 2 MB, and blocklists that have every word of some length.
+
+For web pages, these are tested:
+- That the filler has the same tags, attributes, comments and references, and that protected and kept spans stay. This is tried on generated scraps of markup, with the `html` package's tokenizer in place of a browser. The package shares that tokenizer's scanning, and hasn't been compared with a real browser.
+- That each word is hidden or reported however it's written, is only left if nothing else fits, isn't blocked across inline tags, and matches its repeats. This is tried on generated pages.
+- What stays and what's listed as kept, the widths of references, and where SVG and MathML end, all on examples. Only a browser's tree says where those end, and the package follows a simpler one: it ignores quirks mode and a form inside a form, and only roughly mends formatting tags that overlap. So a page that has such faults around an unclosed `<svg>` or `<math>`, or inside one, may be misread from there on.
+- Speed. test/large_pages.stet tries ordinary and sloppy pages of 3 MB, which each take under two seconds.
