@@ -1,8 +1,7 @@
 # Notes
 
 ## Open questions about the spec
-- Outside SVG and MathML, a browser reads `<![CDATA[…]]>` as a comment whose text begins with `[CDATA[`. So the word "CDATA" is filled there, as it is in a script. Should it stay?
-- With matching repeats, `&fjlig;ord` keeps its "fj", which is reported. A later "fjord" could match it, but would then show "fj" unreported, so it gets other filler. Should it match instead?
+- A fraction of a second is taken to be a full stop and ASCII digits, after a time that has seconds. So the Z is filled in `2024-02-29T10:30:59,123Z` and in `2024-02-29T10:30.5Z`. Should it stay in those too?
 
 ## Rules that always hold
 1. Every offset into my text is still valid: each character is replaced by one with the same number of bytes, and each character reference in a page by one of the same length.
@@ -13,6 +12,7 @@
 6. Repeated words match if I ask for that, and otherwise only by chance.
 7. The same text, seed and settings give me the same filler.
 8. A browser finds the same tags, attributes, comments and references in a page's filler as in my page, at the same offsets.
+9. If I ask for valid dates, each date and time in my text is a real one in the filler.
 
 ## Other rules that a user would notice
 - The calls for plain text parse no markup, so their caller passes the spans that stay.
@@ -32,15 +32,25 @@
 - A mark or a sign that only some scripts use, such as an Arabic vowel mark or ー, is only replaced by another that one of those scripts uses. The common accents serve for any script.
 - Only their widths keep ¹, ² and ³ apart from ¼, ½ and ¾. So a power may become a fraction with a wide tolerance, or in a font where they're as wide.
 - A letter that's in no alphabet is taken to be as wide as the average of its substitutes. If a letter is listed twice, its first entry counts. Punctuation and digits in an alphabet aren't used.
-- Digits stay in their own script, and their widths aren't matched. A number gains a leading zero only if every other is blocked. A date or a time may not be valid afterward.
+- Digits stay in their own script, and their widths aren't matched. A number gains a leading zero only if every other is ruled out. Without `valid_dates`, a date or a time may not be valid afterward.
 - "The" is a repeat of "the", but "côte" isn't a repeat of "côté".
 - Different words may get the same filler, even when repeats match, so ids that were unique may not be afterward.
 - Repeats that were asked to match still differ where the filler would spell a blocked word with what it touches, where the alphabets lack a letter's other case, or where the two are spelled with other characters, as "Straße" and "STRASSE" are, or an accent is encoded differently, or only one has a soft hyphen. A repeat in other capitals may fit its width less closely.
 - Filler may happen to be a real word.
 - Without matching repeats, a word's filler depends on its offset, so rewording another word to the same size leaves it alone, unless the two touch. With one seed, texts of the same shape get much the same filler. Repeats only match within one call.
 
+### With valid dates
+- Each number in a date or a time is still a word. So the year, month, day, hour, minute and second all change, and none becomes a blocked one. One that has no such filler in a real date is left and reported as `:no_word`, and the others are still replaced.
+- A date or a time counts even if some of it is protected, or is a reference that has to stay. The rest is chosen to suit, so a protected `-02-29` gets a leap year. Where only one of two numbers can change, the first does.
+- Any of those numbers but the year may gain a leading zero freely.
+- With matching repeats, a number gets filler that suits every date and time that it's in, and has it outside them too. So if 12 is a month and also stands alone, it becomes 10 or 11 everywhere. A repeat still differs where blocked words or digits that stay leave no filler that's sure to suit them all.
+- The digit that mustn't come before or after a date or a time is one of any script, protected or not.
+- A Z is a word by itself wherever a word would end after it, as before a digit, a tag or a protected span. A T or a Z that counts as punctuation parts the words beside it, so blocking "15T10" does nothing there.
+- In a page, a reference counts as its character in a date or a time. `</>`, a NUL and the delimiters of CDATA split one, as a tag does. A digit on the other side of any of those isn't directly before or after it.
+
 ### In a page
 - A page is read as a whole document, by today's HTML standard with scripts off. So `<noscript>` holds markup, a `<style>` in a `<select>` is a style element, and a `<td>` outside any table closes nothing.
+- Outside SVG and MathML, `<![CDATA[…]]>` is a comment, so the word "CDATA" is filled there.
 - All of a doctype stays, wherever it is, and it isn't listed as kept.
 - A link or a meta tag keeps every value only if it's a start tag, and the whole of its first `rel`, `name` or `http-equiv` matches once it's decoded. So `rel="alternate stylesheet"` doesn't count. Otherwise a repeated attribute, or one in an end tag, is treated as any other.
 - A kept span is listed even if it's protected too. A value that only stays because it's protected isn't listed.
@@ -48,5 +58,5 @@
 - Words also touch across what a browser drops from text: `</>`, a NUL and the delimiters of CDATA. The words of a comment or a value touch nothing outside it.
 - References are decoded in the values of a tag that the page's end cuts off. If it's the end tag of an element such as a script or a title, it's filled as more of that element's text.
 - A reference whose letter lands on itself is still rewritten in decimal. One that no substitute but itself fits is reported as `:no_letter`.
-- Repeats also differ where the filler doesn't fit a reference or would change the markup, and where an earlier one has a reference that had to stay, and this one hasn't.
+- Repeats also differ where the filler doesn't fit a reference or would change the markup, and where an earlier one has a reference that had to stay, and this one hasn't. So "fjord" doesn't match an earlier `&fjlig;ord`.
 - A few words steer a browser: "script" in the `<script>` and `</script>` of a script's own `<!-- -->`, the `encoding` of MathML's `annotation-xml`, and an input's `type` before a frameset. They're filled, unless a browser would then find other markup. Then all of those in that script, or all such values in the page, are left and reported as `:no_word`.
