@@ -20,6 +20,7 @@ import ./core/rewriting { is_left, only_changes }
 import ./core/rooms { Palettes, Room }
 import ./core/sites { Site }
 import ./core/spans
+import ./core/survey { Survey }
 import ./core/words { Neighbors, is_open_wording }
 
 // A range of bytes, which includes `start` and stops before `end`.
@@ -40,6 +41,10 @@ pub data Options {
   // How far a word's width may be from the real one's. If no such word turns up, the closest is
   // used. A larger tolerance gives away less about the real word.
   width_tolerance_percent: Size = 2,
+
+  // Turns each date such as 2024-02-29, and each time such as 10:30 or 10:30:59, into another real
+  // one. The T and the Z of 2024-02-29T10:30Z stay. The order of dates and their gaps aren't kept.
+  valid_dates: Bool = false,
 }
 
 pub type Reason =
@@ -80,15 +85,16 @@ pub fn fill(
     looks_like(result, text) and keeps_spans(result, text, protected)
   }
 
-  claim if succeeds and words.find(text, protected) returns found {
-    are_the_words(found, text, protected)
-      and only_changes(result, text, found)
-      and every word in found { is_hidden(word, result, text, options.blocked) }
+  claim if succeeds and Survey(text, protected, options.valid_dates) returns survey {
+    are_the_words(survey.words, text, protected + survey.separators)
+      and only_changes(result, text, survey.words)
+      and every word in survey.words { is_hidden(word, result, text, options.blocked) }
   }
 
-  claim if succeeds {
+  claim if succeeds and Survey(text, protected, options.valid_dates) returns survey {
     every at in 0..text.size {
-      if is_open_wording(text, protected, at) and char_at(text, at) is some(char) {
+      if is_open_wording(text, protected + survey.separators, at)
+          and char_at(text, at) is some(char) {
         has_substitute(char, alphabets)
       }
     }
@@ -122,13 +128,14 @@ pub fn fill_partly(
     looks_like(result.text, text) and keeps_spans(result.text, text, protected)
   }
 
-  claim if succeeds and words.find(text, protected) returns found {
-    are_the_words(found, text, protected) and only_changes(result.text, text, found)
+  claim if succeeds and Survey(text, protected, options.valid_dates) returns survey {
+    are_the_words(survey.words, text, protected + survey.separators)
+      and only_changes(result.text, text, survey.words)
   }
 
   // A word is either hidden or left as it was, and then each of its characters is reported.
-  claim if succeeds and words.find(text, protected) returns found {
-    every word in found {
+  claim if succeeds and Survey(text, protected, options.valid_dates) returns survey {
+    every word in survey.words {
       is_hidden(word, result.text, text, options.blocked)
         or is_left(word, result.text, text) and every at in word.start..word.end {
           if text.is_boundary(at) { is_reported(at, result.leftovers) }
@@ -137,9 +144,9 @@ pub fn fill_partly(
   }
 
   // Wording with no substitute is reported, even if the rest of its word was replaced.
-  claim if succeeds {
+  claim if succeeds and Survey(text, protected, options.valid_dates) returns survey {
     every at in 0..text.size {
-      if is_open_wording(text, protected, at)
+      if is_open_wording(text, protected + survey.separators, at)
           and char_at(text, at) is some(char)
           and not has_substitute(char, alphabets) {
         is_reported(at, result.leftovers)
@@ -148,19 +155,19 @@ pub fn fill_partly(
   }
 
   // Each leftover is open wording that's still in the text, and has the right reason.
-  claim if succeeds {
+  claim if succeeds and Survey(text, protected, options.valid_dates) returns survey {
     are_in_order(result.leftovers) and every leftover in result.leftovers {
-      is_open_wording(text, protected, leftover.offset)
+      is_open_wording(text, protected + survey.separators, leftover.offset)
         and char_at(text, leftover.offset) == leftover.char
         and char_at(result.text, leftover.offset) == leftover.char
         and (leftover.reason is :no_word) == has_substitute(leftover.char, alphabets)
     }
   }
 
-  claim if succeeds and words.find(text, protected) returns found {
+  claim if succeeds and Survey(text, protected, options.valid_dates) returns survey {
     every leftover in result.leftovers {
       if leftover.reason is :no_word {
-        any word in found {
+        any word in survey.words {
           word.start <= leftover.offset < word.end and is_left(word, result.text, text)
         }
       }
@@ -169,10 +176,10 @@ pub fn fill_partly(
 
   // A word that has a substitute for some character is only left if there's no other way.
   claim if succeeds
-      and words.find(text, protected) returns found
+      and Survey(text, protected, options.valid_dates) returns survey
       and Palette(alphabets) returns palette
       and Blocklist(options.blocked) returns blocklist {
-    every word in found {
+    every word in survey.words {
       if is_left(word, result.text, text)
           and text.slice(word.start, word.end) is some(real)
           and palette.can_change(real) {
@@ -182,8 +189,9 @@ pub fn fill_partly(
   }
 
   var replacer = replacer_for(seed, alphabets, options)
-  found = words.find(text, protected)
-  filled = rewriting.rewrite(text, found, edit replacer)
+  survey = Survey(text, protected, options.valid_dates)
+  found = survey.words
+  filled = rewriting.rewrite(survey, edit replacer)
   leftovers = leftovers_in(filled, text, found, replacer.palette)
   prove every word in found {
     is_left(word, filled, text) or is_hidden(word, filled, text, options.blocked)
@@ -258,7 +266,8 @@ pub fn fill_html_partly(
 
   parts = pieces.find(page, layout)
   wording = Reading(page, parts, protected)
-  found = wording.words()
+  survey = wording.survey(options.valid_dates)
+  found = wording.words(survey)
 
   var replacer = replacer_for(seed, alphabets, options)
   palettes = Palettes(alphabets, wording.rooms())

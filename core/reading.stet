@@ -5,6 +5,7 @@ import ./pieces { Piece }
 import ./references { Reference }
 import ./rooms { Room }
 import ./spans { Span }
+import ./survey { Survey }
 import ./words { Neighbors }
 
 // This stands for an inline tag or a comment. Like any invisible character, it ends a word, and
@@ -70,14 +71,15 @@ fn Reading.add(edit self, shown: Str, source: Int, is_protected: Bool = false) {
 // stops before `touch_end`.
 pub data Word { start: Int, end: Int, touch_start: Int, touch_end: Int }
 
-// Returns the words that aren't protected, in the order that the page has them.
-pub fn Reading.words(self) -> List<Word> {
-  found = words.find(@text, @protected) catch _ { panic("its spans are whole characters") }
+pub fn Reading.survey(self, valid_dates: Bool) -> Survey {
+  Survey(@text, @protected, valid_dates) catch _ { panic("its spans are whole characters") }
+}
+
+// Returns the survey's words, in the order that the page has them.
+pub fn Reading.words(self, survey: Survey) -> List<Word> {
   var all = List<Word>()
-  for i, span in found {
-    next = found.get(i + 1)
-    later = @text[span.end..(next?.start else @text.size)]
-    Neighbors { before, after } = words.neighbors(@text[..span.start], later, next is none)
+  for i, span in survey.words {
+    Neighbors { before, after } = survey.neighbors(i, @text[..span.start])
     all.push(Word {
       start: span.start,
       end: span.end,

@@ -5,16 +5,17 @@ import ./characters { char_at, shapes }
 import ./palette { Palette, stuck_stays_put }
 import ./replacer { Replacer, has_no_filler, hides }
 import ./spans { Span }
+import ./survey { Survey }
 import ./words { Neighbors }
 
 // A word that can't be replaced stays as it is.
-pub fn rewrite(text: Str, found: [Span], edit replacer: Replacer) -> Text {
-  proved require spans.are_in_order(found, text), replacer.is_sound()
-  claim shapes(result) == shapes(text) and result.size == text.size
-  claim every at in 0..text.size { result.is_boundary(at) == text.is_boundary(at) }
-  claim only_changes(result, text, found)
-  claim every word in found {
-    is_settled(word, result, text, replacer.palette, replacer.blocklist)
+pub fn rewrite(survey: Survey, edit replacer: Replacer) -> Text {
+  proved require spans.are_in_order(survey.words, survey.text), replacer.is_sound()
+  claim shapes(result) == shapes(survey.text) and result.size == survey.text.size
+  claim every at in 0..result.size { result.is_boundary(at) == survey.text.is_boundary(at) }
+  claim only_changes(result, survey.text, survey.words)
+  claim every word in survey.words {
+    is_settled(word, result, survey.text, replacer.palette, replacer.blocklist)
   }
 
   claim identical(replacer, Replacer {
@@ -26,6 +27,7 @@ pub fn rewrite(text: Str, found: [Span], edit replacer: Replacer) -> Text {
 
   spec palette = replacer.palette
   spec blocklist = replacer.blocklist
+  Survey { text, words: found, .. } = survey
   var out = ""
   for i, span in found {
     invariant out.size == if i == 0 { 0 } else { found[i - 1].end }
@@ -37,8 +39,7 @@ pub fn rewrite(text: Str, found: [Span], edit replacer: Replacer) -> Text {
     proof characters.shapes_extend(text, out.size, span.start, out, text[out.size..span.start])
     out.add(text[out.size..span.start])
     word = text[span.start..span.end]
-    next = found.get(i + 1)
-    neighbors = words.neighbors(out, text[span.end..(next?.start else text.size)], next is none)
+    neighbors = survey.neighbors(i, out)
     filler = replacer.replace(word, span.start, neighbors) else word
     proof characters.shapes_extend(text, span.start, span.end, out, filler)
     out.add(filler)

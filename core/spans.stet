@@ -13,6 +13,8 @@ BadSpan is Shown {
   }
 }
 
+pub fn Span.size(self) -> Int { @end - @start }
+
 pub fn Span.fits(self, text: Str) -> Bool {
   @start <= @end and text.is_boundary(@start) and text.is_boundary(@end)
 }

@@ -65,3 +65,28 @@ fn stands_apart(span: Span, text: Str) -> Bool {
   not (earlier.next_back() is some(before) and unicode.is_digit(before))
     and not (later.next_char() is some(after) and unicode.is_digit(after))
 }
+
+// Returns the offset of each T that's all that stands between a date and a time, and of each Z that
+// directly follows such a time or its fraction of a second.
+pub fn letter_offsets(text: Str, found: [Span]) -> Set<Int> {
+  var offsets = Set<Int>()
+  for i, first in found {
+    second = found.get(i + 1) else break
+    is_joined = second.start == first.end + 1 and text[first.end] == 'T'
+    if not is_joined or first.size() != date_size or second.size() == date_size { continue }
+
+    offsets.add(first.end)
+    end = end_with_fraction(text, second)
+    if text.get(end) == 'Z' { offsets.add(end) }
+  }
+
+  offsets
+}
+
+const ascii_digits = ascii_set("0123456789")
+
+fn end_with_fraction(text: Str, stamp: Span) -> Int {
+  if stamp.size() != long_time_size or text.get(stamp.end) != '.' { return stamp.end }
+  end = text.bytes.skip(stamp.end + 1, ascii_digits)
+  if end > stamp.end + 1 { end } else { stamp.end }
+}
