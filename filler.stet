@@ -9,6 +9,7 @@ import unicode
 import ./alphabets { Alphabet }
 import ./core/blocklist { Blocklist }
 import ./core/characters { are_alike, char_at, shapes }
+import ./core/fields
 import ./core/memory { Memory }
 import ./core/openers
 import ./core/palette { Palette, finds_every_substitute, has_another_like, letters_of }
@@ -271,7 +272,7 @@ pub fn fill_html_partly(
 
   var replacer = replacer_for(seed, alphabets, options)
   palettes = Palettes(alphabets, wording.rooms())
-  filled = rewrite_page(page, wording, found, palettes, edit replacer)
+  filled = rewrite_page(page, wording, survey, found, palettes, edit replacer)
   text = with_same_pieces(filled, page, parts, layout)
   leftovers = leftovers_in_page(text, page, wording, found, replacer.palette, palettes)
   kept = parts.filter(piece => piece.role is :kept).map(piece => piece.span)

@@ -11,6 +11,9 @@ import ./slots { Slot }
 // After this many random numbers, a search takes over, so this doesn't limit what's found.
 const drafts = 12
 
+// A month refuses nine numbers in ten, and the search would always find the same one.
+const limited_drafts = 100
+
 // For each digit, its set from 0 to 9. Widths are left out on purpose: most fonts give
 // every digit the same one, and in the others, matching it would give the number away.
 type DigitSets { by_digit: Map<Char, List<Letter>> }
@@ -38,8 +41,9 @@ pub fn scramble(
     }
   }
 
-  row = slots_for(number, site, may_gain_zero: false)
-  for _ in 0..drafts {
+  row = slots_for(number, site, may_gain_zero: site.is_padded())
+  tries = if site.limits.is_empty() { drafts } else { limited_drafts }
+  for _ in 0..tries {
     draft = slots.spell(row, slots.random_picks(row, edit rng))
     if accepts(draft) { return draft }
   }

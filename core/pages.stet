@@ -6,6 +6,7 @@ part of filler
 fn rewrite_page(
   page: Str,
   reading: Reading,
+  survey: Survey,
   found: [Word],
   palettes: Palettes,
   edit replacer: Replacer,
@@ -22,7 +23,10 @@ fn rewrite_page(
     opener = openers.find(out, glyphs[0].start, glyphs[glyphs.size - 1].end(), reading.pieces)
     real = reading.text[word.start..word.end]
     site = Site { rooms, palettes, opener }
-    filler = replacer.replace(real, glyphs[0].start, word.neighbors_in(shown), site) else continue
+    span = Span { start: word.start, end: word.end }
+    choices = fields.choices(survey, span, shown, replacer.blocklist)
+    neighbors = word.neighbors_in(shown)
+    filler = replacer.replace(real, glyphs[0].start, neighbors, choices, site) else continue
 
     overwrite(edit shown, word.start, filler)
     for i, char in filler.char_list() {

@@ -72,7 +72,18 @@ fn Reading.add(edit self, shown: Str, source: Int, is_protected: Bool = false) {
 pub data Word { start: Int, end: Int, touch_start: Int, touch_end: Int }
 
 pub fn Reading.survey(self, valid_dates: Bool) -> Survey {
-  Survey(@text, @protected, valid_dates) catch _ { panic("its spans are whole characters") }
+  var survey = Survey(@text, @protected, valid_dates) catch _ {
+    panic("its spans are whole characters")
+  }
+
+  for stamp in copy survey.stamps {
+    for at in stamp.start..stamp.end {
+      reference = @references.get(@sources[at]) else continue
+      if not reference.room().has(Char(@text[at])) { survey.fixed.add(at) }
+    }
+  }
+
+  survey
 }
 
 // Returns the survey's words, in the order that the page has them.

@@ -5,6 +5,7 @@ import unicode
 import ./blocklist { Blocklist }
 import ./characters { are_alike, bare_of, key_of, shapes }
 import ./digits
+import ./limits { Limit }
 import ./memory { Memory }
 import ./nonsense
 import ./palette { Palette }
@@ -32,13 +33,47 @@ pub spec fn Replacer.is_sound(self) -> Bool {
     and every _, remembered in @fixed_memories { remembered.suits(@palette) }
 }
 
-// Returns a word of the same shape, or none if there's no other word that it may be replaced by.
+// Returns a word of the same shape, or none if there's no other word that it may be replaced by. A
+// word of a date or a time has `choices`, and keeps to the first of them that it can.
 pub fn Replacer.replace(
   edit self,
   word: Str,
   offset: Int,
   neighbors: Neighbors,
+  choices: [Limit],
   site: Site = Site {},
+) -> Text? {
+  proved require @is_sound()
+  claim @is_sound()
+  claim if result is some(filler) { shapes(filler) == shapes(word) }
+  claim if result is some(filler) { @palette.keeps_stuck(filler, word) }
+  claim if result is some(filler) { filler != word and hides(filler, word, @blocklist) }
+  claim if result is none and choices.is_empty() and site.is_empty() and @palette.can_change(word) {
+    has_no_filler(word, neighbors, @palette, @blocklist)
+  }
+
+  claim identical(self, Replacer {
+    ..old self,
+    memory: @memory,
+    searches: @searches,
+    fixed_memories: @fixed_memories,
+  })
+
+  if choices.is_empty() { return @replace_at(word, offset, neighbors, site) }
+  for limit in choices {
+    filler = @replace_at(word, offset, neighbors, Site { ..site, limits: [limit] })
+    if filler is not none { return filler }
+  }
+
+  none
+}
+
+fn Replacer.replace_at(
+  edit self,
+  word: Str,
+  offset: Int,
+  neighbors: Neighbors,
+  site: Site,
 ) -> Text? {
   proved require @is_sound()
   claim @is_sound()
@@ -111,7 +146,9 @@ fn Replacer.invent(edit self, word: Str, offset: Int, neighbors: Neighbors, site
       ban,
       edit @searches,
       edit rng,
-      candidate => @blocklist.allows(word, candidate, neighbors) and site.keeps_markup(candidate),
+      candidate => site.keeps_limits(candidate)
+        and @blocklist.allows(word, candidate, neighbors)
+        and site.keeps_markup(candidate),
     )
   } else {
     nonsense.invent(

@@ -2,6 +2,7 @@
 
 import ./blocklist { Blocklist }
 import ./characters { char_at, shapes }
+import ./fields
 import ./palette { Palette, stuck_stays_put }
 import ./replacer { Replacer, has_no_filler, hides }
 import ./spans { Span }
@@ -40,7 +41,8 @@ pub fn rewrite(survey: Survey, edit replacer: Replacer) -> Text {
     out.add(text[out.size..span.start])
     word = text[span.start..span.end]
     neighbors = survey.neighbors(i, out)
-    filler = replacer.replace(word, span.start, neighbors) else word
+    choices = fields.choices(survey, span, out, replacer.blocklist)
+    filler = replacer.replace(word, span.start, neighbors, choices) else word
     proof characters.shapes_extend(text, span.start, span.end, out, filler)
     out.add(filler)
     prove out.slice(span.start, span.end) == filler

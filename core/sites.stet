@@ -1,6 +1,8 @@
-// What a word's place in a page asks of its filler. A word of a plain text has an empty site.
+// What a word's place in a page, a date or a time asks of its filler. Any other word has an empty
+// site.
 
 import ./characters { shape_of }
+import ./limits { Limit }
 import ./openers { Opener }
 import ./palette { Palette, Pool }
 import ./rooms { Palettes, Room }
@@ -12,9 +14,10 @@ pub data Site {
   rooms: [Room] = [],
   palettes: read Palettes = no_palettes,
   opener: read Opener? = none,
+  limits: [Limit] = [],
 }
 
-pub fn Site.is_empty(self) -> Bool { @rooms.is_empty() and @opener is none }
+pub fn Site.is_empty(self) -> Bool { @rooms.is_empty() and @opener is none and @limits.is_empty() }
 
 pub fn Site.room(self, index: Int) -> Room {
   if @rooms.is_empty() { :open } else { @rooms[index] }
@@ -49,9 +52,15 @@ pub fn Site.fixed_places(self) -> List<Int> {
 
 pub fn Site.keeps_markup(self, filler: Str) -> Bool { @opener?.allows(filler) else true }
 
+pub fn Site.keeps_limits(self, filler: Str) -> Bool { @limits.all(limit => limit.allows(filler)) }
+
+pub fn Site.is_padded(self) -> Bool {
+  not @limits.is_empty() and @limits.all(limit => limit.is_padded())
+}
+
 // Says whether filler that was made for a repeat of the word can be written here.
 pub fn Site.fits(self, filler: Str, word: Str) -> Bool {
-  if not @keeps_markup(filler) { return false }
+  if not @keeps_markup(filler) or not @keeps_limits(filler) { return false }
   if @rooms.is_empty() { return true }
   originals = word.char_list()
   for i, char in filler.char_list() {

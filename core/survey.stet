@@ -8,8 +8,9 @@ import ./words { Neighbors }
 pub data Survey {
   text: Str,
   words: List<Span>,
-  stamps: List<Span> = [],      // These dates and times have to stay real.
+  stamps: List<Span> = [],  // These dates and times have to stay real.
   separators: List<Span> = [],  // Each is a T or a Z that counts as punctuation.
+  fixed: Set<Int> = Set(),  // In a page, no substitute fits the stamps' digits at these offsets.
 }
 
 pub fn Survey.new(text: Str, protected: [Span], valid_dates: Bool) -> Survey fails BadSpan {
@@ -30,4 +31,9 @@ pub fn Survey.neighbors(self, index: Int, earlier: Str) -> Neighbors {
   end = @separators.get(passed)?.start else @text.size
   next = min(@words.get(index + 1)?.start else end, end)
   words.neighbors(earlier[start..], @text[word.end..next], is_last_word: next == end)
+}
+
+pub fn Survey.stamp_at(self, at: Int) -> Span? {
+  stamp = try @stamps.get(@stamps.partition_point(other => other.end <= at))
+  if stamp.start <= at { stamp } else { none }
 }

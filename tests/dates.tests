@@ -1,7 +1,9 @@
 // Tries the option for valid dates on examples, as a caller sees it.
 
+import html
 import ../alphabets
-import ../filler { Options, Span, fill, fill_html, fill_partly }
+import ../filler { Options, Span, fill, fill_html, fill_html_partly, fill_partly }
+import ./calendar { is_date, is_time, numbers, unmarked }
 
 const ready = [alphabets.latin, alphabets.cyrillic, alphabets.greek]
 const valid = Options { valid_dates: true }
@@ -56,4 +58,123 @@ test "a T or a Z that stays is left as it's written, and parts the words beside 
 
   filled = fill_html("2024-02-29&#x54;10:30&#90", 1, ready, [], options)
   expect filled[10..16] == "&#x54;" and filled.ends_with("&#90")
+}
+
+// The key has a letter under each byte of the text: d for a date, t for a time, w for another word
+// that's replaced, and a space for what stays.
+fn check(filled: Str, text: Str, key: Str) {
+  var start = 0
+  for part in key.pad_end(text.size).bytes.chunks_by(byte => byte) {
+    (fake, real) = (filled[start..start + part.size], text[start..start + part.size])
+    expect (fake == real) == (part[0] == ' ')
+    if part[0] == 'd' { expect is_date(fake) }
+    if part[0] == 't' { expect is_time(fake) }
+    start += part.size
+  }
+
+  expect filled.size == text.size
+}
+
+fn check_text(text: Str, key: Str) {
+  for seed in 0..seeds { check(fill(text, seed, ready, [], valid), text, key) }
+}
+
+test "a date and a time become other real ones" {
+  check_text("Due 2024-02-29 at 23:59:59.", "www dddddddddd ww tttttttt")
+}
+
+test "a timestamp keeps its T and its Z, and its fraction is an ordinary number" {
+  text = "2027-01-08T22:00:55.123Z"
+  check_text(text, "dddddddddd tttttttt www")
+  for seed in 0..seeds {
+    filled = fill_partly(text, seed, ready, [], valid)
+    expect filled.leftovers.is_empty() and filled.text[20..23] == fill(text, seed, ready)[20..23]
+  }
+}
+
+test "any other T or Z is replaced" {
+  check_text("2027-01-08T22:00Zone T 22:00Z", "dddddddddd tttttwwww w tttttw")
+}
+
+test "a number after a time needn't be a second" {
+  check_text("10:30:75", "ttttt ww")
+  expect List.filled_by(seeds, seed => fill("10:30:75", seed, ready, [], valid)[6] > '5').has(true)
+}
+
+test "dates and times vary with the seed" {
+  all = List.filled_by(seeds, seed => fill("2024-03-05 08:09", seed, ready, [], valid))
+  expect Set.of(all.map(text => "{text[..10]}")).size >= 500
+  expect Set.of(all.map(text => "{text[5..7]}")).size >= 10
+  expect Set.of(all.map(text => "{text[11..]}")).size >= 500
+}
+
+test "the filler doesn't show that a day was late in its month, or a month in its year" {
+  dates = List.filled_by(seeds, seed => fill("2024-12-31", seed, [], [], valid))
+  expect Set.of(dates.map(date => "{date[5..7]}")) == Set.of(numbers(1, 11))
+  expect Set.of(dates.map(date => "{date[8..]}")) == Set.of(numbers(1, 30))
+
+  years = List.filled_by(seeds, seed => "{fill("2024-02-29", seed, [], [], valid)[..4]}")
+  expect years.count(year => is_date("{year}-02-29")) < seeds / 3
+  expect not years.any(year => year.starts_with("0"))
+}
+
+// Returns every filler that some seed gives. Brackets mark what's protected.
+fn fillers(marked: Str, blocked: List<Text> = [], options: Options = valid) -> List<Text> {
+  (text, protected) = unmarked(marked)
+  all = List.filled_by(100, seed => {
+    fill_partly(text, seed, [], protected, Options { ..options, blocked }).text
+  })
+
+  Set.of(all).keys().sorted()
+}
+
+test "the rest of a date or a time suits what's protected" {
+  expect fillers(each("2024[-02-29]", "2024-02[-29]", "2[0]00[-02-29]", "2024-01-[31]"))
+    .all(is_date)
+  expect fillers("20[00-02-29]").all(date => is_date(date) and date != "2000-02-29")
+  expect fillers("[2023-1]1-[3]0") == ["2023-10-31", "2023-12-31"]
+  expect fillers("1[9:00]") == ["09:00"]
+  expect not fillers("[000]1[-01-01]").has("0000-01-01")
+}
+
+test "a number that has no filler in a real date is left and reported" {
+  options = Options { ..valid, blocked: numbers(1, 12) }
+  filled = fill_partly("2023-02-15", each(0..50), [], [], options)
+  check(filled.text, "2023-02-15", "wwww    ww")
+  expect is_date(filled.text)
+  expect filled.leftovers.map(left => (left.offset, left.reason)) == [(5, :no_word), (6, :no_word)]
+}
+
+test "a year and a month make room for the only days that aren't blocked" {
+  expect fillers("2023-02-15", numbers(1, 28))
+    .all(date => is_date(date) and date.ends_with("02-29"))
+  expect fillers("[2023]-01-15[th]", numbers(3, 11) + numbers(1, 30).map(day => "{day}th"))
+    == ["2023-12-31th"]
+}
+
+test "dates and times count in a page's values" {
+  page = `<input type="date" value="2000-02-29"><time datetime="2024-12-31T00:00">`
+  key = "                          dddddddddd                  dddddddddd ttttt"
+  for seed in 0..seeds {
+    check(fill_html(page, seed, ready, [], valid), page, key)
+    expect fill_html_partly(page, seed, ready, [], valid).kept == [Span { start: 13, end: 17 }]
+  }
+}
+
+test "they count in all else that's filled, and beside a tag" {
+  opening = each("<p>", "<!--", "<script>", "<title>", "<svg><![CDATA[", "<a b=", "1<b>")
+  filled = fill_html("{opening}2024-02-29T10:30Z", each(0..20), ready, [], valid)
+  check(filled[opening.size..], "2024-02-29T10:30Z", "dddddddddd ttttt")
+}
+
+test "a tag or a comment splits them, and a kept value stays" (seed: Int) {
+  page = `2024-<b>02</b>-29 10:<!---->30 <p id="2024-02-29">`
+  expect fill_html(page, seed, ready, [], valid) == fill_html(page, seed, ready)
+}
+
+test "a reference counts as its character, even one that has to stay" (seed: Int) {
+  filled = fill_html_partly("&#50;024&#45;01-&#51&#49 10&colon;30", seed, ready, [], valid)
+  shown = html.unescape(filled.text)
+  check(shown, "2024-01-31 10:30", "dddddddddd ttttt")
+  expect shown[8..10] == "31" and filled.leftovers.map(left => left.offset) == [16, 20]
 }

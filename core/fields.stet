@@ -1,0 +1,105 @@
+// Works out the limits on each word of a date or a time. Words are filled from the left, so a year
+// and a month look ahead, to leave the later fields a way to change, or to stay if they have to.
+
+import time
+import ./blocklist { Blocklist }
+import ./limits { Limit, Values, common_year }
+import ./spans { Span }
+import ./stamps
+import ./survey { Survey }
+
+table Field | offset: Int | size: Int {
+  year      | 0           | 4
+  month     | 5           | 2
+  day       | 8           | 2
+  hour      | 0           | 2
+  minute    | 3           | 2
+  second    | 6           | 2
+}
+
+// `written` is the stamp as it stands, with its filler so far.
+type Stamp { survey: read Survey, blocklist: read Blocklist, start: Int, written: List<u8> }
+
+// Returns the limits that the word may keep to, the best first. A word outside any date or time has
+// none. `shown` has the filler at least as far as the word.
+pub fn choices(survey: Survey, word: Span, shown: [u8], blocklist: Blocklist) -> List<Limit> {
+  span = survey.stamp_at(word.start) else return []
+  written = concat([shown[span.start..word.start], survey.text.bytes[word.start..span.end]])
+  stamp = Stamp { survey, blocklist, start: span.start, written }
+  field = stamp.field_at(word.start)
+  stamp.choices(field).map(values => stamp.limit(field, word, values))
+}
+
+fn Stamp.choices(self, field: Field) -> List<Values> {
+  match field {
+    :year => @year_choices()
+    :month => [@months_having(@next_day()), @months_having(@value(:day))]
+    :day => [:days_up_to(time.days_in_month(@value(:year), @value(:month)))]
+    :hour => [:below(24)]
+    :minute | :second => [:below(60)]
+  }
+}
+
+const months_by_length = [1, 3, 5, 7, 8, 10, 12, 4, 6, 9, 11, 2]
+const all_days: List<Int> = List.filled_by(31, i => i + 1)
+
+fn Stamp.year_choices(self) -> List<Values> {
+  month = months_by_length.first_where(other => @can_become(:month, other)) else @value(:month)
+  if @next_day() <= time.days_in_month(common_year, month) { return [:years] }
+
+  // A leap year may let one more field change. February 29 has to have one if neither can.
+  if month == 2 and @value(:month) == 2 and @value(:day) == 29 { return [:leap_years] }
+  [:leap_years, :years]
+}
+
+fn Stamp.months_having(self, day: Int) -> Values {
+  :months_with(if day <= time.days_in_month(@value(:year), 2) { 28 } else { day })
+}
+
+// Returns the lowest number that the day can become, or else the day itself.
+fn Stamp.next_day(self) -> Int {
+  all_days.first_where(other => @can_become(:day, other)) else @value(:day)
+}
+
+// Says whether filler could give a field of two digits this value. It has at most one word.
+fn Stamp.can_become(self, field: Field, value: Int) -> Bool {
+  Survey { text, words, fixed, .. } = @survey
+  Span { start, end } = @span(field)
+  index = words.partition_point(word => word.start < start)
+  word = words.get(index) else return false
+  if word.start >= end { return false }
+
+  digits = value.zero_pad(field.size)
+  for at in start..end {
+    is_open = word.start <= at < word.end and not fixed.has(at)
+    if not is_open and digits[at - start] != text[at] { return false }
+  }
+
+  filler = digits[word.start - start..word.end - start]
+  @blocklist.allows(
+    text[word.start..word.end],
+    filler,
+    @survey.neighbors(index, text[..word.start]),
+  )
+}
+
+fn Stamp.field_at(self, at: Int) -> Field {
+  is_date = @written.size == stamps.date_size
+  all: [Field; 3] = if is_date { [:year, :month, :day] } else { [:hour, :minute, :second] }
+  all.first_where(field => at < @span(field).end) else panic("a stamp ends with a field")
+}
+
+fn Stamp.span(self, field: Field) -> Span {
+  Span { start: @start + field.offset, end: @start + field.offset + field.size }
+}
+
+fn Stamp.value(self, field: Field) -> Int { @number_in(@span(field)) }
+
+fn Stamp.number_in(self, span: Span) -> Int {
+  @written[span.start - @start..span.end - @start].parse_digits(10) else panic("a field is digits")
+}
+
+fn Stamp.limit(self, field: Field, word: Span, values: Values) -> Limit {
+  scale = 10.pow(@span(field).end - word.end)
+  Limit { values, rest: @value(field) - scale * @number_in(word), scale }
+}
