@@ -189,8 +189,8 @@ pub fn fill_partly(
     }
   }
 
-  var replacer = replacer_for(seed, alphabets, options)
   survey = Survey(text, protected, options.valid_dates)
+  var replacer = replacer_for(survey, seed, alphabets, options)
   found = survey.words
   filled = rewriting.rewrite(survey, edit replacer)
   leftovers = leftovers_in(filled, text, found, replacer.palette)
@@ -270,7 +270,7 @@ pub fn fill_html_partly(
   survey = wording.survey(options.valid_dates)
   found = wording.words(survey)
 
-  var replacer = replacer_for(seed, alphabets, options)
+  var replacer = replacer_for(survey, seed, alphabets, options)
   palettes = Palettes(alphabets, wording.rooms())
   filled = rewrite_page(page, wording, survey, found, palettes, edit replacer)
   text = with_same_pieces(filled, page, parts, layout)
@@ -279,13 +279,21 @@ pub fn fill_html_partly(
   FilledPage { text, leftovers, kept }
 }
 
-fn replacer_for(seed: Int, alphabets: [Alphabet], options: Options) -> Replacer {
+fn replacer_for(survey: Survey, seed: Int, alphabets: [Alphabet], options: Options) -> Replacer {
+  blocklist = Blocklist(options.blocked)
+  repeat_limits = if options.match_repeats {
+    fields.repeat_limits(survey, blocklist)
+  } else {
+    Map()
+  }
+
   Replacer {
     seed,
     palette: Palette(alphabets),
-    blocklist: Blocklist(options.blocked),
+    blocklist,
     width_tolerance_percent: options.width_tolerance_percent,
     memory: if options.match_repeats { Memory() } else { none },
+    repeat_limits,
   }
 }
 

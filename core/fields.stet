@@ -23,11 +23,57 @@ type Stamp { survey: read Survey, blocklist: read Blocklist, start: Int, written
 // Returns the limits that the word may keep to, the best first. A word outside any date or time has
 // none. `shown` has the filler at least as far as the word.
 pub fn choices(survey: Survey, word: Span, shown: [u8], blocklist: Blocklist) -> List<Limit> {
-  span = survey.stamp_at(word.start) else return []
-  written = concat([shown[span.start..word.start], survey.text.bytes[word.start..span.end]])
-  stamp = Stamp { survey, blocklist, start: span.start, written }
+  stamp = stamp_around(word, survey, shown, blocklist) else return []
   field = stamp.field_at(word.start)
   stamp.choices(field).map(values => stamp.limit(field, word, values))
+}
+
+// Returns the limits on each number that's in a date or a time, from all of the places where it
+// appears. Filler that keeps to them can be repeated in each of those.
+pub fn repeat_limits(survey: Survey, blocklist: Blocklist) -> Map<Text, Set<Limit>> {
+  var by_number = Map<Text, Set<Limit>>()
+  if survey.stamps.is_empty() { return by_number }
+
+  text = survey.text
+  for word in survey.words {
+    stamp = stamp_around(word, survey, text, blocklist) else continue
+    field = stamp.field_at(word.start)
+    values = stamp.safest(field) else continue
+    edit all = by_number.get_or_insert(text[word.start..word.end], Set())
+    all.add(stamp.limit(field, word, values))
+  }
+
+  for word in survey.words {
+    edit all = by_number.get(text[word.start..word.end]) else continue
+    if survey.stamp_at(word.start) is none { all.add(Limit { values: :unlimited }) }
+  }
+
+  by_number
+}
+
+fn stamp_around(word: Span, survey: Survey, shown: [u8], blocklist: Blocklist) -> Stamp? {
+  Span { start, end } = try survey.stamp_at(word.start)
+  written = concat([shown[start..word.start], survey.text.bytes[word.start..end]])
+  Stamp { survey, blocklist, start, written }
+}
+
+// Returns values that suit the field whatever the earlier ones become. A field that can't change
+// has none, so that it doesn't keep its number's other repeats from matching.
+fn Stamp.safest(self, field: Field) -> Values? {
+  strictest_first: List<Values> = match field {
+    :year => return @year_choices()[0]
+    :month => [@next_day(), @value(:day), 28].map(day => Values.months_with(max(day, 28)))
+    :day => [:days_up_to(max(@next_day(), 28))]
+    :hour | :minute | :second => @choices(field)
+  }
+
+  for values in strictest_first {
+    for value in 0..60 {
+      if values.has(value) and @can_become(field, value) { return values }
+    }
+  }
+
+  none
 }
 
 fn Stamp.choices(self, field: Field) -> List<Values> {

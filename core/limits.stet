@@ -6,6 +6,7 @@ pub const leap_year = 2000
 pub const common_year = 2001
 
 pub type Values =
+  | unlimited  // This is for a repeat outside any date or time.
   | years
   | leap_years
   | months_with(Int)  // These have at least this many days in every year.
@@ -14,6 +15,7 @@ pub type Values =
 
 pub fn Values.has(self, value: Int) -> Bool {
   match self {
+    :unlimited => true
     :years => value >= 1
     :leap_years => value >= 1 and time.days_in_month(value, 2) == 29
     :months_with(days) => 1 <= value <= 12 and time.days_in_month(common_year, value) >= days
@@ -31,4 +33,4 @@ pub fn Limit.allows(self, filler: Str) -> Bool {
 }
 
 // Says whether a leading zero is usual here.
-pub fn Limit.is_padded(self) -> Bool { @values is not :years | :leap_years }
+pub fn Limit.is_padded(self) -> Bool { @values is not :unlimited | :years | :leap_years }

@@ -24,6 +24,9 @@ pub data Replacer {
   // Filler that keeps a fixed character would give it away in a repeat where it isn't reported. So
   // it's remembered apart, by the places of those characters.
   fixed_memories: Map<List<Int>, Memory> = Map(),
+
+  // A number's first filler has to suit the dates and times that it's repeated in.
+  repeat_limits: Map<Text, Set<Limit>> = Map(),
 }
 
 // What's remembered was made with this palette and this blocklist.
@@ -99,7 +102,7 @@ fn Replacer.replace_at(
     return @invent(word, offset, neighbors, site)
   }
 
-  filler = try (recalled else @invent(word, offset, neighbors, site))
+  filler = try (recalled else @invent_first(word, offset, neighbors, site))
   if edit @memory is some(remembered) {
     fixed = site.fixed_places()
     if fixed.is_empty() {
@@ -117,6 +120,22 @@ fn Replacer.recall(self, word: Str, site: Site) -> Text? {
   apart = @fixed_memories.get(site.fixed_places())?.recall(word, @palette)
   filler = try (apart else remembered.recall(word, @palette))
   if @blocklist.allows(word, filler, Neighbors {}) { filler } else { none }
+}
+
+fn Replacer.invent_first(
+  edit self,
+  word: Str,
+  offset: Int,
+  neighbors: Neighbors,
+  site: Site,
+) -> Text? {
+  if @repeat_limits.get(word) is some(others) {
+    all = others.keys() + site.limits
+    filler = @invent(word, offset, neighbors, Site { ..site, limits: all })
+    if filler is not none { return filler }
+  }
+
+  @invent(word, offset, neighbors, site)
 }
 
 fn Replacer.invent(edit self, word: Str, offset: Int, neighbors: Neighbors, site: Site) -> Text? {

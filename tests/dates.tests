@@ -178,3 +178,49 @@ test "a reference counts as its character, even one that has to stay" (seed: Int
   check(shown, "2024-01-31 10:30", "dddddddddd ttttt")
   expect shown[8..10] == "31" and filled.leftovers.map(left => left.offset) == [16, 20]
 }
+
+const matching = Options { ..valid, match_repeats: true }
+
+fn numbers_in(text: Str) -> List<Text> {
+  text.split_in(ascii_set(" -:T")).map(number => "{number}")
+}
+
+fn check_repeats(filled: Str, text: Str) {
+  (fakes, reals) = (numbers_in(filled), numbers_in(text))
+  for i, real in reals {
+    expect fakes[i] == fakes[try reals.find(real)] and fakes[i] != real
+  }
+}
+
+test "repeated numbers match across dates, times and the text around them" {
+  text = "12 29 31 2024 29:12 00:29:31 2024-02-29T12:02 2024-12-31 2024-02-29 0000"
+  key = "ww ww ww wwww ww ww tttttttt dddddddddd ttttt dddddddddd dddddddddd wwww"
+  for seed in 0..seeds {
+    filled = fill(text, seed, [], [], matching)
+    check(filled, text, key)
+    check_repeats(filled, text)
+    expect filled[..2] is "10" | "11"
+    expect fill_html(text, seed, [], [], matching) == filled
+  }
+}
+
+test "they only match by chance unless that's asked for" {
+  expect not fillers("2024-03-05 2024-03-05").any(text => text[..10] == text[11..])
+}
+
+test "a number's first filler suits what's protected in a later date" {
+  for filled in fillers("2024 01 2024[-02-29] [2023-]01[-31]", [], matching) {
+    expect is_date(filled[8..18]) and is_date(filled[19..])
+    expect filled[..4] == filled[8..12] and filled[5..7] == filled[24..26]
+  }
+}
+
+test "a repeat gains a leading zero if it can't match otherwise" {
+  expect fillers("12 [2024-]12[-01]", numbers(2, 11), matching) == ["01 2024-01-01"]
+}
+
+test "a month that's left doesn't keep its number's other repeats from matching" {
+  for filled in fillers("05 [2024-]05[-01] 05[:00]", numbers(1, 12), matching) {
+    expect filled[..2] == filled[14..16] and is_time(filled[14..])
+  }
+}
