@@ -41,7 +41,7 @@
 
 ### With valid dates
 - Each number in a date or a time is still a word. So the year, month, day, hour, minute and second all change, and none becomes a blocked one. One that has no such filler in a real date is left and reported as `:no_word`, and the others are still replaced.
-- A date or a time counts even if some of it is protected, or is a reference that has to stay. The rest is chosen to suit, so a protected `-02-29` gets a leap year. Where only one of two numbers can change, the first does.
+- A date or a time counts even if some of it is protected, or is a reference that has to stay. The rest is chosen to suit, so a protected `-02-29` gets a leap year. Where only one of two numbers can change, the first does. If a protected span splits a year in two, the first part has to suit the second as it stands.
 - Any of those numbers but the year may gain a leading zero freely.
 - With matching repeats, a number gets filler that suits every date and time that it's in, and has it outside them too. So if 12 is a month and also stands alone, it becomes 10 or 11 everywhere. A repeat still differs where blocked words or digits that stay leave no filler that's sure to suit them all.
 - The digit that mustn't come before or after a date or a time is one of any script, protected or not.

@@ -224,3 +224,8 @@ test "a month that's left doesn't keep its number's other repeats from matching"
     expect filled[..2] == filled[14..16] and is_time(filled[14..])
   }
 }
+
+test "repeats differ if no one number suits them all" {
+  blocked = numbers(1, 27)
+  expect fillers("10[:29] [2023-02-]10", blocked, matching) == ["00:29 2023-02-28"]
+}
