@@ -41,6 +41,8 @@ pub fn scramble(
     }
   }
 
+  if searches.is_dead_end(ban, site) { return none }
+
   row = slots_for(number, site, may_gain_zero: site.is_padded())
   tries = if site.limits.is_empty() { drafts } else { limited_drafts }
   for _ in 0..tries {
@@ -48,8 +50,10 @@ pub fn scramble(
     if accepts(draft) { return draft }
   }
 
-  searches.first_accepted(row, ban, accepts)
+  first = searches.first_accepted(row, ban, accepts)
     else searches.first_accepted(slots_for(number, site, may_gain_zero: true), ban, accepts)
+  if first is none { searches.add_dead_end(ban, site) }
+  first
 }
 
 // A new leading zero would look wrong, and would be lost if a program parsed the number.
