@@ -21,8 +21,9 @@ import ./core/rewriting { is_left, only_changes }
 import ./core/rooms { Palettes, Room }
 import ./core/sites { Site }
 import ./core/spans
+import ./core/stamps
 import ./core/survey { Survey }
-import ./core/words { Neighbors, is_open_wording }
+import ./core/words { Neighbors, are_the_words, is_open_wording }
 
 // A range of bytes, which includes `start` and stops before `end`.
 pub type Span = spans.Span
@@ -101,6 +102,10 @@ pub fn fill(
     }
   }
 
+  claim if succeeds and options.valid_dates {
+    every stamp in stamps.find(text) { stamps.is_real(stamp, result) }
+  }
+
   // It only refuses a text for a bad span or for real leftovers, and then it lists them all.
   claim (fails BadSpan) == protected.any(span => not span.fits(text))
   claim if fill_partly(text, seed, alphabets, protected, options) returns partly {
@@ -132,6 +137,10 @@ pub fn fill_partly(
   claim if succeeds and Survey(text, protected, options.valid_dates) returns survey {
     are_the_words(survey.words, text, protected + survey.separators)
       and only_changes(result.text, text, survey.words)
+  }
+
+  claim if succeeds and options.valid_dates {
+    every stamp in stamps.find(text) { stamps.is_real(stamp, result.text) }
   }
 
   // A word is either hidden or left as it was, and then each of its characters is reported.
@@ -175,13 +184,15 @@ pub fn fill_partly(
     }
   }
 
-  // A word that has a substitute for some character is only left if there's no other way.
+  // A word that has a substitute for some character is only left if there's no other way. In a date
+  // or a time, that's only tested.
   claim if succeeds
       and Survey(text, protected, options.valid_dates) returns survey
       and Palette(alphabets) returns palette
       and Blocklist(options.blocked) returns blocklist {
     every word in survey.words {
       if is_left(word, result.text, text)
+          and not spans.covers(survey.stamps, word.start)
           and text.slice(word.start, word.end) is some(real)
           and palette.can_change(real) {
         any neighbors: Neighbors { has_no_filler(real, neighbors, palette, blocklist) }
@@ -193,6 +204,7 @@ pub fn fill_partly(
   var replacer = replacer_for(survey, seed, alphabets, options)
   found = survey.words
   filled = rewriting.rewrite(survey, edit replacer)
+  survey.check_stamps(filled)
   leftovers = leftovers_in(filled, text, found, replacer.palette)
   prove every word in found {
     is_left(word, filled, text) or is_hidden(word, filled, text, options.blocked)
@@ -212,7 +224,7 @@ pub fn fill_partly(
     if found.first_where(word => is_due(leftover, word, filled, text, replacer.palette))
         is some(word) {
       rewriting.leftover_stays(
-        word, filled, text, replacer.palette, replacer.blocklist, leftover.offset,
+        word, filled, text, survey.stamps, replacer.palette, replacer.blocklist, leftover.offset,
       )
     }
   }
@@ -326,13 +338,6 @@ spec fn keeps_spans(filled: [u8], text: [u8], protected: [Span]) -> Bool {
   every span in protected {
     every at in span.start..span.end { filled.get(at) == text.get(at) }
   }
-}
-
-// The spans hold all of the wording that isn't protected, and each is one whole word.
-spec fn are_the_words(found: [Span], text: Str, protected: [Span]) -> Bool {
-  (every at in 0..text.size {
-    if is_open_wording(text, protected, at) { spans.covers(found, at) }
-  }) and every word in found { words.is_whole_word(word, text, protected) }
 }
 
 // The word has become one that's neither itself nor blocked, whatever accents either has.

@@ -23,6 +23,8 @@ type Stamp { survey: read Survey, blocklist: read Blocklist, start: Int, written
 // Returns the limits that the word may keep to, the best first. A word outside any date or time has
 // none. `shown` has the filler at least as far as the word.
 pub fn choices(survey: Survey, word: Span, shown: [u8], blocklist: Blocklist) -> List<Limit> {
+  claim result.is_empty() or spans.covers(survey.stamps, word.start)
+
   stamp = stamp_around(word, survey, shown, blocklist) else return []
   field = stamp.field_at(word.start)
   stamp.choices(field).map(values => stamp.limit(field, word, values))

@@ -36,6 +36,7 @@ fn rewrite_page(
     }
   }
 
+  survey.check_stamps(shown)
   for piece in reading.pieces { keep_end(edit out, page, piece) }
   out.into_text() else panic("filler replaces whole characters")
 }

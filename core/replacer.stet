@@ -129,6 +129,8 @@ fn Replacer.invent_first(
   neighbors: Neighbors,
   site: Site,
 ) -> Text? {
+  proved require @searches.suit(@blocklist)
+
   if @repeat_limits.get(word) is some(others) {
     all = others.keys() + site.limits
     filler = @invent(word, offset, neighbors, Site { ..site, limits: all })

@@ -16,7 +16,7 @@ pub fn rewrite(survey: Survey, edit replacer: Replacer) -> Text {
   claim every at in 0..result.size { result.is_boundary(at) == survey.text.is_boundary(at) }
   claim only_changes(result, survey.text, survey.words)
   claim every word in survey.words {
-    is_settled(word, result, survey.text, replacer.palette, replacer.blocklist)
+    is_settled(word, result, survey.text, survey.stamps, replacer.palette, replacer.blocklist)
   }
 
   claim identical(replacer, Replacer {
@@ -28,14 +28,14 @@ pub fn rewrite(survey: Survey, edit replacer: Replacer) -> Text {
 
   spec palette = replacer.palette
   spec blocklist = replacer.blocklist
-  Survey { text, words: found, .. } = survey
+  Survey { text, words: found, stamps, .. } = survey
   var out = ""
   for i, span in found {
     invariant out.size == if i == 0 { 0 } else { found[i - 1].end }
 
     // What's been written so far matches the text, apart from the spelling of its words.
     invariant text.is_boundary(out.size) and shapes(out) == shapes(text[..out.size])
-    invariant every word in found[..i] { is_settled(word, out, text, palette, blocklist) }
+    invariant every word in found[..i] { is_settled(word, out, text, stamps, palette, blocklist) }
 
     proof characters.shapes_extend(text, out.size, span.start, out, text[out.size..span.start])
     out.add(text[out.size..span.start])
@@ -46,15 +46,15 @@ pub fn rewrite(survey: Survey, edit replacer: Replacer) -> Text {
     proof characters.shapes_extend(text, span.start, span.end, out, filler)
     out.add(filler)
     prove out.slice(span.start, span.end) == filler
-    prove is_settled(span, out, text, palette, blocklist)
+    prove is_settled(span, out, text, stamps, palette, blocklist)
   }
 
   spec before = out
   proof characters.shapes_extend(text, out.size, text.size, out, text[out.size..])
   out.add(text[out.size..])
   proof characters.same_offsets(out, text)
-  prove every done in found { is_settled(done, out, text, palette, blocklist) } by {
-    stays_settled(done, before, out, text, palette, blocklist)
+  prove every done in found { is_settled(done, out, text, stamps, palette, blocklist) } by {
+    stays_settled(done, before, out, text, stamps, palette, blocklist)
   }
 
   out
@@ -70,11 +70,13 @@ pub spec fn is_left(word: Span, filled: [u8], text: [u8]) -> Bool {
   filled.slice(word.start, word.end) == text.slice(word.start, word.end)
 }
 
-// The word was left because it had to be, or became one that's neither itself nor blocked.
+// The word became one that's neither itself nor blocked, or was left. If it's outside the dates and
+// times, it had to be.
 pub spec fn is_settled(
   word: Span,
   filled: Str,
   text: Str,
+  stamps: [Span],
   palette: Palette,
   blocklist: Blocklist,
 ) -> Bool {
@@ -85,6 +87,7 @@ pub spec fn is_settled(
     and palette.keeps_stuck(filler, real)
     and (if filler == real {
       not palette.can_change(real)
+        or spans.covers(stamps, word.start)
         or any neighbors: Neighbors { has_no_filler(real, neighbors, palette, blocklist) }
     } else {
       hides(filler, real, blocklist)
@@ -96,12 +99,14 @@ proof fn stays_settled(
   before: Str,
   after: Str,
   text: Str,
+  stamps: [Span],
   palette: Palette,
   blocklist: Blocklist,
 ) {
-  require is_settled(word, before, text, palette, blocklist), before.bytes.is_prefix_of(after)
+  require is_settled(word, before, text, stamps, palette, blocklist),
+    before.bytes.is_prefix_of(after)
   require after.is_boundary(before.size)
-  claim is_settled(word, after, text, palette, blocklist)
+  claim is_settled(word, after, text, stamps, palette, blocklist)
 }
 
 // A character stays at its offset if it has no substitute, or if its word was left.
@@ -109,11 +114,12 @@ pub proof fn leftover_stays(
   word: Span,
   filled: Str,
   text: Str,
+  stamps: [Span],
   palette: Palette,
   blocklist: Blocklist,
   at: Int,
 ) {
-  require is_settled(word, filled, text, palette, blocklist), word.start <= at < word.end
+  require is_settled(word, filled, text, stamps, palette, blocklist), word.start <= at < word.end
   claim if char_at(text, at) is some(char)
       and (palette.is_stuck(char) or is_left(word, filled, text)) {
     char_at(filled, at) == char

@@ -52,7 +52,10 @@ pub fn Site.fixed_places(self) -> List<Int> {
 
 pub fn Site.keeps_markup(self, filler: Str) -> Bool { @opener?.allows(filler) else true }
 
-pub fn Site.keeps_limits(self, filler: Str) -> Bool { @limits.all(limit => limit.allows(filler)) }
+// The first test shows the proofs that a word with no limits is refused nothing.
+pub fn Site.keeps_limits(self, filler: Str) -> Bool {
+  @limits.is_empty() or @limits.all(limit => limit.allows(filler))
+}
 
 pub fn Site.is_padded(self) -> Bool {
   not @limits.is_empty() and @limits.all(limit => limit.is_padded())

@@ -10,8 +10,24 @@ const short_time_size = "10:30".size
 
 // Reads from the left, and takes the longest that fits.
 pub fn find(text: Str) -> List<Span> {
+  claim spans.are_in_order(result, text) and every stamp in result { is_stamp(stamp, text) }
+
+  // One is only passed over for another that overlaps it, and starts earlier or is longer.
+  claim every span: Span {
+    if is_stamp(span, text) {
+      any stamp in result { takes_over(stamp, span) }
+    }
+  }
+
   var found = List<Span>(), at = 0
   while at < text.size {
+    invariant spans.are_in_order(found, text) and every stamp in found { stamp.end <= at }
+    invariant every span: Span {
+      if is_stamp(span, text) and span.start < at {
+        any stamp in found { takes_over(stamp, span) }
+      }
+    }
+
     if longest_at(text, at) is some(stamp) {
       found.push(stamp)
       at = stamp.end
@@ -24,6 +40,16 @@ pub fn find(text: Str) -> List<Span> {
 }
 
 fn longest_at(text: Str, start: Int) -> Span? {
+  claim if result is some(stamp) {
+    stamp.start == start < stamp.end and stamp.fits(text) and is_stamp(stamp, text)
+  }
+
+  claim every other: Span {
+    if is_stamp(other, text) and other.start == start {
+      result is some(stamp) and other.end <= stamp.end
+    }
+  }
+
   if not text[start].is_digit() { return none }
   for size in [date_size, long_time_size, short_time_size] {
     span = Span { start, end: start + size }
@@ -69,6 +95,8 @@ fn stands_apart(span: Span, text: Str) -> Bool {
 // Returns the offset of each T that's all that stands between a date and a time, and of each Z that
 // directly follows such a time or its fraction of a second.
 pub fn letter_offsets(text: Str, found: [Span]) -> Set<Int> {
+  claim every at in result { text.get(at) is some('T' | 'Z') }
+
   var offsets = Set<Int>()
   for i, first in found {
     second = found.get(i + 1) else break
@@ -89,4 +117,12 @@ fn end_with_fraction(text: Str, stamp: Span) -> Int {
   if stamp.size() != long_time_size or text.get(stamp.end) != '.' { return stamp.end }
   end = text.bytes.skip(stamp.end + 1, ascii_digits)
   if end > stamp.end + 1 { end } else { stamp.end }
+}
+
+spec fn is_stamp(span: Span, text: Str) -> Bool {
+  span.fits(text) and is_real(span, text) and stands_apart(span, text)
+}
+
+spec fn takes_over(stamp: Span, other: Span) -> Bool {
+  stamp.start < other.start < stamp.end or stamp.start == other.start and other.end <= stamp.end
 }

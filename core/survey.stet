@@ -14,6 +14,30 @@ pub data Survey {
 }
 
 pub fn Survey.new(text: Str, protected: [Span], valid_dates: Bool) -> Survey fails BadSpan {
+  claim fails == protected.any(span => not span.fits(text))
+  claim if succeeds {
+    identical(result.text, text) and spans.are_in_order(result.words, text)
+  }
+
+  claim if succeeds {
+    spans.are_clear_of(result.words, protected + result.separators)
+  }
+
+  claim if succeeds {
+    words.are_the_words(result.words, text, protected + result.separators)
+  }
+
+  claim if succeeds and not valid_dates {
+    result.stamps.is_empty() and result.separators.is_empty()
+  }
+
+  claim if succeeds and valid_dates { result.stamps == stamps.find(text) }
+  claim if succeeds {
+    every letter in result.separators {
+      letter.end == letter.start + 1 and text.get(letter.start) is some('T' | 'Z')
+    }
+  }
+
   all = words.find(text, protected)
   if not valid_dates { return Survey { text, words: all } }
 
@@ -34,6 +58,15 @@ pub fn Survey.neighbors(self, index: Int, earlier: Str) -> Neighbors {
 }
 
 pub fn Survey.stamp_at(self, at: Int) -> Span? {
+  claim if result is not none { spans.covers(@stamps, at) }
+
   stamp = try @stamps.get(@stamps.partition_point(other => other.end <= at))
   if stamp.start <= at { stamp } else { none }
+}
+
+// Only a bug could make this panic, and then no filler is better than one with a false date.
+pub fn Survey.check_stamps(self, filled: [u8]) {
+  claim every stamp in @stamps { stamps.is_real(stamp, filled) }
+
+  if not @stamps.all(stamp => stamps.is_real(stamp, filled)) { panic("filler keeps dates real") }
 }

@@ -127,6 +127,13 @@ pub spec fn is_open_wording(text: [u8], protected: [Span], at: Int) -> Bool {
   is_wording_at(text, at) and not covers(protected, at)
 }
 
+// The spans hold all of the wording that isn't protected, and each is one whole word.
+pub spec fn are_the_words(found: [Span], text: Str, protected: [Span]) -> Bool {
+  (every at in 0..text.size {
+    if is_open_wording(text, protected, at) { covers(found, at) }
+  }) and every word in found { is_whole_word(word, text, protected) }
+}
+
 // The span starts with wording, and takes all that continues it, up to a protected span.
 pub spec fn is_whole_word(word: Span, text: [u8], protected: [Span]) -> Bool {
   char_at(text, word.start) is some(first)
