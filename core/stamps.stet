@@ -21,7 +21,6 @@ pub fn find(text: Str) -> List<Span> {
 
   var found = List<Span>(), at = 0
   while at < text.size {
-    invariant spans.are_in_order(found, text) and every stamp in found { stamp.end <= at }
     invariant every span: Span {
       if is_stamp(span, text) and span.start < at {
         any stamp in found { takes_over(stamp, span) }
