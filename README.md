@@ -41,6 +41,29 @@ A `Span { start, end }` counts bytes, and stops before `end`. Spans may overlap 
 | `blocked` | none | No word is replaced by one of these, in any capitals and with any accents. They match whole words. |
 | `match_repeats` | false | A repeated word or number gets the same filler each time, in its own capitals. |
 | `width_tolerance_percent` | 2 | How close a word's width should be. If no such word turns up, the closest is used. |
+| `valid_dates` | false | Each date and time becomes another real one, as [Dates and times](#dates-and-times) says. |
+
+## Dates and times
+```stet
+line = "2024-02-29T10:30:59.123Z Order failed"
+shared = filler.fill(line, Random.below(Int.max_value()), [alphabets.latin], [], Options { valid_dates: true })
+// Such as: 7553-08-14T21:07:42.860Z Ubaro vidila
+```
+
+With `valid_dates`, all four calls know these forms:
+
+| Form | Written like | What counts |
+|-|-|-|
+| A date | `2024-02-29` | A real day of the Gregorian calendar, in a year from 0001 to 9999. |
+| A time | `10:30` or `10:30:59` | Hours from 00 to 23, and minutes and seconds from 00 to 59. |
+
+Each has just that many ASCII digits, and no digit directly before or after it. They're read from the left, the longest first, and don't overlap. In a page, they count in any text or value that's filled, unless a tag or a comment splits them. Anything else, such as `29/02/2024` or `2023-02-29`, is filled as ordinary numbers.
+
+A capital T that's all that stands between a date and a time stays. So does a capital Z that's a word by itself and directly follows that time, or its fraction of a second, such as `.123`. Neither is reported, and the fraction is an ordinary number.
+
+**The order of dates and times isn't kept, and nor are the gaps between them.** So an end may come before its start.
+
+The other rules still hold. What you protect stays, each other number changes and isn't a blocked one, and with `match_repeats` it matches its repeats in and out of dates. A number that has no such filler in a real date is left and reported, as a month is if you block 01 to 12.
 
 ## Web pages
 ```stet
@@ -89,14 +112,15 @@ The letters of a flag, such as 🇸, and invisible tag characters stay as they a
 The blocklist and `match_repeats` work on whole words. In Chinese, Japanese or Thai, a word is a whole run of one script, so they do little there.
 
 ## What's proved
-These hold for every call of `fill` or `fill_partly` that doesn't panic or hang. They take the `unicode` package as given.
+These hold for every call of `fill` or `fill_partly` that doesn't panic or hang. They take the `unicode` package as given. With `valid_dates`, a T or a Z that stays doesn't count as wording. No other character is let off, but which T and Z stay is only tested.
 - Every character keeps its byte offset, its script, its columns on a terminal, its case and its Unicode category, so capitals stay capitals and digits stay digits.
 - Protected spans are unchanged, and so is every character that isn't wording.
 - All of the other wording is found, and split into whole words.
 - Each word becomes one that doesn't read alike with it or with anything on the blocked list, or else it's left as it was, and every character of it is reported. Each candidate is checked for this as it's drawn. A word as a whole changes, but a letter in it may land on itself or only change its accent.
 - A character that the alphabets have no substitute for is reported, even if the rest of its word is replaced.
 - The leftovers are in order, and none is listed twice. Each is unprotected wording that's still in the text at that offset. Its reason is `:no_letter` exactly when it has no substitute, and otherwise its whole word was left.
-- With nothing blocked, a word is only left if the alphabets can't spell one in its shape that reads differently. With a blocklist, every such spelling has to be blocked, alone or as part of a longer word.
+- With nothing blocked, a word is only left if the alphabets can't spell one in its shape that reads differently. With a blocklist, every such spelling has to be blocked, alone or as part of a longer word. With `valid_dates`, this leaves out the numbers of a date or a time.
+- With `valid_dates`, the dates and times are found from the left, the longest first, and none is missed. That each is still a real date or time in the filler is checked on every call, which would panic otherwise.
 - Both calls fail with `BadSpan` exactly when a span is bad. Otherwise `fill` returns the text of `fill_partly` if that has no leftovers, and fails with those leftovers if it has.
 
 Less is proved of `fill_html` and `fill_html_partly`:
@@ -112,6 +136,7 @@ The proofs share a few definitions with the code, so a slip in one of those woul
 - That a mark or a sign is only replaced by one that's used in the same script, where Unicode gives it no script of its own.
 - Which characters continue a word, and that words are compared without regard to case, invisible characters or encoding.
 - Which words read alike. Taking off marks and strokes is tried on every assigned character.
+- What's a real date or time, and that no digit is beside it.
 - Which spans are bad, and that `spans_of` finds each place where a string appears.
 
 So are these, mostly on generated texts with accents, invisible characters and letters such as ß, ı and ς:
@@ -121,6 +146,11 @@ So are these, mostly on generated texts with accents, invisible characters and l
 - That the Latin alphabet covers Latin-1 and Latin Extended-A, except µ, and that powers and fractions keep their widths with the default tolerance.
 - Widths. With the ready-made alphabets, a test paragraph stays within 2% of its width in English, German, French, Polish, Czech, Turkish, Vietnamese, Russian, Serbian and Greek. Ukrainian comes out about 5% wider, unless you list і and ї as vowels in an alphabet that comes first.
 - That no input makes it panic or hang. Indexes and sums that aren't proved safe are checked at run time. It fills about 3 MB of prose a second, and test/large.stet tries lopsided texts of up to 2 MB, and blocklists that have every word of some length.
+
+For `valid_dates`, these are tested, in texts and in pages:
+- That dates and times come out real, that a number in one is only left if it has no filler, and that repeats match. This is tried on generated dates with protected digits, references and blocked numbers.
+- Which T and Z stay, where dates count in a page, and that the filler varies with the seed, all on examples.
+- Speed. test/large_dates.stet tries a log of 2 MB, which takes about half a second, or up to five if every number in its dates is blocked.
 
 For web pages, these are tested:
 - That the filler has the same tags, attributes, comments and references, and that protected and kept spans stay. This is tried on generated scraps of markup, with the `html` package's tokenizer in place of a browser. The package shares that tokenizer's scanning, and hasn't been compared with a real browser.
