@@ -112,23 +112,31 @@ The letters of a flag, such as 🇸, and invisible tag characters stay as they a
 The blocklist and `match_repeats` work on whole words. In Chinese, Japanese or Thai, a word is a whole run of one script, so they do little there.
 
 ## What's proved
-These hold for every call of `fill` or `fill_partly` that doesn't panic or hang. They take the `unicode` package as given. With `valid_dates`, a T or a Z that stays doesn't count as wording. No other character is let off, but which T and Z stay is only tested.
+*Wording* is what has to be replaced: letters, marks, numbers and symbols that spell a letter. The proofs cover every call that doesn't panic or hang, and they trust the `unicode` package.
+
+For `fill` and `fill_partly`:
 - Every character keeps its byte offset, its script, its columns on a terminal, its case and its Unicode category, so capitals stay capitals and digits stay digits.
 - Protected spans are unchanged, and so is every character that isn't wording.
 - All of the other wording is found, and split into whole words.
-- Each word becomes one that doesn't read alike with it or with anything on the blocked list, or else it's left as it was, and every character of it is reported. Each candidate is checked for this as it's drawn. A word as a whole changes, but a letter in it may land on itself or only change its accent.
+- Each word is either replaced, or left with every character reported.
+- A replaced word doesn't read alike with the real one, or with anything on the blocked list. Each candidate is checked for this as it's drawn. Some of its letters may stay, or only change their accents.
 - A character that the alphabets have no substitute for is reported, even if the rest of its word is replaced.
-- The leftovers are in order, and none is listed twice. Each is unprotected wording that's still in the text at that offset. Its reason is `:no_letter` exactly when it has no substitute, and otherwise its whole word was left.
-- With nothing blocked, a word is only left if the alphabets can't spell one in its shape that reads differently. With a blocklist, every such spelling has to be blocked, alone or as part of a longer word. With `valid_dates`, this leaves out the numbers of a date or a time.
-- With `valid_dates`, the dates and times are found from the left, the longest first, and none is missed. That each is still a real date or time in the filler is checked on every call, which would panic otherwise.
+- The leftovers are in order, and none is listed twice. Each is unprotected wording that's still in the text at that offset. Its reason is `:no_letter` if it has no substitute. Otherwise it's `:no_word`, and its whole word was left.
+- A word is only left if all that the alphabets can spell in its shape reads alike with it, or is blocked, alone or as part of some longer word. That the longer word is really there in the text is only tested.
 - Both calls fail with `BadSpan` exactly when a span is bad. Otherwise `fill` returns the text of `fill_partly` if that has no leftovers, and fails with those leftovers if it has.
 
-Less is proved of `fill_html` and `fill_html_partly`:
+For those two calls with `valid_dates`:
+- The dates and times are found from the left, the longest first, and none is missed.
+- Every call checks that each is still a real date or time in the filler, and would panic otherwise.
+- The rules above still hold, with two gaps. A capital T or Z may stay without being reported, and it's only tested that this happens just in a timestamp. It's also only tested that a number in a date or a time is replaced whenever it can be.
+
+For `fill_html` and `fill_html_partly`, much less is proved:
 - The filler has as many bytes as the page.
 - Both fail with `BadSpan` exactly when a span is bad. Otherwise `fill_html` returns the text of `fill_html_partly` if that has no leftovers, and fails with those leftovers if it has.
-- The filler that's chosen for a word has its shape, and doesn't read alike with it or with a blocked word. Finding a page's words, and writing their filler into it, are only tested.
 
-All four calls are declared to use no clock, random source or other port, so the same arguments give the same filler.
+They choose each word's filler with the same proved code as `fill`. But it's only tested that a page's wording ends up replaced or reported, that no blocked word appears, that its markup and your protected spans stay, and that its dates stay real.
+
+All four calls use no clock, random source or other outside input, so the same arguments give the same filler.
 
 ## What's only tested
 The proofs share a few definitions with the code, so a slip in one of those would get past them. These are tested:
