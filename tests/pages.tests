@@ -83,6 +83,27 @@ test "the layout attributes are those of the ticket" {
       + "xmlns viewBox d points fill stroke transform"
 }
 
+test "a name or a doctype that may be wording is listed, and stays" {
+  check(`<p>«Mail» <‹ann.smith@corp.com›> «now»</p>`)
+  check(`<img alt="«Ann» "‹Bo"› ‹Smith"›>`)
+  check(`‹<!DOCTYPE html Ann earns 52000 <p>›«x»`)
+}
+
+test "listing one doesn't change the filler" {
+  expect fill_html("<p>Mail <ann.smith@corp.com> now</p>", 1, ready)
+    == "<p>Joze <ann.smith@corp.com> vew</p>"
+  expect fill_html(`<img alt="Ann "Bo" Smith">`, 1, ready) == `<img alt="Ucu "Bo" Smith">`
+  expect fill_html("<!DOCTYPE html Ann earns 52000 <p>x", 1, ready)
+    == "<!DOCTYPE html Ann earns 52000 <p>a"
+}
+
+test "names are listed in order with the values, unless they're well known" {
+  (start, end) =
+    (`<!doctype HTML><HTML lang="‹en›"><a href="«x»"`, ">«z»</a><‹my-card›></‹my-card›>")
+  check(start + ` ‹data-ann›="«y»"` + end)
+  check(start + ` data-ann="‹y›"` + end, layout_attributes + ["data-ann"])
+}
+
 test "what only looks like a tag is filled" {
   check(
     `«1» < «2» <script>«x» = "<«b»>«Ann»</«b»>"</script>`
