@@ -8,7 +8,7 @@
 2. My text looks the same: capitals, scripts, digits, punctuation and spaces are all where they were.
 3. The spans that I protect are unchanged. In a page, so is all of a reference that one partly covers.
 4. No word is replaced by itself or by a word that I blocked, whatever accents either has. In a page, that's as a browser shows them.
-5. Nothing of my wording is left without my being told, and a word is only left if no filler is allowed for it. In a page, that's however it's written, and apart from the markup that's said to stay.
+5. Nothing of my wording is left without my being told, and a word is only left if no filler is allowed for it. In a page, that's however it's written, and apart from well-known names. Listing a span as kept tells me.
 6. Repeated words match if I ask for that, and otherwise only by chance.
 7. The same text, seed and settings give me the same filler.
 8. A browser finds the same tags, attributes, comments and references in a page's filler as in my page, at the same offsets.
@@ -51,7 +51,8 @@
 ### In a page
 - A page is read as a whole document, by today's HTML standard with scripts off. So `<noscript>` holds markup, a `<style>` in a `<select>` is a style element, and a `<td>` outside any table closes nothing.
 - Outside SVG and MathML, `<![CDATA[…]]>` is a comment, so the word "CDATA" is filled there.
-- All of a doctype stays, wherever it is, and it isn't listed as kept.
+- All of a doctype stays, wherever it is. One with any other spacing than `<!DOCTYPE html>`, or without its `>`, is listed as kept.
+- A name that isn't well known is listed each time that it appears, in an end tag too, and even if it has no wording. Tags and attributes share one list of well-known names, which has the `aria-` attributes that SVG lists.
 - A link or a meta tag keeps every value only if it's a start tag, and the whole of its first `rel`, `name` or `http-equiv` matches once it's decoded. So `rel="alternate stylesheet"` doesn't count. Otherwise a repeated attribute, or one in an end tag, is treated as any other.
 - A kept span is listed even if it's protected too. A value that only stays because it's protected isn't listed.
 - In SVG, a style element can hold markup. Each run of its own text is a kept span, and a comment or the text of another element inside it is filled.

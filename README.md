@@ -88,7 +88,12 @@ The page is read as a browser with scripts off reads it, even if it's sloppy or 
 
 Those names and values match in any ASCII capitals. Everything else is filled: text, comments, scripts, other values such as alt and href, and a tag that the page's end cuts off. **So filled scripts and links stop working.**
 
-**What stays can carry wording,** as `class="ann-salary"` or a style sheet's comment does. `kept` has the span of each nonempty value and style text that stayed as layout, in order, so read them before you share the page. They aren't leftovers, and don't fail `fill_html`. The names of tags and attributes can carry wording too, and so can the doctype, and those aren't listed.
+**What stays can carry wording,** as `class="ann-salary"` or a style sheet's comment does. So can a name, since a browser takes `<ann@corp.com>` for a tag. `kept` lists these spans in order, so read them before you share the page. They aren't leftovers, and don't fail `fill_html`.
+- Each nonempty value and style text that stayed as layout.
+- Each name of a tag or an attribute that isn't *well known*. A name is well known if it's in `layout`, or on a fixed list of names from HTML, SVG and MathML, in any ASCII capitals. That list is in core/names.stet, and has no `data-` names.
+- The whole of any doctype but `<!DOCTYPE html>`, in any ASCII capitals.
+
+**A word that happens to be a well-known name still stays unlisted,** as "address" does in `Write to <address> today`.
 
 A character reference counts as its character wherever a browser decodes it. One with no wording, such as `&amp;`, stays. One with wording becomes a decimal reference of the same length, so `&eacute;` may become `&#00228;`, and a repeat may differ where its filler doesn't fit. If no substitute fits, as with `&pi;`, or it stands for two characters, it stays and is reported at its `&`.
 
@@ -162,6 +167,7 @@ For `valid_dates`, these are tested, in texts and in pages:
 
 For web pages, these are tested:
 - That the filler has the same tags, attributes, comments and references, and that protected and kept spans stay. This is tried on generated scraps of markup, with the `html` package's tokenizer in place of a browser. The package shares that tokenizer's scanning, and hasn't been compared with a real browser.
+- That no letter stays unless it's listed, reported or part of well-known markup. This is tried on generated scraps of markup.
 - That each word is hidden or reported however it's written, is only left if nothing else fits, isn't blocked across inline tags, and matches its repeats. This is tried on generated pages.
 - What stays and what's listed as kept, the widths of references, and where SVG and MathML end, all on examples. Only a browser's tree says where those end, and the package follows a simpler one: it ignores quirks mode and a form inside a form, and only roughly mends formatting tags that overlap. So a page that has such faults around an unclosed `<svg>` or `<math>`, or inside one, may be misread from there on.
 - Speed. test/large_pages.stet tries ordinary and sloppy pages of 3 MB, which each take under two seconds.

@@ -59,8 +59,8 @@ pub data Leftover { offset: Int, char: Char, reason: Reason }
 // The text still has each of the leftovers, so look at them before you share it.
 pub data Filled { text: Text, leftovers: List<Leftover> }
 
-// `kept` has the values and the style sheets that were taken for layout, in order. They can carry
-// wording too, so read them before you share the text.
+// `kept` has the values and the style sheets that were taken for layout, and the names and doctypes
+// that aren't well known, in order. They can carry wording, so read them before you share the text.
 pub data FilledPage { text: Text, leftovers: List<Leftover>, kept: List<Span> }
 
 pub data Incomplete { leftovers: List<Leftover> } where not leftovers.is_empty()

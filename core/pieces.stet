@@ -4,13 +4,14 @@
 import html
 import html/scan
 import ./elements { Elements }
+import ./names
 import ./spans { Span }
 
 pub type Role =
   | text       // A reader sees this as part of the page's running text.
   | more_text  // So is this, and nothing that a reader sees parts it from the text before it.
   | aside      // This touches nothing outside it, as a comment or a value doesn't.
-  | kept       // This is taken for layout, and stays.
+  | kept       // This stays, as layout or as a name that isn't well known.
 
 // These elements hold no markup but their own end tag, and plaintext hasn't even that.
 pub type RawElement =
@@ -107,6 +108,8 @@ fn Scanner.read_comment(edit self, start: Int) -> Int {
   scan.Comment { text_start, text_end, end } = scan.comment(@page, start)
   if starts_doctype(@page[start..]) {
     @is_in_run = false
+    is_usual = @page[start..end].equals_no_case_ascii("<!doctype html>")
+    if not is_usual { @add(start, end, :kept, :literal) }
   } else if @page[start..text_start] == "<!" {
     @add(text_start, text_end, :aside, if is_foreign { :foreign_declaration } else { :declaration })
   } else {
@@ -150,13 +153,22 @@ fn Scanner.read_end_tag(edit self, start: Int) -> Int {
 
 fn Scanner.add_tag(edit self, written: WrittenTag, keeps_all: Bool) {
   if not is_inline(written.tag.name) { @is_in_run = false }
+  @add_name(written.tag.name, written.name)
   for i, value in written.values {
     name = written.tag.attributes[i].0
+    @add_name(name, written.attribute_names[i])
     if keeps_all or @layout.has(name) {
       @add(value.start, value.end, :kept, :value)
     } else {
       @add(value.start, value.end, :aside, :value, elements.reads_value(written.tag.name, name))
     }
+  }
+}
+
+// A browser takes any wording inside a tag for a name, as with `<ann@corp.com>`.
+fn Scanner.add_name(edit self, name: Str, span: Span) {
+  if not names.is_standard(name) and not @layout.has(name) {
+    @add(span.start, span.end, :kept, :literal)
   }
 }
 
@@ -208,9 +220,15 @@ fn has_value(tag: html.Tag, name: Str, wanted: Str) -> Bool {
   tag.get(name) is some(value) and value.equals_no_case_ascii(wanted)
 }
 
-// `values` says where each of the tag's attributes has its value. `end` is none if the page's end
-// cuts the tag off.
-data WrittenTag { tag: html.Tag, values: List<Span>, end: Int? }
+// The spans say where the tag has its name, and each attribute its name and its value. `end` is
+// none if the page's end cuts the tag off.
+data WrittenTag {
+  tag: html.Tag,
+  name: Span,
+  attribute_names: List<Span>,
+  values: List<Span>,
+  end: Int?,
+}
 
 const spaces = ascii_set(" \t\n\r\u{c}")
 const name_ends = ascii_set(" \t\n\r\u{c}/>")
@@ -218,7 +236,9 @@ const name_ends = ascii_set(" \t\n\r\u{c}/>")
 // `scan.tag` leaves out a repeated attribute, whose value has wording all the same.
 fn tag_at(page: Str, name_start: Int) -> WrittenTag {
   var at = name_start + (page.bytes[name_start..].find_in(name_ends) else page.size - name_start)
-  var tag = html.Tag { name: page[name_start..at].lower_ascii() }, values = List<Span>()
+  tag_name = Span { start: name_start, end: at }
+  var tag = html.Tag { name: page[name_start..at].lower_ascii() }
+  var attribute_names = List<Span>(), values = List<Span>()
   while at < page.size and page[at] != '>' {
     tag.is_self_closing = page[at] == '/'
     if tag.is_self_closing or spaces.has(page[at]) {
@@ -230,9 +250,16 @@ fn tag_at(page: Str, name_start: Int) -> WrittenTag {
     name = page[attribute.name_start..attribute.name_end].lower_ascii()
     value = html.unescape_attribute(page[attribute.value_start..attribute.value_end])
     tag.attributes.push((name, value))
+    attribute_names.push(Span { start: attribute.name_start, end: attribute.name_end })
     values.push(Span { start: attribute.value_start, end: attribute.value_end })
     at = end
   }
 
-  WrittenTag { tag, values, end: if at < page.size { at + 1 } else { none } }
+  WrittenTag {
+    tag,
+    name: tag_name,
+    attribute_names,
+    values,
+    end: if at < page.size { at + 1 } else { none },
+  }
 }

@@ -25,7 +25,7 @@ test "values are found however they're written" {
     `<p CLASS="‹a b›" title='«c > d»' alt=«e/» hidden lang="">«f»</p>`,
     "<p\r\nclass\u{c}=\t‹a›\rtitle = \"«b»\"alt='«c»'/x=«d»>",
     `<p title=«a» title=«b» class=‹c› class=‹d›></p title="«e>»" class=‹f›>`,
-    `<p =a =«=b» "c"=«d"e» f=>«g»`,
+    `<p ‹=a› =«=b» ‹"c"›=«d"e» ‹f›=>«g»`,
     `«<é 1 < 2 <3»`,
   )
 
@@ -44,11 +44,23 @@ test "a style sheet's link and two meta tags keep every value" {
   expect drawn(undrawn(drawing)) == drawing
 }
 
+test "a name is kept wherever it stays, unless it's well known" {
+  drawing = each(
+    `<‹Ann›/‹bo›/ ‹bo›=«c» ‹data-›></‹Ann› ‹é›>`,
+    `<script ‹ann›>«<ann>»</script ‹ann›><link rel=‹stylesheet› ‹ann›=‹b›>`,
+    `<svg VIEWBOX=«a»><foreignObject><math><MI mathvariant><p ‹ſpan› aria-label ‹aria-ann›>`,
+    `<!DocType HTML>‹<!DOCTYPE  html>›‹<!DOCTYPE html >›‹<!DOCTYPE html›`,
+    `«<ann bo»`,
+  )
+
+  expect drawn(undrawn(drawing)) == drawing
+}
+
 test "comments end where a browser ends them" {
   drawing = each(
     `<!--« a > b -- c »--><!--«d»--!><!--><!---><!---->«e»`,
     `<!«a»><«?b?»></« c»></«1»><!«[CDATA[d»>«e]]>»`,
-    `<!DOCTYPE html PUBLIC "a"><!doctype>«b»<!«doctyp»><!doctype c`,
+    `‹<!DOCTYPE html PUBLIC "a">›‹<!doctype>›«b»<!«doctyp»>‹<!doctype c›`,
     `<!--«a <p>b»`,
     `<!«a»`,
   )
@@ -90,7 +102,7 @@ test "text touches across comments and inline tags" {
   drawing = each(
     `«a»<B>+«b»</b><!--«c»--><a href=«d»>+«e»</>+«f»<wbr/>+«g»`,
     `«a»<i><u><em><strong><span><mark>+«b»`,
-    `«a»<br>«b»<b><p></b>«c»</div>«d»<sup>«e»<!doctype>«f»`,
+    `«a»<br>«b»<b><p></b>«c»</div>«d»<sup>«e»‹<!doctype>›«f»`,
   )
 
   expect drawn(undrawn(drawing)) == drawing

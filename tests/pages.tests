@@ -104,6 +104,11 @@ test "names are listed in order with the values, unless they're well known" {
   check(start + ` data-ann="‹y›"` + end, layout_attributes + ["data-ann"])
 }
 
+test "my layout list makes any name well known, and the default one's names don't need it" {
+  check("<my-card></MY-CARD><‹my-list›>", ["My-Card"])
+  check("<p {layout_attributes.join(" ")}>", [])
+}
+
 test "what only looks like a tag is filled" {
   check(
     `«1» < «2» <script>«x» = "<«b»>«Ann»</«b»>"</script>`
