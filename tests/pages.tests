@@ -372,6 +372,16 @@ test "an SVG picture keeps its shapes and its style" {
   )
 }
 
+test "a textarea holds text after a sloppy form, or a frameset that's ignored" {
+  start =
+    each("<span><form><svg></form></span>", "<form><span><form><svg></span>", "</br><frameset>")
+  check("{start}<textarea>«mail» <«ann»@«corp».«com»> «now»</textarea>")
+}
+
+test "SVG outlasts a noscript in the head" {
+  check("<head><noscript><svg></noscript><textarea><b>«Ann»</b></textarea>")
+}
+
 test "filler never starts CDATA" (seed: Int) {
   page = "<svg><![CDATZ[>"
   protected = [Span { start: 0, end: 12 }]
