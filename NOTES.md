@@ -14,6 +14,8 @@
 8. A browser finds the same tags, attributes, comments and references in a page's filler as in my page, at the same offsets.
 9. If I ask for valid dates, each date and time in my text is a real one in the filler.
 
+In a page, these hold for the package's own reading of it, whose tree is simpler than a browser's. The two can differ after any sloppy markup that's before or inside SVG or MathML, or before a frameset. From there on a real tag may be filled, against rule 8, or text may be taken for markup. Rule 5 still holds then, since a name that stays is listed unless it's well known.
+
 ## Other rules that a user would notice
 - The calls for plain text parse no markup, so their caller passes the spans that stay.
 - The plain call fails on a leftover, since a list beside a result is easy to ignore.
@@ -49,7 +51,7 @@
 - In a page, a reference counts as its character in a date or a time. `</>`, a NUL and the delimiters of CDATA split one, as a tag does. A digit on the other side of any of those isn't directly before or after it.
 
 ### In a page
-- A page is read as a whole document, by today's HTML standard with scripts off. So `<noscript>` holds markup, a `<style>` in a `<select>` is a style element, and a `<td>` outside any table closes nothing.
+- Within the limit above, a page is read as a whole document, by today's HTML standard with scripts off. So even a fragment starts in the head, `<noscript>` holds markup, a `<style>` in a `<select>` is a style element, and a `<td>` outside any table closes nothing.
 - Outside SVG and MathML, `<![CDATA[…]]>` is a comment, so the word "CDATA" is filled there.
 - All of a doctype stays, wherever it is. One with any other spacing than `<!DOCTYPE html>`, or without its `>`, is listed as kept.
 - A name that isn't well known is listed each time that it appears, in an end tag too, and even if it has no wording. Tags and attributes share one list of well-known names, which has the `aria-` attributes that SVG lists.

@@ -79,7 +79,7 @@ for left in filled.leftovers { Console.print("Not replaced: {left.char}") }
 for span in filled.kept { Console.print("Kept: {page[span.start..span.end]}") }  // note, top
 ```
 
-The page is read as a browser with scripts off reads it, even if it's sloppy or a fragment. Offsets count its own bytes. These stay:
+The page is read as a browser with scripts off reads it, even if it's sloppy or a fragment, within [one limit](#sloppy-pages). Offsets count its own bytes. These stay:
 - The doctype, the names of tags and attributes, and the delimiters of comments and CDATA.
 - The text of a style element.
 - The values of the attributes in `layout`. By default that's `filler.layout_attributes`, which has class, id, style, width and 30 others.
@@ -98,6 +98,11 @@ Those names and values match in any ASCII capitals. Everything else is filled: t
 A character reference counts as its character wherever a browser decodes it. One with no wording, such as `&amp;`, stays. One with wording becomes a decimal reference of the same length, so `&eacute;` may become `&#00228;`, and a repeat may differ where its filler doesn't fit. If no substitute fits, as with `&pi;`, or it stands for two characters, it stays and is reported at its `&`.
 
 A tag or a comment ends a word. But words still touch, for blocking, across comments and the tags a, b, i, u, em, strong, span, mark and wbr. Filler that would make or break markup, as by turning `&zz;` into `&lt;`, is ruled out as a blocked word is.
+
+### Sloppy pages
+Only a browser's tree says where SVG and MathML end, and whether a frameset counts. That decides whether an element such as a textarea holds text or markup. The package follows a simpler tree, so **any page with sloppy markup before or inside an `<svg>` or a `<math>`, or before a `<frameset>`, may be misread from there on.** Quirks mode, formatting tags that overlap, ruby and a table's parts in a template are some of the causes, and there are others.
+
+On a misread page, a real tag may be filled as text. Or text may be taken for markup, and then it stays and is listed as markup would be.
 
 ## Alphabets
 `alphabets.latin`, `alphabets.cyrillic` and `alphabets.greek` have the widths of DejaVu Sans. You can measure them in your own font, in any unit, or make others:
@@ -169,5 +174,6 @@ For web pages, these are tested:
 - That the filler has the same tags, attributes, comments and references, and that protected and kept spans stay. This is tried on generated scraps of markup, with the `html` package's tokenizer in place of a browser. The package shares that tokenizer's scanning, and hasn't been compared with a real browser.
 - That no letter stays unless it's listed, reported or part of well-known markup. This is tried on generated scraps of markup.
 - That each word is hidden or reported however it's written, is only left if nothing else fits, isn't blocked across inline tags, and matches its repeats. This is tried on generated pages.
-- What stays and what's listed as kept, the widths of references, and where SVG and MathML end, all on examples. Only a browser's tree says where those end, and the package follows a simpler one: it ignores quirks mode and a form inside a form, and only roughly mends formatting tags that overlap. So a page that has such faults around an unclosed `<svg>` or `<math>`, or inside one, may be misread from there on.
+- What stays and what's listed as kept, the widths of references, and where SVG and MathML end, all on examples.
+- That forms, the head and framesets are read as the HTML standard says. This is tried on generated rows of 18 kinds of tag, against a model of the standard's tree builder. Other [sloppy pages](#sloppy-pages) may be misread.
 - Speed. test/large_pages.stet tries ordinary and sloppy pages of 3 MB, which each take under two seconds.

@@ -30,6 +30,9 @@ table kind_of(name: Str) -> Kind {
 
 const headings: [Str] = ["h1", "h2", "h3", "h4", "h5", "h6"]
 
+// Inside one of these, the rules for a table's rows no longer apply.
+const table_contents: [Str] = ["td", "th", "caption", "template"]
+
 // Each of these is the depth of the nearest open element of some kind. The root, at 0, is of all.
 data Nearest { html: Int = 0, special: Int = 0, boundary: Int = 0, item_boundary: Int = 0 }
 
@@ -50,8 +53,26 @@ fn Name.has_own_formatting(self) -> Bool { @kind is :boundary and @text is not "
 // take quadratic time, where this only goes by their names.
 const most_alike = 3
 
-// A frameset takes the place of a body that's still blank, and then all else is ignored.
-type Body = blank | begun | frameset
+// Every page starts in its head, even with no tag for it. A noscript there ends at almost any tag,
+// so it isn't among the open elements. After a frameset, all else is ignored.
+type Stage = head | head_noscript | after_head | body | frameset
+
+table stage_after_start(stage: Stage, name: Str) -> Stage {
+  _                       | "html" or "head" or "basefont" or "bgsound" or "link" or "meta" => stage
+  _                       | "noframes" or "style" => stage
+  :head or :head_noscript | "noscript"            => :head_noscript
+  :head_noscript          | "base" or "script" or "template" or "title" => :head
+  _                       | "base" or "script" or "template" or "title" => stage
+  _                       | "frameset"            => :frameset
+  _                       | _                     => :body
+}
+
+table stage_after_end(stage: Stage, name: Str) -> Stage {
+  :head_noscript       | "noscript"       => :head
+  :head                | "head"           => :after_head
+  :head or :after_head | "body" or "html" => :body
+  _                    | _                => stage
+}
 
 pub type Elements {
   open: List<Element> = [Element { id: 0 }],
@@ -63,7 +84,11 @@ pub type Elements {
   // page has a list of these, and so has each open cell or object.
   unfinished: List<List<Int>> = [[]],
 
-  body: Body = :blank,
+  stage: Stage = :head,
+  is_blank: Bool = true,  // A frameset could still take the place of the body.
+
+  // The depth where the last form was opened, until its end tag, even if something else closes it.
+  form: Int? = none,
 }
 
 pub fn Elements.new() -> Elements { Elements {} }
@@ -85,20 +110,26 @@ pub fn reads_value(tag: Str, attribute: Str) -> Bool {
   (tag, attribute) is ("annotation-xml", "encoding") | ("input", "type")
 }
 
+const spaces = ascii_set(" \t\n\r\u{c}")
 const blanks = ascii_set(" \t\n\r\u{c}\u{0}")
 
 pub fn Elements.add_text(edit self, text: Str) {
-  if @body is :blank and text.trim_prefix("\u{feff}").trim_chars(blanks) != "" { @begin_body() }
+  shown = text.trim_prefix("\u{feff}")
+  if @is_before_body() and shown.trim_chars(spaces) != "" { @stage = :body }
+  if @is_blank and shown.trim_chars(blanks) != "" { @is_blank = false }
   if not @is_in_foreign() or @current().holds_html { @reopen() }
 }
 
-fn Elements.begin_body(edit self) {
-  if @find("template") == 0 { @body = :begun }
+// Nothing inside a template ends the head.
+fn Elements.is_before_body(self) -> Bool {
+  @stage is not :body | :frameset and not @is_in_template()
 }
+
+fn Elements.is_in_template(self) -> Bool { @find("template") > 0 }
 
 // Takes a start tag, and returns whether it opens an element of HTML.
 pub fn Elements.start(edit self, tag: html.Tag) -> Bool {
-  if @body is :frameset { return tag.name == "noframes" }
+  if @stage is :frameset { return tag.name == "noframes" }
   if not @takes_html(tag.name) {
     if not html.is_breakout_tag(tag) {
       @open_foreign(tag, @current().space)
@@ -108,7 +139,8 @@ pub fn Elements.start(edit self, tag: html.Tag) -> Bool {
     @leave_foreign()
   }
 
-  if @body is :blank and begins_body(tag) { @begin_body() }
+  if @is_before_body() { @stage = stage_after_start(@stage, tag.name) }
+  if @is_blank and rules_out_frameset(tag) { @is_blank = false }
   if tag.name is not "svg" | "math" { return @start_html(tag.name) }
 
   @reopen()
@@ -116,11 +148,11 @@ pub fn Elements.start(edit self, tag: html.Tag) -> Bool {
   false
 }
 
-fn begins_body(tag: html.Tag) -> Bool {
+fn rules_out_frameset(tag: html.Tag) -> Bool {
   match tag.name {
     "applet" | "area" | "body" | "br" | "button" | "dd" | "dt" | "embed" | "hr" | "iframe" => true
     "image" | "img" | "keygen" | "li" | "listing" | "marquee" | "object" | "pre" | "select" => true
-    "table" | "textarea" | "wbr" | "xmp" => true
+    "table" | "template" | "textarea" | "wbr" | "xmp" => true
     "input" => not (tag.get("type") else "").equals_no_case_ascii("hidden")
     else => false
   }
@@ -156,12 +188,14 @@ fn Elements.open_foreign(edit self, tag: html.Tag, space: Space) {
 }
 
 fn Elements.start_html(edit self, name: Str) -> Bool {
-  if name == "frameset" and @body is :blank and @find("template") == 0 {
+  if name == "frameset" and @is_blank {
     @close(1)
-    @body = :frameset
+    @stage = :frameset
   }
 
   if name is "html" | "head" | "body" | "frame" | "frameset" { return false }
+  if name == "noscript" and @is_before_body() { return false }
+  if name == "form" { return @start_form() }
   if is_inside_table(name) { return @start_table_part(name) }
   if name == "select" and @close_in_scope(@find("select")) { return false }
 
@@ -188,7 +222,7 @@ fn Elements.close_implied_by(edit self, name: Str) {
   match name {
     "li" => _ = @close_within(@find("li"), item_boundary)
     "dd" | "dt" => _ = @close_within(@find_any(["dd", "dt"]), item_boundary)
-    "table" => _ = @close_within(@find("table"), @find_any(["td", "th", "caption", "template"]))
+    "table" => _ = @close_within(@find("table"), @find_any(table_contents))
     "option" | "optgroup" => _ = @close_within(@find("option"), @depth())
     "button" => _ = @close_in_scope(@find("button"))
     "input" => _ = @close_in_scope(@find("select"))
@@ -222,9 +256,32 @@ fn Elements.start_table_part(edit self, name: Str) -> Bool {
   true
 }
 
+// Only a template can have a form inside another. Among a table's rows, a form ends at once.
+fn Elements.start_form(edit self) -> Bool {
+  if @form is not none and not @is_in_template() { return false }
+
+  is_among_rows = @find_any(["table", "tbody", "tfoot", "thead", "tr"]) > @find_any(table_contents)
+  if not is_among_rows {
+    @end_html("p")
+    @open_html("form")
+  }
+
+  if not @is_in_template() {
+    @form = if is_among_rows { 0 } else { @depth() }
+  }
+
+  true
+}
+
 // Takes the name of an end tag.
 pub fn Elements.end(edit self, name: Str) {
-  if name is "br" | "p" {
+  if name == "br" {
+    _ = @start(html.Tag { name })
+    return
+  }
+
+  if @is_before_body() { @stage = stage_after_end(@stage, name) }
+  if name == "p" {
     @leave_foreign()
   } else if @foreign_ids.get(name) is some(id) {
     if @close_within(@names[id].depths.last() else 0, @current().nearest.html) { return }
@@ -235,6 +292,7 @@ pub fn Elements.end(edit self, name: Str) {
 
 fn Elements.end_html(edit self, name: Str) {
   if kind_of(name) is :formatting { return @end_formatting(name) }
+  if name == "form" and not @is_in_template() { return @end_form() }
 
   nearest = @current().nearest
   boundary = if name == "template" {
@@ -252,11 +310,24 @@ fn Elements.end_html(edit self, name: Str) {
   }
 
   depth = if headings.has(name) { @find_any(headings) } else { @find(name) }
-  if name == "form" and @find("template") == 0 {
-    if depth > boundary { @remove(depth) }
-  } else {
-    _ = @close_within(depth, boundary)
-  }
+  _ = @close_within(depth, boundary)
+}
+
+// The elements inside the form stay open, and are opened again so that it's no longer their nearest
+// block. That happens once at most to each, since any later form is opened inside them.
+fn Elements.end_form(edit self) {
+  depth = @form.take() else return
+  if depth != @find("form") or depth <= @current().nearest.boundary { return }
+
+  while not @is_in_foreign() and has_implied_end(@current_name()) { @close(@depth()) }
+  inside = @open.split_off(depth + 1).filter(element => not element.is_removed)
+  for element in inside { _ = @names[element.id].depths.pop() }
+  @close(depth)
+  for element in inside { @push(element, @names[element.id].kind) }
+}
+
+fn has_implied_end(name: Str) -> Bool {
+  name is "dd" | "dt" | "li" | "optgroup" | "option" | "p" | "rb" | "rp" | "rt" | "rtc"
 }
 
 // The blocks inside a formatting element stay open, and only what's inside the last one is closed.

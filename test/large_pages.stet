@@ -89,6 +89,8 @@ fn check_nesting() {
   check("items deep inside", halves("<span>", "<li></li>"))
   check("blocks inside formatting", halves("<b><div>", "</b>"))
   check("tables in tables", halves("<table><td>", "<tr>"))
+  check("forms that end around open elements", repeated("<form><span><b></form>"))
+  check("one form around many", "<form>" + halves("<span>", "</form>"))
   check("tags that all differ", numbered(n => "<x{n}>"))
 
   formatting = "<b><big><code><em><font><i><s><small><strike><strong><tt><u>".repeat(1_000)
