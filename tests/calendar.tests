@@ -1,4 +1,4 @@
-// Says again what the ticket calls a date and a time, and shares no code with the package.
+// Says again what the ticket calls a date, a time and an offset, and shares no code with the package.
 
 import ../filler { Span }
 
@@ -17,6 +17,12 @@ pub fn is_date(text: Str) -> Bool {
 pub fn is_time(text: Str) -> Bool {
   numbers = text.split(':').filter_map(part => part.to_int())
   pattern(text) is "99:99" | "99:99:99" and numbers[0] <= 23 and numbers.all(n => n <= 59)
+}
+
+// The text leaves out the offset's sign.
+pub fn is_offset(text: Str, last_hour: Int = 14) -> Bool {
+  digits = text.replace(":", "").pad_end(4, '0')
+  pattern(text) is "99" | "9999" | "99:99" and digits[..2] <= "{last_hour}" and digits[2..] <= "59"
 }
 
 // Returns the numbers from the first to the last, each with this many digits.

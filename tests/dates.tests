@@ -3,7 +3,7 @@
 import html
 import ../alphabets
 import ../filler { Options, Span, fill, fill_html, fill_html_partly, fill_partly }
-import ./calendar { is_date, is_time, numbers, unmarked }
+import ./calendar { is_date, is_offset, is_time, numbers, unmarked }
 
 const ready = [alphabets.latin, alphabets.cyrillic, alphabets.greek]
 const valid = Options { valid_dates: true }
@@ -31,7 +31,10 @@ test wording_in {
   "2024-02-29T10:30:59.123456Z7" => ""
   "2024-02-29t10:30Z"            => "tZ"
   "2024-02-29T10:30z"            => "z"
-  "2024-02-29 10:30Z"            => "Z"
+  "2024-02-29 10:30Z"            => ""
+  "2024-02-29  10:30Z"           => "Z"
+  "2024-02-29\n10:30Z"           => "Z"
+  "2024-02-29T10:30+05:00Z"      => "Z"
   "2024-02-29T 10:30Z"           => "TZ"
   "2024-02-29TT10:30Z"           => "TTZ"
   "2023-02-29T10:30Z"            => "TZ"
@@ -40,8 +43,8 @@ test wording_in {
   "10:30T10:30Z"                 => "TZ"
   "2024-02-29T10:30:75Z"         => "Z"
   "2024-02-29T10:30:59.Z"        => "Z"
-  "2024-02-29T10:30:59,123Z"     => "Z"
-  "2024-02-29T10:30.5Z"          => "Z"
+  "2024-02-29T10:30:59,123Z"     => ""
+  "2024-02-29T10:30.5Z"          => ""
   "2024-02-29T10:30Zone"         => "Zone"
   "2024-02-29T10:30Z\u{301}"     => "Z\u{301}"
 }
@@ -60,8 +63,8 @@ test "a T or a Z that stays is left as it's written, and parts the words beside 
   expect filled[10..16] == "&#x54;" and filled.ends_with("&#90")
 }
 
-// The key has a letter under each byte of the text: d for a date, t for a time, w for another word
-// that's replaced, and a space for what stays.
+// The key has a letter under each byte of the text: d for a date, t for a time, o for an offset, w
+// for another word that's replaced, and a space for what stays.
 fn check(filled: Str, text: Str, key: Str) {
   var start = 0
   for part in key.pad_end(text.size).bytes.chunks_by(byte => byte) {
@@ -69,6 +72,7 @@ fn check(filled: Str, text: Str, key: Str) {
     expect (fake == real) == (part[0] == ' ')
     if part[0] == 'd' { expect is_date(fake) }
     if part[0] == 't' { expect is_time(fake) }
+    if part[0] == 'o' { expect is_offset(fake, last_hour: 13) }
     start += part.size
   }
 
@@ -94,6 +98,51 @@ test "a timestamp keeps its T and its Z, and its fraction is an ordinary number"
 
 test "any other T or Z is replaced" {
   check_text("2027-01-08T22:00Zone T 22:00Z", "dddddddddd tttttwwww w tttttw")
+}
+
+test "a Z stays after a space or any fraction, but only directly after a timestamp" {
+  check_text("2024-02-29 10:30:59Z", "dddddddddd tttttttt")
+  check_text("2024-02-29T10:30:59,123Z", "dddddddddd tttttttt www")
+  check_text("2024-02-29T10:30.5Z", "dddddddddd ttttt w")
+  check_text("10:30:59Z", "ttttttttw")
+  check_text("2024-02-29 10:30 Z", "dddddddddd ttttt w")
+}
+
+test "an offset becomes another, and every number changes" {
+  (text, key) = each(
+    ("2024-02-29T10:30:59+0000", "dddddddddd tttttttt oooo"),
+    ("2024-02-29 10:30:59.123456-08", "dddddddddd tttttttt wwwwww oo"),
+    ("2024-02-29T10:30+14:00", "dddddddddd ttttt ooooo"),
+    ("2024-02-29 10:30:59 +0100", "dddddddddd tttttttt  oooo"),
+    (`<time datetime="2024-02-29T10:30-0330">`, "                dddddddddd ttttt oooo"),
+  )
+
+  for seed in 0..seeds {
+    filled = if text[0] == '<' {
+      fill_html(text, seed, ready, [], valid)
+    } else {
+      fill(text, seed, ready, [], valid)
+    }
+
+    check(filled, text, key)
+    (fakes, reals) = (numbers_in(filled), numbers_in(text))
+    for i, real in reals { expect fakes[i] != real }
+  }
+}
+
+// Returns the highest number that some seed puts at the end of the text, or before its last bytes.
+fn highest(text: Str, digits: Int, after: Int = 0) -> Text {
+  all = List.filled_by(seeds, seed => fill(text, seed, ready, [], valid))
+  all.map(filled => "{filled.last_bytes(digits + after)[..digits]}").max() else panic("no seeds")
+}
+
+test "a time with seconds isn't an offset, and nor is what's too large or follows no timestamp" {
+  check_text("2024-02-29 10:30-11:45:20", "dddddddddd ttttt tttttttt")
+  expect highest("2024-02-29 10:30-11:45:20", 2, after: 6) > "14"
+
+  check_text("2024-02-29T10:30+9904", "dddddddddd ttttt wwww")
+  check_text("10:30+0100", "ttttt wwww")
+  expect highest(each("2024-02-29T10:30+9904", "10:30+0100"), 4) > "1459"
 }
 
 test "a number after a time needn't be a second" {
@@ -181,8 +230,10 @@ test "a reference counts as its character, even one that has to stay" (seed: Int
 
 const matching = Options { ..valid, match_repeats: true }
 
+const not_digits = ascii_set_where(byte => byte is not '0'..='9')
+
 fn numbers_in(text: Str) -> List<Text> {
-  text.split_in(ascii_set(" -:T")).map(number => "{number}")
+  text.split_in(not_digits).filter(number => number != "").map(number => "{number}")
 }
 
 fn check_repeats(filled: Str, text: Str) {
