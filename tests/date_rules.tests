@@ -1,11 +1,11 @@
-// Tries the rules for words on generated dates and times, where protected spans, references and
-// blocked numbers leave little choice. The helpers share no code with the package.
+// Tries the rules for words on generated dates, times and offsets, where protected spans,
+// references and blocked numbers leave little choice. The helpers share no code with the package.
 
 import html
-import random
+import random { Rng }
 import ../alphabets
 import ../filler { Options, Span }
-import ./calendar { is_date, is_time, numbers }
+import ./calendar { is_date, is_offset, is_time, numbers }
 
 const dates: List<Text> = [
   "2024-02-29", "2000-02-29", "2023-02-28", "2023-01-31", "1999-12-30", "0001-01-01", "1000-04-30",
@@ -13,7 +13,11 @@ const dates: List<Text> = [
 ]
 
 const times: List<Text> = ["00:00", "23:59:59", "19:30", "20:02:12", "10:29:31"]
-const others: List<Text> = ["12", "29", "02", "2024", "2023-02-29", "24:00", "0"]
+const others: List<Text> = ["12", "29", "02", "2024", "2023-02-29", "24:00", "0", "0530"]
+const fractions: List<Text> = ["", "", ".5", ",123", ".2024"]
+const offsets: List<Text> = ["00", "12", "14", "0000", "0530", "1000", "1400", "14:00", "02:29"]
+
+fn one_of(parts: [Text], edit rng: Rng) -> Text { parts[rng.below(parts.size)] }
 
 // No other digit fits a `fixed` reference, since it has no semicolon.
 type Spelling = literal | protected | reference | fixed
@@ -24,6 +28,7 @@ data Case {
   source: Text = "",
   cells: List<(Span, Spelling)> = [],
   stamps: List<Span> = [],
+  offsets: List<Span> = [],
   options: Options,
 }
 
@@ -37,6 +42,10 @@ fn Case.new(seed: Int, is_page: Bool, may_stay: Bool = true) -> Case {
   }
 
   if rng.chance(0.3) { blocked.append(numbers(2000, 2000 + rng.below(100), 4)) }
+  if rng.chance(0.05) {
+    blocked.append(numbers(rng.below(2), 1358 + rng.below(2), 4))
+  }
+
   if rng.chance(0.3) {
     blocked.append(numbers(0, 26 + rng.below(6)).map(number => "{number}x"))
   }
@@ -46,20 +55,12 @@ fn Case.new(seed: Int, is_page: Bool, may_stay: Bool = true) -> Case {
   }
 
   for _ in 0..4 {
-    kind = rng.below(4)
-    part = rng.choice(if kind == 0 { others } else if kind == 1 { times } else { dates })
-      else panic("no list is empty")
-    if kind > 0 {
-      case.stamps.push(Span { start: case.text.size, end: case.text.size + part.size })
-    }
-
-    share = if may_stay { F64(rng.below(4)) / 4.0 } else { 0.0 }
-    for char in part.chars {
-      if rng.chance(share) {
-        case.write(char, if is_page and rng.chance(0.5) { :fixed } else { :protected })
-      } else {
-        case.write(char, if is_page and rng.chance(0.2) { :reference } else { :literal })
-      }
+    style = Style { is_page, share: if may_stay { F64(rng.below(4)) / 4.0 } else { 0.0 } }
+    match rng.below(5) {
+      0 => _ = case.add(others, style, edit rng)
+      1 => case.stamps.push(case.add(times, style, edit rng))
+      2 => case.add_timestamp(style, edit rng)
+      else => case.stamps.push(case.add(dates, style, edit rng))
     }
 
     if may_stay and rng.chance(0.3) { case.write('x', :protected) }
@@ -67,6 +68,34 @@ fn Case.new(seed: Int, is_page: Bool, may_stay: Bool = true) -> Case {
   }
 
   case
+}
+
+// `share` is how much of a part has to stay.
+data Style { is_page: Bool, share: F64 }
+
+// Adds one of the parts, and returns where the text has it.
+fn Case.add(edit self, parts: [Text], style: Style, edit rng: Rng) -> Span {
+  start = @text.size
+  for char in one_of(parts, edit rng).chars {
+    if rng.chance(style.share) {
+      @write(char, if style.is_page and rng.chance(0.5) { :fixed } else { :protected })
+    } else {
+      @write(char, if style.is_page and rng.chance(0.2) { :reference } else { :literal })
+    }
+  }
+
+  Span { start, end: @text.size }
+}
+
+fn Case.add_timestamp(edit self, style: Style, edit rng: Rng) {
+  @stamps.push(@add(dates, style, edit rng))
+  @write(if rng.chance(0.5) { 'T' } else { ' ' }, :literal)
+  @stamps.push(@add(times, style, edit rng))
+  _ = @add(fractions, style, edit rng)
+  if rng.chance(0.2) { return @write('Z', :literal) }
+
+  _ = @add(["+", "-", " +", " -"], style, edit rng)
+  @offsets.push(@add(offsets, style, edit rng))
 }
 
 fn Case.write(edit self, char: Char, spelling: Spelling) {
@@ -113,13 +142,27 @@ fn part(text: Str, span: Span) -> Str { text[span.start..span.end] }
 
 fn Case.is_real(self, filled: Str) -> Bool {
   @stamps.all(stamp => is_date(part(filled, stamp)) or is_time(part(filled, stamp)))
+    and @offsets.all(offset => is_offset(part(filled, offset), @last_hour(offset, filled)))
 }
+
+// An offset's hours can only stay at 14 if each digit of them has to stay, or its word was left.
+fn Case.last_hour(self, offset: Span, filled: Str) -> Int {
+  is_replaced = [offset.start, offset.start + 1].any(at => {
+    @cells[at].1 is :literal | :reference
+      and @words()
+        .any(word => word.start <= at < word.end and part(filled, word) != part(@text, word))
+  })
+
+  if is_replaced { 13 } else { 14 }
+}
+
+const separators = ascii_set(" -+:.,TZ")
 
 // Returns the word with all that it touches.
 fn Case.run_of(self, word: Span) -> Span {
   var run = word
-  while run.start > 0 and not " -:".has(@text[run.start - 1]) { run.start -= 1 }
-  while not " -:".has(@text[run.end]) { run.end += 1 }
+  while run.start > 0 and not separators.has(@text[run.start - 1]) { run.start -= 1 }
+  while not separators.has(@text[run.end]) { run.end += 1 }
   run
 }
 
@@ -178,16 +221,26 @@ test "that holds for thousands of cases" {
   for seed in 0..2_000 { check(seed, is_page: seed % 2 == 0) }
 }
 
-// An hour that can only become 00 shares no filler with a day.
+// An hour or an offset that can only become zero shares no filler with a day or a year.
 fn Case.cannot_match(self, repeats: [Span]) -> Bool {
-  numbers(1, 23).all(number => @options.blocked.has(number))
-    and @stamps.any(
-      stamp => is_time(part(@text, stamp)) and repeats.any(word => word.start == stamp.start)
-    )
-    and @stamps.any(
-      stamp => is_date(part(@text, stamp)) and repeats.any(word => word.end == stamp.end)
-    )
+  is_hour = @stamps.any(stamp => is_time(part(@text, stamp)) and starts_with_one(stamp, repeats))
+  is_offset = @offsets.any(offset => starts_with_one(offset, repeats))
+  if repeats[0].size() == 4 {
+    is_year = @stamps.any(stamp => starts_with_one(stamp, repeats))
+    return is_year and is_offset and @blocks_all(numbers(1, 1359, 4))
+  }
+
+  is_day =
+    @stamps.any(stamp => is_date(part(@text, stamp)) and repeats.any(word => word.end == stamp.end))
+
+  is_day and (is_hour and @blocks_all(numbers(1, 23)) or is_offset and @blocks_all(numbers(1, 13)))
 }
+
+fn starts_with_one(span: Span, words: [Span]) -> Bool {
+  words.any(word => word.start == span.start)
+}
+
+fn Case.blocks_all(self, words: [Text]) -> Bool { Set.of(@options.blocked).has_all(Set.of(words)) }
 
 test "with nothing protected, all of a number's repeats that are replaced match" {
   for seed in 0..2_000 {
