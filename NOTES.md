@@ -1,7 +1,7 @@
 # Notes
 
 ## Open questions about the spec
-- A fraction of a second is taken to be a full stop and ASCII digits, after a time that has seconds. So the Z is filled in `2024-02-29T10:30:59,123Z` and in `2024-02-29T10:30.5Z`. Should it stay in those too?
+None.
 
 ## Rules that always hold
 1. Every offset into my text is still valid: each character is replaced by one with the same number of bytes, and each character reference in a page by one of the same length.
@@ -12,7 +12,7 @@
 6. Repeated words match if I ask for that, and otherwise only by chance.
 7. The same text, seed and settings give me the same filler.
 8. A browser finds the same tags, attributes, comments and references in a page's filler as in my page, at the same offsets.
-9. If I ask for valid dates, each date and time in my text is a real one in the filler.
+9. If I ask for valid dates, each date, time and offset in my text is a real one in the filler.
 
 In a page, these hold for the package's own reading of it, whose tree is simpler than a browser's. The two can differ after any sloppy markup that's before or inside SVG or MathML, or before a frameset. From there on a real tag may be filled, against rule 8, or text may be taken for markup. Rule 5 still holds then, since a name that stays is listed unless it's well known.
 
@@ -44,11 +44,14 @@ In a page, these hold for the package's own reading of it, whose tree is simpler
 ### With valid dates
 - Each number in a date or a time is still a word. So the year, month, day, hour, minute and second all change, and none becomes a blocked one. One that has no such filler in a real date is left and reported as `:no_word`, and the others are still replaced.
 - A date or a time counts even if some of it is protected, or is a reference that has to stay. The rest is chosen to suit, so a protected `-02-29` gets a leap year. Where only one of two numbers can change, the first does. If a protected span splits a year in two, the first part has to suit the second as it stands.
+- An offset's numbers follow the rules here for those of a time. `0530` is one number, so it changes and is blocked as a whole, and its hours or its minutes may land on themselves. Hours of 14 only stay if they're protected or left.
+- An offset is the longest form that fits, so `+05:75` has the offset `+05` and an ordinary number. None follows a Z.
+- A date or a time comes before a fraction, so `2024-02-29 10:30,2024-03-01` has two dates and no offset.
 - Any of those numbers but the year may gain a leading zero freely.
 - With matching repeats, a number gets filler that suits every date and time that it's in, and has it outside them too. So if 12 is a month and also stands alone, it becomes 10 or 11 everywhere. A repeat still differs where blocked words or digits that stay leave no filler that's sure to suit them all.
 - The digit that mustn't come before or after a date or a time is one of any script, protected or not.
 - A Z is a word by itself wherever a word would end after it, as before a digit, a tag or a protected span. A T or a Z that counts as punctuation parts the words beside it, so blocking "15T10" does nothing there.
-- In a page, a reference counts as its character in a date or a time. `</>`, a NUL and the delimiters of CDATA split one, as a tag does. A digit on the other side of any of those isn't directly before or after it.
+- In a page, a reference counts as its character in a date or a time. `</>`, a NUL and the delimiters of CDATA split one, as a tag does. None of those is the space in a timestamp or before an offset. A digit on the other side of any of those isn't directly before or after it.
 
 ### In a page
 - Within the limit above, a page is read as a whole document, by today's HTML standard with scripts off. So even a fragment starts in the head, `<noscript>` holds markup, a `<style>` in a `<select>` is a style element, and a `<td>` outside any table closes nothing.

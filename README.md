@@ -41,7 +41,7 @@ A `Span { start, end }` counts bytes, and stops before `end`. Spans may overlap 
 | `blocked` | none | No word is replaced by one of these, in any capitals and with any accents. They match whole words. |
 | `match_repeats` | false | A repeated word or number gets the same filler each time, in its own capitals. |
 | `width_tolerance_percent` | 2 | How close a word's width should be. If no such word turns up, the closest is used. |
-| `valid_dates` | false | Each date and time becomes another real one, as [Dates and times](#dates-and-times) says. |
+| `valid_dates` | false | Each date, time and offset from UTC becomes another real one, as [Dates and times](#dates-and-times) says. |
 
 ## Dates and times
 ```stet
@@ -56,10 +56,13 @@ With `valid_dates`, all four calls know these forms:
 |-|-|-|
 | A date | `2024-02-29` | A real day of the Gregorian calendar, in a year from 0001 to 9999. |
 | A time | `10:30` or `10:30:59` | Hours from 00 to 23, and minutes and seconds from 00 to 59. |
+| An offset | `+05`, `-0530` or `+05:30` | Hours from 00 to 14, and minutes from 00 to 59. It follows a timestamp, directly or after one space. |
 
-Each has just that many ASCII digits, and no digit directly before or after it. They're read from the left, the longest first, and don't overlap. In a page, they count in any text or value that's filled, unless a tag or a comment splits them. Anything else, such as `29/02/2024` or `2023-02-29`, is filled as ordinary numbers.
+Each has just that many ASCII digits, and no digit directly before or after those. They're read from the left, the longest first, and don't overlap. In a page, they count in any text or value that's filled, unless a tag or a comment splits them. Anything else, such as `29/02/2024` or `2023-02-29`, is filled as ordinary numbers.
 
-A capital T that's all that stands between a date and a time stays. So does a capital Z that's a word by itself and directly follows that time, or its fraction of a second, such as `.123`. Neither is reported, and the fraction is an ordinary number.
+A *timestamp* is a date, then a capital T or one space, then a time, and perhaps a fraction such as `.123` or `,5`. Its T stays, and so does a capital Z that's a word by itself and directly follows it. Neither is reported, and the fraction is an ordinary number.
+
+An offset keeps its sign, and gets hours from 00 to 13. The start of a date, or of a time with seconds, is never an offset. So `2024-02-29 10:30-11:45:20` has two times, but `2024-02-29 10:30-11:45` has a time and an offset.
 
 **The order of dates and times isn't kept, and nor are the gaps between them.** So an end may come before its start.
 
@@ -136,9 +139,9 @@ For `fill` and `fill_partly`:
 - Both calls fail with `BadSpan` exactly when a span is bad. Otherwise `fill` returns the text of `fill_partly` if that has no leftovers, and fails with those leftovers if it has.
 
 For those two calls with `valid_dates`:
-- The dates and times are found from the left, the longest first, and none is missed.
-- Every call checks that each is still a real date or time in the filler, and would panic otherwise.
-- The rules above still hold, with two gaps. A capital T or Z may stay without being reported, and it's only tested that this happens just in a timestamp. It's also only tested that a number in a date or a time is replaced whenever it can be.
+- The dates and times are found from the left, the longest first, and none is missed. A time such as `05:30` may be taken as part of an offset. That offsets are found after timestamps, and nowhere else, is only tested.
+- Every call checks that each date, time and offset that it found is still real in the filler, and would panic otherwise. That an offset's new hours are below 14 is only tested.
+- The rules above still hold, with two gaps. A capital T or Z may stay without being reported, and it's only tested that this happens just in a timestamp. It's also only tested that a number in a date, a time or an offset is replaced whenever it can be.
 
 For `fill_html` and `fill_html_partly`, much less is proved:
 - The filler has as many bytes as the page.
@@ -154,7 +157,7 @@ The proofs share a few definitions with the code, so a slip in one of those woul
 - That a mark or a sign is only replaced by one that's used in the same script, where Unicode gives it no script of its own.
 - Which characters continue a word, and that words are compared without regard to case, invisible characters or encoding.
 - Which words read alike. Taking off marks and strokes is tried on every assigned character.
-- What's a real date or time, and that no digit is beside it.
+- What's a real date, time or offset, and that no digit is beside it.
 - Which spans are bad, and that `spans_of` finds each place where a string appears.
 
 So are these, mostly on generated texts with accents, invisible characters and letters such as ß, ı and ς:
@@ -166,7 +169,7 @@ So are these, mostly on generated texts with accents, invisible characters and l
 - That no input makes it panic or hang. Indexes and sums that aren't proved safe are checked at run time. It fills about 3 MB of prose a second, and test/large.stet tries lopsided texts of up to 2 MB, and blocklists that have every word of some length.
 
 For `valid_dates`, these are tested, in texts and in pages:
-- That dates and times come out real, that a number in one is only left if it has no filler, and that repeats match. This is tried on generated dates with protected digits, references and blocked numbers.
+- That dates, times and offsets come out real, that a number in one is only left if it has no filler, and that repeats match. This is tried on generated dates and timestamps with protected digits, references and blocked numbers.
 - Which T and Z stay, where dates count in a page, and that the filler varies with the seed, all on examples.
 - Speed. test/large_dates.stet tries a log of 2 MB, which takes about half a second, or up to five if every number in its dates is blocked.
 

@@ -45,7 +45,8 @@ pub data Options {
   width_tolerance_percent: Size = 2,
 
   // Turns each date such as 2024-02-29, and each time such as 10:30 or 10:30:59, into another real
-  // one. The T and the Z of 2024-02-29T10:30Z stay. The order of dates and their gaps aren't kept.
+  // one, and so too the offset of 2024-02-29T10:30+0100. The T and the Z of 2024-02-29T10:30Z stay.
+  // The order of dates and their gaps aren't kept.
   valid_dates: Bool = false,
 }
 
@@ -184,8 +185,8 @@ pub fn fill_partly(
     }
   }
 
-  // A word that has a substitute for some character is only left if there's no other way. In a date
-  // or a time, that's only tested.
+  // A word that has a substitute for some character is only left if there's no other way. In a
+  // date, a time or an offset, that's only tested.
   claim if succeeds
       and Survey(text, protected, options.valid_dates) returns survey
       and Palette(alphabets) returns palette

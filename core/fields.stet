@@ -1,5 +1,6 @@
-// Works out the limits on each word of a date or a time. Words are filled from the left, so a year
-// and a month look ahead, to leave the later fields a way to change, or to stay if they have to.
+// Works out the limits on each word of a date, a time or a zone. Words are filled from the left, so
+// a year and a month look ahead, to leave the later fields a way to change, or to stay if they have
+// to.
 
 import time
 import ./blocklist { Blocklist }
@@ -8,29 +9,35 @@ import ./spans { Span }
 import ./stamps
 import ./survey { Survey }
 
-table Field | offset: Int | size: Int {
-  year      | 0           | 4
-  month     | 5           | 2
-  day       | 8           | 2
-  hour      | 0           | 2
-  minute    | 3           | 2
-  second    | 6           | 2
+table Field   | offset: Int | size: Int {
+  year        | 0           | 4
+  month       | 5           | 2
+  day         | 8           | 2
+  hour        | 0           | 2
+  minute      | 3           | 2
+  second      | 6           | 2
+  zone_hour   | 1           | 2
+  zone_minute | 4           | 2
+  joined_zone | 1           | 4
 }
+
+// Filler leaves out the last hour that a zone can have, since no real zone is past 14:00.
+const zone_hours = stamps.last_zone_hour
 
 // `written` is the stamp as it stands, with its filler so far.
 type Stamp { survey: read Survey, blocklist: read Blocklist, start: Int, written: List<u8> }
 
-// Returns the limits that the word may keep to, the best first. A word outside any date or time has
+// Returns the limits that the word may keep to, the best first. A word outside any stamp has
 // none. `shown` has the filler at least as far as the word.
 pub fn choices(survey: Survey, word: Span, shown: [u8], blocklist: Blocklist) -> List<Limit> {
   claim result.is_empty() or spans.covers(survey.stamps, word.start)
 
   stamp = stamp_around(word, survey, shown, blocklist) else return []
   field = stamp.field_at(word.start)
-  stamp.choices(field).map(values => stamp.limit(field, word, values))
+  stamp.choices(field, word).map(values => stamp.limit(field, word, values))
 }
 
-// Returns the limits on each number that's in a date or a time, from all of the places where it
+// Returns the limits on each number that's in a stamp, from all of the places where it
 // appears. Filler that keeps to them can be repeated in each of those.
 pub fn repeat_limits(survey: Survey, blocklist: Blocklist) -> Map<Text, Set<Limit>> {
   var by_number = Map<Text, Set<Limit>>()
@@ -40,7 +47,7 @@ pub fn repeat_limits(survey: Survey, blocklist: Blocklist) -> Map<Text, Set<Limi
   for word in survey.words {
     stamp = stamp_around(word, survey, text, blocklist) else continue
     field = stamp.field_at(word.start)
-    values = stamp.safest(field) else continue
+    values = stamp.safest(field, word) else continue
     edit all = by_number.get_or_insert(text[word.start..word.end], Set())
     all.add(stamp.limit(field, word, values))
   }
@@ -61,12 +68,12 @@ fn stamp_around(word: Span, survey: Survey, shown: [u8], blocklist: Blocklist) -
 
 // Returns values that suit the field whatever the earlier ones become. A field that can't change
 // has none, so that it doesn't keep its number's other repeats from matching.
-fn Stamp.safest(self, field: Field) -> Values? {
+fn Stamp.safest(self, field: Field, word: Span) -> Values? {
   strictest_first: List<Values> = match field {
-    :year => return @year_choices()[0]
+    :year | :joined_zone => return @choices(field, word)[0]
     :month => [@next_day(), @value(:day), 28].map(day => Values.months_with(max(day, 28)))
     :day => [:days_up_to(max(@next_day(), 28))]
-    :hour | :minute | :second => @choices(field)
+    :hour | :minute | :second | :zone_hour | :zone_minute => @choices(field, word)
   }
 
   for values in strictest_first {
@@ -78,14 +85,24 @@ fn Stamp.safest(self, field: Field) -> Values? {
   none
 }
 
-fn Stamp.choices(self, field: Field) -> List<Values> {
+fn Stamp.choices(self, field: Field, word: Span) -> List<Values> {
   match field {
     :year => @year_choices()
     :month => [@months_having(@next_day()), @months_having(@value(:day))]
     :day => [:days_up_to(time.days_in_month(@value(:year), @value(:month)))]
     :hour => [:below(24)]
-    :minute | :second => [:below(60)]
+    :minute | :second | :zone_minute => [:below(60)]
+    :zone_hour => [:below(zone_hours)]
+    :joined_zone => [
+      :zones_below(if @can_change_hours(word) { zone_hours } else { zone_hours + 1 }),
+    ]
   }
+}
+
+// If it can't, the minutes still change beside hours that stay at 14.
+fn Stamp.can_change_hours(self, word: Span) -> Bool {
+  start = @span(:zone_hour).start
+  [start, start + 1].any(at => word.start <= at < word.end and not @survey.fixed.has(at))
 }
 
 const months_by_length = [1, 3, 5, 7, 8, 10, 12, 4, 6, 9, 11, 2]
@@ -132,6 +149,11 @@ fn Stamp.can_become(self, field: Field, value: Int) -> Bool {
 }
 
 fn Stamp.field_at(self, at: Int) -> Field {
+  if stamps.is_sign(@written[0]) {
+    if @written.size == stamps.joined_zone_size { return :joined_zone }
+    return if at < @span(:zone_hour).end { :zone_hour } else { :zone_minute }
+  }
+
   is_date = @written.size == stamps.date_size
   all: [Field; 3] = if is_date { [:year, :month, :day] } else { [:hour, :minute, :second] }
   all.first_where(field => at < @span(field).end) else panic("a stamp ends with a field")

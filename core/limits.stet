@@ -1,4 +1,4 @@
-// What a number may become, if a date or a time is to stay real.
+// What a number may become, if a date, a time or a zone is to stay real.
 
 import time
 
@@ -12,6 +12,7 @@ pub type Values =
   | months_with(Int)  // These have at least this many days in every year.
   | days_up_to(Int)
   | below(Int)
+  | zones_below(Int)  // These have hours below this, and then minutes, as 0530 does.
 
 pub fn Values.has(self, value: Int) -> Bool {
   match self {
@@ -21,6 +22,7 @@ pub fn Values.has(self, value: Int) -> Bool {
     :months_with(days) => 1 <= value <= 12 and time.days_in_month(common_year, value) >= days
     :days_up_to(last) => 1 <= value <= last
     :below(count) => value < count
+    :zones_below(hours) => value / 100 < hours and value % 100 < 60
   }
 }
 

@@ -12,6 +12,9 @@ import ./words { Neighbors }
 // lets it touch the next.
 const joiner = "\u{2060}"
 
+// This stands for any other markup. A space would join a date and a time into a timestamp.
+const divider = "\n"
+
 // The running text comes first, and the asides follow. For each byte of the text, `sources` has
 // the offset in the page where its character is written. `references` goes by those offsets too.
 pub data Reading {
@@ -44,7 +47,7 @@ pub fn Reading.new(page: Str, pieces: [Piece], protected: [Span]) -> Reading fai
 
 fn Reading.add_piece(edit self, page: Str, piece: Piece, is_protected: [Bool]) {
   var at = piece.span.start
-  @add(if piece.role is :more_text { joiner } else { " " }, at)
+  @add(if piece.role is :more_text { joiner } else { divider }, at)
   while at < piece.span.end {
     if references.at_start(page[at..piece.span.end], piece.syntax) is some(reference) {
       @add(reference.text, at, is_protected[at..at + reference.size].has(true))

@@ -1,4 +1,5 @@
-// Finds the dates and times in a text. A stamp is either one.
+// Finds the dates, times and zones in a text. A stamp is any of those. A zone is a timestamp's
+// offset from UTC, with its sign, since "offset" here means a place in the text.
 
 import time
 import unicode
@@ -7,32 +8,43 @@ import ./spans { Span }
 pub const date_size = "2024-02-29".size
 const long_time_size = "10:30:59".size
 const short_time_size = "10:30".size
+pub const joined_zone_size = "+0530".size
+
+pub const last_zone_hour = 14
 
 // Reads from the left, and takes the longest that fits.
 pub fn find(text: Str) -> List<Span> {
-  claim spans.are_in_order(result, text) and every stamp in result { is_stamp(stamp, text) }
+  claim spans.are_in_order(result, text)
+  claim every stamp in result { is_date_or_time_at(stamp, text) or is_zone_at(stamp, text) }
 
-  // One is only passed over for another that overlaps it, and starts earlier or is longer.
+  // A date or a time is only passed over for a stamp that overlaps it, and starts earlier or is
+  // longer.
   claim every span: Span {
-    if is_stamp(span, text) {
+    if is_date_or_time_at(span, text) {
       any stamp in result { takes_over(stamp, span) }
     }
   }
 
-  var found = List<Span>(), at = 0
+  var found = List<Span>(), at = 0, zone_start: Int? = none
   while at < text.size {
     invariant every span: Span {
-      if is_stamp(span, text) and span.start < at {
+      if is_date_or_time_at(span, text) and span.start < at {
         any stamp in found { takes_over(stamp, span) }
       }
     }
 
-    if longest_at(text, at) is some(stamp) {
-      found.push(stamp)
-      at = stamp.end
-    } else {
+    zone = if zone_start == at { zone_at(text, at) } else { none }
+    stamp = zone else longest_at(text, at) else {
       at += 1
+      continue
     }
+
+    if found.last() is some(previous) and timestamp_end(text, previous, stamp) is some(end) {
+      zone_start = if text.get(end) == ' ' { end + 1 } else { end }
+    }
+
+    found.push(stamp)
+    at = stamp.end
   }
 
   found
@@ -40,11 +52,11 @@ pub fn find(text: Str) -> List<Span> {
 
 fn longest_at(text: Str, start: Int) -> Span? {
   claim if result is some(stamp) {
-    stamp.start == start < stamp.end and stamp.fits(text) and is_stamp(stamp, text)
+    stamp.start == start < stamp.end and stamp.fits(text) and is_date_or_time_at(stamp, text)
   }
 
   claim every other: Span {
-    if is_stamp(other, text) and other.start == start {
+    if is_date_or_time_at(other, text) and other.start == start {
       result is some(stamp) and other.end <= stamp.end
     }
   }
@@ -52,15 +64,44 @@ fn longest_at(text: Str, start: Int) -> Span? {
   if not text[start].is_digit() { return none }
   for size in [date_size, long_time_size, short_time_size] {
     span = Span { start, end: start + size }
-    if is_real(span, text) and stands_apart(span, text) { return span }
+    if is_date_or_time(span, text) and stands_apart(span, text) { return span }
+  }
+
+  none
+}
+
+fn zone_at(text: Str, start: Int) -> Span? {
+  claim if result is some(zone) { zone.start == start < zone.end and is_zone_at(zone, text) }
+
+  for size in ["+05:30".size, joined_zone_size, "+05".size] {
+    span = Span { start, end: start + size }
+    if not is_zone(span, text) or has_digit_after(span, text) { continue }
+
+    other = longest_at(text, start + 1)
+    return if other is some(stamp) and stamp.size() > short_time_size { none } else { span }
   }
 
   none
 }
 
 pub fn is_real(span: Span, text: [u8]) -> Bool {
+  is_date_or_time(span, text) or is_zone(span, text)
+}
+
+fn is_date_or_time(span: Span, text: [u8]) -> Bool {
   text.slice(span.start, span.end) is some(written) and (is_date(written) or is_time(written))
 }
+
+fn is_zone(span: Span, text: [u8]) -> Bool {
+  written = text.slice(span.start, span.end) else return false
+  if written.size < "+05".size or not is_sign(written[0]) { return false }
+
+  minutes = written[3..].strip_prefix(":") else written[3..]
+  is_below(written[1..3], last_zone_hour + 1)
+    and (written.size == "+05".size or minutes.size == 2 and is_below(minutes, 60))
+}
+
+pub fn is_sign(byte: u8) -> Bool { byte is '+' | '-' }
 
 fn is_date(written: [u8]) -> Bool {
   written.size == date_size
@@ -86,24 +127,25 @@ fn is_below(digits: [u8], limit: Int) -> Bool {
 }
 
 fn stands_apart(span: Span, text: Str) -> Bool {
-  var earlier = text[..span.start], later = text[span.end..]
+  var earlier = text[..span.start]
   not (earlier.next_back() is some(before) and unicode.is_digit(before))
-    and not (later.next_char() is some(after) and unicode.is_digit(after))
+    and not has_digit_after(span, text)
 }
 
-// Returns the offset of each T that's all that stands between a date and a time, and of each Z that
-// directly follows such a time or its fraction of a second.
+fn has_digit_after(span: Span, text: Str) -> Bool {
+  var later = text[span.end..]
+  later.next_char() is some(after) and unicode.is_digit(after)
+}
+
+// Returns the offset of each T in a timestamp, and of each Z that directly follows one.
 pub fn letter_offsets(text: Str, found: [Span]) -> Set<Int> {
   claim every at in result { text.get(at) is some('T' | 'Z') }
 
   var offsets = Set<Int>()
   for i, first in found {
     second = found.get(i + 1) else break
-    is_joined = second.start == first.end + 1 and text[first.end] == 'T'
-    if not is_joined or first.size() != date_size or second.size() == date_size { continue }
-
-    offsets.add(first.end)
-    end = end_with_fraction(text, second)
+    end = timestamp_end(text, first, second) else continue
+    if text[first.end] == 'T' { offsets.add(first.end) }
     if text.get(end) == 'Z' { offsets.add(end) }
   }
 
@@ -112,14 +154,31 @@ pub fn letter_offsets(text: Str, found: [Span]) -> Set<Int> {
 
 const ascii_digits = ascii_set("0123456789")
 
-fn end_with_fraction(text: Str, stamp: Span) -> Int {
-  if stamp.size() != long_time_size or text.get(stamp.end) != '.' { return stamp.end }
-  end = text.bytes.skip(stamp.end + 1, ascii_digits)
-  if end > stamp.end + 1 { end } else { stamp.end }
+// If a stamp and the next are the date and the time of a timestamp, this returns where that ends,
+// with its fraction.
+fn timestamp_end(text: Str, first: Span, second: Span) -> Int? {
+  is_joined = second.start == first.end + 1 and text[first.end] is 'T' | ' '
+  if not is_joined or first.size() != date_size or second.size() == date_size { return none }
+  if text.get(second.end) is not some('.' | ',') { return second.end }
+
+  end = text.bytes.skip(second.end + 1, ascii_digits)
+  if end > second.end + 1 { end } else { second.end }
 }
 
-spec fn is_stamp(span: Span, text: Str) -> Bool {
-  span.fits(text) and is_real(span, text) and stands_apart(span, text)
+spec fn is_date_or_time_at(span: Span, text: Str) -> Bool {
+  span.fits(text) and is_date_or_time(span, text) and stands_apart(span, text)
+}
+
+// A zone may take the place of a time such as 05:30, but never that of a longer stamp.
+spec fn is_zone_at(span: Span, text: Str) -> Bool {
+  span.fits(text)
+    and is_zone(span, text)
+    and not has_digit_after(span, text)
+    and every other: Span {
+      if is_date_or_time_at(other, text) and other.start == span.start + 1 {
+        other.size() <= short_time_size
+      }
+    }
 }
 
 spec fn takes_over(stamp: Span, other: Span) -> Bool {

@@ -24,6 +24,48 @@ test "they're read from the left, the longest first, and don't overlap" {
   expect written("10:30:2024-02-10") == "10:30 2024-02-10"
 }
 
+test "a zone follows a timestamp, directly or after one space" {
+  (rest, zone) = each(
+    ("+05", "+05"),
+    (":59 -0530", "-0530"),
+    (".5-14:59", "-14:59"),
+    (":59,123 +00:00.", "+00:00"),
+    ("+05:75", "+05"),
+    ("+05:301", "+05"),
+    ("+05:30:75", "+05:30"),
+    ("+01h+02", "+01"),
+  )
+
+  expect written("2024-02-29{each("T", " ")}10:30{rest}").words().list()[2..] == [zone]
+}
+
+test "nothing else is a zone" {
+  rest = each(
+    "+5",
+    "+053",
+    "+05300",
+    "+15",
+    "+0560",
+    "+05٣",
+    "  +05",
+    "Z+05",
+    ".+05",
+    "+ 05",
+    "−05",
+    "+",
+  )
+  expect written("2024-02-29T10:30{rest}") == "2024-02-29 10:30"
+  expect written("10:30+05 2024-02-29+05 2024-02-29  10:30+05")
+    == "10:30 2024-02-29 2024-02-29 10:30"
+  expect written("2024-02-29T10:30+15:30") == "2024-02-29 10:30 15:30"
+}
+
+test "a date or a time with seconds comes before a zone, and before a fraction" {
+  (between, stamp) =
+    each(("-", "11:45:20"), (" -", "1200-01-01"), (",", "2024-03-01"), (",", "11:45"))
+  expect written("2024-02-29 10:30{between}{stamp}") == "2024-02-29 10:30 {stamp}"
+}
+
 test "four hundred years have 146,097 days, and a day has 86,400 seconds" {
   var days = 0, seconds = 0
   for year in 1801..=2200 {

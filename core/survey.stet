@@ -8,7 +8,7 @@ import ./words { Neighbors }
 pub data Survey {
   text: Str,
   words: List<Span>,
-  stamps: List<Span> = [],  // These dates and times have to stay real.
+  stamps: List<Span> = [],  // These dates, times and zones have to stay real.
   separators: List<Span> = [],  // Each is a T or a Z that counts as punctuation.
   fixed: Set<Int> = Set(),  // In a page, no substitute fits the stamps' digits at these offsets.
 }

@@ -57,6 +57,12 @@ fn main() {
   most = numbers(3, 99, 2) + numbers(0, 9998, 4)
   check("all but a few numbers blocked", text, Options { ..valid, blocked: most })
 
+  zoned = text.replace("Z", "+0100")
+  check("a log with offsets", zoned, valid)
+  check("offsets with matching repeats", zoned, matching)
+  check("every offset blocked", zoned, Options { ..valid, blocked: numbers(0, 1359, 4) }, [], 4)
+  check("most offsets blocked", zoned, Options { ..valid, blocked: numbers(0, 1259, 4) })
+
   leap_days = "2024-02-29\n".repeat(lines)
   leap_years = List.filled_by(2500, n => (n * 4).zero_pad(4))
   check(

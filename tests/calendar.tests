@@ -1,4 +1,5 @@
-// Says again what the ticket calls a date, a time and an offset, and shares no code with the package.
+// Says again what the ticket calls a date, a time and an offset, and shares no code with the
+// package.
 
 import ../filler { Span }
 

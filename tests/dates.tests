@@ -186,6 +186,14 @@ test "the rest of a date or a time suits what's protected" {
   expect not fillers("[000]1[-01-01]").has("0000-01-01")
 }
 
+test "the rest of an offset suits what's protected, even hours of 14" {
+  start = "2024-02-29T10:30+"
+  expect fillers("[{start}]1[4:00]") == ["{start}04:00"]
+  expect fillers("[{start}]0[400]") == ["{start}0400"]
+  expect fillers("[{start}14]0[0]") == numbers(1, 5, 1).map(digit => "{start}14{digit}0")
+  expect fillers("[{start}]1400", numbers(0, 1359, 4)) == ["{start}1400"]
+}
+
 test "a number that has no filler in a real date is left and reported" {
   options = Options { ..valid, blocked: numbers(1, 12) }
   filled = fill_partly("2023-02-15", each(0..50), [], [], options)
@@ -219,6 +227,15 @@ test "they count in all else that's filled, and beside a tag" {
 test "a tag or a comment splits them, and a kept value stays" (seed: Int) {
   page = `2024-<b>02</b>-29 10:<!---->30 <p id="2024-02-29">`
   expect fill_html(page, seed, ready, [], valid) == fill_html(page, seed, ready)
+}
+
+test "a tag isn't the space in a timestamp, or before an offset" (seed: Int) {
+  between = each("</td><td>", "<b>", "<!---->", `<p title="`)
+  expect not fill_html("2024-02-29{between}10:30Z", seed, ready, [], valid).ends_with("Z")
+
+  page = "2024-02-29T10:30{between}+0100"
+  expect fill_html(page, seed, ready, [], valid).last_bytes(4)
+    == fill_html(page, seed, ready).last_bytes(4)
 }
 
 test "a reference counts as its character, even one that has to stay" (seed: Int) {
@@ -255,7 +272,16 @@ test "repeated numbers match across dates, times and the text around them" {
   }
 }
 
-test "they only match by chance unless that's asked for" {
+test "an offset's numbers match their repeats" {
+  text = "1000 14 1000-01-14 14:14+14:14 2024-02-29T10:30-1000"
+  for seed in 0..seeds {
+    filled = fill(text, seed, [], [], matching)
+    check(filled, text, "wwww ww dddddddddd ttttt ooooo dddddddddd ttttt oooo")
+    check_repeats(filled, text)
+  }
+}
+
+test "repeats only match by chance unless that's asked for" {
   expect not fillers("2024-03-05 2024-03-05").any(text => text[..10] == text[11..])
 }
 
