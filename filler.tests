@@ -312,3 +312,21 @@ test "ids that are all blocked with their protected prefix don't take minutes" {
   filled = fill(text, 1, [], spans_of(text, ["ID"]), Options { blocked: ids[1..] })
   expect filled.words().all(id => id == "ID0000")
 }
+
+const turkish = Alphabet(
+  _ => 100,
+  vowels: "aeıioöuüAEIİOÖUÜ",
+  consonants: "bcçdfgğhjklmnprsştvyzBCÇDFGĞHJKLMNPRSŞTVYZ",
+)
+
+fn capitals(text: Str) -> List<Bool> { text.char_list().map(unicode.is_upper) }
+
+test "Turkish repeats match in other capitals" {
+  set_time_limit(120s)
+  text = each("Ürün ürün", "göz GÖZ", "GÖZ göz")
+  for seed in 0..1_000 {
+    filled = fill(text, seed, [turkish], [], matching)
+    words = filled.words().list()
+    expect unicode.lower(words[0]) == unicode.lower(words[1]) and capitals(filled) == capitals(text)
+  }
+}
