@@ -355,6 +355,27 @@ test "a repeat gets the first one's filler in its own capitals, unless that's bl
   }
 }
 
+// Says whether each of the repeats could have this filler of the first one, in its own capitals.
+fn Case.suits_all(self, fake: Str, repeats: [Word]) -> Bool {
+  first = Word { ..repeats[0], fake }
+  not read_alike(fake, first.real)
+    and not @forbids(first, fake)
+    and repeats.all(repeat => @recased(first, repeat) is not none)
+}
+
+test "a word's filler suits the capitals of all its repeats, if any filler does" (recipe: Recipe) {
+  for theme in Theme.all {
+    case = Recipe { ..recipe, match_repeats: true }.case(theme)
+    words = case.words(case.run().text)
+    for first in words {
+      repeats = words.filter(word => is_same_but_for_case(word.real, first.real))
+      if repeats[0] != first or repeats.all(word => word.real == first.real) { continue }
+      expect case.suits_all(first.fake, repeats)
+        or not case.spellings(first.real).any(fake => case.suits_all(fake, repeats))
+    }
+  }
+}
+
 // Returns each Latin, Greek or Cyrillic letter that has more than one form, with all of its forms.
 fn case_families() -> List<List<Char>> {
   var families = Map<Char, List<Char>>()
@@ -382,6 +403,26 @@ test "with both cases of each letter, two repeats match whichever form came firs
           if is_same_but_for_case(real, other) { expect unicode.equals_no_case(fakes[i], fakes[j]) }
         }
       }
+    }
+  }
+}
+
+test "no letter of an alphabet keeps repeats in other capitals from matching" {
+  set_time_limit(120s)
+  reals = ["b", "ñ", "ệ", "λ", "ἠ", "ж", "ꙁ"].map(letter => letter.repeat(8))
+  text = reals.map(real => "{real} {unicode.upper(real)}").join(" ")
+
+  var cased = ""
+  for code in 0..0x1_0000 {
+    char = Char.of(u32(code)) else continue
+    if unicode.is_upper(char) or unicode.is_lower(char) { cased.push_char(char) }
+  }
+
+  letters = [Alphabet(_ => 1, syllables: cased)]
+  for seed in 0..20 {
+    for real in [text, text.words().list().reversed().join(" ")] {
+      fakes = filler.fill(real, seed, letters, [], Options { match_repeats: true }).words().list()
+      for pair in fakes.chunks(2) { expect unicode.equals_no_case(pair[0], pair[1]) }
     }
   }
 }
