@@ -22,7 +22,7 @@ In a page, these hold for the package's own reading of it, whose tree is simpler
 - Wording is letters, marks and numbers of any script, letters in circles or brackets, Chinese radicals, braille, and private or unassigned characters. A sign for a whole word, such as ™ or ㎏, isn't wording, and nor is a squared sign such as 🈵, or a mark that encloses, such as a keycap.
 - A symbol that spells a letter is wording, so it fails `fill` unless it's protected or an alphabet lists another like it. That includes ㋐, the radical ⼈ and the emoji ℹ️, Ⓜ️ and 🅿️. The letters of a flag, such as 🇸, and invisible tag characters stay, and aren't reported.
 - A word is a run of digits, or a run of letters or of signs in one script. A sign is a raised letter, a symbol, or a number that isn't a digit, such as ᵃ, ㋐, ¹ or Ⅱ, so "Li¹" is two words. Anything else ends a word, including an apostrophe, a soft hyphen and the edge of a protected span. An empty span does nothing.
-- Two words are the same if they differ only in case, in invisible characters or in how an accent is encoded. "cafe" and "café" differ. Turkish pairs ı with I and i with İ, so those four count as one letter, and blocking "SIK" blocks "sık" and "sik". A repeat can't match across them.
+- Two words are the same if they differ only in case, in invisible characters or in how an accent is encoded. "cafe" and "café" differ. Turkish pairs ı with I and i with İ, so those four count as one letter, and blocking "SIK" blocks "sık" and "sik". A repeat can't match if the real words differ in those, other than as i and I.
 - Two words read alike if they're the same word, as they stand or once their marks are taken off. That means every combining mark in any script, composed with its letter or not. Also, ø, ł and đ read as o, l and d. A word that's made only of marks just reads like the same word.
 - Filler never reads alike with the word that it replaces or with a blocked word, even if that costs a close width. If the alphabets can spell nothing else, the word is left and reported as `:no_word`.
 - A word as a whole changes, but a letter or a digit may land on itself, or only change its accent. Ruling that out would tell a reader something about each one.
@@ -37,7 +37,8 @@ In a page, these hold for the package's own reading of it, whose tree is simpler
 - Digits stay in their own script, and their widths aren't matched. A number gains a leading zero only if every other is ruled out. Without `valid_dates`, a date or a time may not be valid afterward.
 - "The" is a repeat of "the", but "côte" isn't a repeat of "côté".
 - Different words may get the same filler, even when repeats match, so ids that were unique may not be afterward.
-- Repeats that were asked to match still differ where the filler would spell a blocked word with what it touches, where the alphabets lack a letter's other case, or where the two are spelled with other characters, as "Straße" and "STRASSE" are, or an accent is encoded differently, or only one has a soft hyphen. A repeat in other capitals may fit its width less closely.
+- Repeats that were asked to match still differ where the filler would spell a blocked word with what it touches, where no filler is allowed that the alphabets can write in both capitals, or where the two are spelled with other characters, as "Straße" and "STRASSE" are, or an accent is encoded differently, or only one has a soft hyphen. A repeat in other capitals may fit its width less closely.
+- Where a matching repeat has a letter in another case, the filler only has a letter whose other case is listed and has the same size, so not ı, İ or ß. That comes before a close width and alternating sounds. Filler pairs i with I, even in a Turkish alphabet.
 - Filler may happen to be a real word.
 - Without matching repeats, a word's filler depends on its offset, so rewording another word to the same size leaves it alone, unless the two touch. With one seed, texts of the same shape get much the same filler. Repeats only match within one call.
 

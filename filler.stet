@@ -8,6 +8,7 @@ part core/leftovers, core/pages
 import unicode
 import ./alphabets { Alphabet }
 import ./core/blocklist { Blocklist }
+import ./core/capitals { Capitals }
 import ./core/characters { are_alike, char_at, shapes }
 import ./core/fields
 import ./core/memory { Memory }
@@ -283,8 +284,9 @@ pub fn fill_html_partly(
   survey = wording.survey(options.valid_dates)
   found = wording.words(survey)
 
-  var replacer = replacer_for(survey, seed, alphabets, options)
-  palettes = Palettes(alphabets, wording.rooms())
+  page_rooms = wording.rooms()
+  var replacer = replacer_for(survey, seed, alphabets, options, page_rooms)
+  palettes = Palettes(alphabets, page_rooms)
   filled = rewrite_page(page, wording, survey, found, palettes, edit replacer)
   text = with_same_pieces(filled, page, parts, layout)
   leftovers = leftovers_in_page(text, page, wording, found, replacer.palette, palettes)
@@ -292,7 +294,14 @@ pub fn fill_html_partly(
   FilledPage { text, leftovers, kept }
 }
 
-fn replacer_for(survey: Survey, seed: Int, alphabets: [Alphabet], options: Options) -> Replacer {
+fn replacer_for(
+  survey: Survey,
+  seed: Int,
+  alphabets: [Alphabet],
+  options: Options,
+  page_rooms: Set<Room> = Set(),
+) -> Replacer {
+  palette = Palette(alphabets)
   blocklist = Blocklist(options.blocked)
   repeat_limits = if options.match_repeats {
     fields.repeat_limits(survey, blocklist)
@@ -300,13 +309,20 @@ fn replacer_for(survey: Survey, seed: Int, alphabets: [Alphabet], options: Optio
     Map()
   }
 
+  capitals = if options.match_repeats {
+    Capitals(survey, alphabets, palette, page_rooms)
+  } else {
+    Capitals {}
+  }
+
   Replacer {
     seed,
-    palette: Palette(alphabets),
+    palette,
     blocklist,
     width_tolerance_percent: options.width_tolerance_percent,
     memory: if options.match_repeats { Memory() } else { none },
     repeat_limits,
+    capitals,
   }
 }
 

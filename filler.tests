@@ -330,3 +330,8 @@ test "Turkish repeats match in other capitals" {
     expect unicode.lower(words[0]) == unicode.lower(words[1]) and capitals(filled) == capitals(text)
   }
 }
+
+test "ı is still used where no repeat has it in another case" {
+  fakes = List.filled_by(100, seed => fill("Göz göz", seed, [turkish], [], matching))
+  expect fakes.any(fake => fake.count("ı") == 2)
+}

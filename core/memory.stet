@@ -6,9 +6,9 @@ import ./palette { Palette }
 
 // Words can only share filler if their characters have the same sizes. So neither "Straße" nor
 // "STRAẞE" takes the entry that two other forms of the word need to share.
-data Folded { word: Text, sizes: List<Int> }
+pub data Folded { word: Text, sizes: List<Int> }
 
-fn Folded.new(word: Str) -> Folded {
+pub fn Folded.new(word: Str) -> Folded {
   Folded { word: unicode.fold_simple(word), sizes: word.char_list().map(char => char.utf8_size()) }
 }
 

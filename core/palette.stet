@@ -82,6 +82,13 @@ pub fn Palette.pool_for(self, char: Char) -> read Pool? {
   pool
 }
 
+// Returns the letters that have this character's shape, even if that's only itself.
+pub fn Palette.letters_like(self, char: Char) -> read Pool? {
+  claim if result is some(pool) { pool.is_of(shape_of(char)) }
+
+  @pools.get(shape_of(char))
+}
+
 // A digit needs no alphabet.
 pub fn Palette.has_substitute(self, char: Char) -> Bool {
   unicode.is_digit(char) or @pool_for(char) is not none

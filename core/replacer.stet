@@ -3,6 +3,7 @@
 import random
 import unicode
 import ./blocklist { Blocklist }
+import ./capitals { Capitals }
 import ./characters { are_alike, bare_of, key_of, shapes }
 import ./digits
 import ./limits { Limit }
@@ -27,6 +28,9 @@ pub data Replacer {
 
   // A number's first filler has to suit the dates and times that it's repeated in.
   repeat_limits: Map<Text, Set<Limit>> = Map(),
+
+  // A word's has to suit the capitals that it's repeated in.
+  capitals: Capitals = Capitals {},
 }
 
 // What's remembered was made with this palette and this blocklist.
@@ -137,6 +141,12 @@ fn Replacer.invent_first(
     if filler is not none { return filler }
   }
 
+  if @capitals.recased.get(word) is some(places) {
+    recased = copy places
+    filler = @invent(word, offset, neighbors, Site { ..site, recased })
+    if filler is not none { return filler }
+  }
+
   @invent(word, offset, neighbors, site)
 }
 
@@ -175,7 +185,7 @@ fn Replacer.invent(edit self, word: Str, offset: Int, neighbors: Neighbors, site
     nonsense.invent(
       chars,
       @palette,
-      site,
+      Site { ..site, paired: @capitals.paired },
       @width_tolerance_percent,
       ban,
       edit @searches,

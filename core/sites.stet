@@ -1,5 +1,5 @@
-// What a word's place in a page, a date or a time asks of its filler. Any other word has an empty
-// site.
+// What a word's place in a page, a date or a time asks of its filler, and what its repeats do. Any
+// other word has an empty site.
 
 import ./characters { shape_of }
 import ./limits { Limit }
@@ -9,15 +9,20 @@ import ./rooms { Palettes, Room }
 
 const no_palettes = Palettes {}
 
-// `rooms` has one for each of the word's characters, or is empty if they're all open.
+// `rooms` has one for each of the word's characters, or is empty if they're all open. So has
+// `recased`, which says where a repeat has another case, so that a `paired` letter is needed.
 pub data Site {
   rooms: [Room] = [],
   palettes: read Palettes = no_palettes,
   opener: read Opener? = none,
   limits: [Limit] = [],
+  recased: [Bool] = [],
+  paired: read Palettes = no_palettes,
 }
 
-pub fn Site.is_empty(self) -> Bool { @rooms.is_empty() and @opener is none and @limits.is_empty() }
+pub fn Site.is_empty(self) -> Bool {
+  @rooms.is_empty() and @opener is none and @limits.is_empty() and @recased.is_empty()
+}
 
 pub fn Site.room(self, index: Int) -> Room {
   if @rooms.is_empty() { :open } else { @rooms[index] }
@@ -28,11 +33,13 @@ pub fn Site.pool_for(self, index: Int, char: Char, palette: Palette) -> read Poo
   claim if result is some(pool) { pool.is_of(shape_of(char)) and not palette.lacks(char) }
 
   pool = try palette.pool_for(char)
-  match @room(index) {
-    :open => pool
-    :fixed => none
-    else => @palettes.by_room[@room(index)].pool_for(char)
+  room = @room(index)
+  if room is :fixed { return none }
+  if @recased.get(index) == true and @paired.by_room[room].letters_like(char) is some(fewer) {
+    return fewer
   }
+
+  if room is :open { pool } else { @palettes.by_room[room].pool_for(char) }
 }
 
 // A fixed character stays as it is, so its width doesn't have to be matched.

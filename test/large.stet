@@ -48,6 +48,11 @@ fn check_accents_only() {
   check("a heap of accents with every letter blocked", "e{heap}", [], letters, size / 2 + 1)
 }
 
+// Returns a different word of five letters for each number.
+fn spelled(n: Int) -> Text {
+  Text.from_chars(List.filled_by(5, i => Char(u8('a' + n / 26.pow(i) % 26))))
+}
+
 fn main() {
   prose =
     repeated("<p>It is a truth little known that 14 mammoths will fill the Zürich office.</p>\n")
@@ -57,6 +62,8 @@ fn main() {
   check("prose", prose, tags, Options {})
   check("prose with matching repeats", prose, tags, Options { match_repeats: true })
   check("prose with 100,000 blocked words", prose, tags, dictionary)
+  pairs = List.filled_by(size / 16, n => "ñ{spelled(n)} Ñ{spelled(n).upper_ascii()} ").join("")
+  check("words that each repeat in capitals", pairs, [], Options { match_repeats: true })
   check("Russian", repeated("Съешь же ещё этих мягких французских булок. "), [], Options {})
   check("one word that's too wide to match", repeated("W"), [], Options {})
   check("one letter with a heap of accents", "e" + repeated("\u{301}\u{323}"), [], Options {})

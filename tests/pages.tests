@@ -251,6 +251,15 @@ test "a repeat matches wherever the first one's filler fits" (seed: Int) {
   expect html.unescape(fakes[1]) == fakes[0] and fakes[3] == "&#97;" and fakes[4] == fakes[2]
 }
 
+test "references match a repeat in other capitals, though ı and İ fit them" {
+  letters = Alphabet(_ => 1, vowels: "ıöüİÖÜ", consonants: "nrNR")
+  page = "&Uuml;r&uuml;n &uuml;R&Uuml;N"
+  for filled in fillers(page, letters, Options { match_repeats: true }) {
+    words = filled.words().map(html.unescape)
+    expect unicode.equals_no_case(words[0], words[1])
+  }
+}
+
 test "a reference that stays isn't given away by a repeat" {
   page = "&fjlig;ord fjord &fjlig;ord fjord"
   var given_away = 0

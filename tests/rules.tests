@@ -358,9 +358,7 @@ test "a repeat gets the first one's filler in its own capitals, unless that's bl
 // Says whether each of the repeats could have this filler of the first one, in its own capitals.
 fn Case.suits_all(self, fake: Str, repeats: [Word]) -> Bool {
   first = Word { ..repeats[0], fake }
-  not read_alike(fake, first.real)
-    and not @forbids(first, fake)
-    and repeats.all(repeat => @recased(first, repeat) is not none)
+  not read_alike(fake, first.real) and repeats.all(repeat => @recased(first, repeat) is not none)
 }
 
 test "a word's filler suits the capitals of all its repeats, if any filler does" (recipe: Recipe) {
@@ -371,7 +369,8 @@ test "a word's filler suits the capitals of all its repeats, if any filler does"
       repeats = words.filter(word => is_same_but_for_case(word.real, first.real))
       if repeats[0] != first or repeats.all(word => word.real == first.real) { continue }
       expect case.suits_all(first.fake, repeats)
-        or not case.spellings(first.real).any(fake => case.suits_all(fake, repeats))
+        or not case.spellings(first.real)
+          .any(fake => case.suits_all(fake, repeats) and not case.forbids(first, fake))
     }
   }
 }
