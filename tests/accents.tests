@@ -129,3 +129,13 @@ test "a long word whose other letters are blocked is left without trying every a
     fill_partly("o{marks}", 1, [letters], [Span { start: 0, end: 1 }], Options { blocked: ["o"] })
   expect filled.leftovers.size == 100
 }
+
+test "a long word whose spellings all read as blocked runs of s is left at once" {
+  set_time_limit(10s)
+  word = "ä".repeat(40)
+  options = Options { blocked: List.filled_by(41, i => "s".repeat(40 + i)) }
+  filled = fill_partly(word, 1, [Alphabet(_ => 1, consonants: "ßš")], [], options)
+  expect filled.text == word
+    and filled.leftovers
+      == List.filled_by(40, i => Leftover { offset: 2 * i, char: 'ä', reason: :no_word })
+}
