@@ -32,3 +32,33 @@ test "a search by letters tries each letter under one accent" {
   expect found is none and tried == ["é\u{300}", "ø\u{300}"]
   expect first_by_letters(slots, spelling => bare_letters(spelling) == "o") == "ø\u{300}"
 }
+
+// Some of these read as several letters or as none, so that many spellings read alike.
+const ambiguous = Alphabet(_ => 1, syllables: "ßšsſﬅﬆtﬀﬃﬁfíi\u{301}\u{323}").letters
+
+type Start = Int where 0 <= it < 15
+type Count = Int where 0 <= it <= 3
+type Runs = List<(Start, Count)> where it.size <= 6
+
+// A search then takes no more tries than there are refused words, however long they are.
+test "a search by letters tries each way to read the slots just once, in the full search's order" (
+  runs: Runs,
+) {
+  slots = runs.map(((start, count)) => Slot {
+    original: 'x',
+    choices: ambiguous[start..].first_items(count),
+  })
+
+  var tried = List<Text>(), firsts = Map<Text, Text>()
+  _ = first_by_letters(slots, spelling => {
+    tried.push(spelling)
+    false
+  })
+
+  _ = first_accepted(slots, spelling => {
+    _ = firsts.get_or_insert(bare_letters(spelling), spelling)
+    false
+  })
+
+  expect tried == firsts.values()
+}
