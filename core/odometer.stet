@@ -1,5 +1,5 @@
 // Proves that counting through the picks, as an odometer does, reaches every spelling, and that
-// skipping a letter's other accents still reaches every way to read one.
+// skipping the spellings that read alike still reaches every way to read one.
 
 part of slots
 
@@ -84,34 +84,76 @@ proof fn skips_nothing(slots: [Slot], other: [Int], from: [Int], to: [Int], has_
   if not has_more { is_at_most(slots, other, from, slots.size) }
 }
 
-// Each of the fewer slots still has every bare letter that it had.
-spec fn has_every_letter(fewer: [Slot], slots: [Slot]) -> Bool {
-  fewer.size == slots.size and every i, slot in slots {
-    fewer[i].original == slot.original
-      and fewer[i].choices.is_empty() == slot.choices.is_empty()
-      and every letter in slot.choices {
-        any kept in fewer[i].choices { bare_code(Int(kept.char)) == bare_code(Int(letter.char)) }
-      }
+// Returns the bare letters of a spelling's first characters.
+spec fn bare_start(spelling: [u8], count: Int) -> [u8] {
+  decreases count
+
+  if count <= 0 or count > utf8_chars(spelling).size { return [] }
+  bare_start(spelling, count - 1) + bare_code(utf8_chars(spelling)[count - 1])
+}
+
+spec fn has_start(spellings: [Text], letters: [u8], count: Int) -> Bool {
+  any spelling in spellings { bare_start(spelling, count) == letters }
+}
+
+// The spellings only differ from the first in `count` slots, and `seen` has just their letters.
+spec fn are_varied(
+  spellings: [Text],
+  seen: Set<Text>,
+  slots: [Slot],
+  first: [u8],
+  count: Int,
+) -> Bool {
+  (every spelling in spellings {
+    can_spell(slots, spelling) and agree_from(utf8_chars(spelling), utf8_chars(first), count)
+  })
+    and every letters in seen {
+      any spelling in spellings { bare_of(spelling) == letters.bytes }
+    }
+}
+
+// Each of the earlier spellings has been tried with this character at the index.
+spec fn are_continued(earlier: [Text], tried: [Text], char: Char, index: Int) -> Bool {
+  every spelling in earlier {
+    has_start(tried, bare_start(spelling, index) + bare_code(Int(char)), index + 1)
   }
 }
 
-spec fn Slot.pick_like(self, code: Int) -> Int {
-  @choices.find_where(letter => bare_code(Int(letter.char)) == bare_code(code)) else 0
+proof fn same_start(a: [u8], b: [u8], count: Int) {
+  require utf8_chars(a).size == utf8_chars(b).size, 0 <= count <= utf8_chars(a).size
+  require every i in 0..count { utf8_chars(a)[i] == utf8_chars(b)[i] }
+  decreases count
+  claim bare_start(a, count) == bare_start(b, count)
+
+  if count > 0 { same_start(a, b, count - 1) }
 }
 
-// Returns picks that have the spelling's bare letters.
-spec fn picks_like(slots: [Slot], spelling: [u8]) -> [Int] {
-  opaque
+// If two spellings read alike and end alike, their starts read alike.
+proof fn differ_at_start(a: [u8], b: [u8], count: Int) {
+  require utf8_chars(a).size == utf8_chars(b).size, 0 <= count <= utf8_chars(a).size
+  require agree_from(utf8_chars(a), utf8_chars(b), count), bare_of(a) == bare_of(b)
+  decreases utf8_chars(a).size - count
+  claim bare_start(a, count) == bare_start(b, count)
 
-  claim are_picks(slots, result)
-
-  range_list(0, slots.size).map(i => slots[i].pick_like(utf8_chars(spelling).get(i) else 0))
+  if count < utf8_chars(a).size {
+    differ_at_start(a, b, count + 1)
+  } else {
+    starts_with_all(a)
+    starts_with_all(b)
+  }
 }
 
-proof fn spells_alike(fewer: [Slot], slots: [Slot], other: [u8], spelling: [u8]) {
-  require has_every_letter(fewer, slots), can_spell(slots, other)
-  require spells(fewer, picks_like(fewer, other), spelling)
-  claim bare_of(spelling) == bare_of(other)
+proof fn starts_with_all(spelling: [u8]) {
+  claim bare_start(spelling, utf8_chars(spelling).size) == bare_of(spelling)
 
-  characters.same_bare(spelling, other)
+  starts_in_turn(spelling, utf8_chars(spelling).size)
+}
+
+proof fn starts_in_turn(spelling: [u8], count: Int) {
+  require 0 <= count <= utf8_chars(spelling).size
+  decreases count
+  claim bare_start(spelling, count)
+    == utf8_chars(spelling)[..count].flat_map(code => bare_code(code))
+
+  if count > 0 { starts_in_turn(spelling, count - 1) }
 }

@@ -48,14 +48,6 @@ pub fn first_accepted(slots: [Slot], accepts: fn(Str) -> Bool) -> Text? {
     }
   }
 
-  claim if result is none {
-    every others: [Int] {
-      if are_picks(slots, others) {
-        any tried: Text { spells(slots, others, tried) and not accepts(tried) }
-      }
-    }
-  }
-
   var picks = List.filled(slots.size, 0)
   loop {
     // Every spelling that comes before this one has been refused.
@@ -97,7 +89,8 @@ pub fn first_accepted(slots: [Slot], accepts: fn(Str) -> Bool) -> Text? {
 }
 
 // Does what `first_accepted` does, where `accepts` only goes by a spelling's bare letters. A word
-// with n accents may have 2ⁿ spellings that read alike, so this tries each letter under one accent.
+// of n letters may have 2ⁿ spellings that read alike, as éè does with èé, and ßš with šß. So this
+// varies one slot after another, and only goes on from the first spelling that reads each way.
 pub fn first_by_letters(slots: [Slot], accepts: fn(Str) -> Bool) -> Text? {
   claim if result is some(found) { can_spell(slots, found) }
   claim if result is none {
@@ -108,17 +101,72 @@ pub fn first_by_letters(slots: [Slot], accepts: fn(Str) -> Bool) -> Text? {
     }
   }
 
-  choices = slots.map(slot => one_of_each_letter(slot.choices))
-  fewer = List.filled_by(slots.size, i => Slot { original: slots[i].original, choices: choices[i] })
-  prove every other: Text, tried: Text {
-    if can_spell(slots, other) and spells(fewer, picks_like(fewer, other), tried) {
-      bare_of(tried) == bare_of(other)
+  first = spell(slots, List.filled(slots.size, 0))
+  if accepts(first) { return first }
+
+  var refused: List<Text> = [first], seen = Set.of([bare_letters(first)])
+  for i, slot in slots {
+    invariant are_varied(refused, seen, slots, first, i)
+      and every tried in refused { not accepts(tried) }
+    invariant every other: Text {
+      if can_spell(slots, other) { has_start(refused, bare_start(other, i), i) }
     }
-  } by {
-    spells_alike(fewer, slots, other, tried)
+
+    spec before = refused
+    earlier = refused.size
+    letters = one_of_each_letter(slot.choices)
+    for k, letter in letters {
+      invariant are_varied(refused, seen, slots, first, i + 1)
+        and every tried in refused { not accepts(tried) }
+      invariant refused.size >= earlier and refused[..earlier] == before
+      invariant every done in letters[..k] {
+        done.char == slot.char(0) or are_continued(before, refused, done.char, i)
+      }
+
+      if letter.char == slot.char(0) { continue }
+      for j in 0..earlier {
+        invariant are_varied(refused, seen, slots, first, i + 1)
+          and every tried in refused { not accepts(tried) }
+        invariant refused.size >= earlier and refused[..earlier] == before
+        invariant every done in letters[..k] {
+          done.char == slot.char(0) or are_continued(before, refused, done.char, i)
+        }
+
+        invariant are_continued(before[..j], refused, letter.char, i)
+
+        spelling = with_char(refused[j], i, letter.char)
+        proof same_start(spelling, refused[j], i)
+        prove every tried in refused {
+          if bare_of(tried) == bare_of(spelling) {
+            bare_start(tried, i + 1) == bare_start(spelling, i + 1)
+          }
+        } by {
+          differ_at_start(tried, spelling, i + 1)
+        }
+
+        if not seen.add(bare_letters(spelling)) { continue }
+        if accepts(spelling) { return spelling }
+        refused.push(spelling)
+      }
+    }
   }
 
-  first_accepted(fewer, accepts)
+  prove every other: Text { bare_start(other, utf8_chars(other).size) == bare_of(other) } by {
+    starts_with_all(other)
+  }
+
+  none
+}
+
+fn with_char(spelling: Str, index: Int, char: Char) -> Text {
+  claim utf8_chars(result).size == utf8_chars(spelling).size
+  claim every i, code in utf8_chars(spelling) {
+    utf8_chars(result)[i] == if i == index { Int(char) } else { code }
+  }
+
+  var chars = spelling.char_list()
+  chars[index] = char
+  Text.from_chars(chars)
 }
 
 fn one_of_each_letter(choices: [Letter]) -> List<Letter> {

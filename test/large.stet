@@ -53,6 +53,18 @@ fn spelled(n: Int) -> Text {
   Text.from_chars(List.filled_by(5, i => Char(u8('a' + n / 26.pow(i) % 26))))
 }
 
+// These letters read as ss and s, so a word has far more spellings than there are ways to read it.
+fn check_runs_of_s(length: Int) {
+  options = Options { blocked: List.filled_by(length + 1, i => "s".repeat(length + i)) }
+  letters = alphabets.Alphabet(_ => 1, consonants: "ßš")
+  start = Clock.monotonic()
+  filled = filler.fill_partly("ä".repeat(length), 1, [letters], [], options)
+  taken = Clock.monotonic() - start
+  Console.print("{length} letters with every run of s blocked: {taken}")
+
+  if filled.leftovers.size != length or taken > 10s { panic("the word wasn't left at once") }
+}
+
 fn main() {
   prose =
     repeated("<p>It is a truth little known that 14 mammoths will fill the Zürich office.</p>\n")
@@ -71,6 +83,8 @@ fn main() {
   check("Chinese with no alphabet", repeated("中文"), [], Options {}, size / 6 * 2)
   check("short accented words", repeated("Lì Wú í "), [], Options {})
   check_accents_only()
+  check_runs_of_s(40)
+  check_runs_of_s(300)
   check_crowded("four digits", "0123456789", 4)
   check_crowded("three letters", "abcdefghijklmnopqrstuvwxyz", 3)
   check_crowded("four digits after ID", "0123456789", 4, "ID")

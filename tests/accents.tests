@@ -131,7 +131,6 @@ test "a long word whose other letters are blocked is left without trying every a
 }
 
 test "a long word whose spellings all read as blocked runs of s is left at once" {
-  set_time_limit(10s)
   word = "ä".repeat(40)
   options = Options { blocked: List.filled_by(41, i => "s".repeat(40 + i)) }
   filled = fill_partly(word, 1, [Alphabet(_ => 1, consonants: "ßš")], [], options)
