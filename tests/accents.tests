@@ -138,3 +138,10 @@ test "a long word whose spellings all read as blocked runs of s is left at once"
     and filled.leftovers
       == List.filled_by(40, i => Leftover { offset: 2 * i, char: 'ä', reason: :no_word })
 }
+
+test "a long word gets its filler at once, where ᾳ is blocked as αι" {
+  start = "α".repeat(60)
+  letters = Alphabet(_ => 1, vowels: "αάἠ", awkward: "ᾳ")
+  options = Options { blocked: ["{start}η", "{start}αι"] }
+  expect fill("ο".repeat(60) + "ἐ", 1, [letters], [], options) == "ά{start[2..]}ᾳ"
+}
