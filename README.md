@@ -166,7 +166,7 @@ So are these, mostly on generated texts with accents, invisible characters and l
 - Matching repeats, and alternating vowels and consonants.
 - That the Latin alphabet covers Latin-1 and Latin Extended-A, except µ, and that powers and fractions keep their widths with the default tolerance.
 - Widths. With the ready-made alphabets, a test paragraph stays within 2% of its width in English, German, French, Polish, Czech, Turkish, Vietnamese, Russian, Serbian and Greek. Ukrainian comes out about 5% wider, unless you list і and ї as vowels in an alphabet that comes first.
-- That no input makes it panic or hang. Indexes and sums that aren't proved safe are checked at run time. It fills about 3 MB of prose a second, and test/large.stet tries lopsided texts of up to 2 MB, and blocklists that have every word of some length.
+- That no input makes it panic or hang. Indexes and sums that aren't proved safe are checked at run time. It fills about 3 MB of prose a second, and test/large.stet tries lopsided texts of up to 2 MB, and blocklists that have every word of some length. One slow case is known: a word made only of marks, if the alphabets have marks both above and below a letter and every mix of those is blocked. Each further mark then doubles the time, and 18 take about four seconds.
 
 For `valid_dates`, these are tested, in texts and in pages:
 - That dates, times and offsets come out real, that a number in one is only left if it has no filler, and that repeats match. This is tried on generated dates and timestamps with protected digits, references and blocked numbers.

@@ -144,7 +144,10 @@ fn first_by_prefix(
 fn first_unlike(row: [Slot], ban: Ban, accepts: fn(Str) -> Bool) -> Text? {
   // This is only refused for its marks, as when the word has nothing else, or for a whole name.
   unlike = try first_unbanned(row, ban)
-  if accepts(unlike) { unlike } else { slots.first_accepted(row, accepts) }
+  if accepts(unlike) { return unlike }
+
+  // The earlier spellings are banned, and may be very many, so they're only tried before giving up.
+  slots.next_accepted(row, unlike, accepts) else slots.first_accepted(row, accepts)
 }
 
 fn first_unbanned(row: [Slot], ban: Ban) -> Text? {

@@ -88,6 +88,23 @@ pub fn first_accepted(slots: [Slot], accepts: fn(Str) -> Bool) -> Text? {
   }
 }
 
+// Tries the spellings that come after this one, in the same order.
+pub fn next_accepted(slots: [Slot], start: Str, accepts: fn(Str) -> Bool) -> Text? {
+  claim if result is some(found) { accepts(found) and can_spell(slots, found) }
+
+  chars = start.char_list()
+  var picks = List.filled_by(
+    slots.size,
+    i => slots[i].choices.find_where(letter => letter.char == chars[i]) else 0,
+  )
+  while advance(slots, edit picks) {
+    spelling = spell(slots, picks)
+    if accepts(spelling) { return spelling }
+  }
+
+  none
+}
+
 // Does what `first_accepted` does, where `accepts` only goes by a spelling's bare letters. A word
 // of n letters may have 2ⁿ spellings that read alike, as éè does with èé, and ßš with šß. So this
 // varies one slot after another, and only goes on from the first spelling that reads each way.
