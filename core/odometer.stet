@@ -135,12 +135,7 @@ proof fn differ_at_start(a: [u8], b: [u8], count: Int) {
   decreases utf8_chars(a).size - count
   claim bare_start(a, count) == bare_start(b, count)
 
-  if count < utf8_chars(a).size {
-    differ_at_start(a, b, count + 1)
-  } else {
-    starts_with_all(a)
-    starts_with_all(b)
-  }
+  if count < utf8_chars(a).size { differ_at_start(a, b, count + 1) } else { starts_with_all(a) }
 }
 
 proof fn starts_with_all(spelling: [u8]) {
