@@ -1,7 +1,7 @@
 # Notes
 
 ## Open questions about the spec
-None.
+- Matching repeats pair i with I in every alphabet, so with a Turkish one `göz GÖZ` may become `iğa IĞA`. Those four i's count as one letter here, but Turkish would write `İĞA`, which has another size. Should such filler avoid i and I too?
 
 ## Rules that always hold
 1. Every offset into my text is still valid: each character is replaced by one with the same number of bytes, and each character reference in a page by one of the same length.
@@ -38,7 +38,7 @@ In a page, these hold for the package's own reading of it, whose tree is simpler
 - "The" is a repeat of "the", but "côte" isn't a repeat of "côté".
 - Different words may get the same filler, even when repeats match, so ids that were unique may not be afterward.
 - Repeats that were asked to match still differ where the filler would spell a blocked word with what it touches, where no filler is allowed that the alphabets can write in both capitals, or where the two are spelled with other characters, as "Straße" and "STRASSE" are, or an accent is encoded differently, or only one has a soft hyphen. A repeat in other capitals may fit its width less closely.
-- Where a matching repeat has a letter in another case, the filler only has a letter whose other case is listed and has the same size, so not ı, İ or ß. That comes before a close width and alternating sounds. Filler pairs i with I, even in a Turkish alphabet.
+- Where a matching repeat has a letter in another case, the filler has a letter whose other case is listed and has the same size, so not ı, İ or ß, unless all such filler is ruled out. That comes before a close width and alternating sounds.
 - Filler may happen to be a real word.
 - Without matching repeats, a word's filler depends on its offset, so rewording another word to the same size leaves it alone, unless the two touch. With one seed, texts of the same shape get much the same filler. Repeats only match within one call.
 
