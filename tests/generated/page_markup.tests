@@ -4,8 +4,8 @@
 import html
 import random
 import unicode
-import ../alphabets { Alphabet }
-import ../filler { Options, Span }
+import ../../alphabets { Alphabet }
+import ../../filler { Options, Span }
 
 // The tokenizer builds no tree, so the last soup has nothing that closes SVG in another way.
 table Soup | scraps: Str | letters: Str {

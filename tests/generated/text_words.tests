@@ -3,8 +3,8 @@
 // here say again what NOTES.md does, and share no code with the package.
 
 import unicode
-import ../alphabets { Alphabet, Letter, Sound }
-import ../filler { Filled, Options, Span }
+import ../../alphabets { Alphabet, Letter, Sound }
+import ../../filler { Filled, Options, Span }
 
 table Theme | chars: Str {
   scripts   | "aboABéñжя中𐌰7٣ —"

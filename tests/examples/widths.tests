@@ -2,8 +2,8 @@
 // filler.tests does the same for English.
 
 import unicode
-import ../alphabets { Alphabet }
-import ../filler
+import ../../alphabets { Alphabet }
+import ../../filler
 
 const european = [alphabets.latin, alphabets.cyrillic, alphabets.greek]
 

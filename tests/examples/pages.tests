@@ -2,9 +2,9 @@
 
 import html
 import unicode
-import ../alphabets { Alphabet }
-import ../filler { BadSpan, FilledPage, Incomplete, Leftover, Options, Span }
-import ../filler { fill_html, fill_html_partly, layout_attributes }
+import ../../alphabets { Alphabet }
+import ../../filler { BadSpan, FilledPage, Incomplete, Leftover, Options, Span }
+import ../../filler { fill_html, fill_html_partly, layout_attributes }
 
 const ready = [alphabets.latin, alphabets.cyrillic, alphabets.greek]
 const a_and_o = Alphabet(_ => 1, vowels: "ao")

@@ -1,8 +1,8 @@
 // A word with other accents isn't a new word. These try that on short words, which have the least
 // room to change.
 
-import ../alphabets { Alphabet }
-import ../filler { Incomplete, Leftover, Options, Span, fill, fill_partly }
+import ../../alphabets { Alphabet }
+import ../../filler { Incomplete, Leftover, Options, Span, fill, fill_partly }
 
 const european = [alphabets.latin, alphabets.cyrillic, alphabets.greek]
 const seeds = 1_000

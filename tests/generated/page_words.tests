@@ -3,8 +3,8 @@
 
 import html
 import unicode
-import ../alphabets { Alphabet }
-import ../filler { FilledPage, Leftover, Options, Span }
+import ../../alphabets { Alphabet }
+import ../../filler { FilledPage, Leftover, Options, Span }
 
 table Letter | char: Char | named: Str {
   a          | 'a'        | "&#97"

@@ -1,9 +1,9 @@
 // Tries the option for valid dates on examples, as a caller sees it.
 
 import html
-import ../alphabets
-import ../filler { Options, Span, fill, fill_html, fill_html_partly, fill_partly }
-import ./calendar { is_date, is_offset, is_time, numbers, unmarked }
+import ../../alphabets
+import ../../filler { Options, Span, fill, fill_html, fill_html_partly, fill_partly }
+import ../helpers/calendar { is_date, is_offset, is_time, numbers, unmarked }
 
 const ready = [alphabets.latin, alphabets.cyrillic, alphabets.greek]
 const valid = Options { valid_dates: true }

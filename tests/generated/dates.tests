@@ -3,9 +3,9 @@
 
 import html
 import random { Rng }
-import ../alphabets
-import ../filler { Options, Span }
-import ./calendar { is_date, is_offset, is_time, numbers }
+import ../../alphabets
+import ../../filler { Options, Span }
+import ../helpers/calendar { is_date, is_offset, is_time, numbers }
 
 const dates: List<Text> = [
   "2024-02-29", "2000-02-29", "2023-02-28", "2023-01-31", "1999-12-30", "0001-01-01", "1000-04-30",

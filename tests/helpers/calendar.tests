@@ -1,7 +1,7 @@
 // Says again what the ticket calls a date, a time and an offset, and shares no code with the
 // package.
 
-import ../filler { Span }
+import ../../filler { Span }
 
 fn pattern(text: Str) -> Text {
   Text.from_chars(text.char_list().map(char => if char is '0'..='9' { '9' } else { char }))

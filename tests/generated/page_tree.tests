@@ -2,7 +2,7 @@
 // knows the tags in these themes, and shares no code with the package.
 
 import random
-import ../filler
+import ../../filler
 
 table Theme | tags: Str {
   forms     | "form span div li"

@@ -2,8 +2,8 @@
 // it can't share a mistake about that with the package.
 
 import random
-import ../alphabets { Alphabet }
-import ../filler { Span }
+import ../../alphabets { Alphabet }
+import ../../filler { Span }
 
 // No scrap has one of these letters, so any other in the filler has stayed.
 const j_and_k = Alphabet(_ => 1, syllables: "jkJK")
