@@ -1,3 +1,5 @@
+import ./tests/helpers/common { european, seeds }
+
 const small = Alphabet(_ => 1, vowels: "aeiouAEIOUéöÉÖ", consonants: "bdklmBDKLMñçÑÇ")
 
 // Writes a for a small letter and A for a capital, or é and É for those of two bytes.
@@ -131,8 +133,6 @@ test "with a wide tolerance, filler doesn't depend on the width either" (seed: I
     == fill("mammal", seed, [proportional], [], options)
 }
 
-const european = [alphabets.latin, alphabets.cyrillic, alphabets.greek]
-
 test "the ready-made alphabets cover their languages" {
   text = each(
     "Zwölf Boxkämpfer jagen Viktor quer über den großen Sylter Deich.",
@@ -153,7 +153,7 @@ test "the Latin alphabet covers all the wording of Latin-1 and Latin Extended-A,
 
 test "an address keeps its ordinals, powers and fractions as signs of the same width" {
   set_time_limit(120s)
-  for seed in 0..1_000 {
+  for seed in 0..seeds {
     chars = fill("1º andar, 2ª porta, 80 m², ½ kg", seed, european).char_list()
     expect chars[1] == 'ª' and chars[11] == 'º'
     expect chars[24] is '¹' | '³' and chars[27] is '¼' | '¾'
@@ -162,7 +162,7 @@ test "an address keeps its ordinals, powers and fractions as signs of the same w
 
 test "other signs are still reported" {
   set_time_limit(120s)
-  for seed in 0..1_000 {
+  for seed in 0..seeds {
     expect fill("5 µm", seed, european) fails Incomplete { leftovers }
       and leftovers == [Leftover { offset: 2, char: 'µ', reason: :no_letter }]
   }
@@ -324,7 +324,7 @@ fn capitals(text: Str) -> List<Bool> { text.char_list().map(unicode.is_upper) }
 test "Turkish repeats match in other capitals" {
   set_time_limit(120s)
   text = each("Ürün ürün", "göz GÖZ", "GÖZ göz")
-  for seed in 0..1_000 {
+  for seed in 0..seeds {
     filled = fill(text, seed, [turkish], [], matching)
     words = filled.words().list()
     expect unicode.lower(words[0]) == unicode.lower(words[1]) and capitals(filled) == capitals(text)

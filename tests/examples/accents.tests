@@ -3,9 +3,7 @@
 
 import ../../alphabets { Alphabet }
 import ../../filler { Incomplete, Leftover, Options, Span, fill, fill_partly }
-
-const european = [alphabets.latin, alphabets.cyrillic, alphabets.greek]
-const seeds = 1_000
+import ../helpers/common { european, seeds }
 
 // Says whether a word of two letters is `first` followed by one of `seconds`.
 fn is_spelled(word: Str, first: Char, seconds: Str) -> Bool {

@@ -1,22 +1,20 @@
 // Tries the option for valid dates on examples, as a caller sees it.
 
 import html
-import ../../alphabets
 import ../../filler { Options, Span, fill, fill_html, fill_html_partly, fill_partly }
 import ../helpers/calendar { is_date, is_offset, is_time, numbers, unmarked }
+import ../helpers/common { european, seeds }
 
-const ready = [alphabets.latin, alphabets.cyrillic, alphabets.greek]
 const valid = Options { valid_dates: true }
-const seeds = 1_000
 
-test "without the option, the filler is as it was" {
-  expect fill("2024-02-29T10:30", 1, ready) == "7553-92-68E56:59"
+test "without the option, a timestamp is filled as ordinary numbers and a letter" {
+  expect fill("2024-02-29T10:30", 1, european) == "7553-92-68E56:59"
 }
 
 test "what isn't a date or a time gets the same filler with the option" {
   text = "2023-02-29 1900-02-29 0000-01-01 12024-01-01 29/02/2024 24:00 9:30"
   for seed in 0..seeds {
-    expect fill(text, seed, ready, [], valid) == fill(text, seed, ready)
+    expect fill(text, seed, european, [], valid) == fill(text, seed, european)
   }
 }
 
@@ -52,14 +50,14 @@ test wording_in {
 test "a Z is a word by itself before a protected span or a tag" {
   filled = fill("2024-02-29T10:30Zn", 1, [], [Span { start: 17, end: 18 }], valid)
   expect filled[10] == 'T' and filled.ends_with("Zn")
-  expect fill_html("2024-02-29T10:30Z<b>one", 1, ready, [], valid).contains("Z<b>")
+  expect fill_html("2024-02-29T10:30Z<b>one", 1, european, [], valid).contains("Z<b>")
 }
 
 test "a T or a Z that stays is left as it's written, and parts the words beside it" {
   options = Options { ..valid, blocked: List.filled_by(60, n => "{n.zero_pad(2)}Z") }
-  expect fill("2024-02-29T10:30Z", 1, ready, [], options).ends_with("Z")
+  expect fill("2024-02-29T10:30Z", 1, european, [], options).ends_with("Z")
 
-  filled = fill_html("2024-02-29&#x54;10:30&#90", 1, ready, [], options)
+  filled = fill_html("2024-02-29&#x54;10:30&#90", 1, european, [], options)
   expect filled[10..16] == "&#x54;" and filled.ends_with("&#90")
 }
 
@@ -80,7 +78,7 @@ fn check(filled: Str, text: Str, key: Str) {
 }
 
 fn check_text(text: Str, key: Str) {
-  for seed in 0..seeds { check(fill(text, seed, ready, [], valid), text, key) }
+  for seed in 0..seeds { check(fill(text, seed, european, [], valid), text, key) }
 }
 
 test "a date and a time become other real ones" {
@@ -91,8 +89,8 @@ test "a timestamp keeps its T and its Z, and its fraction is an ordinary number"
   text = "2027-01-08T22:00:55.123Z"
   check_text(text, "dddddddddd tttttttt www")
   for seed in 0..seeds {
-    filled = fill_partly(text, seed, ready, [], valid)
-    expect filled.leftovers.is_empty() and filled.text[20..23] == fill(text, seed, ready)[20..23]
+    filled = fill_partly(text, seed, european, [], valid)
+    expect filled.leftovers.is_empty() and filled.text[20..23] == fill(text, seed, european)[20..23]
   }
 }
 
@@ -119,9 +117,9 @@ test "an offset becomes another, and every number changes" {
 
   for seed in 0..seeds {
     filled = if text[0] == '<' {
-      fill_html(text, seed, ready, [], valid)
+      fill_html(text, seed, european, [], valid)
     } else {
-      fill(text, seed, ready, [], valid)
+      fill(text, seed, european, [], valid)
     }
 
     check(filled, text, key)
@@ -132,7 +130,7 @@ test "an offset becomes another, and every number changes" {
 
 // Returns the highest number that some seed puts at the end of the text, or before its last bytes.
 fn highest(text: Str, digits: Int, after: Int = 0) -> Text {
-  all = List.filled_by(seeds, seed => fill(text, seed, ready, [], valid))
+  all = List.filled_by(seeds, seed => fill(text, seed, european, [], valid))
   all.map(filled => "{filled.last_bytes(digits + after)[..digits]}").max() else panic("no seeds")
 }
 
@@ -147,11 +145,13 @@ test "a time with seconds isn't an offset, and nor is what's too large or follow
 
 test "a number after a time needn't be a second" {
   check_text("10:30:75", "ttttt ww")
-  expect List.filled_by(seeds, seed => fill("10:30:75", seed, ready, [], valid)[6] > '5').has(true)
+  expect List
+    .filled_by(seeds, seed => fill("10:30:75", seed, european, [], valid)[6] > '5')
+    .has(true)
 }
 
 test "dates and times vary with the seed" {
-  all = List.filled_by(seeds, seed => fill("2024-03-05 08:09", seed, ready, [], valid))
+  all = List.filled_by(seeds, seed => fill("2024-03-05 08:09", seed, european, [], valid))
   expect Set.of(all.map(text => "{text[..10]}")).size >= 500
   expect Set.of(all.map(text => "{text[5..7]}")).size >= 10
   expect Set.of(all.map(text => "{text[11..]}")).size >= 500
@@ -213,33 +213,33 @@ test "dates and times count in a page's values" {
   page = `<input type="date" value="2000-02-29"><time datetime="2024-12-31T00:00">`
   key = "                          dddddddddd                  dddddddddd ttttt"
   for seed in 0..seeds {
-    check(fill_html(page, seed, ready, [], valid), page, key)
-    expect fill_html_partly(page, seed, ready, [], valid).kept == [Span { start: 13, end: 17 }]
+    check(fill_html(page, seed, european, [], valid), page, key)
+    expect fill_html_partly(page, seed, european, [], valid).kept == [Span { start: 13, end: 17 }]
   }
 }
 
 test "they count in all else that's filled, and beside a tag" {
   opening = each("<p>", "<!--", "<script>", "<title>", "<svg><![CDATA[", "<a b=", "1<b>")
-  filled = fill_html("{opening}2024-02-29T10:30Z", each(0..20), ready, [], valid)
+  filled = fill_html("{opening}2024-02-29T10:30Z", each(0..20), european, [], valid)
   check(filled[opening.size..], "2024-02-29T10:30Z", "dddddddddd ttttt")
 }
 
 test "a tag or a comment splits them, and a kept value stays" (seed: Int) {
   page = `2024-<b>02</b>-29 10:<!---->30 <p id="2024-02-29">`
-  expect fill_html(page, seed, ready, [], valid) == fill_html(page, seed, ready)
+  expect fill_html(page, seed, european, [], valid) == fill_html(page, seed, european)
 }
 
 test "a tag isn't the space in a timestamp, or before an offset" (seed: Int) {
   between = each("</td><td>", "<b>", "<!---->", `<p title="`)
-  expect not fill_html("2024-02-29{between}10:30Z", seed, ready, [], valid).ends_with("Z")
+  expect not fill_html("2024-02-29{between}10:30Z", seed, european, [], valid).ends_with("Z")
 
   page = "2024-02-29T10:30{between}+0100"
-  expect fill_html(page, seed, ready, [], valid).last_bytes(4)
-    == fill_html(page, seed, ready).last_bytes(4)
+  expect fill_html(page, seed, european, [], valid).last_bytes(4)
+    == fill_html(page, seed, european).last_bytes(4)
 }
 
 test "a reference counts as its character, even one that has to stay" (seed: Int) {
-  filled = fill_html_partly("&#50;024&#45;01-&#51&#49 10&colon;30", seed, ready, [], valid)
+  filled = fill_html_partly("&#50;024&#45;01-&#51&#49 10&colon;30", seed, european, [], valid)
   shown = html.unescape(filled.text)
   check(shown, "2024-01-31 10:30", "dddddddddd ttttt")
   expect shown[8..10] == "31" and filled.leftovers.map(left => left.offset) == [16, 20]

@@ -5,10 +5,9 @@ import unicode
 import ../../alphabets { Alphabet }
 import ../../filler { BadSpan, FilledPage, Incomplete, Leftover, Options, Span }
 import ../../filler { fill_html, fill_html_partly, layout_attributes }
+import ../helpers/common { european, seeds }
 
-const ready = [alphabets.latin, alphabets.cyrillic, alphabets.greek]
 const a_and_o = Alphabet(_ => 1, vowels: "ao")
-const seeds = 1_000
 
 // A drawing is a page with «» around each word that has to be replaced, and ‹› around each kept
 // span. Every other byte has to stay.
@@ -44,9 +43,9 @@ fn Drawing.outcome(self, filled: FilledPage) -> Drawing {
 fn check(marked: Str, layout: [Text] = layout_attributes) {
   drawing = Drawing(marked)
   for seed in 0..seeds {
-    filled = fill_html_partly(drawing.page, seed, ready, layout: layout)
+    filled = fill_html_partly(drawing.page, seed, european, layout: layout)
     expect drawing.outcome(filled) == drawing and filled.leftovers.is_empty()
-    expect fill_html(drawing.page, seed, ready, layout: layout) == filled.text
+    expect fill_html(drawing.page, seed, european, layout: layout) == filled.text
   }
 }
 
@@ -67,7 +66,7 @@ test "the doctype, a style sheet, its link and the viewport stay" {
 test "a list of my own replaces the layout attributes" {
   check(`<IMG ALT='«a» > «b»' Class=‹note›>`)
   check(`<IMG ALT='‹a > b›' Class=«note»>`, ["alt"])
-  expect fill_html_partly(`<IMG ALT='a > b' Class=note>`, 0, ready, layout: ["alt"]).kept
+  expect fill_html_partly(`<IMG ALT='a > b' Class=note>`, 0, european, layout: ["alt"]).kept
     == [Span { start: 10, end: 15 }]
 }
 
@@ -76,7 +75,7 @@ test "the list can be extended or emptied" {
   check(`<link rel=‹stylesheet› href=‹a›><link rel=«icon» id=«b»>`, [])
 }
 
-test "the layout attributes are those of the ticket" {
+test "the default layout list has these 34 attributes" {
   expect layout_attributes.join(" ")
     == "class id for style type rel role lang dir charset media hidden width height size span "
       + "colspan rowspan start align valign border cellpadding cellspacing bgcolor color face "
@@ -89,11 +88,11 @@ test "a name or a doctype that may be wording is listed, and stays" {
   check(`‹<!DOCTYPE html Ann earns 52000 <p>›«x»`)
 }
 
-test "listing one doesn't change the filler" {
-  expect fill_html("<p>Mail <ann.smith@corp.com> now</p>", 1, ready)
+test "the wording around a listed name or doctype is filled" {
+  expect fill_html("<p>Mail <ann.smith@corp.com> now</p>", 1, european)
     == "<p>Joze <ann.smith@corp.com> vew</p>"
-  expect fill_html(`<img alt="Ann "Bo" Smith">`, 1, ready) == `<img alt="Ucu "Bo" Smith">`
-  expect fill_html("<!DOCTYPE html Ann earns 52000 <p>x", 1, ready)
+  expect fill_html(`<img alt="Ann "Bo" Smith">`, 1, european) == `<img alt="Ucu "Bo" Smith">`
+  expect fill_html("<!DOCTYPE html Ann earns 52000 <p>x", 1, european)
     == "<!DOCTYPE html Ann earns 52000 <p>a"
 }
 
@@ -154,15 +153,15 @@ test "leftovers are in the page's order, at its offsets" {
 }
 
 test "a bad span is refused, even inside markup" {
-  expect fill_html("<é é=1>", 1, ready, [Span { start: 0, end: 2 }]) fails BadSpan { .. }
-  expect fill_html_partly("", 1, ready, [Span { start: 0, end: 1 }]) fails BadSpan { .. }
+  expect fill_html("<é é=1>", 1, european, [Span { start: 0, end: 2 }]) fails BadSpan { .. }
+  expect fill_html_partly("", 1, european, [Span { start: 0, end: 1 }]) fails BadSpan { .. }
 }
 
 test "a page with no markup is filled as a plain text is" (text: Text, seed: Int, same: Bool) {
   page = Text.from_chars(text.char_list().filter(char => char is not '<' | '&' | '\u{0}'))
   options = Options { match_repeats: same }
-  plain = filler.fill_partly(page, seed, ready, [], options)
-  expect fill_html_partly(page, seed, ready, [], options)
+  plain = filler.fill_partly(page, seed, european, [], options)
+  expect fill_html_partly(page, seed, european, [], options)
     == FilledPage { text: plain.text, leftovers: plain.leftovers, kept: [] }
 }
 
@@ -173,7 +172,7 @@ test "a reference with wording becomes a decimal one, and any other stays" {
     `<p class="‹note›" title="«Dear» «Ann»">«Caf&eacute;» &amp; «bar»<!-- «ask» «Bob» --></p>`
   check(marked)
   for seed in 0..seeds {
-    filled = fill_html_partly(Drawing(marked).page, seed, ready)
+    filled = fill_html_partly(Drawing(marked).page, seed, european)
     expect filled.kept == [Span { start: 10, end: 14 }]
     expect not unicode.equals_no_case(html.unescape(filled.text[33..44]), "Café")
 
@@ -187,7 +186,7 @@ test "a reference with wording becomes a decimal one, and any other stays" {
 test "references spell a word, as its letters do" {
   for seed in 0..seeds {
     filled =
-      fill_html("&#1048;&#1088;&#1072; Ира", seed, ready, [], Options { match_repeats: true })
+      fill_html("&#1048;&#1088;&#1072; Ира", seed, european, [], Options { match_repeats: true })
     expect filled[..21].count("&#") == 3 and html.unescape(filled[..21]) == filled[22..]
     expect filled[22..] is not "Ира" | "Йра"
 
@@ -199,14 +198,14 @@ test "references spell a word, as its letters do" {
 
 test "only substitutes that fit a reference are used, and a span protects all of one" {
   for seed in 0..seeds {
-    expect fill_html_partly("&pi; &#98;", seed, ready)
+    expect fill_html_partly("&pi; &#98;", seed, european)
       == FilledPage { text: "&pi; &#97;", leftovers: [no_letter(0, 'π')], kept: [] }
-    expect fill_html("&pi; &#98;", seed, ready, [Span { start: 1, end: 2 }]) == "&pi; &#97;"
+    expect fill_html("&pi; &#98;", seed, european, [Span { start: 1, end: 2 }]) == "&pi; &#97;"
   }
 }
 
 test "an empty span protects none of a reference" {
-  expect fill_html("&#98;", 1, ready, [Span { start: 2, end: 2 }]) == "&#97;"
+  expect fill_html("&#98;", 1, european, [Span { start: 2, end: 2 }]) == "&#97;"
 }
 
 test "references are decoded where a browser decodes them" {
@@ -217,7 +216,7 @@ test "references are decoded where a browser decodes them" {
 test "a reference that nothing fits is reported once, and the rest of its word is replaced" (
   seed: Int,
 ) {
-  filled = fill_html_partly("&fjlig;ord &nvlt; &#97 1&#49 &#49;", seed, ready)
+  filled = fill_html_partly("&fjlig;ord &nvlt; &#97 1&#49 &#49;", seed, european)
   expect filled.leftovers
     == [no_letter(0, 'f'), no_letter(11, '\u{20d2}'), no_letter(18, 'a'), no_letter(24, '1')]
   expect filled.text[..7] == "&fjlig;" and filled.text[7..10] != "ord"
@@ -245,9 +244,9 @@ test "a reference is as wide as its character, and one that stays doesn't count"
 
 test "a repeat matches wherever the first one's filler fits" (seed: Int) {
   options = Options { match_repeats: true }
-  expect fill_html("<a title=&#98;>b", seed, ready, [], options) == "<a title=&#97;>a"
+  expect fill_html("<a title=&#98;>b", seed, european, [], options) == "<a title=&#97;>a"
 
-  fakes = fill_html("x &#120; b &#98; b", seed, ready, [], options).words().list()
+  fakes = fill_html("x &#120; b &#98; b", seed, european, [], options).words().list()
   expect html.unescape(fakes[1]) == fakes[0] and fakes[3] == "&#97;" and fakes[4] == fakes[2]
 }
 
@@ -264,8 +263,9 @@ test "a reference that stays isn't given away by a repeat" {
   page = "&fjlig;ord fjord &fjlig;ord fjord"
   var given_away = 0
   for seed in 0..seeds {
-    fakes =
-      fill_html_partly(page, seed, ready, [], Options { match_repeats: true }).text.words().list()
+    fakes = fill_html_partly(page, seed, european, [], Options { match_repeats: true }).text
+      .words()
+      .list()
     expect fakes[0] == fakes[2] and fakes[1] == fakes[3]
     if fakes[1].starts_with("fj") { given_away += 1 }
   }
@@ -360,7 +360,7 @@ test "a script's own script tags are filled" {
 test "they're left and reported if filling one would move the script's end" (seed: Int) {
   page = "<script><!-- x <script></script> </script><script><!--<script></script></script>"
   (protected, left) = each((16, 25), (25, 16))
-  filled = fill_html_partly(page, seed, ready, [Span { start: protected, end: protected + 6 }])
+  filled = fill_html_partly(page, seed, european, [Span { start: protected, end: protected + 6 }])
   expect filled.text[13] != 'x' and filled.text[14..55] == page[14..55]
   expect filled.text[55..71].count("script") == 0
   expect filled.leftovers == List.filled_by(6, i => no_word(left + i, Char("script"[i])))
@@ -370,7 +370,7 @@ test "an end tag that's cut off is filled, unless that would let a later one end
   check(`<title>«a»</«title» «b»="</«title»>`)
 
   page = `<title></title b="</title>`
-  filled = fill_html_partly(page, 1, ready, [Span { start: 20, end: 25 }])
+  filled = fill_html_partly(page, 1, european, [Span { start: 20, end: 25 }])
   expect filled.text[..15] == page[..15] and filled.leftovers.size == "title".size
 }
 
@@ -402,7 +402,7 @@ test "an annotation's encoding is filled, unless a browser would then find other
   check(`<math><annotation-xml encoding="«text»/«html»"><p>«Ann»</p></annotation-xml></math>`)
 
   page = `<math><annotation-xml encoding="text/html"><textarea><b>`
-  filled = fill_html_partly(page, 1, ready)
+  filled = fill_html_partly(page, 1, european)
   expect filled.text[..54] == page[..54] and filled.text != page
   expect filled.leftovers.map(left => left.offset) == [32, 33, 34, 35, 37, 38, 39, 40]
   expect filled.leftovers.all(left => left.reason is :no_word)
@@ -413,6 +413,6 @@ test "an input's type is left if a frameset depends on it" {
   check("<frameset><title><b></title><noframes><«b»>")
 
   page = "<input type=hidden><frameset><title><b>"
-  filled = fill_html_partly(page, 1, ready, layout: [])
+  filled = fill_html_partly(page, 1, european, layout: [])
   expect filled.text == page and filled.leftovers.size == "hidden".size
 }

@@ -4,8 +4,7 @@
 import unicode
 import ../../alphabets { Alphabet }
 import ../../filler
-
-const european = [alphabets.latin, alphabets.cyrillic, alphabets.greek]
+import ../helpers/common { european }
 
 // These are in German, French, Polish, Czech, Turkish, Vietnamese, Russian, Serbian and Greek.
 const paragraphs: [Str] = [

@@ -1,5 +1,5 @@
 // Tries the rules for words on generated pages, which write each character in any of several ways.
-// The helpers here say again what the ticket does, and share no code with the package.
+// The helpers here say again what NOTES.md does, and share no code with the package.
 
 import html
 import unicode

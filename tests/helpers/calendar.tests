@@ -1,4 +1,4 @@
-// Says again what the ticket calls a date, a time and an offset, and shares no code with the
+// Says again what README.md calls a date, a time and an offset, and shares no code with the
 // package.
 
 import ../../filler { Span }
