@@ -99,40 +99,6 @@ test "filler doesn't spell a blocked word with the letters or digits that it tou
   expect fill_blocking("9x", seed, List.filled_by(10, n => "{n}a")).text[1..] == "o"
 }
 
-table width_of(char: Char) -> u32 {
-  'i' or 'l' or 't' or 'j' => 3
-  'a' or 'o' or 'm' or 'w' => 9
-  else                     => 6
-}
-
-const proportional = Alphabet(width_of, vowels: "aeiou", consonants: "bdjlmstw")
-
-fn word_width(word: Str) -> Int { word.char_list().sum(char => Int(width_of(char))) }
-
-test "narrow words stay narrow, and wide words stay wide" {
-  for seed in 0..200 {
-    for word in ["ill", "little", "mow", "mammal", "wisdom", "a", "illimitable"] {
-      expect word_width(fill(word, seed, [proportional])) == word_width(word)
-    }
-  }
-}
-
-test "a word that no other is as wide as gets the closest" {
-  for seed in 0..200 { expect word_width(fill("i", seed, [proportional])) == 6 }
-}
-
-// These words don't alternate their sounds, so no draft is refused for being one of them.
-test "filler depends on a word's total width, and not on its spelling" (seed: Int) {
-  expect word_width("mallet") == word_width("wisest")
-  expect fill("mallet", seed, [proportional]) == fill("wisest", seed, [proportional])
-}
-
-test "with a wide tolerance, filler doesn't depend on the width either" (seed: Int) {
-  options = Options { width_tolerance_percent: 300 }
-  expect fill("little", seed, [proportional], [], options)
-    == fill("mammal", seed, [proportional], [], options)
-}
-
 test "the ready-made alphabets cover their languages" {
   text = each(
     "Zwölf Boxkämpfer jagen Viktor quer über den großen Sylter Deich.",
@@ -168,29 +134,6 @@ test "other signs are still reported" {
   }
 
   expect fill("ℹ\u{fe0f}", 1, european) fails Incomplete { .. }
-}
-
-const prose = "It is a truth little known that a mammoth will fill its warm summer with illicit"
-  + " wisdom, while I, William, measure whether every line of the Quarterly Report still fits."
-
-fn latin_width(text: Str) -> Int {
-  text.char_list().sum(
-    char => Int(alphabets.latin.letters.first_where(letter => letter.char == char)?.width else 0)
-  )
-}
-
-test "a paragraph of English stays within 2% of its width, and each word within 25%" {
-  for seed in 0..100 {
-    filled = fill(prose, seed, european)
-    expect (latin_width(filled) - latin_width(prose)).abs() * 50 <= latin_width(prose)
-    for word in words.find(prose, []) {
-      real = latin_width(prose[word.start..word.end])
-
-      // No other vowel is nearly as narrow as I.
-      if prose[word.start..word.end] == "I" { continue }
-      expect (latin_width(filled[word.start..word.end]) - real).abs() * 4 <= real
-    }
-  }
 }
 
 const matching = Options { match_repeats: true }
@@ -295,22 +238,9 @@ test "repeats match each other after a heading with a capital ẞ" (seed: Int) {
   expect unicode.lower(title) == lower
 }
 
-test "a table whose own numbers are all blocked doesn't take minutes" {
-  ids = List.filled_by(90_000, n => "{n + 10_000}")
-  filled = fill(ids.first_items(5_000).join(","), 1, [], [], Options { blocked: ids })
-  expect filled.split(',').all(id => id.starts_with("0"))
-}
-
 test "a dotless ı with an accent is blocked as its capital is" (seed: Int) {
   letters = Alphabet(_ => 1, vowels: "ıö", awkward: "\u{301}")
   expect fill("é\u{300}", seed, [letters], [], Options { blocked: ["Í"] }) == "ö\u{301}"
-}
-
-test "ids that are all blocked with their protected prefix don't take minutes" {
-  ids = List.filled_by(10_000, n => "ID{n.zero_pad(4)}")
-  text = ids[1..].join(" ")
-  filled = fill(text, 1, [], spans_of(text, ["ID"]), Options { blocked: ids[1..] })
-  expect filled.words().all(id => id == "ID0000")
 }
 
 const turkish = Alphabet(

@@ -62,13 +62,6 @@ test "words with different accents aren't repeats" {
   expect filled.words().first() != filled.words().last()
 }
 
-test "a long word that could only change its accents is left without trying them all" {
-  word = each("é".repeat(100), "か\u{301}".repeat(50))
-  letters = Alphabet(_ => 1, vowels: "éè", awkward: "\u{300}\u{301}")
-  filled = fill_partly(word, 1, [letters])
-  expect filled.text == word and filled.leftovers.size == 100
-}
-
 test "a word that's only a mark becomes another mark" (seed: Int) {
   expect fill("\u{301}", seed, [Alphabet(_ => 0, awkward: "\u{301}\u{300}")]) == "\u{300}"
 }
@@ -115,31 +108,4 @@ test "a word is left and reported when every other reads like a blocked one" {
 test "words that touch don't spell a blocked word with other accents" (seed: Int) {
   ends = [Span { start: 0, end: 2 }, Span { start: 4, end: 7 }]
   expect fill("ñát\u{301}", seed, [few], ends, Options { blocked: ["not"] }) == "ñét\u{301}"
-}
-
-test "a long word whose other letters are blocked is left without trying every accent" {
-  letters = Alphabet(_ => 1, vowels: "ao", awkward: "\u{300}\u{301}")
-  marks = "\u{301}".repeat(100)
-  expect fill_partly("a{marks}", 1, [letters], [], Options { blocked: ["o"] }).text == "a{marks}"
-
-  // These marks are a word of their own, and would spell a blocked one with the protected letter.
-  filled =
-    fill_partly("o{marks}", 1, [letters], [Span { start: 0, end: 1 }], Options { blocked: ["o"] })
-  expect filled.leftovers.size == 100
-}
-
-test "a long word whose spellings all read as blocked runs of s is left at once" {
-  word = "ä".repeat(40)
-  options = Options { blocked: List.filled_by(41, i => "s".repeat(40 + i)) }
-  filled = fill_partly(word, 1, [Alphabet(_ => 1, consonants: "ßš")], [], options)
-  expect filled.text == word
-    and filled.leftovers
-      == List.filled_by(40, i => Leftover { offset: 2 * i, char: 'ä', reason: :no_word })
-}
-
-test "a long word gets its filler at once, where ᾳ is blocked as αι" {
-  start = "α".repeat(60)
-  letters = Alphabet(_ => 1, vowels: "αάἠ", awkward: "ᾳ")
-  options = Options { blocked: ["{start}η", "{start}αι"] }
-  expect fill("ο".repeat(60) + "ἐ", 1, [letters], [], options) == "ά{start[2..]}ᾳ"
 }

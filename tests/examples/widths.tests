@@ -1,10 +1,46 @@
-// Measures filler from the ready-made alphabets against a paragraph in each of ten languages.
-// filler.tests does the same for English.
+// Measures filler against single words, and then against a paragraph in each of eleven languages.
 
 import unicode
 import ../../alphabets { Alphabet }
-import ../../filler
+import ../../filler { Options, fill }
 import ../helpers/common { european }
+
+table width_of(char: Char) -> u32 {
+  'i' or 'l' or 't' or 'j' => 3
+  'a' or 'o' or 'm' or 'w' => 9
+  else                     => 6
+}
+
+const proportional = Alphabet(width_of, vowels: "aeiou", consonants: "bdjlmstw")
+
+fn word_width(word: Str) -> Int { word.char_list().sum(char => Int(width_of(char))) }
+
+test "narrow words stay narrow, and wide words stay wide" {
+  for seed in 0..200 {
+    for word in ["ill", "little", "mow", "mammal", "wisdom", "a", "illimitable"] {
+      expect word_width(fill(word, seed, [proportional])) == word_width(word)
+    }
+  }
+}
+
+test "a word that no other is as wide as gets the closest" {
+  for seed in 0..200 { expect word_width(fill("i", seed, [proportional])) == 6 }
+}
+
+// These words don't alternate their sounds, so no draft is refused for being one of them.
+test "filler depends on a word's total width, and not on its spelling" (seed: Int) {
+  expect word_width("mallet") == word_width("wisest")
+  expect fill("mallet", seed, [proportional]) == fill("wisest", seed, [proportional])
+}
+
+test "with a wide tolerance, filler doesn't depend on the width either" (seed: Int) {
+  options = Options { width_tolerance_percent: 300 }
+  expect fill("little", seed, [proportional], [], options)
+    == fill("mammal", seed, [proportional], [], options)
+}
+
+const english = "It is a truth little known that a mammoth will fill its warm summer with illicit"
+  + " wisdom, while I, William, measure whether every line of the Quarterly Report still fits."
 
 // These are in German, French, Polish, Czech, Turkish, Vietnamese, Russian, Serbian and Greek.
 const paragraphs: [Str] = [
@@ -71,29 +107,35 @@ fn is_within(percent: Int, filled: Str, real: Str) -> Bool {
   (width(filled) - width(real)).abs() * 100 <= width(real) * percent
 }
 
-test "each paragraph stays within 2% of its width, and each word within 25%" {
-  paragraph = each(paragraphs)
-  for seed in 0..30 {
-    filled = filler.fill(paragraph, seed, european)
-    expect is_within(2, filled, paragraph)
+// No other vowel of one byte is nearly as narrow as i or I, so that word is let off.
+fn check_widths(paragraph: Str, seed: Int, narrowest: Str) {
+  filled = fill(paragraph, seed, european)
+  expect is_within(2, filled, paragraph)
 
-    fakes = words_of(filled)
-    for i, real in words_of(paragraph) {
-      // No other vowel of one byte is nearly as narrow as i.
-      if real != "i" { expect is_within(25, fakes[i], real) }
-    }
+  fakes = words_of(filled)
+  for i, real in words_of(paragraph) {
+    if real != narrowest { expect is_within(25, fakes[i], real) }
   }
+}
+
+test "a paragraph of English stays within 2% of its width, and each word within 25%" {
+  for seed in 0..100 { check_widths(english, seed, narrowest: "I") }
+}
+
+test "so does a paragraph in each of nine other languages" {
+  paragraph = each(paragraphs)
+  for seed in 0..30 { check_widths(paragraph, seed, narrowest: "i") }
 }
 
 test "Ukrainian comes out wider, since Russian has no letter as narrow as і" {
   for seed in 0..30 {
-    expect is_within(6, filler.fill(ukrainian, seed, european), ukrainian)
+    expect is_within(6, fill(ukrainian, seed, european), ukrainian)
   }
 }
 
 test "Ukrainian stays within 2% once its narrow letters are listed as vowels" {
   narrow = Alphabet(char => u32(font[char]), vowels: "іїІЇ")
   for seed in 0..30 {
-    expect is_within(2, filler.fill(ukrainian, seed, [narrow, alphabets.cyrillic]), ukrainian)
+    expect is_within(2, fill(ukrainian, seed, [narrow, alphabets.cyrillic]), ukrainian)
   }
 }
