@@ -1,4 +1,7 @@
-import ./tests/helpers/common { european, seeds }
+// Tries the first rules for a plain text. tests/examples has a file for each other topic, and
+// tests/generated tries the same rules on generated input.
+
+import ./tests/helpers/common { european }
 
 const small = Alphabet(_ => 1, vowels: "aeiouAEIOUéöÉÖ", consonants: "bdklmBDKLMñçÑÇ")
 
@@ -75,30 +78,6 @@ test "digits are scrambled in their own script, with no alphabet" (seed: Int) {
   expect filled[10..].char_list().all(char => char is '٠'..='٩') and filled[10..] != "٣٤"
 }
 
-const tiny = Alphabet(_ => 1, vowels: "aoAO")
-
-fn fill_blocking(text: Str, seed: Int, blocked: List<Text>, protected: [Span] = []) -> Filled {
-  fill_partly(text, seed, [tiny], protected, Options { blocked })
-}
-
-test "the one word that isn't blocked is found" (seed: Int) {
-  blocked: List<Text> = ["aao", "AOA", "aoo", "Oaa", "ooa", "ooo"]
-  expect fill_blocking("Aaa aAA", seed, blocked) == Filled { text: "Oao oAO", leftovers: [] }
-  expect fill_blocking("9", seed, List.filled_by(8, n => "{n}")).text == "8"
-}
-
-test "a word is left and reported when every other is blocked" (seed: Int) {
-  expect fill_blocking("a, o", seed, ["o"])
-    == Filled { text: "a, a", leftovers: [Leftover { offset: 0, char: 'a', reason: :no_word }] }
-}
-
-test "filler doesn't spell a blocked word with the letters or digits that it touches" (seed: Int) {
-  ends = [Span { start: 0, end: 1 }, Span { start: 2, end: 3 }]
-  expect fill_blocking("hxt", seed, ["hot"], ends).text == "hat"
-  expect fill_blocking("a\u{ad}x", seed, ["oo"]).text == "o\u{ad}a"
-  expect fill_blocking("9x", seed, List.filled_by(10, n => "{n}a")).text[1..] == "o"
-}
-
 test "the ready-made alphabets cover their languages" {
   text = each(
     "Zwölf Boxkämpfer jagen Viktor quer über den großen Sylter Deich.",
@@ -115,153 +94,4 @@ test "the Latin alphabet covers all the wording of Latin-1 and Latin Extended-A,
   chars = List.filled_by(0x180, code => Char.of(u32(code)) else panic("it's a character"))
   filled = fill_partly(chars.map(char => "{char}").join(" "), 1, [alphabets.latin])
   expect filled.leftovers.map(leftover => leftover.char) == ['µ']
-}
-
-test "an address keeps its ordinals, powers and fractions as signs of the same width" {
-  set_time_limit(120s)
-  for seed in 0..seeds {
-    chars = fill("1º andar, 2ª porta, 80 m², ½ kg", seed, european).char_list()
-    expect chars[1] == 'ª' and chars[11] == 'º'
-    expect chars[24] is '¹' | '³' and chars[27] is '¼' | '¾'
-  }
-}
-
-test "other signs are still reported" {
-  set_time_limit(120s)
-  for seed in 0..seeds {
-    expect fill("5 µm", seed, european) fails Incomplete { leftovers }
-      and leftovers == [Leftover { offset: 2, char: 'µ', reason: :no_letter }]
-  }
-
-  expect fill("ℹ\u{fe0f}", 1, european) fails Incomplete { .. }
-}
-
-const matching = Options { match_repeats: true }
-
-test "repeated words and numbers match when that's asked for" (seed: Int) {
-  filled = fill("Secret 1984 plan secret SECRET 1984 Secret", seed, european, [], matching)
-  [first, number, _, lower, upper, number_again, first_again] = filled.words().list() else {
-    panic("the text has seven words")
-  }
-
-  expect first_again == first and number_again == number
-  expect lower == first.lower_ascii() and upper == first.upper_ascii()
-}
-
-test "otherwise each repeat gets filler of its own" {
-  filled = fill("confidential ".repeat(50), 1, european)
-  expect Set.of(filled.words().map(word => "{word}")).size == 50
-}
-
-test "a repeat differs only where it would spell a blocked word" (seed: Int) {
-  text = "x hxt bxt x"
-  options = Options { ..matching, blocked: ["hot", "bat"] }
-  filled = fill(text, seed, [tiny], spans_of(text, ["h", "b", "t"]), options)
-  expect filled is "a hat bot a" | "o hat bot o"
-}
-
-test "a repeat doesn't inherit the letters that were left in its other capitals" {
-  no_capitals = Alphabet(_ => 1, vowels: "aeiou", consonants: "bcdklmnrst")
-  var kept = 0
-  for seed in 0..100 {
-    filled = fill_partly("SECREt secret", seed, [no_capitals], [], matching)
-    expect filled.leftovers.map(leftover => leftover.offset) == [0, 1, 2, 3, 4]
-    if filled.text[7..].starts_with("secre") { kept += 1 }
-  }
-
-  expect kept == 0
-}
-
-test "a repeat that gave way to the blocklist doesn't change the ones after it" (seed: Int) {
-  text = "x hXt bXt X"
-  options = Options { ..matching, blocked: ["hot", "bat"] }
-  filled = fill(text, seed, [tiny], spans_of(text, ["h", "b", "t"]), options)
-  expect filled is "a hAt bOt A" | "o hAt bOt O"
-}
-
-test "repeats match each other after a form of the word that they can't match" (seed: Int) {
-  text = each("Straße STRASSE strasse", "café CAFE\u{301} cafe\u{301}")
-  [_, upper, lower] = fill(text, seed, european, [], matching).words().list() else {
-    panic("the text has three words")
-  }
-
-  expect unicode.lower(upper) == lower
-}
-
-test "a blocked word with a dotless ı is blocked in capitals too" (seed: Int) {
-  letters = Alphabet(_ => 1, vowels: "AI")
-  expect fill("X", seed, [letters], [], Options { blocked: ["ı"] }) == "A"
-}
-
-test "a word doesn't stay as it is because its footnote sign changed" {
-  signs = Alphabet(_ => 40, awkward: "¹²³ᵃᵇᶜⅠⅡⅢ")
-  text = each("Li¹", "Liᵃ", "LiⅡ")
-  for seed in 0..50 {
-    expect not fill(text, seed, [alphabets.latin, signs]).starts_with("Li")
-  }
-}
-
-test "a footnote sign doesn't hide a blocked word" {
-  for seed in 0..50 { expect fill_blocking("x²", seed, ["o"]).text == "a²" }
-}
-
-test "a word matches its repeat that has a footnote sign" (seed: Int) {
-  filled = fill_partly("Kingfisher¹ Kingfisher", seed, european, [], matching).text
-  expect filled.first_bytes(10) == filled.last_bytes(10)
-}
-
-test "small Roman numerals and circled letters stay small, and capital ones stay capitals" {
-  signs = Alphabet(_ => 1, syllables: "ⅠⅡⅰⅱⒶⒷⓐⓑ")
-  for seed in 0..20 { expect fill("Ⅰ ⅰ Ⓐ ⓐ", seed, [signs]) == "Ⅱ ⅱ Ⓑ ⓑ" }
-}
-
-const arabic = Alphabet(_ => 1, syllables: "بتجدرسكلمن")
-
-test "an Arabic vowel mark is reported, and not replaced by a Latin accent" (seed: Int) {
-  filled = fill_partly("كَتب", seed, [alphabets.latin, arabic])
-  expect filled.leftovers == [Leftover { offset: 2, char: '\u{64e}', reason: :no_letter }]
-}
-
-test "with both listed, accents stay accents and Arabic vowel marks stay Arabic" {
-  marks = Alphabet(_ => 0, awkward: "\u{64e}\u{64f}\u{650}")
-  for seed in 0..20 {
-    chars = fill("ne\u{301} كَتب", seed, [alphabets.latin, arabic, marks]).char_list()
-    expect chars[2] is '\u{300}'..='\u{308}' and chars[5] is '\u{64e}'..='\u{650}'
-  }
-}
-
-test "repeats match each other after a heading with a capital ẞ" (seed: Int) {
-  [_, title, lower] = fill("GROẞE Große große", seed, european, [], matching).words().list() else {
-    panic("the text has three words")
-  }
-
-  expect unicode.lower(title) == lower
-}
-
-test "a dotless ı with an accent is blocked as its capital is" (seed: Int) {
-  letters = Alphabet(_ => 1, vowels: "ıö", awkward: "\u{301}")
-  expect fill("é\u{300}", seed, [letters], [], Options { blocked: ["Í"] }) == "ö\u{301}"
-}
-
-const turkish = Alphabet(
-  _ => 100,
-  vowels: "aeıioöuüAEIİOÖUÜ",
-  consonants: "bcçdfgğhjklmnprsştvyzBCÇDFGĞHJKLMNPRSŞTVYZ",
-)
-
-fn capitals(text: Str) -> List<Bool> { text.char_list().map(unicode.is_upper) }
-
-test "Turkish repeats match in other capitals" {
-  set_time_limit(120s)
-  text = each("Ürün ürün", "göz GÖZ", "GÖZ göz")
-  for seed in 0..seeds {
-    filled = fill(text, seed, [turkish], [], matching)
-    words = filled.words().list()
-    expect unicode.lower(words[0]) == unicode.lower(words[1]) and capitals(filled) == capitals(text)
-  }
-}
-
-test "ı is still used where no repeat has it in another case" {
-  fakes = List.filled_by(100, seed => fill("Göz göz", seed, [turkish], [], matching))
-  expect fakes.any(fake => fake.count("ı") == 2)
 }
