@@ -1,7 +1,7 @@
 // Tries the option for valid dates on examples, as a caller sees it.
 
 import html
-import ../../filler { Options, Span, fill, fill_html, fill_html_partly, fill_partly }
+import ../../filler { FilledPage, Options, Span, fill, fill_html, fill_html_partly, fill_partly }
 import ../helpers/calendar { is_date, is_offset, is_time, numbers, unmarked }
 import ../helpers/common { european, seeds }
 
@@ -202,6 +202,17 @@ test "a number that has no filler in a real date is left and reported" {
   expect filled.leftovers.map(left => (left.offset, left.reason)) == [(5, :no_word), (6, :no_word)]
 }
 
+test "a month is left where a minute with the same digits can change" {
+  options = Options { ..valid, blocked: numbers(1, 12) }
+  for seed in 0..seeds {
+    filled = fill_partly("2024-03-05 10:03", seed, european, [], options)
+    check(filled.text, "2024-03-05 10:03", "wwww    ww ww ww")
+    expect is_date(filled.text[..10]) and is_time(filled.text[11..])
+    expect filled.leftovers.map(left => (left.offset, left.reason))
+      == [(5, :no_word), (6, :no_word)]
+  }
+}
+
 test "a year and a month make room for the only days that aren't blocked" {
   expect fillers("2023-02-15", numbers(1, 28))
     .all(date => is_date(date) and date.ends_with("02-29"))
@@ -227,6 +238,19 @@ test "they count in all else that's filled, and beside a tag" {
 test "a tag or a comment splits them, and a kept value stays" (seed: Int) {
   page = `2024-<b>02</b>-29 10:<!---->30 <p id="2024-02-29">`
   expect fill_html(page, seed, european, [], valid) == fill_html(page, seed, european)
+}
+
+test "so does what a browser drops from text" {
+  page = each("2024-02</>-29", "10:</>30", "<svg>10:<![CDATA[30]]>")
+  for seed in 0..seeds {
+    expect fill_html(page, seed, european, [], valid) == fill_html(page, seed, european)
+  }
+}
+
+test "a digit on the other side of that doesn't rule out a time" {
+  for seed in 0..seeds {
+    check(fill_html("1</>10:30", seed, european, [], valid), "1</>10:30", "w   ttttt")
+  }
 }
 
 test "a tag isn't the space in a timestamp, or before an offset" (seed: Int) {
@@ -305,4 +329,17 @@ test "a month that's left doesn't keep its number's other repeats from matching"
 test "repeats differ if no one number suits them all" {
   blocked = numbers(1, 27)
   expect fillers("10[:29] [2023-02-]10", blocked, matching) == ["00:29 2023-02-28"]
+}
+
+test "one seed gives a text of dates, words and repeats just this filler" {
+  text = "2024-12-05 10:30:59,5 +0530 Lì met Ирина, and LÌ paid 0530."
+  expect fill(text, 1, european, [], matching)
+    == "7553-07-03 15:59:28,6 +0127 Iç wuc Мотуп, vud IÇ ihek 0127."
+}
+
+test "one seed gives a page of dates, references and repeats just this filler" {
+  page = `<time datetime="2024-12-05T10:30+01:00">Caf&eacute; 12, CAFÉ 10</time>`
+  text = `<time datetime="4057-10-11T21:57+03:57">Uca&#00345; 10, UCAŘ 21</time>`
+  expect fill_html_partly(page, 1, european, [], matching)
+    == FilledPage { text, leftovers: [], kept: [] }
 }

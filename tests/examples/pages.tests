@@ -82,6 +82,15 @@ test "the default layout list has these 34 attributes" {
       + "xmlns viewBox d points fill stroke transform"
 }
 
+test "a protected value is only listed if it's layout" {
+  page = `<p class="a" title="b">c`
+  for seed in 0..seeds {
+    filled = fill_html_partly(page, seed, european, [Span { start: 0, end: 23 }])
+    expect filled.text[..23] == page[..23] and filled.text[23] != 'c'
+    expect filled.kept == [Span { start: 10, end: 11 }] and filled.leftovers.is_empty()
+  }
+}
+
 test "a name or a doctype that may be wording is listed, and stays" {
   check(`<p>«Mail» <‹ann.smith@corp.com›> «now»</p>`)
   check(`<img alt="«Ann» "‹Bo"› ‹Smith"›>`)
@@ -120,6 +129,10 @@ test "words touch across inline tags and comments, and not across cells" {
   expect fillers("<b>x</b>x", a_and_o, options) == ["<b>a</b>o", "<b>o</b>a", "<b>o</b>o"]
   expect fillers("x<!---->x", a_and_o, options) == ["a<!---->o", "o<!---->a", "o<!---->o"]
   expect fillers("<td>x</td><td>x</td>", a_and_o, options).has("<td>a</td><td>a</td>")
+}
+
+test "words don't touch across an inline tag that isn't listed" {
+  expect fillers("<code>x</code>x", a_and_o, Options { blocked: ["aa"] }).has("<code>a</code>a")
 }
 
 test "words touch across what a browser doesn't show" {
@@ -271,6 +284,17 @@ test "a reference that stays isn't given away by a repeat" {
   }
 
   expect given_away == 0
+}
+
+test "repeats in other capitals match around a reference that stays" {
+  options = Options { match_repeats: true }
+  for seed in 0..seeds {
+    filled = fill_html_partly("&fjlig;ord &fjlig;ORD", seed, european, [], options)
+    fake = filled.text[7..10]
+    expect fake != "ord"
+      and filled.text == "&fjlig;{fake.lower_ascii()} &fjlig;{fake.upper_ascii()}"
+    expect filled.leftovers == [no_letter(0, 'f'), no_letter(11, 'f')]
+  }
 }
 
 const l_and_t = Alphabet(_ => 1, consonants: "lt")

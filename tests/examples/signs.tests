@@ -1,7 +1,7 @@
 // Tries signs such as ² and Ⓐ, and marks that only some scripts use.
 
 import ../../alphabets { Alphabet }
-import ../../filler { Incomplete, Leftover, fill, fill_partly }
+import ../../filler { Filled, Incomplete, Leftover, fill, fill_partly }
 import ../helpers/common { european, seeds }
 
 test "an address keeps its ordinals, powers and fractions as signs of the same width" {
@@ -21,6 +21,13 @@ test "a sign that no alphabet has another like is reported" {
   }
 
   expect fill("ℹ\u{fe0f}", 1, european) fails Incomplete { .. }
+}
+
+test "a circled sign that's used as an emoji stays, and a circled letter is reported" {
+  leftovers = [Leftover { offset: 10, char: '㊙', reason: :no_letter }]
+  for seed in 0..seeds {
+    expect fill_partly("🉐 🉑 ㊙", seed, european) == Filled { text: "🉐 🉑 ㊙", leftovers }
+  }
 }
 
 test "a word doesn't stay as it is because its footnote sign changed" {
