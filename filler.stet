@@ -9,8 +9,8 @@ import unicode
 import ./alphabets { Alphabet }
 import ./core/blocklist { Blocklist }
 import ./core/capitals { Capitals }
-import ./core/characters { are_alike, char_at, shapes }
 import ./core/fields
+import ./core/likeness { are_alike }
 import ./core/memory { Memory }
 import ./core/openers
 import ./core/palette { Palette, finds_every_substitute, has_another_like, letters_of }
@@ -20,10 +20,12 @@ import ./core/references
 import ./core/replacer { Replacer, has_no_filler }
 import ./core/rewriting { is_left, only_changes }
 import ./core/rooms { Palettes, Room }
+import ./core/shapes { shapes_of }
 import ./core/sites { Site }
 import ./core/spans
 import ./core/stamps
 import ./core/survey { Survey }
+import ./core/utf8 { char_at }
 import ./core/words { Neighbors, are_the_words, is_open_wording }
 
 // A range of bytes, which includes `start` and stops before `end`.
@@ -219,7 +221,7 @@ pub fn fill_partly(
   }
 
   prove every at in 0..text.size { (char_at(text, at) is not none) == text.is_boundary(at) } by {
-    characters.starts_at_boundary(text, at)
+    utf8.starts_at_boundary(text, at)
   }
 
   prove every leftover in leftovers { char_at(filled, leftover.offset) == leftover.char } by {
@@ -336,12 +338,12 @@ pub fn spans_of(text: Str, parts: [Str]) -> List<Span> { spans.occurrences(text,
 spec fn looks_like(filled: Str, text: Str) -> Bool {
   filled.size == text.size
     and (every at in 0..text.size { filled.is_boundary(at) == text.is_boundary(at) })
-    and shapes(filled) == shapes(text)
+    and shapes_of(filled) == shapes_of(text)
 }
 
 // The code defines a shape, so this says in Unicode's own terms what it has to preserve.
 claim every a: Char, b: Char {
-  if characters.shape_of(a) == characters.shape_of(b) {
+  if shapes.shape_of(a) == shapes.shape_of(b) {
     a.utf8_size() == b.utf8_size()
       and unicode.char_width(a) == unicode.char_width(b)
       and unicode.script(a) == unicode.script(b)

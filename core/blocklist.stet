@@ -1,7 +1,8 @@
 // The words that filler mustn't contain.
 
 import unicode
-import ./characters { bare_letters, bare_of, is_part_of_word, is_wording, key_of, read_alike }
+import ./likeness { bare_letters, bare_of, key_of, read_alike }
+import ./wording { is_part_of_word, is_wording }
 import ./words { Neighbors }
 
 // A word is blocked if it reads like an entry, so it has that entry's key or its bare letters.

@@ -3,8 +3,8 @@
 import random { Rng }
 import unicode
 import ../alphabets { Letter }
-import ./characters { has_shapes_of, shape_of }
 import ./searches { Ban, Searches }
+import ./shapes { has_shapes_of, shape_of }
 import ./sites { Site }
 import ./slots { Slot }
 

@@ -1,5 +1,5 @@
 import ./blocklist { Blocklist }
-import ./characters { shape_of }
+import ./shapes { shape_of }
 
 fn scrambled(number: Str, seed: Int, accepts: fn(Str) -> Bool) -> Text? {
   var rng = random.new(seed), searches = Searches()

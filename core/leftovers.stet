@@ -33,7 +33,7 @@ fn leftovers_in_word(filled: [u8], text: Str, word: Span, palette: Palette) -> L
   while offset < word.end {
     invariant are_in_order(leftovers) and every leftover in leftovers { leftover.offset < offset }
 
-    char = characters.decode(text, offset)
+    char = utf8.decode(text, offset)
     if not palette.has_substitute(char) {
       leftovers.push(Leftover { offset, char, reason: :no_letter })
     } else if is_whole_word_left {

@@ -1,8 +1,8 @@
 // Remembers what each word became, so that its repeats can match.
 
 import unicode
-import ./characters { shape_of, shapes }
 import ./palette { Palette }
+import ./shapes { shape_of, shapes_of }
 
 // Words can only share filler if their characters have the same sizes. So neither "Straße" nor
 // "STRAẞE" takes the entry that two other forms of the word need to share.
@@ -14,7 +14,7 @@ pub fn Folded.new(word: Str) -> Folded {
 
 // Both maps keep the first filler that they were given.
 pub type Memory { by_spelling: Map<Text, Text>, by_folded: Map<Folded, Text> }
-  claim every word, filler in @by_spelling { shapes(filler) == shapes(word) }
+  claim every word, filler in @by_spelling { shapes_of(filler) == shapes_of(word) }
 
 pub spec fn Memory.suits(self, palette: Palette) -> Bool {
   every word, filler in @by_spelling { palette.keeps_stuck(filler, word) }
@@ -23,7 +23,7 @@ pub spec fn Memory.suits(self, palette: Palette) -> Bool {
 pub fn Memory.new() -> Memory { Memory { by_spelling: Map(), by_folded: Map() } }
 
 pub fn Memory.remember(edit self, word: Str, filler: Str) {
-  proved require shapes(filler) == shapes(word)
+  proved require shapes_of(filler) == shapes_of(word)
 
   if @by_spelling.has(word) { return }
   @by_spelling[word] = filler
@@ -35,7 +35,7 @@ pub fn Memory.remember(edit self, word: Str, filler: Str) {
 // Returns the filler of an earlier word that's the same apart from its capitals, with this word's
 // capitals.
 pub fn Memory.recall(self, word: Str, palette: Palette) -> Text? {
-  claim if result is some(filler) { shapes(filler) == shapes(word) }
+  claim if result is some(filler) { shapes_of(filler) == shapes_of(word) }
   claim if @suits(palette) and result is some(filler) { palette.keeps_stuck(filler, word) }
 
   if @by_spelling.get(word) is some(filler) { return filler }

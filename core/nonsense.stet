@@ -1,9 +1,9 @@
 // Invents a pronounceable word with the shape of a real one.
 
 import random { Rng }
-import ./characters { has_shapes_of }
 import ./palette { Palette }
 import ./searches { Ban, Searches }
+import ./shapes { has_shapes_of }
 import ./sites { Site }
 import ./slots { Slot }
 import ./widths { Target }

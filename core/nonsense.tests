@@ -1,5 +1,5 @@
-import ./blocklist { Blocklist }
 import ../alphabets { Alphabet }
+import ./blocklist { Blocklist }
 
 // With one letter for each sound, a word shows its rhythm.
 const plain = Palette([Alphabet(_ => 1, vowels: "aA", consonants: "bBñ", awkward: "q\u{301}")])

@@ -1,5 +1,5 @@
 import html/entities
-import ./characters
+import ./wording
 
 fn names() -> List<Text> {
   lines = entities.table.utf8() else panic("the table is text")
@@ -21,7 +21,7 @@ test "no name continues one that has wording and needs no semicolon" {
   all = names()
   for name in all {
     text = try entities.look_up(name)
-    if name.ends_with(";") or not text.chars.any(characters.is_wording) { continue }
+    if name.ends_with(";") or not text.chars.any(wording.is_wording) { continue }
     expect all.filter(other => other.starts_with(name)) == [name, "{name};"]
   }
 }

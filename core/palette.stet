@@ -2,7 +2,10 @@
 
 import unicode
 import ../alphabets { Alphabet, Letter }
-import ./characters { Shape, char_at, char_of, is_wording, letter_key, shape_of }
+import ./likeness { letter_key }
+import ./shapes { Shape, shape_of }
+import ./utf8 { char_at, char_of }
+import ./wording { is_wording }
 
 // The letters of one shape. A syllable is among both the vowels and the consonants.
 pub data Pool {
@@ -211,16 +214,16 @@ pub proof fn finds_every_substitute(palette: Palette, letters: [Letter], char: C
 }
 
 pub proof fn stuck_stays_put(palette: Palette, filler: [u8], word: [u8], at: Int) {
-  require is_utf8(filler), is_utf8(word), characters.shapes(filler) == characters.shapes(word)
+  require is_utf8(filler), is_utf8(word), shapes.shapes_of(filler) == shapes.shapes_of(word)
   require palette.keeps_stuck(filler, word), 0 <= at < word.size
   claim if char_at(word, at) is some(char) and palette.is_stuck(char) {
     char_at(filler, at) == char
   }
 
   if word.is_boundary(at) {
-    characters.same_offsets(filler, word)
-    characters.same_indexes(filler, word, at)
-    characters.finds_by_index(word, at)
-    characters.finds_by_index(filler, at)
+    shapes.same_offsets(filler, word)
+    shapes.same_indexes(filler, word, at)
+    utf8.finds_by_index(word, at)
+    utf8.finds_by_index(filler, at)
   }
 }

@@ -1,11 +1,12 @@
 // A page's wording as one plain text, so that the rules for words apply to it as they are.
 
-import ./characters
 import ./pieces { Piece }
 import ./references { Reference }
 import ./rooms { Room }
 import ./spans { Span }
 import ./survey { Survey }
+import ./utf8
+import ./wording
 import ./words { Neighbors }
 
 // This stands for an inline tag or a comment. Like any invisible character, it ends a word, and
@@ -56,7 +57,7 @@ fn Reading.add_piece(edit self, page: Str, piece: Piece, is_protected: [Bool]) {
       continue
     }
 
-    end = at + characters.decode(page, at).utf8_size()
+    end = at + utf8.decode(page, at).utf8_size()
     is_dropped = page[at] == 0 and piece.syntax is :text
     @add(if is_dropped { joiner } else { page[at..end] }, at, is_protected[at..end].has(true))
     at = end
@@ -146,7 +147,7 @@ pub fn Glyph.rewritten(self, char: Char) -> Text { @reference?.rewritten(char) e
 pub fn Reading.rooms(self) -> Set<Room> {
   var rooms = Set.of([Room.past_f])
   for _, reference in @references {
-    if reference.text.chars.any(characters.is_wording) { rooms.add(reference.room()) }
+    if reference.text.chars.any(wording.is_wording) { rooms.add(reference.room()) }
   }
 
   rooms

@@ -1,5 +1,5 @@
 import unicode
-import ./characters
+import ./wording
 
 expect at_start("&eacute;s", :text) == Reference { size: 8, text: "é" }
 expect at_start("&notit;", :raw(:title)) == Reference { size: 4, text: "¬" }
@@ -11,7 +11,7 @@ expect at_start("&amp;", each(:literal, :raw(:script), :raw(:xmp))) is none
 test "any wording that fits a reference reads back from it" {
   for code in 0..=0x10_ffff {
     char = Char.of(u32(code)) else continue
-    if not characters.is_wording(char) { continue }
+    if not wording.is_wording(char) { continue }
 
     shortest = Reference { size: "&#{code};".size, text: "{char}" }
     expect at_start(shortest.rewritten(char), :value) == shortest

@@ -4,13 +4,14 @@ import random
 import unicode
 import ./blocklist { Blocklist }
 import ./capitals { Capitals }
-import ./characters { are_alike, bare_of, key_of, shapes }
 import ./digits
+import ./likeness { are_alike, bare_of, key_of }
 import ./limits { Limit }
 import ./memory { Memory }
 import ./nonsense
 import ./palette { Palette }
 import ./searches { Ban, Searches }
+import ./shapes { shapes_of }
 import ./sites { Site }
 import ./words { Neighbors }
 
@@ -52,7 +53,7 @@ pub fn Replacer.replace(
 ) -> Text? {
   proved require @is_sound()
   claim @is_sound()
-  claim if result is some(filler) { shapes(filler) == shapes(word) }
+  claim if result is some(filler) { shapes_of(filler) == shapes_of(word) }
   claim if result is some(filler) { @palette.keeps_stuck(filler, word) }
   claim if result is some(filler) { filler != word and hides(filler, word, @blocklist) }
   claim if result is none and choices.is_empty() and site.is_empty() and @palette.can_change(word) {
@@ -84,7 +85,7 @@ fn Replacer.replace_at(
 ) -> Text? {
   proved require @is_sound()
   claim @is_sound()
-  claim if result is some(filler) { shapes(filler) == shapes(word) }
+  claim if result is some(filler) { shapes_of(filler) == shapes_of(word) }
   claim if result is some(filler) { @palette.keeps_stuck(filler, word) }
   claim if result is some(filler) { filler != word and hides(filler, word, @blocklist) }
   claim if result is none and site.is_empty() and @palette.can_change(word) {
@@ -155,7 +156,7 @@ fn Replacer.invent(edit self, word: Str, offset: Int, neighbors: Neighbors, site
   claim @searches.suit(@blocklist)
   claim identical(self, Replacer { ..old self, searches: @searches })
   claim if result is some(filler) {
-    shapes(filler) == shapes(word) and @palette.keeps_stuck(filler, word)
+    shapes_of(filler) == shapes_of(word) and @palette.keeps_stuck(filler, word)
   }
 
   claim if result is some(filler) { @blocklist.allows(word, filler, neighbors) }

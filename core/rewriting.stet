@@ -1,18 +1,19 @@
 // Writes a text out again, with filler in place of its words.
 
 import ./blocklist { Blocklist }
-import ./characters { char_at, shapes }
 import ./fields
 import ./palette { Palette, stuck_stays_put }
 import ./replacer { Replacer, has_no_filler, hides }
+import ./shapes { shapes_of }
 import ./spans { Span }
 import ./survey { Survey }
+import ./utf8 { char_at }
 import ./words { Neighbors }
 
 // A word that can't be replaced stays as it is.
 pub fn rewrite(survey: Survey, edit replacer: Replacer) -> Text {
   proved require spans.are_in_order(survey.words, survey.text), replacer.is_sound()
-  claim shapes(result) == shapes(survey.text) and result.size == survey.text.size
+  claim shapes_of(result) == shapes_of(survey.text) and result.size == survey.text.size
   claim every at in 0..result.size { result.is_boundary(at) == survey.text.is_boundary(at) }
   claim only_changes(result, survey.text, survey.words)
   claim every word in survey.words {
@@ -34,25 +35,25 @@ pub fn rewrite(survey: Survey, edit replacer: Replacer) -> Text {
     invariant out.size == if i == 0 { 0 } else { found[i - 1].end }
 
     // What's been written so far matches the text, apart from the spelling of its words.
-    invariant text.is_boundary(out.size) and shapes(out) == shapes(text[..out.size])
+    invariant text.is_boundary(out.size) and shapes_of(out) == shapes_of(text[..out.size])
     invariant every word in found[..i] { is_settled(word, out, text, stamps, palette, blocklist) }
 
-    proof characters.shapes_extend(text, out.size, span.start, out, text[out.size..span.start])
+    proof shapes.shapes_extend(text, out.size, span.start, out, text[out.size..span.start])
     out.add(text[out.size..span.start])
     word = text[span.start..span.end]
     neighbors = survey.neighbors(i, out)
     choices = fields.choices(survey, span, out, replacer.blocklist)
     filler = replacer.replace(word, span.start, neighbors, choices) else word
-    proof characters.shapes_extend(text, span.start, span.end, out, filler)
+    proof shapes.shapes_extend(text, span.start, span.end, out, filler)
     out.add(filler)
     prove out.slice(span.start, span.end) == filler
     prove is_settled(span, out, text, stamps, palette, blocklist)
   }
 
   spec before = out
-  proof characters.shapes_extend(text, out.size, text.size, out, text[out.size..])
+  proof shapes.shapes_extend(text, out.size, text.size, out, text[out.size..])
   out.add(text[out.size..])
-  proof characters.same_offsets(out, text)
+  proof shapes.same_offsets(out, text)
   prove every done in found { is_settled(done, out, text, stamps, palette, blocklist) } by {
     stays_settled(done, before, out, text, stamps, palette, blocklist)
   }
@@ -83,7 +84,7 @@ pub spec fn is_settled(
   opaque
   filled.slice(word.start, word.end) is some(filler)
     and text.slice(word.start, word.end) is some(real)
-    and shapes(filler) == shapes(real)
+    and shapes_of(filler) == shapes_of(real)
     and palette.keeps_stuck(filler, real)
     and (if filler == real {
       not palette.can_change(real)

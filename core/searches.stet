@@ -2,10 +2,11 @@
 // may block every number of some length, and each of those would otherwise try all of the others.
 
 import ./blocklist { Blocklist }
-import ./characters { are_letters_of, bare_letters, bare_of, has_shapes_of }
+import ./likeness { are_letters_of, bare_letters, bare_of }
 import ./limits { Limit }
 import ./openers { Opener }
 import ./rooms { Room }
+import ./shapes { has_shapes_of }
 import ./sites { Site }
 import ./slots { Slot }
 import ./words { Neighbors }

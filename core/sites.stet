@@ -1,11 +1,11 @@
 // What a word's place in a page, a date or a time asks of its filler, and what its repeats do. Any
 // other word has an empty site.
 
-import ./characters { shape_of }
 import ./limits { Limit }
 import ./openers { Opener }
 import ./palette { Palette, Pool }
 import ./rooms { Palettes, Room }
+import ./shapes { shape_of }
 
 const no_palettes = Palettes {}
 

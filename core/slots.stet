@@ -5,7 +5,8 @@ part odometer
 
 import random { Rng }
 import ../alphabets { Letter }
-import ./characters { bare_code, bare_letters, bare_of, has_shapes_of, shape_of }
+import ./likeness { bare_code, bare_letters, bare_of }
+import ./shapes { has_shapes_of, shape_of }
 
 // A slot with no choices keeps its original character.
 pub data Slot { original: Char, choices: [Letter] }
@@ -24,11 +25,11 @@ pub fn spell(slots: [Slot], picks: [Int]) -> Text {
 
 // Returns the first slot that makes the spelling read differently from the original word.
 pub fn find_new(slots: [Slot], picks: [Int]) -> Int? {
-  is_only_marks = slots.all(slot => characters.is_mark(slot.original))
+  is_only_marks = slots.all(slot => likeness.is_mark(slot.original))
   for i, slot in slots {
     char = slot.char(picks[i])
     if char == slot.original { continue }
-    if is_only_marks or not characters.is_same_bare_letter(char, slot.original) { return i }
+    if is_only_marks or not likeness.is_same_bare_letter(char, slot.original) { return i }
   }
 
   none

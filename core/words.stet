@@ -3,8 +3,9 @@
 // too.
 
 import unicode
-import ./characters { char_at }
 import ./spans { Span, covers }
+import ./utf8 { char_at }
+import ./wording
 
 // Returns the words that lie outside the protected spans, in order.
 pub fn find(text: Str, protected: [Span]) -> List<Span> {
@@ -45,8 +46,8 @@ pub fn find(text: Str, protected: [Span]) -> List<Span> {
         if is_wording_at(text, byte) { covers(words, byte) }
       }
 
-      first = characters.decode(text, at)
-      if characters.is_wording(first) {
+      first = utf8.decode(text, at)
+      if wording.is_wording(first) {
         end = end_of_word(text, first, at + first.utf8_size(), gap.end)
         words.push(Span { start: at, end })
         at = end
@@ -71,7 +72,7 @@ fn end_of_word(text: Str, first: Char, start: Int, limit: Int) -> Int {
 
   var at = start
   while at < limit {
-    char = characters.decode(text, at)
+    char = utf8.decode(text, at)
     if not is_in_same_word(first, char) { break }
     at += char.utf8_size()
   }
@@ -89,13 +90,13 @@ pub fn Neighbors.is_empty(self) -> Bool { @before.is_empty() and @after.is_empty
 // several words that touch, only the last has neighbors, since only then is the whole of it known.
 // That also keeps a long run, such as a hex dump, from being read again for each of its words.
 pub fn neighbors(earlier: Str, later: Str, is_last_word: Bool) -> Neighbors {
-  (after, rest) = unicode.split_prefix_where(later, characters.is_part_of_word)
+  (after, rest) = unicode.split_prefix_where(later, wording.is_part_of_word)
   if rest.is_empty() and not is_last_word { return Neighbors {} }
-  Neighbors { before: unicode.split_suffix_where(earlier, characters.is_part_of_word).1, after }
+  Neighbors { before: unicode.split_suffix_where(earlier, wording.is_part_of_word).1, after }
 }
 
 fn is_in_same_word(first: Char, char: Char) -> Bool {
-  if not characters.is_wording(char) { return false }
+  if not wording.is_wording(char) { return false }
   if unicode.is_digit(first) { return unicode.is_digit(char) }
   if unicode.is_digit(char) or is_sign(char) != is_sign(first) { return false }
 
@@ -119,7 +120,7 @@ fn is_sign(char: Char) -> Bool {
 }
 
 pub spec fn is_wording_at(text: [u8], at: Int) -> Bool {
-  char_at(text, at) is some(char) and characters.is_wording(char)
+  char_at(text, at) is some(char) and wording.is_wording(char)
 }
 
 // A character of wording starts at this offset, and no span protects it.
@@ -137,7 +138,7 @@ pub spec fn are_the_words(found: [Span], text: Str, protected: [Span]) -> Bool {
 // The span starts with wording, and takes all that continues it, up to a protected span.
 pub spec fn is_whole_word(word: Span, text: [u8], protected: [Span]) -> Bool {
   char_at(text, word.start) is some(first)
-    and characters.is_wording(first)
+    and wording.is_wording(first)
     and (every at in word.start + 1..word.end {
       if text.is_boundary(at) { continues(first, text, at) }
     })

@@ -15,7 +15,7 @@ test "the edge of a protected span ends a word" {
 }
 
 test "the words hold all of the wording, and nothing else" (text: Text) {
-  expect words_in(text).join("").char_list() == text.char_list().filter(characters.is_wording)
+  expect words_in(text).join("").char_list() == text.char_list().filter(wording.is_wording)
 }
 
 // Says whether a reader sees a character as standing beside a word, and not as one of its letters.
