@@ -205,19 +205,20 @@ pub fn fill_partly(
   }
 
   survey = Survey(text, protected, options.valid_dates)
-  var replacer = replacer_for(survey, seed, alphabets, options)
+  palettes = Palettes(alphabets)
+  var replacer = replacer_for(survey, seed, alphabets, palettes, options)
   found = survey.words
   filled = rewriting.rewrite(survey, edit replacer)
   survey.check_stamps(filled)
-  leftovers = leftovers_in(filled, text, found, replacer.palette)
+  leftovers = leftovers_in(filled, text, found, palettes.open)
   prove every word in found {
     is_left(word, filled, text) or is_hidden(word, filled, text, options.blocked)
   }
 
   prove every char: Char {
-    replacer.palette.is_stuck(char) == not has_substitute(char, alphabets)
+    palettes.open.is_stuck(char) == not has_substitute(char, alphabets)
   } by {
-    finds_every_substitute(replacer.palette, letters_of(alphabets), char)
+    finds_every_substitute(palettes.open, letters_of(alphabets), char)
   }
 
   prove every at in 0..text.size { (char_at(text, at) is not none) == text.is_boundary(at) } by {
@@ -225,10 +226,10 @@ pub fn fill_partly(
   }
 
   prove every leftover in leftovers { char_at(filled, leftover.offset) == leftover.char } by {
-    if found.first_where(word => is_due(leftover, word, filled, text, replacer.palette))
+    if found.first_where(word => is_due(leftover, word, filled, text, palettes.open))
         is some(word) {
       rewriting.leftover_stays(
-        word, filled, text, survey.stamps, replacer.palette, replacer.blocklist, leftover.offset,
+        word, filled, text, survey.stamps, palettes.open, replacer.blocklist, leftover.offset,
       )
     }
   }
@@ -282,16 +283,15 @@ pub fn fill_html_partly(
   claim if succeeds { result.text.size == page.size }
 
   parts = pieces.find(page, layout)
-  wording = Reading(page, parts, protected)
-  survey = wording.survey(options.valid_dates)
-  found = wording.words(survey)
+  content = Reading(page, parts, protected)
+  survey = content.survey(options.valid_dates)
+  found = content.words(survey)
 
-  page_rooms = wording.rooms()
-  var replacer = replacer_for(survey, seed, alphabets, options, page_rooms)
-  palettes = Palettes(alphabets, page_rooms)
-  filled = rewrite_page(page, wording, survey, found, palettes, edit replacer)
+  palettes = Palettes(alphabets, content.rooms())
+  var replacer = replacer_for(survey, seed, alphabets, palettes, options)
+  filled = rewrite_page(page, content, survey, found, palettes, edit replacer)
   text = with_same_pieces(filled, page, parts, layout)
-  leftovers = leftovers_in_page(text, page, wording, found, replacer.palette, palettes)
+  leftovers = leftovers_in_page(text, page, content, found, palettes)
   kept = parts.filter(piece => piece.role is :kept).map(piece => piece.span)
   FilledPage { text, leftovers, kept }
 }
@@ -300,10 +300,9 @@ fn replacer_for(
   survey: Survey,
   seed: Int,
   alphabets: [Alphabet],
+  palettes: Palettes,
   options: Options,
-  page_rooms: Set<Room> = Set(),
 ) -> Replacer {
-  palette = Palette(alphabets)
   blocklist = Blocklist(options.blocked)
   repeat_limits = if options.match_repeats {
     fields.repeat_limits(survey, blocklist)
@@ -311,15 +310,11 @@ fn replacer_for(
     Map()
   }
 
-  capitals = if options.match_repeats {
-    Capitals(survey, alphabets, palette, page_rooms)
-  } else {
-    Capitals {}
-  }
+  capitals = if options.match_repeats { Capitals(survey, alphabets, palettes) } else { Capitals {} }
 
   Replacer {
     seed,
-    palette,
+    palette: palettes.open,
     blocklist,
     width_tolerance_percent: options.width_tolerance_percent,
     memory: if options.match_repeats { Memory() } else { none },

@@ -5,7 +5,7 @@ import unicode
 import ../alphabets { Alphabet }
 import ./memory { Folded }
 import ./palette { Palette }
-import ./rooms { Palettes, Room }
+import ./rooms { Palettes }
 import ./survey { Survey }
 
 pub data Capitals {
@@ -13,20 +13,14 @@ pub data Capitals {
   recased: Map<Text, List<Bool>> = Map(),
 
   // These have just the letters that can be written in either case.
-  paired: Palettes = Palettes {},
+  paired: Palettes = Palettes([]),
 }
 
-// `rooms` are those that the text's words may ask for.
-pub fn Capitals.new(
-  survey: Survey,
-  alphabets: [Alphabet],
-  palette: Palette,
-  rooms: Set<Room>,
-) -> Capitals {
+pub fn Capitals.new(survey: Survey, alphabets: [Alphabet], palettes: Palettes) -> Capitals {
   var recased = Map<Text, List<Bool>>()
   for _, spellings in spellings_by_word(survey) {
     if spellings.size == 1 { continue }
-    places = recased_places(spellings, palette)
+    places = recased_places(spellings, palettes.open)
     for spelling in spellings { recased[spelling] = places }
   }
 
@@ -34,10 +28,10 @@ pub fn Capitals.new(
   paired = Alphabet {
     letters: alphabets
       .flat_map(alphabet => alphabet.letters)
-      .filter(letter => is_paired(letter.char, palette)),
+      .filter(letter => is_paired(letter.char, palettes.open)),
   }
 
-  Capitals { recased, paired: Palettes([paired], rooms.union(Set.of([Room.open]))) }
+  Capitals { recased, paired: Palettes([paired], palettes.narrowed.keys()) }
 }
 
 fn spellings_by_word(survey: Survey) -> Map<Folded, List<Text>> {

@@ -17,9 +17,9 @@ fn rewrite_page(
   var out = copy page.bytes, shown = copy reading.text.bytes
   for word in found {
     glyphs = reading.glyphs(word)
-    if glyphs.all(glyph => is_stuck(glyph, replacer.palette, palettes)) { continue }
+    if not glyphs.any(glyph => glyph.can_change(palettes)) { continue }
 
-    rooms = rooms_for(glyphs, out, replacer.palette, palettes) else continue
+    rooms = rooms_for(glyphs, out, palettes) else continue
     opener = openers.find(out, glyphs[0].start, glyphs[glyphs.size - 1].end(), reading.pieces)
     real = reading.text[word.start..word.end]
     site = Site { rooms, palettes, opener }
@@ -30,7 +30,7 @@ fn rewrite_page(
 
     overwrite(edit shown, word.start, filler)
     for i, char in filler.char_list() {
-      if not is_stuck(glyphs[i], replacer.palette, palettes) {
+      if glyphs[i].can_change(palettes) {
         overwrite(edit out, glyphs[i].start, glyphs[i].rewritten(char))
       }
     }
@@ -76,23 +76,16 @@ fn overwrite(edit bytes: [u8], start: Int, part: [u8]) {
   for i, byte in part { bytes[start + i] = byte }
 }
 
-// The character has no substitute that can be written in its place.
-fn is_stuck(glyph: Glyph, palette: Palette, palettes: Palettes) -> Bool {
-  room = glyph.room()
-  not palette.has_substitute(glyph.char)
-    or room is not :open and not palettes.have_substitute(glyph.char, room)
-}
-
 // Returns none if the alphabets have letters for some place, and every one would lengthen a
 // reference. `out` is the page with its filler so far.
-fn rooms_for(glyphs: [Glyph], out: [u8], palette: Palette, palettes: Palettes) -> List<Room>? {
+fn rooms_for(glyphs: [Glyph], out: [u8], palettes: Palettes) -> List<Room>? {
   var rooms = List<Room>()
   for i, glyph in glyphs {
     follows_hex = references.is_open_hex(out[glyph.previous..glyph.start])
-      and (i == 0 or is_stuck(glyphs[i - 1], palette, palettes))
-    if not palette.has_substitute(glyph.char) {
+      and (i == 0 or not glyphs[i - 1].can_change(palettes))
+    if not palettes.open.has_substitute(glyph.char) {
       rooms.push(:open)  // It stays however it's written, so its repeats can still match.
-    } else if is_stuck(glyph, palette, palettes) {
+    } else if not glyph.can_change(palettes) {
       rooms.push(:fixed)
     } else if follows_hex and out[glyph.start].is_letter() {
       if not palettes.have_letter_like(glyph.char, :past_f) { return none }
@@ -111,7 +104,6 @@ fn leftovers_in_page(
   page: [u8],
   reading: Reading,
   found: [Word],
-  palette: Palette,
   palettes: Palettes,
 ) -> List<Leftover> {
   var leftovers = List<Leftover>()
@@ -122,7 +114,7 @@ fn leftovers_in_page(
     for glyph in glyphs {
       // A reference that stands for two characters is only reported once.
       if leftovers.last()?.offset == glyph.start { continue }
-      if is_stuck(glyph, palette, palettes) {
+      if not glyph.can_change(palettes) {
         leftovers.push(Leftover { offset: glyph.start, char: glyph.char, reason: :no_letter })
       } else if is_whole_word_left {
         leftovers.push(Leftover { offset: glyph.start, char: glyph.char, reason: :no_word })

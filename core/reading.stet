@@ -2,7 +2,7 @@
 
 import ./pieces { Piece }
 import ./references { Reference }
-import ./rooms { Room }
+import ./rooms { Palettes, Room }
 import ./spans { Span }
 import ./survey { Survey }
 import ./utf8
@@ -140,15 +140,20 @@ pub fn Glyph.end(self) -> Int { @start + (@reference?.size else @char.utf8_size(
 
 pub fn Glyph.room(self) -> Room { @reference?.room() else :open }
 
+// Says whether the character has a substitute that can be written in its place.
+pub fn Glyph.can_change(self, palettes: Palettes) -> Bool {
+  palettes.have_substitute(@char, @room())
+}
+
 // Returns what's written in this one's place, for a substitute.
 pub fn Glyph.rewritten(self, char: Char) -> Text { @reference?.rewritten(char) else "{char}" }
 
 // Returns the rooms that the page's wording may ask for.
-pub fn Reading.rooms(self) -> Set<Room> {
+pub fn Reading.rooms(self) -> List<Room> {
   var rooms = Set.of([Room.past_f])
   for _, reference in @references {
     if reference.text.chars.any(wording.is_wording) { rooms.add(reference.room()) }
   }
 
-  rooms
+  rooms.keys()
 }

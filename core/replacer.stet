@@ -17,7 +17,7 @@ import ./words { Neighbors }
 
 pub data Replacer {
   seed: Int,
-  palette: Palette,
+  palette: read Palette,
   blocklist: Blocklist,
   width_tolerance_percent: Size,
   memory: Memory?,  // This is none unless repeated words have to match.

@@ -20,27 +20,32 @@ pub fn Room.has(self, char: Char) -> Bool {
   }
 }
 
-// For each room, the letters that it has.
-pub data Palettes { by_room: Map<Room, Palette> = Map() }
+// The letters that each room has. A plain text only needs those of the open room, which are all.
+pub data Palettes { open: Palette, narrowed: Map<Room, Palette> }
 
-pub fn Palettes.new(alphabets: [Alphabet], rooms: Set<Room>) -> Palettes {
-  var by_room = Map<Room, Palette>()
+pub fn Palettes.new(alphabets: [Alphabet], rooms: [Room] = []) -> Palettes {
+  var narrowed = Map<Room, Palette>()
   for room in rooms {
-    by_room[room] = Palette(alphabets.map(alphabet => Alphabet {
+    if room is :open { continue }
+    narrowed[room] = Palette(alphabets.map(alphabet => Alphabet {
       letters: alphabet.letters.filter(letter => room.has(letter.char)),
     }))
   }
 
-  Palettes { by_room }
+  Palettes { open: Palette(alphabets), narrowed }
+}
+
+pub fn Palettes.in_room(self, room: Room) -> read Palette {
+  if room is :open { @open } else { @narrowed[room] }
 }
 
 // A room never has just some of a set of ten digits, since no set straddles a power of ten.
 pub fn Palettes.have_substitute(self, char: Char, room: Room) -> Bool {
   if unicode.is_digit(char) { return room.has(char) }
-  @by_room[room].pool_for(char) is not none
+  @in_room(room).pool_for(char) is not none
 }
 
 // That letter may be the character itself.
 pub fn Palettes.have_letter_like(self, char: Char, room: Room) -> Bool {
-  @by_room[room].has(char) or @have_substitute(char, room)
+  @in_room(room).has(char) or @have_substitute(char, room)
 }

@@ -7,7 +7,7 @@ import ./palette { Palette, Pool }
 import ./rooms { Palettes, Room }
 import ./shapes { shape_of }
 
-const no_palettes = Palettes {}
+const no_palettes = Palettes([])
 
 // `rooms` has one for each of the word's characters, or is empty if they're all open. So has
 // `recased`, which says where a repeat has another case, so that a `paired` letter is needed.
@@ -35,11 +35,11 @@ pub fn Site.pool_for(self, index: Int, char: Char, palette: Palette) -> read Poo
   pool = try palette.pool_for(char)
   room = @room(index)
   if room is :fixed { return none }
-  if @recased.get(index) == true and @paired.by_room[room].letters_like(char) is some(fewer) {
+  if @recased.get(index) == true and @paired.in_room(room).letters_like(char) is some(fewer) {
     return fewer
   }
 
-  if room is :open { pool } else { @palettes.by_room[room].pool_for(char) }
+  if room is :open { pool } else { @palettes.in_room(room).pool_for(char) }
 }
 
 // A fixed character stays as it is, so its width doesn't have to be matched.
