@@ -1,7 +1,94 @@
-// Proves that counting through the picks, as an odometer does, reaches every spelling, and that
-// skipping the spellings that read alike still reaches every way to read one.
+// Goes through a row's spellings by counting through its picks, as an odometer does.
 
 part of slots
+
+// Returns the first spelling that's accepted. However long the word is, that takes just one try
+// more than there are refused words.
+pub fn try_every_spelling(slots: [Slot], accepts: fn(Str) -> Bool) -> Text? {
+  claim if result is some(found) { accepts(found) and can_spell(slots, found) }
+  claim if result is none {
+    every other: Text {
+      if can_spell(slots, other) { not accepts(other) }
+    }
+  }
+
+  var picks = List.filled(slots.size, 0)
+  loop {
+    // Every spelling that comes before this one has been refused.
+    invariant every others: [Int] {
+      if are_picks(slots, others) and is_before(others, picks) {
+        any tried: Text { spells(slots, others, tried) and not accepts(tried) }
+      }
+    }
+
+    spelling = spell(slots, picks)
+    if accepts(spelling) { return spelling }
+
+    spec last = picks
+    has_more = advance(slots, edit picks)
+    prove every others: [Int] {
+      if are_picks(slots, others) and (not has_more or is_before(others, picks)) {
+        others == last or is_before(others, last)
+      }
+    } by {
+      skips_nothing(slots, others, last, picks, has_more)
+    }
+
+    if not has_more {
+      prove every other: Text {
+        if can_spell(slots, other) { not accepts(other) }
+      } by {
+        prove every tried: Text {
+          if can_spell(slots, other) and spells(slots, picks_of(slots, other), tried) {
+            other == tried
+          }
+        } by {
+          spells_back(slots, other, tried)
+        }
+      }
+
+      return none
+    }
+  }
+}
+
+// Tries the spellings that come after this one, in the same order.
+pub fn try_spellings_after(slots: [Slot], start: Str, accepts: fn(Str) -> Bool) -> Text? {
+  claim if result is some(found) { accepts(found) and can_spell(slots, found) }
+
+  chars = start.char_list()
+  var picks = List.filled_by(
+    slots.size,
+    i => slots[i].choices.find_where(letter => letter.char == chars[i]) else 0,
+  )
+  while advance(slots, edit picks) {
+    spelling = spell(slots, picks)
+    if accepts(spelling) { return spelling }
+  }
+
+  none
+}
+
+// Moves on to the next picks, as an odometer does. Returns false if these were the last.
+fn advance(slots: [Slot], edit picks: [Int]) -> Bool {
+  proved require are_picks(slots, picks)
+  claim are_picks(slots, picks)
+  claim if result {
+    any i in 0..slots.size { carries_to(slots, old picks, picks, i) }
+  } else {
+    are_last(slots, old picks, slots.size)
+  }
+
+  for i, slot in slots {
+    picks[i] += 1
+    if picks[i] < slot.choices.size { return true }
+    picks[i] = 0
+  }
+
+  false
+}
+
+// The rest proves that counting reaches every spelling.
 
 spec fn are_picks(slots: [Slot], picks: [Int]) -> Bool {
   picks.size == slots.size and every i, slot in slots { 0 <= picks[i] <= slot.last_pick() }
@@ -82,73 +169,4 @@ proof fn skips_nothing(slots: [Slot], other: [Int], from: [Int], to: [Int], has_
   claim other == from or is_before(other, from)
 
   if not has_more { is_at_most(slots, other, from, slots.size) }
-}
-
-// Returns the bare letters of a spelling's first characters.
-spec fn bare_start(spelling: [u8], count: Int) -> [u8] {
-  decreases count
-
-  if count <= 0 or count > utf8_chars(spelling).size { return [] }
-  bare_start(spelling, count - 1) + bare_code(utf8_chars(spelling)[count - 1])
-}
-
-spec fn has_start(spellings: [Text], letters: [u8], count: Int) -> Bool {
-  any spelling in spellings { bare_start(spelling, count) == letters }
-}
-
-// The spellings only differ from the first in `count` slots, and `seen` has just their letters.
-spec fn are_varied(
-  spellings: [Text],
-  seen: Set<Text>,
-  slots: [Slot],
-  first: [u8],
-  count: Int,
-) -> Bool {
-  (every spelling in spellings {
-    can_spell(slots, spelling) and agree_from(utf8_chars(spelling), utf8_chars(first), count)
-  })
-    and every letters in seen {
-      any spelling in spellings { bare_of(spelling) == letters.bytes }
-    }
-}
-
-// Each of the earlier spellings has been tried with this character at the index.
-spec fn are_continued(earlier: [Text], tried: [Text], char: Char, index: Int) -> Bool {
-  every spelling in earlier {
-    has_start(tried, bare_start(spelling, index) + bare_code(Int(char)), index + 1)
-  }
-}
-
-proof fn same_start(a: [u8], b: [u8], count: Int) {
-  require utf8_chars(a).size == utf8_chars(b).size, 0 <= count <= utf8_chars(a).size
-  require every i in 0..count { utf8_chars(a)[i] == utf8_chars(b)[i] }
-  decreases count
-  claim bare_start(a, count) == bare_start(b, count)
-
-  if count > 0 { same_start(a, b, count - 1) }
-}
-
-// If two spellings read alike and end alike, their starts read alike.
-proof fn differ_at_start(a: [u8], b: [u8], count: Int) {
-  require utf8_chars(a).size == utf8_chars(b).size, 0 <= count <= utf8_chars(a).size
-  require agree_from(utf8_chars(a), utf8_chars(b), count), bare_of(a) == bare_of(b)
-  decreases utf8_chars(a).size - count
-  claim bare_start(a, count) == bare_start(b, count)
-
-  if count < utf8_chars(a).size { differ_at_start(a, b, count + 1) } else { starts_with_all(a) }
-}
-
-proof fn starts_with_all(spelling: [u8]) {
-  claim bare_start(spelling, utf8_chars(spelling).size) == bare_of(spelling)
-
-  starts_in_turn(spelling, utf8_chars(spelling).size)
-}
-
-proof fn starts_in_turn(spelling: [u8], count: Int) {
-  require 0 <= count <= utf8_chars(spelling).size
-  decreases count
-  claim bare_start(spelling, count)
-    == utf8_chars(spelling)[..count].flat_map(code => bare_code(code))
-
-  if count > 0 { starts_in_turn(spelling, count - 1) }
 }

@@ -148,7 +148,7 @@ fn first_unlike(row: [Slot], ban: Ban, accepts: fn(Str) -> Bool) -> Text? {
   if accepts(unlike) { return unlike }
 
   // The earlier spellings are banned, and may be very many, so they're only tried before giving up.
-  slots.next_accepted(row, unlike, accepts) else slots.first_accepted(row, accepts)
+  slots.try_spellings_after(row, unlike, accepts) else slots.try_every_spelling(row, accepts)
 }
 
 fn first_unbanned(row: [Slot], ban: Ban) -> Text? {
@@ -159,7 +159,7 @@ fn first_unbanned(row: [Slot], ban: Ban) -> Text? {
     }
   }
 
-  slots.first_by_letters(row, spelling => ban.find(spelling) is none)
+  slots.try_bare_spellings(row, spelling => ban.find(spelling) is none)
 }
 
 fn Searches.first_free(edit self, row: [Slot], ban: Ban) -> Text? {

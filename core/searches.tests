@@ -30,7 +30,7 @@ test "a search finds what it would if nothing were remembered" (
 
     ban = Ban { blocklist, neighbors: Neighbors { before: touch.before, after: touch.after } }
     expect searches.first_accepted(row, ban, word => is_free(word, ban, refused))
-      == slots.first_accepted(row, word => is_free(word, ban, refused))
+      == slots.try_every_spelling(row, word => is_free(word, ban, refused))
   }
 }
 
@@ -68,6 +68,6 @@ test "skipping the spellings that read alike doesn't change what a search finds"
     neighbors = Neighbors { before: touch.before, after: touch.after }
     ban = Ban { blocklist, neighbors, word }
     expect searches.first_accepted(row, ban, other => blocklist.allows(word, other, neighbors))
-      == slots.first_accepted(row, other => blocklist.allows(word, other, neighbors))
+      == slots.try_every_spelling(row, other => blocklist.allows(word, other, neighbors))
   }
 }

@@ -9,13 +9,13 @@ test "the search tries each spelling once, and leaves a slot with no choices alo
   ]
 
   var tried = List<Text>()
-  found = first_accepted(slots, spelling => {
+  found = try_every_spelling(slots, spelling => {
     tried.push(spelling)
     false
   })
 
   expect found is none and tried == ["aéa", "oéa", "aéo", "oéo"]
-  expect first_accepted(slots, spelling => spelling.ends_with("o")) == "aéo"
+  expect try_every_spelling(slots, spelling => spelling.ends_with("o")) == "aéo"
 }
 
 test "a search by letters tries each letter under one accent" {
@@ -24,13 +24,13 @@ test "a search by letters tries each letter under one accent" {
   slots = [Slot { original: 'á', choices: letters }, Slot { original: '\u{301}', choices: marks }]
 
   var tried = List<Text>()
-  found = first_by_letters(slots, spelling => {
+  found = try_bare_spellings(slots, spelling => {
     tried.push(spelling)
     false
   })
 
   expect found is none and tried == ["é\u{300}", "ø\u{300}"]
-  expect first_by_letters(slots, spelling => bare_letters(spelling) == "o") == "ø\u{300}"
+  expect try_bare_spellings(slots, spelling => bare_letters(spelling) == "o") == "ø\u{300}"
 }
 
 // Some of these read as several letters or as none, so that many spellings read alike.
@@ -50,12 +50,12 @@ test "a search by letters tries each way to read the slots just once, in the ful
   })
 
   var tried = List<Text>(), firsts = Map<Text, Text>()
-  _ = first_by_letters(slots, spelling => {
+  _ = try_bare_spellings(slots, spelling => {
     tried.push(spelling)
     false
   })
 
-  _ = first_accepted(slots, spelling => {
+  _ = try_every_spelling(slots, spelling => {
     _ = firsts.get_or_insert(bare_letters(spelling), spelling)
     false
   })
