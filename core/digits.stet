@@ -35,7 +35,7 @@ pub fn scramble(
   proved require searches.suit(ban.blocklist)
   claim searches.suit(ban.blocklist)
   claim if result is some(found) { accepts(found) and has_shapes_of(found, number) }
-  claim if result is none and site.is_empty() and ban.opener is none {
+  claim if result is none and site.is_empty() {
     every other: Text {
       if can_spell(other, number) { ban.covers(other) or not accepts(other) }
     }
@@ -50,8 +50,8 @@ pub fn scramble(
     if accepts(draft) { return draft }
   }
 
-  first = searches.first_accepted(row, ban, accepts)
-    else searches.first_accepted(slots_for(number, site, may_gain_zero: true), ban, accepts)
+  first = searches.find(row, ban, site.opener, accepts)
+    else searches.find(slots_for(number, site, may_gain_zero: true), ban, site.opener, accepts)
   if first is none { searches.add_dead_end(ban, site) }
   first
 }

@@ -33,7 +33,7 @@ pub fn invent(
   claim searches.suit(ban.blocklist)
   claim if result is some(found) { accepts(found) and has_shapes_of(found, word) }
   claim if result is some(found) { palette.keeps_stuck_chars(found, word) }
-  claim if result is none and site.is_empty() and ban.opener is none {
+  claim if result is none and site.is_empty() {
     every other: Text {
       if palette.can_spell(other, word) { ban.covers(other) or not accepts(other) }
     }
@@ -63,9 +63,9 @@ pub fn invent(
   if best is not none { return best }
 
   // A word that's hard to say is better than leaving the real one.
-  searches.first_accepted(slots_for(word, palette, site, :vowel_first), ban, accepts)
-    else searches.first_accepted(slots_for(word, palette, site, :consonant_first), ban, accepts)
-    else searches.first_accepted(slots_for(word, palette, site, :any_letters), ban, accepts)
+  searches.find(slots_for(word, palette, site, :vowel_first), ban, site.opener, accepts)
+    else searches.find(slots_for(word, palette, site, :consonant_first), ban, site.opener, accepts)
+    else searches.find(slots_for(word, palette, site, :any_letters), ban, site.opener, accepts)
 }
 
 // Alternates vowels and consonants, as far as the letters of each shape allow.

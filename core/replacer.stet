@@ -170,7 +170,7 @@ fn Replacer.invent(edit self, word: Str, offset: Int, neighbors: Neighbors, site
   // Each word draws from its own stream, so rewording one doesn't change the filler of the others.
   // The stream mustn't depend on the spelling, or a reader could test guesses against the filler.
   var rng = random.stream(@seed, offset)
-  ban = Ban { blocklist: @blocklist, neighbors, word, opener: site.opener }
+  ban = Ban { blocklist: @blocklist, neighbors, word }
   if chars.all(unicode.is_digit) {
     digits.scramble(
       chars,

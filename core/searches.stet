@@ -1,5 +1,19 @@
-// Remembers where each search through the blocklist ended. A caller who blocks a text's own words
-// may block every number of some length, and each of those would otherwise try all of the others.
+// Finds a word's filler when its random drafts have all been refused.
+//
+// A search is given the rules in two forms. `accepts` has all of them, and always decides. But it
+// can only be asked about one spelling at a time, and a word may have billions that are refused. A
+// `Ban` has just the rules about bare letters, as data. So a search can skip all that read like a
+// banned spelling, and can remember its answer for the next word. The first spelling that a ban
+// leaves is a *guess*.
+//
+// `Searches.find` takes these steps, and returns the first spelling that's accepted. If a step has
+// no guess, every spelling is banned, and it gives up.
+// 1. It guesses from the blocklist alone. Every word with the same choices shares this guess.
+// 2. It guesses with the word's neighbors too. Words with the same neighbors share this one.
+// 3. It guesses with the real word too, which isn't worth remembering.
+// 4. It tries each spelling after that guess, and at last all of them.
+//
+// If the word has an opener, steps 3 and 4 are taken for each prefix that the opener allows.
 
 import ./blocklist { Blocklist }
 import ./likeness { are_letters_of, bare_letters, bare_of }
@@ -12,13 +26,8 @@ import ./slots { Slot }
 import ./words { Neighbors }
 
 // The bare letters that a word mustn't have: its own, and those that are blocked, alone or with
-// what it touches. In a page, the word's opener may rule out more.
-pub data Ban {
-  blocklist: read Blocklist,
-  neighbors: Neighbors = Neighbors {},
-  word: Str? = none,
-  opener: read Opener? = none,
-}
+// what it touches.
+pub data Ban { blocklist: read Blocklist, neighbors: Neighbors = Neighbors {}, word: Str? = none }
 
 pub spec fn Ban.covers(self, spelling: [u8]) -> Bool {
   letters = bare_of(spelling)
@@ -29,7 +38,7 @@ pub spec fn Ban.covers(self, spelling: [u8]) -> Bool {
 
 // Returns the spelling's bare letters, if they're banned. A Bool wouldn't show a proof that the
 // call returned.
-fn Ban.find(self, spelling: Str) -> Text? {
+fn Ban.banned_letters(self, spelling: Str) -> Text? {
   claim if result is not none { @covers(spelling) }
 
   letters = bare_letters(spelling)
@@ -66,7 +75,7 @@ fn DeadEnd.new(ban: Ban, site: Site) -> DeadEnd {
   }
 }
 
-// Each search's outcome is the first spelling that isn't banned, if there is one.
+// Each search's outcome is its guess, if it has one.
 pub type Searches { outcomes: Map<Search, Text?>, dead_ends: Set<DeadEnd> }
 
 pub fn Searches.new() -> Searches { Searches { outcomes: Map(), dead_ends: Set() } }
@@ -85,10 +94,11 @@ pub spec fn Searches.suit(self, blocklist: Blocklist) -> Bool {
 }
 
 // Returns the first spelling that's accepted, where `accepts` refuses at least what's banned.
-pub fn Searches.first_accepted(
+pub fn Searches.find(
   edit self,
   row: [Slot],
   ban: Ban,
+  opener: Opener?,
   accepts: fn(Str) -> Bool,
 ) -> Text? {
   proved require @suit(ban.blocklist)
@@ -98,71 +108,25 @@ pub fn Searches.first_accepted(
     has_shapes_of(found, slots.originals(row))
   }
 
-  claim if result is none and ban.opener is none {
+  claim if result is none and opener is none {
     every other: Text {
       if slots.can_spell(row, other) { ban.covers(other) or not accepts(other) }
     }
   }
 
-  // A search without the neighbors comes first, since far more words can share it.
-  alone = try @first_free(row, Ban { blocklist: ban.blocklist })
+  alone = try @shared_guess(row, Ban { blocklist: ban.blocklist })
   if accepts(alone) { return alone }
 
-  // This is only refused if it reads like the real word, or makes markup.
-  beside = try @first_free(row, Ban { ..ban, word: none })
+  beside = try @shared_guess(row, Ban { ..ban, word: none })
   if accepts(beside) { return beside }
 
-  if ban.opener is some(opener) { return first_by_prefix(row, 0, opener, ban, accepts) }
-  first_unlike(row, ban, accepts)
+  if opener is some(markup) { return find_afresh_by_prefix(row, 0, markup, ban, accepts) }
+  find_afresh(row, ban, accepts)
 }
 
-// An opener can rule out every spelling with some prefix, and a long word has too many of those to
-// try. So this settles the first slots one at a time.
-// allow(deep-input): it goes no deeper than the longest prefix, which has seven letters.
-fn first_by_prefix(
-  row: [Slot],
-  settled: Int,
-  opener: Opener,
-  ban: Ban,
-  accepts: fn(Str) -> Bool,
-) -> Text? {
-  decreases row.size - settled
-  claim if result is some(found) { accepts(found) and slots.can_spell(row, found) }
-
-  if not opener.allows_prefix(slots.spell(row[..settled], List.filled(settled, 0))) { return none }
-  if settled == opener.prefix_size() { return first_unlike(row, ban, accepts) }
-
-  var fewer = copy row
-  choices = row[settled].choices
-  for i in 0..max(choices.size, 1) {
-    fewer[settled].choices = choices[i..].first_items(1)
-    if first_by_prefix(fewer, settled + 1, opener, ban, accepts) is some(found) { return found }
-  }
-
-  none
-}
-
-fn first_unlike(row: [Slot], ban: Ban, accepts: fn(Str) -> Bool) -> Text? {
-  // This is only refused for its marks, as when the word has nothing else, or for a whole name.
-  unlike = try first_unbanned(row, ban)
-  if accepts(unlike) { return unlike }
-
-  // The earlier spellings are banned, and may be very many, so they're only tried before giving up.
-  slots.try_spellings_after(row, unlike, accepts) else slots.try_every_spelling(row, accepts)
-}
-
-fn first_unbanned(row: [Slot], ban: Ban) -> Text? {
-  claim if result is some(found) { slots.can_spell(row, found) }
-  claim if result is none {
-    every other: Text {
-      if slots.can_spell(row, other) { ban.covers(other) }
-    }
-  }
-
-  slots.try_bare_spellings(row, spelling => ban.find(spelling) is none)
-}
-
-fn Searches.first_free(edit self, row: [Slot], ban: Ban) -> Text? {
+// A caller who blocks a text's own words may block every number of some length, and without this
+// memory each of those would try all of the others.
+fn Searches.shared_guess(edit self, row: [Slot], ban: Ban) -> Text? {
   proved require @suit(ban.blocklist), ban.word is none
   claim @suit(ban.blocklist)
   claim if result is some(found) { slots.can_spell(row, found) }
@@ -178,9 +142,58 @@ fn Searches.first_free(edit self, row: [Slot], ban: Ban) -> Text? {
     after: ban.neighbors.after,
   }
 
-  if not @outcomes.has(search) { @outcomes[search] = first_unbanned(row, ban) }
+  if not @outcomes.has(search) { @outcomes[search] = guess(row, ban) }
 
   @outcomes[search]
+}
+
+fn guess(row: [Slot], ban: Ban) -> Text? {
+  claim if result is some(found) { slots.can_spell(row, found) }
+  claim if result is none {
+    every other: Text {
+      if slots.can_spell(row, other) { ban.covers(other) }
+    }
+  }
+
+  slots.try_bare_spellings(row, spelling => ban.banned_letters(spelling) is none)
+}
+
+// Takes steps 3 and 4.
+fn find_afresh(row: [Slot], ban: Ban, accepts: fn(Str) -> Bool) -> Text? {
+  // This is only refused for more than its bare letters: for its marks, for a date, or for markup.
+  unlike = try guess(row, ban)
+  if accepts(unlike) { return unlike }
+
+  // The earlier spellings are banned, and may be very many, so they're only tried before giving up.
+  slots.try_spellings_after(row, unlike, accepts) else slots.try_every_spelling(row, accepts)
+}
+
+// An opener can rule out every spelling with some prefix, and a long word has too many of those to
+// try. So this settles the first slots one at a time.
+// allow(deep-input): it goes no deeper than the longest prefix, which has seven letters.
+fn find_afresh_by_prefix(
+  row: [Slot],
+  settled: Int,
+  opener: Opener,
+  ban: Ban,
+  accepts: fn(Str) -> Bool,
+) -> Text? {
+  decreases row.size - settled
+  claim if result is some(found) { accepts(found) and slots.can_spell(row, found) }
+
+  if not opener.allows_prefix(slots.spell(row[..settled], List.filled(settled, 0))) { return none }
+  if settled == opener.prefix_size() { return find_afresh(row, ban, accepts) }
+
+  var fewer = copy row
+  choices = row[settled].choices
+  for i in 0..max(choices.size, 1) {
+    fewer[settled].choices = choices[i..].first_items(1)
+    if find_afresh_by_prefix(fewer, settled + 1, opener, ban, accepts) is some(found) {
+      return found
+    }
+  }
+
+  none
 }
 
 fn choices_in(row: [Slot]) -> Choices {

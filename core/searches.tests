@@ -29,7 +29,7 @@ test "a search finds what it would if nothing were remembered" (
     ]
 
     ban = Ban { blocklist, neighbors: Neighbors { before: touch.before, after: touch.after } }
-    expect searches.first_accepted(row, ban, word => is_free(word, ban, refused))
+    expect searches.find(row, ban, none, word => is_free(word, ban, refused))
       == slots.try_every_spelling(row, word => is_free(word, ban, refused))
   }
 }
@@ -67,7 +67,7 @@ test "skipping the spellings that read alike doesn't change what a search finds"
     word = written(real)
     neighbors = Neighbors { before: touch.before, after: touch.after }
     ban = Ban { blocklist, neighbors, word }
-    expect searches.first_accepted(row, ban, other => blocklist.allows(word, other, neighbors))
+    expect searches.find(row, ban, none, other => blocklist.allows(word, other, neighbors))
       == slots.try_every_spelling(row, other => blocklist.allows(word, other, neighbors))
   }
 }
