@@ -10,14 +10,15 @@ import ./alphabets { Alphabet }
 import ./core/blocklist { Blocklist }
 import ./core/capitals { Capitals }
 import ./core/fields
+import ./core/inventor { Inventor, Occurrence, has_no_filler }
 import ./core/likeness { are_alike }
-import ./core/memory { Memory }
 import ./core/openers
 import ./core/palette { Palette, finds_every_substitute, has_another_like, letters_of }
 import ./core/pieces { Piece }
 import ./core/reading { Glyph, Reading, Word }
 import ./core/references
-import ./core/replacer { Replacer, has_no_filler }
+import ./core/repeats { Repeats }
+import ./core/replacer { Replacer }
 import ./core/rewriting { is_left, only_changes }
 import ./core/rooms { Palettes, Room }
 import ./core/shapes { shapes_of }
@@ -229,7 +230,8 @@ pub fn fill_partly(
     if found.first_where(word => is_due(leftover, word, filled, text, palettes.open))
         is some(word) {
       rewriting.leftover_stays(
-        word, filled, text, survey.stamps, palettes.open, replacer.blocklist, leftover.offset,
+        word, filled, text, survey.stamps, palettes.open, replacer.inventor.blocklist,
+        leftover.offset,
       )
     }
   }
@@ -303,24 +305,18 @@ fn replacer_for(
   palettes: Palettes,
   options: Options,
 ) -> Replacer {
-  blocklist = Blocklist(options.blocked)
-  repeat_limits = if options.match_repeats {
-    fields.repeat_limits(survey, blocklist)
-  } else {
-    Map()
-  }
-
-  capitals = if options.match_repeats { Capitals(survey, alphabets, palettes) } else { Capitals {} }
-
-  Replacer {
+  inventor = Inventor {
     seed,
     palette: palettes.open,
-    blocklist,
+    blocklist: Blocklist(options.blocked),
     width_tolerance_percent: options.width_tolerance_percent,
-    memory: if options.match_repeats { Memory() } else { none },
-    repeat_limits,
-    capitals,
   }
+
+  if not options.match_repeats { return Replacer { inventor, repeats: none } }
+
+  limits = fields.repeat_limits(survey, inventor.blocklist)
+  capitals = Capitals(survey, alphabets, palettes)
+  Replacer { inventor, repeats: Repeats { limits, capitals } }
 }
 
 // Returns a span for each place where one of `parts` appears in the text, such as a tag or an

@@ -21,12 +21,16 @@ fn rewrite_page(
 
     rooms = rooms_for(glyphs, out, palettes) else continue
     opener = openers.find(out, glyphs[0].start, glyphs[glyphs.size - 1].end(), reading.pieces)
-    real = reading.text[word.start..word.end]
-    site = Site { rooms, palettes, opener }
+    occurrence = Occurrence {
+      word: reading.text[word.start..word.end],
+      offset: glyphs[0].start,
+      neighbors: word.neighbors_in(shown),
+      site: Site { rooms, palettes, opener },
+    }
+
     span = Span { start: word.start, end: word.end }
-    choices = fields.choices(survey, span, shown, replacer.blocklist)
-    neighbors = word.neighbors_in(shown)
-    filler = replacer.replace(real, glyphs[0].start, neighbors, choices, site) else continue
+    choices = fields.choices(survey, span, shown, replacer.inventor.blocklist)
+    filler = replacer.replace(occurrence, choices) else continue
 
     overwrite(edit shown, word.start, filler)
     for i, char in filler.char_list() {

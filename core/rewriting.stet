@@ -2,8 +2,9 @@
 
 import ./blocklist { Blocklist }
 import ./fields
+import ./inventor { Occurrence, has_no_filler, hides }
 import ./palette { Palette, stuck_stays_put }
-import ./replacer { Replacer, has_no_filler, hides }
+import ./replacer { Replacer }
 import ./shapes { shapes_of }
 import ./spans { Span }
 import ./survey { Survey }
@@ -13,22 +14,18 @@ import ./words { Neighbors }
 // A word that can't be replaced stays as it is.
 pub fn rewrite(survey: Survey, edit replacer: Replacer) -> Text {
   proved require spans.are_in_order(survey.words, survey.text), replacer.is_sound()
+  spec palette = (old replacer).inventor.palette
+  spec blocklist = (old replacer).inventor.blocklist
+
   claim shapes_of(result) == shapes_of(survey.text) and result.size == survey.text.size
   claim every at in 0..result.size { result.is_boundary(at) == survey.text.is_boundary(at) }
   claim only_changes(result, survey.text, survey.words)
   claim every word in survey.words {
-    is_settled(word, result, survey.text, survey.stamps, replacer.palette, replacer.blocklist)
+    is_settled(word, result, survey.text, survey.stamps, palette, blocklist)
   }
 
-  claim identical(replacer, Replacer {
-    ..old replacer,
-    memory: replacer.memory,
-    searches: replacer.searches,
-    fixed_memories: replacer.fixed_memories,
-  })
+  claim replacer.inventor.is_like(old replacer.inventor)
 
-  spec palette = replacer.palette
-  spec blocklist = replacer.blocklist
   Survey { text, words: found, stamps, .. } = survey
   var out = ""
   for i, span in found {
@@ -42,8 +39,8 @@ pub fn rewrite(survey: Survey, edit replacer: Replacer) -> Text {
     out.add(text[out.size..span.start])
     word = text[span.start..span.end]
     neighbors = survey.neighbors(i, out)
-    choices = fields.choices(survey, span, out, replacer.blocklist)
-    filler = replacer.replace(word, span.start, neighbors, choices) else word
+    choices = fields.choices(survey, span, out, replacer.inventor.blocklist)
+    filler = replacer.replace(Occurrence { word, offset: span.start, neighbors }, choices) else word
     proof shapes.shapes_extend(text, span.start, span.end, out, filler)
     out.add(filler)
     prove out.slice(span.start, span.end) == filler
