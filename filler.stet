@@ -8,7 +8,7 @@ part core/leftovers, core/pages
 import unicode
 import ./alphabets { Alphabet }
 import ./core/blocklist { Blocklist }
-import ./core/capitals { Capitals }
+import ./core/capitals
 import ./core/fields
 import ./core/inventor { Inventor, Occurrence, has_no_filler }
 import ./core/likeness { are_alike }
@@ -314,9 +314,12 @@ fn replacer_for(
 
   if not options.match_repeats { return Replacer { inventor, repeats: none } }
 
-  limits = fields.repeat_limits(survey, inventor.blocklist)
-  capitals = Capitals(survey, alphabets, palettes)
-  Replacer { inventor, repeats: Repeats { limits, capitals } }
+  repeats = Repeats {
+    limits: fields.repeat_limits(survey, inventor.blocklist),
+    capitals: capitals.find(survey, alphabets, palettes),
+  }
+
+  Replacer { inventor, repeats }
 }
 
 // Returns a span for each place where one of `parts` appears in the text, such as a tag or an

@@ -4,19 +4,20 @@
 import unicode
 import ../alphabets { Alphabet }
 import ./memory { Folded }
-import ./palette { Palette }
-import ./rooms { Palettes }
+import ./palette { Palette, Pool }
+import ./rooms { Palettes, Room }
 import ./survey { Survey }
 
-pub data Capitals {
+pub type Capitals {
   // For a word that has such repeats, this says which of its characters they have in another case.
-  recased: Map<Text, List<Bool>> = Map(),
+  recased: Map<Text, List<Bool>>,
 
   // These have just the letters that can be written in either case.
-  paired: Palettes = Palettes([]),
+  paired: Palettes,
 }
 
-pub fn Capitals.new(survey: Survey, alphabets: [Alphabet], palettes: Palettes) -> Capitals {
+// Returns none if no word is repeated in other capitals.
+pub fn find(survey: Survey, alphabets: [Alphabet], palettes: Palettes) -> Capitals? {
   var recased = Map<Text, List<Bool>>()
   for _, spellings in spellings_by_word(survey) {
     if spellings.size == 1 { continue }
@@ -24,7 +25,7 @@ pub fn Capitals.new(survey: Survey, alphabets: [Alphabet], palettes: Palettes) -
     for spelling in spellings { recased[spelling] = places }
   }
 
-  if recased.is_empty() { return Capitals {} }
+  if recased.is_empty() { return none }
   paired = Alphabet {
     letters: alphabets
       .flat_map(alphabet => alphabet.letters)
@@ -32,6 +33,20 @@ pub fn Capitals.new(survey: Survey, alphabets: [Alphabet], palettes: Palettes) -
   }
 
   Capitals { recased, paired: Palettes([paired], palettes.narrowed.keys()) }
+}
+
+// What one word's repeats ask of its first filler.
+pub type Recasing { places: [Bool], paired: read Palettes }
+
+pub fn Capitals.recasing_of(self, word: Str) -> Recasing? {
+  Recasing { places: try @recased.get(word), paired: @paired }
+}
+
+// Returns the letters that can stand for the character at this index in both cases, if a repeat
+// has it in another case and there are any.
+pub fn Recasing.pool_for(self, index: Int, char: Char, room: Room) -> read Pool? {
+  if not @places[index] { return none }
+  @paired.in_room(room).letters_like(char)
 }
 
 fn spellings_by_word(survey: Survey) -> Map<Folded, List<Text>> {

@@ -3,6 +3,7 @@
 import random { Rng }
 import unicode
 import ../alphabets { Letter }
+import ./limits { Limit }
 import ./searches { Ban, Searches }
 import ./shapes { has_shapes_of, shape_of }
 import ./sites { Site }
@@ -24,9 +25,11 @@ type DigitSets { by_digit: Map<Char, List<Letter>> }
 const digit_sets: DigitSets = find_digit_sets()
 
 // Returns none only if every number of this length is banned or refused, or doesn't fit the site.
+// A number in a date or a time has `limits`, which `accepts` has to enforce.
 pub fn scramble(
   number: [Char],
-  site: Site,
+  site: Site?,
+  limits: [Limit]?,
   ban: Ban,
   edit searches: Searches,
   edit rng: Rng,
@@ -35,31 +38,28 @@ pub fn scramble(
   proved require searches.suit(ban.blocklist)
   claim searches.suit(ban.blocklist)
   claim if result is some(found) { accepts(found) and has_shapes_of(found, number) }
-  claim if result is none and site.is_empty() {
+  claim if result is none and site is none {
     every other: Text {
       if can_spell(other, number) { ban.covers(other) or not accepts(other) }
     }
   }
 
-  if searches.is_dead_end(ban, site) { return none }
-
-  row = slots_for(number, site, may_gain_zero: site.is_padded())
-  tries = if site.limits.is_empty() { drafts } else { limited_drafts }
+  is_padded = limits is some(given) and given.all(limit => limit.is_padded())
+  row = slots_for(number, site, may_gain_zero: is_padded)
+  tries = if limits is none { drafts } else { limited_drafts }
   for _ in 0..tries {
     draft = slots.spell(row, slots.random_picks(row, edit rng))
     if accepts(draft) { return draft }
   }
 
-  first = searches.find(row, ban, site.opener, accepts)
-    else searches.find(slots_for(number, site, may_gain_zero: true), ban, site.opener, accepts)
-  if first is none { searches.add_dead_end(ban, site) }
-  first
+  searches.find(row, ban, site?.opener, accepts)
+    else searches.find(slots_for(number, site, may_gain_zero: true), ban, site?.opener, accepts)
 }
 
 // A new leading zero would look wrong, and would be lost if a program parsed the number.
-fn slots_for(number: [Char], site: Site, may_gain_zero: Bool) -> List<Slot> {
+fn slots_for(number: [Char], site: Site?, may_gain_zero: Bool) -> List<Slot> {
   claim slots.keep_shapes(result) and slots.originals(result) == number
-  claim if may_gain_zero and site.is_empty() {
+  claim if may_gain_zero and site is none {
     every other: Text {
       if can_spell(other, number) { slots.can_spell(result, other) }
     }
@@ -68,7 +68,7 @@ fn slots_for(number: [Char], site: Site, may_gain_zero: Bool) -> List<Slot> {
   var row = List<Slot>()
   for i, original in number {
     // Without this, the proof is a long search through Unicode's digits.
-    invariant if may_gain_zero and site.is_empty() {
+    invariant if may_gain_zero and site is none {
       every slot in row {
         every code: Int {
           if is_in_set_of(slot.original, code) { slot.offers(code) }
@@ -78,7 +78,8 @@ fn slots_for(number: [Char], site: Site, may_gain_zero: Bool) -> List<Slot> {
 
     set = digit_sets.by_digit.get(original) else panic("a number has only digits")
     lowest = if i == 0 and original != set[0].char and not may_gain_zero { 1 } else { 0 }
-    row.push(Slot { original, choices: if site.room(i) is :fixed { [] } else { set[lowest..] } })
+    is_fixed = site is some(place) and place.rooms[i] is :fixed
+    row.push(Slot { original, choices: if is_fixed { [] } else { set[lowest..] } })
   }
 
   row

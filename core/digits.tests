@@ -5,7 +5,8 @@ fn scrambled(number: Str, seed: Int, accepts: fn(Str) -> Bool) -> Text? {
   var rng = random.new(seed), searches = Searches()
   scramble(
     number.char_list(),
-    Site {},
+    site: none,
+    limits: none,
     Ban { blocklist: Blocklist([]) },
     edit searches,
     edit rng,
@@ -18,7 +19,7 @@ test "every digit in Unicode is replaced from its own set of ten" {
     digit = Char.of(u32(code)) else continue
     if not unicode.is_digit(digit) { continue }
 
-    choices = slots_for([digit], Site {}, may_gain_zero: true)[0].choices
+    choices = slots_for([digit], none, may_gain_zero: true)[0].choices
     expect choices.size == 10 and choices.any(choice => choice.char == digit)
     for value, choice in choices {
       expect unicode.digit_value(choice.char) == value and shape_of(choice.char) == shape_of(digit)

@@ -27,12 +27,12 @@ const zone_hours = stamps.last_zone_hour
 // `written` is the stamp as it stands, with its filler so far.
 type Stamp { survey: read Survey, blocklist: read Blocklist, start: Int, written: List<u8> }
 
-// Returns the limits that the word may keep to, the best first. A word outside any stamp has
-// none. `shown` has the filler at least as far as the word.
-pub fn choices(survey: Survey, word: Span, shown: [u8], blocklist: Blocklist) -> List<Limit> {
-  claim result.is_empty() or spans.covers(survey.stamps, word.start)
+// Returns the limits that the word may keep to, the best first, or none if it's outside any
+// stamp. `shown` has the filler at least as far as the word.
+pub fn choices(survey: Survey, word: Span, shown: [u8], blocklist: Blocklist) -> List<Limit>? {
+  claim result is none or spans.covers(survey.stamps, word.start)
 
-  stamp = stamp_around(word, survey, shown, blocklist) else return []
+  stamp = try stamp_around(word, survey, shown, blocklist)
   field = stamp.field_at(word.start)
   stamp.choices(field, word).map(values => stamp.limit(field, word, values))
 }

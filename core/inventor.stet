@@ -1,19 +1,60 @@
-// Makes new filler for one word, with no regard to its repeats.
+// Makes new filler for one occurrence of a word.
 
-import random
+import random { Rng }
 import unicode
 import ./blocklist { Blocklist }
+import ./capitals { Recasing }
 import ./digits
 import ./likeness { are_alike, bare_of, key_of }
-import ./nonsense
+import ./limits { Limit }
+import ./nonsense { Supply }
+import ./openers { Opener }
 import ./palette { Palette }
+import ./rooms { Room }
 import ./searches { Ban, Searches }
 import ./shapes { shapes_of }
 import ./sites { Site }
 import ./words { Neighbors }
 
 // A word at one place in the text.
-pub data Occurrence { word: Str, offset: Int, neighbors: Neighbors, site: Site = Site {} }
+pub data Occurrence { word: Str, offset: Int, neighbors: Neighbors, site: Site? = none }
+
+fn Occurrence.allows(self, filler: Str, blocklist: Blocklist) -> Bool {
+  blocklist.allows(@word, filler, @neighbors) and (@site?.keeps_markup(filler) else true)
+}
+
+// What's asked of a filler, besides what its occurrence allows.
+pub type Demand =
+  | nothing
+  | within([Limit])      // It's a number, and has to keep some dates or times real.
+  | recasable(Recasing)  // It's a word, and has to be written in other capitals too.
+
+// Returns the limits that the filler has to keep to.
+pub fn Demand.limits(self) -> [Limit] {
+  if self is :within(all) { all } else { [] }
+}
+
+// A number that has no filler within its limits, with all that ruled the others out.
+data DeadEnd {
+  number: Text,
+  before: Text,
+  after: Text,
+  rooms: List<Room>?,
+  opener: Opener?,
+  limits: List<Limit>,
+}
+
+fn DeadEnd.new(occurrence: Occurrence, limits: [Limit]) -> DeadEnd {
+  Occurrence { word, neighbors, site, .. } = occurrence
+  DeadEnd {
+    number: word,
+    before: neighbors.before,
+    after: neighbors.after,
+    rooms: site?.rooms,
+    opener: site?.opener,
+    limits,
+  }
+}
 
 pub data Inventor {
   seed: Int,
@@ -21,6 +62,7 @@ pub data Inventor {
   blocklist: Blocklist,
   width_tolerance_percent: Size,
   searches: Searches = Searches(),
+  dead_ends: Set<DeadEnd> = Set(),
 }
 
 // What's remembered was found with this blocklist.
@@ -28,10 +70,10 @@ pub spec fn Inventor.is_sound(self) -> Bool { @searches.suit(@blocklist) }
 
 // They only differ in what they remember.
 pub spec fn Inventor.is_like(self, other: Inventor) -> Bool {
-  identical(self, Inventor { ..other, searches: @searches })
+  identical(self, Inventor { ..other, searches: @searches, dead_ends: @dead_ends })
 }
 
-pub fn Inventor.invent(edit self, occurrence: Occurrence) -> Text? {
+pub fn Inventor.invent(edit self, occurrence: Occurrence, demand: Demand) -> Text? {
   proved require @is_sound()
   claim @is_sound() and @is_like(old self)
   claim if result is some(filler) {
@@ -40,7 +82,10 @@ pub fn Inventor.invent(edit self, occurrence: Occurrence) -> Text? {
       and @blocklist.allows(occurrence.word, filler, occurrence.neighbors)
   }
 
-  claim if result is none and occurrence.site.is_empty() and @palette.can_change(occurrence.word) {
+  claim if result is none
+      and occurrence.site is none
+      and demand is :nothing
+      and @palette.can_change(occurrence.word) {
     has_no_filler(occurrence.word, occurrence.neighbors, @palette, @blocklist)
   }
 
@@ -52,29 +97,56 @@ pub fn Inventor.invent(edit self, occurrence: Occurrence) -> Text? {
   // The stream mustn't depend on the spelling, or a reader could test guesses against the filler.
   var rng = random.stream(@seed, offset)
   ban = Ban { blocklist: @blocklist, neighbors, word }
-  if chars.all(unicode.is_digit) {
-    digits.scramble(
+  if not chars.all(unicode.is_digit) {
+    recasing: Recasing? = if demand is :recasable(asked) { asked } else { none }
+    return nonsense.invent(
       chars,
-      site,
-      ban,
-      edit @searches,
-      edit rng,
-      candidate => site.keeps_limits(candidate)
-        and @blocklist.allows(word, candidate, neighbors)
-        and site.keeps_markup(candidate),
-    )
-  } else {
-    nonsense.invent(
-      chars,
-      @palette,
-      site,
+      Supply { palette: @palette, site, recasing },
       @width_tolerance_percent,
       ban,
       edit @searches,
       edit rng,
-      candidate => @blocklist.allows(word, candidate, neighbors) and site.keeps_markup(candidate),
+      filler => occurrence.allows(filler, @blocklist),
     )
   }
+
+  if demand is :within(limits) { return @scramble_within(occurrence, chars, limits, edit rng) }
+  digits.scramble(
+    chars,
+    site,
+    limits: none,
+    ban,
+    edit @searches,
+    edit rng,
+    filler => occurrence.allows(filler, @blocklist),
+  )
+}
+
+// A log repeats its year on every line. A ban knows nothing of limits, so if all the numbers that
+// it leaves are outside them, each line would try every one of those again.
+fn Inventor.scramble_within(
+  edit self,
+  occurrence: Occurrence,
+  number: [Char],
+  limits: [Limit],
+  edit rng: Rng,
+) -> Text? {
+  proved require @is_sound()
+
+  if not @dead_ends.is_empty() and @dead_ends.has(DeadEnd(occurrence, limits)) { return none }
+
+  found = digits.scramble(
+    number,
+    occurrence.site,
+    limits,
+    Ban { blocklist: @blocklist, neighbors: occurrence.neighbors, word: occurrence.word },
+    edit @searches,
+    edit rng,
+    filler => limits.all(limit => limit.allows(filler)) and occurrence.allows(filler, @blocklist),
+  )
+
+  if found is none { @dead_ends.add(DeadEnd(occurrence, limits)) }
+  found
 }
 
 // The filler reads like neither the word nor a blocked one.

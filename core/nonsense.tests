@@ -8,8 +8,7 @@ fn invented(word: Str, seed: Int, accepts: fn(Str) -> Bool) -> Text? {
   var rng = random.new(seed), searches = Searches()
   invent(
     word.char_list(),
-    plain,
-    Site {},
+    Supply { palette: plain },
     0,
     Ban { blocklist: Blocklist([]) },
     edit searches,

@@ -1,13 +1,13 @@
 // Gives each repeat of a word the filler that the word had first. It looks ahead to choose filler
 // that suits those repeats, and then remembers it.
 
+import ./blocklist { Blocklist }
 import ./capitals { Capitals }
-import ./inventor { Inventor, Occurrence }
+import ./inventor { Demand, Inventor, Occurrence }
 import ./limits { Limit }
 import ./memory { Memory }
 import ./palette { Palette }
 import ./shapes { shapes_of }
-import ./sites { Site }
 import ./words { Neighbors }
 
 pub data Repeats {
@@ -15,7 +15,7 @@ pub data Repeats {
   limits: Map<Text, Set<Limit>>,
 
   // A word's has to suit the capitals that it's repeated in.
-  capitals: Capitals,
+  capitals: Capitals?,
 
   memory: Memory = Memory(),
 
@@ -32,29 +32,42 @@ pub spec fn Repeats.suit(self, palette: Palette) -> Bool {
 pub fn Repeats.recall_or_invent(
   edit self,
   occurrence: Occurrence,
+  demand: Demand,
   edit inventor: Inventor,
 ) -> Text? {
   proved require inventor.is_sound(), @suit(inventor.palette)
   claim identical(self, Repeats { ..old self, memory: @memory, fixed_memories: @fixed_memories })
 
-  // Earlier filler can spell a blocked word with new neighbors, or not fit a new site, and then it
-  // gives way. What stands in for it isn't remembered, so that later repeats still match the first.
+  // Earlier filler gives way where it can't stand. What stands in for it isn't remembered, so that
+  // later repeats still match the first.
   recalled = @recall(occurrence, inventor)
-  if recalled is some(earlier)
-      and (inventor.blocklist.has_beside(earlier, occurrence.neighbors)
-        or not occurrence.site.fits(earlier, occurrence.word)) {
-    return inventor.invent(occurrence)
+  if recalled is some(earlier) and not can_stand(earlier, occurrence, demand, inventor.blocklist) {
+    return inventor.invent(occurrence, demand)
   }
 
-  filler =
-    try (recalled else @invent_for_all(occurrence, edit inventor) else inventor.invent(occurrence))
+  filler = try (recalled
+    else @invent_for_all(occurrence, demand, edit inventor)
+    else inventor.invent(occurrence, demand))
   @remember(occurrence, filler)
   filler
 }
 
+// Filler that was made elsewhere may spell a blocked word with new neighbors, make a date false, or
+// not fit its place in a page.
+fn can_stand(filler: Str, occurrence: Occurrence, demand: Demand, blocklist: Blocklist) -> Bool {
+  not blocklist.has_beside(filler, occurrence.neighbors)
+    and demand.limits().all(limit => limit.allows(filler))
+    and (occurrence.site?.fits(filler, occurrence.word) else true)
+}
+
 fn Repeats.recall(self, occurrence: Occurrence, inventor: Inventor) -> Text? {
   word = occurrence.word
-  apart = @fixed_memories.get(occurrence.site.fixed_places())?.recall(word, inventor.palette)
+  apart = if fixed_places(occurrence) is some(places) {
+    @fixed_memories.get(places)?.recall(word, inventor.palette)
+  } else {
+    none
+  }
+
   filler = try (apart else @memory.recall(word, inventor.palette))
   if inventor.blocklist.allows(word, filler, Neighbors {}) { filler } else { none }
 }
@@ -62,27 +75,31 @@ fn Repeats.recall(self, occurrence: Occurrence, inventor: Inventor) -> Text? {
 fn Repeats.remember(edit self, occurrence: Occurrence, filler: Str) {
   proved require shapes_of(filler) == shapes_of(occurrence.word)
 
-  fixed = occurrence.site.fixed_places()
-  if fixed.is_empty() {
-    @memory.remember(occurrence.word, filler)
+  if fixed_places(occurrence) is some(places) {
+    @fixed_memories.get_or_insert(places, Memory()).remember(occurrence.word, filler)
   } else {
-    @fixed_memories.get_or_insert(fixed, Memory()).remember(occurrence.word, filler)
+    @memory.remember(occurrence.word, filler)
   }
 }
 
+// Returns none unless the word has a fixed character.
+fn fixed_places(occurrence: Occurrence) -> List<Int>? {
+  places = (try occurrence.site).fixed_places()
+  if places.is_empty() { none } else { places }
+}
+
 // Returns filler that suits the word's repeats too, if they ask for anything and there is some.
-fn Repeats.invent_for_all(self, occurrence: Occurrence, edit inventor: Inventor) -> Text? {
+fn Repeats.invent_for_all(
+  self,
+  occurrence: Occurrence,
+  demand: Demand,
+  edit inventor: Inventor,
+) -> Text? {
   proved require inventor.is_sound()
 
-  site = occurrence.site
   if @limits.get(occurrence.word) is some(others) {
-    all = others.keys() + site.limits
-    return inventor.invent(Occurrence { ..occurrence, site: Site { ..site, limits: all } })
+    return inventor.invent(occurrence, :within(others.keys() + demand.limits()))
   }
 
-  recased = try @capitals.recased.get(occurrence.word)
-  inventor.invent(Occurrence {
-    ..occurrence,
-    site: Site { ..site, recased, paired: @capitals.paired },
-  })
+  inventor.invent(occurrence, :recasable(try @capitals?.recasing_of(occurrence.word)))
 }

@@ -1,10 +1,9 @@
 // Decides what each word becomes.
 
-import ./inventor { Inventor, Occurrence, has_no_filler, hides }
+import ./inventor { Demand, Inventor, Occurrence, has_no_filler, hides }
 import ./limits { Limit }
 import ./repeats { Repeats }
 import ./shapes { shapes_of }
-import ./sites { Site }
 
 // `repeats` is none unless repeated words have to match.
 pub data Replacer { inventor: Inventor, repeats: Repeats? }
@@ -16,7 +15,7 @@ pub spec fn Replacer.is_sound(self) -> Bool {
 
 // Returns a word of the same shape, or none if there's no other word that it may be replaced by. A
 // word of a date or a time has `choices`, and keeps to the first of them that it can.
-pub fn Replacer.replace(edit self, occurrence: Occurrence, choices: [Limit]) -> Text? {
+pub fn Replacer.replace(edit self, occurrence: Occurrence, choices: [Limit]?) -> Text? {
   proved require @is_sound()
   spec word = occurrence.word
   spec palette = (old @inventor).palette
@@ -27,31 +26,26 @@ pub fn Replacer.replace(edit self, occurrence: Occurrence, choices: [Limit]) -> 
   claim if result is some(filler) { palette.keeps_stuck(filler, word) }
   claim if result is some(filler) { filler != word and hides(filler, word, blocklist) }
   claim if result is none
-      and choices.is_empty()
-      and occurrence.site.is_empty()
+      and choices is none
+      and occurrence.site is none
       and palette.can_change(word) {
     has_no_filler(word, occurrence.neighbors, palette, blocklist)
   }
 
-  if choices.is_empty() { return @recall_or_invent(occurrence) }
-  for limit in choices {
-    filler = @recall_or_invent(Occurrence {
-      ..occurrence,
-      site: Site { ..occurrence.site, limits: [limit] },
-    })
-
-    if filler is not none { return filler }
+  best_first = choices else return @recall_or_invent(occurrence, :nothing)
+  for limit in best_first {
+    if @recall_or_invent(occurrence, :within([limit])) is some(filler) { return filler }
   }
 
   none
 }
 
-fn Replacer.recall_or_invent(edit self, occurrence: Occurrence) -> Text? {
+fn Replacer.recall_or_invent(edit self, occurrence: Occurrence, demand: Demand) -> Text? {
   proved require @is_sound()
 
   if edit @repeats is some(repeats) {
-    repeats.recall_or_invent(occurrence, edit @inventor)
+    repeats.recall_or_invent(occurrence, demand, edit @inventor)
   } else {
-    @inventor.invent(occurrence)
+    @inventor.invent(occurrence, demand)
   }
 }

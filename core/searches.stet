@@ -17,11 +17,8 @@
 
 import ./blocklist { Blocklist }
 import ./likeness { are_letters_of, bare_letters, bare_of }
-import ./limits { Limit }
 import ./openers { Opener }
-import ./rooms { Room }
 import ./shapes { has_shapes_of }
-import ./sites { Site }
 import ./slots { Slot }
 import ./words { Neighbors }
 
@@ -53,40 +50,10 @@ type Choices = List<List<Char>>
 
 data Search { choices: Choices, before: Text, after: Text }
 
-// A number that has no filler within its limits, with all that ruled the others out. A log repeats
-// its year on every line, and the outcomes don't help if what's free is outside the limits.
-data DeadEnd {
-  word: Text?,
-  before: Text,
-  after: Text,
-  rooms: List<Room>,
-  opener: Opener?,
-  limits: List<Limit>,
-}
-
-fn DeadEnd.new(ban: Ban, site: Site) -> DeadEnd {
-  DeadEnd {
-    word: ban.word,
-    before: ban.neighbors.before,
-    after: ban.neighbors.after,
-    rooms: site.rooms,
-    opener: site.opener,
-    limits: site.limits,
-  }
-}
-
 // Each search's outcome is its guess, if it has one.
-pub type Searches { outcomes: Map<Search, Text?>, dead_ends: Set<DeadEnd> }
+pub type Searches { outcomes: Map<Search, Text?> }
 
-pub fn Searches.new() -> Searches { Searches { outcomes: Map(), dead_ends: Set() } }
-
-pub fn Searches.is_dead_end(self, ban: Ban, site: Site) -> Bool {
-  not site.limits.is_empty() and not @dead_ends.is_empty() and @dead_ends.has(DeadEnd(ban, site))
-}
-
-pub fn Searches.add_dead_end(edit self, ban: Ban, site: Site) {
-  if not site.limits.is_empty() { @dead_ends.add(DeadEnd(ban, site)) }
-}
+pub fn Searches.new() -> Searches { Searches { outcomes: Map() } }
 
 // What's remembered was found with this blocklist.
 pub spec fn Searches.suit(self, blocklist: Blocklist) -> Bool {
