@@ -197,7 +197,7 @@ pub fn fill_partly(
       and Blocklist(options.blocked) returns blocklist {
     every word in survey.words {
       if is_left(word, result.text, text)
-          and not spans.covers(survey.stamps, word.start)
+          and not spans.covers(stamps.spans_of(survey.stamps), word.start)
           and text.slice(word.start, word.end) is some(real)
           and palette.can_change(real) {
         any neighbors: Neighbors { has_no_filler(real, neighbors, palette, blocklist) }
@@ -230,7 +230,12 @@ pub fn fill_partly(
     if found.first_where(word => is_due(leftover, word, filled, text, palettes.open))
         is some(word) {
       rewriting.leftover_stays(
-        word, filled, text, survey.stamps, palettes.open, replacer.inventor.blocklist,
+        word,
+        filled,
+        text,
+        stamps.spans_of(survey.stamps),
+        palettes.open,
+        replacer.inventor.blocklist,
         leftover.offset,
       )
     }

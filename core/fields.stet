@@ -6,7 +6,7 @@ import time
 import ./blocklist { Blocklist }
 import ./limits { Limit, Values, common_year }
 import ./spans { Span }
-import ./stamps
+import ./stamps { Kind, Stamp }
 import ./survey { Survey }
 
 table Field   | offset: Int | size: Int {
@@ -21,20 +21,29 @@ table Field   | offset: Int | size: Int {
   joined_zone | 1           | 4
 }
 
-// Filler leaves out the last hour that a zone can have, since no real zone is past 14:00.
-const zone_hours = stamps.last_zone_hour
+table fields_of(kind: Kind) -> [Field] {
+  :date        => [:year, :month, :day]
+  :long_time   => [:hour, :minute, :second]
+  :short_time  => [:hour, :minute]
+  :long_zone   => [:zone_hour, :zone_minute]
+  :joined_zone => [:joined_zone]
+  :short_zone  => [:zone_hour]
+}
 
-// `written` is the stamp as it stands, with its filler so far.
-type Stamp { survey: read Survey, blocklist: read Blocklist, start: Int, written: List<u8> }
+// Filler leaves out the last hour that a zone can have, since no real zone is past 14:00.
+const last_new_zone_hour = stamps.last_zone_hour - 1
+
+// A stamp that's being filled. `written` is how it stands, with its filler so far.
+type Filling { survey: read Survey, blocklist: read Blocklist, stamp: Stamp, written: List<u8> }
 
 // Returns the limits that the word may keep to, the best first, or none if it's outside any
 // stamp. `shown` has the filler at least as far as the word.
 pub fn choices(survey: Survey, word: Span, shown: [u8], blocklist: Blocklist) -> List<Limit>? {
-  claim result is none or spans.covers(survey.stamps, word.start)
+  claim result is none or spans.covers(stamps.spans_of(survey.stamps), word.start)
 
-  stamp = try stamp_around(word, survey, shown, blocklist)
-  field = stamp.field_at(word.start)
-  stamp.choices(field, word).map(values => stamp.limit(field, word, values))
+  filling = try filling_around(word, survey, shown, blocklist)
+  field = filling.field_at(word.start)
+  filling.choices(field, word).map(values => filling.limit(field, word, values))
 }
 
 // Returns the limits on each number that's in a stamp, from all of the places where it
@@ -45,11 +54,11 @@ pub fn repeat_limits(survey: Survey, blocklist: Blocklist) -> Map<Text, Set<Limi
 
   text = survey.text
   for word in survey.words {
-    stamp = stamp_around(word, survey, text, blocklist) else continue
-    field = stamp.field_at(word.start)
-    values = stamp.safest(field, word) else continue
+    filling = filling_around(word, survey, text, blocklist) else continue
+    field = filling.field_at(word.start)
+    values = filling.safest(field, word) else continue
     edit all = by_number.get_or_insert(text[word.start..word.end], Set())
-    all.add(stamp.limit(field, word, values))
+    all.add(filling.limit(field, word, values))
   }
 
   for word in survey.words {
@@ -60,15 +69,16 @@ pub fn repeat_limits(survey: Survey, blocklist: Blocklist) -> Map<Text, Set<Limi
   by_number
 }
 
-fn stamp_around(word: Span, survey: Survey, shown: [u8], blocklist: Blocklist) -> Stamp? {
-  Span { start, end } = try survey.stamp_at(word.start)
+fn filling_around(word: Span, survey: Survey, shown: [u8], blocklist: Blocklist) -> Filling? {
+  stamp = try survey.stamp_at(word.start)
+  Span { start, end } = stamp.span
   written = concat([shown[start..word.start], survey.text.bytes[word.start..end]])
-  Stamp { survey, blocklist, start, written }
+  Filling { survey, blocklist, stamp, written }
 }
 
 // Returns values that suit the field whatever the earlier ones become. A field that can't change
 // has none, so that it doesn't keep its number's other repeats from matching.
-fn Stamp.safest(self, field: Field, word: Span) -> Values? {
+fn Filling.safest(self, field: Field, word: Span) -> Values? {
   strictest_first: List<Values> = match field {
     :year | :joined_zone => return @choices(field, word)[0]
     :month => [@next_day(), @value(:day), 28].map(day => Values.months_with(max(day, 28)))
@@ -85,22 +95,21 @@ fn Stamp.safest(self, field: Field, word: Span) -> Values? {
   none
 }
 
-fn Stamp.choices(self, field: Field, word: Span) -> List<Values> {
+fn Filling.choices(self, field: Field, word: Span) -> List<Values> {
   match field {
     :year => @year_choices()
     :month => [@months_having(@next_day()), @months_having(@value(:day))]
     :day => [:days_up_to(time.days_in_month(@value(:year), @value(:month)))]
-    :hour => [:below(24)]
-    :minute | :second | :zone_minute => [:below(60)]
-    :zone_hour => [:below(zone_hours)]
-    :joined_zone => [
-      :zones_below(if @can_change_hours(word) { zone_hours } else { zone_hours + 1 }),
-    ]
+    :hour => [:up_to(23)]
+    :minute | :second | :zone_minute => [:up_to(59)]
+    :zone_hour => [:up_to(last_new_zone_hour)]
+    :joined_zone if @can_change_hours(word) => [:zones_up_to(last_new_zone_hour)]
+    :joined_zone => [:zones_up_to(stamps.last_zone_hour)]
   }
 }
 
 // If it can't, the minutes still change beside hours that stay at 14.
-fn Stamp.can_change_hours(self, word: Span) -> Bool {
+fn Filling.can_change_hours(self, word: Span) -> Bool {
   start = @span(:zone_hour).start
   [start, start + 1].any(at => word.start <= at < word.end and not @survey.fixed.has(at))
 }
@@ -108,7 +117,7 @@ fn Stamp.can_change_hours(self, word: Span) -> Bool {
 const months_by_length = [1, 3, 5, 7, 8, 10, 12, 4, 6, 9, 11, 2]
 const all_days: List<Int> = List.filled_by(31, i => i + 1)
 
-fn Stamp.year_choices(self) -> List<Values> {
+fn Filling.year_choices(self) -> List<Values> {
   month = months_by_length.first_where(other => @can_become(:month, other)) else @value(:month)
   if @next_day() <= time.days_in_month(common_year, month) { return [:years] }
 
@@ -117,17 +126,17 @@ fn Stamp.year_choices(self) -> List<Values> {
   [:leap_years, :years]
 }
 
-fn Stamp.months_having(self, day: Int) -> Values {
+fn Filling.months_having(self, day: Int) -> Values {
   :months_with(if day <= time.days_in_month(@value(:year), 2) { 28 } else { day })
 }
 
 // Returns the lowest number that the day can become, or else the day itself.
-fn Stamp.next_day(self) -> Int {
+fn Filling.next_day(self) -> Int {
   all_days.first_where(other => @can_become(:day, other)) else @value(:day)
 }
 
 // Says whether filler could give a field of two digits this value. It has at most one word.
-fn Stamp.can_become(self, field: Field, value: Int) -> Bool {
+fn Filling.can_become(self, field: Field, value: Int) -> Bool {
   Survey { text, words, fixed, .. } = @survey
   Span { start, end } = @span(field)
   index = words.partition_point(word => word.start < start)
@@ -148,28 +157,24 @@ fn Stamp.can_become(self, field: Field, value: Int) -> Bool {
   )
 }
 
-fn Stamp.field_at(self, at: Int) -> Field {
-  if stamps.is_sign(@written[0]) {
-    if @written.size == stamps.joined_zone_size { return :joined_zone }
-    return if at < @span(:zone_hour).end { :zone_hour } else { :zone_minute }
-  }
-
-  is_date = @written.size == stamps.date_size
-  all: [Field; 3] = if is_date { [:year, :month, :day] } else { [:hour, :minute, :second] }
-  all.first_where(field => at < @span(field).end) else panic("a stamp ends with a field")
+fn Filling.field_at(self, at: Int) -> Field {
+  fields_of(@stamp.kind).first_where(field => at < @span(field).end)
+    else panic("a stamp ends with a field")
 }
 
-fn Stamp.span(self, field: Field) -> Span {
-  Span { start: @start + field.offset, end: @start + field.offset + field.size }
+fn Filling.span(self, field: Field) -> Span {
+  start = @stamp.span.start + field.offset
+  Span { start, end: start + field.size }
 }
 
-fn Stamp.value(self, field: Field) -> Int { @number_in(@span(field)) }
+fn Filling.value(self, field: Field) -> Int { @number_in(@span(field)) }
 
-fn Stamp.number_in(self, span: Span) -> Int {
-  @written[span.start - @start..span.end - @start].parse_digits(10) else panic("a field is digits")
+fn Filling.number_in(self, span: Span) -> Int {
+  start = @stamp.span.start
+  @written[span.start - start..span.end - start].parse_digits(10) else panic("a field is digits")
 }
 
-fn Stamp.limit(self, field: Field, word: Span, values: Values) -> Limit {
+fn Filling.limit(self, field: Field, word: Span, values: Values) -> Limit {
   scale = 10.pow(@span(field).end - word.end)
   Limit { values, rest: @value(field) - scale * @number_in(word), scale }
 }

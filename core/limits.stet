@@ -11,8 +11,8 @@ pub type Values =
   | leap_years
   | months_with(Int)  // These have at least this many days in every year.
   | days_up_to(Int)
-  | below(Int)
-  | zones_below(Int)  // These have hours below this, and then minutes, as 0530 does.
+  | up_to(Int)
+  | zones_up_to(Int)  // These have hours up to this, and then minutes, as 0530 does.
 
 pub fn Values.has(self, value: Int) -> Bool {
   match self {
@@ -21,8 +21,8 @@ pub fn Values.has(self, value: Int) -> Bool {
     :leap_years => value >= 1 and time.days_in_month(value, 2) == 29
     :months_with(days) => 1 <= value <= 12 and time.days_in_month(common_year, value) >= days
     :days_up_to(last) => 1 <= value <= last
-    :below(count) => value < count
-    :zones_below(hours) => value / 100 < hours and value % 100 < 60
+    :up_to(last) => value <= last
+    :zones_up_to(last_hour) => value / 100 <= last_hour and value % 100 < 60
   }
 }
 

@@ -81,7 +81,7 @@ pub fn Reading.survey(self, valid_dates: Bool) -> Survey {
   }
 
   for stamp in copy survey.stamps {
-    for at in stamp.start..stamp.end {
+    for at in stamp.span.start..stamp.span.end {
       reference = @references.get(@sources[at]) else continue
       if not reference.room().has(Char(@text[at])) { survey.fixed.add(at) }
     }

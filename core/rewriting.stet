@@ -7,6 +7,7 @@ import ./palette { Palette, stuck_stays_put }
 import ./replacer { Replacer }
 import ./shapes { shapes_of }
 import ./spans { Span }
+import ./stamps
 import ./survey { Survey }
 import ./utf8 { char_at }
 import ./words { Neighbors }
@@ -14,6 +15,7 @@ import ./words { Neighbors }
 // A word that can't be replaced stays as it is.
 pub fn rewrite(survey: Survey, edit replacer: Replacer) -> Text {
   proved require spans.are_in_order(survey.words, survey.text), replacer.is_sound()
+  spec stamp_spans = stamps.spans_of(survey.stamps)
   spec palette = (old replacer).inventor.palette
   spec blocklist = (old replacer).inventor.blocklist
 
@@ -21,19 +23,21 @@ pub fn rewrite(survey: Survey, edit replacer: Replacer) -> Text {
   claim every at in 0..result.size { result.is_boundary(at) == survey.text.is_boundary(at) }
   claim only_changes(result, survey.text, survey.words)
   claim every word in survey.words {
-    is_settled(word, result, survey.text, survey.stamps, palette, blocklist)
+    is_settled(word, result, survey.text, stamp_spans, palette, blocklist)
   }
 
   claim replacer.inventor.is_like(old replacer.inventor)
 
-  Survey { text, words: found, stamps, .. } = survey
+  Survey { text, words: found, .. } = survey
   var out = ""
   for i, span in found {
     invariant out.size == if i == 0 { 0 } else { found[i - 1].end }
 
     // What's been written so far matches the text, apart from the spelling of its words.
     invariant text.is_boundary(out.size) and shapes_of(out) == shapes_of(text[..out.size])
-    invariant every word in found[..i] { is_settled(word, out, text, stamps, palette, blocklist) }
+    invariant every word in found[..i] {
+      is_settled(word, out, text, stamp_spans, palette, blocklist)
+    }
 
     proof shapes.shapes_extend(text, out.size, span.start, out, text[out.size..span.start])
     out.add(text[out.size..span.start])
@@ -44,15 +48,15 @@ pub fn rewrite(survey: Survey, edit replacer: Replacer) -> Text {
     proof shapes.shapes_extend(text, span.start, span.end, out, filler)
     out.add(filler)
     prove out.slice(span.start, span.end) == filler
-    prove is_settled(span, out, text, stamps, palette, blocklist)
+    prove is_settled(span, out, text, stamp_spans, palette, blocklist)
   }
 
   spec before = out
   proof shapes.shapes_extend(text, out.size, text.size, out, text[out.size..])
   out.add(text[out.size..])
   proof shapes.same_offsets(out, text)
-  prove every done in found { is_settled(done, out, text, stamps, palette, blocklist) } by {
-    stays_settled(done, before, out, text, stamps, palette, blocklist)
+  prove every done in found { is_settled(done, out, text, stamp_spans, palette, blocklist) } by {
+    stays_settled(done, before, out, text, stamp_spans, palette, blocklist)
   }
 
   out
@@ -74,7 +78,7 @@ pub spec fn is_settled(
   word: Span,
   filled: Str,
   text: Str,
-  stamps: [Span],
+  stamp_spans: [Span],
   palette: Palette,
   blocklist: Blocklist,
 ) -> Bool {
@@ -85,7 +89,7 @@ pub spec fn is_settled(
     and palette.keeps_stuck(filler, real)
     and (if filler == real {
       not palette.can_change(real)
-        or spans.covers(stamps, word.start)
+        or spans.covers(stamp_spans, word.start)
         or any neighbors: Neighbors { has_no_filler(real, neighbors, palette, blocklist) }
     } else {
       hides(filler, real, blocklist)
@@ -97,14 +101,14 @@ proof fn stays_settled(
   before: Str,
   after: Str,
   text: Str,
-  stamps: [Span],
+  stamp_spans: [Span],
   palette: Palette,
   blocklist: Blocklist,
 ) {
-  require is_settled(word, before, text, stamps, palette, blocklist),
+  require is_settled(word, before, text, stamp_spans, palette, blocklist),
     before.bytes.is_prefix_of(after)
   require after.is_boundary(before.size)
-  claim is_settled(word, after, text, stamps, palette, blocklist)
+  claim is_settled(word, after, text, stamp_spans, palette, blocklist)
 }
 
 // A character stays at its offset if it has no substitute, or if its word was left.
@@ -112,12 +116,13 @@ pub proof fn leftover_stays(
   word: Span,
   filled: Str,
   text: Str,
-  stamps: [Span],
+  stamp_spans: [Span],
   palette: Palette,
   blocklist: Blocklist,
   at: Int,
 ) {
-  require is_settled(word, filled, text, stamps, palette, blocklist), word.start <= at < word.end
+  require is_settled(word, filled, text, stamp_spans, palette, blocklist),
+    word.start <= at < word.end
   claim if char_at(text, at) is some(char)
       and (palette.is_stuck(char) or is_left(word, filled, text)) {
     char_at(filled, at) == char

@@ -1,4 +1,6 @@
-fn written(text: Str) -> Text { find(text).map(span => text[span.start..span.end]).join(" ") }
+fn written(text: Str) -> Text {
+  find(text).map(stamp => text[stamp.span.start..stamp.span.end]).join(" ")
+}
 
 test written {
   "Due 2024-02-29 at 23:59:59."       => "2024-02-29 23:59:59"
@@ -64,6 +66,13 @@ test "a date or a time with seconds comes before a zone, and before a fraction" 
   (between, stamp) =
     each(("-", "11:45:20"), (" -", "1200-01-01"), (",", "2024-03-01"), (",", "11:45"))
   expect written("2024-02-29 10:30{between}{stamp}") == "2024-02-29 10:30 {stamp}"
+}
+
+test "each stamp has its kind, and the time of a timestamp says where that ends" {
+  found = find("2024-02-29T10:30:59.5+05:30 2024-02-29 10:30-0530 10:30 2024-02-29T10:30+05")
+  expect found.map(stamp => stamp.kind.name).join(" ")
+    == "date long_time long_zone date short_time joined_zone short_time date short_time short_zone"
+  expect found.filter_map(stamp => stamp.timestamp_end) == [21, 44, 72]
 }
 
 test "four hundred years have 146,097 days, and a day has 86,400 seconds" {

@@ -1,14 +1,14 @@
 // What there is to fill in a text.
 
 import ./spans { BadSpan, Span }
-import ./stamps
+import ./stamps { Stamp }
 import ./words { Neighbors }
 
 // Each list is in order.
 pub data Survey {
   text: Str,
   words: List<Span>,
-  stamps: List<Span> = [],  // These dates, times and zones have to stay real.
+  stamps: List<Stamp> = [],  // These dates, times and zones have to stay real.
   separators: List<Span> = [],  // Each is a T or a Z that counts as punctuation.
   fixed: Set<Int> = Set(),  // In a page, no substitute fits the stamps' digits at these offsets.
 }
@@ -57,11 +57,11 @@ pub fn Survey.neighbors(self, index: Int, earlier: Str) -> Neighbors {
   words.neighbors(earlier[start..], @text[word.end..next], is_last_word: next == end)
 }
 
-pub fn Survey.stamp_at(self, at: Int) -> Span? {
-  claim if result is not none { spans.covers(@stamps, at) }
+pub fn Survey.stamp_at(self, at: Int) -> Stamp? {
+  claim if result is not none { spans.covers(stamps.spans_of(@stamps), at) }
 
-  stamp = try @stamps.get(@stamps.partition_point(other => other.end <= at))
-  if stamp.start <= at { stamp } else { none }
+  stamp = try @stamps.get(@stamps.partition_point(other => other.span.end <= at))
+  if stamp.span.start <= at { stamp } else { none }
 }
 
 // Only a bug could make this panic, and then no filler is better than one with a false date.
