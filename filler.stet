@@ -295,7 +295,7 @@ pub fn fill_html_partly(
   found = content.words(survey)
 
   palettes = Palettes(alphabets, content.rooms())
-  var replacer = replacer_for(survey, seed, alphabets, palettes, options)
+  var replacer = replacer_for(survey, seed, alphabets, palettes, options, content.fixed_digits)
   filled = rewrite_page(page, content, survey, found, palettes, edit replacer)
   text = with_same_pieces(filled, page, parts, layout)
   leftovers = leftovers_in_page(text, page, content, found, palettes)
@@ -309,6 +309,7 @@ fn replacer_for(
   alphabets: [Alphabet],
   palettes: Palettes,
   options: Options,
+  fixed_digits: Set<Int> = Set(),
 ) -> Replacer {
   inventor = Inventor {
     seed,
@@ -320,7 +321,7 @@ fn replacer_for(
   if not options.match_repeats { return Replacer { inventor, repeats: none } }
 
   repeats = Repeats {
-    limits: fields.repeat_limits(survey, inventor.blocklist),
+    limits: fields.repeat_limits(survey, inventor.blocklist, fixed_digits),
     capitals: capitals.find(survey, alphabets, palettes),
   }
 

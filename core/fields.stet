@@ -34,27 +34,43 @@ table fields_of(kind: Kind) -> [Field] {
 const last_new_zone_hour = stamps.last_zone_hour - 1
 
 // A stamp that's being filled. `written` is how it stands, with its filler so far.
-type Filling { survey: read Survey, blocklist: read Blocklist, stamp: Stamp, written: List<u8> }
+type Filling {
+  survey: read Survey,
+  blocklist: read Blocklist,
+  fixed_digits: read Set<Int>,
+  stamp: Stamp,
+  written: List<u8>,
+}
 
 // Returns the limits that the word may keep to, the best first, or none if it's outside any
-// stamp. `shown` has the filler at least as far as the word.
-pub fn choices(survey: Survey, word: Span, shown: [u8], blocklist: Blocklist) -> List<Limit>? {
+// stamp. `shown` has the filler at least as far as the word. In a page, the `fixed_digits` stay.
+pub fn choices(
+  survey: Survey,
+  word: Span,
+  shown: [u8],
+  blocklist: Blocklist,
+  fixed_digits: Set<Int> = Set(),
+) -> List<Limit>? {
   claim result is none or spans.covers(stamps.spans_of(survey.stamps), word.start)
 
-  filling = try filling_around(word, survey, shown, blocklist)
+  filling = try filling_around(word, survey, shown, blocklist, fixed_digits)
   field = filling.field_at(word.start)
   filling.choices(field, word).map(values => filling.limit(field, word, values))
 }
 
 // Returns the limits on each number that's in a stamp, from all of the places where it
 // appears. Filler that keeps to them can be repeated in each of those.
-pub fn repeat_limits(survey: Survey, blocklist: Blocklist) -> Map<Text, Set<Limit>> {
+pub fn repeat_limits(
+  survey: Survey,
+  blocklist: Blocklist,
+  fixed_digits: Set<Int>,
+) -> Map<Text, Set<Limit>> {
   var by_number = Map<Text, Set<Limit>>()
   if survey.stamps.is_empty() { return by_number }
 
   text = survey.text
   for word in survey.words {
-    filling = filling_around(word, survey, text, blocklist) else continue
+    filling = filling_around(word, survey, text, blocklist, fixed_digits) else continue
     field = filling.field_at(word.start)
     values = filling.safest(field, word) else continue
     edit all = by_number.get_or_insert(text[word.start..word.end], Set())
@@ -69,11 +85,17 @@ pub fn repeat_limits(survey: Survey, blocklist: Blocklist) -> Map<Text, Set<Limi
   by_number
 }
 
-fn filling_around(word: Span, survey: Survey, shown: [u8], blocklist: Blocklist) -> Filling? {
+fn filling_around(
+  word: Span,
+  survey: Survey,
+  shown: [u8],
+  blocklist: Blocklist,
+  fixed_digits: Set<Int>,
+) -> Filling? {
   stamp = try survey.stamp_at(word.start)
   Span { start, end } = stamp.span
   written = concat([shown[start..word.start], survey.text.bytes[word.start..end]])
-  Filling { survey, blocklist, stamp, written }
+  Filling { survey, blocklist, fixed_digits, stamp, written }
 }
 
 // Returns values that suit the field whatever the earlier ones become. A field that can't change
@@ -111,7 +133,7 @@ fn Filling.choices(self, field: Field, word: Span) -> List<Values> {
 // If it can't, the minutes still change beside hours that stay at 14.
 fn Filling.can_change_hours(self, word: Span) -> Bool {
   start = @span(:zone_hour).start
-  [start, start + 1].any(at => word.start <= at < word.end and not @survey.fixed.has(at))
+  [start, start + 1].any(at => word.start <= at < word.end and not @fixed_digits.has(at))
 }
 
 const months_by_length = [1, 3, 5, 7, 8, 10, 12, 4, 6, 9, 11, 2]
@@ -137,7 +159,7 @@ fn Filling.next_day(self) -> Int {
 
 // Says whether filler could give a field of two digits this value. It has at most one word.
 fn Filling.can_become(self, field: Field, value: Int) -> Bool {
-  Survey { text, words, fixed, .. } = @survey
+  Survey { text, words, .. } = @survey
   Span { start, end } = @span(field)
   index = words.partition_point(word => word.start < start)
   word = words.get(index) else return false
@@ -145,7 +167,7 @@ fn Filling.can_become(self, field: Field, value: Int) -> Bool {
 
   digits = value.zero_pad(field.size)
   for at in start..end {
-    is_open = word.start <= at < word.end and not fixed.has(at)
+    is_open = word.start <= at < word.end and not @fixed_digits.has(at)
     if not is_open and digits[at - start] != text[at] { return false }
   }
 

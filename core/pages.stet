@@ -29,7 +29,7 @@ fn rewrite_page(
     }
 
     span = Span { start: word.start, end: word.end }
-    choices = fields.choices(survey, span, shown, replacer.inventor.blocklist)
+    choices = fields.choices(survey, span, shown, replacer.inventor.blocklist, reading.fixed_digits)
     filler = replacer.replace(occurrence, choices) else continue
 
     overwrite(edit shown, word.start, filler)

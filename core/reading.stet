@@ -24,6 +24,9 @@ pub data Reading {
   sources: List<Int> = [],
   references: Map<Int, Reference> = Map(),
   protected: List<Span> = [],
+
+  // The offsets in the text of the digits whose reference has no room for another.
+  fixed_digits: Set<Int> = Set(),
 }
 
 pub fn Reading.new(page: Str, pieces: [Piece], protected: [Span]) -> Reading fails spans.BadSpan {
@@ -51,6 +54,7 @@ fn Reading.add_piece(edit self, page: Str, piece: Piece, is_protected: [Bool]) {
   @add(if piece.role is :more_text { joiner } else { divider }, at)
   while at < piece.span.end {
     if references.at_start(page[at..piece.span.end], piece.syntax) is some(reference) {
+      if is_fixed_digit(reference) { @fixed_digits.add(@text.size) }
       @add(reference.text, at, is_protected[at..at + reference.size].has(true))
       @references[at] = reference
       at += reference.size
@@ -62,6 +66,11 @@ fn Reading.add_piece(edit self, page: Str, piece: Piece, is_protected: [Bool]) {
     @add(if is_dropped { joiner } else { page[at..end] }, at, is_protected[at..end].has(true))
     at = end
   }
+}
+
+fn is_fixed_digit(reference: Reference) -> Bool {
+  first = reference.text[0]
+  first.is_digit() and not reference.room().has(Char(first))
 }
 
 fn Reading.add(edit self, shown: Str, source: Int, is_protected: Bool = false) {
@@ -76,18 +85,7 @@ fn Reading.add(edit self, shown: Str, source: Int, is_protected: Bool = false) {
 pub data Word { start: Int, end: Int, touch_start: Int, touch_end: Int }
 
 pub fn Reading.survey(self, valid_dates: Bool) -> Survey {
-  var survey = Survey(@text, @protected, valid_dates) catch _ {
-    panic("its spans are whole characters")
-  }
-
-  for stamp in copy survey.stamps {
-    for at in stamp.span.start..stamp.span.end {
-      reference = @references.get(@sources[at]) else continue
-      if not reference.room().has(Char(@text[at])) { survey.fixed.add(at) }
-    }
-  }
-
-  survey
+  Survey(@text, @protected, valid_dates) catch _ { panic("its spans are whole characters") }
 }
 
 // Returns the survey's words, in the order that the page has them.

@@ -8,9 +8,8 @@ import ./words { Neighbors }
 pub data Survey {
   text: Str,
   words: List<Span>,
-  stamps: List<Stamp> = [],  // These dates, times and zones have to stay real.
+  stamps: List<Stamp> = [],     // These dates, times and zones have to stay real.
   separators: List<Span> = [],  // Each is a T or a Z that counts as punctuation.
-  fixed: Set<Int> = Set(),  // In a page, no substitute fits the stamps' digits at these offsets.
 }
 
 pub fn Survey.new(text: Str, protected: [Span], valid_dates: Bool) -> Survey fails BadSpan {
