@@ -3,35 +3,22 @@
 // any tag can end them. No step searches the open elements, since a sloppy page may have a million.
 
 import html
+import ./tags
 
 pub type Space = html | svg | mathml
 
 table Kind   | is_special: Bool | bounds_scope: Bool {
   ordinary   | false            | false
   formatting | false            | false
-  block      | true             | false
-  table_part | true             | false
+  special    | true             | false
   boundary   | true             | true
 }
 
-table kind_of(name: Str) -> Kind {
-  "a" or "b" or "big" or "code" or "em" or "font" or "i" or "nobr" => :formatting
-  "s" or "small" or "strike" or "strong" or "tt" or "u" => :formatting
-  "address" or "article" or "aside" or "blockquote" or "center" or "dd" or "details" => :block
-  "dir" or "div" or "dl" or "dt" or "fieldset" or "figcaption" or "figure" or "footer" => :block
-  "form" or "h1" or "h2" or "h3" or "h4" or "h5" or "h6" or "header" or "hgroup" or "li" => :block
-  "listing" or "main" or "menu" or "nav" or "ol" or "p" or "pre" or "search" => :block
-  "section" or "summary" or "ul" or "button" or "noscript" => :block
-  "col" or "colgroup" or "tbody" or "tfoot" or "thead" or "tr" => :table_part
-  "applet" or "caption" or "marquee" or "object" or "select" or "table" => :boundary
-  "td" or "template" or "th" => :boundary
-  else                       => :ordinary
+fn kind_of(name: Str) -> Kind {
+  if tags.is_formatting(name) { return :formatting }
+  if not tags.is_special(name) { return :ordinary }
+  if tags.bounds_scope(name) { :boundary } else { :special }
 }
-
-const headings: [Str] = ["h1", "h2", "h3", "h4", "h5", "h6"]
-
-// Inside one of these, the rules for a table's rows no longer apply.
-const table_contents: [Str] = ["td", "th", "caption", "template"]
 
 // Each of these is the depth of the nearest open element of some kind. The root, at 0, is of all.
 data Nearest { html: Int = 0, special: Int = 0, boundary: Int = 0, item_boundary: Int = 0 }
@@ -44,27 +31,26 @@ data Element {
   nearest: Nearest = Nearest {},
 }
 
-// `depths` says where the open elements with this name are, in order.
-data Name { text: Text, kind: Kind, depths: List<Int> = [] }
+// `depths` says where the open elements with this name are, in order. A marker has a list of
+// unfinished formatting to itself.
+data Name { text: Text, kind: Kind, is_marker: Bool = false, depths: List<Int> = [] }
 
-fn Name.has_own_formatting(self) -> Bool { @kind is :boundary and @text is not "select" | "table" }
-
-// A browser opens no more than this many alike again. It compares their attributes too, and so can
-// take quadratic time, where this only goes by their names.
+// By the standard's Noah's Ark clause, a browser opens no more than this many alike again. It
+// compares their attributes too, and so can take quadratic time, where this only goes by names.
 const most_alike = 3
 
 // Every page starts in its head, even with no tag for it. A noscript there ends at almost any tag,
 // so it isn't among the open elements. After a frameset, all else is ignored.
 type Stage = head | head_noscript | after_head | body | frameset
 
-table stage_after_start(stage: Stage, name: Str) -> Stage {
-  _                       | "html" or "head" or "basefont" or "bgsound" or "link" or "meta" => stage
-  _                       | "noframes" or "style" => stage
-  :head or :head_noscript | "noscript"            => :head_noscript
-  :head_noscript          | "base" or "script" or "template" or "title" => :head
-  _                       | "base" or "script" or "template" or "title" => stage
-  _                       | "frameset"            => :frameset
-  _                       | _                     => :body
+fn stage_after_start(stage: Stage, name: Str) -> Stage {
+  if tags.stays_in_head_noscript(name) { return stage }
+  if tags.only_stays_in_head(name) {
+    return if stage is :head_noscript { :head } else { stage }
+  }
+
+  if name == "noscript" and stage is :head | :head_noscript { return :head_noscript }
+  if name == "frameset" { :frameset } else { :body }
 }
 
 table stage_after_end(stage: Stage, name: Str) -> Stage {
@@ -110,12 +96,12 @@ pub fn reads_value(tag: Str, attribute: Str) -> Bool {
   (tag, attribute) is ("annotation-xml", "encoding") | ("input", "type")
 }
 
-const spaces = ascii_set(" \t\n\r\u{c}")
-const blanks = ascii_set(" \t\n\r\u{c}\u{0}")
+// In body, a browser drops a NUL.
+const blanks = ascii_set_where(byte => tags.spaces.has(byte) or byte == 0)
 
 pub fn Elements.add_text(edit self, text: Str) {
   shown = text.trim_prefix("\u{feff}")
-  if @is_before_body() and shown.trim_chars(spaces) != "" { @stage = :body }
+  if @is_before_body() and shown.trim_chars(tags.spaces) != "" { @stage = :body }
   if @is_blank and shown.trim_chars(blanks) != "" { @is_blank = false }
   if not @is_in_foreign() or @current().holds_html { @reopen() }
 }
@@ -140,7 +126,7 @@ pub fn Elements.start(edit self, tag: html.Tag) -> Bool {
   }
 
   if @is_before_body() { @stage = stage_after_start(@stage, tag.name) }
-  if @is_blank and rules_out_frameset(tag) { @is_blank = false }
+  if @is_blank and fills_body(tag) { @is_blank = false }
   if tag.name is not "svg" | "math" { return @start_html(tag.name) }
 
   @reopen()
@@ -148,14 +134,10 @@ pub fn Elements.start(edit self, tag: html.Tag) -> Bool {
   false
 }
 
-fn rules_out_frameset(tag: html.Tag) -> Bool {
-  match tag.name {
-    "applet" | "area" | "body" | "br" | "button" | "dd" | "dt" | "embed" | "hr" | "iframe" => true
-    "image" | "img" | "keygen" | "li" | "listing" | "marquee" | "object" | "pre" | "select" => true
-    "table" | "template" | "textarea" | "wbr" | "xmp" => true
-    "input" => not (tag.get("type") else "").equals_no_case_ascii("hidden")
-    else => false
-  }
+// After such a tag, the page is no longer blank.
+fn fills_body(tag: html.Tag) -> Bool {
+  if tag.name != "input" { return tags.rules_out_frameset(tag.name) }
+  not (tag.get("type") else "").equals_no_case_ascii("hidden")
 }
 
 fn Elements.takes_html(self, name: Str) -> Bool {
@@ -164,7 +146,7 @@ fn Elements.takes_html(self, name: Str) -> Bool {
     :html => true
     :svg => holds_html
     :mathml if @current_name() == "annotation-xml" => holds_html or name == "svg"
-    :mathml => holds_html and name is not "mglyph" | "malignmark"
+    :mathml => holds_html and not tags.stays_in_mathml(name)
   }
 }
 
@@ -178,9 +160,9 @@ fn Elements.open_foreign(edit self, tag: html.Tag, space: Space) {
   holds_html = if is_annotation {
     (tag.get("encoding") else "").lower_ascii() is "text/html" | "application/xhtml+xml"
   } else if space is :svg {
-    tag.name is "foreignobject" | "desc" | "title"
+    tags.holds_html_in_svg(tag.name)
   } else {
-    tag.name is "mi" | "mo" | "mn" | "ms" | "mtext"
+    tags.holds_html_in_mathml(tag.name)
   }
 
   kind = if holds_html or is_annotation { Kind.boundary } else { Kind.ordinary }
@@ -193,27 +175,18 @@ fn Elements.start_html(edit self, name: Str) -> Bool {
     @stage = :frameset
   }
 
-  if name is "html" | "head" | "body" | "frame" | "frameset" { return false }
+  if tags.is_ignored_in_body(name) { return false }
   if name == "noscript" and @is_before_body() { return false }
   if name == "form" { return @start_form() }
-  if is_inside_table(name) { return @start_table_part(name) }
+  if tags.is_table_part(name) { return @start_table_part(name) }
   if name == "select" and @close_in_scope(@find("select")) { return false }
 
   @close_implied_by(name)
-  if is_formatted(name) { @reopen() }
+  if tags.reopens_formatting(name) { @reopen() }
+
+  // A browser takes `<image>` for `<img>`.
   if not html.is_void(name) and name != "image" { @open_html(name) }
   true
-}
-
-// Unfinished formatting is opened again around such an element, as it is around text.
-fn is_formatted(name: Str) -> Bool {
-  not closes_paragraph(name)
-    and name is not "base" | "iframe" | "link" | "meta" | "noembed" | "noframes" | "param"
-    and name is not "script" | "source" | "style" | "template" | "textarea" | "title" | "track"
-}
-
-fn is_inside_table(name: Str) -> Bool {
-  kind_of(name) is :table_part or name is "caption" | "td" | "th"
 }
 
 // Some start tags close an element, as `<li>` does the item before it.
@@ -221,8 +194,8 @@ fn Elements.close_implied_by(edit self, name: Str) {
   item_boundary = @current().nearest.item_boundary
   match name {
     "li" => _ = @close_within(@find("li"), item_boundary)
-    "dd" | "dt" => _ = @close_within(@find_any(["dd", "dt"]), item_boundary)
-    "table" => _ = @close_within(@find("table"), @find_any(table_contents))
+    "dd" | "dt" => _ = @close_within(@find_any(tags.definition_items), item_boundary)
+    "table" => _ = @close_within(@find("table"), @find_any(tags.table_contents))
     "option" | "optgroup" => _ = @close_within(@find("option"), @depth())
     "button" => _ = @close_in_scope(@find("button"))
     "input" => _ = @close_in_scope(@find("select"))
@@ -230,28 +203,25 @@ fn Elements.close_implied_by(edit self, name: Str) {
     else => {}
   }
 
-  if closes_paragraph(name) { @end_html("p") }
-  if headings.has(name) and headings.has(@current_name()) and not @is_in_foreign() {
+  if tags.closes_paragraph(name) { @end_html("p") }
+  if tags.headings.has(name) and tags.headings.has(@current_name()) and not @is_in_foreign() {
     @close(@depth())
   }
 }
 
-fn closes_paragraph(name: Str) -> Bool {
-  kind_of(name) is :block and name is not "button" | "noscript"
-    or name is "dialog" | "hr" | "plaintext" | "table" | "xmp"
-}
-
 // Closes all that's inside the part's parent, and opens the parents that the page leaves out.
 fn Elements.start_table_part(edit self, name: Str) -> Bool {
-  grid = @find_any(["table", "template"])
+  grid = @find_any(tags.table_scope_bounds)
   if grid == 0 { return false }
 
-  section = if name is "tr" | "td" | "th" { @find_any(["tbody", "thead", "tfoot"]) } else { 0 }
-  row = if name is "td" | "th" { @find("tr") } else { 0 }
+  is_cell = tags.is_cell(name)
+  needs_section = is_cell or name == "tr"
+  section = if needs_section { @find_any(tags.table_sections) } else { 0 }
+  row = if is_cell { @find("tr") } else { 0 }
   parent = max(grid, max(section, row))
   @close(parent + 1)
-  if name is "tr" | "td" | "th" and parent == @find("table") { @open_html("tbody") }
-  if name is "td" | "th" and @depth() == @find_any(["tbody", "thead", "tfoot"]) { @open_html("tr") }
+  if needs_section and parent == @find("table") { @open_html("tbody") }
+  if is_cell and @depth() == @find_any(tags.table_sections) { @open_html("tr") }
   if name is not "col" | "colgroup" { @open_html(name) }
   true
 }
@@ -260,7 +230,7 @@ fn Elements.start_table_part(edit self, name: Str) -> Bool {
 fn Elements.start_form(edit self) -> Bool {
   if @form is not none and not @is_in_template() { return false }
 
-  is_among_rows = @find_any(["table", "tbody", "tfoot", "thead", "tr"]) > @find_any(table_contents)
+  is_among_rows = @find_any(tags.table_structure) > @find_any(tags.table_contents)
   if not is_among_rows {
     @end_html("p")
     @open_html("form")
@@ -291,25 +261,26 @@ pub fn Elements.end(edit self, name: Str) {
 }
 
 fn Elements.end_html(edit self, name: Str) {
-  if kind_of(name) is :formatting { return @end_formatting(name) }
+  if tags.is_formatting(name) { return @end_formatting(name) }
   if name == "form" and not @is_in_template() { return @end_form() }
 
+  // Each end tag looks for its element in a scope of its own, and "any other end tag" comes last.
   nearest = @current().nearest
   boundary = if name == "template" {
     0
-  } else if name == "table" or is_inside_table(name) {
-    @find_any(["table", "template"])
+  } else if name == "table" or tags.is_table_part(name) {
+    @find_any(tags.table_scope_bounds)
   } else if name == "p" {
     max(nearest.boundary, @find("button"))
   } else if name == "li" {
-    max(nearest.boundary, @find_any(["ol", "ul"]))
-  } else if name == "dialog" or kind_of(name).is_special and name != "noscript" {
+    max(nearest.boundary, @find_any(tags.list_scope_bounds))
+  } else if name == "dialog" or tags.is_special(name) and name != "noscript" {
     nearest.boundary
   } else {
     nearest.special
   }
 
-  depth = if headings.has(name) { @find_any(headings) } else { @find(name) }
+  depth = if tags.headings.has(name) { @find_any(tags.headings) } else { @find(name) }
   _ = @close_within(depth, boundary)
 }
 
@@ -319,18 +290,15 @@ fn Elements.end_form(edit self) {
   depth = @form.take() else return
   if depth != @find("form") or depth <= @current().nearest.boundary { return }
 
-  while not @is_in_foreign() and has_implied_end(@current_name()) { @close(@depth()) }
+  while not @is_in_foreign() and tags.has_implied_end(@current_name()) { @close(@depth()) }
   inside = @open.split_off(depth + 1).filter(element => not element.is_removed)
   for element in inside { _ = @names[element.id].depths.pop() }
   @close(depth)
   for element in inside { @push(element, @names[element.id].kind) }
 }
 
-fn has_implied_end(name: Str) -> Bool {
-  name is "dd" | "dt" | "li" | "optgroup" | "option" | "p" | "rb" | "rp" | "rt" | "rtc"
-}
-
-// The blocks inside a formatting element stay open, and only what's inside the last one is closed.
+// This is a short form of the standard's adoption agency algorithm. The blocks inside a formatting
+// element stay open, and only what's inside the last one is closed.
 fn Elements.end_formatting(edit self, name: Str) {
   id = @html_ids.get(name) else return
   edit waiting = @unfinished[@unfinished.size - 1]
@@ -370,14 +338,16 @@ fn Elements.id_of(edit self, name: Str, space: Space) -> Int {
   if ids.get(name) is some(id) { return id }
 
   ids[name] = @names.size
-  @names.push(Name { text: name, kind: if space is :html { kind_of(name) } else { :ordinary } })
+  kind: Kind = if space is :html { kind_of(name) } else { :ordinary }
+  is_marker = kind is :boundary and tags.is_marker(name)
+  @names.push(Name { text: name, kind, is_marker })
   @names.size - 1
 }
 
 fn Elements.open_html(edit self, name: Str) {
   id = @id_of(name, :html)
   @push(Element { id }, @names[id].kind)
-  if @names[id].has_own_formatting() { @unfinished.push([]) }
+  if @names[id].is_marker { @unfinished.push([]) }
 }
 
 fn Elements.push(edit self, element: Element, kind: Kind) {
@@ -387,7 +357,7 @@ fn Elements.push(edit self, element: Element, kind: Kind) {
   if kind.bounds_scope { nearest.boundary = depth }
   if kind.is_special {
     nearest.special = depth
-    if @names[element.id].text is not "address" | "div" | "p" { nearest.item_boundary = depth }
+    if not tags.lets_item_close(@names[element.id].text) { nearest.item_boundary = depth }
   }
 
   @names[element.id].depths.push(depth)
@@ -413,7 +383,7 @@ fn Elements.close(edit self, depth: Int) {
 
     edit name = @names[element.id]
     _ = name.depths.pop()
-    if name.has_own_formatting() { _ = @unfinished.pop() }
+    if name.is_marker { _ = @unfinished.pop() }
     edit waiting = @unfinished[@unfinished.size - 1]
     if name.kind is :formatting and waiting.count(id => id == element.id) < most_alike {
       waiting.insert(0, element.id)

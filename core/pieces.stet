@@ -6,6 +6,7 @@ import html/scan
 import ./elements { Elements }
 import ./names
 import ./spans { Span }
+import ./tags
 
 pub type Role =
   | text       // A reader sees this as part of the page's running text.
@@ -152,7 +153,7 @@ fn Scanner.read_end_tag(edit self, start: Int) -> Int {
 }
 
 fn Scanner.add_tag(edit self, written: WrittenTag, keeps_all: Bool) {
-  if not is_inline(written.tag.name) { @is_in_run = false }
+  if not tags.is_inline(written.tag.name) { @is_in_run = false }
   @add_name(written.tag.name, written.name)
   for i, value in written.values {
     name = written.tag.attributes[i].0
@@ -203,11 +204,6 @@ pub fn RawElement.end_of_text(self, page: [u8], start: Int) -> Int {
   if self is :plaintext { page.size } else { scan.raw_text_end(page, start, @name) }
 }
 
-// A reader sees no gap where one of these tags stands.
-fn is_inline(name: Str) -> Bool {
-  name is "a" | "b" | "i" | "u" | "em" | "strong" | "span" | "mark" | "wbr"
-}
-
 fn is_all_layout(tag: html.Tag) -> Bool {
   match tag.name {
     "link" => has_value(tag, "rel", "stylesheet")
@@ -230,8 +226,7 @@ data WrittenTag {
   end: Int?,
 }
 
-const spaces = ascii_set(" \t\n\r\u{c}")
-const name_ends = ascii_set(" \t\n\r\u{c}/>")
+const name_ends = ascii_set_where(byte => tags.spaces.has(byte) or byte is '/' | '>')
 
 // `scan.tag` leaves out a repeated attribute, whose value has wording all the same.
 fn tag_at(page: Str, name_start: Int) -> WrittenTag {
@@ -241,7 +236,7 @@ fn tag_at(page: Str, name_start: Int) -> WrittenTag {
   var attribute_names = List<Span>(), values = List<Span>()
   while at < page.size and page[at] != '>' {
     tag.is_self_closing = page[at] == '/'
-    if tag.is_self_closing or spaces.has(page[at]) {
+    if tag.is_self_closing or tags.spaces.has(page[at]) {
       at += 1
       continue
     }
