@@ -60,6 +60,13 @@ table stage_after_end(stage: Stage, name: Str) -> Stage {
   _                    | _                => stage
 }
 
+// The standard's form element pointer. Outside a template, no other form starts until an end tag
+// has unset it.
+type Form =
+  | unset
+  | opened_at(Int)  // This is its depth, even if something else has closed it since.
+  | ended_at_once
+
 pub type Elements {
   open: List<Element> = [Element { id: 0 }],
   names: List<Name> = [Name { text: "html", kind: :boundary }],
@@ -72,9 +79,7 @@ pub type Elements {
 
   stage: Stage = :head,
   is_blank: Bool = true,  // A frameset could still take the place of the body.
-
-  // The depth where the last form was opened, until its end tag, even if something else closes it.
-  form: Int? = none,
+  form: Form = :unset,
 }
 
 pub fn Elements.new() -> Elements { Elements {} }
@@ -228,7 +233,7 @@ fn Elements.start_table_part(edit self, name: Str) -> Bool {
 
 // Only a template can have a form inside another. Among a table's rows, a form ends at once.
 fn Elements.start_form(edit self) -> Bool {
-  if @form is not none and not @is_in_template() { return false }
+  if @form is not :unset and not @is_in_template() { return false }
 
   is_among_rows = @find_any(tags.table_structure) > @find_any(tags.table_contents)
   if not is_among_rows {
@@ -237,7 +242,7 @@ fn Elements.start_form(edit self) -> Bool {
   }
 
   if not @is_in_template() {
-    @form = if is_among_rows { 0 } else { @depth() }
+    @form = if is_among_rows { :ended_at_once } else { :opened_at(@depth()) }
   }
 
   true
@@ -287,7 +292,7 @@ fn Elements.end_html(edit self, name: Str) {
 // The elements inside the form stay open, and are opened again so that it's no longer their nearest
 // block. That happens once at most to each, since any later form is opened inside them.
 fn Elements.end_form(edit self) {
-  depth = @form.take() else return
+  :opened_at(depth) = replace(edit @form, :unset) else return
   if depth != @find("form") or depth <= @current().nearest.boundary { return }
 
   while not @is_in_foreign() and tags.has_implied_end(@current_name()) { @close(@depth()) }

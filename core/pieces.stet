@@ -1,12 +1,12 @@
 // Reads a web page as a browser with scripts off does, and finds the pieces that can hold wording.
 // All that lies between them is markup.
 
-import html
 import html/scan
 import ./elements { Elements }
 import ./names
 import ./spans { Span }
 import ./tags
+import ./written_tags { Attribute, WrittenTag, name_ends }
 
 pub type Role =
   | text       // A reader sees this as part of the page's running text.
@@ -14,7 +14,8 @@ pub type Role =
   | aside      // This touches nothing outside it, as a comment or a value doesn't.
   | kept       // This stays, as layout or as a name that isn't well known.
 
-// These elements hold no markup but their own end tag, and plaintext hasn't even that.
+// These elements switch the standard's tokenizer to RCDATA, RAWTEXT, script data or PLAINTEXT. They
+// hold no markup but their own end tag, and plaintext hasn't even that.
 pub type RawElement =
   | script
   | style
@@ -135,33 +136,33 @@ fn starts_doctype(source: [u8]) -> Bool {
 }
 
 fn Scanner.read_start_tag(edit self, start: Int) -> Int {
-  written = tag_at(@page, start + "<".size)
+  written = WrittenTag(@page, start + "<".size)
   end = written.end else return @read_cut_tag(start, written)
-  @add_tag(written, keeps_all: is_all_layout(written.tag))
+  @add_tag(written, keeps_all: is_all_layout(written))
 
-  if not @elements.start(written.tag) { return end }
-  element = RawElement.from_name(written.tag.name) else return end
+  tag = written.into_tag()
+  if not @elements.start(tag) { return end }
+  element = RawElement.from_name(tag.name) else return end
   @read_raw_text(end, element)
 }
 
 fn Scanner.read_end_tag(edit self, start: Int) -> Int {
-  written = tag_at(@page, start + "</".size)
+  written = WrittenTag(@page, start + "</".size)
   end = written.end else return @read_cut_tag(start, written)
   @add_tag(written, keeps_all: false)
-  @elements.end(written.tag.name)
+  @elements.end(written.name)
   end
 }
 
 fn Scanner.add_tag(edit self, written: WrittenTag, keeps_all: Bool) {
-  if not tags.is_inline(written.tag.name) { @is_in_run = false }
-  @add_name(written.tag.name, written.name)
-  for i, value in written.values {
-    name = written.tag.attributes[i].0
-    @add_name(name, written.attribute_names[i])
+  if not tags.is_inline(written.name) { @is_in_run = false }
+  @add_name(written.name, written.name_span)
+  for Attribute { name, name_span, value_span: value, .. } in written.attributes {
+    @add_name(name, name_span)
     if keeps_all or @layout.has(name) {
       @add(value.start, value.end, :kept, :value)
     } else {
-      @add(value.start, value.end, :aside, :value, elements.reads_value(written.tag.name, name))
+      @add(value.start, value.end, :aside, :value, elements.reads_value(written.name, name))
     }
   }
 }
@@ -176,7 +177,7 @@ fn Scanner.add_name(edit self, name: Str, span: Span) {
 // A browser drops a tag that the page's end cuts off, so even its names are filled.
 fn Scanner.read_cut_tag(edit self, start: Int, written: WrittenTag) -> Int {
   var at = start
-  for value in written.values {
+  for Attribute { value_span: value, .. } in written.attributes {
     if value.start == value.end { continue }
     @add(at, value.start, :aside, :literal)
     @add(value.start, value.end, :aside, :value)
@@ -191,7 +192,7 @@ fn Scanner.read_raw_text(edit self, start: Int, element: RawElement) -> Int {
   text_end = element.end_of_text(@page, start)
 
   // Once the name of a cut end tag is filled, a browser takes that tag for more of the text.
-  is_cut = text_end < @page.size and tag_at(@page, text_end + "</".size).end is none
+  is_cut = text_end < @page.size and WrittenTag(@page, text_end + "</".size).end is none
   end = if is_cut { @page.size } else { text_end }
 
   kept_end = if element is :style { text_end } else { start }
@@ -204,57 +205,11 @@ pub fn RawElement.end_of_text(self, page: [u8], start: Int) -> Int {
   if self is :plaintext { page.size } else { scan.raw_text_end(page, start, @name) }
 }
 
-fn is_all_layout(tag: html.Tag) -> Bool {
+// Every value of these tags is about how the page looks or is encoded.
+fn is_all_layout(tag: WrittenTag) -> Bool {
   match tag.name {
-    "link" => has_value(tag, "rel", "stylesheet")
-    "meta" => has_value(tag, "name", "viewport") or has_value(tag, "http-equiv", "content-type")
+    "link" => tag.has_value("rel", "stylesheet")
+    "meta" => tag.has_value("name", "viewport") or tag.has_value("http-equiv", "content-type")
     else => false
-  }
-}
-
-fn has_value(tag: html.Tag, name: Str, wanted: Str) -> Bool {
-  tag.get(name) is some(value) and value.equals_no_case_ascii(wanted)
-}
-
-// The spans say where the tag has its name, and each attribute its name and its value. `end` is
-// none if the page's end cuts the tag off.
-data WrittenTag {
-  tag: html.Tag,
-  name: Span,
-  attribute_names: List<Span>,
-  values: List<Span>,
-  end: Int?,
-}
-
-const name_ends = ascii_set_where(byte => tags.spaces.has(byte) or byte is '/' | '>')
-
-// `scan.tag` leaves out a repeated attribute, whose value has wording all the same.
-fn tag_at(page: Str, name_start: Int) -> WrittenTag {
-  var at = name_start + (page.bytes[name_start..].find_in(name_ends) else page.size - name_start)
-  tag_name = Span { start: name_start, end: at }
-  var tag = html.Tag { name: page[name_start..at].lower_ascii() }
-  var attribute_names = List<Span>(), values = List<Span>()
-  while at < page.size and page[at] != '>' {
-    tag.is_self_closing = page[at] == '/'
-    if tag.is_self_closing or tags.spaces.has(page[at]) {
-      at += 1
-      continue
-    }
-
-    (attribute, end) = scan.attribute(page, at)
-    name = page[attribute.name_start..attribute.name_end].lower_ascii()
-    value = html.unescape_attribute(page[attribute.value_start..attribute.value_end])
-    tag.attributes.push((name, value))
-    attribute_names.push(Span { start: attribute.name_start, end: attribute.name_end })
-    values.push(Span { start: attribute.value_start, end: attribute.value_end })
-    at = end
-  }
-
-  WrittenTag {
-    tag,
-    name: tag_name,
-    attribute_names,
-    values,
-    end: if at < page.size { at + 1 } else { none },
   }
 }
