@@ -149,6 +149,14 @@ fn Inventor.scramble_within(
   found
 }
 
+// This holds for all filler, whether it's new or recalled.
+pub spec fn Inventor.may_use(self, filler: Str, word: Str) -> Bool {
+  shapes_of(filler) == shapes_of(word)
+    and @palette.keeps_stuck(filler, word)
+    and filler != word
+    and hides(filler, word, @blocklist)
+}
+
 // The filler reads like neither the word nor a blocked one.
 pub spec fn hides(filler: Str, word: Str, blocklist: Blocklist) -> Bool {
   opaque

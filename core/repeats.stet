@@ -36,6 +36,8 @@ pub fn Repeats.recall_or_invent(
   edit inventor: Inventor,
 ) -> Text? {
   proved require inventor.is_sound(), @suit(inventor.palette)
+  claim inventor.is_sound() and inventor.is_like(old inventor) and @suit(inventor.palette)
+  claim if result is some(filler) { inventor.may_use(filler, occurrence.word) }
   claim identical(self, Repeats { ..old self, memory: @memory, fixed_memories: @fixed_memories })
 
   // Earlier filler gives way where it can't stand. What stands in for it isn't remembered, so that

@@ -1,9 +1,8 @@
 // Decides what each word becomes.
 
-import ./inventor { Demand, Inventor, Occurrence, has_no_filler, hides }
+import ./inventor { Demand, Inventor, Occurrence, has_no_filler }
 import ./limits { Limit }
 import ./repeats { Repeats }
-import ./shapes { shapes_of }
 
 // `repeats` is none unless repeated words have to match.
 pub data Replacer { inventor: Inventor, repeats: Repeats? }
@@ -17,19 +16,13 @@ pub spec fn Replacer.is_sound(self) -> Bool {
 // word of a date or a time has `choices`, and keeps to the first of them that it can.
 pub fn Replacer.replace(edit self, occurrence: Occurrence, choices: [Limit]?) -> Text? {
   proved require @is_sound()
-  spec word = occurrence.word
-  spec palette = (old @inventor).palette
-  spec blocklist = (old @inventor).blocklist
-
   claim @is_sound() and @inventor.is_like(old @inventor)
-  claim if result is some(filler) { shapes_of(filler) == shapes_of(word) }
-  claim if result is some(filler) { palette.keeps_stuck(filler, word) }
-  claim if result is some(filler) { filler != word and hides(filler, word, blocklist) }
+  claim if result is some(filler) { @inventor.may_use(filler, occurrence.word) }
   claim if result is none
       and choices is none
       and occurrence.site is none
-      and palette.can_change(word) {
-    has_no_filler(word, occurrence.neighbors, palette, blocklist)
+      and @inventor.palette.can_change(occurrence.word) {
+    has_no_filler(occurrence.word, occurrence.neighbors, @inventor.palette, @inventor.blocklist)
   }
 
   best_first = choices else return @recall_or_invent(occurrence, :nothing)

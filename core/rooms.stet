@@ -2,7 +2,7 @@
 
 import unicode
 import ../alphabets { Alphabet }
-import ./palette { Palette }
+import ./palette { Palette, letters_of }
 
 // Which characters may stand at one place in a word.
 pub type Room =
@@ -24,6 +24,8 @@ pub fn Room.has(self, char: Char) -> Bool {
 pub data Palettes { open: Palette, narrowed: Map<Room, Palette> }
 
 pub fn Palettes.new(alphabets: [Alphabet], rooms: [Room] = []) -> Palettes {
+  claim result.open.is_made_of(letters_of(alphabets))
+
   var narrowed = Map<Room, Palette>()
   for room in rooms {
     if room is :open { continue }
