@@ -187,7 +187,7 @@ fn Elements.start_html(edit self, name: Str) -> Bool {
   if name == "select" and @close_in_scope(@find("select")) { return false }
 
   @close_implied_by(name)
-  if tags.reopens_formatting(name) { @reopen() }
+  if @has_unfinished() and tags.reopens_formatting(name) { @reopen() }
 
   // A browser takes `<image>` for `<img>`.
   if not html.is_void(name) and name != "image" { @open_html(name) }
@@ -319,6 +319,8 @@ fn Elements.end_formatting(edit self, name: Str) {
   @close(max(depth, nearest.special) + 1)
   @remove(depth)
 }
+
+fn Elements.has_unfinished(self) -> Bool { not @unfinished[@unfinished.size - 1].is_empty() }
 
 fn Elements.reopen(edit self) {
   for id in replace(edit @unfinished[@unfinished.size - 1], []) {

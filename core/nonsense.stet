@@ -102,6 +102,7 @@ fn slots_for(word: [Char], supply: Supply, rhythm: Rhythm) -> List<Slot> {
   }
 
   var row = List<Slot>(), wants_vowel = rhythm is :vowel_first
+  row.reserve(word.size)
   for i, original in word {
     invariant if rhythm is :any_letters and supply.is_whole() {
       every slot in row {
