@@ -23,7 +23,6 @@ In a page, these hold for the package's own reading of it, which can differ from
 - Two words read alike if they're the same word, as they stand or once their marks are taken off. That means every combining mark in any script, composed with its letter or not. A word that's made only of marks just reads like the same word.
 
 ### Blocking
-- A blocked word can still show as part of "camelCase", or, in the calls for plain text, across a tag, as in `<b>d</b>amn`.
 - A blocked entry with spaces or punctuation, such as "x-ray", blocks its longest word, not counting invisible characters. The entry can still appear where that word is protected.
 - Words that touch, as in "3rd" or beside protected letters, don't read alike with a blocked word all together, though some of a longer run may. The last of them gives way, and is reported if it can't.
 - In a page, words also touch across what a browser drops from text: `</>`, a NUL and the delimiters of CDATA. The words of a comment or a value touch nothing outside it.
@@ -37,7 +36,6 @@ In a page, these hold for the package's own reading of it, which can differ from
 - Without matching repeats, a word's filler depends on its offset, so rewording another word to the same size leaves it alone, unless the two touch. With one seed, texts of the same shape get much the same filler.
 
 ### Repeats
-- Different words may get the same filler, even when repeats match.
 - Repeats only match within one call. "The" is a repeat of "the", but "côte" isn't a repeat of "côté".
 - The first filler is chosen to suit the repeats. A number's suits every date and time that it's in, and stands for it outside them too. Where a word's repeat has a letter in another case, the filler has a letter whose other case is listed and has the same size, so not ı, İ or ß, unless all such filler is ruled out. That comes before a close width and alternating sounds, and the repeat may fit its own width less closely.
 - Repeats pair i with I in every alphabet, and filler needn't avoid them. So with a Turkish alphabet, `göz GÖZ` may become `iğa IĞA`.
@@ -49,22 +47,24 @@ In a page, these hold for the package's own reading of it, which can differ from
   - In a page, the filler doesn't fit a reference or would change the markup, or the earlier word has a reference that had to stay and this one hasn't. So "fjord" doesn't match an earlier `&fjlig;ord`.
 
 ### With valid dates
+- Dates, times and offsets are read from the left, the longest first, and don't overlap. None has a digit of any script, protected or not, directly before or after its own. So `+05:75` has the offset `+05` and an ordinary number.
+- Each number in one is a word, so it changes and isn't a blocked one. One that has no such filler in a real date is left and reported as `:no_word`, as a month is if 01 to 12 are blocked, and the others are still replaced.
 - A date or a time counts even if some of it is protected, or is a reference that has to stay. The rest is chosen to suit, so a protected `-02-29` gets a leap year. Where only one of two numbers can change, the first does. If a protected span splits a year in two, the first part has to suit the second as it stands.
-- An offset's numbers follow the rules for those of a time. `0530` is one number, so it changes and is blocked as a whole, and its hours or its minutes may land on themselves. Hours of 14 only stay if they're protected or left.
-- An offset is the longest form that fits, so `+05:75` has the offset `+05` and an ordinary number. None follows a Z.
-- A date or a time comes before a fraction, so `2024-02-29 10:30,2024-03-01` has two dates and no offset.
-- The digit that mustn't come before or after a date or a time is one of any script, protected or not.
-- A Z is a word by itself wherever a word would end after it, as before a digit, a tag or a protected span. A T or a Z that stays parts the words beside it, so blocking "15T10" does nothing there.
-- In a page, `</>`, a NUL and the delimiters of CDATA split a date or a time, as a tag does. None of those is the space in a timestamp or before an offset. A digit on the other side of any of those isn't directly before or after it.
+- An offset keeps its sign, and gets hours from 00 to 13. Hours of 14 only stay if they're protected or left. `0530` is one number, so it changes and is blocked as a whole, and its hours or its minutes may land on themselves.
+- No offset follows a Z, and the start of a date, or of a time with seconds, is never one. So `2024-02-29 10:30-11:45:20` has two times, but `2024-02-29 10:30-11:45` has a time and an offset.
+- A fraction is an ordinary number. A date or a time comes before one, so `2024-02-29 10:30,2024-03-01` has two dates and no offset.
+- A timestamp's Z only stays if it's a capital, and a word would end after it, as before a digit, a tag or a protected span. A T or a Z that stays isn't reported, and parts the words beside it, so blocking "15T10" does nothing there.
+- In a page, they count in any text or value that's filled, unless a tag, a comment, `</>`, a NUL or a delimiter of CDATA splits them. None of those is the space in a timestamp or before an offset. A digit on the other side of any of those isn't directly before or after it.
 
 ### In a page
 - A page is read as a whole document, by today's HTML standard with scripts off. So even a fragment starts in the head, `<noscript>` holds markup, a `<style>` in a `<select>` is a style element, and a `<td>` outside any table closes nothing.
+- A tag or a comment ends a word. Filler that would make or break markup, as by turning `&zz;` into `&lt;`, is ruled out as a blocked word is.
 - Outside SVG and MathML, `<![CDATA[…]]>` is a comment, so the word "CDATA" is filled there.
 - All of a doctype stays, wherever it is. One with any other spacing than `<!DOCTYPE html>`, or without its `>`, is listed as kept.
-- A name that isn't well known is listed each time that it appears, in an end tag too, and even if it has no wording. Tags and attributes share one list of well-known names, which has the `aria-` attributes that SVG lists.
+- A name that isn't well known is listed each time that it appears, in an end tag too, and even if it has no wording. Tags and attributes share one list of well-known names from HTML, SVG and MathML, which has the `aria-` attributes that SVG lists.
 - A link or a meta tag keeps every value only if it's a start tag, and the whole of its first `rel`, `name` or `http-equiv` matches once it's decoded. So `rel="alternate stylesheet"` doesn't count. Otherwise a repeated attribute, or one in an end tag, is treated as any other.
 - A kept span is listed even if it's protected too. A value that only stays because it's protected isn't listed.
 - In SVG, a style element can hold markup. Each run of its own text is a kept span, and a comment or the text of another element inside it is filled.
-- References are decoded in the values of a tag that the page's end cuts off. If it's the end tag of an element such as a script or a title, it's filled as more of that element's text.
-- A reference whose letter lands on itself is still rewritten in decimal. One that no substitute but itself fits is reported as `:no_letter`.
+- References count wherever a browser decodes them, and also in the values of a tag that the page's end cuts off. If that's the end tag of an element such as a script or a title, it's filled as more of that element's text.
+- A reference whose letter lands on itself is still rewritten in decimal. One that stands for two characters, or that no substitute but itself fits, is reported at its `&` as `:no_letter`.
 - A few words steer a browser: "script" in the `<script>` and `</script>` of a script's own `<!-- -->`, the `encoding` of MathML's `annotation-xml`, and an input's `type` before a frameset. They're filled, unless a browser would then find other markup. Then all of those in that script, or all such values in the page, are left and reported as `:no_word`.

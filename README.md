@@ -1,7 +1,10 @@
 # filler
-Replaces real text with pronounceable nonsense of the same shape, so that a layout or a bug report can be shared without its wording. Each word keeps its character count, byte length, capitals, script and roughly its width, and digits are scrambled. Punctuation, spaces and the spans that you protect stay as they are.
+This package replaces real text with pronounceable nonsense of the same shape, so that you can share a layout or a bug report without its wording. Each word keeps its character count, byte length, capitals, script and roughly its width, and digits are scrambled. Punctuation, spaces and the spans that you protect stay as they are.
 
-Add the package with `stet add DIR acme/filler`, where DIR is this folder and `acme` is any scope.
+Filler isn't encryption, so read [Before you share](#before-you-share) first.
+
+## Fill a text
+Add the package with `stet add DIR acme/filler`, where DIR is this folder and `acme` is any scope. Then this is a whole program:
 
 ```stet
 import acme/filler { Options }
@@ -9,174 +12,126 @@ import acme/filler/alphabets
 
 fn main() {
   text = "<b>Dear Ann</b>, Ann's salary is €52,000."
-  shared = filler.fill(
-    text,
-    Random.below(Int.max_value()),
-    [alphabets.latin],
-    filler.spans_of(text, ["<b>", "</b>"]),
-    Options { blocked: ["damn"], match_repeats: true },
-  )
-
-  Console.print(shared)  // Such as: <b>Pabo Uno</b>, Uno'o vafolo iz €87,836.
+  seed = Random.below(Int.max_value())
+  protected = filler.spans_of(text, ["<b>", "</b>"])
+  options = Options { blocked: ["damn"], match_repeats: true }
+  Console.print(filler.fill(text, seed, [alphabets.latin], protected, options))
 }
 ```
 
-demo/main.stet does the same for a longer text. For HTML, `fill_html` finds the markup for you, as [Web pages](#web-pages) says.
+It prints a line such as `<b>Peve Ahe</b>, Ahe'a widari zi €47,996.`
 
-Filler never reads alike with the word that it replaces, or with a blocked one. Two words *read alike* if they only differ in case, in invisible characters or in their marks, such as accents, so "Lì" never becomes "Lî". The letters ø, ł and đ read as o, l and d. This comes before a close width, and a word that can't become anything else is reported.
+`fill` parses no markup, so protect whatever has to stay. `spans_of` returns a span for each place where one of the strings appears. A `Span { start, end }` counts bytes and stops before `end`, and spans may overlap and come in any order. One that's backwards, outside the text or inside a character fails the call with `BadSpan`.
 
-## Calls
-| Call | What it does |
-|-|-|
-| `fill(text, seed, alphabets, protected, options)` | Returns the filler. If any wording can't be replaced, it fails with `Incomplete`, which lists those characters and their offsets. The last two arguments are optional. |
-| `fill_partly(…)` | Takes the same arguments, and returns the text together with its `leftovers`, which are still in it. |
-| `fill_html(page, seed, alphabets, protected, options, layout)` | Does what `fill` does to the wording of a web page. The last three arguments are optional. |
-| `fill_html_partly(…)` | Takes the same arguments, and returns the text, its `leftovers` and the spans that were `kept`. |
-| `spans_of(text, parts)` | Returns a span for each place where one of the strings appears. It reads the text once for each different string. |
+Filler never *reads alike* with the real word or a blocked one, even if that costs a close width. Words read alike if they only differ in case, invisible characters or marks such as accents, and ø, ł and đ read as o, l and d. So "Lì" never becomes "Lî".
 
-A `Span { start, end }` counts bytes, and stops before `end`. Spans may overlap and come in any order. One that's backwards, outside the text or inside a character fails the call with `BadSpan`. `fill` and `fill_partly` parse no markup, so protect whatever has to stay.
+If any wording can't be replaced, `fill` fails with `Incomplete`, which lists those characters and their offsets. `fill_partly` takes the same arguments, and returns the `text` with those `leftovers` still in it. A leftover's reason is `:no_letter` if the alphabets have no substitute for it, and the rest of its word is still replaced. It's `:no_word` if all filler for its word is ruled out.
+
+The spans and the options can be left out.
 
 | Option | Default | What it does |
 |-|-|-|
-| `blocked` | none | No word is replaced by one of these, in any capitals and with any accents. They match whole words. |
+| `blocked` | none | No filler reads alike with one of these words. |
 | `match_repeats` | false | A repeated word or number gets the same filler each time, in its own capitals. |
-| `width_tolerance_percent` | 2 | How close a word's width should be. If no such word turns up, the closest is used. |
-| `valid_dates` | false | Each date, time and offset from UTC becomes another real one, as [Dates and times](#dates-and-times) says. |
+| `width_tolerance_percent` | 2 | A word's width should be this close. Otherwise the closest that turned up is used. |
+| `valid_dates` | false | Each [date, time and offset from UTC](#dates-and-times) becomes another real one. |
 
-## Dates and times
+## Fill a page
+`fill_html` and `fill_html_partly` find the markup for you. They take the same arguments, and then an optional `layout`, which lists the attributes whose values stay.
+
 ```stet
-line = "2024-02-29T10:30:59.123Z Order failed"
-shared = filler.fill(line, Random.below(Int.max_value()), [alphabets.latin], [], Options { valid_dates: true })
-// Such as: 7553-08-14T21:07:42.860Z Ubaro vidila
+import acme/filler
+import acme/filler/alphabets
+
+fn main() {
+  page = `<p class="note" data-tab="top" title="Dear Ann">Caf&eacute; &amp; bar</p>`
+  seed = Random.below(Int.max_value())
+  layout = filler.layout_attributes + ["data-tab"]
+  filled = filler.fill_html_partly(page, seed, [alphabets.latin], layout: layout)
+
+  Console.print(filled.text)
+  for left in filled.leftovers { Console.print("Not replaced: {left.char}") }
+  for span in filled.kept { Console.print("Kept: {page[span.start..span.end]}") }
+}
 ```
 
-With `valid_dates`, all four calls know these forms:
+It prints lines such as these:
+
+```text
+<p class="note" data-tab="top" title="Duto Zap">Cuj&#00250; &amp; sas</p>
+Kept: note
+Kept: top
+```
+
+The page is read as a browser with scripts off reads it, and offsets count its own bytes. Text, comments, scripts and values such as alt and href are filled, and so is a tag that the page's end cuts off. The rest stays, and its names and values match in any ASCII capitals.
+- The doctype, the names of tags and attributes, and the delimiters of comments and CDATA stay.
+- The text of a style element stays, and so do the values in `layout`. The default list has class, id, style, width and 30 others.
+- Every value stays in a link tag whose rel is "stylesheet", and in a meta tag whose name is "viewport" or whose http-equiv is "content-type".
+
+`kept` lists, in order, what stayed and may carry wording: each of those values and style texts that isn't empty, any doctype but `<!DOCTYPE html>`, and each name that isn't *well known*. A name is well known if it's in `layout` or in core/names.stet, which has no `data-` names. Kept spans don't fail `fill_html`.
+
+A character reference counts as its character. One with wording becomes a decimal reference of the same length, and any other stays. If no substitute fits, as with `&pi;`, it stays and is reported.
+
+## Before you share
+**A reader can learn something from filler.**
+- Lengths, capitals, punctuation, symbols, emoji and invisible characters all show, so a short or expected word can often be guessed. A larger tolerance gives away less, and `match_repeats` gives away more. Use a new random seed for each text, and don't share it.
+- Some of a word's letters or digits may stay, or only change their accents. A short word can nearly show, as when "if" becomes "fi".
+- With `valid_dates` and `match_repeats`, a number that's also a month gives more away. In `2024-12-05 age 12`, the age always becomes 10 or 11.
+
+**Some wording can stay.**
+- The letters of a flag, such as 🇸, and invisible tag characters stay and aren't reported. They can spell a name or hide a whole sentence, so remove them first if your text might use them that way.
+- In a page, what's kept can carry wording, as `class="ann-salary"`, a style sheet's comment or the "tag" `<ann@corp.com>` does. Read the `kept` spans.
+- A word that happens to be a well-known name stays unlisted, as "address" does in `Write to <address> today`.
+- A page may be misread after any sloppy markup that's before or inside an `<svg>` or a `<math>`, or before a `<frameset>`. Quirks mode, formatting tags that overlap, ruby and a table's parts in a template are some of the causes. A real tag may then be filled, or text may be taken for markup, which stays and is listed as markup would be.
+
+**A blocked word can show.**
+- Blocking and `match_repeats` work on whole words. They do little in Chinese, Japanese or Thai, where a word is a whole run of one script, and a blocked word can be part of "camelCase".
+- In a page, blocking sees across comments and the tags a, b, i, u, em, strong, span, mark and wbr. A blocked word can show across an inline tag that isn't listed, such as code, and across any tag in a plain text.
+
+**Filler may not show the same bug.**
+- Filled scripts and links stop working, and `href="#top"` is filled while its id stays.
+- The default layout list lacks rows, cols and SVG's coordinates, so add those that matter.
+- Different ids may get the same filler, even with `match_repeats`.
+- Dates may not be valid without `valid_dates`. With it, their order and the gaps between them still aren't kept, so an end may come before its start.
+- With the closest words blocked, a width can be far off. If you block "e" and "o", "a" mostly becomes "i".
+- Ukrainian comes out about 5% wider, unless you list і and ї as vowels in an alphabet that comes first.
+
+**A few calls are slow.** About 3 MB of prose takes a second, and a page of that size takes under two.
+- With `valid_dates`, a log of 2 MB takes about half a second, or up to five if every number in its dates is blocked. With all but one offset blocked, it can take over ten seconds.
+- A word made only of marks is slow if the alphabets have marks both above and below a letter, and every mix of those is blocked. Then 18 marks take about four seconds, and each further one doubles that.
+
+## Dates and times
+`valid_dates` knows the forms below, written with just that many ASCII digits. Anything else, such as `29/02/2024` or `2023-02-29`, is filled as ordinary numbers.
 
 | Form | Written like | What counts |
 |-|-|-|
-| A date | `2024-02-29` | A real day of the Gregorian calendar, in a year from 0001 to 9999. |
-| A time | `10:30` or `10:30:59` | Hours from 00 to 23, and minutes and seconds from 00 to 59. |
-| An offset | `+05`, `-0530` or `+05:30` | Hours from 00 to 14, and minutes from 00 to 59. It follows a timestamp, directly or after one space. |
+| A date | `2024-02-29` | It's a real Gregorian day, in a year from 0001 to 9999. |
+| A time | `10:30` or `10:30:59` | Hours are from 00 to 23, and minutes and seconds from 00 to 59. |
+| An offset | `+05`, `-0530` or `+05:30` | Hours are from 00 to 14, and minutes from 00 to 59. It follows a timestamp, directly or after one space. |
 
-Each has just that many ASCII digits, and no digit directly before or after those. They're read from the left, the longest first, and don't overlap. In a page, they count in any text or value that's filled, unless a tag or a comment splits them. Anything else, such as `29/02/2024` or `2023-02-29`, is filled as ordinary numbers.
-
-A *timestamp* is a date, then a capital T or one space, then a time, and perhaps a fraction such as `.123` or `,5`. Its T stays, and so does a capital Z that's a word by itself and directly follows it. Neither is reported, and the fraction is an ordinary number.
-
-An offset keeps its sign, and gets hours from 00 to 13. The start of a date, or of a time with seconds, is never an offset. So `2024-02-29 10:30-11:45:20` has two times, but `2024-02-29 10:30-11:45` has a time and an offset.
-
-**The order of dates and times isn't kept, and nor are the gaps between them.** So an end may come before its start.
-
-The other rules still hold. What you protect stays, each other number changes and isn't a blocked one, and with `match_repeats` it matches its repeats in and out of dates. A number that has no such filler in a real date is left and reported, as a month is if you block 01 to 12.
-
-## Web pages
-```stet
-page = `<p class="note" data-tab="top" title="Dear Ann">Caf&eacute; &amp; bar</p>`
-filled = filler.fill_html_partly(
-  page,
-  Random.below(Int.max_value()),
-  [alphabets.latin],
-  layout: filler.layout_attributes + ["data-tab"],
-)
-
-for left in filled.leftovers { Console.print("Not replaced: {left.char}") }
-for span in filled.kept { Console.print("Kept: {page[span.start..span.end]}") }  // note, top
-```
-
-The page is read as a browser with scripts off reads it, even if it's sloppy or a fragment, within [one limit](#sloppy-pages). Offsets count its own bytes. These stay:
-- The doctype, the names of tags and attributes, and the delimiters of comments and CDATA.
-- The text of a style element.
-- The values of the attributes in `layout`. By default that's `filler.layout_attributes`, which has class, id, style, width and 30 others.
-- Every value in a link tag whose rel is "stylesheet", and in a meta tag whose name is "viewport" or whose http-equiv is "content-type".
-- The spans that you protect, and all of a character reference that one partly covers.
-
-Those names and values match in any ASCII capitals. Everything else is filled: text, comments, scripts, other values such as alt and href, and a tag that the page's end cuts off. **So filled scripts and links stop working.**
-
-**What stays can carry wording,** as `class="ann-salary"` or a style sheet's comment does. So can a name, since a browser takes `<ann@corp.com>` for a tag. `kept` lists these spans in order, so read them before you share the page. They aren't leftovers, and don't fail `fill_html`.
-- Each nonempty value and style text that stayed as layout.
-- Each name of a tag or an attribute that isn't *well known*. A name is well known if it's in `layout`, or on a fixed list of names from HTML, SVG and MathML, in any ASCII capitals. That list is in core/names.stet, and has no `data-` names.
-- The whole of any doctype but `<!DOCTYPE html>`, in any ASCII capitals.
-
-**A word that happens to be a well-known name still stays unlisted,** as "address" does in `Write to <address> today`.
-
-A character reference counts as its character wherever a browser decodes it. One with no wording, such as `&amp;`, stays. One with wording becomes a decimal reference of the same length, so `&eacute;` may become `&#00228;`, and a repeat may differ where its filler doesn't fit. If no substitute fits, as with `&pi;`, or it stands for two characters, it stays and is reported at its `&`.
-
-A tag or a comment ends a word. But words still touch, for blocking, across comments and the tags a, b, i, u, em, strong, span, mark and wbr. Filler that would make or break markup, as by turning `&zz;` into `&lt;`, is ruled out as a blocked word is.
-
-### Sloppy pages
-Only a browser's tree says where SVG and MathML end, and whether a frameset counts. That decides whether an element such as a textarea holds text or markup. The package follows a simpler tree, so **any page with sloppy markup before or inside an `<svg>` or a `<math>`, or before a `<frameset>`, may be misread from there on.** Quirks mode, formatting tags that overlap, ruby and a table's parts in a template are some of the causes, and there are others.
-
-On a misread page, a real tag may be filled as text. Or text may be taken for markup, and then it stays and is listed as markup would be.
+A *timestamp* is a date, a capital T or one space, a time, and perhaps a fraction such as `.123` or `,5`. Its T stays, and so does a Z directly after it. So `2024-02-29T10:30:59.123Z` may become `7553-08-14T21:07:42.860Z`.
 
 ## Alphabets
-`alphabets.latin`, `alphabets.cyrillic` and `alphabets.greek` have the widths of DejaVu Sans. You can measure them in your own font, in any unit, or make others:
+`alphabets.latin`, `alphabets.cyrillic` and `alphabets.greek` have the widths of DejaVu Sans. `measured_by` measures one in your own font, in any unit. You can also make others, as with `alphabets.Alphabet(_ => 100, syllables: "かきくけこさしすせそ")`.
 
-```stet
-terminal = alphabets.latin.measured_by(char => u32(unicode.char_width(char)))
-kana = alphabets.Alphabet(_ => 100, syllables: "かきくけこさしすせそたてとなにぬねの")
-```
-
-A character can be replaced by any listed letter with the same script, case, kind, size in bytes and columns on a terminal, even if it isn't listed itself. So `kana` serves for all of hiragana. Digits need no alphabet. The Latin alphabet has the signs ª, º, ¹, ², ³, ¼, ½ and ¾. Any other, such as ⁴, µ, ー or ℹ️, is reported unless you protect it or list another like it, and so is an Arabic vowel mark.
-
-## What it doesn't hide
-Filler isn't encryption. Lengths, capitals, punctuation, symbols, emoji and invisible characters all show, and a reader can often guess a short or expected word from its length and width. A word never just changes its accents, but some of its letters may stay. A larger tolerance gives away less, and `match_repeats` gives away more. Use a new random seed for each text, and don't share it.
-
-The letters of a flag, such as 🇸, and invisible tag characters stay as they are, and aren't reported. Both can carry wording: a row of flag letters can spell a name, and tag characters can hold a whole hidden sentence. Remove them first if your text might use them that way.
-
-The blocklist and `match_repeats` work on whole words. In Chinese, Japanese or Thai, a word is a whole run of one script, so they do little there.
+A character can be replaced by any listed letter with the same script, case, kind, size in bytes and columns on a terminal, so those ten kana serve for all of hiragana. Digits need no alphabet. The Latin alphabet has the signs ª, º, ¹, ², ³, ¼, ½ and ¾. Any other, such as ⁴, µ, ー or ℹ️, is reported unless you protect it or list another like it, and so is an Arabic vowel mark.
 
 ## What's proved
-*Wording* is what has to be replaced: letters, marks, numbers and symbols that spell a letter. The proofs cover every call that doesn't panic or hang, and they trust the `unicode` package.
-
-For `fill` and `fill_partly`:
-- Every character keeps its byte offset, its script, its columns on a terminal, its case and its Unicode category, so capitals stay capitals and digits stay digits.
-- Protected spans are unchanged, and so is every character that isn't wording.
-- All of the other wording is found, and split into whole words.
-- Each word is either replaced, or left with every character reported.
-- A replaced word doesn't read alike with the real one, or with anything on the blocked list. Each candidate is checked for this as it's drawn. Some of its letters may stay, or only change their accents.
-- A character that the alphabets have no substitute for is reported, even if the rest of its word is replaced.
-- The leftovers are in order, and none is listed twice. Each is unprotected wording that's still in the text at that offset. Its reason is `:no_letter` if it has no substitute. Otherwise it's `:no_word`, and its whole word was left.
-- A word is only left if all that the alphabets can spell in its shape reads alike with it, or is blocked, alone or as part of some longer word. That the longer word is really there in the text is only tested.
-- Both calls fail with `BadSpan` exactly when a span is bad. Otherwise `fill` returns the text of `fill_partly` if that has no leftovers, and fails with those leftovers if it has.
-
-For those two calls with `valid_dates`:
-- The dates and times are found from the left, the longest first, and none is missed. A time such as `05:30` may be taken as part of an offset. That offsets are found after timestamps, and nowhere else, is only tested.
-- Every call checks that each date, time and offset that it found is still real in the filler, and would panic otherwise. That an offset's new hours are below 14 is only tested.
-- The rules above still hold, with two gaps. A capital T or Z may stay without being reported, and it's only tested that this happens just in a timestamp. It's also only tested that a number in a date, a time or an offset is replaced whenever it can be.
-
-For `fill_html` and `fill_html_partly`, much less is proved:
-- The filler has as many bytes as the page.
-- Both fail with `BadSpan` exactly when a span is bad. Otherwise `fill_html` returns the text of `fill_html_partly` if that has no leftovers, and fails with those leftovers if it has.
-
-They choose each word's filler with the same proved code as `fill`. But it's only tested that a page's wording ends up replaced or reported, that no blocked word appears, that its markup and your protected spans stay, and that its dates stay real.
-
-All four calls use no clock, random source or other outside input, so the same arguments give the same filler.
+*Wording* is letters, marks, numbers and symbols that spell a letter. The proofs cover every call that doesn't panic or hang, and they trust the `unicode` package. The last two points are about all four calls, and the others are only about plain text.
+- Every character keeps its offset, script, columns, case and Unicode category. Protected spans are unchanged, and so is all that isn't wording.
+- All other wording is split into whole words. Each is either left with every character reported, or replaced by a word that reads alike with neither it nor a blocked one. Each candidate is checked for that as it's drawn.
+- Each character with no substitute is reported. The leftovers are in order, with none twice, and each is unprotected wording that's still at its offset and has the right reason.
+- Outside dates, times and offsets, a word is only left if all that the alphabets can spell in its shape reads alike with it, or is blocked, alone or as part of some longer word.
+- With `valid_dates`, dates and times are found from the left, the longest first, and none is missed, though a time such as `05:30` may be taken as part of an offset. Every call checks that what it found is still real, and would panic otherwise. A capital T or Z may then stay unreported.
+- A call fails with `BadSpan` exactly when a span is bad. Otherwise `fill` and `fill_html` return what their partial forms do, or fail with their leftovers.
+- The filler has as many bytes as the original, and the same arguments always give the same filler.
 
 ## What's only tested
-The proofs share a few definitions with the code, so a slip in one of those would get past them. These are tested:
-- Which characters are wording, and which digits make a set of ten. Both are tried on all of Unicode, though only a sample of symbols is checked to stay.
-- That a mark or a sign is only replaced by one that's used in the same script, where Unicode gives it no script of its own.
-- Which characters continue a word, and that words are compared without regard to case, invisible characters or encoding.
-- Which words read alike. Taking off marks and strokes is tried on every assigned character.
-- What's a real date, time or offset, and that no digit is beside it.
-- Which spans are bad, and that `spans_of` finds each place where a string appears.
+- **Pages.** They get each word's filler from the same proved code, but the rest is tested, mostly on generated pages: that markup and protected spans stay, that all wording is replaced, reported or listed, that no blocked word appears and that dates stay real. The tests use the `html` package's tokenizer, whose scanning the package shares, and a model of the standard's tree builder for 18 kinds of tag. Nothing has been compared with a real browser.
+- **The terms of the proofs.** The proofs share some definitions with the code, so those are tested: what's wording, a set of ten digits, a word, a bad span and a real date, time or offset, which words read alike, and which scripts use a mark. Wording, digits and marks are tried on all of Unicode, though only a sample of symbols is checked to stay.
+- **Blocking.** Tests check that an entry such as "x-ray" blocks its longest word, that words which touch don't spell a blocked one, and that nothing else rules filler out.
+- **Dates.** Tests check where offsets are found, that their new hours are below 14, that a T or a Z only stays in a timestamp, and that each number is replaced whenever it can be.
+- **The filler itself.** Tests check matching repeats, alternating vowels and consonants, `spans_of`, and that the Latin alphabet covers Latin-1 and Latin Extended-A, except µ. A test paragraph stays within 2% of its width in English, German, French, Polish, Czech, Turkish, Vietnamese, Russian, Serbian and Greek.
+- **Panics and speed.** Indexes and sums that aren't proved safe are checked at run time. The scripts in test/ try lopsided texts and pages of 2 to 3 MB.
 
-So are these, mostly on generated texts with accents, invisible characters and letters such as ß, ı and ς:
-- That an entry such as "x-ray" blocks its longest word, and that nothing else is blocked.
-- That filler doesn't read like a blocked word together with all of the letters and digits that it touches, and that no other longer word rules it out.
-- Matching repeats, and alternating vowels and consonants.
-- That the Latin alphabet covers Latin-1 and Latin Extended-A, except µ, and that powers and fractions keep their widths with the default tolerance.
-- Widths. With the ready-made alphabets, a test paragraph stays within 2% of its width in English, German, French, Polish, Czech, Turkish, Vietnamese, Russian, Serbian and Greek. Ukrainian comes out about 5% wider, unless you list і and ї as vowels in an alphabet that comes first.
-- That no input makes it panic or hang. Indexes and sums that aren't proved safe are checked at run time. It fills about 3 MB of prose a second, and test/large.stet tries lopsided texts of up to 2 MB, and blocklists that have every word of some length. One slow case is known: a word made only of marks, if the alphabets have marks both above and below a letter and every mix of those is blocked. Each further mark then doubles the time, and 18 take about four seconds.
-
-For `valid_dates`, these are tested, in texts and in pages:
-- That dates, times and offsets come out real, that a number in one is only left if it has no filler, and that repeats match. This is tried on generated dates and timestamps with protected digits, references and blocked numbers.
-- Which T and Z stay, where dates count in a page, and that the filler varies with the seed, all on examples.
-- Speed. test/large_dates.stet tries a log of 2 MB, which takes about half a second, or up to five if every number in its dates is blocked.
-
-For web pages, these are tested:
-- That the filler has the same tags, attributes, comments and references, and that protected and kept spans stay. This is tried on generated scraps of markup, with the `html` package's tokenizer in place of a browser. The package shares that tokenizer's scanning, and hasn't been compared with a real browser.
-- That no letter stays unless it's listed, reported or part of well-known markup. This is tried on generated scraps of markup.
-- That each word is hidden or reported however it's written, is only left if nothing else fits, isn't blocked across inline tags, and matches its repeats. This is tried on generated pages.
-- What stays and what's listed as kept, the widths of references, and where SVG and MathML end, all on examples.
-- That forms, the head and framesets are read as the HTML standard says. This is tried on generated rows of 18 kinds of tag, against a model of the standard's tree builder. Other [sloppy pages](#sloppy-pages) may be misread.
-- Speed. test/large_pages.stet tries ordinary and sloppy pages of 3 MB, which each take under two seconds.
+NOTES.md has the finer rules. The tests are in filler.tests, tests/examples and tests/generated, and beside each module in core/.
