@@ -63,7 +63,7 @@ Kept: note
 Kept: top
 ```
 
-The page is read as a browser with scripts off reads it, and offsets count its own bytes. Text, comments, scripts and values such as alt and href are filled, and so is a tag that the page's end cuts off. The rest stays, and its names and values match in any ASCII capitals.
+The page is read as a browser with scripts off reads it, and offsets count its own bytes. Text, comments, scripts and values such as alt and href are filled, and so is a tag that the page's end cuts off. What stays is listed here, and each name or value in the list matches in any ASCII capitals.
 - The doctype, the names of tags and attributes, and the delimiters of comments and CDATA stay.
 - The text of a style element stays, and so do the values in `layout`. The default list has class, id, style, width and 30 others.
 - Every value stays in a link tag whose rel is "stylesheet", and in a meta tag whose name is "viewport" or whose http-equiv is "content-type".

@@ -2,7 +2,7 @@
 // follows. Those rules are in its section on tree construction, where "in body", "in head" and "in
 // table" are insertion modes.
 //
-// A list that one name is tested against is a function, since that's many times faster than
+// A list that one name is tested against is a function, since that's much faster than
 // searching a constant. The constants are those that are looked for among the open elements.
 
 // The standard's ASCII whitespace.
