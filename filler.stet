@@ -241,6 +241,11 @@ pub fn fill_partly(
     }
   }
 
+  // Without this, the claim about each leftover takes a long search.
+  prove every leftover in leftovers {
+    is_open_wording(text, protected + survey.separators, leftover.offset)
+  }
+
   Filled { text: filled, leftovers }
 }
 

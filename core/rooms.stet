@@ -25,6 +25,7 @@ pub data Palettes { open: Palette, narrowed: Map<Room, Palette> }
 
 pub fn Palettes.new(alphabets: [Alphabet], rooms: [Room] = []) -> Palettes {
   claim result.open.is_made_of(letters_of(alphabets))
+  claim if Palette(alphabets) returns whole { identical(result.open, whole) }
 
   var narrowed = Map<Room, Palette>()
   for room in rooms {
